@@ -1,0 +1,47 @@
+# Notes
+
+## Open questions
+The brief is silent on these. Each says what the app does until the owner decides otherwise.
+
+- **Is an empty tap lost?** No. Nobody has taken it, so the figures stay as they are until a rival's beer goes on. That means a counted win still stands if its tap is taken out or its pub shuts.
+- **Does a new waiting period reach back?** Only to the wins that are still waiting. One that has counted stays counted, and a shorter period counts nothing until there's a new visit.
+- **Does a tap count if the landlord puts our beer on without a pitch?** Yes, after the same wait and the same check, but for the brewery and not for a rep.
+- **Who bears a loss?** The rep whose counted win it undoes. Any other loss is the brewery's.
+
+## Rules that must always hold
+### Who may see and do what
+- Nobody sees or changes anything without signing in, and only a sales manager can invite someone.
+- Reps share one book. Each sees every pub, tap, beer, pitch, visit and figure, and can add and edit pubs, add taps and rivals' beers, pitch, and log visits anywhere.
+- The terms offered in a pitch are seen only by the rep who made it and by managers.
+- Only its rep or a manager records a pitch's result or reopens it. The exception is that anyone's visit wins the pitch if it finds the pitched beer on the tap.
+- Only whoever logged a visit, or a manager, can take it back.
+- Only a manager sets the waiting period, says which beers are ours, edits a beer, or sees people's email addresses.
+- Nobody pitches or logs a visit in someone else's name.
+
+### What counts
+- Replacing one of our own beers gains nothing.
+- A win counts only after a visit finds our beer still on the tap, once the waiting period has passed. Time alone never counts it.
+- A win counts once, and however often a tap changes hands, it adds at most one to the net figure.
+- A tap that a rival has taken back adds nothing to the net figure.
+- Nobody can shorten the wait by choosing a date. It runs from the day that the win went into the book, and no visit is dated in the future.
+
+### The book
+- A tap never has two open pitches.
+- Only our own beers are pitched.
+- A pub is listed once in its town, and a beer is listed once, whatever the capitals or spacing.
+- What was seen on a tap is never edited. Only the newest record of a tap can be taken back.
+
+## Other rules that a user would notice
+- The net figure is the wins that have counted, less the taps of ours that rivals have taken.
+- A win made on the 1st, with a wait of 28 days, can be confirmed by a visit on the 29th or later.
+- The waiting period starts at 28 days, and can be 1 to 365. Days are those of the brewery's time zone, which starts as Europe/London.
+- The first beer recorded on a tap is where it starts, and is neither a gain nor a loss.
+- A win that's replaced by a rival's beer or found empty before it counts "didn't last". It's neither a gain nor a loss.
+- If another of our beers replaces a win that's still waiting, the wait goes on, and the win stays with the first rep.
+- An empty tap belongs to whoever held it last. Filling one is a win only if that was a rival.
+- A pitch is judged against what's on the tap when it's won, and not when it was opened.
+- A beer can't be pitched for a tap that already pours it.
+- A visit can be dated earlier than today, but not before the newest record of a tap that it checked.
+- A visit that's taken back stays in the pub's diary, struck out.
+- If a manager corrects whose a beer is, all the figures are worked out again. A beer that has been pitched stays ours.
+- A tap can be removed only while it has no pitches or visits, and a pub only while it has no taps or visits.
