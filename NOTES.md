@@ -28,7 +28,7 @@ The brief is silent on these. Each says what the app does until the owner decide
 ### The book
 - A tap never has two open pitches.
 - Only our own beers are pitched.
-- A pub is listed once in its town, and a beer is listed once, whatever the capitals or spacing.
+- A pub is listed once in its town, and a beer is listed once, whatever the capitals, spaces, apostrophes, full stops or hyphens.
 - What was seen on a tap is never edited. Only the newest record of a tap can be taken back.
 
 ## Other rules that a user would notice

@@ -1,0 +1,51 @@
+// Every pub in the book, to search, sort and filter.
+import icons { Icon }
+import extra/data_table { DataTable, Query }
+import ../../src/pubs
+import ./layout { Shell }
+import ./pub_forms { NewPubDialog }
+
+view PubsScreen(
+  edit search: Text = "",
+  edit filter: Text = "",
+  edit sort: Text = "",
+  edit page: Int = 1,
+  edit page_size: Int = 25,
+) at "/" in Shell {
+  live listed = await Server.pubs.list()
+  live query = Query {
+    search: @search,
+    filter: @filter,
+    sort: @sort,
+    page: @page,
+    page_size: @page_size,
+  }
+
+  live columns = [data_table.column("name", "Pub"), data_table.column("town", "Town", filter: true)]
+  live table = data_table.table(
+    @listed,
+    venue => venue.id,
+    @columns,
+    @query,
+    default_sort: "name",
+    on.query: (@search, @filter, @sort, @page, @page_size) = value.parts(),
+  )
+  var is_adding = false
+
+  <title>"Pubs"</title>
+  <header>
+    <hgroup><h1>"Pubs"</h1><p>"{@listed.size.with_noun("pub", "pubs")} in the book"</p></hgroup>
+    <button class="primary" on.click={@is_adding = true}>
+      <Icon name={icons.plus}/>"Add a pub"
+    </button>
+  </header>
+  <DataTable table={@table} label="Pubs" empty="No pubs yet. Add the first one on your round.">
+    view cell(venue, field) {
+      match field {
+        "name" => <a class="row-link" href="/pubs/{venue.id}">{venue.name}</a>
+        else => "{@table.cell_text(venue, field)}"
+      }
+    }
+  </DataTable>
+  if @is_adding { <NewPubDialog on.close={@is_adding = false}/> }
+}

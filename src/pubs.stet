@@ -1,0 +1,54 @@
+// The list of pubs, which any rep can add to and correct.
+import calls { Edit }
+import fields
+import server/backend { Tx, User }
+import ./access
+import ./rows { Name, Note, Pub, ShortText }
+import ./state { State }
+
+pub data PubDetails { name: Name, town: Name, contact: ShortText = "", notes: Note = "" }
+pub data ListedPub { key id: Text, name: Text, town: Text }
+
+pub ListedPub is fields.Fields
+
+fn PubDetails.of_row(saved: Pub) -> PubDetails {
+  PubDetails { name: saved.name, town: saved.town, contact: saved.contact, notes: saved.notes }
+}
+
+fn PubDetails.to_row(self) -> Pub {
+  Pub { name: rows.tidy(@name), town: rows.tidy(@town), contact: @contact, notes: @notes }
+}
+
+export query list(_user: User, db: State) -> List<ListedPub> {
+  db.pubs.all().to_list().map(((id, venue)) => ListedPub { id, name: venue.name, town: venue.town })
+}
+
+export query details(user: User, db: State, id: Text) -> PubDetails {
+  PubDetails.of_row(access.venue(db, user, id))
+}
+
+export mutation add(_user: User, edit db: State, edit tx: Tx, typed: PubDetails) -> Text {
+  (id, venue) = (tx.new_id(), typed.to_row())
+  check_not_listed(db, id, venue)
+  db.pubs.insert(id, venue)
+  id
+}
+
+export mutation update(
+  user: User,
+  edit db: State,
+  id: Text,
+  change: Edit<PubDetails>,
+) -> PubDetails {
+  venue = change.over(PubDetails.of_row(access.venue(db, user, id))).to_row()
+  check_not_listed(db, id, venue)
+  db.pubs.put(id, venue)
+  PubDetails.of_row(venue)
+}
+
+fn check_not_listed(db: State, id: Str, venue: Pub) {
+  (other_id, other) = db.pubs.find(it => it.identity, venue.identity()) else return
+  if other_id != id {
+    fail calls.invalid("{other.name} in {other.town} is already in the book.", field: "name")
+  }
+}

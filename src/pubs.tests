@@ -1,0 +1,68 @@
+import test_tabs { css }
+import server/scenarios { TestClient, anonymous, kill, start }
+import ./main { play }
+import ./people { rep }
+
+with scenarios
+
+pub fn add_pub(client: TestClient, name: Name, town: Name = "Otley") -> Text {
+  client.send(Server.pubs.add(PubDetails { name, town }))
+}
+
+test "a rep adds a pub and corrects it, and another finds it in the list" with test_tabs {
+  play(() => {
+    (tab, bo) = (rep("Ann").open_tab("/"), rep("Bo"))
+    expect tab.is_visible("No pubs yet. Add the first one on your round.")
+    tab.click("Add a pub")
+    tab.type("Name", "The Fleece ")
+    tab.type("Town or district", "Otley")
+    tab.click("Add pub")
+    tab.click("Edit")
+    tab.type("Who to ask for", "Maureen")
+    tab.click("Save")
+    expect tab.is_visible("Otley · Maureen")
+
+    _ = add_pub(bo, "Black Bull")
+    expect bo.open_tab("/").texts(css("tbody a")) == ["Black Bull", "The Fleece"]
+  })
+}
+
+test "a pub is listed once in its town, however it's typed" {
+  play(() => {
+    ann = rep("Ann")
+    (_, other) = (add_pub(ann, "The Fleece"), add_pub(ann, "The Fleece", "Ilkley"))
+    expect add_pub(ann, " the  FLEECE", "otley ") fails e
+      and e.message == "The Fleece in Otley is already in the book."
+
+    was = ann.send(Server.pubs.details(other))
+    moving = Server.pubs.update(other, Edit.of(was, PubDetails { ..was, town: "Otley" }))
+    expect ann.send(moving) fails e and e.kind is :invalid
+  })
+}
+
+test "an edit from a screen that's out of date doesn't undo another rep's" {
+  play(() => {
+    (ann, bo) = (rep("Ann"), rep("Bo"))
+    id = add_pub(ann, "The Fleece")
+    was = ann.send(Server.pubs.details(id))
+    _ = bo.send(Server.pubs.update(id, Edit.of(was, PubDetails { ..was, contact: "Maureen" })))
+    late = Server.pubs.update(id, Edit.of(was, PubDetails { ..was, notes: "Shut on Mondays" }))
+    expect ann.send(late) fails _
+    expect ann.send(Server.pubs.details(id)).contact == "Maureen"
+  })
+}
+
+test "a pub is added once, even if it's sent again after the server is killed" {
+  play(() => {
+    ann = rep("Ann")
+    same_call = ann.with_header("idempotency-key", "k1")
+    id = add_pub(same_call, "The Fleece")
+    kill()
+    start([])
+    expect add_pub(same_call, "The Fleece") == id
+    expect ann.send(Server.pubs.list()).size == 1
+    expect anonymous().send(Server.pubs.list()) fails e and e.kind is :signed_out
+  })
+}
+
+expect rows.name_key("King’s Arms") == rows.name_key("kings  arms")

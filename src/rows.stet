@@ -1,0 +1,39 @@
+// The rows that the server saves. A form shows the message that follows each `where`.
+import unicode
+import server/store
+
+pub type UserName = Text
+  where not it.is_blank() and it.char_count() <= 100, "Enter a name of up to 100 characters."
+
+pub type Name = Text
+  where not it.is_blank() and it.char_count() <= 80, "Enter a name of up to 80 characters."
+
+pub type ShortText = Text where it.char_count() <= 120, "Keep this to 120 characters."
+pub type Note = Text where it.char_count() <= 2_000, "Keep this to 2,000 characters."
+
+// Takes off the spaces that a phone's keyboard adds, so that a town is listed under one spelling.
+pub fn tidy(name: Name) -> Name { Name.of(Text(unicode.trim(name))) else name }
+
+// Two names are the same if their keys are, as "King's Arms" and "kings  arms" are.
+pub fn name_key(name: Str) -> Text {
+  var key = ""
+  for c in unicode.name_key(name).chars {
+    if not (c.is_space() or c is '\'' | '’' | '.' | '-') { key.push_char(c) }
+  }
+
+  key
+}
+
+// ## Pubs
+
+pub data Pub { name: Name, town: Name, contact: ShortText = "", notes: Note = "" }
+
+// Two pubs are the same if these are equal. A second copy of a pub would have second copies of its
+// taps, which two reps could then pitch for.
+pub fn Pub.identity(self) -> (Text, Text) { (name_key(@name), name_key(@town)) }
+
+pub data PubIndexes { identity: store.Index<(Text, Text)> }
+
+pub PubIndexes is store.Indexes<Text, Pub> {
+  fn add_keys(edit self, _id: Text, venue: Pub) { @identity.add_unique(venue.identity()) }
+}
