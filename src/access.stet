@@ -3,7 +3,7 @@
 import calls
 import server/backend { User }
 import ./roles { Role }
-import ./rows { Pub }
+import ./rows { Beer, Brewer, Pub }
 import ./state { State }
 
 pub fn is_manager(user: User) -> Bool { user.role >= Role.manager.rank() }
@@ -11,4 +11,15 @@ pub fn is_manager(user: User) -> Bool { user.role >= Role.manager.rank() }
 // `pub` is a keyword, so one pub is called a venue wherever it needs a name.
 pub fn venue(db: State, _user: User, id: Str) -> Pub {
   db.pubs.get(id) else fail calls.not_found("That pub isn't in the book.")
+}
+
+pub fn beer(db: State, _user: User, id: Str) -> Beer {
+  db.beers.get(id) else fail calls.not_found("That beer isn't in the book.")
+}
+
+// Every figure depends on which beers are ours, so that isn't left to the reps.
+pub fn check_may_add_beer(user: User, brewer: Brewer) {
+  if brewer is :us and not is_manager(user) {
+    fail calls.forbidden("Only a sales manager can add one of our own beers.")
+  }
 }

@@ -37,3 +37,14 @@ pub data PubIndexes { identity: store.Index<(Text, Text)> }
 pub PubIndexes is store.Indexes<Text, Pub> {
   fn add_keys(edit self, _id: Text, venue: Pub) { @identity.add_unique(venue.identity()) }
 }
+
+// ## Beers
+
+pub type Brewer = us | rival(Name)
+pub data Beer { name: Name, brewer: Brewer }
+
+pub data BeerIndexes { name: store.Index<Text> }
+
+pub BeerIndexes is store.Indexes<Text, Beer> {
+  fn add_keys(edit self, _id: Text, beer: Beer) { @name.add_unique(name_key(beer.name)) }
+}

@@ -4,13 +4,14 @@ import server/members
 import server/saved_state
 import server/store
 import ./roles { Role }
-import ./rows { Pub, PubIndexes, UserName }
+import ./rows { Beer, BeerIndexes, Pub, PubIndexes, UserName }
 
 // A table's key is an id, unless its comment says otherwise.
 pub type State {
   // By user id. Show these to others, and not email addresses.
   pub names: store.Table<Text, UserName> = store.Table(),
   pub pubs: store.Table<Text, Pub, store.InMemory, PubIndexes> = store.Table(),
+  pub beers: store.Table<Text, Beer, store.InMemory, BeerIndexes> = store.Table(),
 }
 
 pub State is store.Tables
@@ -36,12 +37,19 @@ pub State is saved_state.Stored {
   // saved.
   fn rules(before: State, after: State, edit tx: saved_state.Tx) {
     // A new table won't compile until it's listed here.
-    State { names, pubs: _ } = after
+    State { names, pubs: _, beers } = after
+    is_manager = tx.role >= Role.manager.rank()
 
     only_own_name = names.all_changes(before.names, (member_id, _, _) => member_id == tx.user_id)
+    tx.guard_rule("only a manager can set someone else's name", only_own_name or is_manager)
+
+    only_new_rivals = beers.all_changes(before.beers, (_, old_beer, new_beer) => {
+      old_beer is none and new_beer?.brewer != some(:us)
+    })
+
     tx.guard_rule(
-      "only a manager can set someone else's name",
-      only_own_name or tx.role >= Role.manager.rank(),
+      "only a manager lists a beer as ours, or edits one",
+      only_new_rivals or is_manager,
     )
   }
 }

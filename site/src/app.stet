@@ -2,6 +2,7 @@
 // import that file here.
 import calls { CallError }
 import site
+import ./beers_screen
 import ./layout { Doorway, Layout }
 import ./account_screen
 import ./people_screen

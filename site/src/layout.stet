@@ -37,6 +37,9 @@ pub view Shell(children: view()) in Layout {
         <a href="/" aria-current={if @section is "" | "pubs" { "page" }}>
           <Icon name={icons.store}/>"Pubs"
         </a>
+        <a href="/beers" aria-current={if @section == "beers" { "page" }}>
+          <Icon name={icons.hop}/>"Beers"
+        </a>
       </nav>
       <div class="row"><MyMenu me={@me}/></div>
     </header>

@@ -1,0 +1,60 @@
+// The beers that the book knows: ours, which a manager lists, and the rivals' that reps come
+// across.
+import calls { Edit }
+import fields
+import server/backend { Staff, Tx, User }
+import ./access
+import ./rows { Beer, Brewer, Name }
+import ./state { State }
+
+pub data BeerDetails { name: Name, brewer: Brewer }
+
+// `rival` is the brewery's name, or none for one of ours.
+pub data ShownBeer { key id: Text, name: Text, rival: Text? }
+
+pub ShownBeer is fields.Fields
+
+pub fn shown(db: State, id: Str) -> ShownBeer {
+  beer = db.beers.get(id) else panic("a beer is never removed")
+  rival: Text? = if beer.brewer is :rival(brewery) { brewery } else { none }
+  ShownBeer { id, name: beer.name, rival }
+}
+
+// In the order of their names.
+export query list(_user: User, db: State) -> List<ShownBeer> {
+  db.beers.all_by(it => it.name).keys().map(id => shown(db, id))
+}
+
+export query details(user: User, db: State, id: Text) -> BeerDetails {
+  beer = access.beer(db, user, id)
+  BeerDetails { name: beer.name, brewer: beer.brewer }
+}
+
+export mutation add(user: User, edit db: State, edit tx: Tx, typed: BeerDetails) -> Text {
+  access.check_may_add_beer(user, typed.brewer)
+  id = tx.new_id()
+  db.beers.insert(id, checked_row(db, id, typed))
+  id
+}
+
+export mutation update(
+  _staff: Staff,
+  edit db: State,
+  id: Text,
+  change: Edit<BeerDetails>,
+) -> BeerDetails {
+  saved = db.beers.get(id) else fail calls.not_found("That beer isn't in the book.")
+  beer = checked_row(db, id, change.over(BeerDetails { name: saved.name, brewer: saved.brewer }))
+  db.beers.put(id, beer)
+  BeerDetails { name: beer.name, brewer: beer.brewer }
+}
+
+fn checked_row(db: State, id: Str, typed: BeerDetails) -> Beer {
+  if db.beers.find(it => it.name, rows.name_key(typed.name)) is some((other_id, other))
+      and other_id != id {
+    fail calls.invalid("{other.name} is already in the book.", field: "name")
+  }
+
+  brewer: Brewer = if typed.brewer is :rival(brewery) { :rival(rows.tidy(brewery)) } else { :us }
+  Beer { name: rows.tidy(typed.name), brewer }
+}

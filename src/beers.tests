@@ -1,0 +1,59 @@
+import test_tabs { css }
+import server/scenarios { TestClient }
+import ./account { signed_in }
+import ./main { play }
+import ./people { rep }
+
+with scenarios
+
+pub fn add_our_beer(manager: TestClient, name: Name) -> Text {
+  manager.send(Server.beers.add(BeerDetails { name, brewer: :us }))
+}
+
+pub fn add_rival_beer(client: TestClient, name: Name, brewery: Name) -> Text {
+  client.send(Server.beers.add(BeerDetails { name, brewer: :rival(brewery) }))
+}
+
+pub fn set_brewer(client: TestClient, id: Str, brewer: Brewer) {
+  was = client.send(Server.beers.details(id))
+  _ = client.send(Server.beers.update(id, Edit.of(was, BeerDetails { ..was, brewer })))
+}
+
+test "a rep adds a rival's beer, and a manager corrects whose it is" with test_tabs {
+  play(() => {
+    tab = rep("Ann").open_tab("/beers")
+    tab.click("Add a beer")
+    tab.type("Name", "Curlew")
+    tab.type("Whose is it?", "rival")
+    tab.type("Brewery", "Northgate")
+    tab.click("Add beer")
+    expect tab.texts(css("#rival-beers tbody td"))[..2] == ["Curlew", "Northgate"]
+    expect not tab.is_visible("Edit Curlew")
+
+    office = signed_in("manager").open_tab("/beers")
+    office.click("Edit Curlew")
+    office.type("Whose is it?", "us")
+    office.click("Save")
+    expect office.texts(css("#our-beers tbody td"))[0] == "Curlew"
+    expect not office.has_text(css("#rival-beers"), "Curlew")
+  })
+}
+
+test "only a manager says which beers are ours, or edits one" {
+  play(() => {
+    (ann, manager) = (rep("Ann"), signed_in("manager"))
+    expect add_our_beer(ann, "Curlew") fails e
+      and e.message == "Only a sales manager can add one of our own beers."
+    (ours, theirs) = (add_our_beer(manager, "Curlew"), add_rival_beer(ann, "Crown", "Northgate"))
+    expect set_brewer(ann, ours, :rival("Northgate")) fails e and e.kind is :forbidden
+    expect set_brewer(ann, theirs, :us) fails e and e.kind is :forbidden
+  })
+}
+
+test "one of our beers can't be listed again as a rival's" {
+  play(() => {
+    _ = add_our_beer(signed_in("manager"), "Drover's Best")
+    expect add_rival_beer(rep("Ann"), "drovers best", "Northgate") fails e
+      and e.message == "Drover's Best is already in the book."
+  })
+}
