@@ -34,3 +34,9 @@ h1 { font-size: 1.9rem }
 .sign-in-again[open] { display: grid; gap: 1rem }
 .sign-in-again > .row { order: -1 }
 .sign-in-again::backdrop { background: var(--background) }
+
+/* What counts */
+.rules { display: grid; gap: 1.5rem; padding: 0; list-style: none; counter-reset: rule }
+.rules li { display: grid; grid-template-columns: 2.75rem 1fr; margin: 0; color: var(--muted-foreground) }
+.rules li::before { counter-increment: rule; content: counter(rule); grid-row: span 2; font: 600 2rem / 1.2 var(--font-heading); color: var(--warning-mark) }
+.rules strong { font: 600 1.2rem / 1.4 var(--font-heading); color: var(--foreground) }

@@ -12,6 +12,7 @@ test "each route keeps users apart" with scenarios {
   access_test.run(play, set_up_users, [
     :shared("/_calls/reset/*"),
     :shared("/_calls/beers/*"),
+    :shared("/_calls/policy/*"),
     :shared("/_calls/pubs/*"),
   ])
 }
@@ -40,7 +41,10 @@ fn set_up_users(name: Str) -> Customer {
   Customer {
     people: [user],
     staff: [copy manager],  // They may see every user's data.
-    staff_only: ["/_calls/people/*", "/_calls/beers/update"],
+    staff_only: [
+      "/_calls/people/*", "/_calls/beers/update", "/_calls/policy/update",
+      "/_calls/policy/time_zones",
+    ],
     refused: [
       (
         signed_out,

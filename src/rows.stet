@@ -1,4 +1,6 @@
 // The rows that the server saves. A form shows the message that follows each `where`.
+import time { Date }
+import tzdata
 import unicode
 import server/store
 
@@ -47,4 +49,15 @@ pub data BeerIndexes { name: store.Index<Text> }
 
 pub BeerIndexes is store.Indexes<Text, Beer> {
   fn add_keys(edit self, _id: Text, beer: Beer) { @name.add_unique(name_key(beer.name)) }
+}
+
+// ## Settings
+
+pub type WaitingDays = Int where 1 <= it <= 365, "Enter a number of days from 1 to 365."
+
+pub data Settings { waiting_days: WaitingDays = 28, time_zone: Name = "Europe/London" }
+
+// The date at the brewery, which is the one that everything is recorded under.
+pub fn Settings.today(self, now: Moment) -> Date {
+  tzdata.load(@time_zone)?.to_local(now).date else time.date(now)
 }

@@ -4,10 +4,12 @@ import server/members
 import server/saved_state
 import server/store
 import ./roles { Role }
-import ./rows { Beer, BeerIndexes, Pub, PubIndexes, UserName }
+import ./rows { Beer, BeerIndexes, Pub, PubIndexes, Settings, UserName }
 
 // A table's key is an id, unless its comment says otherwise.
 pub type State {
+  pub settings: Settings = Settings {},
+
   // By user id. Show these to others, and not email addresses.
   pub names: store.Table<Text, UserName> = store.Table(),
   pub pubs: store.Table<Text, Pub, store.InMemory, PubIndexes> = store.Table(),
@@ -37,8 +39,10 @@ pub State is saved_state.Stored {
   // saved.
   fn rules(before: State, after: State, edit tx: saved_state.Tx) {
     // A new table won't compile until it's listed here.
-    State { names, pubs: _, beers } = after
+    State { settings, names, pubs: _, beers } = after
     is_manager = tx.role >= Role.manager.rank()
+
+    tx.guard_rule("only a manager changes the settings", settings == before.settings or is_manager)
 
     only_own_name = names.all_changes(before.names, (member_id, _, _) => member_id == tx.user_id)
     tx.guard_rule("only a manager can set someone else's name", only_own_name or is_manager)

@@ -33,3 +33,8 @@ test "only a manager lists a beer as ours, or edits one" {
   expect not is_allowed("ann", book => book.beers.put(each("crown", "curlew"), theirs))
   expect is_allowed("max", manager, book => book.beers.put(each("new", "crown"), ours))
 }
+
+test "only a manager changes the settings" {
+  expect not is_allowed("ann", book => book.settings.waiting_days = 1)
+  expect is_allowed("max", manager, book => book.settings.waiting_days = 1)
+}

@@ -9,6 +9,7 @@ import ./people_screen
 import ./pub_screen
 import ./pubs_screen
 import ./reset_screens
+import ./rules_screen
 import ./sign_in { SignInForm }
 
 // The page's settings, which an ordinary app leaves as they are.

@@ -40,6 +40,9 @@ pub view Shell(children: view()) in Layout {
         <a href="/beers" aria-current={if @section == "beers" { "page" }}>
           <Icon name={icons.hop}/>"Beers"
         </a>
+        <a href="/rules" class="wide-only" aria-current={if @section == "rules" { "page" }}>
+          <Icon name={icons.scale}/>"What counts"
+        </a>
       </nav>
       <div class="row"><MyMenu me={@me}/></div>
     </header>
@@ -53,6 +56,7 @@ view MyMenu(me: Me) {
       <Avatar name={me.name}/>
       <span class="my-name wide-only">{me.name}</span>
     }
+    <menus.MenuLink href="/rules">"What counts"</menus.MenuLink>
     if me.is_manager {
       <menus.MenuLink href="/people">"Team"</menus.MenuLink>
     }
