@@ -8,6 +8,7 @@
   --radius: 0.6rem;
   --bottle: #14352a;
   --brass: #e3b04b;
+  --rival: light-dark(#a8a29b, #6f6a64);
 }
 
 h1 { font-size: 1.9rem }
@@ -40,3 +41,10 @@ h1 { font-size: 1.9rem }
 .rules li { display: grid; grid-template-columns: 2.75rem 1fr; margin: 0; color: var(--muted-foreground) }
 .rules li::before { counter-increment: rule; content: counter(rule); grid-row: span 2; font: 600 2rem / 1.2 var(--font-heading); color: var(--warning-mark) }
 .rules strong { font: 600 1.2rem / 1.4 var(--font-heading); color: var(--foreground) }
+
+/* A pub's taps */
+.bar { display: grid; grid-template-columns: repeat(auto-fill, minmax(10rem, 1fr)); gap: 1.25rem 0.75rem; padding: 0; list-style: none }
+.add-tap { display: grid; margin: 0; padding-top: 2.4rem }
+.add-tap button { display: grid; place-content: center; justify-items: center; gap: 0.4rem; min-height: 6.25rem; border: 1px dashed var(--input); border-radius: var(--radius); color: var(--muted-foreground) }
+.add-tap button:hover { background: var(--muted); color: var(--foreground) }
+.pair { display: grid; grid-template-columns: 6rem 1fr; gap: 0.75rem }

@@ -3,7 +3,7 @@
 import calls
 import server/backend { User }
 import ./roles { Role }
-import ./rows { Beer, Brewer, Pub }
+import ./rows { Beer, Brewer, Pub, Tap }
 import ./state { State }
 
 pub fn is_manager(user: User) -> Bool { user.role >= Role.manager.rank() }
@@ -22,4 +22,8 @@ pub fn check_may_add_beer(user: User, brewer: Brewer) {
   if brewer is :us and not is_manager(user) {
     fail calls.forbidden("Only a sales manager can add one of our own beers.")
   }
+}
+
+pub fn tap(db: State, _user: User, id: Str) -> Tap {
+  db.taps.get(id) else fail calls.not_found("That tap has been removed.")
 }

@@ -14,6 +14,7 @@ test "each route keeps users apart" with scenarios {
     :shared("/_calls/beers/*"),
     :shared("/_calls/policy/*"),
     :shared("/_calls/pubs/*"),
+    :shared("/_calls/taps/*"),
   ])
 }
 

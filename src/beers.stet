@@ -3,8 +3,9 @@
 import calls { Edit }
 import fields
 import server/backend { Staff, Tx, User }
+import ../share/names { name_key }
 import ./access
-import ./rows { Beer, Brewer, Name }
+import ./rows { Beer, Brewer, Name, ShortText }
 import ./state { State }
 
 pub data BeerDetails { name: Name, brewer: Brewer }
@@ -49,8 +50,26 @@ export mutation update(
   BeerDetails { name: beer.name, brewer: beer.brewer }
 }
 
+// A beer as a rep has typed it at the bar. `brewery` is only needed if it's new to the book.
+pub data TypedBeer { beer: ShortText = "", brewery: ShortText = "" }
+
+// Returns the beer's id, or none for a blank. A name that's unknown may be a slip for one of ours,
+// which would show as a loss, so it's only added if the rep has also said which rival brews it.
+pub fn find_or_add(edit db: State, edit tx: Tx, typed: TypedBeer) -> Text? {
+  if typed.beer.is_blank() { return none }
+  if db.beers.find(it => it.name, name_key(typed.beer)) is some((id, _)) { return id }
+
+  name = Name.of(typed.beer) else fail calls.invalid("Keep a beer's name to 80 characters.")
+  brewery = Name.of(typed.brewery) else fail calls.invalid(
+    "{name} isn't in the book. Pick a beer from the list, or say which rival brews it."
+  )
+  new_id = tx.new_id()
+  db.beers.insert(new_id, Beer { name: rows.tidy(name), brewer: :rival(rows.tidy(brewery)) })
+  new_id
+}
+
 fn checked_row(db: State, id: Str, typed: BeerDetails) -> Beer {
-  if db.beers.find(it => it.name, rows.name_key(typed.name)) is some((other_id, other))
+  if db.beers.find(it => it.name, name_key(typed.name)) is some((other_id, other))
       and other_id != id {
     fail calls.invalid("{other.name} is already in the book.", field: "name")
   }

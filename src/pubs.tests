@@ -64,5 +64,3 @@ test "a pub is added once, even if it's sent again after the server is killed" {
     expect anonymous().send(Server.pubs.list()) fails e and e.kind is :signed_out
   })
 }
-
-expect rows.name_key("King’s Arms") == rows.name_key("kings  arms")

@@ -3,6 +3,7 @@ import time { Date }
 import tzdata
 import unicode
 import server/store
+import ../share/names { name_key }
 
 pub type UserName = Text
   where not it.is_blank() and it.char_count() <= 100, "Enter a name of up to 100 characters."
@@ -15,16 +16,6 @@ pub type Note = Text where it.char_count() <= 2_000, "Keep this to 2,000 charact
 
 // Takes off the spaces that a phone's keyboard adds, so that a town is listed under one spelling.
 pub fn tidy(name: Name) -> Name { Name.of(Text(unicode.trim(name))) else name }
-
-// Two names are the same if their keys are, as "King's Arms" and "kings  arms" are.
-pub fn name_key(name: Str) -> Text {
-  var key = ""
-  for c in unicode.name_key(name).chars {
-    if not (c.is_space() or c is '\'' | '’' | '.' | '-') { key.push_char(c) }
-  }
-
-  key
-}
 
 // ## Pubs
 
@@ -50,6 +41,26 @@ pub data BeerIndexes { name: store.Index<Text> }
 pub BeerIndexes is store.Indexes<Text, Beer> {
   fn add_keys(edit self, _id: Text, beer: Beer) { @name.add_unique(name_key(beer.name)) }
 }
+
+// ## Taps
+
+pub type TapNumber = Int where 1 <= it <= 999, "Enter a number from 1 to 999."
+
+// `place` helps the next rep to find it, as in "Back bar". What it pours is in its sightings.
+pub data Tap { pub_id: Text, number: TapNumber, place: ShortText = "" }
+
+pub data TapIndexes { venue: store.Index<Text>, number: store.Index<(Text, Int)> }
+
+pub TapIndexes is store.Indexes<Text, Tap> {
+  fn add_keys(edit self, _id: Text, tap: Tap) {
+    @venue.add(tap.pub_id)
+    @number.add_unique((tap.pub_id, tap.number))
+  }
+}
+
+// What was on a tap on some day. `beer_id` is none if it was empty.
+pub data Sighting { beer_id: Text?, day: Date, recorded_on: Date, recorded_by: Text }
+  where day <= recorded_on
 
 // ## Settings
 

@@ -4,7 +4,7 @@ import server/members
 import server/saved_state
 import server/store
 import ./roles { Role }
-import ./rows { Beer, BeerIndexes, Pub, PubIndexes, Settings, UserName }
+import ./rows { Beer, BeerIndexes, Pub, PubIndexes, Settings, Sighting, Tap, TapIndexes, UserName }
 
 // A table's key is an id, unless its comment says otherwise.
 pub type State {
@@ -14,6 +14,10 @@ pub type State {
   pub names: store.Table<Text, UserName> = store.Table(),
   pub pubs: store.Table<Text, Pub, store.InMemory, PubIndexes> = store.Table(),
   pub beers: store.Table<Text, Beer, store.InMemory, BeerIndexes> = store.Table(),
+  pub taps: store.Table<Text, Tap, store.InMemory, TapIndexes> = store.Table(),
+
+  // By a tap's id and then an id that sorts by age, so each tap's history is together and in order.
+  pub sightings: store.Table<(Text, Text), Sighting> = store.Table(),
 }
 
 pub State is store.Tables
@@ -39,7 +43,7 @@ pub State is saved_state.Stored {
   // saved.
   fn rules(before: State, after: State, edit tx: saved_state.Tx) {
     // A new table won't compile until it's listed here.
-    State { settings, names, pubs: _, beers } = after
+    State { settings, names, pubs: _, beers, taps: _, sightings } = after
     is_manager = tx.role >= Role.manager.rank()
 
     tx.guard_rule("only a manager changes the settings", settings == before.settings or is_manager)
@@ -55,5 +59,34 @@ pub State is saved_state.Stored {
       "only a manager lists a beer as ours, or edits one",
       only_new_rivals or is_manager,
     )
+
+    is_honest = sightings.all_changes(before.sightings, (_, old_sighting, new_sighting) => {
+      added = new_sighting else return true
+      old_sighting is none
+        and added.recorded_by == tx.user_id
+        and added.recorded_on == before.settings.today(tx.now)
+    })
+
+    tx.guard_rule("a sighting says who recorded it and when, and is never edited", is_honest)
+  }
+
+  // These are about how rows agree, so a new release also tests them on the rows that it starts
+  // with.
+  fn invariants(before: State, after: State, edit checks: saved_state.Checks) {
+    State { pubs, beers, taps, sightings, .. } = after
+
+    has_pub = taps.all_new_values(before.taps, tap => tap.pub_id, id => pubs.has(id))
+      and pubs.all_changes(
+        before.pubs,
+        (id, _, _) => pubs.has(id) or taps.count_by(it => it.venue, id) == 0,
+      )
+    checks.guard_rule("a tap's pub is in the book", has_pub)
+
+    has_beer = sightings.all_new_values(
+      before.sightings,
+      seen => seen.beer_id,
+      id => id.map(it => beers.has(it)) else true,
+    ) and beers.all_changes(before.beers, (id, _, _) => beers.has(id))
+    checks.guard_rule("a beer that has been seen is in the book", has_beer)
   }
 }

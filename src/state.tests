@@ -1,14 +1,25 @@
 // These tests break each rule in `State.rules` on purpose. The mutations never do, so nothing else
 // would notice if a rule were weakened or removed.
 
-const manager = Role.manager.rank()
+import time { Date }
 
-// We brew Curlew, and a rival brews Crown.
+const manager = Role.manager.rank()
+const today = Date { year: 1970, month: 1, day: 1 }
+const last_year = Date { year: 1969, month: 1, day: 1 }
+
+// We brew Curlew, and a rival brews Crown, which is on the Fleece's only tap.
 fn sample_book() -> State {
   var book = State {}
   book.beers.insert("curlew", Beer { name: "Curlew", brewer: :us })
   book.beers.insert("crown", Beer { name: "Crown", brewer: :rival("Northgate") })
+  book.pubs.insert("fleece", Pub { name: "The Fleece", town: "Otley" })
+  book.taps.insert("tap", Tap { pub_id: "fleece", number: 1 })
+  book.sightings.insert(("tap", "1"), sighting("ann", "crown"))
   book
+}
+
+fn sighting(recorded_by: Str, beer_id: Str) -> Sighting {
+  Sighting { beer_id: Text(beer_id), day: today, recorded_on: today, recorded_by }
 }
 
 // Returns whether the rules let `user_id` make this edit to the sample.
@@ -37,4 +48,21 @@ test "only a manager lists a beer as ours, or edits one" {
 test "only a manager changes the settings" {
   expect not is_allowed("ann", book => book.settings.waiting_days = 1)
   expect is_allowed("max", manager, book => book.settings.waiting_days = 1)
+}
+
+test "a sighting says who recorded it and when, and is never edited" {
+  anns = sighting("ann", "curlew")
+  expect is_allowed("ann", book => book.sightings.put(("tap", "2"), anns))
+  expect not is_allowed("bo", book => book.sightings.put(("tap", "2"), anns))
+  expect not is_allowed("ann", manager, book => book.sightings.put(("tap", "1"), anns))
+
+  backdated = Sighting { ..anns, day: last_year, recorded_on: last_year }
+  expect not is_allowed("ann", book => book.sightings.put(("tap", "2"), backdated))
+}
+
+test "no row refers to a pub or a beer that isn't in the book" {
+  expect not is_allowed("ann", book => book.pubs.remove("fleece"))
+  expect not is_allowed("ann", book => book.taps.put("2", Tap { pub_id: "bull", number: 1 }))
+  expect not is_allowed("max", manager, book => book.beers.remove("crown"))
+  expect not is_allowed("ann", book => book.sightings.put(("tap", "2"), sighting("ann", "mild")))
 }

@@ -1,12 +1,17 @@
 // One pub.
 import icons { Icon }
 import ../../src/pubs
+import ../../src/taps
 import ./layout { Shell }
 import ./pub_forms { EditPubDialog }
+import ./tap_card { TapCard }
+import ./tap_form { NewTapDialog }
 
 view PubScreen(id: Text) at "/pubs/{id}" in Shell {
   live details = await Server.pubs.details(id)
+  live at_pub = await Server.taps.at_pub(id)
   var is_editing = false
+  var is_adding_tap = false
 
   <title>{@details.name}</title>
   <header>
@@ -20,6 +25,21 @@ view PubScreen(id: Text) at "/pubs/{id}" in Shell {
     <button class="ghost" on.click={@is_editing = true}><Icon name={icons.pencil}/>"Edit"</button>
   </header>
   if not @details.notes.is_blank() { <p class="note">{@details.notes}</p> }
+  <ul class="bar" aria-label="Taps">
+    for tap in @at_pub { <TapCard tap={tap}/> }
+    <li class="add-tap">
+      <button class="plain" on.click={@is_adding_tap = true}>
+        <Icon name={icons.plus}/>"Add a tap"
+      </button>
+    </li>
+  </ul>
+  if @is_adding_tap {
+    <NewTapDialog
+      pub_id={id}
+      next_number={(@at_pub.last()?.number else 0) + 1}
+      on.close={@is_adding_tap = false}
+    />
+  }
   if @is_editing {
     <EditPubDialog id={id} details={@details} on.close={@is_editing = false}/>
   }

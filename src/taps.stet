@@ -1,0 +1,60 @@
+// A pub's taps, and what each is pouring.
+import calls
+import server/backend { Tx, User }
+import ./access
+import ./beers { ShownBeer, TypedBeer }
+import ./rows { ShortText, Sighting, Tap, TapNumber }
+import ./state { State }
+
+pub data ShownTap { key id: Text, number: Int, place: Text, beer: ShownBeer? }
+
+// The ids of a pub's taps, in the order of their numbers.
+pub fn ids_at(db: State, pub_id: Str) -> List<Text> {
+  db.taps.all_by(it => it.number).under(pub_id).keys()
+}
+
+// A tap's newest sighting, and its id.
+pub fn latest(db: State, tap_id: Str) -> (Text, Sighting) {
+  newest = db.sightings.all().under(tap_id).reversed().limit(1).to_list()
+  ((_, id), sighting) = newest.first() else panic("a tap is added with its first sighting")
+  (id, sighting)
+}
+
+fn shown(db: State, user: User, id: Str) -> ShownTap {
+  tap = access.tap(db, user, id)
+  (_, sighting) = latest(db, id)
+  beer = sighting.beer_id.map(beer_id => beers.shown(db, beer_id))
+  ShownTap { id, number: tap.number, place: tap.place, beer }
+}
+
+export query at_pub(user: User, db: State, pub_id: Text) -> List<ShownTap> {
+  _ = access.venue(db, user, pub_id)
+  ids_at(db, pub_id).map(id => shown(db, user, id))
+}
+
+export mutation add(
+  user: User,
+  edit db: State,
+  edit tx: Tx,
+  pub_id: Text,
+  number: TapNumber,
+  pouring: TypedBeer,
+  place: ShortText = "",
+) -> Text {
+  venue = access.venue(db, user, pub_id)
+  if db.taps.find(it => it.number, (pub_id, number)) is not none {
+    fail calls.invalid("{venue.name} already has a tap {number}.", field: "number")
+  }
+
+  (id, today) = (tx.new_id(), db.settings.today(tx.now))
+  beer_id = beers.find_or_add(edit db, edit tx, pouring)
+  db.taps.insert(id, Tap { pub_id, number, place })
+  db.sightings.insert((id, id), Sighting {
+    beer_id,
+    day: today,
+    recorded_on: today,
+    recorded_by: tx.user_id,
+  })
+
+  id
+}

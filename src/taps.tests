@@ -1,0 +1,59 @@
+import test_tabs { css, role }
+import server/scenarios { TestClient }
+import ./account { signed_in }
+import ./beers { add_our_beer }
+import ./main { play }
+import ./people { rep }
+import ./pubs { add_pub }
+
+with scenarios
+
+pub fn add_tap(client: TestClient, pub_id: Str, number: TapNumber, beer: ShortText) -> Text {
+  client.send(Server.taps.add(pub_id, number, TypedBeer { beer }))
+}
+
+test "a rep works along the bar, adding our beer, a new rival's and an empty tap" with test_tabs {
+  play(() => {
+    (ann, _) = (rep("Ann"), add_our_beer(signed_in("manager"), "Curlew"))
+    tab = ann.open_tab("/pubs/{add_pub(ann, "The Fleece")}")
+    tab.click("Add a tap")
+    tab.type("Beer", "curl")
+    tab.click(css("[role=option]"))
+    tab.click("Add tap")
+    tab.type("Beer", "Crown")
+    tab.type("New to the book. Which rival brews it?", "Northgate")
+    tab.type("Where it is", "Back bar")
+    tab.click("Add tap")
+    tab.click("Add tap")
+    tab.click("Done")
+    expect tab.texts(css(".tap h3")) == ["Tap 1", "Tap 2 Back bar", "Tap 3"]
+    expect tab.texts(css(".clip strong")) == ["Curlew", "Crown", "Empty"]
+    expect tab.texts(css(".clip small")) == ["Ours", "Northgate"]
+  })
+}
+
+test "a slip in a beer's name doesn't quietly make it a rival's" {
+  play(() => {
+    (ann, _) = (rep("Ann"), add_our_beer(signed_in("manager"), "Curlew"))
+    fleece = add_pub(ann, "The Fleece")
+    expect add_tap(ann, fleece, 1, "Curlw") fails e
+      and e.message.starts_with("Curlw isn't in the book.")
+
+    _ = ann.send(Server.taps.add(fleece, 1, TypedBeer { beer: "CURLEW", brewery: "Northgate" }))
+    expect ann.send(Server.beers.list()).map(beer => beer.rival) == [none]
+  })
+}
+
+test "taps are listed by number, and two reps can't both add the same one" {
+  play(() => {
+    (ann, bo) = (rep("Ann"), rep("Bo"))
+    fleece = add_pub(ann, "The Fleece")
+    _ = (
+      add_tap(ann, fleece, 10, ""),
+      add_tap(ann, fleece, 2, ""),
+      add_tap(bo, add_pub(bo, "Bull"), 2, ""),
+    )
+    expect add_tap(bo, fleece, 2, "") fails e and e.message == "The Fleece already has a tap 2."
+    expect ann.send(Server.taps.at_pub(fleece)).map(tap => tap.number) == [2, 10]
+  })
+}
