@@ -1,9 +1,14 @@
 import server/access_test { Customer }
-import server/scenarios { anonymous }
+import server/scenarios { anonymous, TestClient }
 import server/two_worlds
 import ./account { signed_in }
+import ./beers { add_our_beer }
+import ./helpers { brewery }
 import ./main { play }
 import ./people { invited, rep }
+import ./pitches { pitching, win }
+import ./pubs { add_pub }
+import ./taps { add_tap }
 
 // This fails if a user can see or change what's another's, or use what's only for managers. It
 // finds each export by itself. Reps share one book, so that's what is listed as shared.
@@ -12,6 +17,7 @@ test "each route keeps users apart" with scenarios {
   access_test.run(play, set_up_users, [
     :shared("/_calls/reset/*"),
     :shared("/_calls/beers/*"),
+    :shared("/_calls/pitches/open"),
     :shared("/_calls/policy/*"),
     :shared("/_calls/pubs/*"),
     :shared("/_calls/taps/*"),
@@ -33,12 +39,26 @@ test "only a manager can tell what a rep's email address is" with scenarios {
   })
 }
 
+test "another rep can't tell what terms a pitch offers" with scenarios {
+  set_time_limit(5m)
+  two_worlds.run(play, worlds => {
+    b = brewery()
+    _ = worlds.secretly_either(
+      owner: b.ann,
+      outsiders: [copy b.bo, anonymous()],
+      () => b.ann.post_call(pitching(b.ann, b.fleece, 1, "Curlew", "Eighty a cask")),
+      () => b.ann.post_call(pitching(b.ann, b.fleece, 1, "Curlew", "The first three are free")),
+    )
+  })
+}
+
 // This is called for each of two users, on one server. If the test can't make an export work, it
 // prints a line to add here, and a release waits for that.
 fn set_up_users(name: Str) -> Customer {
   (user, signed_out, manager) = (rep(name), rep("old-{name}"), signed_in("manager"))
   expect signed_out.post("/_calls/sign_out", "").status() == 204
   (leaver, leaver_id) = invited("left-{name}", :manager)
+  fill_round(user, manager, name)
   Customer {
     people: [user],
     staff: [copy manager],  // They may see every user's data.
@@ -54,4 +74,12 @@ fn set_up_users(name: Str) -> Customer {
     ],
     leavers: [(leaver, manager.new_call(Server.people.set_disabled(leaver_id, true)))],
   }
+}
+
+// Gives a rep one of each kind of row.
+fn fill_round(user: TestClient, manager: TestClient, name: Str) {
+  (venue, _) = (add_pub(user, "The {name}"), add_our_beer(manager, "{name} ale"))
+  for number in 1..=3 { _ = add_tap(user, venue, number, "") }
+  win(user, venue, 1, "{name} ale")
+  pitches.pitch(user, venue, 2, "{name} ale", "terms from {name}")
 }

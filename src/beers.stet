@@ -46,6 +46,10 @@ export mutation update(
 ) -> BeerDetails {
   saved = db.beers.get(id) else fail calls.not_found("That beer isn't in the book.")
   beer = checked_row(db, id, change.over(BeerDetails { name: saved.name, brewer: saved.brewer }))
+  if beer.brewer != :us and db.pitches.count_by(it => it.beer, id) > 0 {
+    fail calls.invalid("{saved.name} has been pitched, so it has to stay one of ours.")
+  }
+
   db.beers.put(id, beer)
   BeerDetails { name: beer.name, brewer: beer.brewer }
 }

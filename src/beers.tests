@@ -14,6 +14,11 @@ pub fn add_rival_beer(client: TestClient, name: Name, brewery: Name) -> Text {
   client.send(Server.beers.add(BeerDetails { name, brewer: :rival(brewery) }))
 }
 
+pub fn beer_id(client: TestClient, name: Str) -> Text {
+  listed = client.send(Server.beers.list())
+  copy (listed.first_where(beer => beer.name == name) else panic("not listed")).id
+}
+
 pub fn set_brewer(client: TestClient, id: Str, brewer: Brewer) {
   was = client.send(Server.beers.details(id))
   _ = client.send(Server.beers.update(id, Edit.of(was, BeerDetails { ..was, brewer })))

@@ -5,6 +5,7 @@ import ./account
 import ./account_mail
 import ./beers
 import ./people
+import ./pitches
 import ./policy
 import ./pubs
 import ./reset
@@ -23,6 +24,7 @@ pub fn add(edit router: backend.Router) {
   account.add_routes(edit router)
   beers.add_routes(edit router)
   people.add_routes(edit router)
+  pitches.add_routes(edit router)
   policy.add_routes(edit router)
   pubs.add_routes(edit router)
   reset.add_routes(edit router)

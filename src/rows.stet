@@ -58,9 +58,45 @@ pub TapIndexes is store.Indexes<Text, Tap> {
   }
 }
 
-// What was on a tap on some day. `beer_id` is none if it was empty.
-pub data Sighting { beer_id: Text?, day: Date, recorded_on: Date, recorded_by: Text }
-  where day <= recorded_on
+// What was on a tap on some day.
+pub data Sighting {
+  beer_id: Text?,  // This is none if the tap was empty.
+  day: Date,
+  recorded_on: Date,
+  recorded_by: Text,
+  pitch_id: Text? = none,  // the pitch that this won
+} where day <= recorded_on
+
+// ## Pitches
+
+pub type Outcome = won | declined | withdrawn
+
+// `against_id` is the beer that was on the tap just before. A win's sighting is saved under
+// `record_id`.
+pub data Ending {
+  outcome: Outcome,
+  record_id: Text,
+  day: Date,
+  against_id: Text?,
+  remark: ShortText = "",
+}
+
+// A pitch is open until it has an ending.
+pub data Pitch { tap_id: Text, beer_id: Text, rep_id: Text, opened: Date, ending: Ending? = none }
+
+// The first two are by a tap's id.
+pub data PitchIndexes { tap: store.Index<Text>, open: store.Index<Text>, beer: store.Index<Text> }
+
+pub PitchIndexes is store.Indexes<Text, Pitch> {
+  fn add_keys(edit self, _id: Text, pitch: Pitch) {
+    @tap.add(pitch.tap_id)
+    @beer.add(pitch.beer_id)
+    if pitch.ending is none { @open.add(pitch.tap_id) }
+  }
+}
+
+// The price or the deal that a pitch offers.
+pub data Terms { text: Note }
 
 // ## Settings
 

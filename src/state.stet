@@ -1,10 +1,14 @@
 // What the server saves, and the rules that it follows. Rows are held in memory, and each change is
 // synced to a log on disk before the reply is sent.
 import server/members
+import server/private_rows { Private }
 import server/saved_state
 import server/store
 import ./roles { Role }
-import ./rows { Beer, BeerIndexes, Pub, PubIndexes, Settings, Sighting, Tap, TapIndexes, UserName }
+import ./rows {
+  Beer, BeerIndexes, Pitch, PitchIndexes, Pub, PubIndexes, Settings, Sighting, Tap, TapIndexes,
+  Terms, UserName,
+}
 
 // A table's key is an id, unless its comment says otherwise.
 pub type State {
@@ -18,9 +22,13 @@ pub type State {
 
   // By a tap's id and then an id that sorts by age, so each tap's history is together and in order.
   pub sightings: store.Table<(Text, Text), Sighting> = store.Table(),
+  pub pitches: store.Table<Text, Pitch, store.InMemory, PitchIndexes> = store.Table(),
+  pub terms: store.Table<Text, Private<Terms>> = store.Table(),  // by the pitch's id
 }
 
 pub State is store.Tables
+
+pub fn State.is_ours(self, beer_id: Str) -> Bool { @beers.get(beer_id)?.brewer == some(:us) }
 
 pub const database = saved_state.Database<State>.new()
 
@@ -43,7 +51,7 @@ pub State is saved_state.Stored {
   // saved.
   fn rules(before: State, after: State, edit tx: saved_state.Tx) {
     // A new table won't compile until it's listed here.
-    State { settings, names, pubs: _, beers, taps: _, sightings } = after
+    State { settings, names, pubs: _, beers, taps: _, sightings, pitches, terms } = after
     is_manager = tx.role >= Role.manager.rank()
 
     tx.guard_rule("only a manager changes the settings", settings == before.settings or is_manager)
@@ -68,12 +76,50 @@ pub State is saved_state.Stored {
     })
 
     tx.guard_rule("a sighting says who recorded it and when, and is never edited", is_honest)
+
+    is_own_pitch =
+      pitches.all_new_values(before.pitches, pitch => pitch.rep_id, id => id == tx.user_id)
+    tx.guard_rule("nobody pitches in someone else's name", is_own_pitch)
+
+    only_endings = pitches.all_changes(before.pitches, (_, old_pitch, new_pitch) => {
+      was = old_pitch else return true
+      now = new_pitch else return false
+      (now.tap_id, now.beer_id, now.rep_id, now.opened)
+          == (was.tap_id, was.beer_id, was.rep_id, was.opened)
+        and (was.rep_id == tx.user_id or is_manager)
+    })
+
+    tx.guard_rule("only a pitch's result changes, and only by its rep or a manager", only_endings)
+
+    only_own_terms = terms.all_changes(before.terms, (_, old_terms, new_terms) => {
+      old_terms is none and new_terms?.owner == tx.user_id
+    })
+
+    tx.guard_rule("terms belong to whoever offered them, and never change", only_own_terms)
   }
 
   // These are about how rows agree, so a new release also tests them on the rows that it starts
   // with.
   fn invariants(before: State, after: State, edit checks: saved_state.Checks) {
-    State { pubs, beers, taps, sightings, .. } = after
+    State { pubs, beers, taps, sightings, pitches, .. } = after
+
+    one_open_pitch = pitches.all_changes(before.pitches, (_, _, new_pitch) => {
+      pitch = new_pitch else return true
+      pitch.ending is not none or pitches.count_by(it => it.open, pitch.tap_id) <= 1
+    })
+
+    checks.guard_rule("a tap never has two open pitches", one_open_pitch)
+
+    only_our_beers = pitches.all_new_values(
+      before.pitches,
+      pitch => pitch.beer_id,
+      id => after.is_ours(id),
+    )
+      and beers.all_changes(
+        before.beers,
+        (id, _, _) => after.is_ours(id) or pitches.count_by(it => it.beer, id) == 0,
+      )
+    checks.guard_rule("only our own beers are pitched", only_our_beers)
 
     has_pub = taps.all_new_values(before.taps, tap => tap.pub_id, id => pubs.has(id))
       and pubs.all_changes(

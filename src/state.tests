@@ -2,12 +2,14 @@
 // would notice if a rule were weakened or removed.
 
 import time { Date }
+import ./rows { Ending }
 
 const manager = Role.manager.rank()
 const today = Date { year: 1970, month: 1, day: 1 }
 const last_year = Date { year: 1969, month: 1, day: 1 }
 
-// We brew Curlew, and a rival brews Crown, which is on the Fleece's only tap.
+// We brew Curlew, and a rival brews Crown, which is on the Fleece's only tap. Ann has an open
+// pitch for that.
 fn sample_book() -> State {
   var book = State {}
   book.beers.insert("curlew", Beer { name: "Curlew", brewer: :us })
@@ -15,7 +17,20 @@ fn sample_book() -> State {
   book.pubs.insert("fleece", Pub { name: "The Fleece", town: "Otley" })
   book.taps.insert("tap", Tap { pub_id: "fleece", number: 1 })
   book.sightings.insert(("tap", "1"), sighting("ann", "crown"))
+  book.pitches.insert("anns", pitch_by("ann"))
+  book.terms.insert("anns", Private("ann", Terms { text: "£80 a cask" }))
   book
+}
+
+fn pitch_by(rep_id: Str) -> Pitch {
+  Pitch { tap_id: "tap", beer_id: "curlew", rep_id, opened: today }
+}
+
+fn declined(pitch: Pitch) -> Pitch {
+  Pitch {
+    ..pitch,
+    ending: Ending { outcome: :declined, record_id: "2", day: today, against_id: none },
+  }
 }
 
 fn sighting(recorded_by: Str, beer_id: Str) -> Sighting {
@@ -65,4 +80,37 @@ test "no row refers to a pub or a beer that isn't in the book" {
   expect not is_allowed("ann", book => book.taps.put("2", Tap { pub_id: "bull", number: 1 }))
   expect not is_allowed("max", manager, book => book.beers.remove("crown"))
   expect not is_allowed("ann", book => book.sightings.put(("tap", "2"), sighting("ann", "mild")))
+}
+
+test "a tap never has two open pitches" {
+  expect is_allowed("bo", book => book.pitches.put("bos", declined(pitch_by("bo"))))
+  rep_id = each("ann", "bo")
+  expect not is_allowed(rep_id, manager, book => book.pitches.put("second", pitch_by(rep_id)))
+}
+
+test "nobody pitches in someone else's name" {
+  expect not is_allowed("max", manager, book => book.pitches.put("bos", declined(pitch_by("bo"))))
+}
+
+test "only a pitch's result changes, and only by its rep or a manager" {
+  closed = declined(pitch_by("ann"))
+  expect is_allowed("ann", book => book.pitches.put("anns", closed))
+  expect is_allowed("max", manager, book => book.pitches.put("anns", closed))
+  expect not is_allowed("bo", book => book.pitches.put("anns", closed))
+  expect not is_allowed("max", manager, book => book.pitches.put("anns", pitch_by("max")))
+  expect not is_allowed("ann", book => book.pitches.remove("anns"))
+}
+
+test "only our own beers are pitched" {
+  for_a_rival = declined(Pitch { ..pitch_by("bo"), beer_id: "crown" })
+  expect not is_allowed("bo", book => book.pitches.put("bos", for_a_rival))
+  sold = Beer { name: "Curlew", brewer: :rival("Northgate") }
+  expect not is_allowed("max", manager, book => book.beers.put("curlew", sold))
+}
+
+test "terms belong to whoever offered them, and never change" {
+  bos = Private("bo", Terms { text: "A free cask" })
+  expect is_allowed("bo", book => book.terms.put("bos", bos))
+  expect not is_allowed("ann", book => book.terms.put("bos", bos))
+  expect not is_allowed("bo", book => book.terms.put("anns", bos))
 }

@@ -3,10 +3,22 @@ import calls
 import server/backend { Tx, User }
 import ./access
 import ./beers { ShownBeer, TypedBeer }
+import ./pitches { ShownPitch }
 import ./rows { ShortText, Sighting, Tap, TapNumber }
 import ./state { State }
 
-pub data ShownTap { key id: Text, number: Int, place: Text, beer: ShownBeer? }
+// What a rep goes by when they pitch or visit. Their screen may be out of date, so the page sends
+// this back, and is refused if the beer has changed since.
+pub data TapState { key id: Text, beer_id: Text? }
+
+pub data ShownTap {
+  key id: Text,
+  state: TapState,
+  number: Int,
+  place: Text,
+  beer: ShownBeer?,
+  pitch: ShownPitch?,  // the one that's open
+}
 
 // The ids of a pub's taps, in the order of their numbers.
 pub fn ids_at(db: State, pub_id: Str) -> List<Text> {
@@ -20,11 +32,21 @@ pub fn latest(db: State, tap_id: Str) -> (Text, Sighting) {
   (id, sighting)
 }
 
+pub fn state_of(db: State, id: Str) -> TapState {
+  TapState { id, beer_id: latest(db, id).1.beer_id }
+}
+
 fn shown(db: State, user: User, id: Str) -> ShownTap {
   tap = access.tap(db, user, id)
-  (_, sighting) = latest(db, id)
-  beer = sighting.beer_id.map(beer_id => beers.shown(db, beer_id))
-  ShownTap { id, number: tap.number, place: tap.place, beer }
+  state = state_of(db, id)
+  ShownTap {
+    id,
+    number: tap.number,
+    place: tap.place,
+    beer: state.beer_id.map(beer_id => beers.shown(db, beer_id)),
+    pitch: pitches.open_for(db, id).map(((pitch_id, _)) => pitches.shown(db, user, pitch_id)),
+    state,
+  }
 }
 
 export query at_pub(user: User, db: State, pub_id: Text) -> List<ShownTap> {

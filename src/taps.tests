@@ -12,6 +12,11 @@ pub fn add_tap(client: TestClient, pub_id: Str, number: TapNumber, beer: ShortTe
   client.send(Server.taps.add(pub_id, number, TypedBeer { beer }))
 }
 
+pub fn tap_at(client: TestClient, pub_id: Str, number: Int) -> ShownTap {
+  listed = client.send(Server.taps.at_pub(pub_id))
+  copy (listed.first_where(tap => tap.number == number) else panic("not listed"))
+}
+
 test "a rep works along the bar, adding our beer, a new rival's and an empty tap" with test_tabs {
   play(() => {
     (ann, _) = (rep("Ann"), add_our_beer(signed_in("manager"), "Curlew"))

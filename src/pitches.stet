@@ -1,0 +1,136 @@
+// Pitching one of our beers for a tap, and recording the result.
+import calls { Seen }
+import time { Date }
+import server/backend { Tx, User }
+import server/private_rows { Private }
+import ./access
+import ./account
+import ./beers { ShownBeer }
+import ./rows { Ending, Note, Outcome, Pitch, ShortText, Sighting, Terms }
+import ./state { State }
+import ./taps { TapState }
+
+// What a result depends on. The page sends this back, in case its screen is out of date.
+pub data PitchState { key id: Text, ending_id: Text?, against_id: Text? }
+
+pub data ShownPitch {
+  key id: Text,
+  state: PitchState,
+  beer: Text,
+  against: ShownBeer?,
+  rep: Text,
+  opened: Date,
+  terms: Text?,  // This is none if the user may not see them.
+  may_decide: Bool,
+}
+
+// A tap's open pitch, and its id.
+pub fn open_for(db: State, tap_id: Str) -> (Text, Pitch)? {
+  db.pitches.all_with_key(it => it.open, tap_id).to_list().first().map(found => copy found)
+}
+
+fn state_of(db: State, id: Str, pitch: Pitch) -> PitchState {
+  if pitch.ending is some(ending) {
+    return PitchState { id, ending_id: ending.record_id, against_id: ending.against_id }
+  }
+
+  PitchState { id, ending_id: none, against_id: taps.state_of(db, pitch.tap_id).beer_id }
+}
+
+pub fn shown(db: State, user: User, id: Str) -> ShownPitch {
+  pitch = access.pitch(db, user, id)
+  state = state_of(db, id, pitch)
+  ShownPitch {
+    id,
+    beer: beers.shown(db, pitch.beer_id).name,
+    against: state.against_id.map(beer_id => beers.shown(db, beer_id)),
+    rep: account.name_of(db, pitch.rep_id),
+    opened: pitch.opened,
+    terms: terms_of(db, user, id),
+    may_decide: access.may_decide(user, pitch),
+    state,
+  }
+}
+
+fn terms_of(db: State, user: User, id: Str) -> Text? {
+  stored = try db.terms.get(id)
+  Text((try access.terms(user, stored)).text)
+}
+
+export mutation open(
+  user: User,
+  edit db: State,
+  edit tx: Tx,
+  tap: Seen<TapState>,
+  beer_id: Text,
+  terms: Note = "",
+) -> Text {
+  tap_id = tap.value.id
+  _ = access.tap(db, user, tap_id)
+  check_is_free(db, tap_id)
+  tap.check_unchanged(
+    taps.state_of(db, tap_id),
+    "The beer on this tap has just changed. Look again.",
+  )
+  if not db.is_ours(beer_id) {
+    fail calls.invalid("Choose one of our own beers.", field: "beer_id")
+  }
+
+  check_not_pouring(db, tap_id, beer_id)
+
+  id = tx.new_id()
+  db.pitches.insert(id, Pitch {
+    tap_id,
+    beer_id,
+    rep_id: tx.user_id,
+    opened: db.settings.today(tx.now),
+  })
+
+  db.terms.insert(id, Private(tx.user_id, Terms { text: terms }))
+  id
+}
+
+fn check_is_free(db: State, tap_id: Str) {
+  if db.pitches.count_by(it => it.open, tap_id) == 0 { return }
+  (_, other) = open_for(db, tap_id) else panic("it has just been counted")
+  fail calls.invalid("{account.name_of(db, other.rep_id)} already has an open pitch for this tap.")
+}
+
+fn check_not_pouring(db: State, tap_id: Str, beer_id: Str) {
+  if taps.state_of(db, tap_id).beer_id == beer_id {
+    fail calls.invalid("{beers.shown(db, beer_id).name} is already on this tap.")
+  }
+}
+
+// A result is always dated today, so that nobody can give a win a head start.
+export mutation decide(
+  user: User,
+  edit db: State,
+  edit tx: Tx,
+  seen: Seen<PitchState>,
+  outcome: Outcome,
+  remark: ShortText = "",
+) {
+  id = seen.value.id
+  pitch = access.pitch_to_decide(db, user, id)
+  if pitch.ending is not none { fail calls.invalid("This pitch already has a result.") }
+  state = state_of(db, id, pitch)
+  seen.check_unchanged(state, "The beer on this tap has just changed. Look again.")
+
+  (record_id, day) = (tx.new_id(), db.settings.today(tx.now))
+  if outcome is :won {
+    check_not_pouring(db, pitch.tap_id, pitch.beer_id)
+    sighting = Sighting {
+      beer_id: pitch.beer_id,
+      day,
+      recorded_on: day,
+      recorded_by: tx.user_id,
+      pitch_id: id,
+    }
+
+    db.sightings.insert((pitch.tap_id, record_id), sighting)
+  }
+
+  ending = Ending { outcome, record_id, day, against_id: state.against_id, remark }
+  db.pitches.put(id, Pitch { ..pitch, ending })
+}
