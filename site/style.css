@@ -48,3 +48,7 @@ h1 { font-size: 1.9rem }
 .add-tap button { display: grid; place-content: center; justify-items: center; gap: 0.4rem; min-height: 6.25rem; border: 1px dashed var(--input); border-radius: var(--radius); color: var(--muted-foreground) }
 .add-tap button:hover { background: var(--muted); color: var(--foreground) }
 .pair { display: grid; grid-template-columns: 6rem 1fr; gap: 0.75rem }
+.bar dialog { text-align: start; font-size: var(--font-size) }
+.choices { display: grid; gap: 0.4rem }
+.choices label { padding: 0.6rem 0.75rem; border: 1px solid var(--border); border-radius: var(--radius); cursor: pointer }
+.choices label:has(:checked) { border-color: var(--primary); background: var(--selected) }

@@ -8,6 +8,7 @@ import ./account
 import ./beers { ShownBeer }
 import ./rows { Ending, Note, Outcome, Pitch, ShortText, Sighting, Terms }
 import ./state { State }
+import ./story { Stakes }
 import ./taps { TapState }
 
 // What a result depends on. The page sends this back, in case its screen is out of date.
@@ -18,6 +19,7 @@ pub data ShownPitch {
   state: PitchState,
   beer: Text,
   against: ShownBeer?,
+  stakes: Stakes,
   rep: Text,
   opened: Date,
   terms: Text?,  // This is none if the user may not see them.
@@ -44,6 +46,7 @@ pub fn shown(db: State, user: User, id: Str) -> ShownPitch {
     id,
     beer: beers.shown(db, pitch.beer_id).name,
     against: state.against_id.map(beer_id => beers.shown(db, beer_id)),
+    stakes: story.stakes(db, pitch.tap_id),
     rep: account.name_of(db, pitch.rep_id),
     opened: pitch.opened,
     terms: terms_of(db, user, id),

@@ -1,6 +1,7 @@
 import calls { ExportCall }
 import tasks
-import server/scenarios { TestClient }
+import test_tabs { css }
+import server/scenarios { TestClient, wait }
 import ./beers { beer_id, set_brewer }
 import ./helpers { brewery }
 import ./main { play }
@@ -108,5 +109,75 @@ test "the terms of a pitch are shown to its rep and to managers, and not to anot
       it => tap_at(it, b.fleece, 1).pitch?.terms else "hidden"
     )
     expect terms == ["£80 a cask", "£80 a cask", "hidden"]
+  })
+}
+
+// ## Through the page
+
+test "a rep pitches for a rival's tap and wins it, and it waits for a check" with test_tabs {
+  play(() => {
+    b = brewery()
+    tab = b.ann.open_tab("/pubs/{b.fleece}")
+    tab.click("Pitch for tap 1")
+    expect tab.is_visible("A win would take this tap from Crown, by Northgate.")
+    expect tab.texts(css("dialog option")) == ["Choose…", "Curlew", "Drover"]
+    tab.type("Our beer", "Curlew")
+    tab.type("Terms offered", "£80 a cask")
+    tab.click("Open pitch")
+
+    others = b.bo.open_tab("/pubs/{b.fleece}")
+    expect others.is_visible("Ann is pitching Curlew")
+    expect not others.is_visible("Pitch for tap 1")
+      and not others.is_visible("Record result for tap 1")
+
+    tab.click("Record result for tap 1")
+    expect tab.is_visible("Terms: £80 a cask")
+    tab.click("Won: Curlew is on the tap")
+    tab.click("Save result")
+    expect tab.texts(css(".clip strong")) == ["Curlew", "Drover", "Acorn", "Empty"]
+    expect tab.texts(css(".tap .badge")) == ["Check from Mar 29"]
+  })
+}
+
+test "a rep is warned that a swap or an empty tap gains nothing, and neither waits" with test_tabs {
+  play(() => {
+    b = brewery()
+    tab = b.ann.open_tab("/pubs/{b.fleece}")
+    tab.click("Pitch a swap for tap 2")
+    expect tab.is_visible("This would push out our own Drover, so it gains nothing.")
+    expect tab.texts(css("dialog option")) == ["Choose…", "Curlew"]
+    tab.click("Cancel")
+    tab.click("Pitch for tap 4")
+    expect tab.is_visible("This tap is empty, and wasn't a rival's, so it gains nothing from them.")
+
+    for number in [2, 4] { win(b.ann, b.fleece, number, "Curlew") }
+    tab.reload()
+    expect tab.texts(css(".clip strong")) == ["Crown", "Curlew", "Acorn", "Curlew"]
+    expect tab.count(css(".tap .badge")) == 0
+  })
+}
+
+test "a rep whose pitch arrives second is told whose it is" with test_tabs {
+  play(() => {
+    b = brewery()
+    tab = b.bo.open_tab("/pubs/{b.fleece}")
+    tab.click("Pitch for tap 1")
+    tab.type("Our beer", "Drover")
+    pitch(b.ann, b.fleece, 1, "Curlew")
+    tab.click("Open pitch")
+    expect tab.is_visible("Ann already has an open pitch for this tap.")
+  })
+}
+
+test "a pitch is opened once, whatever the network does" with test_tabs {
+  play(() => {
+    b = brewery()
+    tab = b.ann.open_tab("/pubs/{b.fleece}")
+    tab.click("Pitch for tap 1")
+    tab.type("Our beer", "Curlew")
+    tab.set_network(each(:lost_request(1), :lost_reply(1), :repeat(5s)))
+    tab.click("Open pitch")
+    wait(45s)
+    expect tab.is_visible("Ann is pitching Curlew") and tab.count(css("dialog")) == 0
   })
 }

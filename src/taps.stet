@@ -1,15 +1,20 @@
 // A pub's taps, and what each is pouring.
 import calls
+import time { Date }
 import server/backend { Tx, User }
 import ./access
 import ./beers { ShownBeer, TypedBeer }
 import ./pitches { ShownPitch }
 import ./rows { ShortText, Sighting, Tap, TapNumber }
 import ./state { State }
+import ./story { Stakes }
 
 // What a rep goes by when they pitch or visit. Their screen may be out of date, so the page sends
 // this back, and is refused if the beer has changed since.
 pub data TapState { key id: Text, beer_id: Text? }
+
+// Where a tap's latest win has got to.
+pub type WinProgress = no_win | waiting(due: Date) | counted(on: Date)
 
 pub data ShownTap {
   key id: Text,
@@ -17,6 +22,8 @@ pub data ShownTap {
   number: Int,
   place: Text,
   beer: ShownBeer?,
+  progress: WinProgress,
+  stakes: Stakes,
   pitch: ShownPitch?,  // the one that's open
 }
 
@@ -36,6 +43,15 @@ pub fn state_of(db: State, id: Str) -> TapState {
   TapState { id, beer_id: latest(db, id).1.beer_id }
 }
 
+pub fn progress_of(db: State, id: Str) -> WinProgress {
+  move = story.standing(story.moves_of(db, id)) else return :no_win
+  match move.kind {
+    :won => :waiting(story.due_date(db, move))
+    :counted => :counted(move.day)
+    else => :no_win
+  }
+}
+
 fn shown(db: State, user: User, id: Str) -> ShownTap {
   tap = access.tap(db, user, id)
   state = state_of(db, id)
@@ -44,6 +60,8 @@ fn shown(db: State, user: User, id: Str) -> ShownTap {
     number: tap.number,
     place: tap.place,
     beer: state.beer_id.map(beer_id => beers.shown(db, beer_id)),
+    progress: progress_of(db, id),
+    stakes: story.stakes(db, id),
     pitch: pitches.open_for(db, id).map(((pitch_id, _)) => pitches.shown(db, user, pitch_id)),
     state,
   }

@@ -1,5 +1,6 @@
 // One pub.
 import icons { Icon }
+import ../../src/policy
 import ../../src/pubs
 import ../../src/taps
 import ./layout { Shell }
@@ -10,6 +11,7 @@ import ./tap_form { NewTapDialog }
 view PubScreen(id: Text) at "/pubs/{id}" in Shell {
   live details = await Server.pubs.details(id)
   live at_pub = await Server.taps.at_pub(id)
+  live today = await Server.policy.today()
   var is_editing = false
   var is_adding_tap = false
 
@@ -26,7 +28,7 @@ view PubScreen(id: Text) at "/pubs/{id}" in Shell {
   </header>
   if not @details.notes.is_blank() { <p class="note">{@details.notes}</p> }
   <ul class="bar" aria-label="Taps">
-    for tap in @at_pub { <TapCard tap={tap}/> }
+    for tap in @at_pub { <TapCard tap={tap} today={@today}/> }
     <li class="add-tap">
       <button class="plain" on.click={@is_adding_tap = true}>
         <Icon name={icons.plus}/>"Add a tap"

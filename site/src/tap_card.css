@@ -56,3 +56,6 @@
 
 .facts h3 { font: 600 0.9rem / 1.3 var(--font-sans); overflow-wrap: anywhere }
 .facts h3 small { color: var(--muted-foreground); font-weight: 400 }
+.pitching { display: grid; justify-items: center; gap: 0.4rem; margin-top: auto; padding-top: 0.2rem }
+.open-pitch { color: var(--muted-foreground); overflow-wrap: anywhere }
+.open-pitch b { color: var(--foreground) }

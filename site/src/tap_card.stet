@@ -1,7 +1,12 @@
 // One tap, drawn as a hand pump with its clip.
-import ../../src/taps { ShownTap }
+import time { Date }
+import ../../src/taps { ShownTap, WinProgress }
+import ./pitch_forms { PitchDialog, ResultButton }
+import ./words { short_date }
 
-pub view TapCard(tap: ShownTap) {
+pub view TapCard(tap: ShownTap, today: Date) {
+  var is_pitching = false
+
   <li
     class="tap"
     data-holder={
@@ -18,6 +23,35 @@ pub view TapCard(tap: ShownTap) {
         "Tap {tap.number}"
         if not tap.place.is_blank() { <small>" {tap.place}"</small> }
       </h3>
+      <Progress progress={tap.progress} today={today}/>
+      <div class="pitching">
+        if tap.pitch is some(pitch) {
+          <p class="open-pitch">"{pitch.rep} is pitching " <b>{pitch.beer}</b></p>
+          if pitch.may_decide {
+            <ResultButton key={pitch.id} pitch={pitch} label="Record result for tap {tap.number}"/>
+          }
+        } else {
+          label = if tap.stakes is :swap { "Pitch a swap" } else { "Pitch" }
+          <button
+            class="small"
+            class.ghost={tap.stakes is :swap}
+            aria-label="{label} for tap {tap.number}"
+            on.click={@is_pitching = true}
+          >
+            {label}
+          </button>
+        }
+      </div>
     </div>
+    if @is_pitching { <PitchDialog tap={tap} on.close={@is_pitching = false}/> }
   </li>
+}
+
+pub view Progress(progress: WinProgress, today: Date) {
+  match progress {
+    :no_win => {}
+    :waiting(due) if due <= today => <span class="badge warning">"Check due"</span>
+    :waiting(due) => <span class="badge hue-1">"Check from {short_date(due, today)}"</span>
+    :counted(day) => <span class="badge success">"Counted {short_date(day, today)}"</span>
+  }
 }

@@ -1,0 +1,107 @@
+// The dialogs that open a pitch and record its result.
+import calls
+import widgets/dialog
+import widgets/toasts
+import ../../src/beers { ShownBeer }
+import ../../src/pitches { ShownPitch }
+import ../../src/story { Stakes }
+import ../../src/taps { ShownTap }
+import ./layout { Field }
+
+pub view PitchDialog(tap: ShownTap, on.close) {
+  live known = Server.beers.list()
+  live offered = (@known else []).filter(beer => beer.rival is none and beer.id != tap.beer?.id)
+  live decision = calls.deciding_on(tap.state)
+
+  <dialog.Dialog aria-label="Pitch for tap {tap.number}" on.close={on.close()}>
+    <form
+      key={tap.id}
+      on.submit={
+        _ = await Server.pitches.open(@decision.seen, form)
+        form.reset()
+        on.close()
+      }
+    >
+      <h2>"Pitch for tap {tap.number}"</h2>
+      <StakesNotice stakes={tap.stakes} against={tap.beer}/>
+      <label>
+        "Our beer"
+        <select name="beer_id" required>
+          <option value="">"Choose…"</option>
+          for beer in @offered { <option value={beer.id}>{beer.name}</option> }
+        </select>
+      </label>
+      if @known is not none and @offered.is_empty() {
+        <p class="muted">
+          "There's no beer of ours to offer. A sales manager can add one under Beers."
+        </p>
+      }
+      <label>
+        "Terms offered"
+        <textarea name="terms" placeholder="Only you and the managers see these."></textarea>
+      </label>
+      <footer>
+        <button type="button" on.click={on.close()}>"Cancel"</button>
+        <button class="primary">"Open pitch"</button>
+      </footer>
+    </form>
+  </dialog.Dialog>
+}
+
+// The button that records a pitch's result, with its dialog.
+pub view ResultButton(pitch: ShownPitch, label: Str) {
+  live decision = calls.deciding_on(pitch.state)
+  var is_open = false
+
+  <button class="small" aria-label={label} on.click={@is_open = true}>"Record result"</button>
+  if @is_open {
+    <dialog.Dialog aria-label="How did it go?" on.close={@is_open = false}>
+      <form
+        key={pitch.id}
+        on.submit={
+          await Server.pitches.decide(@decision.seen, form)
+          toasts.show("The result is in the book.", kind: :success)
+        }
+      >
+        <h2>"How did it go?"</h2>
+        <ResultFields pitch={pitch}/>
+        <footer>
+          <button type="button" on.click={@is_open = false}>"Cancel"</button>
+          <button class="primary">"Save result"</button>
+        </footer>
+      </form>
+    </dialog.Dialog>
+  }
+}
+
+view ResultFields(pitch: ShownPitch) {
+  <StakesNotice stakes={pitch.stakes} against={pitch.against}/>
+  if pitch.terms is some(terms) and not terms.is_blank() {
+    <p class="note muted">"Terms: {terms}"</p>
+  }
+  <fieldset name="outcome" class="choices">
+    <label>
+      <input type="radio" name="outcome" value="won" required/>"Won: {pitch.beer} is on the tap"
+    </label>
+    <label><input type="radio" name="outcome" value="declined"/>"They said no"</label>
+    <label><input type="radio" name="outcome" value="withdrawn"/>"Withdrawn"</label>
+  </fieldset>
+  <Field label="A word for the next rep" name="remark"/>
+}
+
+view StakesNotice(stakes: Stakes, against: ShownBeer?) {
+  match (stakes, against) {
+    (:gain, some(beer)) => <p class="alert success">
+      "A win would take this tap from {beer.name}, by {beer.rival else ""}."
+    </p>
+    (:gain, none) => <p class="alert success">
+      "This tap is empty, but a rival had it last, so a win could count."
+    </p>
+    (:swap, _) => <p class="alert warning">
+      "This would push out our own {against?.name else "beer"}, so it gains nothing."
+    </p>
+    (:fill, _) => <p class="alert">
+      "This tap is empty, and wasn't a rival's, so it gains nothing from them."
+    </p>
+  }
+}
