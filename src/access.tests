@@ -9,6 +9,7 @@ import ./people { invited, rep }
 import ./pitches { pitching, win }
 import ./pubs { add_pub }
 import ./taps { add_tap }
+import ./visits { visit }
 
 // This fails if a user can see or change what's another's, or use what's only for managers. It
 // finds each export by itself. Reps share one book, so that's what is listed as shared.
@@ -21,6 +22,7 @@ test "each route keeps users apart" with scenarios {
     :shared("/_calls/policy/*"),
     :shared("/_calls/pubs/*"),
     :shared("/_calls/taps/*"),
+    :shared("/_calls/visits/log"),
   ])
 }
 
@@ -80,6 +82,7 @@ fn set_up_users(name: Str) -> Customer {
 fn fill_round(user: TestClient, manager: TestClient, name: Str) {
   (venue, _) = (add_pub(user, "The {name}"), add_our_beer(manager, "{name} ale"))
   for number in 1..=3 { _ = add_tap(user, venue, number, "") }
+  visit(user, venue)
   win(user, venue, 1, "{name} ale")
   pitches.pitch(user, venue, 2, "{name} ale", "terms from {name}")
 }

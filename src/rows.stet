@@ -64,7 +64,8 @@ pub data Sighting {
   day: Date,
   recorded_on: Date,
   recorded_by: Text,
-  pitch_id: Text? = none,  // the pitch that this won
+  pitch_id: Text? = none,             // the pitch that this won
+  waiting_days: WaitingDays? = none,  // A visit's has the period that was then in force.
 } where day <= recorded_on
 
 // ## Pitches
@@ -97,6 +98,17 @@ pub PitchIndexes is store.Indexes<Text, Pitch> {
 
 // The price or the deal that a pitch offers.
 pub data Terms { text: Note }
+
+// ## Visits
+
+// Its sightings are saved under its own id.
+pub data Visit { pub_id: Text, rep_id: Text, day: Date, note: Note = "" }
+
+pub data VisitIndexes { venue: store.Index<Text> }
+
+pub VisitIndexes is store.Indexes<Text, Visit> {
+  fn add_keys(edit self, _id: Text, visit: Visit) { @venue.add(visit.pub_id) }
+}
 
 // ## Settings
 

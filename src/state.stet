@@ -7,7 +7,7 @@ import server/store
 import ./roles { Role }
 import ./rows {
   Beer, BeerIndexes, Pitch, PitchIndexes, Pub, PubIndexes, Settings, Sighting, Tap, TapIndexes,
-  Terms, UserName,
+  Terms, UserName, Visit, VisitIndexes,
 }
 
 // A table's key is an id, unless its comment says otherwise.
@@ -24,11 +24,19 @@ pub type State {
   pub sightings: store.Table<(Text, Text), Sighting> = store.Table(),
   pub pitches: store.Table<Text, Pitch, store.InMemory, PitchIndexes> = store.Table(),
   pub terms: store.Table<Text, Private<Terms>> = store.Table(),  // by the pitch's id
+  pub visits: store.Table<Text, Visit, store.InMemory, VisitIndexes> = store.Table(),
 }
 
 pub State is store.Tables
 
 pub fn State.is_ours(self, beer_id: Str) -> Bool { @beers.get(beer_id)?.brewer == some(:us) }
+
+fn State.is_won_on_visit_by(self, pitch: Pitch, user_id: Str) -> Bool {
+  ending = pitch.ending else return false
+  ending.outcome is :won
+    and @visits.get(ending.record_id)?.rep_id == user_id
+    and @sightings.get((pitch.tap_id, ending.record_id))?.beer_id == pitch.beer_id
+}
 
 pub const database = saved_state.Database<State>.new()
 
@@ -51,7 +59,7 @@ pub State is saved_state.Stored {
   // saved.
   fn rules(before: State, after: State, edit tx: saved_state.Tx) {
     // A new table won't compile until it's listed here.
-    State { settings, names, pubs: _, beers, taps: _, sightings, pitches, terms } = after
+    State { settings, names, pubs: _, beers, taps: _, sightings, pitches, terms, visits } = after
     is_manager = tx.role >= Role.manager.rank()
 
     tx.guard_rule("only a manager changes the settings", settings == before.settings or is_manager)
@@ -77,6 +85,22 @@ pub State is saved_state.Stored {
 
     tx.guard_rule("a sighting says who recorded it and when, and is never edited", is_honest)
 
+    is_by_a_visit = sightings.all_changes(before.sightings, ((_, id), _, new_sighting) => {
+      days = new_sighting?.waiting_days else return true
+      days == before.settings.waiting_days and visits.has(id) and not before.visits.has(id)
+    })
+
+    tx.guard_rule(
+      "only a new visit can confirm a win, and by the period that's in force",
+      is_by_a_visit,
+    )
+
+    is_own_visit = visits.all_changes(before.visits, (_, old_visit, new_visit) => {
+      old_visit is none and new_visit?.rep_id == tx.user_id
+    })
+
+    tx.guard_rule("nobody logs a visit in someone else's name, or changes one", is_own_visit)
+
     is_own_pitch =
       pitches.all_new_values(before.pitches, pitch => pitch.rep_id, id => id == tx.user_id)
     tx.guard_rule("nobody pitches in someone else's name", is_own_pitch)
@@ -86,10 +110,15 @@ pub State is saved_state.Stored {
       now = new_pitch else return false
       (now.tap_id, now.beer_id, now.rep_id, now.opened)
           == (was.tap_id, was.beer_id, was.rep_id, was.opened)
-        and (was.rep_id == tx.user_id or is_manager)
+        and (was.rep_id == tx.user_id
+          or is_manager
+          or (was.ending is none and after.is_won_on_visit_by(now, tx.user_id)))
     })
 
-    tx.guard_rule("only a pitch's result changes, and only by its rep or a manager", only_endings)
+    tx.guard_rule(
+      "only a pitch's result changes, and only by its rep, a manager or a visit",
+      only_endings,
+    )
 
     only_own_terms = terms.all_changes(before.terms, (_, old_terms, new_terms) => {
       old_terms is none and new_terms?.owner == tx.user_id

@@ -2,7 +2,7 @@
 // would notice if a rule were weakened or removed.
 
 import time { Date }
-import ./rows { Ending }
+import ./rows { Ending, WaitingDays }
 
 const manager = Role.manager.rank()
 const today = Date { year: 1970, month: 1, day: 1 }
@@ -24,6 +24,11 @@ fn sample_book() -> State {
 
 fn pitch_by(rep_id: Str) -> Pitch {
   Pitch { tap_id: "tap", beer_id: "curlew", rep_id, opened: today }
+}
+
+fn log_visit(edit book: State, rep_id: Str, beer_id: Str, waiting_days: WaitingDays = 28) {
+  book.visits.put("2", Visit { pub_id: "fleece", rep_id, day: today })
+  book.sightings.put(("tap", "2"), Sighting { ..sighting(rep_id, beer_id), waiting_days })
 }
 
 fn declined(pitch: Pitch) -> Pitch {
@@ -92,13 +97,21 @@ test "nobody pitches in someone else's name" {
   expect not is_allowed("max", manager, book => book.pitches.put("bos", declined(pitch_by("bo"))))
 }
 
-test "only a pitch's result changes, and only by its rep or a manager" {
+test "only a pitch's result changes, and only by its rep, a manager or a visit" {
   closed = declined(pitch_by("ann"))
   expect is_allowed("ann", book => book.pitches.put("anns", closed))
   expect is_allowed("max", manager, book => book.pitches.put("anns", closed))
   expect not is_allowed("bo", book => book.pitches.put("anns", closed))
   expect not is_allowed("max", manager, book => book.pitches.put("anns", pitch_by("max")))
   expect not is_allowed("ann", book => book.pitches.remove("anns"))
+
+  for beer_id in ["curlew", "crown"] {
+    expect (beer_id == "curlew") == is_allowed("bo", book => {
+      log_visit(edit book, "bo", beer_id)
+      ending = Ending { outcome: :won, record_id: "2", day: today, against_id: "crown" }
+      book.pitches.put("anns", Pitch { ..pitch_by("ann"), ending })
+    })
+  }
 }
 
 test "only our own beers are pitched" {
@@ -113,4 +126,17 @@ test "terms belong to whoever offered them, and never change" {
   expect is_allowed("bo", book => book.terms.put("bos", bos))
   expect not is_allowed("ann", book => book.terms.put("bos", bos))
   expect not is_allowed("bo", book => book.terms.put("anns", bos))
+}
+
+test "only a new visit can confirm a win, and by the period that's in force" {
+  expect is_allowed("bo", book => log_visit(edit book, "bo", "curlew"))
+  expect not is_allowed("bo", book => log_visit(edit book, "bo", "curlew", waiting_days: 1))
+  with_no_visit = Sighting { ..sighting("bo", "curlew"), waiting_days: 28 }
+  expect not is_allowed("bo", book => book.sightings.put(("tap", "2"), with_no_visit))
+}
+
+test "nobody logs a visit in someone else's name" {
+  anns = Visit { pub_id: "fleece", rep_id: "ann", day: today }
+  expect is_allowed("ann", book => book.visits.put("2", anns))
+  expect not is_allowed("max", manager, book => book.visits.put("2", anns))
 }

@@ -37,6 +37,7 @@ fn History.new(db: State, tap_id: Str) -> History {
       pouring: pouring(db, sighting.beer_id),
       day: sighting.day,
       recorded_on: sighting.recorded_on,
+      waiting_days: sighting.waiting_days.map(days => Int(days)),
     })
 
     history.ids.push(row.key().1)

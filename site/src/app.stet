@@ -11,6 +11,7 @@ import ./pubs_screen
 import ./reset_screens
 import ./rules_screen
 import ./sign_in { SignInForm }
+import ./visit_screen
 
 // The page's settings, which an ordinary app leaves as they are.
 const config = site.Config {}

@@ -25,6 +25,9 @@ view PubScreen(id: Text) at "/pubs/{id}" in Shell {
       </p>
     </hgroup>
     <button class="ghost" on.click={@is_editing = true}><Icon name={icons.pencil}/>"Edit"</button>
+    <a class="button primary" href="/pubs/{id}/visit">
+      <Icon name={icons.clipboard_check}/>"Log a visit"
+    </a>
   </header>
   if not @details.notes.is_blank() { <p class="note">{@details.notes}</p> }
   <ul class="bar" aria-label="Taps">

@@ -1,0 +1,110 @@
+// Logging what a visit found on each tap. This is the only thing that confirms a win or shows a
+// loss.
+import calls { Seen }
+import time { Date }
+import server/backend { Tx, User }
+import ./access
+import ./beers { TypedBeer }
+import ./pitches
+import ./rows { Ending, Note, ShortText, Sighting, Visit }
+import ./state { State }
+import ./story
+import ./taps { TapState }
+
+pub type Found = same | changed | empty | unchecked
+
+// `beer` and `brewery` are for a tap that has changed, and are as in a `TypedBeer`.
+pub data Finding { tap_id: Text, found: Found, beer: ShortText = "", brewery: ShortText = "" }
+
+// What a visit did to the net figure.
+pub data VisitResult { counted: Int, lost: Int }
+
+// A rep who says "still the same" means the beer that they were shown, so that has to be current.
+// Otherwise they could report a rival on a tap that a colleague has just won.
+export mutation log(
+  user: User,
+  edit db: State,
+  edit tx: Tx,
+  pub_id: Text,
+  seen: Seen<List<TapState>>,
+  day: Date,
+  findings: List<Finding>,
+  note: Note = "",
+) -> VisitResult {
+  _ = access.venue(db, user, pub_id)
+  tap_ids = taps.ids_at(db, pub_id)
+  seen.check_unchanged(
+    tap_ids.map(id => taps.state_of(db, id)),
+    "Someone has just changed this pub's taps. Check your answers, and save again.",
+  )
+  if day > db.settings.today(tx.now) {
+    fail calls.invalid("A visit can't be dated in the future.", field: "day")
+  }
+
+  visit_id = tx.new_id()
+  db.visits.insert(visit_id, Visit { pub_id, rep_id: tx.user_id, day, note })
+  for finding in findings {
+    if not tap_ids.has(finding.tap_id) {
+      fail calls.invalid("One of those taps isn't in this pub.")
+    }
+
+    if finding.found is not :unchecked { record(edit db, edit tx, visit_id, day, finding) }
+  }
+
+  moves = tap_ids.flat_map(id => story.moves_of(db, id)).filter(move => move.record_id == visit_id)
+  VisitResult {
+    counted: moves.count(it => it.kind is :counted),
+    lost: moves.count(it => it.kind is :lost),
+  }
+}
+
+fn record(edit db: State, edit tx: Tx, visit_id: Str, day: Date, finding: Finding) {
+  tap_id = finding.tap_id
+  (latest_id, latest) = taps.latest(db, tap_id)
+  if latest_id == visit_id { fail calls.invalid("A visit lists each tap once.") }
+  if day < latest.day {
+    number = db.taps.get(tap_id)?.number else panic("it's one of the pub's")
+    fail calls.invalid(
+      "Tap {number} has a later record than that. Change the date, or mark that tap as not checked.",
+      field: "day",
+    )
+  }
+
+  beer_id = beer_found(edit db, edit tx, finding, latest.beer_id)
+  pitch_id = if beer_id == latest.beer_id { none } else { pitch_won(db, tap_id, beer_id, day) }
+  db.sightings.insert((tap_id, visit_id), Sighting {
+    beer_id,
+    day,
+    recorded_on: db.settings.today(tx.now),
+    recorded_by: tx.user_id,
+    pitch_id,
+    waiting_days: db.settings.waiting_days,
+  })
+
+  id = pitch_id else return
+  ending = Ending { outcome: :won, record_id: visit_id, day, against_id: latest.beer_id }
+  _ = db.pitches.update(id, pitch => { pitch.ending = ending })
+}
+
+fn beer_found(edit db: State, edit tx: Tx, finding: Finding, before: Text?) -> Text? {
+  match finding.found {
+    :same | :unchecked => before
+    :empty => none
+    :changed => {
+      if finding.beer.is_blank() {
+        fail calls.invalid("Say which beer is on each tap that has changed.")
+      }
+
+      beers.find_or_add(edit db, edit tx, TypedBeer {
+        beer: finding.beer,
+        brewery: finding.brewery,
+      })
+    }
+  }
+}
+
+// Finding the pitched beer on the tap wins the pitch, whoever finds it, unless the beer came first.
+fn pitch_won(db: State, tap_id: Str, beer_id: Text?, day: Date) -> Text? {
+  (id, pitch) = try pitches.open_for(db, tap_id)
+  if beer_id == pitch.beer_id and pitch.opened <= day { id } else { none }
+}

@@ -1,0 +1,213 @@
+import calls { ExportCall }
+import tasks
+import test_tabs { css }
+import server/scenarios { TestClient, kill, start }
+import ./beers { beer_id, set_brewer }
+import ./helpers { brewery, march }
+import ./main { play }
+import ./pitches { end_pitch, pitch, win }
+import ./policy { set_wait }
+import ./pubs { add_pub }
+import ./taps { add_tap, tap_at }
+
+with scenarios
+
+// Each change is a tap's number and the beer that's on it, or "" if it's empty. The other taps are
+// as they were.
+pub fn visiting(
+  client: TestClient,
+  pub_id: Str,
+  changes: [(Int, ShortText)] = [],
+  on: Date? = none,
+) -> ExportCall<VisitResult> {
+  shown = client.send(Server.taps.at_pub(pub_id))
+  findings = shown.map(tap => match changes.first_where(change => change.0 == tap.number) {
+    none => Finding { tap_id: tap.id, found: :same }
+    some((_, beer)) => Finding {
+      tap_id: tap.id,
+      found: if beer == "" { :empty } else { :changed },
+      beer,
+    }
+  })
+
+  day = on else client.send(Server.policy.today())
+  Server.visits.log(pub_id, Seen.of(shown.map(tap => tap.state)), day, findings)
+}
+
+// Returns how many wins it counted, and how many losses it found.
+pub fn visit(
+  client: TestClient,
+  pub_id: Str,
+  changes: [(Int, ShortText)] = [],
+  on: Date? = none,
+) -> ignorable (Int, Int) {
+  outcome = client.send(visiting(client, pub_id, changes, on))
+  (outcome.counted, outcome.lost)
+}
+
+test "a win counts at the first visit past the wait, by anyone, and a swap never does" {
+  play(() => {
+    var b = brewery()
+    for number in [1, 2, 4] { win(b.ann, b.fleece, number, "Curlew") }
+    b.pass_days(27)
+    expect visit(b.ann, b.fleece) == (0, 0)
+    b.pass_days(1)
+    expect tap_at(b.ann, b.fleece, 1).progress == :waiting(march(29))
+    expect visit(b.bo, b.fleece) == (1, 0)
+    expect visit(b.ann, b.fleece) == (0, 0)
+    expect tap_at(b.ann, b.fleece, 1).progress == :counted(march(29))
+  })
+}
+
+test "a visit that finds a rival is a loss only if the tap had been ours" {
+  play(() => {
+    b = brewery()
+    win(b.ann, b.fleece, 1, "Curlew")
+    expect visit(b.bo, b.fleece, [(1, "Acorn"), (3, "Crown"), (4, "Crown")]) == (0, 0)
+    expect tap_at(b.ann, b.fleece, 1).progress == :no_win
+    expect visit(b.bo, b.fleece, [(2, "Crown")]) == (0, 1)
+  })
+}
+
+test "no choice of date shortens the wait" {
+  play(() => {
+    var b = brewery()
+    win(b.ann, b.fleece, 1, "Curlew")
+    expect visit(b.ann, b.fleece, on: march(2)) fails e
+      and e.message == "A visit can't be dated in the future."
+
+    // This one is written up late. It was too early for the first win, and it starts the second.
+    b.pass_days(30)
+    expect visit(b.ann, b.fleece, [(3, "Curlew")], on: march(2)) == (0, 0)
+    expect visit(b.ann, b.fleece) == (1, 0)
+    expect tap_at(b.ann, b.fleece, 3).progress == :waiting(march(31 + 28))
+    expect visit(b.ann, b.fleece, on: march(30)) fails e
+      and e.message.starts_with("Tap 1 has a later record")
+  })
+}
+
+test "a new waiting period moves the wins that are waiting, and leaves those that have counted" {
+  play(() => {
+    var b = brewery()
+    win(b.ann, b.fleece, 1, "Curlew")
+    b.pass_days(10)
+    win(b.ann, b.fleece, 3, "Curlew")
+    expect visit(b.ann, b.fleece) == (0, 0)
+    set_wait(b.manager, 7)
+    expect tap_at(b.ann, b.fleece, 1).progress == :waiting(march(8))
+    expect visit(b.ann, b.fleece) == (1, 0)
+
+    set_wait(b.manager, 60)
+    expect tap_at(b.ann, b.fleece, 1).progress == :counted(march(11))
+    expect tap_at(b.ann, b.fleece, 3).progress == :waiting(march(11 + 60))
+  })
+}
+
+test "finding the pitched beer wins the pitch, and finding another of ours makes it a swap" {
+  play(() => {
+    b = brewery()
+    for number in [1, 3] { pitch(b.ann, b.fleece, number, "Curlew") }
+    visit(b.bo, b.fleece, [(1, "Curlew"), (3, "Drover")])
+    expect tap_at(b.ann, b.fleece, 1).pitch is none
+    expect tap_at(b.ann, b.fleece, 3).pitch?.stakes == some(:swap)
+  })
+}
+
+test "a beer that was on before it was pitched doesn't win the pitch" {
+  play(() => {
+    var b = brewery()
+    b.pass_days(2)
+    pitch(b.ann, b.fleece, 1, "Curlew")
+    visit(b.bo, b.fleece, [(1, "Curlew")], on: march(2))
+    expect end_pitch(b.ann, b.fleece, 1, :won) fails e
+      and e.message == "Curlew is already on this tap."
+  })
+}
+
+test "a win over a beer that turns out to be ours stops being one" {
+  play(() => {
+    b = brewery()
+    win(b.ann, b.fleece, 1, "Curlew")
+    set_brewer(b.manager, beer_id(b.ann, "Crown"), :us)
+    expect tap_at(b.ann, b.fleece, 1).progress == :no_win
+  })
+}
+
+test "a visit from a screen that's out of date doesn't undo a colleague's win" {
+  play(() => {
+    b = brewery()
+    late = visiting(b.bo, b.fleece, [(1, "Crown")])
+    win(b.ann, b.fleece, 1, "Curlew")
+    expect b.bo.send(late) fails e
+      and e.message.starts_with("Someone has just changed this pub's taps.")
+  })
+}
+
+test "a visit can't report on another pub's tap, on one tap twice, or on a nameless beer" {
+  play(() => {
+    b = brewery()
+    seen = Seen.of(b.ann.send(Server.taps.at_pub(b.fleece)).map(tap => tap.state))
+    own = Finding { tap_id: tap_at(b.ann, b.fleece, 1).id, found: :same }
+    other = Finding { ..own, tap_id: add_tap(b.ann, add_pub(b.ann, "Bull"), 1, "Crown") }
+    for second in [
+      other,
+      copy own,
+      Finding { tap_id: tap_at(b.ann, b.fleece, 2).id, found: :changed },
+    ] {
+      expect b.ann.send(Server.visits.log(b.fleece, seen, march(1), [copy own, second])) fails e
+        and e.kind is :invalid
+    }
+  })
+}
+
+test "two reps who check a win at once count it once, and a restart keeps it" {
+  play(() => {
+    simulate(only: [], () => {
+      var b = brewery()
+      set_wait(b.manager, 1)
+      win(b.ann, b.fleece, 1, "Curlew")
+      b.pass_days(1)
+      (reps, call) = ([copy b.ann, copy b.bo], visiting(b.ann, b.fleece))
+      expect tasks.map_index(2, i => reps[i].send(call).counted).sum() == 1
+      kill()
+      start([])
+      expect tap_at(b.ann, b.fleece, 1).progress == :counted(march(2))
+    })
+  })
+}
+
+test "a rep has to answer for a waiting win, and is told what the visit did" with test_tabs {
+  play(() => {
+    var b = brewery()
+    win(b.ann, b.fleece, 1, "Curlew")
+    b.pass_days(30)
+    tab = b.bo.open_tab("/pubs/{b.fleece}")
+    expect tab.texts(css(".tap .badge")) == ["Check due"]
+    tab.click("Log a visit")
+    tab.click("Tap 2: New beer")
+    tab.type("What's on tap 2 now?", "Zenith")
+    tab.type("New to the book. Which rival brews it?", "Summit")
+    tab.click("Tap 3: Empty")
+    tab.click("Save visit")
+    expect tab.count(css(".field-error")) == 1
+
+    tab.click("Tap 1: No change")
+    tab.click("Save visit")
+    expect tab.is_visible("The visit is in the book. 1 win now counts. 1 tap lost to a rival.")
+    expect tab.texts(css(".clip strong")) == ["Curlew", "Zenith", "Empty", "Empty"]
+    expect tab.texts(css(".tap .badge")) == ["Counted Mar 31"]
+  })
+}
+
+test "a tap that wasn't checked isn't confirmed" with test_tabs {
+  play(() => {
+    var b = brewery()
+    win(b.ann, b.fleece, 1, "Curlew")
+    b.pass_days(30)
+    tab = b.bo.open_tab("/pubs/{b.fleece}/visit")
+    tab.click("Tap 1: Not checked")
+    tab.click("Save visit")
+    expect tab.is_visible("The visit is in the book.")
+      and tab.texts(css(".tap .badge")) == ["Check due"]
+  })
+}
