@@ -13,8 +13,8 @@ The brief is silent on these. Each says what the app does until the owner decide
 - Nobody sees or changes anything without signing in, and only a sales manager can invite someone.
 - Reps share one book. Each sees every pub, tap, beer, pitch, visit and figure, and can add and edit pubs, add taps and rivals' beers, pitch, and log visits anywhere.
 - The terms offered in a pitch are seen only by the rep who made it and by managers.
-- Only its rep or a manager records a pitch's result or reopens it. The exception is that anyone's visit wins the pitch if it finds the pitched beer on the tap.
-- Only whoever logged a visit, or a manager, can take it back.
+- Only its rep or a manager records a pitch's result. The exception is that anyone's visit wins the pitch if it finds the pitched beer on the tap.
+- Only whoever logged a visit or recorded a result, or a manager, can take it back.
 - Only a manager sets the waiting period, says which beers are ours, edits a beer, or sees people's email addresses.
 - Nobody pitches or logs a visit in someone else's name.
 
@@ -42,6 +42,6 @@ The brief is silent on these. Each says what the app does until the owner decide
 - A pitch is judged against what's on the tap when it's won, and not when it was opened.
 - A beer can't be pitched for a tap that already pours it.
 - A visit can be dated earlier than today, but not before the newest record of a tap that it checked.
-- A visit that's taken back stays in the pub's diary, struck out.
+- A visit that's taken back stays in the pub's diary, struck out. Taking back a result, or the visit that won a pitch, reopens that pitch, so it's refused if the tap now has another.
 - If a manager corrects whose a beer is, all the figures are worked out again. A beer that has been pitched stays ours.
 - A tap can be removed only while it has no pitches or visits, and a pub only while it has no taps or visits.

@@ -4,7 +4,7 @@ import calls
 import server/backend { User }
 import server/private_rows { Private }
 import ./roles { Role }
-import ./rows { Beer, Brewer, Pitch, Pub, Tap, Terms }
+import ./rows { Beer, Brewer, Pitch, Pub, Tap, Terms, Visit }
 import ./state { State }
 
 pub fn is_manager(user: User) -> Bool { user.role >= Role.manager.rank() }
@@ -42,6 +42,28 @@ pub fn pitch_to_decide(db: State, user: User, id: Str) -> Pitch {
     fail calls.forbidden("Only the rep who made this pitch, or a manager, can change its result.")
   }
 
+  saved
+}
+
+pub fn may_take_back(user: User, recorded_by: Str) -> Bool {
+  recorded_by == user.id or is_manager(user)
+}
+
+fn check_may_take_back(user: User, recorded_by: Str) {
+  if not may_take_back(user, recorded_by) {
+    fail calls.forbidden("Only whoever recorded that, or a manager, can take it back.")
+  }
+}
+
+pub fn pitch_to_reopen(db: State, user: User, id: Str) -> Pitch {
+  saved = pitch(db, user, id)
+  check_may_take_back(user, saved.ending?.recorded_by else saved.rep_id)
+  saved
+}
+
+pub fn visit_to_take_back(db: State, user: User, id: Str) -> Visit {
+  saved = db.visits.get(id) else fail calls.not_found("That visit isn't in the book.")
+  check_may_take_back(user, saved.rep_id)
   saved
 }
 

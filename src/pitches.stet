@@ -134,6 +134,14 @@ export mutation decide(
     db.sightings.insert((pitch.tap_id, record_id), sighting)
   }
 
-  ending = Ending { outcome, record_id, day, against_id: state.against_id, remark }
+  ending = Ending {
+    outcome,
+    record_id,
+    recorded_by: tx.user_id,
+    day,
+    against_id: state.against_id,
+    remark,
+  }
+
   db.pitches.put(id, Pitch { ..pitch, ending })
 }

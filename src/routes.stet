@@ -4,6 +4,8 @@ import server/http
 import ./account
 import ./account_mail
 import ./beers
+import ./corrections
+import ./diary
 import ./people
 import ./pitches
 import ./policy
@@ -24,6 +26,8 @@ pub fn config() -> http.Config {
 pub fn add(edit router: backend.Router) {
   account.add_routes(edit router)
   beers.add_routes(edit router)
+  corrections.add_routes(edit router)
+  diary.add_routes(edit router)
   people.add_routes(edit router)
   pitches.add_routes(edit router)
   policy.add_routes(edit router)

@@ -77,6 +77,7 @@ pub type Outcome = won | declined | withdrawn
 pub data Ending {
   outcome: Outcome,
   record_id: Text,
+  recorded_by: Text,
   day: Date,
   against_id: Text?,
   remark: ShortText = "",
@@ -101,8 +102,14 @@ pub data Terms { text: Note }
 
 // ## Visits
 
-// Its sightings are saved under its own id.
-pub data Visit { pub_id: Text, rep_id: Text, day: Date, note: Note = "" }
+// Its sightings are saved under its own id, until it's taken back.
+pub data Visit {
+  pub_id: Text,
+  rep_id: Text,
+  day: Date,
+  note: Note = "",
+  taken_back_by: Text? = none,
+}
 
 pub data VisitIndexes { venue: store.Index<Text> }
 

@@ -31,11 +31,14 @@ pub State is store.Tables
 
 pub fn State.is_ours(self, beer_id: Str) -> Bool { @beers.get(beer_id)?.brewer == some(:us) }
 
-fn State.is_won_on_visit_by(self, pitch: Pitch, user_id: Str) -> Bool {
-  ending = pitch.ending else return false
-  ending.outcome is :won
+// A rep may take back a result that they recorded, end their own pitch, or win anyone's by a visit.
+fn State.may_change_ending(self, was: Pitch, now: Pitch, user_id: Str) -> Bool {
+  if was.ending is some(earlier) { return now.ending is none and earlier.recorded_by == user_id }
+  ending = now.ending else return true
+  is_found_on_visit = ending.outcome is :won
     and @visits.get(ending.record_id)?.rep_id == user_id
-    and @sightings.get((pitch.tap_id, ending.record_id))?.beer_id == pitch.beer_id
+    and @sightings.get((now.tap_id, ending.record_id))?.beer_id == now.beer_id
+  ending.recorded_by == user_id and (was.rep_id == user_id or is_found_on_visit)
 }
 
 pub const database = saved_state.Database<State>.new()
@@ -95,11 +98,30 @@ pub State is saved_state.Stored {
       is_by_a_visit,
     )
 
+    only_newest = sightings.all_changes(
+      before.sightings,
+      ((tap_id, id), old_sighting, new_sighting) => {
+        removed = old_sighting else return true
+        new_sighting is not none
+          or ((removed.recorded_by == tx.user_id or is_manager)
+            and sightings.all().under(tap_id).after((tap_id, id)).count() == 0)
+      },
+    )
+    tx.guard_rule(
+      "only a tap's newest sighting is taken back, by its recorder or a manager",
+      only_newest,
+    )
+
     is_own_visit = visits.all_changes(before.visits, (_, old_visit, new_visit) => {
-      old_visit is none and new_visit?.rep_id == tx.user_id
+      was = old_visit else return new_visit?.rep_id == tx.user_id
+      new_visit == Visit { ..was, taken_back_by: tx.user_id }
+        and (was.rep_id == tx.user_id or is_manager)
     })
 
-    tx.guard_rule("nobody logs a visit in someone else's name, or changes one", is_own_visit)
+    tx.guard_rule(
+      "a visit is logged in one's own name, and only they or a manager take it back",
+      is_own_visit,
+    )
 
     is_own_pitch =
       pitches.all_new_values(before.pitches, pitch => pitch.rep_id, id => id == tx.user_id)
@@ -108,11 +130,8 @@ pub State is saved_state.Stored {
     only_endings = pitches.all_changes(before.pitches, (_, old_pitch, new_pitch) => {
       was = old_pitch else return true
       now = new_pitch else return false
-      (now.tap_id, now.beer_id, now.rep_id, now.opened)
-          == (was.tap_id, was.beer_id, was.rep_id, was.opened)
-        and (was.rep_id == tx.user_id
-          or is_manager
-          or (was.ending is none and after.is_won_on_visit_by(now, tx.user_id)))
+      now == Pitch { ..was, ending: now.ending }
+        and (is_manager or after.may_change_ending(was, now, tx.user_id))
     })
 
     tx.guard_rule(

@@ -17,6 +17,7 @@ fn sample_book() -> State {
   book.pubs.insert("fleece", Pub { name: "The Fleece", town: "Otley" })
   book.taps.insert("tap", Tap { pub_id: "fleece", number: 1 })
   book.sightings.insert(("tap", "1"), sighting("ann", "crown"))
+  book.visits.insert("1", Visit { pub_id: "fleece", rep_id: "ann", day: today })
   book.pitches.insert("anns", pitch_by("ann"))
   book.terms.insert("anns", Private("ann", Terms { text: "£80 a cask" }))
   book
@@ -34,7 +35,13 @@ fn log_visit(edit book: State, rep_id: Str, beer_id: Str, waiting_days: WaitingD
 fn declined(pitch: Pitch) -> Pitch {
   Pitch {
     ..pitch,
-    ending: Ending { outcome: :declined, record_id: "2", day: today, against_id: none },
+    ending: Ending {
+      outcome: :declined,
+      record_id: "2",
+      recorded_by: pitch.rep_id,
+      day: today,
+      against_id: none,
+    },
   }
 }
 
@@ -108,7 +115,14 @@ test "only a pitch's result changes, and only by its rep, a manager or a visit" 
   for beer_id in ["curlew", "crown"] {
     expect (beer_id == "curlew") == is_allowed("bo", book => {
       log_visit(edit book, "bo", beer_id)
-      ending = Ending { outcome: :won, record_id: "2", day: today, against_id: "crown" }
+      ending = Ending {
+        outcome: :won,
+        record_id: "2",
+        recorded_by: "bo",
+        day: today,
+        against_id: "crown",
+      }
+
       book.pitches.put("anns", Pitch { ..pitch_by("ann"), ending })
     })
   }
@@ -135,8 +149,23 @@ test "only a new visit can confirm a win, and by the period that's in force" {
   expect not is_allowed("bo", book => book.sightings.put(("tap", "2"), with_no_visit))
 }
 
-test "nobody logs a visit in someone else's name" {
+test "only a tap's newest sighting is taken back, by its recorder or a manager" {
+  expect is_allowed("ann", book => book.sightings.remove(("tap", "1")))
+  expect is_allowed("max", manager, book => book.sightings.remove(("tap", "1")))
+  expect not is_allowed("bo", book => book.sightings.remove(("tap", "1")))
+  expect not is_allowed("ann", book => {
+    book.sightings.remove(("tap", "1"))
+    book.sightings.put(("tap", "2"), sighting("ann", "crown"))
+  })
+}
+
+test "a visit is logged in one's own name, and only they or a manager take it back" {
   anns = Visit { pub_id: "fleece", rep_id: "ann", day: today }
   expect is_allowed("ann", book => book.visits.put("2", anns))
   expect not is_allowed("max", manager, book => book.visits.put("2", anns))
+
+  expect is_allowed("ann", book => book.visits.put("1", Visit { ..anns, taken_back_by: "ann" }))
+  expect not is_allowed("bo", book => book.visits.put("1", Visit { ..anns, taken_back_by: "bo" }))
+  expect not is_allowed("ann", book => book.visits.put("1", Visit { ..anns, day: last_year }))
+  expect not is_allowed("max", manager, book => book.visits.remove("1"))
 }

@@ -39,6 +39,11 @@ pub fn latest(db: State, tap_id: Str) -> (Text, Sighting) {
   (id, sighting)
 }
 
+// What was on a tap when it was added. That's saved under the tap's own id.
+pub fn first_sighting(db: State, tap_id: Str) -> Sighting {
+  db.sightings.get((tap_id, tap_id)) else panic("a tap is added with its first sighting")
+}
+
 pub fn state_of(db: State, id: Str) -> TapState {
   TapState { id, beer_id: latest(db, id).1.beer_id }
 }

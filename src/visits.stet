@@ -82,7 +82,14 @@ fn record(edit db: State, edit tx: Tx, visit_id: Str, day: Date, finding: Findin
   })
 
   id = pitch_id else return
-  ending = Ending { outcome: :won, record_id: visit_id, day, against_id: latest.beer_id }
+  ending = Ending {
+    outcome: :won,
+    record_id: visit_id,
+    recorded_by: tx.user_id,
+    day,
+    against_id: latest.beer_id,
+  }
+
   _ = db.pitches.update(id, pitch => { pitch.ending = ending })
 }
 

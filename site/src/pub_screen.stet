@@ -3,6 +3,7 @@ import icons { Icon }
 import ../../src/policy
 import ../../src/pubs
 import ../../src/taps
+import ./diary { PubDiary }
 import ./layout { Shell }
 import ./pub_forms { EditPubDialog }
 import ./tap_card { TapCard }
@@ -38,6 +39,7 @@ view PubScreen(id: Text) at "/pubs/{id}" in Shell {
       </button>
     </li>
   </ul>
+  <PubDiary pub_id={id} today={@today}/>
   if @is_adding_tap {
     <NewTapDialog
       pub_id={id}

@@ -1,8 +1,20 @@
 // The wording that several screens share.
 import locale
 import time { Date }
+import ../../src/story { MoveKind }
 
 // Leaves out the year if it's this one.
 pub fn short_date(day: Date, today: Date) -> Text {
   locale.date(day, if day.year == today.year { :month_and_day } else { :medium })
+}
+
+pub view MoveBadge(kind: MoveKind) {
+  match kind {
+    :won => <span class="badge hue-1">"Won from a rival"</span>
+    :counted => <span class="badge success">"Counted +1"</span>
+    :lapsed => <span class="badge warning">"Didn't last"</span>
+    :lost => <span class="badge danger">"Lost −1"</span>
+    :swapped => <span class="badge">"Swap"</span>
+    :filled => <span class="badge">"Empty tap"</span>
+  }
 }

@@ -1,0 +1,110 @@
+// A pub's diary, where a mistake can also be taken back.
+import calls
+import icons { Icon }
+import time { Date }
+import widgets/dialog
+import ../../src/corrections
+import ../../src/diary { Entry, Happening, TapNews }
+import ./words { MoveBadge, short_date }
+
+const entries_at_a_time = 15
+
+pub view PubDiary(pub_id: Text, today: Date) {
+  var limit: Size = entries_at_a_time
+  live latest = Server.diary.at_pub(pub_id, @limit)
+  live kept = calls.keep_previous(@latest)
+
+  <section>
+    <h2>"Diary"</h2>
+    if @kept.value is some(loaded) {
+      if loaded.entries.is_empty() {
+        <p class="empty">"Add this pub's taps, and its visits and pitches will be listed here."</p>
+      }
+      <ol class="diary">
+        for entry in loaded.entries { <DiaryEntry entry={entry} today={today}/> }
+      </ol>
+      if loaded.has_more {
+        <div><button on.click={@limit += entries_at_a_time}>"Show earlier entries"</button></div>
+      }
+    }
+  </section>
+}
+
+view DiaryEntry(entry: Entry, today: Date) {
+  <li class.struck={entry.what is :visited(some(_))} tabindex="-1">
+    <time>{short_date(entry.day, today)}</time>
+    <span class="mark"><HappeningIcon what={entry.what}/></span>
+    <div>
+      <p class="headline">{headline(entry)}</p>
+      for news in entry.news { <NewsLine news={news}/> }
+      if not entry.note.is_blank() { <p class="note muted">{entry.note}</p> }
+      if entry.what is :visited(some(name)) { <small class="muted">"Taken back by {name}"</small> }
+    </div>
+    if entry.may_take_back {
+      <button
+        class="small ghost"
+        aria-label="Take back: {headline(entry)}"
+        on.click={await take_back(entry)}
+      >
+        "Take back"
+      </button>
+    }
+  </li>
+}
+
+fn take_back(entry: Entry) {
+  if entry.what is :decided(_, _, _, pitch_id) {
+    if await dialog.confirm(
+      "Take back this result?",
+      detail: "The pitch will be open again.",
+      accept: "Take it back",
+    ) {
+      await Server.corrections.take_back_result(pitch_id, entry.id)
+    }
+  } else if await dialog.confirm(
+    "Take back this visit?",
+    detail: "The taps and the figures go back to how they were before it.",
+    accept: "Take it back",
+    is_destructive: true,
+  ) {
+    await Server.corrections.take_back_visit(entry.id)
+  }
+}
+
+fn headline(entry: Entry) -> Text {
+  who = entry.who
+  match entry.what {
+    :tap_added(tap, beer) => "{who} added tap {tap}, with {beer else "nothing on it"}"
+    :pitched(tap, beer) => "{who} pitched {beer} for tap {tap}"
+    :decided(tap, beer, :won, _) => "{who} got {beer} on tap {tap}"
+    :decided(tap, beer, :declined, _) => "{who} got a no to {beer} for tap {tap}"
+    :decided(tap, beer, :withdrawn, _) => "{who} withdrew {beer} for tap {tap}"
+    :visited(none) if entry.news.is_empty() => "{who} visited, and noted no changes"
+    :visited(_) => "{who} visited"
+  }
+}
+
+view HappeningIcon(what: Happening) {
+  match what {
+    :tap_added(_, _) => <Icon name={icons.plus}/>
+    :pitched(_, _) => <Icon name={icons.megaphone}/>
+    :decided(_, _, :won, _) => <Icon name={icons.handshake}/>
+    :decided(_, _, _, _) => <Icon name={icons.x}/>
+    :visited(_) => <Icon name={icons.clipboard_check}/>
+  }
+}
+
+view NewsLine(news: TapNews) {
+  (before, after) = (news.before else "empty", news.after else "empty")
+
+  <p class="news">
+    <span>
+      if news.before == news.after {
+        "Tap {news.tap}: still {after} "
+      } else {
+        "Tap {news.tap}: {before} → {after} "
+      }
+    </span>
+    for kind in news.moves { <MoveBadge kind={kind}/> }
+  </p>
+}

@@ -1,0 +1,107 @@
+import test_tabs { css }
+import server/scenarios { TestClient }
+import ./diary { Entry }
+import ./helpers { brewery, march }
+import ./main { play }
+import ./pitches { end_pitch, pitch, win }
+import ./rows { Outcome }
+import ./taps { tap_at }
+import ./visits { visit }
+
+with scenarios
+
+fn newest_entry(client: TestClient, pub_id: Str) -> Entry {
+  copy client.send(Server.diary.at_pub(pub_id, 1)).entries[0]
+}
+
+fn take_back(client: TestClient, entry: Entry) {
+  if entry.what is :decided(_, _, _, pitch_id) {
+    client.send(Server.corrections.take_back_result(pitch_id, entry.id))
+  } else {
+    client.send(Server.corrections.take_back_visit(entry.id))
+  }
+}
+
+test "taking back a visit undoes what it counted, lost and won" {
+  play(() => {
+    var b = brewery()
+    win(b.ann, b.fleece, 1, "Curlew")
+    pitch(b.ann, b.fleece, 3, "Curlew")
+    b.pass_days(28)
+    before = b.ann.send(Server.taps.at_pub(b.fleece))
+    expect visit(b.bo, b.fleece, [(2, "Crown"), (3, "Curlew")]) == (1, 1)
+
+    entry = newest_entry(b.bo, b.fleece)
+    take_back(b.bo, entry)
+    expect b.ann.send(Server.taps.at_pub(b.fleece)) == before
+    expect take_back(b.bo, entry) fails e and e.message == "That has already been taken back."
+  })
+}
+
+test "a record can be taken back by whoever made it or a manager, and only they're offered that" {
+  play(() => {
+    b = brewery()
+    if each(true, false) { visit(b.ann, b.fleece) } else { win(b.ann, b.fleece, 1, "Curlew") }
+    offers =
+      [copy b.ann, copy b.manager, copy b.bo].map(it => newest_entry(it, b.fleece).may_take_back)
+    expect offers == [true, true, false]
+
+    entry = newest_entry(b.bo, b.fleece)
+    expect take_back(b.bo, entry) fails e and e.kind is :forbidden
+    take_back(b.manager, entry)
+  })
+}
+
+test "a record can't be taken back from under a newer one" {
+  play(() => {
+    b = brewery()
+    if each(true, false) { visit(b.ann, b.fleece) } else { win(b.ann, b.fleece, 1, "Curlew") }
+    older = newest_entry(b.ann, b.fleece)
+    visit(b.bo, b.fleece)
+    expect not b.ann.send(Server.diary.at_pub(b.fleece, 2)).entries[1].may_take_back
+    expect take_back(b.ann, older) fails e and e.message.starts_with("Something newer")
+  })
+}
+
+test "taking something back never gives a tap a second open pitch" {
+  play(() => {
+    b = brewery()
+    pitch(b.ann, b.fleece, 1, "Curlew")
+    if each(none, some(Outcome.won), some(Outcome.declined)) is some(outcome) {
+      end_pitch(b.ann, b.fleece, 1, outcome)
+    } else {
+      visit(b.ann, b.fleece, [(1, "Curlew")])
+    }
+
+    entry = newest_entry(b.ann, b.fleece)
+    pitch(b.bo, b.fleece, 1, "Drover")
+    expect take_back(b.ann, entry) fails e and e.message == Obstacle.has_new_pitch.message
+  })
+}
+
+test "a late call doesn't take back a newer result" {
+  play(() => {
+    b = brewery()
+    pitch(b.ann, b.fleece, 1, "Curlew")
+    end_pitch(b.ann, b.fleece, 1, :declined)
+    entry = newest_entry(b.ann, b.fleece)
+    take_back(b.ann, entry)
+    end_pitch(b.ann, b.fleece, 1, :won)
+    expect take_back(b.ann, entry) fails e and e.message == "That has already been taken back."
+  })
+}
+
+test "a rep takes back a visit and then a win, from the diary" with test_tabs {
+  play(() => {
+    b = brewery()
+    win(b.ann, b.fleece, 1, "Curlew")
+    visit(b.ann, b.fleece, [(1, "Acorn")])
+    tab = b.ann.open_tab("/pubs/{b.fleece}")
+    tab.click("Take back: Ann visited")
+    tab.click("Take it back")
+    expect tab.texts(css(".struck div")) == ["Ann visited Taken back by Ann"]
+    tab.click("Take back: Ann got Curlew on tap 1")
+    tab.click("Take it back")
+    expect tab.texts(css(".clip strong"))[0] == "Crown" and tab.is_visible("Ann is pitching Curlew")
+  })
+}
