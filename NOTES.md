@@ -44,4 +44,4 @@ The brief is silent on these. Each says what the app does until the owner decide
 - A visit can be dated earlier than today, but not before the newest record of a tap that it checked.
 - A visit that's taken back stays in the pub's diary, struck out. Taking back a result, or the visit that won a pitch, reopens that pitch, so it's refused if the tap now has another.
 - If a manager corrects whose a beer is, all the figures are worked out again. A beer that has been pitched stays ours.
-- A tap can be removed only while it has no pitches or visits, and a pub only while it has no taps or visits.
+- Whoever added a tap, or a manager, can remove it only while it has no pitches or visits, and anyone can remove a pub only while it has no taps or visits.

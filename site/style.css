@@ -15,6 +15,7 @@ h1 { font-size: 1.9rem }
 .brand { font-family: var(--font-heading); font-size: 1.1rem }
 .brand svg { color: var(--warning-mark) }
 .columns.top { align-items: start }
+footer .start { margin-inline-end: auto }
 .note { white-space: pre-line; overflow-wrap: anywhere; max-width: 46rem }
 
 /* Before signing in */

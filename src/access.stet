@@ -49,7 +49,7 @@ pub fn may_take_back(user: User, recorded_by: Str) -> Bool {
   recorded_by == user.id or is_manager(user)
 }
 
-fn check_may_take_back(user: User, recorded_by: Str) {
+pub fn check_may_take_back(user: User, recorded_by: Str) {
   if not may_take_back(user, recorded_by) {
     fail calls.forbidden("Only whoever recorded that, or a manager, can take it back.")
   }

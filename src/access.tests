@@ -2,13 +2,14 @@ import server/access_test { Customer }
 import server/scenarios { anonymous, TestClient }
 import server/two_worlds
 import ./account { signed_in }
-import ./beers { add_our_beer }
+import ./beers { add_our_beer, set_brewer }
+import ./corrections { newest_entry }
 import ./helpers { brewery }
 import ./main { play }
 import ./people { invited, rep }
 import ./pitches { pitching, win }
 import ./pubs { add_pub }
-import ./taps { add_tap }
+import ./taps { add_tap, tap_at }
 import ./visits { visit }
 
 // This fails if a user can see or change what's another's, or use what's only for managers. It
@@ -52,6 +53,11 @@ test "another rep can't tell what terms a pitch offers" with scenarios {
       () => b.ann.post_call(pitching(b.ann, b.fleece, 1, "Curlew", "Eighty a cask")),
       () => b.ann.post_call(pitching(b.ann, b.fleece, 1, "Curlew", "The first three are free")),
     )
+
+    id = tap_at(b.bo, b.fleece, 1).pitch?.id else panic("Ann has pitched")
+    for outsider in [copy b.bo, anonymous()] {
+      _ = outsider.post_call(Server.corrections.take_back_result(id, id))
+    }
   })
 }
 
@@ -82,8 +88,11 @@ fn set_up_users(name: Str) -> Customer {
 // Gives a rep one of each kind of row.
 fn fill_round(user: TestClient, manager: TestClient, name: Str) {
   (venue, _) = (add_pub(user, "The {name}"), add_our_beer(manager, "{name} ale"))
+  set_brewer(manager, add_our_beer(manager, "{name} stout"), :rival("{name} brewery"))
   for number in 1..=3 { _ = add_tap(user, venue, number, "") }
   visit(user, venue)
+  user.send(Server.corrections.take_back_visit(newest_entry(user, venue).id))
+  visit(user, add_pub(user, "The other {name}"))
   win(user, venue, 1, "{name} ale")
   pitches.pitch(user, venue, 2, "{name} ale", "terms from {name}")
 }

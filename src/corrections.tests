@@ -10,7 +10,7 @@ import ./visits { visit }
 
 with scenarios
 
-fn newest_entry(client: TestClient, pub_id: Str) -> Entry {
+pub fn newest_entry(client: TestClient, pub_id: Str) -> Entry {
   copy client.send(Server.diary.at_pub(pub_id, 1)).entries[0]
 }
 

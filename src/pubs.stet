@@ -1,5 +1,5 @@
 // The list of pubs, which any rep can add to and correct.
-import calls { Edit }
+import calls { Edit, Seen }
 import fields
 import server/backend { Tx, User }
 import ./access
@@ -51,4 +51,14 @@ fn check_not_listed(db: State, id: Str, venue: Pub) {
   if other_id != id {
     fail calls.invalid("{other.name} in {other.town} is already in the book.", field: "name")
   }
+}
+
+// This is for a pub that was added by mistake.
+export mutation remove(user: User, edit db: State, id: Text, seen: Seen<PubDetails>) {
+  seen.check_unchanged(PubDetails.of_row(access.venue(db, user, id)))
+  if db.taps.count_by(it => it.venue, id) > 0 or db.visits.count_by(it => it.venue, id) > 0 {
+    fail calls.invalid("This pub has taps or visits, so it stays in the book.")
+  }
+
+  db.pubs.remove(id)
 }

@@ -176,6 +176,17 @@ pub State is saved_state.Stored {
       )
     checks.guard_rule("a tap's pub is in the book", has_pub)
 
+    has_tap = pitches.all_new_values(before.pitches, pitch => pitch.tap_id, id => taps.has(id))
+      and sightings.all_changes(
+        before.sightings,
+        ((id, _), _, seen) => seen is none or taps.has(id),
+      )
+      and taps.all_changes(before.taps, (id, _, _) => {
+        taps.has(id) or (pitches.count_by(it => it.tap, id) == 0 and sightings.count_under(id) == 0)
+      })
+
+    checks.guard_rule("a tap that has a history is in the book", has_tap)
+
     has_beer = sightings.all_new_values(
       before.sightings,
       seen => seen.beer_id,

@@ -87,8 +87,15 @@ test "a sighting says who recorded it and when, and is never edited" {
   expect not is_allowed("ann", book => book.sightings.put(("tap", "2"), backdated))
 }
 
-test "no row refers to a pub or a beer that isn't in the book" {
+test "no row refers to a pub, a tap or a beer that isn't in the book" {
   expect not is_allowed("ann", book => book.pubs.remove("fleece"))
+  expect not is_allowed("ann", book => book.taps.remove("tap"))
+  expect not is_allowed("ann", book => book.sightings.put(("2", "2"), sighting("ann", "crown")))
+  expect not is_allowed("ann", book => book.pitches.put("2", Pitch {
+    ..pitch_by("ann"),
+    tap_id: "2",
+  }))
+
   expect not is_allowed("ann", book => book.taps.put("2", Tap { pub_id: "bull", number: 1 }))
   expect not is_allowed("max", manager, book => book.beers.remove("crown"))
   expect not is_allowed("ann", book => book.sightings.put(("tap", "2"), sighting("ann", "mild")))

@@ -1,5 +1,5 @@
 // A pub's taps, and what each is pouring.
-import calls
+import calls { Edit }
 import time { Date }
 import server/backend { Tx, User }
 import ./access
@@ -16,15 +16,18 @@ pub data TapState { key id: Text, beer_id: Text? }
 // Where a tap's latest win has got to.
 pub type WinProgress = no_win | waiting(due: Date) | counted(on: Date)
 
+pub data TapLabel { number: TapNumber, place: ShortText = "" }
+
 pub data ShownTap {
   key id: Text,
   state: TapState,
-  number: Int,
-  place: Text,
+  number: TapNumber,
+  place: ShortText,
   beer: ShownBeer?,
   progress: WinProgress,
   stakes: Stakes,
   pitch: ShownPitch?,  // the one that's open
+  may_remove: Bool,
 }
 
 // The ids of a pub's taps, in the order of their numbers.
@@ -68,6 +71,8 @@ fn shown(db: State, user: User, id: Str) -> ShownTap {
     progress: progress_of(db, id),
     stakes: story.stakes(db, id),
     pitch: pitches.open_for(db, id).map(((pitch_id, _)) => pitches.shown(db, user, pitch_id)),
+    may_remove: is_untouched(db, id)
+      and access.may_take_back(user, first_sighting(db, id).recorded_by),
     state,
   }
 }
@@ -86,11 +91,7 @@ export mutation add(
   pouring: TypedBeer,
   place: ShortText = "",
 ) -> Text {
-  venue = access.venue(db, user, pub_id)
-  if db.taps.find(it => it.number, (pub_id, number)) is not none {
-    fail calls.invalid("{venue.name} already has a tap {number}.", field: "number")
-  }
-
+  check_number_is_free(db, user, pub_id, number)
   (id, today) = (tx.new_id(), db.settings.today(tx.now))
   beer_id = beers.find_or_add(edit db, edit tx, pouring)
   db.taps.insert(id, Tap { pub_id, number, place })
@@ -102,4 +103,35 @@ export mutation add(
   })
 
   id
+}
+
+fn check_number_is_free(db: State, user: User, pub_id: Str, number: Int) {
+  venue = access.venue(db, user, pub_id)
+  if db.taps.find(it => it.number, (pub_id, number)) is not none {
+    fail calls.invalid("{venue.name} already has a tap {number}.", field: "number")
+  }
+}
+
+export mutation relabel(user: User, edit db: State, id: Text, change: Edit<TapLabel>) -> TapLabel {
+  tap = access.tap(db, user, id)
+  label = change.over(TapLabel { number: tap.number, place: tap.place })
+  if label.number != tap.number { check_number_is_free(db, user, tap.pub_id, label.number) }
+  db.taps.put(id, Tap { ..tap, number: label.number, place: label.place })
+  label
+}
+
+fn is_untouched(db: State, id: Str) -> Bool {
+  db.sightings.count_under(id) == 1 and db.pitches.count_by(it => it.tap, id) == 0
+}
+
+// This is for a tap that was added by mistake. Removing one with a history could hide a loss.
+export mutation remove(user: User, edit db: State, id: Text) {
+  _ = access.tap(db, user, id)
+  access.check_may_take_back(user, first_sighting(db, id).recorded_by)
+  if not is_untouched(db, id) {
+    fail calls.invalid("This tap has a history now. If it's gone, log a visit that marks it empty.")
+  }
+
+  db.sightings.remove((id, id))
+  db.taps.remove(id)
 }

@@ -1,10 +1,14 @@
+import calls { Seen }
 import test_tabs { css, role }
 import server/scenarios { TestClient }
 import ./account { signed_in }
 import ./beers { add_our_beer }
+import ./helpers { brewery }
 import ./main { play }
 import ./people { rep }
+import ./pitches { pitch }
 import ./pubs { add_pub }
+import ./visits { visit }
 
 with scenarios
 
@@ -60,5 +64,46 @@ test "taps are listed by number, and two reps can't both add the same one" {
     )
     expect add_tap(bo, fleece, 2, "") fails e and e.message == "The Fleece already has a tap 2."
     expect ann.send(Server.taps.at_pub(fleece)).map(tap => tap.number) == [2, 10]
+  })
+}
+
+test "a rep relabels a tap, and removes a tap and a pub that were mistakes" with test_tabs {
+  play(() => {
+    ann = rep("Ann")
+    fleece = add_pub(ann, "The Fleece")
+    _ = add_tap(ann, fleece, 1, "")
+    tab = ann.open_tab("/pubs/{fleece}")
+    tab.click("Edit tap 1")
+    tab.type("Number", "7")
+    tab.click("Save")
+    tab.click("Edit tap 7")
+    tab.click("Remove tap")
+    tab.click("Edit")
+    tab.click("Remove pub")
+    expect tab.is_visible("No pubs yet. Add the first one on your round.")
+  })
+}
+
+test "a tap isn't removed by another rep or once it has a history, nor a pub that has taps" {
+  play(() => {
+    b = brewery()
+    removing = Server.taps.remove(tap_at(b.ann, b.fleece, 1).id)
+    expect not tap_at(b.bo, b.fleece, 1).may_remove
+    expect b.bo.send(removing) fails e and e.kind is :forbidden
+
+    if each(true, false) { visit(b.ann, b.fleece) } else { pitch(b.ann, b.fleece, 1, "Curlew") }
+    expect not tap_at(b.manager, b.fleece, 1).may_remove
+    expect b.manager.send(removing) fails e and e.message.starts_with("This tap has a history now.")
+    seen = Seen.of(b.ann.send(Server.pubs.details(b.fleece)))
+    expect b.manager.send(Server.pubs.remove(b.fleece, seen)) fails e and e.kind is :invalid
+  })
+}
+
+test "a tap can't be given another's number" {
+  play(() => {
+    b = brewery()
+    change = Edit.of(TapLabel { number: 1 }, TapLabel { number: 2 })
+    expect b.ann.send(Server.taps.relabel(tap_at(b.ann, b.fleece, 1).id, change)) fails e
+      and e.message == "The Fleece already has a tap 2."
   })
 }

@@ -1,4 +1,5 @@
 // The dialogs that add a pub and edit one.
+import calls
 import editing { Draft }
 import router
 import widgets/dialog
@@ -28,7 +29,8 @@ pub view NewPubDialog(on.close) {
   </dialog.Dialog>
 }
 
-pub view EditPubDialog(id: Text, details: PubDetails, on.close) {
+pub view EditPubDialog(id: Text, details: PubDetails, may_remove: Bool, on.close) {
+  live decision = calls.deciding_on(details)
   var draft = Draft.of(details)
 
   <dialog.Dialog aria-label="Edit this pub" on.close={on.close()}>
@@ -43,6 +45,18 @@ pub view EditPubDialog(id: Text, details: PubDetails, on.close) {
       <h2>"Edit this pub"</h2>
       <PubFields details={edit @draft}/>
       <footer>
+        if may_remove {
+          <button
+            type="button"
+            class="danger start"
+            on.click={
+              await Server.pubs.remove(id, @decision.seen)
+              router.replace("/")
+            }
+          >
+            "Remove pub"
+          </button>
+        }
         <button type="button" on.click={on.close()}>"Cancel"</button>
         <button class="primary">"Save"</button>
       </footer>

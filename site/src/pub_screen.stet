@@ -48,6 +48,11 @@ view PubScreen(id: Text) at "/pubs/{id}" in Shell {
     />
   }
   if @is_editing {
-    <EditPubDialog id={id} details={@details} on.close={@is_editing = false}/>
+    <EditPubDialog
+      id={id}
+      details={@details}
+      may_remove={@at_pub.is_empty()}
+      on.close={@is_editing = false}
+    />
   }
 }

@@ -40,6 +40,7 @@
 .clip small { color: inherit; font-size: 0.7rem; letter-spacing: 0.06em; text-transform: uppercase }
 
 .facts {
+  position: relative;
   display: flex;
   flex-direction: column;
   align-items: center;
@@ -54,7 +55,8 @@
   text-align: center;
 }
 
-.facts h3 { font: 600 0.9rem / 1.3 var(--font-sans); overflow-wrap: anywhere }
+.edit { position: absolute; inset-block-start: 2.2rem; inset-inline-end: 0.1rem; color: var(--muted-foreground) }
+.facts h3 { padding-inline: 1.3rem; font: 600 0.9rem / 1.3 var(--font-sans); overflow-wrap: anywhere }
 .facts h3 small { color: var(--muted-foreground); font-weight: 400 }
 .pitching { display: grid; justify-items: center; gap: 0.4rem; margin-top: auto; padding-top: 0.2rem }
 .open-pitch { color: var(--muted-foreground); overflow-wrap: anywhere }

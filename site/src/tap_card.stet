@@ -1,11 +1,14 @@
 // One tap, drawn as a hand pump with its clip.
+import icons { Icon }
 import time { Date }
 import ../../src/taps { ShownTap, WinProgress }
 import ./pitch_forms { PitchDialog, ResultButton }
+import ./tap_form { EditTapDialog }
 import ./words { short_date }
 
 pub view TapCard(tap: ShownTap, today: Date) {
   var is_pitching = false
+  var is_editing = false
 
   <li
     class="tap"
@@ -23,6 +26,13 @@ pub view TapCard(tap: ShownTap, today: Date) {
         "Tap {tap.number}"
         if not tap.place.is_blank() { <small>" {tap.place}"</small> }
       </h3>
+      <button
+        class="ghost icon small edit"
+        aria-label="Edit tap {tap.number}"
+        on.click={@is_editing = true}
+      >
+        <Icon name={icons.pencil}/>
+      </button>
       <Progress progress={tap.progress} today={today}/>
       <div class="pitching">
         if tap.pitch is some(pitch) {
@@ -43,6 +53,9 @@ pub view TapCard(tap: ShownTap, today: Date) {
         }
       </div>
     </div>
+    if @is_editing {
+      <EditTapDialog tap={tap} on.close={@is_editing = false}/>
+    }
     if @is_pitching { <PitchDialog tap={tap} on.close={@is_pitching = false}/> }
   </li>
 }

@@ -1,10 +1,12 @@
-// The dialog that adds taps. It stays open, so that a rep can work along the bar.
+// The dialogs that add a tap and edit one.
+import editing { Draft }
 import widgets/dialog
 import widgets/toasts
-import ../../src/taps
+import ../../src/taps { ShownTap, TapLabel }
 import ./beer_picker { BeerPicker }
 import ./layout { Field }
 
+// This stays open, so that a rep can work along the bar.
 pub view NewTapDialog(pub_id: Text, next_number: Int, on.close) {
   var added = 0
 
@@ -33,6 +35,37 @@ pub view NewTapDialog(pub_id: Text, next_number: Int, on.close) {
       <footer>
         <button type="button" on.click={on.close()}>"Done"</button>
         <button class="primary">"Add tap"</button>
+      </footer>
+    </form>
+  </dialog.Dialog>
+}
+
+pub view EditTapDialog(tap: ShownTap, on.close) {
+  var draft = Draft.of(TapLabel { number: tap.number, place: tap.place })
+
+  <dialog.Dialog aria-label="Edit this tap" on.close={on.close()}>
+    <form
+      edits={edit @draft}
+      key={tap.id}
+      on.submit={
+        await Server.taps.relabel(tap.id, form)
+        on.close()
+      }
+    >
+      <h2>"Edit this tap"</h2>
+      <div class="pair">
+        <Field label="Number" type="number" value={edit @draft.number} required/>
+        <Field label="Where it is" value={edit @draft.place}/>
+      </div>
+      <p class="muted">"If its beer has changed, log a visit."</p>
+      <footer>
+        if tap.may_remove {
+          <button type="button" class="danger start" on.click={await Server.taps.remove(tap.id)}>
+            "Remove tap"
+          </button>
+        }
+        <button type="button" on.click={on.close()}>"Cancel"</button>
+        <button class="primary">"Save"</button>
       </footer>
     </form>
   </dialog.Dialog>
