@@ -53,3 +53,9 @@ footer .start { margin-inline-end: auto }
 .choices { display: grid; gap: 0.4rem }
 .choices label { padding: 0.6rem 0.75rem; border: 1px solid var(--border); border-radius: var(--radius); cursor: pointer }
 .choices label:has(:checked) { border-color: var(--primary); background: var(--selected) }
+
+/* A list of pubs to call at */
+.errands > li { flex-wrap: wrap }
+.errands > li > div { flex: 1 1 16rem }
+.errands div > a { color: inherit; font: 600 1.05rem / 1.4 var(--font-heading); text-decoration: none }
+.errands div > a:hover { text-decoration: underline }

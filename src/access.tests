@@ -19,6 +19,7 @@ test "each route keeps users apart" with scenarios {
   access_test.run(play, set_up_users, [
     :shared("/_calls/reset/*"),
     :shared("/_calls/beers/*"),
+    :shared("/_calls/checks/*"),
     :shared("/_calls/diary/*"),
     :shared("/_calls/pitches/open"),
     :shared("/_calls/policy/*"),

@@ -4,6 +4,7 @@ import server/http
 import ./account
 import ./account_mail
 import ./beers
+import ./checks
 import ./corrections
 import ./diary
 import ./people
@@ -26,6 +27,7 @@ pub fn config() -> http.Config {
 pub fn add(edit router: backend.Router) {
   account.add_routes(edit router)
   beers.add_routes(edit router)
+  checks.add_routes(edit router)
   corrections.add_routes(edit router)
   diary.add_routes(edit router)
   people.add_routes(edit router)

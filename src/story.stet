@@ -129,3 +129,9 @@ pub fn stakes(db: State, tap_id: Str) -> Stakes {
 pub fn due_date(db: State, win: Move) -> Date {
   win.recorded_on.plus_days(db.settings.waiting_days) else panic("that's within a year of today")
 }
+
+// Each tap's moves are together, oldest first.
+pub fn all_moves(db: State) -> List<Move> { db.taps.all().keys().flat_map(id => moves_of(db, id)) }
+
+// The rep whose pitch a move goes back to, if it does.
+pub fn rep_id(db: State, move: Move) -> Text? { db.pitches.get(try move.pitch_id)?.rep_id }

@@ -30,6 +30,15 @@ pub data ShownTap {
   may_remove: Bool,
 }
 
+// Where a tap is, for a list that covers many pubs.
+pub data Whereabouts { pub_id: Text, name: Text, town: Text, tap: Int }
+
+pub fn whereabouts(db: State, id: Str) -> Whereabouts {
+  tap = db.taps.get(id) else panic("a tap that has a history is never removed")
+  venue = db.pubs.get(tap.pub_id) else panic("a pub that has taps is never removed")
+  Whereabouts { pub_id: tap.pub_id, name: venue.name, town: venue.town, tap: tap.number }
+}
+
 // The ids of a pub's taps, in the order of their numbers.
 pub fn ids_at(db: State, pub_id: Str) -> List<Text> {
   db.taps.all_by(it => it.number).under(pub_id).keys()

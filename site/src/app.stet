@@ -3,6 +3,7 @@
 import calls { CallError }
 import site
 import ./beers_screen
+import ./checks_screen
 import ./layout { Doorway, Layout }
 import ./account_screen
 import ./people_screen

@@ -6,6 +6,7 @@ import widgets/dialog
 import widgets/menus
 import widgets/toasts
 import ../../src/account { Me }
+import ../../src/checks
 import ./sign_in { SignInAgain }
 
 // Goes around every screen.
@@ -25,6 +26,7 @@ pub view Layout(children: view()) {
 // Goes around the screens that need an account.
 pub view Shell(children: view()) in Layout {
   live me = await Server.account.me()
+  live due_count = Server.checks.due_count()
   live section = Text(router.segments().first() else "")
 
   // Shows what the other reps have done meanwhile.
@@ -36,6 +38,10 @@ pub view Shell(children: view()) in Layout {
       <nav aria-label="Main">
         <a href="/" aria-current={if @section is "" | "pubs" { "page" }}>
           <Icon name={icons.store}/>"Pubs"
+        </a>
+        <a href="/checks" aria-current={if @section == "checks" { "page" }}>
+          <Icon name={icons.calendar_check}/>"Checks"
+          if @due_count is some(count) and count > 0 { <span class="badge warning">{count}</span> }
         </a>
         <a href="/beers" aria-current={if @section == "beers" { "page" }}>
           <Icon name={icons.hop}/>"Beers"

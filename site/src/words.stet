@@ -1,4 +1,4 @@
-// The wording that several screens share.
+// The wording and the small parts that several screens share.
 import locale
 import time { Date }
 import ../../src/story { MoveKind }
@@ -17,4 +17,11 @@ pub view MoveBadge(kind: MoveKind) {
     :swapped => <span class="badge">"Swap"</span>
     :filled => <span class="badge">"Empty tap"</span>
   }
+}
+
+pub view MineOrAll(edit mine: Bool) {
+  <div class="segmented" role="group" aria-label="Whose">
+    <button aria-pressed={not @mine} on.click={@mine = false}>"Everyone's"</button>
+    <button aria-pressed={@mine} on.click={@mine = true}>"Mine"</button>
+  </div>
 }

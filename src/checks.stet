@@ -1,0 +1,60 @@
+// The wins that are waiting for a visit to confirm them.
+import time { Date }
+import server/backend { Now, User }
+import ./account
+import ./beers
+import ./counting
+import ./state { State }
+import ./story { Move }
+import ./taps { Whereabouts }
+
+// `rep` is none if the landlord put the beer on without a pitch.
+pub data Check {
+  key tap_id: Text,
+  at: Whereabouts,
+  beer: Text,
+  replaced: Text,
+  rep: Text?,
+  is_mine: Bool,
+  won_on: Date,
+  due: Date,
+  days_left: Int,  // This is 0 on the day that it's due, and negative after that.
+}
+
+fn waiting_wins(db: State) -> List<Move> {
+  db.taps.all()
+    .keys()
+    .filter_map(id => story.standing(story.moves_of(db, id)))
+    .filter(move => move.kind is :won)
+}
+
+// The one that has been due longest comes first.
+export query list(user: User, db: State, now: Now) -> List<Check> {
+  today = db.settings.today(now)
+  waiting_wins(db)
+    .map(win => shown(db, user, win, today))
+    .sorted_by(check => (check.days_left, check.at.name[..], check.at.tap))
+}
+
+export query due_count(_user: User, db: State, now: Now) -> Int {
+  today = db.settings.today(now)
+  waiting_wins(db).count(win => story.due_date(db, win) <= today)
+}
+
+fn shown(db: State, user: User, win: Move, today: Date) -> Check {
+  (rep_id, due) = (story.rep_id(db, win), story.due_date(db, win))
+
+  // Another of our beers may have gone on since the win, and that's the one to look for.
+  pouring_id = taps.state_of(db, win.tap_id).beer_id else panic("an empty tap's win has lapsed")
+  Check {
+    tap_id: win.tap_id,
+    at: taps.whereabouts(db, win.tap_id),
+    beer: beers.shown(db, pouring_id).name,
+    replaced: beers.shown(db, win.other_beer_id else panic("a win replaces a rival's beer")).name,
+    rep: rep_id.map(id => Text(account.name_of(db, id))),
+    is_mine: rep_id == user.id,
+    won_on: win.day,
+    due,
+    days_left: counting.days_between(today, due),
+  }
+}
