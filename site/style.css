@@ -16,6 +16,7 @@ h1 { font-size: 1.9rem }
 .brand svg { color: var(--warning-mark) }
 .columns.top { align-items: start }
 footer .start { margin-inline-end: auto }
+.aside { display: block; color: var(--muted-foreground); overflow-wrap: anywhere }
 .note { white-space: pre-line; overflow-wrap: anywhere; max-width: 46rem }
 
 /* Before signing in */

@@ -21,6 +21,7 @@ test "each route keeps users apart" with scenarios {
     :shared("/_calls/beers/*"),
     :shared("/_calls/checks/*"),
     :shared("/_calls/diary/*"),
+    :shared("/_calls/pipeline/*"),
     :shared("/_calls/pitches/open"),
     :shared("/_calls/policy/*"),
     :shared("/_calls/pubs/*"),

@@ -4,8 +4,10 @@ import server/scenarios { TestClient, wait }
 import ./account { signed_in }
 import ./beers { add_our_beer, add_rival_beer }
 import ./people { rep }
+import ./pitches { end_pitch, pitch, win }
 import ./pubs { add_pub }
 import ./taps { add_tap }
+import ./visits { visit }
 
 pub data Brewery { manager: TestClient, ann: TestClient, bo: TestClient, fleece: Text }
 
@@ -29,4 +31,35 @@ pub fn Brewery.pass_days(edit self, days: Int) {
 // A scene starts on `march(1)`. A day past the 31st runs on into the following months.
 pub fn march(day: Int) -> Date {
   Date.of(2027, 3, 1)?.plus_days(day - 1) else panic("it's in range")
+}
+
+// Ten weeks in which each kind of thing happens. It ends on May 10th, with five wins counted and
+// two taps lost.
+pub fn busy_spring() -> Brewery {
+  var b = brewery()
+  bull = add_pub(b.bo, "Black Bull", "Ilkley")
+  for i, beer in ["Crown", "Crown", "Acorn", "Curlew", "Crown", "Acorn"] {
+    _ = add_tap(b.bo, bull, i + 1, beer)
+  }
+
+  win(b.ann, b.fleece, 1, "Curlew")  // from Crown
+  win(b.ann, b.fleece, 2, "Curlew")  // a swap for Drover
+  win(b.ann, b.fleece, 3, "Drover")  // from Acorn
+  win(b.ann, b.fleece, 4, "Drover")  // an empty tap
+  win(b.bo, bull, 1, "Curlew")       // from Crown
+  win(b.bo, bull, 2, "Drover")       // from Crown
+  win(b.bo, bull, 3, "Curlew")       // from Acorn
+
+  // On March 31st, four wins count, Bo's third hasn't lasted, and the landlord has put on a Curlew.
+  b.pass_days(30)
+  visit(b.bo, b.fleece)
+  visit(b.ann, bull, [(3, "Acorn"), (5, "Curlew")])
+
+  // On May 10th that counts too, but Oak has taken Bo's second win, and a tap that we'd always had.
+  b.pass_days(40)
+  visit(b.bo, bull, [(2, "Acorn"), (4, "Acorn")])
+  pitch(b.bo, bull, 4, "Curlew")
+  end_pitch(b.bo, bull, 4, :declined)
+  win(b.bo, bull, 6, "Drover")
+  b
 }

@@ -55,7 +55,7 @@ pub fn shown(db: State, user: User, id: Str) -> ShownPitch {
   }
 }
 
-fn terms_of(db: State, user: User, id: Str) -> Text? {
+pub fn terms_of(db: State, user: User, id: Str) -> Text? {
   stored = try db.terms.get(id)
   Text((try access.terms(user, stored)).text)
 }

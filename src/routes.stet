@@ -8,6 +8,7 @@ import ./checks
 import ./corrections
 import ./diary
 import ./people
+import ./pipeline
 import ./pitches
 import ./policy
 import ./pubs
@@ -31,6 +32,7 @@ pub fn add(edit router: backend.Router) {
   corrections.add_routes(edit router)
   diary.add_routes(edit router)
   people.add_routes(edit router)
+  pipeline.add_routes(edit router)
   pitches.add_routes(edit router)
   policy.add_routes(edit router)
   pubs.add_routes(edit router)

@@ -15,6 +15,7 @@ pub type MoveKind =
 
 pub data Move {
   kind: MoveKind,
+  fate: MoveKind,  // A win has the kind of the last move that settled it. Any other has its own.
   tap_id: Text,
   record_id: Text,  // the sighting that showed it
   day: Date,
@@ -22,6 +23,11 @@ pub data Move {
   our_beer_id: Text,
   other_beer_id: Text?,  // what ours replaced, or what has replaced it
   pitch_id: Text?,       // the pitch that made it, or that made the win that it settles
+}
+
+// The pitch that was won by this very move, if there was one.
+pub fn Move.won_pitch_id(self) -> Text? {
+  if @kind is :won | :swapped | :filled { @pitch_id } else { none }
 }
 
 // What winning a pitch would do.
@@ -58,7 +64,14 @@ pub fn moves_of(db: State, tap_id: Str) -> List<Move> {
   verdicts = counting.judge(history.looks)
   var moves = List<Move>()
   for at in 1..verdicts.size {
-    if history.judged_move(verdicts, at) is some(move) { moves.push(move) }
+    if history.judged_move(verdicts, at) is some(move) {
+      if move.kind is not :won and moves.find_last_where(it => it.kind is :won) is some(win) {
+        moves[win].fate = move.kind
+      }
+
+      moves.push(move)
+    }
+
     if verdicts[at] is not :won(_) and history.gainless_move(at) is some(move) { moves.push(move) }
   }
 
@@ -94,6 +107,7 @@ fn History.gainless_move(self, at: Size) -> Move? {
 fn History.move(self, kind: MoveKind, at: Size, ours: Size, other: Size, pitched: Size?) -> Move {
   Move {
     kind,
+    fate: kind,
     tap_id: @tap_id,
     record_id: @ids[at],
     day: @sightings[at].day,

@@ -7,6 +7,7 @@ import ./checks_screen
 import ./layout { Doorway, Layout }
 import ./account_screen
 import ./people_screen
+import ./pitches_screen
 import ./pub_screen
 import ./pubs_screen
 import ./reset_screens

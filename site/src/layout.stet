@@ -39,6 +39,9 @@ pub view Shell(children: view()) in Layout {
         <a href="/" aria-current={if @section is "" | "pubs" { "page" }}>
           <Icon name={icons.store}/>"Pubs"
         </a>
+        <a href="/pitches" aria-current={if @section == "pitches" { "page" }}>
+          <Icon name={icons.megaphone}/>"Pitches"
+        </a>
         <a href="/checks" aria-current={if @section == "checks" { "page" }}>
           <Icon name={icons.calendar_check}/>"Checks"
           if @due_count is some(count) and count > 0 { <span class="badge warning">{count}</span> }

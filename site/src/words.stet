@@ -1,6 +1,7 @@
 // The wording and the small parts that several screens share.
 import locale
 import time { Date }
+import ../../src/pipeline { Upshot }
 import ../../src/story { MoveKind }
 
 // Leaves out the year if it's this one.
@@ -17,6 +18,25 @@ pub view MoveBadge(kind: MoveKind) {
     :swapped => <span class="badge">"Swap"</span>
     :filled => <span class="badge">"Empty tap"</span>
   }
+}
+
+pub table upshot_label(upshot: Upshot) -> Str {
+  :counted   => "Counted"
+  :waiting   => "Waiting"
+  :swapped   => "Swap"
+  :filled    => "Empty tap"
+  :lapsed    => "Didn't last"
+  :lost      => "Counted, then lost"
+  :declined  => "They said no"
+  :withdrawn => "Withdrawn"
+}
+
+pub table upshot_tone(upshot: Upshot) -> Literal {
+  :counted => "success"
+  :waiting => "hue-1"
+  :lapsed  => "warning"
+  :lost    => "danger"
+  else     => ""
 }
 
 pub view MineOrAll(edit mine: Bool) {

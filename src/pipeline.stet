@@ -1,0 +1,131 @@
+// Every pub's pitches: those that are open, and what came of the rest.
+import fields
+import text_search
+import time { Date }
+import extra/data_table { Query, ServerPage }
+import server/backend { Now, User }
+import ./account
+import ./beers
+import ./counting
+import ./pitches { ShownPitch }
+import ./rows { Ending, Pitch }
+import ./state { State }
+import ./story { MoveKind }
+import ./taps { Whereabouts }
+
+pub data OpenPitch {
+  key id: Text,
+  pitch: ShownPitch,
+  at: Whereabouts,
+  is_mine: Bool,
+  days_open: Int,
+}
+
+// The oldest comes first, since it has kept its tap from the other reps for longest.
+export query open(user: User, db: State, now: Now) -> List<OpenPitch> {
+  today = db.settings.today(now)
+  db.pitches
+    .all_by(it => it.open)
+    .to_list()
+    .sorted_by(((id, _)) => id[..])
+    .map(((id, pitch)) => OpenPitch {
+      id,
+      pitch: pitches.shown(db, user, id),
+      at: taps.whereabouts(db, pitch.tap_id),
+      is_mine: pitch.rep_id == user.id,
+      days_open: counting.days_between(pitch.opened, today),
+    })
+}
+
+pub type Upshot = counted | waiting | swapped | filled | lapsed | lost | declined | withdrawn
+
+pub data ClosedPitch {
+  key id: Text,
+  at: Whereabouts,
+  beer: Text,
+  against: Text,
+  rep: Text,
+  day: Date,
+  upshot: Upshot,
+  remark: Text,
+  terms: Text?,
+}
+
+pub ClosedPitch is fields.Fields
+
+export query closed(user: User, db: State, mine: Bool, query: Query) -> ServerPage<ClosedPitch> {
+  (fates, words, upshots) =
+    (fates_by_pitch(db), query.search_words(), query.filter_values("upshot"))
+  var found = List<ClosedPitch>()
+  for (id, pitch) in db.pitches.all().to_list() {
+    ending = pitch.ending else continue
+    upshot = upshot_of(ending, fates.get(id))
+    if (mine and pitch.rep_id != user.id) or not (upshots.is_empty() or upshots.has(upshot.name)) {
+      continue
+    }
+
+    row = listed(db, user, id, pitch, ending, upshot)
+    if words.all(word => text_search.contains(row.searched_text(), word)) { found.push(row) }
+  }
+
+  order = query.order("-day")
+  match order.field {
+    "at.name" => found.sort_by(row => text_search.fold(row.at.name))
+    "beer" => found.sort_by(row => text_search.fold(row.beer))
+    "rep" => found.sort_by(row => text_search.fold(row.rep))
+    "upshot" => found.sort_by(row => Int(row.upshot))
+    else => found.sort_by(row => row.day)
+  }
+
+  if order.is_descending { found.reverse() }
+  query.page_of(found)
+}
+
+fn ClosedPitch.searched_text(self) -> Text { "{@at.name} {@at.town} {@beer} {@against} {@rep}" }
+
+fn listed(
+  db: State,
+  user: User,
+  id: Str,
+  pitch: Pitch,
+  ending: Ending,
+  upshot: Upshot,
+) -> ClosedPitch {
+  ClosedPitch {
+    id,
+    at: taps.whereabouts(db, pitch.tap_id),
+    beer: beers.shown(db, pitch.beer_id).name,
+    against: ending.against_id.map(beer_id => beers.shown(db, beer_id).name) else "Empty",
+    rep: account.name_of(db, pitch.rep_id),
+    day: ending.day,
+    upshot,
+    remark: ending.remark,
+    terms: pitches.terms_of(db, user, id),
+  }
+}
+
+fn fates_by_pitch(db: State) -> Map<Text, MoveKind> {
+  var fates = Map<Text, MoveKind>()
+  for move in story.all_moves(db) {
+    if move.won_pitch_id() is some(id) { fates[id] = move.fate }
+  }
+
+  fates
+}
+
+fn upshot_of(ending: Ending, fate: MoveKind?) -> Upshot {
+  match ending.outcome {
+    :declined => :declined
+    :withdrawn => :withdrawn
+    :won => upshot_of_win(fate else panic("winning a pitch changes its tap's beer"))
+  }
+}
+
+pub table upshot_of_win(fate: MoveKind) -> Upshot {
+  :won     => :waiting
+  :counted => :counted
+  :lapsed  => :lapsed
+  :lost    => :lost
+  :swapped => :swapped
+  :filled  => :filled
+}
