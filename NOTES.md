@@ -33,6 +33,7 @@ The brief is silent on these. Each says what the app does until the owner decide
 
 ## Other rules that a user would notice
 - The net figure is the wins that have counted, less the taps of ours that rivals have taken.
+- For a period's figures, a win is dated by the visit that confirmed it, and a loss by the visit that found it.
 - A win made on the 1st, with a wait of 28 days, can be confirmed by a visit on the 29th or later.
 - The waiting period starts at 28 days, and can be 1 to 365. Days are those of the brewery's time zone, which starts as Europe/London.
 - The first beer recorded on a tap is where it starts, and is neither a gain nor a loss.

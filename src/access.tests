@@ -25,6 +25,7 @@ test "each route keeps users apart" with scenarios {
     :shared("/_calls/pitches/open"),
     :shared("/_calls/policy/*"),
     :shared("/_calls/pubs/*"),
+    :shared("/_calls/scoreboard/*"),
     :shared("/_calls/taps/*"),
     :shared("/_calls/visits/log"),
   ])

@@ -13,6 +13,7 @@ import ./pitches
 import ./policy
 import ./pubs
 import ./reset
+import ./scoreboard
 import ./state { database }
 import ./taps
 import ./visits
@@ -37,6 +38,7 @@ pub fn add(edit router: backend.Router) {
   policy.add_routes(edit router)
   pubs.add_routes(edit router)
   reset.add_routes(edit router)
+  scoreboard.add_routes(edit router)
   taps.add_routes(edit router)
   visits.add_routes(edit router)
   backend.add_sign_out(edit router, database)
