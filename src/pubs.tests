@@ -11,7 +11,7 @@ pub fn add_pub(client: TestClient, name: Name, town: Name = "Otley") -> Text {
 
 test "a rep adds a pub and corrects it, and another finds it in the list" with test_tabs {
   play(() => {
-    (tab, bo) = (rep("Ann").open_tab("/"), rep("Bo"))
+    (tab, bo) = (rep("Ann").open_tab("/pubs"), rep("Bo"))
     expect tab.is_visible("No pubs yet. Add the first one on your round.")
     tab.click("Add a pub")
     tab.type("Name", "The Fleece ")
@@ -23,7 +23,7 @@ test "a rep adds a pub and corrects it, and another finds it in the list" with t
     expect tab.is_visible("Otley · Maureen")
 
     _ = add_pub(bo, "Black Bull")
-    expect bo.open_tab("/").texts(css("tbody a")) == ["Black Bull", "The Fleece"]
+    expect bo.open_tab("/pubs").texts(css("tbody a")) == ["Black Bull", "The Fleece"]
   })
 }
 

@@ -1,6 +1,10 @@
+import test_tabs { BrowserTab, css }
 import server/scenarios
-import ./helpers { busy_spring, march }
+import ./helpers { brewery, busy_spring, march }
 import ./main { play }
+import ./people { rep }
+import ./pitches { win }
+import ./visits { visit }
 
 with scenarios
 
@@ -19,9 +23,98 @@ test "each table adds up to the total, whatever the period" {
       expect (board.total.counted, board.total.lost, board.total.net)
         == (counted, lost, counted - lost)
       expect board.upshots.sum(share => share.pitches) == board.total.pitches_won
-      for lines in [copy board.by_rep, copy board.by_beer, copy board.by_rival] {
-        expect lines.sum(line => line.counted) == counted and lines.sum(line => line.lost) == lost
+      for table in [copy board.by_rep, copy board.by_beer, copy board.by_rival] {
+        expect table.sum(line => line.counted) == counted and table.sum(line => line.lost) == lost
       }
     }
+  })
+}
+
+// ## Through the page
+
+fn headline(tab: BrowserTab) -> List<Text> { tab.texts(css(".headline dd")) }
+
+fn lines(tab: BrowserTab) -> List<Text> {
+  width = tab.count(css("thead th"))
+  tab.texts(css("tbody td")).chunks(width).map(cells => cells.join(" "))
+}
+
+test "the scoreboard tells real gains from swaps" with test_tabs {
+  play(() => {
+    tab = busy_spring().ann.open_tab("/")
+    expect tab.texts(css(".headline dt")) == [
+      "Net taps gained from rivals",
+      "Wins counted",
+      "Lost to rivals",
+      "Wins still waiting",
+      "Taps ours today",
+    ]
+    expect headline(tab) == ["+3", "5", "2", "1", "7 of 10"]
+    expect tab.is_visible("8 pitches won, 3 really won")
+    expect tab.texts(css(".legend li")) == [
+      "3 Counted taken from a rival, and confirmed",
+      "1 Waiting not yet confirmed by a visit",
+      "1 Swap pushed out one of our own",
+      "1 Empty tap took nothing from a rival",
+      "1 Didn't last came off before it counted",
+      "1 Counted, then lost a rival took it back",
+    ]
+    expect tab.attribute(css(".upshot-bar [data-upshot=counted]"), "style")
+        ?.contains("flex-grow: 3")
+      == true
+
+    expect tab.texts(css("thead th"))
+      == ["Rep", "Pitches won", "Swaps", "Waiting", "Counted", "Lost", "Net"]
+    expect lines(tab) == ["Ann 4 1 0 2 0 +2", "Bo 4 0 1 2 1 +1", "No pitch 0 0 0 1 1 0"]
+    tab.click("By beer")
+    expect lines(tab) == ["Curlew 1 0 0 3 1 +2", "Drover 0 1 1 2 1 +1"]
+    tab.click("By rival")
+    expect lines(tab) == ["Northgate 0 4 0 +4", "Oak 1 1 2 −1"]
+
+    tab.click("30 days")
+    expect headline(tab) == ["−1", "1", "2", "1", "7 of 10"]
+    expect tab.is_visible("1 pitch won, 0 really won")
+  })
+}
+
+test "the chart has each month's gains and losses, to scale" with test_tabs {
+  play(() => {
+    tab = busy_spring().ann.open_tab("/")
+    labels =
+      [10, 11, 12].map(n => tab.attribute(css(".months li:nth-child({n})"), "aria-label") else "")
+    expect labels == [
+      "March 2027: 4 counted, 0 lost",
+      "April 2027: 0 counted, 0 lost",
+      "May 2027: 1 counted, 2 lost",
+    ]
+    expect tab.texts(css(".months .up b")) == ["4", "1"]
+      and tab.texts(css(".months .down b")) == ["2"]
+
+    heights = tab.bounding_boxes(css(".months span")).map(box => box.height)
+    expect heights.map(height => (height / heights[1]).round()) == [4.0, 1.0, 2.0]
+  })
+}
+
+test "time alone counts nothing, and an open scoreboard follows the visit that does"
+    with test_tabs {
+  play(() => {
+    var b = brewery()
+    win(b.ann, b.fleece, 1, "Curlew")
+    b.pass_days(100)
+    tab = b.manager.open_tab("/")
+    expect headline(tab) == ["0", "0", "0", "1", "2 of 4"]
+    expect tab.texts(css("#due .badge")) == ["Due 72 days ago"]
+
+    visit(b.bo, b.fleece)
+    expect scenarios.becomes_true(15s, () => headline(tab) == ["+1", "1", "0", "0", "2 of 4"])
+    expect tab.is_visible("No win is due for a check.")
+  })
+}
+
+test "an empty book says how to begin" with test_tabs {
+  play(() => {
+    tab = rep("Ann").open_tab("/")
+    tab.click("Add a pub and its taps")
+    expect tab.address() == "/pubs"
   })
 }

@@ -12,6 +12,7 @@ import ./pub_screen
 import ./pubs_screen
 import ./reset_screens
 import ./rules_screen
+import ./scoreboard_screen
 import ./sign_in { SignInForm }
 import ./visit_screen
 

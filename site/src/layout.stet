@@ -36,7 +36,10 @@ pub view Shell(children: view()) in Layout {
     <header>
       <a class="brand" href="/"><Icon name={icons.beer}/>"Taps Really Won"</a>
       <nav aria-label="Main">
-        <a href="/" aria-current={if @section is "" | "pubs" { "page" }}>
+        <a href="/" aria-current={if @section == "" { "page" }}>
+          <Icon name={icons.trophy}/>"Scoreboard"
+        </a>
+        <a href="/pubs" aria-current={if @section == "pubs" { "page" }}>
           <Icon name={icons.store}/>"Pubs"
         </a>
         <a href="/pitches" aria-current={if @section == "pitches" { "page" }}>

@@ -51,7 +51,7 @@ pub view EditPubDialog(id: Text, details: PubDetails, may_remove: Bool, on.close
             class="danger start"
             on.click={
               await Server.pubs.remove(id, @decision.seen)
-              router.replace("/")
+              router.replace("/pubs")
             }
           >
             "Remove pub"

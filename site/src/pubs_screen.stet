@@ -11,7 +11,7 @@ view PubsScreen(
   edit sort: Text = "",
   edit page: Int = 1,
   edit page_size: Int = 25,
-) at "/" in Shell {
+) at "/pubs" in Shell {
   live listed = await Server.pubs.list()
   live query = Query {
     search: @search,

@@ -9,6 +9,10 @@ pub fn short_date(day: Date, today: Date) -> Text {
   locale.date(day, if day.year == today.year { :month_and_day } else { :medium })
 }
 
+pub fn signed(number: Int) -> Text {
+  if number > 0 { "+{number}" } else if number < 0 { "−{-number}" } else { "0" }
+}
+
 pub view MoveBadge(kind: MoveKind) {
   match kind {
     :won => <span class="badge hue-1">"Won from a rival"</span>
