@@ -7,13 +7,17 @@ import ../share/names { name_key }
 import ./access
 import ./rows { Beer, Brewer, Name, ShortText }
 import ./state { State }
+import ./taps
 
 pub data BeerDetails { name: Name, brewer: Brewer }
 
 // `rival` is the brewery's name, or none for one of ours.
 pub data ShownBeer { key id: Text, name: Text, rival: Text? }
 
-pub ShownBeer is fields.Fields
+// `taps` is how many are pouring it today.
+pub data StockedBeer { key id: Text, name: Text, rival: Text?, taps: Int }
+
+pub StockedBeer is fields.Fields
 
 pub fn shown(db: State, id: Str) -> ShownBeer {
   beer = db.beers.get(id) else panic("a beer is never removed")
@@ -24,6 +28,20 @@ pub fn shown(db: State, id: Str) -> ShownBeer {
 // In the order of their names.
 export query list(_user: User, db: State) -> List<ShownBeer> {
   db.beers.all_by(it => it.name).keys().map(id => shown(db, id))
+}
+
+export query stocked(user: User, db: State) -> List<StockedBeer> {
+  var counts = Map<Text, Int>()
+  for tap_id in db.taps.all().keys() {
+    if taps.state_of(db, tap_id).beer_id is some(id) { counts.get_or_insert(id, 0) += 1 }
+  }
+
+  list(user, db).map(beer => StockedBeer {
+    id: beer.id,
+    name: beer.name,
+    rival: beer.rival,
+    taps: counts.get(beer.id) else 0,
+  })
 }
 
 export query details(user: User, db: State, id: Text) -> BeerDetails {

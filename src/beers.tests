@@ -1,6 +1,7 @@
 import test_tabs { css }
 import server/scenarios { TestClient }
 import ./account { signed_in }
+import ./helpers { busy_spring }
 import ./main { play }
 import ./people { rep }
 
@@ -60,5 +61,14 @@ test "one of our beers can't be listed again as a rival's" {
     _ = add_our_beer(signed_in("manager"), "Drover's Best")
     expect add_rival_beer(rep("Ann"), "drovers best", "Northgate") fails e
       and e.message == "Drover's Best is already in the book."
+  })
+}
+
+test "each beer is listed with the taps that are pouring it today" with test_tabs {
+  play(() => {
+    tab = busy_spring().ann.open_tab("/beers")
+    expect tab.texts(css("#our-beers tbody td")) == ["Curlew", "4", "", "Drover", "3", ""]
+    expect tab.texts(css("#rival-beers tbody td"))
+      == ["Acorn", "Oak", "3", "", "Crown", "Northgate", "0", ""]
   })
 }

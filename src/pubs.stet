@@ -1,13 +1,27 @@
 // The list of pubs, which any rep can add to and correct.
 import calls { Edit, Seen }
 import fields
+import time { Date }
 import server/backend { Tx, User }
 import ./access
+import ./counting { Pouring }
 import ./rows { Name, Note, Pub, ShortText }
 import ./state { State }
+import ./story
+import ./taps
 
 pub data PubDetails { name: Name, town: Name, contact: ShortText = "", notes: Note = "" }
-pub data ListedPub { key id: Text, name: Text, town: Text }
+
+pub data ListedPub {
+  key id: Text,
+  name: Text,
+  town: Text,
+  bar: List<Pouring>,  // tap by tap
+  ours: Int,
+  rivals: Int,
+  open_pitches: Int,
+  last_visit: Date?,
+}
 
 pub ListedPub is fields.Fields
 
@@ -20,7 +34,23 @@ fn PubDetails.to_row(self) -> Pub {
 }
 
 export query list(_user: User, db: State) -> List<ListedPub> {
-  db.pubs.all().to_list().map(((id, venue)) => ListedPub { id, name: venue.name, town: venue.town })
+  db.pubs.all().to_list().map(((id, venue)) => listed(db, id, venue))
+}
+
+fn listed(db: State, id: Str, venue: Pub) -> ListedPub {
+  tap_ids = taps.ids_at(db, id)
+  bar = tap_ids.map(tap_id => story.pouring(db, taps.state_of(db, tap_id).beer_id))
+  visits = db.visits.all_with_key(it => it.venue, id).values()
+  ListedPub {
+    id,
+    name: venue.name,
+    town: venue.town,
+    ours: bar.count(pouring => pouring is :ours),
+    rivals: bar.count(pouring => pouring is :rivals),
+    open_pitches: tap_ids.sum(tap_id => db.pitches.count_by(it => it.open, tap_id)),
+    last_visit: visits.filter(visit => visit.taken_back_by is none).map(visit => visit.day).max(),
+    bar,
+  }
 }
 
 export query details(user: User, db: State, id: Text) -> PubDetails {

@@ -1,7 +1,9 @@
 import test_tabs { css }
 import server/scenarios { TestClient, anonymous, kill, start }
+import ./helpers { busy_spring }
 import ./main { play }
 import ./people { rep }
+import ./pitches { pitch }
 
 with scenarios
 
@@ -62,5 +64,23 @@ test "a pub is added once, even if it's sent again after the server is killed" {
     expect add_pub(same_call, "The Fleece") == id
     expect ann.send(Server.pubs.list()).size == 1
     expect anonymous().send(Server.pubs.list()) fails e and e.kind is :signed_out
+  })
+}
+
+test "the list shows each pub's bar, its open pitches and its last visit" with test_tabs {
+  play(() => {
+    b = busy_spring()
+    pitch(b.ann, b.fleece, 3, "Curlew")
+    _ = add_pub(b.ann, "Woolpack")
+    tab = b.ann.open_tab("/pubs")
+    expect tab.texts(css("tbody td")).chunks(7).map(cells => cells.join("|")) == [
+      "Black Bull|Ilkley||3|3|0|May 10, 2027",
+      "The Fleece|Otley||4|0|1|Mar 31, 2027",
+      "Woolpack|Otley||0|0|0|Not yet",
+    ]
+    drawn = [1, 2, 3, 4, 5, 6].map(
+      n => tab.attribute(css("tr:first-child .mini-bar :nth-child({n})"), "data-pouring") else ""
+    )
+    expect drawn == ["ours", "rivals", "rivals", "rivals", "ours", "ours"]
   })
 }

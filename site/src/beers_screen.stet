@@ -2,13 +2,13 @@
 import icons { Icon }
 import extra/data_table
 import ../../src/account
-import ../../src/beers { ShownBeer }
+import ../../src/beers { StockedBeer }
 import ./beer_forms { EditBeerDialog, NewBeerDialog }
 import ./layout { Shell }
 
 view BeersScreen() at "/beers" in Shell {
   live me = await Server.account.me()
-  live all = await Server.beers.list()
+  live all = await Server.beers.stocked()
   var is_adding = false
   var editing: Text? = none
 
@@ -35,12 +35,12 @@ view BeersScreen() at "/beers" in Shell {
   if @editing is some(id) { <EditBeerDialog id={id} on.close={@editing = none}/> }
 }
 
-view OurBeers(listed: List<ShownBeer>, may_edit: Bool, on.edit: Text) {
+view OurBeers(listed: List<StockedBeer>, may_edit: Bool, on.edit: Text) {
   live columns = [
     data_table.column("name", "Beer"),
-    data_table.actions_column("Edit"),
+    data_table.column("taps", "Taps pouring it", searchable: false), data_table.actions_column("Edit"),
   ]
-  live table = data_table.table(listed, beer => beer.id, @columns, default_sort: "name")
+  live table = data_table.table(listed, beer => beer.id, @columns, default_sort: "-taps")
 
   <section id="our-beers">
     <h2>"Ours"</h2>
@@ -62,13 +62,13 @@ view OurBeers(listed: List<ShownBeer>, may_edit: Bool, on.edit: Text) {
   </section>
 }
 
-view RivalBeers(listed: List<ShownBeer>, may_edit: Bool, on.edit: Text) {
+view RivalBeers(listed: List<StockedBeer>, may_edit: Bool, on.edit: Text) {
   live columns = [
     data_table.column("name", "Beer"),
     data_table.column("rival", "Brewery", filter: true),
-    data_table.actions_column("Edit"),
+    data_table.column("taps", "Taps pouring it", searchable: false), data_table.actions_column("Edit"),
   ]
-  live table = data_table.table(listed, beer => beer.id, @columns, default_sort: "name")
+  live table = data_table.table(listed, beer => beer.id, @columns, default_sort: "-taps")
 
   <section id="rival-beers">
     <h2>"Rivals'"</h2>

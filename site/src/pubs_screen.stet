@@ -1,6 +1,8 @@
 // Every pub in the book, to search, sort and filter.
 import icons { Icon }
+import locale
 import extra/data_table { DataTable, Query }
+import ../../src/counting { Pouring }
 import ../../src/pubs
 import ./layout { Shell }
 import ./pub_forms { NewPubDialog }
@@ -21,7 +23,12 @@ view PubsScreen(
     page_size: @page_size,
   }
 
-  live columns = [data_table.column("name", "Pub"), data_table.column("town", "Town", filter: true)]
+  live columns = [data_table.column("name", "Pub"), data_table.column("town", "Town", filter: true),
+    data_table.column("bar_view", "The bar", has_data: false),
+    data_table.column("ours", "Ours", searchable: false),
+    data_table.column("rivals", "Rivals'", searchable: false),
+    data_table.column("open_pitches", "Open pitches", searchable: false),
+    data_table.column("last_visit", "Last visit", searchable: false)]
   live table = data_table.table(
     @listed,
     venue => venue.id,
@@ -43,9 +50,18 @@ view PubsScreen(
     view cell(venue, field) {
       match field {
         "name" => <a class="row-link" href="/pubs/{venue.id}">{venue.name}</a>
+        "bar_view" => <MiniBar bar={venue.bar}/>
+        "last_visit" => if venue.last_visit is some(day) { {locale.date(day)} } else { <span class="muted">"Not yet"</span> }
         else => "{@table.cell_text(venue, field)}"
       }
     }
   </DataTable>
   if @is_adding { <NewPubDialog on.close={@is_adding = false}/> }
+}
+
+// The columns beside this give the same figures, so a screen reader can skip it.
+view MiniBar(bar: List<Pouring>) {
+  <span class="mini-bar" aria-hidden="true">
+    for i, pouring in bar key i { <span data-pouring={pouring.name}></span> }
+  </span>
 }
