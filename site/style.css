@@ -12,9 +12,14 @@
 }
 
 h1 { font-size: 1.9rem }
+h2 { font: 600 1.3rem / 1.25 var(--font-heading) }
+.flow > section { border-color: var(--border); border-block-start-width: 1px }
+.empty { padding-block: 1.5rem }
 .brand { font-family: var(--font-heading); font-size: 1.1rem }
-.brand svg { color: var(--warning-mark) }
-.columns.top { align-items: start }
+.brand svg { background: var(--bottle); color: var(--brass) }
+.columns.top { --gap: 2rem; --column-width: 20rem; align-items: start }
+dialog form > p, form.card > p { margin: 0 }
+[role=tabpanel] > .aside { margin-top: 0.6rem }
 footer .start { margin-inline-end: auto }
 .aside { display: block; color: var(--muted-foreground); overflow-wrap: anywhere }
 .note { white-space: pre-line; overflow-wrap: anywhere; max-width: 46rem }
@@ -40,15 +45,13 @@ footer .start { margin-inline-end: auto }
 
 /* What counts */
 .rules { display: grid; gap: 1.5rem; padding: 0; list-style: none; counter-reset: rule }
+.rules.card { padding: 1.75rem }
 .rules li { display: grid; grid-template-columns: 2.75rem 1fr; margin: 0; color: var(--muted-foreground) }
 .rules li::before { counter-increment: rule; content: counter(rule); grid-row: span 2; font: 600 2rem / 1.2 var(--font-heading); color: var(--warning-mark) }
 .rules strong { font: 600 1.2rem / 1.4 var(--font-heading); color: var(--foreground) }
 
 /* A pub's taps */
-.bar { display: grid; grid-template-columns: repeat(auto-fill, minmax(10rem, 1fr)); gap: 1.25rem 0.75rem; padding: 0; list-style: none }
-.add-tap { display: grid; margin: 0; padding-top: 2.4rem }
-.add-tap button { display: grid; place-content: center; justify-items: center; gap: 0.4rem; min-height: 6.25rem; border: 1px dashed var(--input); border-radius: var(--radius); color: var(--muted-foreground) }
-.add-tap button:hover { background: var(--muted); color: var(--foreground) }
+.bar { display: grid; grid-template-columns: repeat(auto-fill, minmax(10rem, 1fr)); gap: 1.25rem 0.75rem; padding: 0.5rem 0 0; list-style: none }
 .pair { display: grid; grid-template-columns: 6rem 1fr; gap: 0.75rem }
 .bar dialog { text-align: start; font-size: var(--font-size) }
 .choices { display: grid; gap: 0.4rem }
@@ -56,7 +59,8 @@ footer .start { margin-inline-end: auto }
 .choices label:has(:checked) { border-color: var(--primary); background: var(--selected) }
 
 /* A list of pubs to call at */
-.errands > li { flex-wrap: wrap }
+.errands > li { flex-wrap: wrap; align-items: center }
 .errands > li > div { flex: 1 1 16rem }
+.errands small { white-space: pre-line; overflow-wrap: anywhere }
 .errands div > a { color: inherit; font: 600 1.05rem / 1.4 var(--font-heading); text-decoration: none }
 .errands div > a:hover { text-decoration: underline }

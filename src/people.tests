@@ -25,7 +25,6 @@ fn id_of(staff: TestClient, name: Str) -> Text {
 test "a manager invites another, demotes them, and disables them" with scenarios, test_tabs {
   play(() => {
     (office, since) = (signed_in("manager").open_tab("/account"), checkpoint())
-    office.click("Your menu")
     office.click("Team")
     office.type("Their name", "ann")
     office.type("Their email", "ann@example.com")

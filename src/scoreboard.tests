@@ -64,12 +64,12 @@ test "the scoreboard tells real gains from swaps" with test_tabs {
       == true
 
     expect tab.texts(css("thead th"))
-      == ["Rep", "Pitches won", "Swaps", "Waiting", "Counted", "Lost", "Net"]
-    expect lines(tab) == ["Ann 4 1 0 2 0 +2", "Bo 4 0 1 2 1 +1", "No pitch 0 0 0 1 1 0"]
+      == ["Rep", "Net", "Counted", "Lost", "Waiting", "Swaps", "Pitches won"]
+    expect lines(tab) == ["Ann +2 2 0 0 1 4", "Bo +1 2 1 1 0 4", "No pitch 0 1 1 0 0 0"]
     tab.click("By beer")
-    expect lines(tab) == ["Curlew 1 0 0 3 1 +2", "Drover 0 1 1 2 1 +1"]
+    expect lines(tab) == ["Curlew +2 3 1 0 1 0", "Drover +1 2 1 1 0 1"]
     tab.click("By rival")
-    expect lines(tab) == ["Northgate 0 4 0 +4", "Oak 1 1 2 −1"]
+    expect lines(tab) == ["Northgate +4 4 0 0", "Oak −1 1 2 1"]
 
     tab.click("30 days")
     expect headline(tab) == ["−1", "1", "2", "1", "7 of 10"]
@@ -107,7 +107,7 @@ test "time alone counts nothing, and an open scoreboard follows the visit that d
 
     visit(b.bo, b.fleece)
     expect scenarios.becomes_true(15s, () => headline(tab) == ["+1", "1", "0", "0", "2 of 4"])
-    expect tab.is_visible("No win is due for a check.")
+    expect tab.is_visible("No win is waiting for a check.")
   })
 }
 

@@ -211,3 +211,32 @@ test "a tap that wasn't checked isn't confirmed" with test_tabs {
       and tab.texts(css(".tap .badge")) == ["Check due"]
   })
 }
+
+test "a stray press on a link doesn't lose a half-written visit" with test_tabs {
+  play(() => {
+    b = brewery()
+    tab = b.ann.open_tab("/pubs/{b.fleece}/visit")
+    tab.click("Tap 2: New beer")
+    tab.type("What's on tap 2 now?", "Crown")
+    tab.press("escape")
+    tab.click("Pitches")  // The browser asks first, and a test's tab says no.
+    expect tab.is_checked("Tap 2: New beer") and tab.value("What's on tap 2 now?") == "Crown"
+    tab.click("Save visit")
+    expect tab.texts(css(".clip strong")) == ["Crown", "Crown", "Acorn", "Empty"]
+  })
+}
+
+test "a rep is stopped once if a tap is won while their form is open" with test_tabs {
+  play(() => {
+    b = brewery()
+    tab = b.bo.open_tab("/pubs/{b.fleece}/visit")
+    tab.click("Tap 1: New beer")
+    tab.type("What's on tap 1 now?", "Acorn")
+    tab.press("escape")
+    win(b.ann, b.fleece, 1, "Curlew")
+    scenarios.wait(15s)
+    tab.click("Save visit")
+    expect tab.has_text(css("body"), "changed") and tab.address().ends_with("/visit")
+    expect tap_at(b.ann, b.fleece, 1).beer?.name == "Curlew"
+  })
+}

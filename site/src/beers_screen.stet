@@ -38,7 +38,8 @@ view BeersScreen() at "/beers" in Shell {
 view OurBeers(listed: List<StockedBeer>, may_edit: Bool, on.edit: Text) {
   live columns = [
     data_table.column("name", "Beer"),
-    data_table.column("taps", "Taps pouring it", searchable: false), data_table.actions_column("Edit"),
+    data_table.column("taps", "Taps pouring it", searchable: false),
+    data_table.actions_column("Edit"),
   ]
   live table = data_table.table(listed, beer => beer.id, @columns, default_sort: "-taps")
 
@@ -66,7 +67,8 @@ view RivalBeers(listed: List<StockedBeer>, may_edit: Bool, on.edit: Text) {
   live columns = [
     data_table.column("name", "Beer"),
     data_table.column("rival", "Brewery", filter: true),
-    data_table.column("taps", "Taps pouring it", searchable: false), data_table.actions_column("Edit"),
+    data_table.column("taps", "Taps pouring it", searchable: false),
+    data_table.actions_column("Edit"),
   ]
   live table = data_table.table(listed, beer => beer.id, @columns, default_sort: "-taps")
 

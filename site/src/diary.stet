@@ -18,7 +18,7 @@ pub view PubDiary(pub_id: Text, today: Date) {
     <h2>"Diary"</h2>
     if @kept.value is some(loaded) {
       if loaded.entries.is_empty() {
-        <p class="empty">"Add this pub's taps, and its visits and pitches will be listed here."</p>
+        <p class="empty">"Visits and pitches will be listed here."</p>
       }
       <ol class="diary">
         for entry in loaded.entries { <DiaryEntry entry={entry} today={today}/> }
@@ -42,7 +42,7 @@ view DiaryEntry(entry: Entry, today: Date) {
     </div>
     if entry.may_take_back {
       <button
-        class="small ghost"
+        class="small"
         aria-label="Take back: {headline(entry)}"
         on.click={await take_back(entry)}
       >

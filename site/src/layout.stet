@@ -55,6 +55,11 @@ pub view Shell(children: view()) in Layout {
         <a href="/rules" class="wide-only" aria-current={if @section == "rules" { "page" }}>
           <Icon name={icons.scale}/>"What counts"
         </a>
+        if @me.is_manager {
+          <a href="/people" class="wide-only" aria-current={if @section == "people" { "page" }}>
+            <Icon name={icons.users}/>"Team"
+          </a>
+        }
       </nav>
       <div class="row"><MyMenu me={@me}/></div>
     </header>
@@ -68,9 +73,10 @@ view MyMenu(me: Me) {
       <Avatar name={me.name}/>
       <span class="my-name wide-only">{me.name}</span>
     }
-    <menus.MenuLink href="/rules">"What counts"</menus.MenuLink>
+    // A phone's bar has no room for these two.
+    <menus.MenuLink href="/rules" class="narrow-only">"What counts"</menus.MenuLink>
     if me.is_manager {
-      <menus.MenuLink href="/people">"Team"</menus.MenuLink>
+      <menus.MenuLink href="/people" class="narrow-only">"Team"</menus.MenuLink>
     }
     <menus.MenuLink href="/account">"Your account"</menus.MenuLink>
     <menus.MenuItem on.click={Server.sign_out("/")}>"Sign out"</menus.MenuItem>

@@ -1,5 +1,6 @@
 // The dialogs that open a pitch and record its result.
 import calls
+import locale
 import widgets/dialog
 import widgets/toasts
 import ../../src/beers { ShownBeer }
@@ -75,6 +76,7 @@ pub view ResultButton(pitch: ShownPitch, label: Str) {
 }
 
 view ResultFields(pitch: ShownPitch) {
+  <p class="muted">"{pitch.rep} pitched {pitch.beer} on {locale.date(pitch.opened)}."</p>
   <StakesNotice stakes={pitch.stakes} against={pitch.against}/>
   if pitch.terms is some(terms) and not terms.is_blank() {
     <p class="note muted">"Terms: {terms}"</p>

@@ -82,6 +82,7 @@ view OpenPitches(listed: List<OpenPitch>) {
 
 view OpenRow(open: OpenPitch) {
   (pitch, at) = (open.pitch, open.at)
+  target = if pitch.against is some(beer) { "in place of {beer.name}" } else { "for an empty tap" }
   age = if open.days_open == 0 {
     "opened today"
   } else {
@@ -92,9 +93,7 @@ view OpenRow(open: OpenPitch) {
     <div>
       <a href="/pubs/{at.pub_id}">{at.name}</a>
       <span class="muted">" {at.town}, tap {at.tap}"</span>
-      <small>
-        "{pitch.beer} in place of {pitch.against?.name else "nothing"} · {pitch.rep}, {age}"
-      </small>
+      <small>"{pitch.beer} {target} · {pitch.rep}, {age}"</small>
       if pitch.terms is some(terms) and not terms.is_blank() {
         <small class="note">"Terms: {terms}"</small>
       }

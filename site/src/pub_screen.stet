@@ -1,4 +1,4 @@
-// One pub.
+// One pub: its taps, and its diary.
 import icons { Icon }
 import ../../src/policy
 import ../../src/pubs
@@ -26,18 +26,17 @@ view PubScreen(id: Text) at "/pubs/{id}" in Shell {
       </p>
     </hgroup>
     <button class="ghost" on.click={@is_editing = true}><Icon name={icons.pencil}/>"Edit"</button>
+    <button on.click={@is_adding_tap = true}><Icon name={icons.plus}/>"Add a tap"</button>
     <a class="button primary" href="/pubs/{id}/visit">
       <Icon name={icons.clipboard_check}/>"Log a visit"
     </a>
   </header>
   if not @details.notes.is_blank() { <p class="note">{@details.notes}</p> }
+  if @at_pub.is_empty() {
+    <p class="empty">"Add this pub's taps, with the beer that's on each today."</p>
+  }
   <ul class="bar" aria-label="Taps">
     for tap in @at_pub { <TapCard tap={tap} today={@today}/> }
-    <li class="add-tap">
-      <button class="plain" on.click={@is_adding_tap = true}>
-        <Icon name={icons.plus}/>"Add a tap"
-      </button>
-    </li>
   </ul>
   <PubDiary pub_id={id} today={@today}/>
   if @is_adding_tap {

@@ -2,8 +2,7 @@
 import icons { Icon }
 import locale
 import extra/data_table { DataTable, Query }
-import ../../src/counting { Pouring }
-import ../../src/pubs
+import ../../src/pubs { ListedPub }
 import ./layout { Shell }
 import ./pub_forms { NewPubDialog }
 
@@ -23,12 +22,15 @@ view PubsScreen(
     page_size: @page_size,
   }
 
-  live columns = [data_table.column("name", "Pub"), data_table.column("town", "Town", filter: true),
+  live columns = [
+    data_table.column("name", "Pub"),
+    data_table.column("town", "Town", filter: true, cell_class: "card-top"),
     data_table.column("bar_view", "The bar", has_data: false),
-    data_table.column("ours", "Ours", searchable: false),
-    data_table.column("rivals", "Rivals'", searchable: false),
-    data_table.column("open_pitches", "Open pitches", searchable: false),
-    data_table.column("last_visit", "Last visit", searchable: false)]
+    data_table.column("ours", "Ours", cell_class: "wide-only", searchable: false),
+    data_table.column("rivals", "Rivals'", cell_class: "wide-only", searchable: false),
+    data_table.column("open_pitches", "Open pitches", cell_class: "wide-only", searchable: false),
+    data_table.column("last_visit", "Last visit", searchable: false),
+  ]
   live table = data_table.table(
     @listed,
     venue => venue.id,
@@ -50,8 +52,12 @@ view PubsScreen(
     view cell(venue, field) {
       match field {
         "name" => <a class="row-link" href="/pubs/{venue.id}">{venue.name}</a>
-        "bar_view" => <MiniBar bar={venue.bar}/>
-        "last_visit" => if venue.last_visit is some(day) { {locale.date(day)} } else { <span class="muted">"Not yet"</span> }
+        "bar_view" => <MiniBar venue={venue}/>
+        "last_visit" => if venue.last_visit is some(day) {
+          {locale.date(day)}
+        } else {
+          <span class="muted">"Not yet"</span>
+        }
         else => "{@table.cell_text(venue, field)}"
       }
     }
@@ -59,9 +65,8 @@ view PubsScreen(
   if @is_adding { <NewPubDialog on.close={@is_adding = false}/> }
 }
 
-// The columns beside this give the same figures, so a screen reader can skip it.
-view MiniBar(bar: List<Pouring>) {
-  <span class="mini-bar" aria-hidden="true">
-    for i, pouring in bar key i { <span data-pouring={pouring.name}></span> }
+view MiniBar(venue: ListedPub) {
+  <span class="mini-bar" role="img" aria-label="{venue.ours} of {venue.bar.size} taps are ours">
+    for i, pouring in venue.bar key i { <span data-pouring={pouring.name}></span> }
   </span>
 }

@@ -14,7 +14,7 @@
 .headline > div { display: flex; flex-direction: column-reverse; gap: 0.3rem }
 .headline dt { color: #c9d6c9; font-size: 0.85rem }
 .headline dd { margin: 0; font: 600 2rem / 1 var(--font-heading); white-space: nowrap }
-.headline dd small { color: #c9d6c9; font-size: 1rem; font-weight: 400 }
+.headline dd small { display: inline; color: #c9d6c9; font-size: 1rem; font-weight: 400 }
 .net dd { color: var(--brass); font-size: 4.5rem }
 .net dt { color: inherit; font-size: 1rem }
 .panels { display: grid; grid-template-columns: repeat(auto-fit, minmax(min(100%, 22rem), 1fr)); gap: 1rem }

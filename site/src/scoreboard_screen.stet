@@ -39,7 +39,7 @@ view ScoreboardScreen(edit period: Period = :all_time) at "/" in Shell {
       <div class="card stack" id="upshots"><UpshotBar shares={@board.upshots}/></div>
       <div class="card stack"><MonthChart months={@board.months}/></div>
     </div>
-    <DueChecks/>
+    <NextChecks/>
     <Standings board={@board}/>
   }
 }
@@ -58,20 +58,21 @@ view Headline(board: Scoreboard) {
   </dl>
 }
 
-view DueChecks() {
+view NextChecks() {
   live all = Server.checks.list()
   live today = Server.policy.today()
 
   <section id="due">
-    <header><h2>"Due for a return check"</h2><a href="/checks">"All checks"</a></header>
     if @all is some(listed) and @today is some(day) {
-      due = listed.filter(check => check.days_left <= 0)
+      <header>
+        <h2>"Next return checks"</h2>
+        if listed.size > most_checks { <a href="/checks">"See all {listed.size}"</a> }
+      </header>
       <CheckList
-        listed={due[..min(most_checks, due.size)]}
+        listed={listed[..min(most_checks, listed.size)]}
         today={day}
-        empty="No win is due for a check."
+        empty="No win is waiting for a check."
       />
-      if due.size > most_checks { <p class="muted">"And {due.size - most_checks} more."</p> }
     }
   </section>
 }

@@ -26,6 +26,11 @@ pub view Standings(board: Scoreboard) {
     </tabs.Tabs>
     <tabs.Panel id="standings">
       <TallyTable key={@grouping} lines={@lines} grouping={@grouping}/>
+      if @grouping is :rep and @lines.any(line => line.id.is_empty()) {
+        <small class="aside">
+          "“No pitch” is for taps that we had from the start, or that a landlord changed unasked."
+        </small>
+      }
     </tabs.Panel>
   </section>
 }
@@ -37,6 +42,8 @@ view TallyTable(lines: List<Tally>, grouping: Grouping) {
   <data_table.Table
     table={@table}
     label="By {grouping.name}"
+    cards={false}
+    class="pin-first"
     empty="Nothing has changed hands in this period."
   >
     view cell(line, field) {
@@ -49,15 +56,26 @@ view TallyTable(lines: List<Tally>, grouping: Grouping) {
   if @table.page_count > 1 { <data_table.Footer table={@table}/> }
 }
 
+// The net figure comes first, so that it's in view on a phone.
 fn columns_for(grouping: Grouping) -> List<Column> {
-  own: List<(Text, Text)> = match grouping {
-    :rep => [("name", "Rep"), ("pitches_won", "Pitches won"), ("swaps", "Swaps")]
-    :beer => [("name", "Our beer"), ("swaps", "Swapped in"), ("pushed_out", "Pushed out")]
-    :rival => [("name", "Rival")]
+  title = match grouping {
+    :rep => "Rep"
+    :beer => "Our beer"
+    :rival => "Rival"
   }
 
   shared: List<(Text, Text)> = [
-    ("waiting", "Waiting"), ("counted", "Counted"), ("lost", "Lost"), ("net", "Net"),
+    ("name", title),
+    ("net", "Net"),
+    ("counted", "Counted"),
+    ("lost", "Lost"),
+    ("waiting", "Waiting"),
   ]
-  (own + shared).map(((field, label)) => data_table.column(field, label))
+  own: List<(Text, Text)> = match grouping {
+    :rep => [("swaps", "Swaps"), ("pitches_won", "Pitches won")]
+    :beer => [("swaps", "Swapped in"), ("pushed_out", "Pushed out")]
+    :rival => []
+  }
+
+  (shared + own).map(((field, label)) => data_table.column(field, label))
 }

@@ -55,7 +55,8 @@
   text-align: center;
 }
 
-.edit { position: absolute; inset-block-start: 2.2rem; inset-inline-end: 0.1rem; color: var(--muted-foreground) }
+.edit { position: absolute; inset-block-start: 2.2rem; inset-inline-end: 0.1rem; color: var(--input) }
+.edit:hover { color: var(--foreground) }
 .facts h3 { padding-inline: 1.3rem; font: 600 0.9rem / 1.3 var(--font-sans); overflow-wrap: anywhere }
 .facts h3 small { color: var(--muted-foreground); font-weight: 400 }
 .pitching { display: grid; justify-items: center; gap: 0.4rem; margin-top: auto; padding-top: 0.2rem }

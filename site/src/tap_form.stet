@@ -11,6 +11,7 @@ pub view NewTapDialog(pub_id: Text, next_number: Int, on.close) {
   var added = 0
 
   <dialog.Dialog aria-label="New tap" on.close={on.close()}>
+    // allow(unchecked-edit): The number is only a suggestion for a tap that isn't saved yet.
     <form
       key={@added}
       on.submit={

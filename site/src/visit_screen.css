@@ -19,7 +19,7 @@
 
 /* The radio buttons are drawn as a row of buttons, which are easier to hit with one thumb. */
 .answers { display: flex; flex-flow: row wrap; justify-content: end; gap: 0.3rem; width: 25rem; margin: 0 }
-.answers label { position: relative; flex: 1; display: grid; place-content: center; min-height: 2.6rem; margin: 0; padding: 0 0.3rem; border: 1px solid var(--border); border-radius: var(--radius); background: var(--card); font-size: 0.85rem; white-space: nowrap }
+.answers label { position: relative; flex: 1 1 auto; display: flex; align-items: center; justify-content: center; min-height: 2.6rem; margin: 0; padding: 0 0.3rem; border: 1px solid var(--border); border-radius: var(--radius); background: var(--card); font-size: 0.85rem; white-space: nowrap }
 .answers input { position: absolute; inset: 0; width: 100%; height: 100%; margin: 0; opacity: 0; cursor: pointer }
 .answers label:has(:checked) { border-color: var(--primary); background: var(--selected); color: var(--primary-text); font-weight: 600 }
 .answers label:has(:focus-visible) { outline: 2px solid var(--ring); outline-offset: 1px }

@@ -1,5 +1,6 @@
 // The form that a rep fills in at the bar.
 import calls
+import form_state
 import router
 import time { Date }
 import widgets/toasts
@@ -17,9 +18,16 @@ view VisitScreen(id: Text) at "/pubs/{id}/visit" in Shell {
   live today = await Server.policy.today()
   live decision = calls.deciding_on(@at_pub.map(tap => tap.state))
 
+  task keep_answers {
+    run while form_state.is_dirty("visit")
+
+    await router.ask_before_leaving("Leave without saving this visit?")
+  }
+
   <title>"Visit to {@details.name}"</title>
   <hgroup><h1>"What's on at {@details.name}?"</h1><p>{@details.town}</p></hgroup>
   <form
+    id="visit"
     class="visit"
     key={id}
     on.submit={
