@@ -1,0 +1,118 @@
+// The tests that `State.rules` and `State.invariants` put each change to, given the State before and
+// after it. They're the last line of defense: a mutation checks first, and says why it refuses.
+import ./rows { Pitch, Visit }
+import ./state { State }
+
+// ## Who may change what
+
+pub fn only_own_name(before: State, after: State, user_id: Str) -> Bool {
+  after.names.all_changes(before.names, (id, _, _) => id == user_id)
+}
+
+pub fn only_adds_rivals_beers(before: State, after: State) -> Bool {
+  after.beers.all_changes(before.beers, (_, old_beer, new_beer) => {
+    old_beer is none and new_beer?.brewer != some(:us)
+  })
+}
+
+pub fn pitches_are_own(before: State, after: State, user_id: Str) -> Bool {
+  after.pitches.all_new_values(before.pitches, pitch => pitch.rep_id, id => id == user_id)
+}
+
+pub fn only_endings_change(before: State, after: State, user_id: Str, is_manager: Bool) -> Bool {
+  after.pitches.all_changes(before.pitches, (_, old_pitch, new_pitch) => {
+    was = old_pitch else return true
+    now = new_pitch else return false
+    now == Pitch { ..was, ending: now.ending } and (is_manager or may_change_ending(after, was, now, user_id))
+  })
+}
+
+// A rep may take back a result that they recorded, end their own pitch, or win anyone's by a visit.
+fn may_change_ending(after: State, was: Pitch, now: Pitch, user_id: Str) -> Bool {
+  if was.ending is some(earlier) { return now.ending is none and earlier.recorded_by == user_id }
+  ending = now.ending else return true
+  is_found_on_visit = ending.outcome is :won
+    and after.visits.get(ending.record_id)?.rep_id == user_id
+    and after.sightings.get((now.tap_id, ending.record_id))?.beer_id == now.beer_id
+  ending.recorded_by == user_id and (was.rep_id == user_id or is_found_on_visit)
+}
+
+pub fn only_adds_own_terms(before: State, after: State, user_id: Str) -> Bool {
+  after.terms.all_changes(before.terms, (_, old_terms, new_terms) => {
+    old_terms is none and new_terms?.owner == user_id
+  })
+}
+
+pub fn visits_are_own(before: State, after: State, user_id: Str, is_manager: Bool) -> Bool {
+  after.visits.all_changes(before.visits, (_, old_visit, new_visit) => {
+    was = old_visit else return new_visit?.rep_id == user_id
+    new_visit == Visit { ..was, taken_back_by: Text(user_id) } and (was.rep_id == user_id or is_manager)
+  })
+}
+
+// ## A tap's history
+
+pub fn sightings_are_honest(before: State, after: State, user_id: Str, now: Moment) -> Bool {
+  after.sightings.all_changes(before.sightings, (_, old_sighting, new_sighting) => {
+    added = new_sighting else return true
+    old_sighting is none and added.recorded_by == user_id and added.recorded_on == before.settings.today(now)
+  })
+}
+
+pub fn only_visits_confirm(before: State, after: State) -> Bool {
+  after.sightings.all_changes(before.sightings, ((_, id), _, new_sighting) => {
+    days = new_sighting?.waiting_days else return true
+    days == before.settings.waiting_days and after.visits.has(id) and not before.visits.has(id)
+  })
+}
+
+pub fn only_newest_go(before: State, after: State, user_id: Str, is_manager: Bool) -> Bool {
+  after.sightings.all_changes(before.sightings, ((tap_id, id), old_sighting, new_sighting) => {
+    if new_sighting is not none { return true }
+    newer = after.sightings.all().under(tap_id).after((tap_id, id)).count()
+    newer == 0 and (old_sighting?.recorded_by == user_id or is_manager)
+  })
+}
+
+// ## How rows agree
+
+pub fn one_open_pitch_a_tap(before: State, after: State) -> Bool {
+  after.pitches.all_changes(before.pitches, (_, _, new_pitch) => {
+    pitch = new_pitch else return true
+    pitch.ending is not none or after.pitches.count_by(it => it.open, pitch.tap_id) <= 1
+  })
+}
+
+pub fn pitched_beers_are_ours(before: State, after: State) -> Bool {
+  State { beers, pitches, .. } = after
+  are_ours = pitches.all_new_values(before.pitches, pitch => pitch.beer_id, id => after.is_ours(id))
+  are_ours and beers.all_changes(before.beers, (id, _, _) => {
+    after.is_ours(id) or pitches.count_by(it => it.beer, id) == 0
+  })
+}
+
+pub fn pubs_exist(before: State, after: State) -> Bool {
+  State { pubs, taps, .. } = after
+  are_found = taps.all_new_values(before.taps, tap => tap.pub_id, id => pubs.has(id))
+  are_found and pubs.all_changes(before.pubs, (id, _, _) => {
+    pubs.has(id) or taps.count_by(it => it.venue, id) == 0
+  })
+}
+
+pub fn taps_exist(before: State, after: State) -> Bool {
+  State { taps, sightings, pitches, .. } = after
+  are_found = pitches.all_new_values(before.pitches, pitch => pitch.tap_id, id => taps.has(id))
+    and sightings.all_changes(before.sightings, ((id, _), _, seen) => seen is none or taps.has(id))
+  are_found and taps.all_changes(before.taps, (id, _, _) => {
+    taps.has(id) or (pitches.count_by(it => it.tap, id) == 0 and sightings.count_under(id) == 0)
+  })
+}
+
+pub fn beers_exist(before: State, after: State) -> Bool {
+  State { beers, sightings, .. } = after
+  none_removed = beers.all_changes(before.beers, (id, _, _) => beers.has(id))
+  none_removed and sightings.all_new_values(before.sightings, seen => seen.beer_id, beer_id => {
+    id = beer_id else return true
+    beers.has(id)
+  })
+}
