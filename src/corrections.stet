@@ -5,7 +5,7 @@ import server/backend { Tx, User }
 import ./access
 import ./pitches
 import ./rows { Pitch, Visit }
-import ./state { State }
+import ./state { PitchTable, State }
 import ./taps
 
 pub table Obstacle   | message: Str {
@@ -53,11 +53,10 @@ fn sighting_obstacle(db: State, tap_id: Str, id: Str) -> Obstacle? {
 export mutation take_back_visit(user: User, edit db: State, edit tx: Tx, id: Text) {
   visit = access.visit_to_take_back(db, user, id)
   if visit_obstacle(db, id, visit) is some(obstacle) { fail calls.invalid(obstacle.message) }
-  for tap_id in taps_of(db, id, visit) {
-    if db.sightings.get((tap_id, id))?.pitch_id is some(pitch_id) { reopen(edit db, pitch_id) }
-    db.sightings.remove((tap_id, id))
-  }
-
+  tap_ids = taps_of(db, id, visit)
+  won_ids = tap_ids.filter_map(tap_id => db.sightings.get((tap_id, id))?.pitch_id)
+  reopen_all(edit db.pitches, won_ids)
+  for tap_id in tap_ids { db.sightings.remove((tap_id, id)) }
   db.visits.put(id, Visit { ..visit, taken_back_by: tx.user_id })
 }
 
@@ -69,9 +68,49 @@ export mutation take_back_result(user: User, edit db: State, pitch_id: Text, rec
   }
 
   db.sightings.remove((pitch.tap_id, record_id))
-  reopen(edit db, pitch_id)
+  reopen(edit db.pitches, pitch_id)
 }
 
-fn reopen(edit db: State, pitch_id: Str) {
-  _ = db.pitches.update(pitch_id, pitch => { pitch.ending = none })
+fn reopen_all(edit all: PitchTable, ids: [Text]) {
+  claim if succeeds { only_fills_free_taps(old all, all) }
+
+  for id in ids {
+    invariant only_fills_free_taps(old all, all)
+
+    reopen(edit all, id)
+  }
+}
+
+// The callers have asked for an obstacle already, but testing here is what proves the rule.
+fn reopen(edit all: PitchTable, id: Str) {
+  claim if succeeds { all.differs_only_at(old all, id) }
+  claim if succeeds {
+    all.row(id) is some(reopened) and open_count(all, reopened.tap_id) == 1
+  }
+
+  claim every other: Text {
+    if succeeds and (old all).row(other) is some(kept) and open_count(old all, kept.tap_id) == 1 {
+      open_count(all, kept.tap_id) == 1
+    }
+  }
+
+  pitch = all.get(id) else panic("a pitch is never removed")
+  if all.count_by(it => it.open, pitch.tap_id) > 0 {
+    fail calls.invalid(Obstacle.has_new_pitch.message)
+  }
+
+  all.put(id, Pitch { ..pitch, ending: none })
+}
+
+// Each pitch that has changed is now the only open one for its tap.
+spec fn only_fills_free_taps(before: PitchTable, after: PitchTable) -> Bool {
+  every id: Text {
+    if after.row(id) is some(pitch) {
+      identical(before.row(id), after.row(id)) or open_count(after, pitch.tap_id) == 1
+    }
+  }
+}
+
+spec fn open_count(all: PitchTable, tap_id: Text) -> Int {
+  all.rows_with(it => it.open, tap_id).size()
 }

@@ -1,5 +1,5 @@
-// The tests that `State.rules` and `State.invariants` put each change to, given the State before and
-// after it. They're the last line of defense: a mutation checks first, and says why it refuses.
+// The tests that `State.rules` and `State.invariants` put each change to, given the State before
+// and after it. They're the last line of defense: a mutation checks first, and says why it refuses.
 import ./rows { Pitch, Visit }
 import ./state { State }
 
@@ -23,7 +23,8 @@ pub fn only_endings_change(before: State, after: State, user_id: Str, is_manager
   after.pitches.all_changes(before.pitches, (_, old_pitch, new_pitch) => {
     was = old_pitch else return true
     now = new_pitch else return false
-    now == Pitch { ..was, ending: now.ending } and (is_manager or may_change_ending(after, was, now, user_id))
+    now == Pitch { ..was, ending: now.ending }
+      and (is_manager or may_change_ending(after, was, now, user_id))
   })
 }
 
@@ -46,7 +47,8 @@ pub fn only_adds_own_terms(before: State, after: State, user_id: Str) -> Bool {
 pub fn visits_are_own(before: State, after: State, user_id: Str, is_manager: Bool) -> Bool {
   after.visits.all_changes(before.visits, (_, old_visit, new_visit) => {
     was = old_visit else return new_visit?.rep_id == user_id
-    new_visit == Visit { ..was, taken_back_by: Text(user_id) } and (was.rep_id == user_id or is_manager)
+    new_visit == Visit { ..was, taken_back_by: Text(user_id) }
+      and (was.rep_id == user_id or is_manager)
   })
 }
 
@@ -55,7 +57,9 @@ pub fn visits_are_own(before: State, after: State, user_id: Str, is_manager: Boo
 pub fn sightings_are_honest(before: State, after: State, user_id: Str, now: Moment) -> Bool {
   after.sightings.all_changes(before.sightings, (_, old_sighting, new_sighting) => {
     added = new_sighting else return true
-    old_sighting is none and added.recorded_by == user_id and added.recorded_on == before.settings.today(now)
+    old_sighting is none
+      and added.recorded_by == user_id
+      and added.recorded_on == before.settings.today(now)
   })
 }
 
@@ -111,8 +115,13 @@ pub fn taps_exist(before: State, after: State) -> Bool {
 pub fn beers_exist(before: State, after: State) -> Bool {
   State { beers, sightings, .. } = after
   none_removed = beers.all_changes(before.beers, (id, _, _) => beers.has(id))
-  none_removed and sightings.all_new_values(before.sightings, seen => seen.beer_id, beer_id => {
-    id = beer_id else return true
-    beers.has(id)
-  })
+  none_removed
+    and sightings.all_new_values(
+      before.sightings,
+      seen => seen.beer_id,
+      beer_id => {
+        id = beer_id else return true
+        beers.has(id)
+      },
+    )
 }

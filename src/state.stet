@@ -11,6 +11,8 @@ import ./rows {
 }
 import ./safeguards
 
+pub type PitchTable = store.Table<Text, Pitch, store.InMemory, PitchIndexes>
+
 // A table's key is an id, unless its comment says otherwise.
 pub type State {
   pub settings: Settings = Settings {},
@@ -23,7 +25,7 @@ pub type State {
 
   // By a tap's id and then an id that sorts by age, so each tap's history is together and in order.
   pub sightings: store.Table<(Text, Text), Sighting> = store.Table(),
-  pub pitches: store.Table<Text, Pitch, store.InMemory, PitchIndexes> = store.Table(),
+  pub pitches: PitchTable = store.Table(),
   pub terms: store.Table<Text, Private<Terms>> = store.Table(),  // by the pitch's id
   pub visits: store.Table<Text, Visit, store.InMemory, VisitIndexes> = store.Table(),
 }
@@ -50,7 +52,7 @@ pub State is saved_state.Stored {
   staff_role = Role.manager.rank()  // The lowest rank for an export that takes `Staff`.
 
   // This runs after every change, whichever mutation made it. If a rule is broken, nothing is
-  // saved.
+  // saved. Those that say `keeps_rule` are also proved: no mutation can even try to break them.
   fn rules(before: State, after: State, edit tx: saved_state.Tx) {
     // A new table won't compile until it's listed here. Any rep may change a pub or a tap.
     State {
@@ -67,39 +69,54 @@ pub State is saved_state.Stored {
 
     (user_id, is_manager) = (copy tx.user_id, tx.role >= Role.manager.rank())
 
-    tx.guard_rule("only a manager changes the settings", settings == before.settings or is_manager)
-    tx.guard_rule(
+    settings_kept = tx.keeps_rule(
+      "only a manager changes the settings",
+      settings == before.settings or is_manager,
+    )
+    proved require settings_kept
+
+    names_kept = tx.keeps_rule(
       "only a manager can set someone else's name",
       safeguards.only_own_name(before, after, user_id) or is_manager,
     )
+    proved require names_kept
+
     tx.guard_rule(
       "only a manager lists a beer as ours, or edits one",
       safeguards.only_adds_rivals_beers(before, after) or is_manager,
     )
+
     tx.guard_rule(
       "nobody pitches in someone else's name",
       safeguards.pitches_are_own(before, after, user_id),
     )
+
     tx.guard_rule(
       "only a pitch's result changes, and only by its rep, a manager or a visit",
       safeguards.only_endings_change(before, after, user_id, is_manager),
     )
-    tx.guard_rule(
+    terms_kept = tx.keeps_rule(
       "terms belong to whoever offered them, and never change",
       safeguards.only_adds_own_terms(before, after, user_id),
     )
-    tx.guard_rule(
+    proved require terms_kept
+
+    visits_kept = tx.keeps_rule(
       "a visit is logged in one's own name, and only they or a manager take it back",
       safeguards.visits_are_own(before, after, user_id, is_manager),
     )
+    proved require visits_kept
+
     tx.guard_rule(
       "a sighting says who recorded it and when, and is never edited",
       safeguards.sightings_are_honest(before, after, user_id, tx.now),
     )
+
     tx.guard_rule(
       "only a new visit can confirm a win, and by the period that's in force",
       safeguards.only_visits_confirm(before, after),
     )
+
     tx.guard_rule(
       "only a tap's newest sighting is taken back, by its recorder or a manager",
       safeguards.only_newest_go(before, after, user_id, is_manager),
@@ -108,15 +125,20 @@ pub State is saved_state.Stored {
 
   // A new release also tests these on the rows that it starts with.
   fn invariants(before: State, after: State, edit checks: saved_state.Checks) {
-    checks.guard_rule(
+    one_pitch_kept = checks.keeps_rule(
       "a tap never has two open pitches",
       safeguards.one_open_pitch_a_tap(before, after),
     )
+    proved require one_pitch_kept
+
     checks.guard_rule(
       "only our own beers are pitched",
       safeguards.pitched_beers_are_ours(before, after),
     )
-    checks.guard_rule("a tap's pub is in the book", safeguards.pubs_exist(before, after))
+    pubs_kept =
+      checks.keeps_rule("a tap's pub is in the book", safeguards.pubs_exist(before, after))
+    proved require pubs_kept
+
     checks.guard_rule(
       "a tap that has a history is in the book",
       safeguards.taps_exist(before, after),

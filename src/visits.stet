@@ -44,6 +44,11 @@ export mutation log(
   visit_id = tx.new_id()
   db.visits.insert(visit_id, Visit { pub_id, rep_id: tx.user_id, day, note })
   for finding in findings {
+    // A visit only ever closes a pitch, so it can't give a tap a second open one.
+    invariant every id: Text {
+      db.pitches.row(id) == (old db).pitches.row(id) or db.pitches.row(id)?.ending is not none
+    }
+
     if not tap_ids.has(finding.tap_id) {
       fail calls.invalid("One of those taps isn't in this pub.")
     }
