@@ -9,6 +9,7 @@ import ./pitches { end_pitch, pitch, win }
 import ./policy { set_wait }
 import ./pubs { add_pub }
 import ./taps { add_tap, tap_at }
+import ./diary
 
 with scenarios
 
@@ -173,6 +174,22 @@ test "two reps who check a win at once count it once, and a restart keeps it" {
       start([])
       expect tap_at(b.ann, b.fleece, 1).progress == :counted(march(2))
     })
+  })
+}
+
+test "a visit is saved once and whole, even if the server crashes or its disk fails" {
+  play(() => {
+    b = brewery()
+    pitch(b.ann, b.fleece, 1, "Curlew")
+    (same_call, call) = (
+      b.bo.with_header("idempotency-key", "k1"),
+      visiting(b.bo, b.fleece, [(1, "Curlew"), (2, "Crown")]),
+    )
+    _ = simulate(() => same_call.post_call(call))
+    expect same_call.send(call) == VisitResult { counted: 0, lost: 1 }
+    entries = b.ann.send(Server.diary.at_pub(b.fleece, 20)).entries
+    expect entries.count(entry => entry.what is :visited(_)) == 1
+    expect tap_at(b.ann, b.fleece, 1).pitch is none
   })
 }
 
