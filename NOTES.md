@@ -33,7 +33,7 @@ The brief is silent on these. Each says what the app does until the owner decide
 
 ## Other rules that a user would notice
 - The net figure is the wins that have counted, less the taps of ours that rivals have taken.
-- For a period's figures, a win is dated by the visit that confirmed it, and a loss by the visit that found it.
+- For a period's figures, a win is dated by the visit that confirmed it, and a loss by the visit that found it. A swap, or a win that's still waiting, is dated by the day that the beer went on.
 - A win made on the 1st, with a wait of 28 days, can be confirmed by a visit on the 29th or later.
 - The waiting period starts at 28 days, and can be 1 to 365. Days are those of the brewery's time zone, which starts as Europe/London.
 - The first beer recorded on a tap is where it starts, and is neither a gain nor a loss.
@@ -46,3 +46,6 @@ The brief is silent on these. Each says what the app does until the owner decide
 - A visit that's taken back stays in the pub's diary, struck out. Taking back a result, or the visit that won a pitch, reopens that pitch, so it's refused if the tap now has another.
 - If a manager corrects whose a beer is, all the figures are worked out again. A beer that has been pitched stays ours.
 - Whoever added a tap, or a manager, can remove it only while it has no pitches or visits, and anyone can remove a pub only while it has no taps or visits.
+- A visit leaves alone any tap that's marked "Not checked". A tap whose win is waiting has no answer filled in, so it's never confirmed by just saving.
+- A beer that's new to the book can be typed in at the bar, as a rival's, if its brewery is given too. Two breweries' beers can't have the same name.
+- Anyone can change their own name, but not to a colleague's.

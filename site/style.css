@@ -52,6 +52,7 @@ footer .start { margin-inline-end: auto }
 
 /* A pub's taps */
 .bar { display: grid; grid-template-columns: repeat(auto-fill, minmax(10rem, 1fr)); gap: 1.25rem 0.75rem; padding: 0.5rem 0 0; list-style: none }
+.whose { margin-top: 0.3rem }
 .pair { display: grid; grid-template-columns: 6rem 1fr; gap: 0.75rem }
 .bar dialog { text-align: start; font-size: var(--font-size) }
 .choices { display: grid; gap: 0.4rem }

@@ -1,6 +1,7 @@
 // Signing in, and a user's own account. Nobody joins by themselves: a manager invites them.
 import calls { Edit }
 import server/backend { Password, Session, Tx, User }
+import ../share/names { name_key }
 import ./access
 import ./rows { UserName }
 import ./state { database, State }
@@ -15,6 +16,11 @@ export query me(user: User, db: State) -> Me {
 
 export mutation rename(edit db: State, edit tx: Tx, name: Edit<UserName>) -> UserName {
   typed = name.over(name_of(db, tx.user_id))
+  others = db.names.all().to_list().filter(((id, _)) => id != tx.user_id)
+  if others.any(((_, other)) => name_key(other) == name_key(typed)) {
+    fail calls.invalid("Someone else on the team goes by that name.")
+  }
+
   db.names.put(tx.user_id, typed)
   typed
 }

@@ -53,3 +53,11 @@ test "the first manager gives their name, and a sign-out clears every tab"
     expect tab.is_visible("Sign in") and not tab.is_visible("Morag Bell")
   })
 }
+
+test "a rep can't take a colleague's name" with scenarios {
+  play(() => {
+    ((ann, _), _) = (invited("Ann"), invited("Bo"))
+    expect ann.send(Server.account.rename(Edit.of("Ann", "BO"))) fails e and e.kind is :invalid
+    expect ann.send(Server.account.rename(Edit.of("Ann", "ANN"))) == "ANN"
+  })
+}

@@ -93,7 +93,10 @@ pub fn find_or_add(edit db: State, edit tx: Tx, typed: TypedBeer) -> Text? {
 fn checked_row(db: State, id: Str, typed: BeerDetails) -> Beer {
   if db.beers.find(it => it.name, name_key(typed.name)) is some((other_id, other))
       and other_id != id {
-    fail calls.invalid("{other.name} is already in the book.", field: "name")
+    fail calls.invalid(
+      "{other.name} is already in the book. If this is another, add its brewery to the name.",
+      field: "name",
+    )
   }
 
   brewer: Brewer = if typed.brewer is :rival(brewery) { :rival(rows.tidy(brewery)) } else { :us }

@@ -60,7 +60,8 @@ test "one of our beers can't be listed again as a rival's" {
   play(() => {
     _ = add_our_beer(signed_in("manager"), "Drover's Best")
     expect add_rival_beer(rep("Ann"), "drovers best", "Northgate") fails e
-      and e.message == "Drover's Best is already in the book."
+      and e.message
+        == "Drover's Best is already in the book. If this is another, add its brewery to the name."
   })
 }
 

@@ -28,6 +28,7 @@ test "a rep works along the bar, adding our beer, a new rival's and an empty tap
     tab.click("Add a tap")
     tab.type("Beer", "curl")
     tab.click(css("[role=option]"))
+    expect tab.is_visible("One of ours.")
     tab.click("Add tap")
     tab.type("Beer", "Crown")
     tab.type("New to the book. Which rival brews it?", "Northgate")

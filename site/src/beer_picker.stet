@@ -12,9 +12,10 @@ pub view BeerPicker(label: Str, beer_field: HtmlName, brewery_field: HtmlName, .
   live known = Server.beers.list()
   var typed = ""
   live matches = (@known else []).filter(beer => is_match(beer, @typed))
-  live is_new = not @typed.is_blank()
-    and @known is some(all)
-    and not all.any(beer => name_key(beer.name) == name_key(@typed))
+  live named = (@known else [])
+    .first_where(beer => name_key(beer.name) == name_key(@typed))
+    .map(beer => copy beer)
+  live is_new = @known is not none and @named is none and not @typed.is_blank()
 
   <div>
     <label>
@@ -32,6 +33,13 @@ pub view BeerPicker(label: Str, beer_field: HtmlName, brewery_field: HtmlName, .
         }
       </Combobox>
     </label>
+
+    // A rival may have a beer of the same name as ours, and the figures hang on which is meant.
+    if @named is some(beer) {
+      <small class="aside whose">
+        if beer.rival is some(brewery) { "A rival's, from {brewery}." } else { "One of ours." }
+      </small>
+    }
   </div>
   if @is_new {
     <Field
