@@ -7,6 +7,7 @@ import ./pitches { end_pitch, pitch, win }
 import ./rows { Outcome }
 import ./taps { tap_at }
 import ./visits { visit }
+import ./pubs
 
 with scenarios
 
@@ -34,6 +35,7 @@ test "taking back a visit undoes what it counted, lost and won" {
     entry = newest_entry(b.bo, b.fleece)
     take_back(b.bo, entry)
     expect b.ann.send(Server.taps.at_pub(b.fleece)) == before
+    expect b.ann.send(Server.pubs.list())[0].last_visit is none
     expect take_back(b.bo, entry) fails e and e.message == "That has already been taken back."
   })
 }
@@ -49,6 +51,15 @@ test "a record can be taken back by whoever made it or a manager, and only they'
     entry = newest_entry(b.bo, b.fleece)
     expect take_back(b.bo, entry) fails e and e.kind is :forbidden
     take_back(b.manager, entry)
+  })
+}
+
+test "a rep can't reopen a pitch of theirs that a manager has withdrawn" {
+  play(() => {
+    b = brewery()
+    pitch(b.ann, b.fleece, 1, "Curlew")
+    end_pitch(b.manager, b.fleece, 1, :withdrawn)
+    expect take_back(b.ann, newest_entry(b.ann, b.fleece)) fails e and e.kind is :forbidden
   })
 }
 

@@ -4,6 +4,7 @@ import ./helpers { brewery, busy_spring, march }
 import ./main { play }
 import ./people { rep }
 import ./pitches { win }
+import ./taps { add_tap }
 import ./visits { visit }
 
 with scenarios
@@ -27,6 +28,19 @@ test "each table adds up to the total, whatever the period" {
         expect table.sum(line => line.counted) == counted and table.sum(line => line.lost) == lost
       }
     }
+  })
+}
+
+test "a win stays with its rep and its beer if it's swapped while it waits" {
+  play(() => {
+    var b = brewery()
+    win(b.ann, b.fleece, 1, "Curlew")
+    win(b.bo, b.fleece, 1, "Drover")
+    b.pass_days(28)
+    visit(b.bo, b.fleece)
+    board = b.bo.send(Server.scoreboard.figures(:all_time))
+    expect board.by_rep.map(line => "{line.name} {line.net}") == ["Ann 1", "Bo 0"]
+    expect board.by_beer.map(line => "{line.name} {line.net}") == ["Curlew 1", "Drover 0"]
   })
 }
 
@@ -74,6 +88,7 @@ test "the scoreboard tells real gains from swaps" with test_tabs {
     tab.click("30 days")
     expect headline(tab) == ["−1", "1", "2", "1", "7 of 10"]
     expect tab.is_visible("1 pitch won, 0 really won")
+    expect tab.texts(css(".months .up b")) == ["4", "1"]  // The chart doesn't follow the period.
   })
 }
 
@@ -108,6 +123,22 @@ test "time alone counts nothing, and an open scoreboard follows the visit that d
     visit(b.bo, b.fleece)
     expect scenarios.becomes_true(15s, () => headline(tab) == ["+1", "1", "0", "0", "2 of 4"])
     expect tab.is_visible("No win is waiting for a check.")
+  })
+}
+
+test "the scoreboard has the four checks that are due first" with test_tabs {
+  play(() => {
+    var b = brewery()
+    for number in reverse 5..=9 {
+      _ = add_tap(b.ann, b.fleece, number, "Crown")
+      win(b.ann, b.fleece, number, "Curlew")
+      b.pass_days(1)
+    }
+
+    tab = b.ann.open_tab("/")
+    expect tab.texts(css("#due li .muted")) == [9, 8, 7, 6].map(number => "Otley, tap {number}")
+    tab.click("See all 5")
+    expect tab.count(css(".errands li")) == 5
   })
 }
 

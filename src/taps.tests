@@ -38,6 +38,8 @@ test "a rep works along the bar, adding our beer, a new rival's and an empty tap
     tab.click("Done")
     expect tab.texts(css(".tap h3")) == ["Tap 1", "Tap 2 Back bar", "Tap 3"]
     expect tab.texts(css(".clip strong")) == ["Curlew", "Crown", "Empty"]
+    holders = [1, 2, 3].map(n => tab.attribute(css(".tap:nth-child({n})"), "data-holder") else "")
+    expect holders == ["us", "rival", "nobody"]
     expect tab.texts(css(".clip small")) == ["Ours", "Northgate"]
   })
 }

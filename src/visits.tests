@@ -220,7 +220,7 @@ test "a tap that wasn't checked isn't confirmed" with test_tabs {
   play(() => {
     var b = brewery()
     win(b.ann, b.fleece, 1, "Curlew")
-    b.pass_days(30)
+    b.pass_days(28)
     tab = b.bo.open_tab("/pubs/{b.fleece}/visit")
     tab.click("Tap 1: Not checked")
     tab.click("Save visit")
