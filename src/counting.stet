@@ -32,12 +32,24 @@ type Standing =
 pub fn judge(looks: [Look]) -> List<Verdict> {
   claim result.size == looks.size
 
-  // Each verdict is borne out by the looks. In particular, only a rival's tap is won, and a win
-  // counts only if it has lasted until a visit that's past the waiting period.
+  // Each verdict is borne out by the looks. In particular, only a rival's tap is won, a win counts
+  // only if it has lasted until a visit that's past the waiting period, and a loss names the win
+  // that it undoes.
   claim every at in 0..looks.size { is_borne_out(looks, result, at) }
 
-  // No win is overlooked, and one that has lasted until such a visit does count.
+  // Nothing is overlooked: a win, its counting, its coming off, or a loss. So the looks leave no
+  // choice of verdict.
   claim every at in 0..looks.size { is_not_overlooked(looks, result, at) }
+
+  // Putting our beer where a rival's was last is a win, however long the tap has been empty.
+  claim every at in 0..looks.size {
+    if looks[at].pouring == :ours and last_beer(looks[..at]) == :rivals { result[at] is :won(_) }
+  }
+
+  // No rep bears a loss for a win that never counted, or twice for the same win.
+  claim every win: Size {
+    result.count(it => it == :lost(win)) <= result.count(it => it == :counted(win))
+  }
 
   // However often a tap changes hands, it's worth one at most, either way.
   claim -1 <= net(result) <= 1
@@ -55,6 +67,17 @@ pub fn judge(looks: [Look]) -> List<Verdict> {
     invariant verdicts.size == at and fits(standing, looks, verdicts)
     invariant every done in 0..at { is_borne_out(looks, verdicts, done) }
     invariant every done in 0..at { is_not_overlooked(looks, verdicts, done) }
+    invariant every done in 0..at {
+      if looks[done].pouring == :ours and last_beer(looks[..done]) == :rivals {
+        verdicts[done] is :won(_)
+      }
+    }
+
+    invariant every win: Size {
+      verdicts.count(it => it == :lost(win)) + Int(standing == :ours(win))
+        <= verdicts.count(it => it == :counted(win))
+    }
+
     invariant (standing is :never_poured) == (first_beer(looks[..at]) == :nothing)
     invariant if last_beer(looks[..at]) == :rivals { standing is :theirs(_) }
     invariant net(verdicts) == Int(standing is :ours(_)) - Int(first_beer(looks[..at]) == :ours)
@@ -94,44 +117,93 @@ pub fn days_between(first: Date, last: Date) -> Int {
 spec fn is_borne_out(looks: [Look], verdicts: [Verdict], at: Int) -> Bool {
   match verdicts[at] {
     :no_change => true
-    :won(from) => from < at
-      and looks[from].pouring == :rivals
-      and looks[at - 1].pouring != :ours
-      and looks[at].pouring == :ours
+    :won(from) => is_theirs(looks, verdicts, from, at) and looks[at].pouring == :ours
     :counted(win) => is_waiting(looks, verdicts, win, at)
       and looks[at].pouring == :ours
       and is_late_visit(looks[at], looks[win])
     :lapsed(win) => is_waiting(looks, verdicts, win, at) and looks[at].pouring != :ours
-    :lost(_) => looks[at].pouring == :rivals
+    :lost(some(win)) => is_won_by(looks, verdicts, win, at) and looks[at].pouring == :rivals
+    :lost(none) => was_always_ours(looks, at) and looks[at].pouring == :rivals
   }
 }
 
 spec fn is_not_overlooked(looks: [Look], verdicts: [Verdict], at: Int) -> Bool {
-  if looks[at].pouring != :ours { return true }
-  if at > 0 and looks[at - 1].pouring == :rivals { return verdicts[at] is :won(_) }
-  every win in 0..at {
-    if is_waiting(looks, verdicts, win, at) and is_late_visit(looks[at], looks[win]) {
-      verdicts[at] is :counted(counted) and counted == win
+  (pouring, verdict) = (looks[at].pouring, verdicts[at])
+  finds_wins = every from in 0..at {
+    if is_theirs(looks, verdicts, from, at) and pouring == :ours { verdict == :won(from) }
+  }
+
+  settles_wins = every win in 0..at {
+    if is_waiting(looks, verdicts, win, at) {
+      if pouring != :ours {
+        verdict == :lapsed(win)
+      } else if is_late_visit(looks[at], looks[win]) {
+        verdict == :counted(win)
+      }
     }
   }
+
+  finds_losses = if pouring == :rivals {
+    if was_always_ours(looks, at) {
+      verdict == :lost(none)
+    } else {
+      every win in 0..at {
+        if is_won_by(looks, verdicts, win, at) { verdict == :lost(win) }
+      }
+    }
+  }
+
+  finds_wins and settles_wins and finds_losses
 }
 
-// The look at `win` was a win, and until `at` our beer has stayed on without its being counted.
+// Each of the next four says whose the tap is just before the look at `at`.
+
+// It's the rival's that was seen at `seen`, since no win has counted since, and none is waiting.
+spec fn is_theirs(looks: [Look], verdicts: [Verdict], seen: Int, at: Int) -> Bool {
+  is_last_rival(looks, verdicts, seen, at) and looks[at - 1].pouring != :ours
+}
+
+// The look at `win` was a win, and our beer has stayed on without its being counted.
 spec fn is_waiting(looks: [Look], verdicts: [Verdict], win: Int, at: Int) -> Bool {
   win < at and verdicts[win] is :won(_) and every since in win..at {
     looks[since].pouring == :ours and verdicts[since] is not :counted(_)
   }
 }
 
+// The win at `win` has counted, and no rival's beer has been seen since.
+spec fn is_won_by(looks: [Look], verdicts: [Verdict], win: Size, at: Int) -> Bool {
+  win < at
+    and has_no_rival(looks, win, at)
+    and any since in win..at { verdicts[since] == :counted(win) }
+}
+
+// It has poured our beer, and never a rival's.
+spec fn was_always_ours(looks: [Look], at: Int) -> Bool {
+  has_no_rival(looks, 0, at) and any seen in 0..at { looks[seen].pouring == :ours }
+}
+
+spec fn has_no_rival(looks: [Look], from: Int, to: Int) -> Bool {
+  every at in from..to { looks[at].pouring != :rivals }
+}
+
+// A rival's beer was on at `seen`. None has been seen since, and no win has counted.
+spec fn is_last_rival(looks: [Look], verdicts: [Verdict], seen: Int, at: Int) -> Bool {
+  seen < at and looks[seen].pouring == :rivals and every since in seen + 1..at {
+    looks[since].pouring != :rivals and verdicts[since] is not :counted(_)
+  }
+}
+
 // What a standing says about the looks that have been judged so far.
 spec fn fits(standing: Standing, looks: [Look], verdicts: [Verdict]) -> Bool {
   at = verdicts.size
-  none_waits = every win in 0..at { not is_waiting(looks, verdicts, win, at) }
   match standing {
-    :theirs(seen) => seen < at and looks[seen].pouring == :rivals and looks[at - 1].pouring != :ours
-    :waiting(win, from) =>
-      from < win and looks[from].pouring == :rivals and is_waiting(looks, verdicts, win, at)
-    else => none_waits and (at == 0 or looks[at - 1].pouring != :rivals)
+    :never_poured => every seen in 0..at { looks[seen].pouring == :nothing }
+    :theirs(seen) => is_theirs(looks, verdicts, seen, at)
+    :waiting(win, from) => from < win
+      and is_last_rival(looks, verdicts, from, at)
+      and is_waiting(looks, verdicts, win, at)
+    :ours(some(win)) => is_won_by(looks, verdicts, win, at)
+    :ours(none) => was_always_ours(looks, at)
   }
 }
 

@@ -43,6 +43,21 @@ test "a counted win is lost when a rival takes the tap, and not when it's empty"
   expect after_a_win(looks) == [:counted(1), :no_change, :lost(1), :no_change]
 }
 
+test "a loss undoes the latest win, or none if the tap was ours from the start" {
+  looks = [
+    seen(:ours, 0), visit(:nothing, 1), visit(:rivals, 2), seen(:ours, 2), visit(:ours, 30),
+    visit(:rivals, 31),
+  ]
+  expect judge(looks) == [:no_change, :no_change, :lost(none), :won(2), :counted(3), :lost(3)]
+}
+
+test "filling an empty tap wins it from the rival who held it last" {
+  looks = [
+    seen(:rivals, 0), visit(:rivals, 1), visit(:nothing, 2), visit(:nothing, 3), seen(:ours, 4),
+  ]
+  expect judge(looks)[4] == :won(1)
+}
+
 test "emptying a tap of ours and filling it again gains nothing" {
   looks = [seen(:ours, 0), visit(:nothing, 1), seen(:ours, 2), visit(:ours, 90)]
   expect judge(looks).all(verdict => verdict == :no_change)
