@@ -33,11 +33,33 @@ pub fn Move.won_pitch_id(self) -> Text? {
 // What winning a pitch would do.
 pub type Stakes = gain | swap | fill
 
+// One tap's sightings, oldest first, with each one's id and how it looks to `counting.judge`.
 type History { tap_id: Text, ids: List<Text>, sightings: List<Sighting>, looks: List<Look> }
 
 fn History.new(db: State, tap_id: Str) -> History {
+  claim result.tap_id == tap_id and result.is_saved_in(db)
+  claim every id: Text {
+    if db.sightings.row((tap_id, id)) is not none { result.ids.has(id) }
+  }
+
+  claim every at in 1..result.ids.size { result.ids[at - 1] < result.ids[at] }
+
   var history = History { tap_id, ids: [], sightings: [], looks: [] }
   for row in db.sightings.all().under(tap_id) {
+    invariant history.tap_id == tap_id and history.is_saved_in(db)
+    invariant every id: Text {
+      if db.sightings.row((tap_id, id)) is not none {
+        history.ids.has(id) or _rest.rows_left().get((tap_id, id)) is not none
+      }
+    }
+
+    invariant every at in 1..history.ids.size { history.ids[at - 1] < history.ids[at] }
+    invariant every id: Text {
+      if history.ids.last() is some(last) and _rest.rows_left().get((tap_id, id)) is not none {
+        last < id
+      }
+    }
+
     sighting = row.value()
     history.looks.push(Look {
       pouring: pouring(db, sighting.beer_id),
@@ -60,10 +82,18 @@ pub fn pouring(db: State, beer_id: Text?) -> Pouring {
 
 // Oldest first.
 pub fn moves_of(db: State, tap_id: Str) -> List<Move> {
+  // The moves that score are just the verdicts that do, each on its day and to its pitch.
+  claim scores(result) == scores_of(db, tap_id)
+  claim every move in result { names_a_rival(db, move) }
+
   history = History(db, tap_id)
   verdicts = counting.judge(history.looks)
   var moves = List<Move>()
   for at in 1..verdicts.size {
+    invariant scores(moves) == range_list(0, min(at, verdicts.size))
+      .flat_map(done => score_at(history.sightings, verdicts, done))
+    invariant every move in moves { names_a_rival(db, move) }
+
     if history.judged_move(verdicts, at) is some(move) {
       if move.kind is not :won and moves.find_last_where(it => it.kind is :won) is some(win) {
         moves[win].fate = move.kind
@@ -149,3 +179,62 @@ pub fn all_moves(db: State) -> List<Move> { db.taps.all().keys().flat_map(id => 
 
 // The rep whose pitch a move goes back to, if it does.
 pub fn rep_id(db: State, move: Move) -> Text? { db.pitches.get(try move.pitch_id)?.rep_id }
+
+// ## What the claims mean
+
+// A point that has been gained or lost, and the pitch that it goes back to.
+pub spec data Score { points: Int, day: Date, pitch_id: Text? }
+
+pub spec fn scores(moves: [Move]) -> [Score] { moves.flat_map(move => score(move)) }
+
+pub spec fn score(move: Move) -> [Score] {
+  match move.kind {
+    :counted => [Score { points: 1, day: move.day, pitch_id: move.pitch_id }]
+    :lost => [Score { points: -1, day: move.day, pitch_id: move.pitch_id }]
+    else => []
+  }
+}
+
+// What the verdicts on a tap's saved sightings are worth.
+pub spec fn scores_of(db: State, tap_id: Str) -> [Score] {
+  history = History(db, tap_id)
+  verdicts = counting.judge(history.looks)
+  range_list(0, verdicts.size).flat_map(at => score_at(history.sightings, verdicts, at))
+}
+
+spec fn score_at(sightings: [Sighting], verdicts: [Verdict], at: Int) -> [Score] {
+  day = sightings[at].day
+  match verdicts[at] {
+    :counted(win) => [Score { points: 1, day, pitch_id: sightings[win].pitch_id }]
+    :lost(some(win)) => [Score { points: -1, day, pitch_id: sightings[win].pitch_id }]
+    :lost(none) => [Score { points: -1, day, pitch_id: none }]
+    else => []
+  }
+}
+
+// A move that scores is between one of our beers and one that isn't.
+pub spec fn names_a_rival(db: State, move: Move) -> Bool {
+  if move.kind is :counted | :lost {
+    poured(db, move.our_beer_id) == :ours and poured(db, move.other_beer_id) == :rivals
+  }
+}
+
+// Each sighting is a saved row, and its look says the same as it does.
+spec fn History.is_saved_in(self, db: State) -> Bool {
+  @sightings.size == @ids.size and @looks.size == @ids.size and every at in 0..@ids.size {
+    db.sightings.row((@tap_id, @ids[at])) == @sightings[at]
+      and is_look_at(db, @looks[at], @sightings[at])
+  }
+}
+
+spec fn is_look_at(db: State, look: Look, sighting: Sighting) -> Bool {
+  look.pouring == poured(db, sighting.beer_id)
+    and look.day == sighting.day
+    and look.recorded_on == sighting.recorded_on
+    and look.waiting_days == sighting.waiting_days
+}
+
+spec fn poured(db: State, beer_id: Text?) -> Pouring {
+  id = beer_id else return :nothing
+  if db.beers.row(id) is some(beer) and beer.brewer is :us { :ours } else { :rivals }
+}
