@@ -211,9 +211,11 @@ spec fn is_late_visit(look: Look, win: Look) -> Bool {
   look.waiting_days is some(days) and look.day.day_number() >= win.recorded_on.day_number() + days
 }
 
-spec fn net(verdicts: [Verdict]) -> Int { verdicts.sum(verdict => verdict.points()) }
+pub spec fn net(verdicts: [Verdict]) -> Int { verdicts.sum(verdict => verdict.points()) }
 
 spec fn first_beer(looks: [Look]) -> Pouring {
+  claim result == :nothing or any look in looks { look.pouring == result }
+
   if looks.is_empty() { return :nothing }
   earlier = first_beer(looks[..looks.size - 1])
   if earlier == :nothing { looks[looks.size - 1].pouring } else { earlier }

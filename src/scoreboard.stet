@@ -8,7 +8,7 @@ import ./beers
 import ./counting
 import ./pipeline { Upshot }
 import ./state { State }
-import ./story { Move }
+import ./story { Move, Score }
 import ./taps
 
 pub type Period = last_30_days | last_90_days | this_year | all_time
@@ -44,13 +44,23 @@ pub data Scoreboard {
 }
 
 export query figures(_user: User, db: State, now: Now, period: Period) -> Scoreboard {
+  // The headline is the points that the taps have scored in the period, and a rep's line has those
+  // that go back to their pitches.
+  claim if succeeds and story.all_moves(db) returns all and db.settings.today(now) returns day {
+    shows(result, db, story.scores(all).filter(score => is_in(period, score.day, day)))
+  }
+
+  // Each table adds up to it.
+  claim succeeds and adds_up(result.by_rep, result.total)
+  claim succeeds and adds_up(result.by_beer, result.total)
+  claim succeeds and adds_up(result.by_rival, result.total)
+
   (today, all_moves) = (db.settings.today(now), story.all_moves(db))
   moves = all_moves.filter(move => period.includes(move.day, today))
-  var total = Tally { id: "", name: "" }
-  for move in moves { total.add(move) }
-
+  proof scores_in_period(all_moves, period, today)
+  proof scores_add_up(moves)
   Scoreboard {
-    total,
+    total: total_of(moves),
     upshots: upshots(moves),
     by_rep: by_rep(db, moves),
     by_beer: by_beer(db, moves),
@@ -71,6 +81,14 @@ fn Period.includes(self, day: Date, today: Date) -> Bool {
     :this_year => day.year == today.year
     :all_time => true
   }
+}
+
+fn total_of(moves: [Move]) -> Tally {
+  claim adds_up_to([result], moves)
+
+  var total = Tally { id: "", name: "" }
+  for move in moves { total.add(move) }
+  total
 }
 
 fn Tally.add(edit self, move: Move) {
@@ -99,8 +117,17 @@ fn upshots(moves: [Move]) -> List<Share> {
 
 // What goes back to no pitch has a line of its own, so that the lines add up to the total.
 fn by_rep(db: State, moves: [Move]) -> List<Tally> {
+  claim adds_up_to(result, moves)
+  claim credits_each_rep(result, db, story.scores(moves))
+
   var lines = Map<Text, Tally>()
-  for move in moves {
+  for at, move in moves {
+    invariant adds_up_to(lines.values(), moves[..at])
+    invariant every id, line in lines { line.id == id }
+    invariant every id: Text {
+      (lines.get(id)?.net else 0) == points_for(db, story.scores(moves[..at]), id)
+    }
+
     id = story.rep_id(db, move) else ""
     name: Text = if id.is_empty() { "No pitch" } else { account.name_of(db, id) }
     lines.get_or_insert(id, Tally { id, name }).add(move)
@@ -110,8 +137,12 @@ fn by_rep(db: State, moves: [Move]) -> List<Tally> {
 }
 
 fn by_beer(db: State, moves: [Move]) -> List<Tally> {
+  claim adds_up_to(result, moves)
+
   var lines = Map<Text, Tally>()
-  for move in moves {
+  for at, move in moves {
+    invariant adds_up_to(lines.values(), moves[..at])
+
     lines.get_or_insert(move.our_beer_id, beer_line(db, move.our_beer_id)).add(move)
     if move.kind is :swapped and move.other_beer_id is some(id) {
       lines.get_or_insert(id, beer_line(db, id)).pushed_out += 1
@@ -124,8 +155,13 @@ fn by_beer(db: State, moves: [Move]) -> List<Tally> {
 fn beer_line(db: State, id: Str) -> Tally { Tally { id, name: beers.shown(db, id).name } }
 
 fn by_rival(db: State, moves: [Move]) -> List<Tally> {
+  proved require every move in moves { story.names_a_rival(db, move) }
+  claim adds_up_to(result, moves)
+
   var lines = Map<Text, Tally>()
-  for move in moves {
+  for at, move in moves {
+    invariant adds_up_to(lines.values(), moves[..at])
+
     beer_id = move.other_beer_id else continue
     name = beers.shown(db, beer_id).rival else continue
     lines.get_or_insert(name_key(name), Tally { id: name_key(name), name }).add(move)
@@ -136,6 +172,12 @@ fn by_rival(db: State, moves: [Move]) -> List<Tally> {
 
 // A line that's all zeros is left out.
 fn best_first(lines: Map<Text, Tally>) -> List<Tally> {
+  claim result.sum(line => line.net) == lines.values().sum(line => line.net)
+  claim result.sum(line => line.counted) == lines.values().sum(line => line.counted)
+  claim result.sum(line => line.lost) == lines.values().sum(line => line.lost)
+  claim every line in result { lines.values().has(line) }
+  claim every _, line in lines { line.net == 0 or result.has(line) }
+
   lines.values()
     .filter(line => line != Tally { id: line.id, name: line.name })
     .sorted_by(line => (-line.net, -line.counted, line.name[..]))
@@ -149,4 +191,64 @@ fn last_twelve_months(moves: [Move], today: Date) -> List<Month> {
     counted: moves.count(move => move.kind is :counted and move.day.year_month() == month),
     lost: moves.count(move => move.kind is :lost and move.day.year_month() == month),
   })
+}
+
+// ## What the claims mean
+
+spec fn is_in(period: Period, day: Date, today: Date) -> Bool {
+  match period {
+    :last_30_days => day.day_number() >= today.day_number() - 29
+    :last_90_days => day.day_number() >= today.day_number() - 89
+    :this_year => day.year == today.year
+    :all_time => true
+  }
+}
+
+spec fn shows(board: Scoreboard, db: State, scores: [Score]) -> Bool {
+  board.total.net == scores.sum(score => score.points)
+    and board.total.counted == scores.count(score => score.points == 1)
+    and board.total.lost == scores.count(score => score.points == -1)
+    and credits_each_rep(board.by_rep, db, scores)
+}
+
+spec fn adds_up(lines: [Tally], total: Tally) -> Bool {
+  lines.sum(line => line.net) == total.net
+    and lines.sum(line => line.counted) == total.counted
+    and lines.sum(line => line.lost) == total.lost
+}
+
+spec fn adds_up_to(lines: [Tally], moves: [Move]) -> Bool {
+  lines.sum(line => line.net) == story.net(moves)
+    and lines.sum(line => line.counted) == moves.count(move => move.kind is :counted)
+    and lines.sum(line => line.lost) == moves.count(move => move.kind is :lost)
+}
+
+spec fn credits_each_rep(lines: [Tally], db: State, scores: [Score]) -> Bool {
+  are_right = every line in lines { line.net == points_for(db, scores, line.id) }
+  are_right and every id: Text {
+    points_for(db, scores, id) == 0 or any line in lines { line.id == id }
+  }
+}
+
+// `rep_id` is "" for the points that go back to no pitch.
+spec fn points_for(db: State, scores: [Score], rep_id: Text) -> Int {
+  scores.sum(score => if rep_of(db, score) == rep_id { score.points } else { 0 })
+}
+
+spec fn rep_of(db: State, score: Score) -> Text {
+  pitch_id = score.pitch_id else return ""
+  db.pitches.row(pitch_id)?.rep_id else ""
+}
+
+proof fn scores_in_period(moves: [Move], period: Period, today: Date) {
+  claim story.scores(moves.filter(move => period.includes(move.day, today)))
+    == story.scores(moves).filter(score => is_in(period, score.day, today))
+}
+
+proof fn scores_add_up(moves: [Move]) {
+  claim story.scores(moves).sum(score => score.points) == story.net(moves)
+  claim story.scores(moves).count(score => score.points == 1)
+    == moves.count(move => move.kind is :counted)
+  claim story.scores(moves).count(score => score.points == -1)
+    == moves.count(move => move.kind is :lost)
 }

@@ -86,13 +86,23 @@ pub fn moves_of(db: State, tap_id: Str) -> List<Move> {
   claim scores(result) == scores_of(db, tap_id)
   claim every move in result { names_a_rival(db, move) }
 
+  // So a tap is worth one at most, and nothing unless a rival has had it.
+  claim -1 <= net(result) <= Int(has_poured_rivals(db, tap_id))
+
   history = History(db, tap_id)
   verdicts = counting.judge(history.looks)
+  prove if not has_poured_rivals(db, tap_id) {
+    every at in 0..history.looks.size { history.looks[at].pouring != :rivals }
+  }
+
+  prove counting.net(verdicts) <= Int(has_poured_rivals(db, tap_id))
+
   var moves = List<Move>()
   for at in 1..verdicts.size {
     invariant scores(moves) == range_list(0, min(at, verdicts.size))
       .flat_map(done => score_at(history.sightings, verdicts, done))
     invariant every move in moves { names_a_rival(db, move) }
+    invariant net(moves) == counting.net(verdicts[..min(at, verdicts.size)])
 
     if history.judged_move(verdicts, at) is some(move) {
       if move.kind is not :won and moves.find_last_where(it => it.kind is :won) is some(win) {
@@ -175,7 +185,16 @@ pub fn due_date(db: State, win: Move) -> Date {
 }
 
 // Each tap's moves are together, oldest first.
-pub fn all_moves(db: State) -> List<Move> { db.taps.all().keys().flat_map(id => moves_of(db, id)) }
+pub fn all_moves(db: State) -> List<Move> {
+  // This repeats the code, to tie the scoreboard's claims to those on `moves_of`.
+  claim result == db.taps.all().keys().flat_map(id => moves_of(db, id))
+  claim every move in result { names_a_rival(db, move) }
+
+  // The brewery is never shown to have gained more taps than its rivals have had.
+  claim net(result) <= db.taps.all().keys().count(id => has_poured_rivals(db, id))
+
+  db.taps.all().keys().flat_map(id => moves_of(db, id))
+}
 
 // The rep whose pitch a move goes back to, if it does.
 pub fn rep_id(db: State, move: Move) -> Text? { db.pitches.get(try move.pitch_id)?.rep_id }
@@ -183,11 +202,11 @@ pub fn rep_id(db: State, move: Move) -> Text? { db.pitches.get(try move.pitch_id
 // ## What the claims mean
 
 // A point that has been gained or lost, and the pitch that it goes back to.
-pub spec data Score { points: Int, day: Date, pitch_id: Text? }
+pub data Score { points: Int, day: Date, pitch_id: Text? }
 
 pub spec fn scores(moves: [Move]) -> [Score] { moves.flat_map(move => score(move)) }
 
-pub spec fn score(move: Move) -> [Score] {
+spec fn score(move: Move) -> [Score] {
   match move.kind {
     :counted => [Score { points: 1, day: move.day, pitch_id: move.pitch_id }]
     :lost => [Score { points: -1, day: move.day, pitch_id: move.pitch_id }]
@@ -195,8 +214,18 @@ pub spec fn score(move: Move) -> [Score] {
   }
 }
 
+pub spec fn net(moves: [Move]) -> Int {
+  moves.sum(move => Int(move.kind is :counted) - Int(move.kind is :lost))
+}
+
+spec fn has_poured_rivals(db: State, tap_id: Text) -> Bool {
+  any id: Text {
+    db.sightings.row((tap_id, id)) is some(seen) and poured(db, seen.beer_id) == :rivals
+  }
+}
+
 // What the verdicts on a tap's saved sightings are worth.
-pub spec fn scores_of(db: State, tap_id: Str) -> [Score] {
+spec fn scores_of(db: State, tap_id: Str) -> [Score] {
   history = History(db, tap_id)
   verdicts = counting.judge(history.looks)
   range_list(0, verdicts.size).flat_map(at => score_at(history.sightings, verdicts, at))
