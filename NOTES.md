@@ -29,6 +29,7 @@ The brief is silent on these. Each says what the app does until the owner decide
 - A tap never has two open pitches.
 - Only our own beers are pitched.
 - A pub is listed once in its town, and a beer is listed once, whatever the capitals, spaces, apostrophes, full stops or hyphens.
+- A tap's history is in order: each new record comes after the last, and isn't dated before it.
 - What was seen on a tap is never edited. Only the newest record of a tap can be taken back.
 
 ## Other rules that a user would notice
@@ -43,6 +44,7 @@ The brief is silent on these. Each says what the app does until the owner decide
 - A pitch is judged against what's on the tap when it's won, and not when it was opened.
 - A beer can't be pitched for a tap that already pours it.
 - A visit can be dated earlier than today, but not before the newest record of a tap that it checked.
+- If the date goes back, because the server's clock or the time zone is changed, a tap that has a later record takes no win or visit until that date comes again, or the record is taken back.
 - A visit that's taken back stays in the pub's diary, struck out. Taking back a result, or the visit that won a pitch, reopens that pitch, so it's refused if the tap now has another.
 - If a manager corrects whose a beer is, all the figures are worked out again. A beer that has been pitched stays ours.
 - Whoever added a tap, or a manager, can remove it only while it has no pitches or visits, and anyone can remove a pub only while it has no taps or visits.

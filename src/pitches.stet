@@ -123,6 +123,12 @@ export mutation decide(
   (record_id, day) = (tx.new_id(), db.settings.today(tx.now))
   if outcome is :won {
     check_not_pouring(db, pitch.tap_id, pitch.beer_id)
+
+    // Today can go back, if the clock is put right or the time zone is changed.
+    if day < taps.latest(db, pitch.tap_id).1.day {
+      fail calls.invalid("This tap has a record that's dated after today, so a win can't go in yet.")
+    }
+
     sighting = Sighting {
       beer_id: pitch.beer_id,
       day,

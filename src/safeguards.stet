@@ -60,13 +60,38 @@ pub fn sightings_are_honest(before: State, after: State, user_id: Str, now: Mome
     old_sighting is none
       and added.recorded_by == user_id
       and added.recorded_on == before.settings.today(now)
+      and (added.day == added.recorded_on or added.waiting_days is not none)
   })
+}
+
+pub fn ids_are_in_order(before: State, after: State) -> Bool {
+  after.sightings.all_changes(before.sightings, ((tap_id, id), _, new_sighting) => {
+    if new_sighting is none { return true }
+    if state.newest(after.sightings, tap_id)?.0 != id { return false }
+    (last_id, _) = state.newest(before.sightings, tap_id) else return true
+    last_id < id
+  })
+}
+
+pub fn days_are_in_order(before: State, after: State) -> Bool {
+  after.sightings.all_changes(before.sightings, ((tap_id, _), _, new_sighting) => {
+    added = new_sighting else return true
+    (_, last) = state.newest(before.sightings, tap_id) else return true
+    last.day <= added.day
+  })
+}
+
+pub fn visits_have_happened(before: State, after: State, now: Moment) -> Bool {
+  after.visits.all_new_values(before.visits, visit => visit.day, day => day <= before.settings.today(now))
 }
 
 pub fn only_visits_confirm(before: State, after: State) -> Bool {
   after.sightings.all_changes(before.sightings, ((_, id), _, new_sighting) => {
-    days = new_sighting?.waiting_days else return true
-    days == before.settings.waiting_days and after.visits.has(id) and not before.visits.has(id)
+    added = new_sighting else return true
+    days = added.waiting_days else return true
+    days == before.settings.waiting_days
+      and after.visits.get(id)?.day == added.day
+      and not before.visits.has(id)
   })
 }
 

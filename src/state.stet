@@ -11,6 +11,7 @@ import ./rows {
 }
 import ./safeguards
 
+pub type SightingTable = store.Table<(Text, Text), Sighting>
 pub type PitchTable = store.Table<Text, Pitch, store.InMemory, PitchIndexes>
 
 // A table's key is an id, unless its comment says otherwise.
@@ -33,6 +34,18 @@ pub type State {
 pub State is store.Tables
 
 pub fn State.is_ours(self, beer_id: Str) -> Bool { @beers.get(beer_id)?.brewer == some(:us) }
+
+// A tap's newest sighting, and its id.
+pub fn newest(sightings: SightingTable, tap_id: Str) -> (Text, Sighting)? {
+  claim if result is some((id, sighting)) { identical(sightings.row((tap_id, id)), some(sighting)) }
+  claim every other: Text {
+    if sightings.row((tap_id, other)) is not none { result is some((id, _)) and other <= id }
+  }
+
+  last = sightings.all().under(tap_id).reversed().limit(1).to_list()
+  ((_, id), sighting) = try last.first()
+  (id, sighting)
+}
 
 pub const database = saved_state.Database<State>.new()
 
@@ -110,6 +123,22 @@ pub State is saved_state.Stored {
     tx.guard_rule(
       "a sighting says who recorded it and when, and is never edited",
       safeguards.sightings_are_honest(before, after, user_id, tx.now),
+    )
+
+    // This can't be proved, since the library promises that ids sort by age but doesn't claim it.
+    tx.guard_rule(
+      "a new sighting's id sorts after the rest of its tap's",
+      safeguards.ids_are_in_order(before, after),
+    )
+
+    tx.guard_rule(
+      "a new sighting isn't dated before its tap's last",
+      safeguards.days_are_in_order(before, after),
+    )
+
+    tx.guard_rule(
+      "a visit isn't dated in the future",
+      safeguards.visits_have_happened(before, after, tx.now),
     )
 
     tx.guard_rule(

@@ -6,6 +6,7 @@ import ./rows { Ending, WaitingDays }
 
 const manager = Role.manager.rank()
 const today = Date { year: 1970, month: 1, day: 1 }
+const tomorrow = Date { year: 1970, month: 1, day: 2 }
 const last_year = Date { year: 1969, month: 1, day: 1 }
 
 // We brew Curlew, and a rival brews Crown, which is on the Fleece's only tap. Ann has an open
@@ -49,13 +50,17 @@ fn sighting(recorded_by: Str, beer_id: Str) -> Sighting {
   Sighting { beer_id: Text(beer_id), day: today, recorded_on: today, recorded_by }
 }
 
-// Returns whether the rules let `user_id` make this edit to the sample.
-fn is_allowed(user_id: Str, role: Int = 0, make_edit: fn(edit State)) -> Bool {
-  before = sample_book()
+// Returns the name of the first rule that `user_id` breaks by making this edit to `before`.
+fn broken_rule(before: State, user_id: Str, role: Int = 0, make_edit: fn(edit State)) -> Text? {
   var after = copy before, tx = saved_state.fake_tx(user_id, Moment.epoch(), role)
   make_edit(edit after)
   saved_state.run_rules(before, after, edit tx)
-  tx.broken_rule is none  // It's an Error, whose text() is the rule's message, or else its name.
+  tx.broken_rule.map(error => "{error.text()}")
+}
+
+// Returns whether the rules let `user_id` make this edit to the sample.
+fn is_allowed(user_id: Str, role: Int = 0, make_edit: fn(edit State)) -> Bool {
+  broken_rule(sample_book(), user_id, role, make_edit) is none
 }
 
 test "only a manager can set someone else's name" {
@@ -85,6 +90,46 @@ test "a sighting says who recorded it and when, and is never edited" {
 
   backdated = Sighting { ..anns, day: last_year, recorded_on: last_year }
   expect not is_allowed("ann", book => book.sightings.put(("tap", "2"), backdated))
+}
+
+test "only a visit's sighting is backdated, and only to the visit's day" {
+  var book = sample_book()
+  book.sightings.put(("tap", "1"), Sighting { ..sighting("ann", "crown"), day: last_year })
+  (visit_day, day) = (each(today, last_year), each(today, last_year))
+  is_kept = broken_rule(book, "bo", after => {
+    after.visits.put("2", Visit { pub_id: "fleece", rep_id: "bo", day: visit_day })
+    after.sightings.put(("tap", "2"), Sighting {
+      ..sighting("bo", "curlew"),
+      day,
+      waiting_days: 28,
+    })
+  }) is none
+
+  expect is_kept == (day == visit_day)
+
+  with_no_visit = Sighting { ..sighting("bo", "curlew"), day: last_year }
+  expect broken_rule(book, "bo", after => after.sightings.put(("tap", "2"), with_no_visit))
+    == "a sighting says who recorded it and when, and is never edited"
+}
+
+test "a new sighting is its tap's newest, by id and by day" {
+  rule = "a new sighting's id sorts after the rest of its tap's"
+  (anns, book) = (sighting("ann", "curlew"), sample_book())
+  expect broken_rule(book, "ann", after => after.sightings.put(("tap", "0"), anns)) == rule
+  expect broken_rule(book, "ann", after => {
+    after.sightings.put(("tap", "2"), anns)
+    after.sightings.put(("tap", "3"), anns)
+  }) == rule
+
+  var ahead = sample_book()
+  ahead.sightings.put(("tap", "1"), Sighting { ..anns, day: tomorrow, recorded_on: tomorrow })
+  expect broken_rule(ahead, "ann", after => after.sightings.put(("tap", "2"), anns))
+    == "a new sighting isn't dated before its tap's last"
+}
+
+test "a visit isn't dated in the future" {
+  anns = Visit { pub_id: "fleece", rep_id: "ann", day: each(last_year, today, tomorrow) }
+  expect is_allowed("ann", book => book.visits.put("2", anns)) == (anns.day != tomorrow)
 }
 
 test "no row refers to a pub, a tap or a beer that isn't in the book" {

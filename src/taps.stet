@@ -46,9 +46,7 @@ pub fn ids_at(db: State, pub_id: Str) -> List<Text> {
 
 // A tap's newest sighting, and its id.
 pub fn latest(db: State, tap_id: Str) -> (Text, Sighting) {
-  newest = db.sightings.all().under(tap_id).reversed().limit(1).to_list()
-  ((_, id), sighting) = newest.first() else panic("a tap is added with its first sighting")
-  (id, sighting)
+  state.newest(db.sightings, tap_id) else panic("a tap is added with its first sighting")
 }
 
 // What was on a tap when it was added. That's saved under the tap's own id.
