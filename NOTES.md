@@ -28,6 +28,7 @@ The brief is silent on these. Each says what the app does until the owner decide
 ### The book
 - A tap never has two open pitches.
 - Only our own beers are pitched.
+- A won pitch has the record that put its beer on its tap. The two are saved together, and taken back together.
 - A pub is listed once in its town, and a beer is listed once, whatever the capitals, spaces, apostrophes, full stops or hyphens.
 - A tap's history is in order: each new record comes after the last, and isn't dated before it.
 - What was seen on a tap is never edited. Only the newest record of a tap can be taken back.

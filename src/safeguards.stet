@@ -95,6 +95,14 @@ pub fn only_visits_confirm(before: State, after: State) -> Bool {
   })
 }
 
+pub fn wins_change_the_beer(before: State, after: State) -> Bool {
+  after.sightings.all_changes(before.sightings, ((tap_id, _), _, new_sighting) => {
+    added = new_sighting else return true
+    added.pitch_id is none
+      or (state.newest(before.sightings, tap_id) is some((_, last)) and last.beer_id != added.beer_id)
+  })
+}
+
 pub fn only_newest_go(before: State, after: State, user_id: Str, is_manager: Bool) -> Bool {
   after.sightings.all_changes(before.sightings, ((tap_id, id), old_sighting, new_sighting) => {
     if new_sighting is not none { return true }
@@ -118,6 +126,39 @@ pub fn pitched_beers_are_ours(before: State, after: State) -> Bool {
   are_ours and beers.all_changes(before.beers, (id, _, _) => {
     after.is_ours(id) or pitches.count_by(it => it.beer, id) == 0
   })
+}
+
+// A change to either row is tested from both ends, since it may have left the other behind.
+pub fn wins_are_seen(before: State, after: State) -> Bool {
+  pitches_agree = after.pitches.all_changes(before.pitches, (id, old_pitch, _) => {
+    if not has_its_sighting(after, id) { return false }
+    was = old_pitch else return true
+    ending = was.ending else return true
+    has_its_pitch(after, was.tap_id, ending.record_id)
+  })
+
+  pitches_agree and after.sightings.all_changes(before.sightings, ((tap_id, id), old_sighting, _) => {
+    if not has_its_pitch(after, tap_id, id) { return false }
+    pitch_id = old_sighting?.pitch_id else return true
+    has_its_sighting(after, pitch_id)
+  })
+}
+
+// If this pitch was won, then its beer was seen on its tap, by a sighting that names it.
+fn has_its_sighting(book: State, id: Text) -> Bool {
+  pitch = book.pitches.get(id) else return true
+  ending = pitch.ending else return true
+  if ending.outcome is not :won { return true }
+  sighting = book.sightings.get((pitch.tap_id, ending.record_id)) else return false
+  sighting.pitch_id == id and sighting.beer_id == pitch.beer_id
+}
+
+// If this sighting names a pitch, then that was won by it.
+fn has_its_pitch(book: State, tap_id: Text, id: Text) -> Bool {
+  pitch_id = book.sightings.get((tap_id, id))?.pitch_id else return true
+  pitch = book.pitches.get(pitch_id) else return false
+  ending = pitch.ending else return false
+  pitch.tap_id == tap_id and ending.outcome is :won and ending.record_id == id
 }
 
 pub fn pubs_exist(before: State, after: State) -> Bool {

@@ -147,6 +147,11 @@ pub State is saved_state.Stored {
     )
 
     tx.guard_rule(
+      "winning a pitch changes its tap's beer",
+      safeguards.wins_change_the_beer(before, after),
+    )
+
+    tx.guard_rule(
       "only a tap's newest sighting is taken back, by its recorder or a manager",
       safeguards.only_newest_go(before, after, user_id, is_manager),
     )
@@ -164,6 +169,12 @@ pub State is saved_state.Stored {
       "only our own beers are pitched",
       safeguards.pitched_beers_are_ours(before, after),
     )
+
+    checks.guard_rule(
+      "a won pitch and the sighting that won it name each other",
+      safeguards.wins_are_seen(before, after),
+    )
+
     pubs_kept =
       checks.keeps_rule("a tap's pub is in the book", safeguards.pubs_exist(before, after))
     proved require pubs_kept

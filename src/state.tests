@@ -33,6 +33,21 @@ fn log_visit(edit book: State, rep_id: Str, beer_id: Str, waiting_days: WaitingD
   book.sightings.put(("tap", "2"), Sighting { ..sighting(rep_id, beer_id), waiting_days })
 }
 
+// A visit finds `beer_id` on the tap, and is said to win Ann's pitch.
+fn win_by_visit(edit book: State, rep_id: Str, beer_id: Str) {
+  log_visit(edit book, rep_id, beer_id)
+  _ = book.sightings.update(("tap", "2"), seen => { seen.pitch_id = "anns" })
+  ending = Ending {
+    outcome: :won,
+    record_id: "2",
+    recorded_by: rep_id,
+    day: today,
+    against_id: "crown",
+  }
+
+  book.pitches.put("anns", Pitch { ..pitch_by("ann"), ending })
+}
+
 fn declined(pitch: Pitch) -> Pitch {
   Pitch {
     ..pitch,
@@ -164,20 +179,49 @@ test "only a pitch's result changes, and only by its rep, a manager or a visit" 
   expect not is_allowed("max", manager, book => book.pitches.put("anns", pitch_by("max")))
   expect not is_allowed("ann", book => book.pitches.remove("anns"))
 
-  for beer_id in ["curlew", "crown"] {
-    expect (beer_id == "curlew") == is_allowed("bo", book => {
-      log_visit(edit book, "bo", beer_id)
-      ending = Ending {
-        outcome: :won,
-        record_id: "2",
-        recorded_by: "bo",
-        day: today,
-        against_id: "crown",
-      }
+  expect is_allowed("bo", book => win_by_visit(edit book, "bo", "curlew"))
+  expect broken_rule(sample_book(), "bo", book => win_by_visit(edit book, "bo", "crown"))
+    == "only a pitch's result changes, and only by its rep, a manager or a visit"
+}
 
-      book.pitches.put("anns", Pitch { ..pitch_by("ann"), ending })
-    })
-  }
+test "a won pitch and the sighting that won it name each other" {
+  rule = "a won pitch and the sighting that won it name each other"
+  var won = sample_book()
+  win_by_visit(edit won, "ann", "curlew")
+  (pitch, seen) = (won.pitches.get("anns") else panic("it's there"), sighting("ann", "curlew"))
+
+  // Neither is saved without the other, or for another beer.
+  book = sample_book()
+  expect broken_rule(book, "ann", after => after.pitches.put("anns", pitch)) == rule
+  expect broken_rule(book, "ann", after => {
+    after.pitches.put("anns", pitch)
+    after.sightings.put(("tap", "2"), each(seen, Sighting {
+      ..seen,
+      beer_id: none,
+      pitch_id: "anns",
+    }))
+  }) == rule
+
+  expect broken_rule(book, "ann", after => {
+    if each(true, false) { after.pitches.put("anns", declined(pitch_by("ann"))) }
+    after.sightings.put(("tap", "2"), Sighting { ..seen, pitch_id: "anns" })
+  }) == rule
+
+  // Nor is either taken back alone.
+  expect broken_rule(won, "ann", after => after.sightings.remove(("tap", "2"))) == rule
+  expect broken_rule(won, "ann", after => after.pitches.put("anns", pitch_by("ann"))) == rule
+  expect broken_rule(won, "ann", after => {
+    after.sightings.remove(("tap", "2"))
+    after.pitches.put("anns", pitch_by("ann"))
+  }) is none
+}
+
+test "winning a pitch changes its tap's beer" {
+  var book = sample_book()
+  book.sightings.put(("tap", "1"), sighting("ann", "curlew"))
+  if each(true, false) { book.sightings.remove(("tap", "1")) }
+  expect broken_rule(book, "ann", after => win_by_visit(edit after, "ann", "curlew"))
+    == "winning a pitch changes its tap's beer"
 }
 
 test "only our own beers are pitched" {
