@@ -15,7 +15,7 @@ pub fn newest_entry(client: TestClient, pub_id: Str) -> Entry {
   copy client.send(Server.diary.at_pub(pub_id, 1)).entries[0]
 }
 
-fn take_back(client: TestClient, entry: Entry) {
+pub fn take_back(client: TestClient, entry: Entry) {
   if entry.what is :decided(_, _, _, pitch_id) {
     client.send(Server.corrections.take_back_result(pitch_id, entry.id))
   } else {
