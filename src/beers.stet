@@ -78,6 +78,9 @@ pub data TypedBeer { beer: ShortText = "", brewery: ShortText = "" }
 // Returns the beer's id, or none for a blank. A name that's unknown may be a slip for one of ours,
 // which would show as a loss, so it's only added if the rep has also said which rival brews it.
 pub fn find_or_add(edit db: State, edit tx: Tx, typed: TypedBeer) -> Text? {
+  claim if succeeds { only_adds_rivals(old db, db) }
+  claim if succeeds and result is some(id) { db.beers.row(id) is not none }
+
   if typed.beer.is_blank() { return none }
   if db.beers.find(it => it.name, name_key(typed.beer)) is some((id, _)) { return id }
 
@@ -88,6 +91,13 @@ pub fn find_or_add(edit db: State, edit tx: Tx, typed: TypedBeer) -> Text? {
   new_id = tx.new_id()
   db.beers.insert(new_id, Beer { name: rows.tidy(name), brewer: :rival(rows.tidy(brewery)) })
   new_id
+}
+
+pub spec fn only_adds_rivals(before: State, after: State) -> Bool {
+  every id: Text {
+    identical(after.beers.row(id), before.beers.row(id))
+      or (before.beers.row(id) is none and after.beers.row(id)?.brewer is some(:rival(_)))
+  }
 }
 
 fn checked_row(db: State, id: Str, typed: BeerDetails) -> Beer {

@@ -53,10 +53,7 @@ fn sighting_obstacle(db: State, tap_id: Str, id: Str) -> Obstacle? {
 export mutation take_back_visit(user: User, edit db: State, edit tx: Tx, id: Text) {
   visit = access.visit_to_take_back(db, user, id)
   if visit_obstacle(db, id, visit) is some(obstacle) { fail calls.invalid(obstacle.message) }
-  tap_ids = taps_of(db, id, visit)
-  won_ids = tap_ids.filter_map(tap_id => db.sightings.get((tap_id, id))?.pitch_id)
-  reopen_all(edit db.pitches, won_ids)
-  for tap_id in tap_ids { db.sightings.remove((tap_id, id)) }
+  take_back_sightings(user, edit db, taps_of(db, id, visit), id)
   db.visits.put(id, Visit { ..visit, taken_back_by: tx.user_id })
 }
 
@@ -67,23 +64,43 @@ export mutation take_back_result(user: User, edit db: State, pitch_id: Text, rec
     fail calls.invalid(obstacle.message)
   }
 
-  db.sightings.remove((pitch.tap_id, record_id))
-  reopen(edit db.pitches, pitch_id)
+  if pitch.ending?.outcome == some(:won) {
+    take_back_sighting(user, edit db, pitch.tap_id, record_id)
+  } else {
+    reopen(edit db.pitches, pitch_id)
+  }
 }
 
-fn reopen_all(edit all: PitchTable, ids: [Text]) {
-  claim if succeeds { only_fills_free_taps(old all, all) }
+fn take_back_sightings(user: User, edit db: State, tap_ids: [Text], id: Text) {
+  claim if succeeds { only_removes_newest(user, old db, db, id) }
+  claim if succeeds { only_reopens(old db, db) }
+  claim if succeeds { only_fills_free_taps((old db).pitches, db.pitches) }
 
-  for id in ids {
-    invariant only_fills_free_taps(old all, all)
+  for tap_id in tap_ids {
+    invariant only_removes_newest(user, old db, db, id)
+    invariant only_reopens(old db, db)
+    invariant only_fills_free_taps((old db).pitches, db.pitches)
 
-    reopen(edit all, id)
+    take_back_sighting(user, edit db, tap_id, id)
   }
+}
+
+// Removes a tap's newest sighting, and reopens any pitch that it won.
+fn take_back_sighting(user: User, edit db: State, tap_id: Text, id: Text) {
+  (latest_id, latest) = taps.latest(db, tap_id)
+  if latest_id != id { fail calls.invalid(Obstacle.has_newer_record.message) }
+  access.check_may_take_back(user, latest.recorded_by)
+  db.sightings.remove((tap_id, id))
+  if latest.pitch_id is some(pitch_id) { reopen(edit db.pitches, pitch_id) }
 }
 
 // The callers have asked for an obstacle already, but testing here is what proves the rule.
 fn reopen(edit all: PitchTable, id: Str) {
   claim if succeeds { all.differs_only_at(old all, id) }
+  claim if succeeds {
+    (old all).row(id) is some(was) and all.row(id) == Pitch { ..was, ending: none }
+  }
+
   claim if succeeds {
     all.row(id) is some(reopened) and open_count(all, reopened.tap_id) == 1
   }
@@ -100,6 +117,28 @@ fn reopen(edit all: PitchTable, id: Str) {
   }
 
   all.put(id, Pitch { ..pitch, ending: none })
+}
+
+// ## What the claims mean
+
+// Each sighting that has changed was its tap's newest, and the user's to take back.
+spec fn only_removes_newest(user: User, before: State, after: State, id: Text) -> Bool {
+  every key: (Text, Text) {
+    identical(after.sightings.row(key), before.sightings.row(key))
+      or (key.1 == id
+        and after.sightings.row(key) is none
+        and state.is_newest(before.sightings, key.0, id)
+        and before.sightings.row(key) is some(was)
+        and access.may_take_back(user, was.recorded_by))
+  }
+}
+
+spec fn only_reopens(before: State, after: State) -> Bool {
+  every id: Text {
+    identical(after.pitches.row(id), before.pitches.row(id))
+      or (before.pitches.row(id) is some(was)
+        and after.pitches.row(id) == Pitch { ..was, ending: none })
+  }
 }
 
 // Each pitch that has changed is now the only open one for its tap.

@@ -28,6 +28,10 @@ pub data ShownPitch {
 
 // A tap's open pitch, and its id.
 pub fn open_for(db: State, tap_id: Str) -> (Text, Pitch)? {
+  claim if result is some((id, pitch)) {
+    identical(db.pitches.row(id), some(pitch)) and pitch.tap_id == tap_id and pitch.ending is none
+  }
+
   db.pitches.all_with_key(it => it.open, tap_id).to_list().first().map(found => copy found)
 }
 
@@ -126,7 +130,9 @@ export mutation decide(
 
     // Today can go back, if the clock is put right or the time zone is changed.
     if day < taps.latest(db, pitch.tap_id).1.day {
-      fail calls.invalid("This tap has a record that's dated after today, so a win can't go in yet.")
+      fail calls.invalid(
+        "This tap has a record that's dated after today, so a win can't go in yet."
+      )
     }
 
     sighting = Sighting {

@@ -82,7 +82,11 @@ pub fn days_are_in_order(before: State, after: State) -> Bool {
 }
 
 pub fn visits_have_happened(before: State, after: State, now: Moment) -> Bool {
-  after.visits.all_new_values(before.visits, visit => visit.day, day => day <= before.settings.today(now))
+  after.visits.all_new_values(
+    before.visits,
+    visit => visit.day,
+    day => day <= before.settings.today(now),
+  )
 }
 
 pub fn only_visits_confirm(before: State, after: State) -> Bool {
@@ -99,15 +103,21 @@ pub fn wins_change_the_beer(before: State, after: State) -> Bool {
   after.sightings.all_changes(before.sightings, ((tap_id, _), _, new_sighting) => {
     added = new_sighting else return true
     added.pitch_id is none
-      or (state.newest(before.sightings, tap_id) is some((_, last)) and last.beer_id != added.beer_id)
+      or (state.newest(before.sightings, tap_id) is some((_, last))
+        and last.beer_id != added.beer_id)
   })
 }
 
 pub fn only_newest_go(before: State, after: State, user_id: Str, is_manager: Bool) -> Bool {
   after.sightings.all_changes(before.sightings, ((tap_id, id), old_sighting, new_sighting) => {
     if new_sighting is not none { return true }
-    newer = after.sightings.all().under(tap_id).after((tap_id, id)).count()
-    newer == 0 and (old_sighting?.recorded_by == user_id or is_manager)
+    is_newest = if state.newest(after.sightings, tap_id) is some((last_id, _)) {
+      last_id < id
+    } else {
+      true
+    }
+
+    is_newest and (old_sighting?.recorded_by == user_id or is_manager)
   })
 }
 
@@ -137,11 +147,12 @@ pub fn wins_are_seen(before: State, after: State) -> Bool {
     has_its_pitch(after, was.tap_id, ending.record_id)
   })
 
-  pitches_agree and after.sightings.all_changes(before.sightings, ((tap_id, id), old_sighting, _) => {
-    if not has_its_pitch(after, tap_id, id) { return false }
-    pitch_id = old_sighting?.pitch_id else return true
-    has_its_sighting(after, pitch_id)
-  })
+  pitches_agree
+    and after.sightings.all_changes(before.sightings, ((tap_id, id), old_sighting, _) => {
+      if not has_its_pitch(after, tap_id, id) { return false }
+      pitch_id = old_sighting?.pitch_id else return true
+      has_its_sighting(after, pitch_id)
+    })
 }
 
 // If this pitch was won, then its beer was seen on its tap, by a sighting that names it.

@@ -47,6 +47,11 @@ pub fn newest(sightings: SightingTable, tap_id: Str) -> (Text, Sighting)? {
   (id, sighting)
 }
 
+pub spec fn is_newest(sightings: SightingTable, tap_id: Text, id: Text) -> Bool {
+  sightings.row((tap_id, id)) is not none
+    and every other: Text { sightings.row((tap_id, other)) is none or other <= id }
+}
+
 pub const database = saved_state.Database<State>.new()
 
 // Users sign in with an email address that they've shown is theirs. Their session is in a cookie.
@@ -94,15 +99,17 @@ pub State is saved_state.Stored {
     )
     proved require names_kept
 
-    tx.guard_rule(
+    beers_kept = tx.keeps_rule(
       "only a manager lists a beer as ours, or edits one",
       safeguards.only_adds_rivals_beers(before, after) or is_manager,
     )
+    proved require beers_kept
 
-    tx.guard_rule(
+    pitches_kept = tx.keeps_rule(
       "nobody pitches in someone else's name",
       safeguards.pitches_are_own(before, after, user_id),
     )
+    proved require pitches_kept
 
     tx.guard_rule(
       "only a pitch's result changes, and only by its rep, a manager or a visit",
@@ -120,10 +127,11 @@ pub State is saved_state.Stored {
     )
     proved require visits_kept
 
-    tx.guard_rule(
+    sightings_kept = tx.keeps_rule(
       "a sighting says who recorded it and when, and is never edited",
       safeguards.sightings_are_honest(before, after, user_id, tx.now),
     )
+    proved require sightings_kept
 
     // This can't be proved, since the library promises that ids sort by age but doesn't claim it.
     tx.guard_rule(
@@ -136,25 +144,29 @@ pub State is saved_state.Stored {
       safeguards.days_are_in_order(before, after),
     )
 
-    tx.guard_rule(
+    visit_days_kept = tx.keeps_rule(
       "a visit isn't dated in the future",
       safeguards.visits_have_happened(before, after, tx.now),
     )
+    proved require visit_days_kept
 
-    tx.guard_rule(
+    wait_kept = tx.keeps_rule(
       "only a new visit can confirm a win, and by the period that's in force",
       safeguards.only_visits_confirm(before, after),
     )
+    proved require wait_kept
 
-    tx.guard_rule(
+    change_kept = tx.keeps_rule(
       "winning a pitch changes its tap's beer",
       safeguards.wins_change_the_beer(before, after),
     )
+    proved require change_kept
 
-    tx.guard_rule(
+    history_kept = tx.keeps_rule(
       "only a tap's newest sighting is taken back, by its recorder or a manager",
       safeguards.only_newest_go(before, after, user_id, is_manager),
     )
+    proved require history_kept
   }
 
   // A new release also tests these on the rows that it starts with.

@@ -6,7 +6,7 @@ import server/backend { Tx, User }
 import ./access
 import ./beers { TypedBeer }
 import ./pitches
-import ./rows { Ending, Note, ShortText, Sighting, Visit }
+import ./rows { Ending, Note, Pitch, ShortText, Sighting, Visit }
 import ./state { State }
 import ./story
 import ./taps { TapState }
@@ -37,24 +37,22 @@ export mutation log(
     tap_ids.map(id => taps.state_of(db, id)),
     "Someone has just changed this pub's taps. Check your answers, and save again.",
   )
-  if day > db.settings.today(tx.now) {
+  today = db.settings.today(tx.now)
+  if day > today {
     fail calls.invalid("A visit can't be dated in the future.", field: "day")
   }
 
   visit_id = tx.new_id()
   db.visits.insert(visit_id, Visit { pub_id, rep_id: tx.user_id, day, note })
-  for finding in findings {
-    // A visit only ever closes a pitch, so it can't give a tap a second open one.
-    invariant every id: Text {
-      db.pitches.row(id) == (old db).pitches.row(id) or db.pitches.row(id)?.ending is not none
-    }
-
-    if not tap_ids.has(finding.tap_id) {
-      fail calls.invalid("One of those taps isn't in this pub.")
-    }
-
-    if finding.found is not :unchecked { record(edit db, edit tx, visit_id, day, finding) }
+  blank = Sighting {
+    beer_id: none,
+    day,
+    recorded_on: today,
+    recorded_by: tx.user_id,
+    waiting_days: db.settings.waiting_days,
   }
+
+  record_all(edit db, edit tx, visit_id, blank, tap_ids, findings)
 
   moves = tap_ids.flat_map(id => story.moves_of(db, id)).filter(move => move.record_id == visit_id)
   VisitResult {
@@ -63,8 +61,34 @@ export mutation log(
   }
 }
 
-fn record(edit db: State, edit tx: Tx, visit_id: Str, day: Date, finding: Finding) {
-  tap_id = finding.tap_id
+// Each of the visit's sightings is `blank` with a beer filled in, and any pitch that it won.
+fn record_all(
+  edit db: State,
+  edit tx: Tx,
+  visit_id: Text,
+  blank: Sighting,
+  tap_ids: [Text],
+  findings: [Finding],
+) {
+  claim if succeeds { beers.only_adds_rivals(old db, db) }
+  claim if succeeds { only_adds_sightings(old db, db, visit_id, blank) }
+  claim if succeeds { only_wins_pitches(old db, db, visit_id, blank) }
+
+  for finding in findings {
+    invariant beers.only_adds_rivals(old db, db)
+    invariant only_adds_sightings(old db, db, visit_id, blank)
+    invariant only_wins_pitches(old db, db, visit_id, blank)
+
+    if not tap_ids.has(finding.tap_id) {
+      fail calls.invalid("One of those taps isn't in this pub.")
+    }
+
+    if finding.found is not :unchecked { record(edit db, edit tx, visit_id, blank, finding) }
+  }
+}
+
+fn record(edit db: State, edit tx: Tx, visit_id: Str, blank: Sighting, finding: Finding) {
+  (tap_id, day) = (finding.tap_id, blank.day)
   (latest_id, latest) = taps.latest(db, tap_id)
   if latest_id == visit_id { fail calls.invalid("A visit lists each tap once.") }
   if day < latest.day {
@@ -77,20 +101,13 @@ fn record(edit db: State, edit tx: Tx, visit_id: Str, day: Date, finding: Findin
 
   beer_id = beer_found(edit db, edit tx, finding, latest.beer_id)
   pitch_id = if beer_id == latest.beer_id { none } else { pitch_won(db, tap_id, beer_id, day) }
-  db.sightings.insert((tap_id, visit_id), Sighting {
-    beer_id,
-    day,
-    recorded_on: db.settings.today(tx.now),
-    recorded_by: tx.user_id,
-    pitch_id,
-    waiting_days: db.settings.waiting_days,
-  })
+  db.sightings.insert((tap_id, visit_id), Sighting { ..blank, beer_id, pitch_id })
 
   id = pitch_id else return
   ending = Ending {
     outcome: :won,
     record_id: visit_id,
-    recorded_by: tx.user_id,
+    recorded_by: blank.recorded_by,
     day,
     against_id: latest.beer_id,
   }
@@ -119,4 +136,43 @@ fn beer_found(edit db: State, edit tx: Tx, finding: Finding, before: Text?) -> T
 fn pitch_won(db: State, tap_id: Str, beer_id: Text?, day: Date) -> Text? {
   (id, pitch) = try pitches.open_for(db, tap_id)
   if beer_id == pitch.beer_id and pitch.opened <= day { id } else { none }
+}
+
+// ## What the claims mean
+
+spec fn only_adds_sightings(before: State, after: State, visit_id: Text, blank: Sighting) -> Bool {
+  every key: (Text, Text) {
+    identical(after.sightings.row(key), before.sightings.row(key))
+      or (key.1 == visit_id
+        and before.sightings.row(key) is none
+        and after.sightings.row(key) is some(added)
+        and added == Sighting { ..blank, beer_id: added.beer_id, pitch_id: added.pitch_id }
+        and follows_the_newest(before, key.0, added))
+  }
+}
+
+// It isn't dated before the tap's newest sighting, and only wins a pitch if the beer has changed.
+spec fn follows_the_newest(book: State, tap_id: Text, added: Sighting) -> Bool {
+  any id: Text {
+    state.is_newest(book.sightings, tap_id, id)
+      and book.sightings.row((tap_id, id)) is some(last)
+      and last.day <= added.day
+      and (added.pitch_id is none or added.beer_id != last.beer_id)
+  }
+}
+
+// Each pitch that has changed was open, and is won by this visit's finding its beer on its tap.
+spec fn only_wins_pitches(before: State, after: State, visit_id: Text, blank: Sighting) -> Bool {
+  every id: Text {
+    identical(after.pitches.row(id), before.pitches.row(id))
+      or (before.pitches.row(id) is some(was)
+        and was.ending is none
+        and after.pitches.row(id) is some(now)
+        and now == Pitch { ..was, ending: now.ending }
+        and now.ending is some(ending)
+        and ending.outcome is :won
+        and ending.record_id == visit_id
+        and ending.recorded_by == blank.recorded_by
+        and after.sightings.row((was.tap_id, visit_id))?.beer_id == was.beer_id)
+  }
 }
