@@ -7,6 +7,7 @@ import ./pitches
 import ./rows { Pitch, Visit }
 import ./state { PitchTable, State }
 import ./taps
+import ./safeguards
 
 pub table Obstacle   | message: Str {
   already_taken_back | "That has already been taken back."
@@ -73,12 +74,14 @@ export mutation take_back_result(user: User, edit db: State, pitch_id: Text, rec
 
 fn take_back_sightings(user: User, edit db: State, tap_ids: [Text], id: Text) {
   claim if succeeds { only_removes_newest(user, old db, db, id) }
-  claim if succeeds { only_reopens(old db, db) }
+  claim if succeeds { only_reopens(user, old db, db) }
+  claim if succeeds and safeguards.is_valid(old db) { safeguards.is_valid(db) }
   claim if succeeds { only_fills_free_taps((old db).pitches, db.pitches) }
 
   for tap_id in tap_ids {
     invariant only_removes_newest(user, old db, db, id)
-    invariant only_reopens(old db, db)
+    invariant only_reopens(user, old db, db)
+    invariant if safeguards.is_valid(old db) { safeguards.is_valid(db) }
     invariant only_fills_free_taps((old db).pitches, db.pitches)
 
     take_back_sighting(user, edit db, tap_id, id)
@@ -133,11 +136,15 @@ spec fn only_removes_newest(user: User, before: State, after: State, id: Text) -
   }
 }
 
-spec fn only_reopens(before: State, after: State) -> Bool {
+// Each pitch that has changed has only lost its result, which was the user's to take back.
+spec fn only_reopens(user: User, before: State, after: State) -> Bool {
   every id: Text {
     identical(after.pitches.row(id), before.pitches.row(id))
       or (before.pitches.row(id) is some(was)
-        and after.pitches.row(id) == Pitch { ..was, ending: none })
+        and after.pitches.row(id) == Pitch { ..was, ending: none }
+        and if safeguards.is_valid(before) {
+          was.ending is some(ending) and access.may_take_back(user, ending.recorded_by)
+        })
   }
 }
 

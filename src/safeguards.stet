@@ -161,7 +161,9 @@ fn has_its_sighting(book: State, id: Text) -> Bool {
   ending = pitch.ending else return true
   if ending.outcome is not :won { return true }
   sighting = book.sightings.get((pitch.tap_id, ending.record_id)) else return false
-  sighting.pitch_id == id and sighting.beer_id == pitch.beer_id
+  sighting.pitch_id == id
+    and sighting.beer_id == pitch.beer_id
+    and sighting.recorded_by == ending.recorded_by
 }
 
 // If this sighting names a pitch, then that was won by it.
@@ -202,3 +204,62 @@ pub fn beers_exist(before: State, after: State) -> Bool {
       },
     )
 }
+
+// ## What's true of all the rows
+
+// The tests above only look at the rows that have changed. This is what they add up to.
+pub spec fn is_valid(book: State) -> Bool {
+  all_pitched_beers_are_ours(book)
+    and all_wins_are_seen(book)
+    and all_taps_exist(book)
+    and all_beers_exist(book)
+}
+
+pub spec fn all_pitched_beers_are_ours(book: State) -> Bool {
+  every id: Text {
+    if book.pitches.row(id) is some(pitch) { book.beers.row(pitch.beer_id)?.brewer == some(:us) }
+  }
+}
+
+pub spec fn all_wins_are_seen(book: State) -> Bool {
+  have_sightings = every id: Text {
+    if book.pitches.row(id) is some(pitch)
+        and pitch.ending is some(ending)
+        and ending.outcome is :won {
+      book.sightings.row((pitch.tap_id, ending.record_id)) is some(sighting)
+        and sighting.pitch_id == id
+        and sighting.beer_id == pitch.beer_id
+        and sighting.recorded_by == ending.recorded_by
+    }
+  }
+
+  have_sightings and every key: (Text, Text) {
+    if book.sightings.row(key) is some(sighting) and sighting.pitch_id is some(id) {
+      book.pitches.row(id) is some(pitch)
+        and pitch.tap_id == key.0
+        and pitch.ending is some(ending)
+        and ending.outcome is :won
+        and ending.record_id == key.1
+    }
+  }
+}
+
+pub spec fn all_taps_exist(book: State) -> Bool {
+  for_pitches = every id: Text {
+    if book.pitches.row(id) is some(pitch) { book.taps.row(pitch.tap_id) is not none }
+  }
+
+  for_pitches and every key: (Text, Text) {
+    if book.sightings.row(key) is not none { book.taps.row(key.0) is not none }
+  }
+}
+
+pub spec fn all_beers_exist(book: State) -> Bool {
+  every key: (Text, Text) {
+    if book.sightings.row(key) is some(sighting) and sighting.beer_id is some(id) {
+      book.beers.row(id) is not none
+    }
+  }
+}
+
+pub proof fn an_empty_book_is_valid() { claim is_valid(State {}) }

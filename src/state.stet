@@ -111,10 +111,12 @@ pub State is saved_state.Stored {
     )
     proved require pitches_kept
 
+    endings_hold = safeguards.only_endings_change(before, after, user_id, is_manager)
     tx.guard_rule(
       "only a pitch's result changes, and only by its rep, a manager or a visit",
-      safeguards.only_endings_change(before, after, user_id, is_manager),
+      endings_hold,
     )
+
     terms_kept = tx.keeps_rule(
       "terms belong to whoever offered them, and never change",
       safeguards.only_adds_own_terms(before, after, user_id),
@@ -139,10 +141,8 @@ pub State is saved_state.Stored {
       safeguards.ids_are_in_order(before, after),
     )
 
-    tx.guard_rule(
-      "a new sighting isn't dated before its tap's last",
-      safeguards.days_are_in_order(before, after),
-    )
+    days_hold = safeguards.days_are_in_order(before, after)
+    tx.guard_rule("a new sighting isn't dated before its tap's last", days_hold)
 
     visit_days_kept = tx.keeps_rule(
       "a visit isn't dated in the future",
@@ -167,9 +167,17 @@ pub State is saved_state.Stored {
       safeguards.only_newest_go(before, after, user_id, is_manager),
     )
     proved require history_kept
+
+    // These are proved too, for a book whose rows agree. No mutation can make them disagree.
+    if not tx.skips_proof {
+      proved require if safeguards.is_valid(before) { endings_hold }
+      proved require if safeguards.is_valid(before) { days_hold }
+      proved require if safeguards.is_valid(before) { safeguards.is_valid(after) }
+    }
   }
 
-  // A new release also tests these on the rows that it starts with.
+  // A new release also tests these on the rows that it starts with. The four that say `guard_rule`
+  // make up `is_valid`, which `rules` proves that every mutation keeps.
   fn invariants(before: State, after: State, edit checks: saved_state.Checks) {
     one_pitch_kept = checks.keeps_rule(
       "a tap never has two open pitches",
@@ -199,5 +207,15 @@ pub State is saved_state.Stored {
       "a beer that has been seen is in the book",
       safeguards.beers_exist(before, after),
     )
+
+    // So the server only starts on rows that agree, whichever release saved them.
+    spec is_checked = safeguards.is_valid(before) and checks.have_passed()
+    proved require if is_checked { safeguards.all_pitched_beers_are_ours(after) }
+    proved require if is_checked { safeguards.all_wins_are_seen(after) }
+    proved require if is_checked { safeguards.all_taps_exist(after) }
+    proved require if is_checked { safeguards.all_beers_exist(after) }
+
+    // This follows from the four above, and fails if `is_valid` gains a part that has no guard.
+    proved require if is_checked { safeguards.is_valid(after) }
   }
 }

@@ -207,7 +207,13 @@ test "a won pitch and the sighting that won it name each other" {
     after.sightings.put(("tap", "2"), Sighting { ..seen, pitch_id: "anns" })
   }) == rule
 
-  // Nor is either taken back alone.
+  // Whoever may take one back may take back the other.
+  expect broken_rule(book, "max", manager, after => {
+    after.pitches.put("anns", pitch)
+    after.sightings.put(("tap", "2"), Sighting { ..sighting("max", "curlew"), pitch_id: "anns" })
+  }) == rule
+
+  // Neither is taken back alone.
   expect broken_rule(won, "ann", after => after.sightings.remove(("tap", "2"))) == rule
   expect broken_rule(won, "ann", after => after.pitches.put("anns", pitch_by("ann"))) == rule
   expect broken_rule(won, "ann", after => {

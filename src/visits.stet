@@ -10,6 +10,7 @@ import ./rows { Ending, Note, Pitch, ShortText, Sighting, Visit }
 import ./state { State }
 import ./story
 import ./taps { TapState }
+import ./safeguards
 
 pub type Found = same | changed | empty | unchecked
 
@@ -73,11 +74,13 @@ fn record_all(
   claim if succeeds { beers.only_adds_rivals(old db, db) }
   claim if succeeds { only_adds_sightings(old db, db, visit_id, blank) }
   claim if succeeds { only_wins_pitches(old db, db, visit_id, blank) }
+  claim if succeeds and safeguards.is_valid(old db) { safeguards.is_valid(db) }
 
   for finding in findings {
     invariant beers.only_adds_rivals(old db, db)
     invariant only_adds_sightings(old db, db, visit_id, blank)
     invariant only_wins_pitches(old db, db, visit_id, blank)
+    invariant if safeguards.is_valid(old db) { safeguards.is_valid(db) }
 
     if not tap_ids.has(finding.tap_id) {
       fail calls.invalid("One of those taps isn't in this pub.")
