@@ -114,7 +114,7 @@ pub fn days_between(first: Date, last: Date) -> Int {
 
 // ## What the claims mean
 
-spec fn is_borne_out(looks: [Look], verdicts: [Verdict], at: Int) -> Bool {
+pub spec fn is_borne_out(looks: [Look], verdicts: [Verdict], at: Int) -> Bool {
   match verdicts[at] {
     :no_change => true
     :won(from) => is_theirs(looks, verdicts, from, at) and looks[at].pouring == :ours

@@ -89,6 +89,9 @@ pub fn moves_of(db: State, tap_id: Str) -> List<Move> {
   // So a tap is worth one at most, and nothing unless a rival has had it.
   claim -1 <= net(result) <= Int(has_poured_rivals(db, tap_id))
 
+  // A sighting that won a pitch makes just one move, which is how its pitch gets an upshot.
+  claim won_pitch_ids(result) == pitches_won_on(History(db, tap_id))
+
   history = History(db, tap_id)
   verdicts = counting.judge(history.looks)
   prove if not has_poured_rivals(db, tap_id) {
@@ -98,24 +101,65 @@ pub fn moves_of(db: State, tap_id: Str) -> List<Move> {
   prove counting.net(verdicts) <= Int(has_poured_rivals(db, tap_id))
 
   var moves = List<Move>()
-  for at in 1..verdicts.size {
-    invariant scores(moves) == range_list(0, min(at, verdicts.size))
-      .flat_map(done => score_at(history.sightings, verdicts, done))
+  for at in 0..verdicts.size {
+    invariant scores(moves)
+      == range_list(0, at).flat_map(done => score_at(history.sightings, verdicts, done))
+    invariant won_pitch_ids(moves)
+      == range_list(0, at).flat_map(done => pitch_won_at(history.sightings, history.looks, done))
     invariant every move in moves { names_a_rival(db, move) }
-    invariant net(moves) == counting.net(verdicts[..min(at, verdicts.size)])
+    invariant net(moves) == counting.net(verdicts[..at])
 
-    if history.judged_move(verdicts, at) is some(move) {
-      if move.kind is not :won and moves.find_last_where(it => it.kind is :won) is some(win) {
-        moves[win].fate = move.kind
-      }
+    moves.append(history.moves_at(verdicts, at))
+  }
 
-      moves.push(move)
+  add_fates(edit moves)
+  moves
+}
+
+// A visit can confirm a win and find a swap, so one sighting makes up to two moves.
+fn History.moves_at(self, verdicts: [Verdict], at: Size) -> List<Move> {
+  proved require at < verdicts.size
+    and verdicts.size == @looks.size
+    and verdicts.size == @sightings.size
+  proved require every each_at in 0..verdicts.size {
+    counting.is_borne_out(@looks, verdicts, each_at)
+  }
+
+  claim scores(result) == score_at(@sightings, verdicts, at)
+  claim net(result) == verdicts[at].points()
+  claim every db: State {
+    if @is_saved_in(db) {
+      won_pitch_ids(result) == pitch_won_at(@sightings, @looks, at)
+        and every move in result { names_a_rival(db, move) }
     }
+  }
 
-    if verdicts[at] is not :won(_) and history.gainless_move(at) is some(move) { moves.push(move) }
+  var moves = List<Move>()
+  if @judged_move(verdicts, at) is some(move) { moves.push(move) }
+  if at > 0 and verdicts[at] is not :won(_) and @gainless_move(at) is some(move) {
+    moves.push(move)
   }
 
   moves
+}
+
+fn add_fates(edit moves: List<Move>) {
+  claim scores(moves) == scores(old moves) and net(moves) == net(old moves)
+  claim won_pitch_ids(moves) == won_pitch_ids(old moves)
+  claim differ_only_in_fate(moves, old moves)
+
+  var last_win: Size? = none
+  for at in 0..moves.size {
+    invariant differ_only_in_fate(moves, old moves)
+
+    match moves[at].kind {
+      :won => last_win = at
+      :counted | :lapsed | :lost => if last_win is some(win) { moves[win].fate = moves[at].kind }
+      :swapped | :filled => {}
+    }
+  }
+
+  proof fates_score_nothing(moves, old moves)
 }
 
 fn History.judged_move(self, verdicts: [Verdict], at: Size) -> Move? {
@@ -241,6 +285,23 @@ spec fn score_at(sightings: [Sighting], verdicts: [Verdict], at: Int) -> [Score]
   }
 }
 
+spec fn won_pitch_ids(moves: [Move]) -> [Text] {
+  moves.flat_map(move => if move.won_pitch_id() is some(id) { [id] } else { [] })
+}
+
+spec fn pitches_won_on(history: History) -> [Text] {
+  range_list(0, history.looks.size)
+    .flat_map(at => pitch_won_at(history.sightings, history.looks, at))
+}
+
+// The store's rules say that a sighting only names a pitch if it changes the tap to one of our
+// beers.
+spec fn pitch_won_at(sightings: [Sighting], looks: [Look], at: Int) -> [Text] {
+  is_change =
+    at > 0 and looks[at].pouring == :ours and sightings[at].beer_id != sightings[at - 1].beer_id
+  if is_change and sightings[at].pitch_id is some(id) { [id] } else { [] }
+}
+
 // A move that scores is between one of our beers and one that isn't.
 pub spec fn names_a_rival(db: State, move: Move) -> Bool {
   if move.kind is :counted | :lost {
@@ -266,4 +327,19 @@ spec fn is_look_at(db: State, look: Look, sighting: Sighting) -> Bool {
 spec fn poured(db: State, beer_id: Text?) -> Pouring {
   id = beer_id else return :nothing
   if db.beers.row(id) is some(beer) and beer.brewer is :us { :ours } else { :rivals }
+}
+
+spec fn differ_only_in_fate(these: [Move], those: [Move]) -> Bool {
+  these.size == those.size
+    and every at in 0..these.size { these[at] == Move { ..those[at], fate: these[at].fate } }
+}
+
+proof fn fates_score_nothing(these: [Move], those: [Move]) {
+  require differ_only_in_fate(these, those)
+  claim scores(these) == scores(those) and net(these) == net(those)
+  claim won_pitch_ids(these) == won_pitch_ids(those)
+
+  if these.size > 0 {
+    fates_score_nothing(these[..these.size - 1], those[..those.size - 1])
+  }
 }
