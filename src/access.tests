@@ -1,3 +1,4 @@
+import extra/data_table { Query }
 import server/access_test { Customer }
 import server/scenarios { anonymous, TestClient }
 import server/two_worlds
@@ -7,8 +8,10 @@ import ./corrections { newest_entry }
 import ./helpers { brewery }
 import ./main { play }
 import ./people { invited, rep }
-import ./pitches { pitching, win }
+import ./pipeline
+import ./pitches { end_pitch, pitching, win }
 import ./pubs { add_pub }
+import ./rows { Outcome }
 import ./taps { add_tap, tap_at }
 import ./visits { visit }
 
@@ -46,8 +49,11 @@ test "only a manager can tell what a rep's email address is" with scenarios {
   })
 }
 
-test "another rep can't tell what terms a pitch offers" with scenarios {
+// A closed pitch is in another list, which can be searched and sorted.
+test "another rep can't tell what terms a pitch offers, while it's open or afterward"
+    with scenarios {
   set_time_limit(5m)
+  outcome = each(none, some(Outcome.won))
   two_worlds.run(play, worlds => {
     b = brewery()
     _ = worlds.secretly_either(
@@ -58,8 +64,11 @@ test "another rep can't tell what terms a pitch offers" with scenarios {
     )
 
     id = tap_at(b.bo, b.fleece, 1).pitch?.id else panic("Ann has pitched")
+    if outcome is some(ending) { end_pitch(b.ann, b.fleece, 1, ending) }
+    record_id = newest_entry(b.ann, b.fleece).id
     for outsider in [copy b.bo, anonymous()] {
-      _ = outsider.post_call(Server.corrections.take_back_result(id, id))
+      _ = outsider.post_call(Server.corrections.take_back_result(id, record_id))
+      _ = outsider.post_call(Server.pipeline.closed(false, Query { search: "eighty" }))
     }
   })
 }
@@ -96,6 +105,7 @@ fn fill_round(user: TestClient, manager: TestClient, name: Str) {
   visit(user, venue)
   user.send(Server.corrections.take_back_visit(newest_entry(user, venue).id))
   visit(user, add_pub(user, "The other {name}"))
+  visit(user, venue, [(2, "{name} stout"), (3, "")])
   win(user, venue, 1, "{name} ale")
   pitches.pitch(user, venue, 2, "{name} ale", "terms from {name}")
 }

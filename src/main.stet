@@ -14,11 +14,14 @@ import server/private_rows
 import server/saved_state
 import ./access
 import ./people
+import ./pitches
+import ./privacy
 import ./routes
 import ./state { database }
 
-// Only access.terms can look inside the terms of a pitch.
+// Only access.terms can look inside the terms of a pitch, and only pitches.terms_of can call it.
 claim never uses private_rows.read_as except [access.terms]
+claim never uses access.terms except [pitches.terms_of]
 
 fn main() {
   system.private_file_modes()  // so that this machine's other users can't read what it saves
