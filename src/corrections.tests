@@ -1,9 +1,10 @@
+import tasks
 import test_tabs { css }
 import server/scenarios { TestClient }
 import ./diary { Entry }
 import ./helpers { brewery, march }
 import ./main { play }
-import ./pitches { end_pitch, pitch, win }
+import ./pitches { end_pitch, pitch, pitching, win }
 import ./rows { Outcome }
 import ./taps { tap_at }
 import ./visits { visit }
@@ -87,6 +88,26 @@ test "taking something back never gives a tap a second open pitch" {
     entry = newest_entry(b.ann, b.fleece)
     pitch(b.bo, b.fleece, 1, "Drover")
     expect take_back(b.ann, entry) fails e and e.message == Obstacle.has_new_pitch.message
+  })
+}
+
+test "if a win is taken back just as its tap is pitched for, only one of the two goes through" {
+  play(() => {
+    b = brewery()
+    win(b.ann, b.fleece, 1, "Curlew")
+    entry = newest_entry(b.ann, b.fleece)
+    :decided(_, _, _, pitch_id) = entry.what else panic("it's a result")
+    (undoing, opening) = (
+      b.ann.new_call(Server.corrections.take_back_result(pitch_id, entry.id)),
+      b.bo.new_call(pitching(b.bo, b.fleece, 1, "Drover")),
+    )
+    calls = each([copy undoing, copy opening], [copy opening, copy undoing])
+    replies = simulate(only: [], () => tasks.map_index(2, i => calls[i].send()))
+    expect replies.map(reply => reply.status()).sorted() == [200, 400]
+
+    tap = tap_at(b.bo, b.fleece, 1)
+    outcome = "{tap.pitch?.rep else "Nobody"} against {tap.beer?.name else "nothing"}"
+    expect outcome is "Ann against Crown" | "Bo against Curlew"
   })
 }
 

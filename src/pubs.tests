@@ -42,6 +42,18 @@ test "a pub is listed once in its town, however it's typed" {
   })
 }
 
+test "capitals, spaces, apostrophes, full stops and hyphens don't make a new pub, but a digit does" {
+  play(() => {
+    ann = rep("Ann")
+    _ = add_pub(ann, "St. Anne's", "Burley-in-Wharfedale")
+    for name in [Name("St Anne's"), "ST. ANNES", "St.Anne’s", "St-Anne's"] {
+      expect add_pub(ann, name, "Burley in Wharfedale") fails e and e.kind is :invalid
+    }
+
+    _ = add_pub(ann, "St. Anne's 2", "Burley-in-Wharfedale")
+  })
+}
+
 test "an edit from a screen that's out of date doesn't undo another rep's" {
   play(() => {
     (ann, bo) = (rep("Ann"), rep("Bo"))
