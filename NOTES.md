@@ -6,6 +6,7 @@ The brief is silent on these. Each says what the app does until the owner decide
 - **Is an empty tap lost?** No. Nobody has taken it, so the figures stay as they are until a rival's beer goes on. That means a counted win still stands if its tap is taken out or its pub shuts.
 - **Does a new waiting period reach back?** Only to the wins that are still waiting. One that has counted stays counted, and a shorter period counts nothing until there's a new visit.
 - **Does a tap count if the landlord puts our beer on without a pitch?** Yes, after the same wait and the same check, but for the brewery and not for a rep.
+- **What if the date goes back,** because the server's clock or the time zone is changed? A tap that has a later record takes no win or visit until that date comes again, or the record is taken back.
 - **Who bears a loss?** The rep whose counted win it undoes. Any other loss is the brewery's.
 
 ## Rules that must always hold
@@ -41,11 +42,10 @@ The brief is silent on these. Each says what the app does until the owner decide
 - The first beer recorded on a tap is where it starts, and is neither a gain nor a loss.
 - A win that's replaced by a rival's beer or found empty before it counts "didn't last". It's neither a gain nor a loss.
 - If another of our beers replaces a win that's still waiting, the wait goes on, and the win stays with the first rep.
-- An empty tap belongs to whoever held it last. Filling one is a win only if that was a rival.
+- An empty tap belongs to whoever held it last. Filling one is a win only if that was a rival. A win that never counted didn't take the tap, so filling it after one starts a new wait.
 - A pitch is judged against what's on the tap when it's won, and not when it was opened.
 - A beer can't be pitched for a tap that already pours it.
 - A visit can be dated earlier than today, but not before the newest record of a tap that it checked.
-- If the date goes back, because the server's clock or the time zone is changed, a tap that has a later record takes no win or visit until that date comes again, or the record is taken back.
 - A visit that's taken back stays in the pub's diary, struck out. Taking back a result, or the visit that won a pitch, reopens that pitch, so it's refused if the tap now has another.
 - If a manager corrects whose a beer is, all the figures are worked out again. A beer that has been pitched stays ours.
 - Whoever added a tap, or a manager, can remove it only while it has no pitches or visits, and anyone can remove a pub only while it has no taps or visits.

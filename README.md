@@ -14,32 +14,51 @@ Open http://127.0.0.1:8081 and sign in with those. You're the sales manager, so 
     stet accept           # records the saved types, after they change
 
 ## What's proved
-For any history of one tap (src/counting.stet):
-- Putting one of our beers straight in place of another is never a win, and a tap that began as ours never shows a gain.
-- A win counts only if our beer has stayed on until a visit that's past the waiting period, and then it does count, once.
+The proofs cover calls that return, and take the store's word for what its tables do.
+
+**For any history of one tap** (src/counting.stet):
+- Putting our beer where a rival's was last is a win, even if the tap has stood empty. Putting one of our beers straight in place of another never is, and a tap that began as ours never shows a gain.
+- A win counts only if our beer has stayed on until a visit that's past the waiting period, and then it does count, once. If the beer comes off first, the win is reported as not having lasted.
+- When a rival takes a tap of ours, that's a loss. It undoes the counted win that held the tap, or no win if the tap was ours from the start.
 - A tap moves the net figure by one at most. If a rival had it last it's no gain, and if it also began as ours it's a loss.
 
-Reading that history from the saved rows, and adding up the taps for a screen, are only tested.
+**From the saved rows to the scoreboard that the server sends** (src/story.stet, src/scoreboard.stet):
+- The history that's judged is all of the tap's saved sightings, in the order of their ids.
+- The net, counted and lost figures are those verdicts, for every tap, on the days in the period.
+- The lines by rep, by beer and by rival each add up to those three figures.
+- Each rep's net figure is the wins from their own pitches, less the losses that undid those wins.
 
-For every mutation (src/state.stet):
-- A tap never has two open pitches.
-- Only a manager changes the waiting period, the time zone or someone else's name.
-- A visit is logged in one's own name, and only its rep or a manager marks it as taken back.
-- A pitch's terms never change, and a pub that has taps isn't removed.
+Which beer's or rival's line gets a point is only tested. So are the other columns, the charts, the return checks, each closed pitch's upshot, and working out today's date.
 
-The one function that can read saved terms gives them only to their rep or a manager. That no screen passes them on is only tested.
+**For every mutation** (src/state.stet):
+- A tap never has two open pitches, and only our own beers are pitched.
+- A sighting is stamped with who recorded it and the day that they did, and is never edited. Only a visit's can be dated earlier than that, and none is dated before its tap's last.
+- No visit is dated in the future. Only a new visit can confirm a win, on its own date and by the period that's in force.
+- Only a tap's newest sighting is taken back, by its recorder or a manager.
+- A won pitch has the sighting that won it, which shows its beer and changed what was on the tap. Neither is taken back without the other.
+- Nobody pitches or logs a visit in someone else's name, and only its rep or a manager marks a visit as taken back.
+- Only a pitch's result ever changes. Its rep, a manager or a visit that finds the beer records that, and its recorder or a manager takes it back. Its terms never change.
+- Only a manager changes the waiting period, the time zone or someone else's name, lists a beer as ours, or edits a beer.
+- No tap, sighting or pitch refers to a pub, a tap or a beer that isn't in the book.
+
+Some of these rest on the rows' agreeing with each other beforehand. It's proved that every mutation leaves them so, and that the server checks it of rows that another release saved. All are also checked on every change. A server that refused everything would keep them too, so that a valid request is accepted is only tested.
+
+**The terms of a pitch** (src/privacy.stet): one function reads saved terms, and its answer to any other rep doesn't depend on them. Nor does a pitch as it's shown, or a refusal to show it. That the whole reply to each route is the same whatever the terms is only tested.
 
 ## What's checked or tested
-The other rules in src/state.stet aren't proved. They're checked on every change, which is refused if it breaks one. They cover who may end a pitch or edit a beer, that only our beers are pitched, and that a tap's history is honestly dated and never edited.
+Two things are checked on every change, which is refused if it breaks them, and aren't proved:
+- A new sighting's id sorts after the rest of its tap's. The store promises that ids sort by age even if the clock goes back, but not in a form that a proof can use.
+- A pub is listed once in its town, and a beer once. Which spellings are the same name is only tested.
 
-Everything else is only tested, including the whole page. Scenes play several people against the real server, with stale screens, races, lost replies and crashes, and read the figures back from the screens. test/big_book.py loads 300 pubs and about 22,000 visits. No figure is saved, so the scoreboard reads every tap's history, which took under a tenth of a second at that size.
+Everything else is only tested, including signing in, invitations, who sees email addresses, and the whole page. Scenes play several people against the real server, with stale screens, races, lost replies, crashes and a clock that's set back, and read the figures back from the screens. src/routes.tests plays generated weeks of work against the server and a plain model, and compares what's refused and what's shown. test/big_book.py loads 300 pubs and about 22,000 visits. No figure is saved, so the scoreboard reads every tap's history, which takes about a tenth of a second at that size.
 
-The book takes a rep's word for what was on a tap, and lets them confirm their own win. Each pub's diary shows who recorded what.
+The book takes a rep's word for what was on a tap, and lets them confirm their own win. Each pub's diary shows who recorded what. It also takes the server's word for the date, so a clock that's days out can shorten a wait.
 
 ## Finding your way
 - src/rows.stet and src/state.stet are what's saved, src/safeguards.stet has its rules, and src/access.stet says who may do what.
 - src/counting.stet decides what counts, and src/story.stet turns that into the moves that the screens tally.
 - The other files in src/ export what the screens in site/src/ call. Each .tests file tests its neighbor.
+- proofs/ is written by `stet prove`, so that a new checkout finds the slow proofs sooner.
 
 The page uses Stet's look, data tables, dialogs, toasts, tabs, menus, combobox and icons. The two charts are drawn by hand, since there's no part for charts. Taps go by the numbers that the pub gives them, so extra/sortable isn't used. The time zone is a plain select, since combobox's `SelectField` is for a value that may be blank. Dates are whole days, so widgets/relative_time, which takes a moment, isn't used.
 
