@@ -39,16 +39,17 @@ Which beer's or rival's line gets a point is only tested. So are the other colum
 - Nobody pitches or logs a visit in someone else's name, and only its rep or a manager marks a visit as taken back.
 - Only a pitch's result ever changes. Its rep, a manager or a visit that finds the beer records that, and its recorder or a manager takes it back. Its terms never change.
 - Only a manager changes the waiting period, the time zone or someone else's name, lists a beer as ours, or edits a beer.
-- No tap, sighting or pitch refers to a pub, a tap or a beer that isn't in the book.
+- Each tap's pub is in the book, and so are the tap and the beer that each sighting shows or each pitch is for.
 
 Some of these rest on the rows' agreeing with each other beforehand. It's proved that every mutation leaves them so, and that the server checks it of rows that another release saved. All are also checked on every change. A server that refused everything would keep them too, so that a valid request is accepted is only tested.
 
 **The terms of a pitch** (src/privacy.stet): one function reads saved terms, and its answer to any other rep doesn't depend on them. Nor does a pitch as it's shown, or a refusal to show it. That the whole reply to each route is the same whatever the terms is only tested.
 
 ## What's checked or tested
-Two things are checked on every change, which is refused if it breaks them, and aren't proved:
+Three things are checked on every change, which is refused if it breaks them, and aren't proved:
 - A new sighting's id sorts after the rest of its tap's. The store promises that ids sort by age even if the clock goes back, but not in a form that a proof can use.
 - A pub is listed once in its town, and a beer once. Which spellings are the same name is only tested.
+- A beer is never removed, even if nothing refers to it.
 
 Everything else is only tested, including signing in, invitations, who sees email addresses, and the whole page. Scenes play several people against the real server, with stale screens, races, lost replies, crashes and a clock that's set back, and read the figures back from the screens. src/routes.tests plays generated weeks of work against the server and a plain model, and compares what's refused and what's shown. test/big_book.py loads 300 pubs and about 22,000 visits. No figure is saved, so the scoreboard reads every tap's history, which takes about a tenth of a second at that size.
 
