@@ -1,8 +1,9 @@
 import calls { ExportCall }
 import tasks
 import test_tabs { css }
-import server/scenarios { TestClient, kill, start }
+import server/scenarios { TestClient, becomes_true, kill, start }
 import ./beers { beer_id, set_brewer }
+import ./corrections { newest_entry, take_back }
 import ./helpers { brewery, march }
 import ./main { play }
 import ./pitches { end_pitch, pitch, win }
@@ -255,5 +256,26 @@ test "a rep is stopped once if a tap is won while their form is open" with test_
     tab.click("Save visit")
     expect tab.has_text(css("body"), "changed") and tab.address().ends_with("/visit")
     expect tap_at(b.ann, b.fleece, 1).beer?.name == "Curlew"
+  })
+}
+
+test "a rep is asked about a win that began to wait after their form was drawn" with test_tabs {
+  play(() => {
+    var b = brewery()
+    win(b.ann, b.fleece, 1, "Curlew")
+    b.pass_days(28)
+    visit(b.ann, b.fleece)
+    tab = b.bo.open_tab("/pubs/{b.fleece}/visit")
+    take_back(b.ann, newest_entry(b.ann, b.fleece))
+    tab.click("Save visit")
+    expect tap_at(b.ann, b.fleece, 1).progress == :waiting(march(29))
+    expect tab.is_visible(
+      "A win here is now waiting for a check. Answer for that tap, and save again."
+    )
+
+    expect becomes_true(15s, () => not tab.is_checked("Tap 1: No change"))
+    tab.click("Tap 1: No change")
+    tab.click("Save visit")
+    expect tab.is_visible("The visit is in the book. 1 win now counts.")
   })
 }
