@@ -4,13 +4,14 @@ import test_tabs { css }
 import server/scenarios { TestClient, becomes_true, kill, start }
 import ./beers { beer_id, set_brewer }
 import ./corrections { newest_entry, take_back }
-import ./helpers { brewery, march }
+import ./helpers { Brewery, brewery, march }
 import ./main { play }
 import ./pitches { end_pitch, pitch, win }
 import ./policy { set_wait }
 import ./pubs { add_pub }
 import ./taps { add_tap, tap_at }
 import ./diary
+import ./scoreboard
 
 with scenarios
 
@@ -277,5 +278,48 @@ test "a rep is asked about a win that began to wait after their form was drawn" 
     tab.click("Tap 1: No change")
     tab.click("Save visit")
     expect tab.is_visible("The visit is in the book. 1 win now counts.")
+  })
+}
+
+// What the rest of the team may do while a rep's visit is on its way to the server.
+type Meanwhile = take_back_newest | sell_drover | lose_tap | win_tap | check_pub | shorten_wait
+
+fn Meanwhile.happen(self, b: Brewery) {
+  match self {
+    :take_back_newest => take_back(b.manager, newest_entry(b.manager, b.fleece))
+    :sell_drover => set_brewer(b.manager, beer_id(b.ann, "Drover"), :rival("Oak"))
+    :lose_tap => _ = visit(b.ann, b.fleece, [(1, "Crown")])
+    :win_tap => win(b.ann, b.fleece, 1, "Curlew")
+    :check_pub => _ = visit(b.ann, b.fleece)
+    :shorten_wait => set_wait(b.manager, 1)
+  }
+}
+
+test "a form that's saved untouched counts no win, whatever has happened since it was drawn"
+    with test_tabs {
+  set_time_limit(5m)
+  interruptions = [each(Meanwhile.all), each(Meanwhile.all)]
+  play(() => {
+    // One win has counted, and a swap has never been checked.
+    var b = brewery()
+    set_wait(b.manager, 2)
+    win(b.ann, b.fleece, 1, "Curlew")
+    win(b.ann, b.fleece, 2, "Curlew")
+    b.pass_days(2)
+    shown = b.ann.send(Server.taps.at_pub(b.fleece))
+    only_first = Finding { tap_id: shown[0].id, found: :changed, beer: "Curlew" }
+    seen = Seen.of(shown.map(tap => tap.state))
+    expect b.ann.send(Server.visits.log(b.fleece, seen, march(3), [only_first])).counted == 1
+
+    tab = b.bo.open_tab("/pubs/{b.fleece}/visit")
+    tab.set_network(:late_request(5s))
+    tab.click("Save visit")
+    for it in interruptions {
+      it.happen(b) catch e { expect e.kind is :invalid }
+    }
+
+    counted = b.ann.send(Server.scoreboard.figures(:all_time)).total.counted
+    scenarios.wait(10s)
+    expect b.ann.send(Server.scoreboard.figures(:all_time)).total.counted == counted
   })
 }
