@@ -8,14 +8,20 @@ import ./beers { TypedBeer }
 import ./pitches
 import ./rows { Ending, Note, Pitch, ShortText, Sighting, Visit }
 import ./state { State }
-import ./story
+import ./story { Move }
 import ./taps { TapState }
 import ./safeguards
 
 pub type Found = same | changed | empty | unchecked
 
 // `beer` and `brewery` are for a tap that has changed, and are as in a `TypedBeer`.
-pub data Finding { tap_id: Text, found: Found, beer: ShortText = "", brewery: ShortText = "" }
+pub data Finding {
+  tap_id: Text,
+  found: Found,
+  beer: ShortText = "",
+  brewery: ShortText = "",
+  is_prefilled: Bool = false,  // The form came with `same` as this tap's answer.
+}
 
 // What a visit did to the net figure.
 pub data VisitResult { counted: Int, lost: Int }
@@ -56,9 +62,22 @@ export mutation log(
   record_all(edit db, edit tx, visit_id, blank, tap_ids, findings)
 
   moves = tap_ids.flat_map(id => story.moves_of(db, id)).filter(move => move.record_id == visit_id)
+  check_was_asked(moves, findings)
   VisitResult {
     counted: moves.count(it => it.kind is :counted),
     lost: moves.count(it => it.kind is :lost),
+  }
+}
+
+// A win can begin to wait with no change of beer, as when the visit that confirmed it is taken
+// back. A form that was drawn before that didn't ask about it.
+fn check_was_asked(moves: [Move], findings: [Finding]) {
+  unasked =
+    Set.of(findings.filter(it => it.is_prefilled and it.found is :same).map(it => it.tap_id))
+  if moves.any(move => move.kind is :counted and unasked.has(move.tap_id)) {
+    fail calls.invalid(
+      "A win here is now waiting for a check. Answer for that tap, and save again."
+    )
   }
 }
 

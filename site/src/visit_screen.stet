@@ -65,8 +65,12 @@ fn summary(outcome: VisitResult) -> Text {
 view TapQuestion(tap: ShownTap, today: Date) {
   var is_changed = false
 
+  // A waiting win has no answer filled in, so that nobody confirms one by just saving.
+  live is_prefilled = tap.progress is not :waiting(_)
+
   <div class="tap-question" role="group" aria-label="Tap {tap.number}">
     <input type="hidden" name="findings[{tap.number}].tap_id" value={tap.id}/>
+    <input type="hidden" name="findings[{tap.number}].is_prefilled" value="{@is_prefilled}"/>
     <span class="tap-number" class.ours={tap.beer is some(beer) and beer.rival is none}>
       {tap.number}
     </span>
@@ -79,13 +83,12 @@ view TapQuestion(tap: ShownTap, today: Date) {
     <fieldset class="answers" name="findings[{tap.number}].found">
       for found in Found.all if found is not :empty or tap.beer is not none {
         <label>
-          // A waiting win has no answer filled in, so that nobody confirms one by just saving.
           <input
             type="radio"
             name="findings[{tap.number}].found"
             value={found.name}
             aria-label="Tap {tap.number}: {answer(found)}"
-            checked={found is :same and tap.progress is not :waiting(_)}
+            checked={found is :same and @is_prefilled}
             required
             on.change={@is_changed = found is :changed}
           />
