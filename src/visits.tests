@@ -323,3 +323,20 @@ test "a form that's saved untouched counts no win, whatever has happened since i
     expect b.ann.send(Server.scoreboard.figures(:all_time)).total.counted == counted
   })
 }
+
+test "a tap that was looked at on the last night of the wait isn't counted by saving after midnight"
+    with test_tabs {
+  play(() => {
+    var b = brewery()
+    win(b.ann, b.fleece, 1, "Curlew")
+    b.pass_days(27)
+    scenarios.wait(13h)  // It's now eleven at night on the 28th.
+    tab = b.bo.open_tab("/pubs/{b.fleece}/visit")
+    tab.click("Tap 1: No change")
+    expect tab.value("Date of the visit") == "2027-03-28"
+    scenarios.wait(90m)
+    tab.click("Save visit")
+    expect newest_entry(b.bo, b.fleece).day == march(28)
+    expect tap_at(b.bo, b.fleece, 1).progress == :waiting(march(29))
+  })
+}
