@@ -1,7 +1,7 @@
 import calls { ExportCall }
 import tasks
 import test_tabs { css }
-import server/scenarios { TestClient, becomes_true, kill, start }
+import server/scenarios { TestClient, becomes_true, kill, move_clock, start }
 import ./beers { beer_id, set_brewer }
 import ./corrections { newest_entry, take_back }
 import ./helpers { Brewery, brewery, march }
@@ -338,5 +338,43 @@ test "a tap that was looked at on the last night of the wait isn't counted by sa
     tab.click("Save visit")
     expect newest_entry(b.bo, b.fleece).day == march(28)
     expect tap_at(b.bo, b.fleece, 1).progress == :waiting(march(29))
+  })
+}
+
+type Entering = an_answer | a_note | a_date
+type Pause = idle | answering_more | offline | reloading
+
+test "a visit has the date that its form showed when the rep began to fill it in" with test_tabs {
+  set_time_limit(5m)
+  (entering, pause) = (each(Entering.all), each(Pause.all))
+  play(() => {
+    b = brewery()
+    tab = b.bo.open_tab("/pubs/{b.fleece}/visit")
+    tab.set_allowed(:dialogs, true)
+
+    // A form that nobody has touched does keep up with the date.
+    move_clock(38h)  // It's now eleven at night on the 2nd.
+    expect becomes_true(10m, () => tab.value("Date of the visit") == "2027-03-02")
+    match entering {
+      :an_answer => tab.click("Tap 1: Empty")
+      :a_note => tab.type("Notes for the team", "Busy tonight")
+      :a_date => tab.type("Date of the visit", "2027-03-01")
+    }
+
+    if pause is :offline { tab.set_network(:offline) }
+    move_clock(2h)
+    scenarios.wait(2m)
+    match pause {
+      :idle => {}
+      :answering_more => tab.click("Tap 3: Empty")
+      :offline => tab.set_network(:ok)
+      :reloading => tab.reload()
+    }
+
+    scenarios.wait(1m)
+    tab.click("Save visit")
+    entry = newest_entry(b.bo, b.fleece)
+    expect entry.who == "Bo" and entry.day == march(if entering is :a_date { 1 } else { 2 })
+    expect (tap_at(b.bo, b.fleece, 1).beer is none) == (entering is :an_answer)
   })
 }
