@@ -378,3 +378,19 @@ test "a visit has the date that its form showed when the rep began to fill it in
     expect (tap_at(b.bo, b.fleece, 1).beer is none) == (entering is :an_answer)
   })
 }
+
+test "a reload keeps a half-written visit, after a beer has been picked from the list"
+    with test_tabs {
+  play(() => {
+    b = brewery()
+    tab = b.ann.open_tab("/pubs/{b.fleece}/visit")
+    tab.set_allowed(:dialogs, true)
+    tab.click("Tap 3: Empty")
+    tab.click("Tap 2: New beer")
+    tab.type("What's on tap 2 now?", "Cro")
+    tab.click(css("[role=option]"))
+    tab.reload()
+    tab.click("Save visit")
+    expect tab.texts(css(".clip strong")) == ["Crown", "Crown", "Empty", "Empty"]
+  })
+}
