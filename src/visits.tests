@@ -394,3 +394,46 @@ test "a reload keeps a half-written visit, after a beer has been picked from the
     expect tab.texts(css(".clip strong")) == ["Crown", "Crown", "Empty", "Empty"]
   })
 }
+
+type BeerEntry = typed | picked | new_to_the_book
+type Mishap = reloads | closes | follows_a_link
+
+test "every answer outlasts each way of losing the page" with test_tabs {
+  set_time_limit(5m)
+  (entry, mishap) = (each(BeerEntry.all), each(Mishap.all))
+  play(() => {
+    b = brewery()
+    win(b.ann, b.fleece, 1, "Curlew")
+    address: Text = "/pubs/{b.fleece}/visit"
+    var tab = b.bo.open_tab(address)
+    tab.set_allowed(:dialogs, true)
+    tab.type("Notes for the team", "Busy tonight")
+    tab.click("Tap 1: No change")
+    tab.click("Tap 3: Empty")
+    tab.click("Tap 2: New beer")
+    tab.type("What's on tap 2 now?", if entry is :new_to_the_book { "Zenith" } else { "Crown" })
+    match entry {
+      :typed => tab.press("escape")
+      :picked => tab.click(css("[role=option]"))
+      :new_to_the_book => tab.type("New to the book. Which rival brews it?", "Summit")
+    }
+
+    scenarios.wait(2s)
+    match mishap {
+      :reloads => tab.reload()
+      :closes => {
+        tab.close()
+        tab = b.bo.open_tab(address)
+      }
+      :follows_a_link => {
+        tab.click("Pitches")
+        tab.back()
+      }
+    }
+
+    tab.click("Save visit")
+    found = if entry is :new_to_the_book { "Zenith" } else { "Crown" }
+    expect tab.texts(css(".clip strong")) == ["Curlew", found, "Empty", "Empty"]
+    expect newest_entry(b.bo, b.fleece).note == "Busy tonight"
+  })
+}
