@@ -368,7 +368,10 @@ test "a visit has the date that its form showed when the rep began to fill it in
       :idle => {}
       :answering_more => tab.click("Tap 3: Empty")
       :offline => tab.set_network(:ok)
-      :reloading => tab.reload()
+      :reloading => {
+        tab.reload()
+        tab.click("Continue here")  // The page asks before it brings back another day's answers.
+      }
     }
 
     scenarios.wait(1m)
@@ -435,5 +438,83 @@ test "every answer outlasts each way of losing the page" with test_tabs {
     found = if entry is :new_to_the_book { "Zenith" } else { "Crown" }
     expect tab.texts(css(".clip strong")) == ["Curlew", found, "Empty", "Empty"]
     expect newest_entry(b.bo, b.fleece).note == "Busy tonight"
+  })
+}
+
+test "a date that's refused is pointed out at its field, and the answers stay" with test_tabs {
+  play(() => {
+    b = brewery()
+    tab = b.bo.open_tab("/pubs/{b.fleece}/visit")
+    tab.click("Tap 1: Empty")
+    tab.type("Date of the visit", "2027-03-02")
+    tab.click("Save visit")
+    expect tab.texts(css(".visit-notes .field-error")) == ["A visit can't be dated in the future."]
+    expect tab.is_checked("Tap 1: Empty")
+  })
+}
+
+test "a visit is saved once, whatever the network does" with test_tabs {
+  play(() => {
+    b = brewery()
+    tab = b.bo.open_tab("/pubs/{b.fleece}/visit")
+    tab.click("Tap 1: Empty")
+    tab.set_network(each(:lost_request(1), :lost_reply(1), :repeat(5s)))
+    tab.click("Save visit")
+    scenarios.wait(45s)
+    expect tab.texts(css(".diary .headline")).count(it => it == "Bo visited") == 1
+  })
+}
+
+test "a kept answer is asked again if its tap's beer has changed meanwhile" with test_tabs {
+  play(() => {
+    b = brewery()
+    tab = b.bo.open_tab("/pubs/{b.fleece}/visit")
+    tab.click("Tap 2: Empty")
+    tab.click("Tap 3: Empty")
+    scenarios.wait(2s)
+    tab.close()
+    win(b.ann, b.fleece, 2, "Curlew")
+
+    again = b.bo.open_tab("/pubs/{b.fleece}/visit")
+    expect again.count(css("small", text: "This tap has changed since you answered for it.")) == 1
+    again.click("Save visit")
+    expect again.count(css(".field-error")) == 1
+    again.click("Tap 2: No change")
+    again.click("Save visit")
+    expect again.texts(css(".clip strong")) == ["Crown", "Curlew", "Empty", "Empty"]
+  })
+}
+
+test "the next visit starts afresh, whether the last was saved or canceled" with test_tabs {
+  play(() => {
+    b = brewery()
+    tab = b.bo.open_tab("/pubs/{b.fleece}/visit")
+    tab.click("Tap 1: Not checked")
+    tab.type("Notes for the team", "Busy tonight")
+    if each(true, false) {
+      tab.click("Save visit")
+    } else {
+      tab.click("Cancel")
+      tab.click("Discard")
+    }
+
+    tab.click("Log a visit")
+    expect tab.is_checked("Tap 1: No change") and tab.value("Notes for the team") == ""
+  })
+}
+
+test "a visit isn't offered again if its reply is lost and the page is reloaded" with test_tabs {
+  play(() => {
+    b = brewery()
+    tab = b.bo.open_tab("/pubs/{b.fleece}/visit")
+    tab.set_allowed(:dialogs, true)
+    tab.type("Notes for the team", "Busy tonight")
+    tab.set_network(:lost_reply(5))
+    tab.click("Save visit")
+    tab.set_network(:ok)
+    tab.reload()
+    scenarios.wait(10s)
+    expect newest_entry(b.bo, b.fleece).note == "Busy tonight"
+    expect tab.value("Notes for the team") == ""
   })
 }

@@ -1,31 +1,31 @@
 // A field that suggests beers as a name is typed, and asks who brews one that's new to the book.
+import editing { Draft }
 import text_search
 import widgets/combobox { Combobox }
 import ../../share/names { name_key }
-import ../../src/beers { ShownBeer }
+import ../../src/beers { ShownBeer, TypedBeer }
 import ./layout { Field }
 
 const most_suggestions = 8
 
-// The two fields are those of a `TypedBeer`.
-pub view BeerPicker(label: Str, beer_field: HtmlName, brewery_field: HtmlName, ...Combobox) {
+pub view BeerPicker(label: Str, edit typed: Draft<TypedBeer>, ...Combobox) {
   live known = Server.beers.list()
-  var typed = ""
-  live matches = (@known else []).filter(beer => is_match(beer, @typed))
+  live name = Text(@typed.beer.text())
+  live matches = (@known else []).filter(beer => is_match(beer, @name))
   live named = (@known else [])
-    .first_where(beer => name_key(beer.name) == name_key(@typed))
+    .first_where(beer => name_key(beer.name) == name_key(@name))
     .map(beer => copy beer)
-  live is_new = @known is not none and @named is none and not @typed.is_blank()
+  live is_new = @known is not none and @named is none and not @name.is_blank()
 
   <div>
     <label>
       {label}
       <Combobox
-        name={beer_field}
-        text={@typed}
+        text={@name}
+        form-part={edit @typed.beer}
         options={@matches[..min(most_suggestions, @matches.size)]}
-        on.input={@typed = value}
-        on.pick={@typed = value.name}
+        on.input={editing.enter(edit @typed.beer, value)}
+        on.pick={editing.enter(edit @typed.beer, value.name)}
         ...
       >
         view row(beer) {
@@ -44,7 +44,7 @@ pub view BeerPicker(label: Str, beer_field: HtmlName, brewery_field: HtmlName, .
   if @is_new {
     <Field
       label="New to the book. Which rival brews it?"
-      name={brewery_field}
+      value={edit @typed.brewery}
       maxlength="80"
       required
     />

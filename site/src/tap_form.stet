@@ -2,6 +2,7 @@
 import editing { Draft }
 import widgets/dialog
 import widgets/toasts
+import ../../src/beers { TypedBeer }
 import ../../src/taps { ShownTap, TapLabel }
 import ./beer_picker { BeerPicker }
 import ./layout { Field }
@@ -9,10 +10,12 @@ import ./layout { Field }
 // This stays open, so that a rep can work along the bar.
 pub view NewTapDialog(pub_id: Text, next_number: Int, on.close) {
   var added = 0
+  var draft = Draft<TypedBeer>.blank()
 
   <dialog.Dialog aria-label="New tap" on.close={on.close()}>
     // allow(unchecked-edit): The number is only a suggestion for a tap that isn't saved yet.
     <form
+      edits={edit @draft}
       key={@added}
       on.submit={
         _ = await Server.taps.add(pub_id, form)
@@ -24,8 +27,7 @@ pub view NewTapDialog(pub_id: Text, next_number: Int, on.close) {
       <h2>"New tap"</h2>
       <BeerPicker
         label="Beer"
-        beer_field="beer"
-        brewery_field="brewery"
+        typed={edit @draft}
         placeholder="Leave blank if it's empty"
         autofocus
       />

@@ -1,22 +1,42 @@
 // The form that a rep fills in at the bar.
 import calls
+import drafts
+import editing { Draft }
 import form_state
 import router
 import time { Date }
+import widgets/dialog
 import widgets/toasts
+import ../../src/beers { TypedBeer }
 import ../../src/policy
 import ../../src/pubs
+import ../../src/rows { Note }
 import ../../src/taps { ShownTap }
-import ../../src/visits { Found, VisitResult }
+import ../../src/visits { Finding, Found, VisitResult }
 import ./beer_picker { BeerPicker }
 import ./layout { Field, Shell }
 import ./tap_card { Progress }
+
+// `taps` has only the ones that the rep has answered for.
+data Answers { day: Date, taps: List<Answer> = [], note: Note = "" }
+
+// `beer_id` is what the tap was shown to be pouring. The answer is void if that has changed since.
+data Answer { key tap_id: Text, beer_id: Text?, found: Found, typed: TypedBeer = TypedBeer {} }
 
 view VisitScreen(id: Text) at "/pubs/{id}/visit" in Shell {
   live details = await Server.pubs.details(id)
   live at_pub = await Server.taps.at_pub(id)
   live today = await Server.policy.today()
   live decision = calls.deciding_on(@at_pub.map(tap => tap.state))
+
+  // The date stops following today's at the first answer. A later one could count a win too soon.
+  var draft = Draft<Answers>.blank().preset((edit new) => new.day.set(@today))
+
+  // `ticked` is read from the radio buttons, so what's saved is what the rep can see.
+  fn save(answers: Answers, ticked: List<Finding>) -> VisitResult {
+    findings = ticked.map(finding => with_beer(finding, answers.taps))
+    await Server.visits.log(id, @decision.seen, answers.day, findings, answers.note)
+  }
 
   task keep_answers {
     run while form_state.is_dirty("visit")
@@ -29,21 +49,38 @@ view VisitScreen(id: Text) at "/pubs/{id}/visit" in Shell {
   <form
     id="visit"
     class="visit"
+    edits={edit @draft}
     key={id}
     on.submit={
-      outcome = await Server.visits.log(id, @decision.seen, form)
+      outcome = await save(form)
       form.reset()
       toasts.show(summary(outcome), kind: :success)
       router.push("/pubs/{id}")
     }
   >
-    for tap in @at_pub { <TapQuestion tap={tap} today={@today}/> }
+    <drafts.Autosave name="visit"/>
+    for tap in @at_pub {
+      <TapQuestion tap={tap} today={@today} answers={edit @draft.taps}/>
+    }
     <div class="visit-notes">
-      <Field label="Date of the visit" name="day" type="date" value="{@today}" required/>
-      <label>"Notes for the team" <textarea name="note"></textarea></label>
+      <Field label="Date of the visit" type="date" value={edit @draft.day} required/>
+      <label>"Notes for the team" <textarea value={edit @draft.note}></textarea></label>
     </div>
     <footer>
-      <button type="button" on.click={router.push("/pubs/{id}")}>"Cancel"</button>
+      <button
+        type="button"
+        on.click={
+          if form_state.is_dirty("visit")
+              and not await dialog.confirm("Discard this visit?", accept: "Discard", is_destructive: true) {
+            return
+          }
+
+          form.reset()
+          router.push("/pubs/{id}")
+        }
+      >
+        "Cancel"
+      </button>
       <button class="primary">"Save visit"</button>
     </footer>
   </form>
@@ -62,46 +99,66 @@ fn summary(outcome: VisitResult) -> Text {
   text
 }
 
-view TapQuestion(tap: ShownTap, today: Date) {
-  var is_changed = false
+fn with_beer(finding: Finding, answers: [Answer]) -> Finding {
+  given = answers.first_where(it => it.tap_id == finding.tap_id) else return finding
+  Finding { ..finding, beer: given.typed.beer, brewery: given.typed.brewery }
+}
+
+view TapQuestion(tap: ShownTap, today: Date, edit answers: Draft<List<Answer>>) {
+  live position = @answers.find_where(it => it.tap_id.text() == tap.id)
+  live is_void =
+    @position is some(at) and @answers[at].beer_id.text() != (tap.state.beer_id else "")
 
   // A waiting win has no answer filled in, so that nobody confirms one by just saving.
-  live is_prefilled = tap.progress is not :waiting(_)
+  live chosen: Found? = if @position is some(at) {
+    if @is_void { none } else { @answers[at].found.value() }
+  } else if tap.progress is :waiting(_) {
+    none
+  } else {
+    :same
+  }
+
+  fn choose(found: Found) {
+    @answers.retain(it => it.tap_id.text() != tap.id)
+    @answers.push(Draft.of(Answer { tap_id: tap.id, beer_id: tap.state.beer_id, found }))
+  }
 
   <div class="tap-question" role="group" aria-label="Tap {tap.number}">
-    <input type="hidden" name="findings[{tap.number}].tap_id" value={tap.id}/>
-    <input type="hidden" name="findings[{tap.number}].is_prefilled" value="{@is_prefilled}"/>
+    <input type="hidden" name="ticked[{tap.number}].tap_id" value={tap.id}/>
+    <input type="hidden" name="ticked[{tap.number}].is_prefilled" value="{@position is none}"/>
     <span class="tap-number" class.ours={tap.beer is some(beer) and beer.rival is none}>
       {tap.number}
     </span>
     <div class="asked">
       <strong>{tap.beer?.name else "Empty"}</strong>
       if tap.progress is :waiting(_) { <Progress progress={tap.progress} today={today}/> }
+      if @is_void {
+        <small role="alert">"This tap has changed since you answered for it."</small>
+      }
       if not tap.place.is_blank() { <small>{tap.place}</small> }
       if tap.pitch is some(pitch) { <small>"{pitch.rep} is pitching {pitch.beer}"</small> }
     </div>
-    <fieldset class="answers" name="findings[{tap.number}].found">
+    <fieldset class="answers" name="ticked[{tap.number}].found" key={tap.state.beer_id}>
       for found in Found.all if found is not :empty or tap.beer is not none {
         <label>
           <input
             type="radio"
-            name="findings[{tap.number}].found"
+            name="ticked[{tap.number}].found"
             value={found.name}
             aria-label="Tap {tap.number}: {answer(found)}"
-            checked={found is :same and @is_prefilled}
+            checked={@chosen == found}
             required
-            on.change={@is_changed = found is :changed}
+            on.change={choose(found)}
           />
           {answer(found)}
         </label>
       }
     </fieldset>
-    if @is_changed {
+    if @chosen == :changed and @position is some(at) {
       <div class="new-beer">
         <BeerPicker
           label="What's on tap {tap.number} now?"
-          beer_field="findings[{tap.number}].beer"
-          brewery_field="findings[{tap.number}].brewery"
+          typed={edit @answers[at].typed}
           required
         />
       </div>
