@@ -1,9 +1,10 @@
 import test_tabs { css }
 import server/scenarios { TestClient }
 import ./account { signed_in }
-import ./helpers { busy_spring }
+import ./helpers { brewery, busy_spring }
 import ./main { play }
 import ./people { rep }
+import ./taps { tap_at }
 
 with scenarios
 
@@ -71,5 +72,18 @@ test "each beer is listed with the taps that are pouring it today" with test_tab
     expect tab.texts(css("#our-beers tbody td")) == ["Curlew", "4", "", "Drover", "3", ""]
     expect tab.texts(css("#rival-beers tbody td"))
       == ["Acorn", "Oak", "3", "", "Crown", "Northgate", "0", ""]
+  })
+}
+
+test "one of ours that's typed with curly quotes isn't taken for a rival's" {
+  play(() => {
+    b = brewery()
+    _ = add_our_beer(b.manager, "Rock 'n' Rye")
+    _ = b.ann.send(Server.taps.add(b.fleece, 5, TypedBeer {
+      beer: "Rock ‘n’ Rye",
+      brewery: "Ours",
+    }))
+
+    expect tap_at(b.ann, b.fleece, 5).beer?.name == "Rock 'n' Rye"
   })
 }

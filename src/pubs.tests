@@ -96,3 +96,12 @@ test "the list shows each pub's bar, its open pitches and its last visit" with t
     expect drawn == ["ours", "rivals", "rivals", "rivals", "ours", "ours"]
   })
 }
+
+test "a phone's curly quotes don't make a second copy of a pub" {
+  play(() => {
+    (ann, bo) = (rep("Ann"), rep("Bo"))
+    _ = add_pub(ann, "Hop 'n' Grape")
+    expect add_pub(bo, "Hop ‘n’ Grape") fails e
+      and e.message == "Hop 'n' Grape in Otley is already in the book."
+  })
+}

@@ -71,7 +71,11 @@ view VisitScreen(id: Text) at "/pubs/{id}/visit" in Shell {
         type="button"
         on.click={
           if form_state.is_dirty("visit")
-              and not await dialog.confirm("Discard this visit?", accept: "Discard", is_destructive: true) {
+              and not await dialog.confirm(
+                "Discard this visit?",
+                accept: "Discard",
+                is_destructive: true,
+              ) {
             return
           }
 
