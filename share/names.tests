@@ -1,0 +1,30 @@
+// Each character that has this Unicode property.
+fn chars_with(property: Str) -> List<Char> {
+  ranges = unicode.property_ranges(property) else panic("Unicode has no such property")
+  var found = List<Char>()
+  for pair in ranges.chunks(2) {
+    for code in pair[0]..=pair[1] {
+      if Char.of(code) is some(c) { found.push(c) }
+    }
+  }
+
+  found
+}
+
+fn is_ignored(c: Char) -> Bool {
+  ["{c}Hop Inn", "Hop{c}Inn", "Hop Inn{c}"].all(name => name_key(name) == name_key("Hop Inn"))
+}
+
+test "no space, dash or invisible character makes a new name" {
+  property = each("White_Space", "Dash", "Default_Ignorable_Code_Point")
+  expect chars_with(property).filter(c => not is_ignored(c)) == []
+}
+
+test "nor does anything that's typed for an apostrophe or for full stops" {
+  for c in "'‘’‛ʻʼ`´′＇.…．".chars { expect is_ignored(c) }
+}
+
+test "a digit or a letter of the alphabet always does" {
+  property = each("Nd", "Lu", "Ll")
+  expect chars_with(property).filter(c => is_ignored(c)) == []
+}
