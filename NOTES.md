@@ -30,7 +30,7 @@ The brief is silent on these. Each says what the app does until the owner decide
 - A tap never has two open pitches.
 - Only our own beers are pitched.
 - A won pitch has the record that put its beer on its tap. The two are saved together, and taken back together.
-- A pub is listed once in its town, and a beer is listed once, whatever the capitals, spaces, apostrophes, full stops or hyphens.
+- A pub is listed once in its town, and a beer is listed once, whatever the capitals, spaces, apostrophes, full stops, dashes or invisible characters.
 - A tap's history is in order: each new record comes after the last, and isn't dated before it.
 - What was seen on a tap is never edited. Only the newest record of a tap can be taken back.
 
@@ -53,4 +53,5 @@ The brief is silent on these. Each says what the app does until the owner decide
 - A visit's form shows today's date until the rep starts to fill it in, and then keeps that date.
 - A half-written visit stays on the rep's device, for their account, until it's saved or discarded. An answer is asked for again if its tap's beer has changed since.
 - A beer that's new to the book can be typed in at the bar, as a rival's, if its brewery is given too. Two breweries' beers can't have the same name.
+- If an older book has two pubs or two beers whose names now count as the same, both stay, and can be edited or renamed. Typing the beer's name gives the older one.
 - Anyone can change their own name, but not to a colleague's.

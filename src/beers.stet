@@ -51,8 +51,9 @@ export query details(user: User, db: State, id: Text) -> BeerDetails {
 
 export mutation add(user: User, edit db: State, edit tx: Tx, typed: BeerDetails) -> Text {
   access.check_may_add_beer(user, typed.brewer)
-  id = tx.new_id()
-  db.beers.insert(id, checked_row(db, id, typed))
+  (id, beer) = (tx.new_id(), typed.to_row())
+  check_not_listed(db, beer.name)
+  db.beers.insert(id, beer)
   id
 }
 
@@ -63,7 +64,8 @@ export mutation update(
   change: Edit<BeerDetails>,
 ) -> BeerDetails {
   saved = db.beers.get(id) else fail calls.not_found("That beer isn't in the book.")
-  beer = checked_row(db, id, change.over(BeerDetails { name: saved.name, brewer: saved.brewer }))
+  beer = change.over(BeerDetails { name: saved.name, brewer: saved.brewer }).to_row()
+  if name_key(beer.name) != name_key(saved.name) { check_not_listed(db, beer.name) }
   if beer.brewer != :us and db.pitches.count_by(it => it.beer, id) > 0 {
     fail calls.invalid("{saved.name} has been pitched, so it has to stay one of ours.")
   }
@@ -82,7 +84,7 @@ pub fn find_or_add(edit db: State, edit tx: Tx, typed: TypedBeer) -> Text? {
   claim if succeeds and result is some(id) { db.beers.row(id) is not none }
 
   if typed.beer.is_blank() { return none }
-  if db.beers.find(it => it.name, name_key(typed.beer)) is some((id, _)) { return id }
+  if named(db, typed.beer) is some((id, _)) { return id }
 
   name = Name.of(typed.beer) else fail calls.invalid("Keep a beer's name to 80 characters.")
   brewery = Name.of(typed.brewery) else fail calls.invalid(
@@ -100,15 +102,21 @@ pub spec fn only_adds_rivals(before: State, after: State) -> Bool {
   }
 }
 
-fn checked_row(db: State, id: Str, typed: BeerDetails) -> Beer {
-  if db.beers.find(it => it.name, name_key(typed.name)) is some((other_id, other))
-      and other_id != id {
-    fail calls.invalid(
-      "{other.name} is already in the book. If this is another, add its brewery to the name.",
-      field: "name",
-    )
-  }
+// The beer that has this name, and its id. If an old book has two, it's the first that `list`
+// gives.
+fn named(db: State, name: Str) -> (Text, Beer)? {
+  db.beers.all_with_key(it => it.name, name_key(name)).to_list().first().map(found => copy found)
+}
 
-  brewer: Brewer = if typed.brewer is :rival(brewery) { :rival(rows.tidy(brewery)) } else { :us }
-  Beer { name: rows.tidy(typed.name), brewer }
+fn check_not_listed(db: State, name: Str) {
+  (_, other) = named(db, name) else return
+  fail calls.invalid(
+    "{other.name} is already in the book. If this is another, add its brewery to the name.",
+    field: "name",
+  )
+}
+
+fn BeerDetails.to_row(self) -> Beer {
+  brewer: Brewer = if @brewer is :rival(brewery) { :rival(rows.tidy(brewery)) } else { :us }
+  Beer { name: rows.tidy(@name), brewer }
 }

@@ -59,7 +59,7 @@ export query details(user: User, db: State, id: Text) -> PubDetails {
 
 export mutation add(_user: User, edit db: State, edit tx: Tx, typed: PubDetails) -> Text {
   (id, venue) = (tx.new_id(), typed.to_row())
-  check_not_listed(db, id, venue)
+  check_not_listed(db, venue)
   db.pubs.insert(id, venue)
   id
 }
@@ -70,17 +70,17 @@ export mutation update(
   id: Text,
   change: Edit<PubDetails>,
 ) -> PubDetails {
-  venue = change.over(PubDetails.of_row(access.venue(db, user, id))).to_row()
-  check_not_listed(db, id, venue)
+  saved = access.venue(db, user, id)
+  venue = change.over(PubDetails.of_row(saved)).to_row()
+  if venue.identity() != saved.identity() { check_not_listed(db, venue) }
   db.pubs.put(id, venue)
   PubDetails.of_row(venue)
 }
 
-fn check_not_listed(db: State, id: Str, venue: Pub) {
-  (other_id, other) = db.pubs.find(it => it.identity, venue.identity()) else return
-  if other_id != id {
-    fail calls.invalid("{other.name} in {other.town} is already in the book.", field: "name")
-  }
+fn check_not_listed(db: State, venue: Pub) {
+  if db.pubs.count_by(it => it.identity, venue.identity()) == 0 { return }
+  other = copy db.pubs.all_with_key(it => it.identity, venue.identity()).values()[0]
+  fail calls.invalid("{other.name} in {other.town} is already in the book.", field: "name")
 }
 
 // This is for a pub that was added by mistake.

@@ -25,10 +25,12 @@ pub data Pub { name: Name, town: Name, contact: ShortText = "", notes: Note = ""
 // taps, which two reps could then pitch for.
 pub fn Pub.identity(self) -> (Text, Text) { (name_key(@name), name_key(@town)) }
 
+// Neither this nor a beer's name is a unique key, since a book in which an earlier release let two
+// spellings in has to open. `State.rules` stops any more.
 pub data PubIndexes { identity: store.Index<(Text, Text)> }
 
 pub PubIndexes is store.Indexes<Text, Pub> {
-  fn add_keys(edit self, _id: Text, venue: Pub) { @identity.add_unique(venue.identity()) }
+  fn add_keys(edit self, _id: Text, venue: Pub) { @identity.add(venue.identity()) }
 }
 
 // ## Beers
@@ -39,7 +41,7 @@ pub data Beer { name: Name, brewer: Brewer }
 pub data BeerIndexes { name: store.Index<Text> }
 
 pub BeerIndexes is store.Indexes<Text, Beer> {
-  fn add_keys(edit self, _id: Text, beer: Beer) { @name.add_unique(name_key(beer.name)) }
+  fn add_keys(edit self, _id: Text, beer: Beer) { @name.add(name_key(beer.name)) }
 }
 
 // ## Taps

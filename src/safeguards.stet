@@ -1,5 +1,6 @@
 // The tests that `State.rules` and `State.invariants` put each change to, given the State before
 // and after it. They're the last line of defense: a mutation checks first, and says why it refuses.
+import ../share/names { name_key }
 import ./rows { Pitch, Visit }
 import ./state { State }
 
@@ -50,6 +51,24 @@ pub fn visits_are_own(before: State, after: State, user_id: Str, is_manager: Boo
     new_visit == Visit { ..was, taken_back_by: Text(user_id) }
       and (was.rep_id == user_id or is_manager)
   })
+}
+
+// ## Names
+
+pub fn pubs_are_listed_once(before: State, after: State) -> Bool {
+  after.pubs.all_new_values(
+    before.pubs,
+    venue => venue.identity(),
+    identity => after.pubs.count_by(it => it.identity, identity) <= 1,
+  )
+}
+
+pub fn beers_are_listed_once(before: State, after: State) -> Bool {
+  after.beers.all_new_values(
+    before.beers,
+    beer => name_key(beer.name),
+    key => after.beers.count_by(it => it.name, key) <= 1,
+  )
 }
 
 // ## A tap's history

@@ -105,6 +105,14 @@ pub State is saved_state.Stored {
     )
     proved require beers_kept
 
+    pub_names_kept =
+      tx.keeps_rule("a pub isn't listed twice", safeguards.pubs_are_listed_once(before, after))
+    proved require pub_names_kept
+
+    // To prove this for a visit that adds several beers, the prover would have to know that the
+    // library's `name_key` always returns.
+    tx.guard_rule("a beer isn't listed twice", safeguards.beers_are_listed_once(before, after))
+
     pitches_kept = tx.keeps_rule(
       "nobody pitches in someone else's name",
       safeguards.pitches_are_own(before, after, user_id),

@@ -271,3 +271,21 @@ test "a visit is logged in one's own name, and only they or a manager take it ba
   expect not is_allowed("ann", book => book.visits.put("1", Visit { ..anns, day: last_year }))
   expect not is_allowed("max", manager, book => book.visits.remove("1"))
 }
+
+test "a pub or a beer isn't given another's name, though two that share one can be edited" {
+  (venue, beer) =
+    (Pub { name: "The ‘Fleece’", town: "Otley" }, Beer { name: "Cur–lew", brewer: :us })
+  book = sample_book()
+  expect broken_rule(book, "ann", after => after.pubs.put("twin", venue))
+    == "a pub isn't listed twice"
+  expect broken_rule(book, "max", manager, after => after.beers.put(each("twin", "crown"), beer))
+    == "a beer isn't listed twice"
+
+  var with_twins = sample_book()
+  with_twins.pubs.put("twin", venue)
+  with_twins.beers.put("twin", Beer { ..beer, brewer: :rival("Oak") })
+  expect broken_rule(with_twins, "max", manager, after => {
+    after.pubs.put("twin", Pub { ..venue, contact: "Maureen" })
+    after.beers.put("twin", beer)
+  }) is none
+}
