@@ -137,3 +137,21 @@ test "a rep takes back a visit and then a win, from the diary" with test_tabs {
     expect tab.texts(css(".clip strong"))[0] == "Crown" and tab.is_visible("Ann is pitching Curlew")
   })
 }
+
+test "an old refusal can't be taken back once a colleague has won the tap" {
+  play(() => {
+    b = brewery()
+    pitch(b.ann, b.fleece, 1, "Curlew")
+    end_pitch(b.ann, b.fleece, 1, :declined)
+    refusal = newest_entry(b.ann, b.fleece)
+    win(b.bo, b.fleece, 1, "Curlew")
+    expect take_back(b.ann, refusal) fails e
+      and e.message == "This tap has been looked at since. Make a new pitch."
+    expect not b.ann.send(Server.diary.at_pub(b.fleece, 9)).entries.any(it => it.may_take_back)
+
+    // The two come off in the order that they went on, newest first.
+    take_back(b.bo, newest_entry(b.bo, b.fleece))
+    end_pitch(b.bo, b.fleece, 1, :withdrawn)
+    take_back(b.ann, refusal)
+  })
+}
