@@ -154,8 +154,12 @@ fn Model.take_back(edit self, who: Who, record: Size) -> Bool {
   }
 
   is_buried = @taps.any(copies => copies[..copies.size - 1].any(it => it.record == record))
+  is_outdated = @pitches.any(it => {
+    it.ended_by == record and @tap(it.tap).record is some(newest) and newest > record
+  })
+
   would_clash = @pitches.any(it => it.ended_by == record and @open_pitch(it.tap) is not none)
-  if is_buried or would_clash { return false }
+  if is_buried or is_outdated or would_clash { return false }
 
   for edit copies in @taps { copies.retain(it => it.record != record) }
   for edit it in @pitches {

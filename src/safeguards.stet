@@ -140,6 +140,16 @@ pub fn only_newest_go(before: State, after: State, user_id: Str, is_manager: Boo
   })
 }
 
+pub fn only_newest_results_go(before: State, after: State) -> Bool {
+  after.pitches.all_changes(before.pitches, (_, old_pitch, new_pitch) => {
+    was = old_pitch else return true
+    ending = was.ending else return true
+    if new_pitch?.ending is not none { return true }
+    (last_id, _) = state.newest(after.sightings, was.tap_id) else return true
+    last_id <= ending.record_id
+  })
+}
+
 // ## How rows agree
 
 pub fn one_open_pitch_a_tap(before: State, after: State) -> Bool {

@@ -176,10 +176,14 @@ pub State is saved_state.Stored {
     )
     proved require history_kept
 
+    results_hold = safeguards.only_newest_results_go(before, after)
+    tx.guard_rule("a result isn't taken back once its tap has been seen again", results_hold)
+
     // These are proved too, for a book whose rows agree. No mutation can make them disagree.
     if not tx.skips_proof {
       proved require if safeguards.is_valid(before) { endings_hold }
       proved require if safeguards.is_valid(before) { days_hold }
+      proved require if safeguards.is_valid(before) { results_hold }
       proved require if safeguards.is_valid(before) { safeguards.is_valid(after) }
     }
   }

@@ -289,3 +289,12 @@ test "a pub or a beer isn't given another's name, though two that share one can 
     after.beers.put("twin", beer)
   }) is none
 }
+
+test "a result isn't taken back once its tap has been seen again" {
+  var book = sample_book()
+  book.pitches.put("anns", declined(pitch_by("ann")))
+  expect broken_rule(book, "ann", after => after.pitches.put("anns", pitch_by("ann"))) is none
+  book.sightings.put(("tap", "3"), sighting("bo", "crown"))
+  expect broken_rule(book, "ann", manager, after => after.pitches.put("anns", pitch_by("ann")))
+    == "a result isn't taken back once its tap has been seen again"
+}
