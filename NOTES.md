@@ -46,7 +46,7 @@ The brief is silent on these. Each says what the app does until the owner decide
 - A pitch is judged against what's on the tap when it's won, and not when it was opened.
 - A beer can't be pitched for a tap that already pours it.
 - A visit can be dated earlier than today, but not before the newest record of a tap that it checked.
-- A visit that's taken back stays in the pub's diary, struck out. Taking back a result, or the visit that won a pitch, reopens that pitch, so it's refused if the tap now has another.
+- A visit that's taken back stays in the pub's diary, struck out. Taking back a result, or the visit that won a pitch, reopens that pitch, so it's refused if the tap now has another. A refusal or a withdrawal can't be taken back once the tap has been checked or won since.
 - If a manager corrects whose a beer is, all the figures are worked out again. A beer that has been pitched stays ours.
 - Whoever added a tap, or a manager, can remove it only while it has no pitches or visits, and anyone can remove a pub only while it has no taps or visits.
 - A visit leaves alone any tap that's marked "Not checked". A tap whose win is waiting has no answer filled in, so it's never confirmed by just saving. If a form was drawn before the win began to wait, and saving it would count the win, it's refused.

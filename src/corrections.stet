@@ -12,6 +12,7 @@ import ./safeguards
 pub table Obstacle   | message: Str {
   already_taken_back | "That has already been taken back."
   has_newer_record   | "Something newer has been recorded since. Log a visit to put it right."
+  is_outdated        | "This tap has been looked at since. Make a new pitch."
   has_new_pitch      | "That would reopen a pitch for a tap that now has another."
   won_by_visit       | "A visit won this pitch, so take back the visit."
 }
@@ -37,6 +38,7 @@ pub fn result_obstacle(db: State, pitch: Pitch, record_id: Str) -> Obstacle? {
   if ending.record_id != record_id { return :already_taken_back }
   if db.visits.has(record_id) { return :won_by_visit }
   if ending.outcome is :won { return sighting_obstacle(db, pitch.tap_id, record_id) }
+  if taps.latest(db, pitch.tap_id).0 > record_id { return :is_outdated }
   if pitches.open_for(db, pitch.tap_id) is not none { return :has_new_pitch }
   none
 }
@@ -136,14 +138,17 @@ spec fn only_removes_newest(user: User, before: State, after: State, id: Text) -
   }
 }
 
-// Each pitch that has changed has only lost its result, which was the user's to take back.
+// Each pitch that has changed has only lost its result, which was its tap's newest record, and the
+// user's to take back.
 spec fn only_reopens(user: User, before: State, after: State) -> Bool {
   every id: Text {
     identical(after.pitches.row(id), before.pitches.row(id))
       or (before.pitches.row(id) is some(was)
         and after.pitches.row(id) == Pitch { ..was, ending: none }
         and if safeguards.is_valid(before) {
-          was.ending is some(ending) and access.may_take_back(user, ending.recorded_by)
+          was.ending is some(ending)
+            and access.may_take_back(user, ending.recorded_by)
+            and state.is_newest(before.sightings, was.tap_id, ending.record_id)
         })
   }
 }
