@@ -9,6 +9,7 @@ import ./pitches { end_pitch, pitch, win }
 import ./taps { tap_at }
 import ./visits { visit }
 import ./checks
+import ./pipeline
 import ./scoreboard
 
 with scenarios
@@ -101,5 +102,17 @@ test "setting the clock back doesn't undo a win that has counted" {
     move_clock(-24h * 20)
     expect tap_at(b.ann, b.fleece, 1).progress == :counted(march(29))
     expect b.ann.send(Server.scoreboard.figures(:all_time)).total.net == 1
+  })
+}
+
+test "a visit that finds the pitched beer today wins the pitch, though the clock has gone back" {
+  play(() => {
+    b = brewery()
+    wait(16h)  // It's now one in the morning on the 2nd.
+    pitch(b.ann, b.fleece, 1, "Curlew")
+    move_clock(-2h)
+    expect b.ann.send(Server.pipeline.open()).map(it => it.days_open) == [0]
+    visit(b.bo, b.fleece, [(1, "Curlew")])
+    expect b.ann.send(Server.checks.list()).map(check => check.rep else "No pitch") == ["Ann"]
   })
 }
