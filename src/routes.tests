@@ -132,11 +132,13 @@ fn Model.visit(edit self, who: Who, answers: [(Number, Answer)], day: Int) -> Bo
   for (number, answer) in checked {
     before = @tap(number).beer
     beer = if answer is :found(found) { found } else { before }
+
+    // Only a visit that's written up late can have come before a pitch that's in the book.
     var won: Size? = none
     if beer != before
         and @open_pitch(number) is some(at)
         and @pitches[at].beer == beer
-        and @pitches[at].opened <= day {
+        and not (day < @today and day < @pitches[at].opened) {
       @pitches[at].ended_by = @records.size
       won = at
     }
@@ -322,6 +324,8 @@ fn Game.compare(self) {
     .map(it => (it.due, Text(it.rep else "No pitch"), copy it.replaced))
   expect listed.sorted() == due.sorted()
 
+  expect @b.bo.send(Server.pipeline.open()).all(it => it.days_open >= 0)
+
   var upshots = List<Upshot>()
   for at, it in @model.pitches {
     if it.ended_by is not none {
@@ -369,6 +373,18 @@ test "it agrees too after a win has counted, and another has begun its wait" (ac
     :check_later(:bo, 2),
     :visit(:ann, :same, :found(:acorn), false),
     :win(:bo, 2, :curlew),
+  ]
+  play_all(opening + actions)
+}
+
+test "and after the date has gone back past two open pitches" (actions: Actions) with scenarios {
+  set_time_limit(5m)
+  opening: List<Action> = [
+    :pass_days(3),
+    :pitch(:ann, 1, :curlew),
+    :pitch(:bo, 2, :curlew),
+    :set_clock_back,
+    :visit(:bo, :found(:curlew), :unchecked, each(false, true)),
   ]
   play_all(opening + actions)
 }
