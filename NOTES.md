@@ -45,6 +45,7 @@ The brief is silent on these. Each says what the app does until the owner decide
 - An empty tap belongs to whoever held it last. Filling one is a win only if that was a rival. A win that never counted didn't take the tap, so filling it after one starts a new wait.
 - A pitch is judged against what's on the tap when it's won, and not when it was opened.
 - A beer can't be pitched for a tap that already pours it.
+- A visit that's backdated to before a pitch was opened doesn't win it. That, or taking back a visit, can leave a pitch open for the beer that's on its tap. Its rep or a manager then withdraws it.
 - A visit can be dated earlier than today, but not before the newest record of a tap that it checked.
 - A visit that's taken back stays in the pub's diary, struck out. Taking back a result, or the visit that won a pitch, reopens that pitch, so it's refused if the tap now has another. A refusal or a withdrawal can't be taken back once the tap has been checked or won since.
 - If a manager corrects whose a beer is, all the figures are worked out again. A beer that has been pitched stays ours.

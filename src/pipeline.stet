@@ -33,7 +33,7 @@ export query open(user: User, db: State, now: Now) -> List<OpenPitch> {
       pitch: pitches.shown(db, user, id),
       at: taps.whereabouts(db, pitch.tap_id),
       is_mine: pitch.rep_id == user.id,
-      days_open: counting.days_between(pitch.opened, today),
+      days_open: max(0, counting.days_between(pitch.opened, today)),  // The date can go back.
     })
 }
 

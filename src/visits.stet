@@ -122,7 +122,7 @@ fn record(edit db: State, edit tx: Tx, visit_id: Str, blank: Sighting, finding: 
   }
 
   beer_id = beer_found(edit db, edit tx, finding, latest.beer_id)
-  pitch_id = if beer_id == latest.beer_id { none } else { pitch_won(db, tap_id, beer_id, day) }
+  pitch_id = if beer_id == latest.beer_id { none } else { pitch_won(db, tap_id, beer_id, blank) }
   db.sightings.insert((tap_id, visit_id), Sighting { ..blank, beer_id, pitch_id })
 
   id = pitch_id else return
@@ -155,9 +155,11 @@ fn beer_found(edit db: State, edit tx: Tx, finding: Finding, before: Text?) -> T
 }
 
 // Finding the pitched beer on the tap wins the pitch, whoever finds it, unless the beer came first.
-fn pitch_won(db: State, tap_id: Str, beer_id: Text?, day: Date) -> Text? {
+// A visit that's dated today didn't, even if the date has gone back since the pitch was opened.
+fn pitch_won(db: State, tap_id: Str, beer_id: Text?, blank: Sighting) -> Text? {
   (id, pitch) = try pitches.open_for(db, tap_id)
-  if beer_id == pitch.beer_id and pitch.opened <= day { id } else { none }
+  came_first = blank.day < pitch.opened and blank.day < blank.recorded_on
+  if beer_id == pitch.beer_id and not came_first { id } else { none }
 }
 
 // ## What the claims mean
