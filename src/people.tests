@@ -1,5 +1,5 @@
 import test_tabs { open_tab }
-import server/scenarios { TestClient, anonymous, checkpoint }
+import server/scenarios { TestClient, anonymous, checkpoint, start }
 import ./account { mailed_code, signed_in }
 import ./main { play }
 import ./people
@@ -57,5 +57,27 @@ test "a manager can disable another, even the first, but not themselves" with sc
     ann.send(Server.people.set_disabled(id_of(ann, "manager"), true))
     expect first.send(Server.people.list()) fails e and e.kind is :signed_out
     expect ann.send(Server.people.set_disabled(ann_id, true)) fails e and e.kind is :forbidden
+  })
+}
+
+test "nobody is invited under a colleague's name, but someone can be invited again" with scenarios {
+  play(() => {
+    (manager, _) = (signed_in("manager"), rep("Ann"))
+    expect manager.send(Server.people.invite("ann", "other@example.com", :rep)) fails e
+      and e.message == "Someone else on the team goes by that name."
+    for _ in 0..2 {
+      manager.send(Server.people.invite("Ann B", "other@example.com", :rep))
+    }
+
+    expect manager.send(Server.people.list()).map(it => it.name)
+      == ["Sales manager", "Ann", "Ann B"]
+  })
+}
+
+test "each manager that the settings add has a name of their own" with scenarios {
+  play(() => {
+    for name in ["second", "third"] { start(["ADMIN_EMAIL={name}@example.com"]) }
+    expect signed_in("third").send(Server.people.list()).map(it => it.name)
+      == ["Sales manager", "Sales manager 2", "Sales manager 3"]
   })
 }
