@@ -55,6 +55,14 @@ pub fn visits_are_own(before: State, after: State, user_id: Str, is_manager: Boo
 
 // ## Names
 
+pub fn people_are_told_apart(before: State, after: State) -> Bool {
+  after.names.all_new_values(
+    before.names,
+    name => name_key(name),
+    key => after.names.all().values().count(name => name_key(name) == key) <= 1,
+  )
+}
+
 pub fn pubs_are_listed_once(before: State, after: State) -> Bool {
   after.pubs.all_new_values(
     before.pubs,

@@ -99,6 +99,11 @@ pub State is saved_state.Stored {
     )
     proved require names_kept
 
+    tx.guard_rule(
+      "nobody is given a colleague's name",
+      safeguards.people_are_told_apart(before, after),
+    )
+
     beers_kept = tx.keeps_rule(
       "only a manager lists a beer as ours, or edits one",
       safeguards.only_adds_rivals_beers(before, after) or is_manager,

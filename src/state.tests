@@ -298,3 +298,12 @@ test "a result isn't taken back once its tap has been seen again" {
   expect broken_rule(book, "ann", manager, after => after.pitches.put("anns", pitch_by("ann")))
     == "a result isn't taken back once its tap has been seen again"
 }
+
+test "nobody is given a colleague's name" {
+  var book = sample_book()
+  book.names.put("ann", "Ann")
+  book.names.put("bo", "Bo")
+  expect broken_rule(book, "max", manager, after => after.names.put(each("bo", "cy"), "ANN"))
+    == "nobody is given a colleague's name"
+  expect broken_rule(book, "ann", after => after.names.put("ann", "ANN")) is none
+}
