@@ -55,4 +55,4 @@ The brief is silent on these. Each says what the app does until the owner decide
 - A half-written visit stays on the rep's device, for their account, until it's saved or discarded. An answer is asked for again if its tap's beer has changed since.
 - A beer that's new to the book can be typed in at the bar, as a rival's, if its brewery is given too. Two breweries' beers can't have the same name.
 - If an older book has two pubs or two beers whose names now count as the same, both stay, and can be edited or renamed. Typing the beer's name gives the older one.
-- Anyone can change their own name, but not to a colleague's.
+- Anyone can change their own name, but nobody can take a colleague's or be invited under it. A second manager that the settings add starts as "Sales manager 2".

@@ -16,13 +16,19 @@ export query me(user: User, db: State) -> Me {
 
 export mutation rename(edit db: State, edit tx: Tx, name: Edit<UserName>) -> UserName {
   typed = name.over(name_of(db, tx.user_id))
-  others = db.names.all().to_list().filter(((id, _)) => id != tx.user_id)
-  if others.any(((_, other)) => name_key(other) == name_key(typed)) {
-    fail calls.invalid("Someone else on the team goes by that name.")
-  }
-
+  check_name_is_free(db, tx.user_id, typed)
   db.names.put(tx.user_id, typed)
   typed
+}
+
+pub fn is_name_free(db: State, user_id: Str, name: Str) -> Bool {
+  db.names.all().to_list().all(((id, other)) => id == user_id or name_key(other) != name_key(name))
+}
+
+pub fn check_name_is_free(db: State, user_id: Str, name: Str) {
+  if not is_name_free(db, user_id, name) {
+    fail calls.invalid("Someone else on the team goes by that name.")
+  }
 }
 
 export mutation sign_in(edit session: Session, email: Text, password: Password) by anyone {

@@ -21,8 +21,21 @@ pub fn add_first_manager() {
     "ADMIN_PASSWORD",
     database,
     Role.manager.rank(),
-    (draft, manager) => { draft.state.names.insert(manager.id, "Sales manager") },
+    (draft, manager) => {
+      draft.state.names.insert(manager.id, stand_in_name(draft.state, manager.id))
+    },
   )
+}
+
+// What a manager whom the settings add is called, until they give their name.
+fn stand_in_name(db: State, id: Str) -> UserName {
+  var name: Text = "Sales manager", number = 1
+  while not account.is_name_free(db, id, name) {
+    number += 1
+    name = "Sales manager {number}"
+  }
+
+  UserName.of(name) else panic("it's short")
 }
 
 pub data Person {
@@ -61,6 +74,7 @@ Invitation is backend.Change {
   fn save(self, staff: Staff, edit db: State, edit tx: Tx) {
     member = password_reset.invite(edit tx, @email, members.as_staff(staff), database)
     members.set_role(edit tx, member.id, @role.rank(), members.as_staff(staff), database)
+    account.check_name_is_free(db, member.id, @name)
     db.names.put(member.id, @name)
   }
 }
