@@ -158,6 +158,30 @@ pub fn only_newest_results_go(before: State, after: State) -> Bool {
   })
 }
 
+// Otherwise a visit that's struck out could still count a win, or a loss could go with no trace.
+pub fn visits_go_whole(before: State, after: State) -> Bool {
+  none_left = after.visits.all_changes(before.visits, (id, _, new_visit) => {
+    visit = new_visit else return true
+    tap_ids = after.taps.all_with_key(it => it.venue, visit.pub_id).keys()
+    visit.taken_back_by is none or tap_ids.all(tap_id => not after.sightings.has((tap_id, id)))
+  })
+
+  none_left
+    and after.sightings.all_changes(before.sightings, ((_, id), old_sighting, _) => {
+      old_sighting?.waiting_days is none or after.visits.get(id)?.taken_back_by is not none
+    })
+}
+
+// Every screen reads a tap's history, and would fail for everyone if one had none.
+pub fn taps_keep_their_start(before: State, after: State) -> Bool {
+  after.taps.all_changes(before.taps, (id, old_tap, _) => {
+    old_tap is not none or after.sightings.has((id, id))
+  })
+    and after.sightings.all_changes(before.sightings, ((tap_id, id), _, new_sighting) => {
+      new_sighting is not none or id != tap_id or not after.taps.has(tap_id)
+    })
+}
+
 // ## How rows agree
 
 pub fn one_open_pitch_a_tap(before: State, after: State) -> Bool {

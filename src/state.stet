@@ -184,6 +184,15 @@ pub State is saved_state.Stored {
     results_hold = safeguards.only_newest_results_go(before, after)
     tx.guard_rule("a result isn't taken back once its tap has been seen again", results_hold)
 
+    tx.guard_rule(
+      "a visit and what it found are taken back together",
+      safeguards.visits_go_whole(before, after),
+    )
+    tx.guard_rule(
+      "a tap and its first sighting are added and removed together",
+      safeguards.taps_keep_their_start(before, after),
+    )
+
     // These are proved too, for a book whose rows agree. No mutation can make them disagree.
     if not tx.skips_proof {
       proved require if safeguards.is_valid(before) { endings_hold }

@@ -48,6 +48,10 @@ fn win_by_visit(edit book: State, rep_id: Str, beer_id: Str) {
   book.pitches.put("anns", Pitch { ..pitch_by("ann"), ending })
 }
 
+fn strike_out(edit book: State, id: Str) {
+  _ = book.visits.update(id, visit => { visit.taken_back_by = copy visit.rep_id })
+}
+
 fn declined(pitch: Pitch) -> Pitch {
   Pitch {
     ..pitch,
@@ -156,7 +160,11 @@ test "no row refers to a pub, a tap or a beer that isn't in the book" {
     tap_id: "2",
   }))
 
-  expect not is_allowed("ann", book => book.taps.put("2", Tap { pub_id: "bull", number: 1 }))
+  expect not is_allowed("ann", book => {
+    book.taps.put("2", Tap { pub_id: "bull", number: 1 })
+    book.sightings.put(("2", "2"), sighting("ann", "crown"))
+  })
+
   expect not is_allowed("max", manager, book => book.beers.remove("crown"))
   expect not is_allowed("ann", book => book.sightings.put(("tap", "2"), sighting("ann", "mild")))
 }
@@ -214,11 +222,16 @@ test "a won pitch and the sighting that won it name each other" {
   }) == rule
 
   // Neither is taken back alone.
-  expect broken_rule(won, "ann", after => after.sightings.remove(("tap", "2"))) == rule
+  expect broken_rule(won, "ann", after => {
+    after.sightings.remove(("tap", "2"))
+    strike_out(edit after, "2")
+  }) == rule
+
   expect broken_rule(won, "ann", after => after.pitches.put("anns", pitch_by("ann"))) == rule
   expect broken_rule(won, "ann", after => {
     after.sightings.remove(("tap", "2"))
     after.pitches.put("anns", pitch_by("ann"))
+    strike_out(edit after, "2")
   }) is none
 }
 
@@ -266,8 +279,14 @@ test "a visit is logged in one's own name, and only they or a manager take it ba
   expect is_allowed("ann", book => book.visits.put("2", anns))
   expect not is_allowed("max", manager, book => book.visits.put("2", anns))
 
-  expect is_allowed("ann", book => book.visits.put("1", Visit { ..anns, taken_back_by: "ann" }))
-  expect not is_allowed("bo", book => book.visits.put("1", Visit { ..anns, taken_back_by: "bo" }))
+  for rep_id in ["ann", "bo"] {
+    var book = sample_book()
+    book.visits.put("2", anns)
+    struck_out = Visit { ..anns, taken_back_by: Text(rep_id) }
+    is_kept = broken_rule(book, rep_id, after => after.visits.put("2", struck_out)) is none
+    expect is_kept == (rep_id == "ann")
+  }
+
   expect not is_allowed("ann", book => book.visits.put("1", Visit { ..anns, day: last_year }))
   expect not is_allowed("max", manager, book => book.visits.remove("1"))
 }
@@ -306,4 +325,31 @@ test "nobody is given a colleague's name" {
   expect broken_rule(book, "max", manager, after => after.names.put(each("bo", "cy"), "ANN"))
     == "nobody is given a colleague's name"
   expect broken_rule(book, "ann", after => after.names.put("ann", "ANN")) is none
+}
+
+test "a visit and what it found are taken back together" {
+  rule = "a visit and what it found are taken back together"
+  var book = sample_book()
+  log_visit(edit book, "bo", "curlew")
+  expect broken_rule(book, "bo", after => strike_out(edit after, "2")) == rule
+  expect broken_rule(book, "bo", after => after.sightings.remove(("tap", "2"))) == rule
+  expect broken_rule(book, "bo", after => {
+    strike_out(edit after, "2")
+    after.sightings.remove(("tap", "2"))
+  }) is none
+}
+
+test "a tap and its first sighting are added and removed together" {
+  rule = "a tap and its first sighting are added and removed together"
+  (tap, first) = (Tap { pub_id: "fleece", number: 2 }, sighting("ann", "crown"))
+  var book = sample_book()
+  expect broken_rule(book, "ann", after => after.taps.put("new", tap)) == rule
+
+  book.taps.put("new", tap)
+  book.sightings.put(("new", "new"), first)
+  expect broken_rule(book, "ann", after => after.sightings.remove(("new", "new"))) == rule
+  expect broken_rule(book, "ann", after => {
+    after.sightings.remove(("new", "new"))
+    after.taps.remove("new")
+  }) is none
 }
