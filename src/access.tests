@@ -1,10 +1,11 @@
+import calls { Seen }
 import extra/data_table { Query }
 import server/access_test { Customer }
 import server/scenarios { anonymous, TestClient }
 import server/two_worlds
 import ./account { signed_in }
 import ./beers { add_our_beer, set_brewer }
-import ./corrections { newest_entry }
+import ./corrections { newest_entry, take_back }
 import ./helpers { brewery }
 import ./main { play }
 import ./people { invited, rep }
@@ -13,7 +14,8 @@ import ./pitches { end_pitch, pitching, win }
 import ./pubs { add_pub }
 import ./rows { Outcome }
 import ./taps { add_tap, tap_at }
-import ./visits { visit }
+import ./visits { Finding, visit }
+import ./policy
 
 // This fails if a user can see or change what's another's, or use what's only for managers. It
 // finds each export by itself. Reps share one book, so that's what is listed as shared.
@@ -46,6 +48,12 @@ test "only a manager can tell what a rep's email address is" with scenarios {
       () => manager.post_call(Server.people.invite("Ann", "ann@example.com", :rep)),
       () => manager.post_call(Server.people.invite("Ann", "amy@example.com", :rep)),
     )
+
+    // The test can't make up this call, whose two ids have to agree.
+    (venue, _) = (add_pub(bo, "The Fleece"), add_our_beer(manager, "Curlew"))
+    _ = add_tap(bo, venue, 1, "")
+    win(bo, venue, 1, "Curlew")
+    take_back(bo, newest_entry(bo, venue))
   })
 }
 
@@ -105,6 +113,9 @@ fn fill_round(user: TestClient, manager: TestClient, name: Str) {
   visit(user, venue)
   user.send(Server.corrections.take_back_visit(newest_entry(user, venue).id))
   visit(user, add_pub(user, "The other {name}"))
+  seen = Seen.of(user.send(Server.taps.at_pub(venue)).map(tap => tap.state))
+  skipped = Finding { tap_id: tap_at(user, venue, 1).id, found: :unchecked }
+  _ = user.send(Server.visits.log(venue, seen, user.send(Server.policy.today()), [skipped]))
   visit(user, venue, [(2, "{name} stout"), (3, "")])
   win(user, venue, 1, "{name} ale")
   pitches.pitch(user, venue, 2, "{name} ale", "terms from {name}")

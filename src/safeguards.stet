@@ -166,10 +166,9 @@ pub fn visits_go_whole(before: State, after: State) -> Bool {
     visit.taken_back_by is none or tap_ids.all(tap_id => not after.sightings.has((tap_id, id)))
   })
 
-  none_left
-    and after.sightings.all_changes(before.sightings, ((_, id), old_sighting, _) => {
-      old_sighting?.waiting_days is none or after.visits.get(id)?.taken_back_by is not none
-    })
+  none_left and after.sightings.all_changes(before.sightings, ((_, id), old_sighting, _) => {
+    old_sighting?.waiting_days is none or after.visits.get(id)?.taken_back_by is not none
+  })
 }
 
 // Every screen reads a tap's history, and would fail for everyone if one had none.
