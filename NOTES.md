@@ -7,7 +7,12 @@ The brief is silent on these. Each says what the app does until the owner decide
 - **Does a new waiting period reach back?** Only to the wins that are still waiting. One that has counted stays counted, and a shorter period counts nothing until there's a new visit.
 - **Does a tap count if the landlord puts our beer on without a pitch?** Yes, after the same wait and the same check, but for the brewery and not for a rep.
 - **What if the date goes back,** because the server's clock or the time zone is changed? A tap that has a later record takes no win or visit until that date comes again, or the record is taken back.
+- **What if the server's clock is wrong?** The book believes it. A win that's recorded while the clock is four weeks slow can count as soon as it's put right. The alternative is never to let the date go back, but then a clock that was once a year fast would stop every wait for a year.
 - **Who bears a loss?** The rep whose counted win it undoes. Any other loss is the brewery's.
+- **Can a rep's own word earn them a win?** Yes. One who reports a rival on a tap of ours, and then wins it back and confirms that, gets +1 for what was really a swap. The brewery's figure is unchanged, since the loss goes to "No pitch" or to an earlier winner. The alternative is to need a colleague's visit to confirm a win.
+- **Who may renumber a tap or rename a pub?** Any rep, and the diary doesn't show it. So a rep can renumber a tap that a colleague is pitching for, add it again and pitch for the copy. The alternative is to leave that to managers once a tap has a history.
+- **Can a tap's first beer be corrected?** Only by removing the tap, before it has a pitch or a visit. After that, a visit that puts it right shows as a win or a loss. The alternative is to let a manager edit it.
+- **Do a manager's invitations end when they're disabled?** No, even one for a new manager. They're listed under Team, where another manager can delete them. The alternative is to withdraw them all.
 
 ## Rules that must always hold
 ### Who may see and do what

@@ -33,27 +33,30 @@ Which beer's or rival's line gets a point is only tested. So are the other colum
 **For every mutation** (src/state.stet):
 - A tap never has two open pitches, and only our own beers are pitched.
 - A sighting is stamped with who recorded it and the day that they did, and is never edited. Only a visit's can be dated earlier than that, and none is dated before its tap's last.
-- No visit is dated in the future. Only a new visit can confirm a win, on its own date and by the period that's in force.
-- Only a tap's newest sighting is taken back, by its recorder or a manager.
+- No visit is dated in the future. Only a new visit saves a sighting that can confirm a win, with its own date and the period that's in force. If a manager corrects whose a beer is, older visits can confirm a win that this uncovers.
+- Only a tap's newest sighting is taken back, by its recorder or a manager. No result is taken back once its tap has been seen again.
 - A won pitch has the sighting that won it, which shows its beer and changed what was on the tap. Neither is taken back without the other.
 - Nobody pitches or logs a visit in someone else's name, and only its rep or a manager marks a visit as taken back.
 - Only a pitch's result ever changes. Its rep, a manager or a visit that finds the beer records that, and its recorder or a manager takes it back. Its terms never change.
 - Only a manager changes the waiting period, the time zone or someone else's name, lists a beer as ours, or edits a beer.
+- No pub is given the name and town of another. Which spellings are the same name is only tested.
 - Each tap's pub is in the book, and so are the tap and the beer that each sighting shows or each pitch is for.
 
-Some of these rest on the rows' agreeing with each other beforehand. It's proved that every mutation leaves them so, and that the server checks it of rows that another release saved. All are also checked on every change. A server that refused everything would keep them too, so that a valid request is accepted is only tested.
+Some of these rest on the rows' agreeing with each other beforehand. It's proved that every mutation leaves them so, and that the server checks it of rows that another release saved. All are also checked on every change. A server that refused everything would keep them too, so that a valid request is accepted is only tested. So is that a visit saves what the rep answered, and leaves an unchecked tap alone.
 
 **The terms of a pitch** (src/privacy.stet): one function reads saved terms, and its answer to any other rep doesn't depend on them. Nor does a pitch as it's shown, or a refusal to show it. That the whole reply to each route is the same whatever the terms is only tested.
 
 ## What's checked or tested
-Three things are checked on every change, which is refused if it breaks them, and aren't proved:
+These are checked on every change, which is refused if it breaks them, and aren't proved:
 - A new sighting's id sorts after the rest of its tap's. The store promises that ids sort by age even if the clock goes back, but not in a form that a proof can use.
-- A pub is listed once in its town, and a beer once. Which spellings are the same name is only tested.
+- No beer is given another's name, and no person a colleague's.
+- A visit and what it found are taken back together.
+- A tap and its first sighting are added and removed together.
 - A beer is never removed, even if nothing refers to it.
 
-Everything else is only tested, including signing in, invitations, who sees email addresses, and the whole page. Scenes play several people against the real server, with stale screens, races, lost replies, crashes and a clock that's set back, and read the figures back from the screens. src/routes.tests plays generated weeks of work against the server and a plain model, and compares what's refused and what's shown. test/big_book.py loads 300 pubs and about 22,000 visits. No figure is saved, so the scoreboard reads every tap's history, which takes about a tenth of a second at that size.
+Everything else is only tested, including signing in, invitations, who sees email addresses, and the whole page. Scenes play several people against the real server, with stale screens, reloads, races, lost replies, crashes and a clock that's set back, and read the figures back from the screens. src/routes.tests plays generated weeks of work against the server and a plain model, and compares what's refused and what's shown. test/big_book.py loads 300 pubs and about 22,000 visits. No figure is saved, so the scoreboard reads every tap's history, which takes about a tenth of a second at that size.
 
-The book takes a rep's word for what was on a tap, and lets them confirm their own win. Each pub's diary shows who recorded what. It also takes the server's word for the date, so a clock that's days out can shorten a wait.
+The book takes a rep's word for what was on a tap, and lets them confirm their own win. Each pub's diary shows who recorded what. It also takes the server's word for the date, so a clock that's days out can shorten a wait. The rules don't stop a later mutation from adding a sighting that has no visit or pitch, or from moving a tap to another pub. None does today.
 
 ## Finding your way
 - src/rows.stet and src/state.stet are what's saved, src/safeguards.stet has its rules, and src/access.stet says who may do what.
@@ -61,7 +64,7 @@ The book takes a rep's word for what was on a tap, and lets them confirm their o
 - The other files in src/ export what the screens in site/src/ call. Each .tests file tests its neighbor.
 - proofs/ is written by `stet prove`, so that a new checkout finds the slow proofs sooner.
 
-The page uses Stet's look, data tables, dialogs, toasts, tabs, menus, combobox and icons. The two charts are drawn by hand, since there's no part for charts. Taps go by the numbers that the pub gives them, so extra/sortable isn't used. The time zone is a plain select, since combobox's `SelectField` is for a value that may be blank. Dates are whole days, so widgets/relative_time, which takes a moment, isn't used.
+The page uses Stet's look, data tables, dialogs, toasts, tabs, menus, drafts, combobox and icons. The two charts are drawn by hand, since there's no part for charts. Taps go by the numbers that the pub gives them, so extra/sortable isn't used. The time zone is a plain select, since combobox's `SelectField` is for a value that may be blank. Dates are whole days, so widgets/relative_time, which takes a moment, isn't used.
 
 ## Putting it online
 Stet's pages are experimental.
