@@ -18,7 +18,7 @@ const marks = "'‘’‛ʻʼ`´′＇.…．"
 const dashes: List<Int> = unicode.property_ranges("Dash") else panic("Unicode has that property")
 
 fn is_skipped(c: Char) -> Bool {
-  if c is 'a'..='z' { return false }
+  if c is 'a'..='z' { return false }  // The page asks this of every beer at each keystroke.
   c.is_space()
     or unicode.is_default_ignorable(c)
     or marks.contains("{c}")
