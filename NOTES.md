@@ -3,15 +3,7 @@
 ## Open questions
 The brief is silent on these. Each says what the app does until the owner decides otherwise.
 
-- **Is an empty tap lost?** No. Nobody has taken it, so the figures stay as they are until a rival's beer goes on. That means a counted win still stands if its tap is taken out or its pub shuts.
-- **Does a new waiting period reach back?** Only to the wins that are still waiting. One that has counted stays counted, and a shorter period counts nothing until there's a new visit.
-- **Does a tap count if the landlord puts our beer on without a pitch?** Yes, after the same wait and the same check, but for the brewery and not for a rep.
-- **What if the date goes back,** because the server's clock or the time zone is changed? A tap that has a later record takes no win or visit until that date comes again, or the record is taken back.
-- **What if the server's clock is wrong?** The book believes it. A win that's recorded while the clock is four weeks slow can count as soon as it's put right. The alternative is never to let the date go back, but then a clock that was once a year fast would stop every wait for a year.
-- **Who bears a loss?** The rep whose counted win it undoes. Any other loss is the brewery's.
-- **Can a rep's own word earn them a win?** Yes. One who reports a rival on a tap of ours, and then wins it back and confirms that, gets +1 for what was really a swap. The brewery's figure is unchanged, since the loss goes to "No pitch" or to an earlier winner. The alternative is to need a colleague's visit to confirm a win.
 - **Who may renumber a tap or rename a pub?** Any rep, and the diary doesn't show it. So a rep can renumber a tap that a colleague is pitching for, add it again and pitch for the copy. The alternative is to leave that to managers once a tap has a history.
-- **Can a tap's first beer be corrected?** Only by removing the tap, before it has a pitch or a visit. After that, a visit that puts it right shows as a win or a loss. The alternative is to let a manager edit it.
 - **Do a manager's invitations end when they're disabled?** No, even one for a new manager. They're listed under Team, where another manager can delete them. The alternative is to withdraw them all.
 
 ## Rules that must always hold
@@ -41,12 +33,20 @@ The brief is silent on these. Each says what the app does until the owner decide
 
 ## Other rules that a user would notice
 - The net figure is the wins that have counted, less the taps of ours that rivals have taken.
+- A loss is borne by the rep whose counted win it undoes. Any other loss is the brewery's.
+- If a landlord puts our beer on without a pitch, it counts after the same wait and the same check, but for the brewery and not for a rep.
+- A rep may confirm their own win. So one who reports a rival on a tap of ours, wins it back and confirms that gets +1 for what was really a swap. The brewery's figure is unchanged, since the loss goes to "No pitch" or to an earlier winner.
 - For a period's figures, a win is dated by the visit that confirmed it, and a loss by the visit that found it. A swap, or a win that's still waiting, is dated by the day that the beer went on.
 - A win made on the 1st, with a wait of 28 days, can be confirmed by a visit on the 29th or later.
 - The waiting period starts at 28 days, and can be 1 to 365. Days are those of the brewery's time zone, which starts as Europe/London.
+- A new waiting period reaches only the wins that are still waiting. One that has counted stays counted, and a shorter period counts nothing until there's a new visit.
+- The book believes the server's clock. A win that's recorded while the clock is four weeks slow can count as soon as it's put right.
+- If the date goes back, because the clock or the time zone is changed, a tap that has a later record takes no win or visit until that date comes again, or the record is taken back.
 - The first beer recorded on a tap is where it starts, and is neither a gain nor a loss.
+- A tap's first beer isn't edited. It's corrected by removing the tap, before that has a pitch or a visit. After that, a visit that puts it right shows as a win or a loss.
 - A win that's replaced by a rival's beer or found empty before it counts "didn't last". It's neither a gain nor a loss.
 - If another of our beers replaces a win that's still waiting, the wait goes on, and the win stays with the first rep.
+- An empty tap isn't lost. The figures stay as they are until a rival's beer goes on, so a counted win still stands if its tap is taken out or its pub shuts.
 - An empty tap belongs to whoever held it last. Filling one is a win only if that was a rival. A win that never counted didn't take the tap, so filling it after one starts a new wait.
 - A pitch is judged against what's on the tap when it's won, and not when it was opened.
 - A beer can't be pitched for a tap that already pours it.
