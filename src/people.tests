@@ -8,15 +8,31 @@ import ./roles { Role }
 
 // Returns someone whom the manager has invited, and their account's id.
 pub fn invited(name: Str, role: Role = :rep) -> (TestClient, Text) {
-  (manager, since) = (signed_in("manager"), checkpoint())
-  manager.send(Server.people.invite(name, "{name.lower_ascii()}@example.com", role))
-  anonymous().send(Server.reset.set_password(mailed_code(name, since), "a-password"))
+  manager = signed_in("manager")
+  expect joins(send_invitation(manager, name, role))
   (signed_in(name), id_of(manager, name))
+}
+
+// Returns the code in their link.
+pub fn send_invitation(manager: TestClient, name: Str, role: Role = :rep) -> Text {
+  since = checkpoint()
+  manager.send(Server.people.invite(name, "{name.lower_ascii()}@example.com", role))
+  mailed_code(name, since)
+}
+
+// Uses a link, and returns whether it worked.
+pub fn joins(code: Str) -> Bool {
+  anonymous().send(Server.reset.set_password(code, "a-password")) catch e {
+    expect e.code == "bad-link"
+    return false
+  }
+
+  true
 }
 
 pub fn rep(name: Str) -> TestClient { invited(name).0 }
 
-fn id_of(staff: TestClient, name: Str) -> Text {
+pub fn id_of(staff: TestClient, name: Str) -> Text {
   everyone = staff.send(Server.people.list())
   copy (everyone.first_where(it => it.email == "{name.lower_ascii()}@example.com")
     else panic("not listed")).id
