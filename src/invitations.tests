@@ -1,9 +1,12 @@
 // What becomes of a manager's invitations when they're disabled or made a rep.
-import server/scenarios { TestClient, anonymous, checkpoint, consistently, wait }
+import server/scenarios {
+  TestClient, anonymous, checkpoint, consistently, kill, start, wait, write_file,
+}
 import ./account { mailed_code, signed_in }
 import ./main { play }
 import ./people { id_of, invited, joins, send_invitation }
 import ./reset
+import ./roles { Role }
 
 with scenarios
 
@@ -49,5 +52,151 @@ test "making a manager a rep withdraws the invitations that they sent last" {
     expect not joins(cy)
     expect still_invited(max) == ["Di"]
     expect joins(di)
+  })
+}
+
+// ## A book that doesn't say who sent an invitation
+
+// This is data/state.0, as a scene left it before senders were saved. Max and Mo are managers, Bo
+// is a rep, and Max has invited Cy as a manager.
+const older_book: [u8] = embed "older_book.bin"
+const cys_older_code = "3b0f47ce896e36da6f8ee06c7465fban"
+
+fn open_older_book() {
+  kill()
+  wait(48h)  // The book is from a scene's first minutes, and its link lasts a week.
+  write_file("older/state.0", older_book)
+  start(["DATA=older"])
+}
+
+test "an older book's invitation is withdrawn when any manager is disabled, but not a rep" {
+  play(() => {
+    open_older_book()
+    max = signed_in("Max")
+    expect still_invited(max) == ["Cy"]
+    max.send(Server.people.set_disabled(id_of(max, "Bo"), true))
+    expect still_invited(max) == ["Cy"]
+    max.send(Server.people.set_disabled(id_of(max, "Mo"), true))
+    expect still_invited(max).is_empty() and not joins(cys_older_code)
+  })
+}
+
+// ## Generated changes to the team, against a plain model
+
+type Who = max | mo | bo | cy | di
+
+// A turn picks one of the managers who can sign in.
+type Turn = Int where 0 <= it <= 2
+
+type Step =
+  | invite(Turn, Who, Role)
+  | accept(Who)
+  | set_role(Turn, Who, Role)
+  | set_disabled(Turn, Who, Bool)
+  | delete(Turn, Who)
+  | restart
+
+type Steps = List<Step> where it.size <= 20
+
+data Invite { sender: Who?, code: Text? }  // Disabling the invitee ends their code.
+data Teammate { who: Who, role: Role, is_disabled: Bool = false, invite: Invite? = none }
+
+// `codes` has every one that has been mailed.
+data Team { people: List<Teammate>, codes: List<Text> }
+
+fn Team.of_older_book() -> Team {
+  Team {
+    people: [
+      Teammate { who: :max, role: :manager },
+      Teammate { who: :mo, role: :manager },
+      Teammate { who: :bo, role: :rep },
+      Teammate { who: :cy, role: :manager, invite: Invite { sender: none, code: cys_older_code } },
+    ],
+    codes: [cys_older_code],
+  }
+}
+
+fn Team.manager(self, turn: Turn) -> Who {
+  able = @people.filter(it => it.role is :manager and it.invite is none and not it.is_disabled)
+  able[turn % able.size].who
+}
+
+fn Team.position(self, who: Who) -> Size? { @people.find_where(it => it.who == who) }
+
+fn Team.step_down(edit self, leaver: Teammate) {
+  if leaver.role is :rep or leaver.invite is not none { return }
+  @people.retain(
+    it => not (it.invite is some(sent) and (sent.sender else leaver.who) == leaver.who)
+  )
+}
+
+fn Team.play(edit self, step: Step) {
+  match step {
+    :invite(turn, who, role) => {
+      (by, at) = (@manager(turn), @position(who))
+      if at is some(i) and (@people[i].invite is none or @people[i].is_disabled) { return }
+      code = send_invitation(signed_in(by.name), who.name, role)
+      @codes.push(code)
+      invitee = Teammate { who, role, invite: Invite { sender: by, code } }
+      if at is some(i) { @people[i] = invitee } else { @people.push(invitee) }
+    }
+    :accept(who) => {
+      at = @position(who) else return
+      expect joins(@people[at].invite?.code else return)
+      @people[at].invite = none
+    }
+    :set_role(turn, who, role) => {
+      (by, at) = (@manager(turn), @position(who) else return)
+      was = copy @people[at]
+      if by == who or role == was.role { return }
+      client = signed_in(by.name)
+      client.send(Server.people.set_role(id_of(client, who.name), role))
+      @people[at].role = role
+      @step_down(was)
+    }
+    :set_disabled(turn, who, is_disabled) => {
+      (by, at) = (@manager(turn), @position(who) else return)
+      if by == who { return }
+      client = signed_in(by.name)
+      client.send(Server.people.set_disabled(id_of(client, who.name), is_disabled))
+      @people[at].is_disabled = is_disabled
+      if not is_disabled { return }
+      if edit @people[at].invite is some(sent) { sent.code = none }
+      @step_down(copy @people[at])
+    }
+    :delete(turn, who) => {
+      at = @position(who) else return
+      if @people[at].invite is none { return }
+      client = signed_in(@manager(turn).name)
+      client.send(Server.people.withdraw(id_of(client, who.name)))
+      _ = @people.remove(at)
+    }
+    :restart => {
+      kill()
+      start([])
+    }
+  }
+}
+
+fn Team.compare(self) {
+  listed = signed_in("manager").send(Server.people.list())[1..]
+  expect listed.map(it => (it.name.lower_ascii(), it.role, it.is_invited, it.is_disabled))
+    == @people.map(it => (Text(it.who.name), it.role, it.invite is not none, it.is_disabled))
+}
+
+test "a link works just while its sender has stayed a manager" (steps: Steps) {
+  set_time_limit(5m)
+  opening: List<Step> = [:invite(each(0, 1), :di, :manager)]
+  play(() => {
+    open_older_book()
+    var team = Team.of_older_book()
+    for step in opening + steps {
+      team.play(step)
+      team.compare()
+    }
+
+    for code in team.codes {
+      expect joins(code) == team.people.any(it => it.invite?.code == code)
+    }
   })
 }
