@@ -1,6 +1,8 @@
 // The tests that `State.rules` and `State.invariants` put each change to, given the State before
 // and after it. They're the last line of defense: a mutation checks first, and says why it refuses.
+import server/members { Members }
 import ../share/names { name_key }
+import ./roles
 import ./rows { Pitch, Visit }
 import ./state { State }
 
@@ -50,6 +52,21 @@ pub fn visits_are_own(before: State, after: State, user_id: Str, is_manager: Boo
     was = old_visit else return new_visit?.rep_id == user_id
     new_visit == Visit { ..was, taken_back_by: Text(user_id) }
       and (was.rep_id == user_id or is_manager)
+  })
+}
+
+// ## Invitations
+
+// `team` is as the change leaves it. Nothing says which of its rows changed, so this looks at every
+// invitation that's waiting.
+pub fn inviters_are_managers(before: State, after: State, team: Members) -> Bool {
+  are_managers = after.inviters.all().values().all(id => {
+    team.get(id) is some(sender) and roles.with_rank(sender.role) is :manager and not sender.disabled
+  })
+
+  // Forgetting who sent one doesn't end it.
+  are_managers and after.inviters.all_changes(before.inviters, (id, _, new_sender) => {
+    new_sender is not none or team.get(id)?.invited != true
   })
 }
 

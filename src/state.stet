@@ -20,6 +20,10 @@ pub type State {
 
   // By user id. Show these to others, and not email addresses.
   pub names: store.Table<Text, UserName> = store.Table(),
+
+  // Who last sent each invitation that hasn't been accepted, by the invitee's id. One from an older
+  // book has no row.
+  pub inviters: store.Table<Text, Text> = store.Table(),
   pub pubs: store.Table<Text, Pub, store.InMemory, PubIndexes> = store.Table(),
   pub beers: store.Table<Text, Beer, store.InMemory, BeerIndexes> = store.Table(),
   pub taps: store.Table<Text, Tap, store.InMemory, TapIndexes> = store.Table(),
@@ -76,6 +80,7 @@ pub State is saved_state.Stored {
     State {
       settings,
       names: _,
+      inviters: _,
       pubs: _,
       beers: _,
       taps: _,
@@ -102,6 +107,12 @@ pub State is saved_state.Stored {
     tx.guard_rule(
       "nobody is given a colleague's name",
       safeguards.people_are_told_apart(before, after),
+    )
+
+    // This isn't proved, since the accounts are the library's, and aren't part of `before`.
+    tx.guard_rule(
+      "an invitation lasts only while its sender is a manager",
+      safeguards.inviters_are_managers(before, after, tx.members),
     )
 
     beers_kept = tx.keeps_rule(

@@ -353,3 +353,21 @@ test "a tap and its first sighting are added and removed together" {
     after.taps.remove("new")
   }) is none
 }
+
+test "an invitation lasts only while its sender is a manager" {
+  (role, is_disabled, is_forgotten) = (each(0, manager), each(false, true), each(false, true))
+  var tx = saved_state.fake_tx("max", Moment.epoch(), manager), before = sample_book()
+  mo = members.add_account(edit tx, "mo", members.no_password(), database).id
+  cy = members.add_account(edit tx, "cy", members.no_password(), database).id
+  before.inviters.put(cy, mo)
+
+  var after = copy before
+  members.set_role(edit tx, mo, role, members.allowed_by_app(), database)
+  if is_disabled {
+    members.disable(edit tx, mo, members.allowed_by_app(), database)
+  }
+
+  if is_forgotten { after.inviters.remove(cy) }
+  saved_state.run_rules(before, after, edit tx)
+  expect (tx.broken_rule is none) == (role == manager and not is_disabled and not is_forgotten)
+}
