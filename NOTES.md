@@ -1,14 +1,15 @@
 # Notes
 
 ## Open questions
-The brief is silent on these. Each says what the app does until the owner decides otherwise.
+Each says what the app does until the owner decides otherwise.
 
 - **Who may renumber a tap or rename a pub?** Any rep, and the diary doesn't show it. So a rep can renumber a tap that a colleague is pitching for, add it again and pitch for the copy. The alternative is to leave that to managers once a tap has a history.
-- **Do a manager's invitations end when they're disabled?** No, even one for a new manager. They're listed under Team, where another manager can delete them. The alternative is to withdraw them all.
+- **What if a manager left before the book recorded who sends invitations?** Opening that book withdraws nothing, since it doesn't say which invitations were theirs, or that a rep was once a manager. Their links work until they run out, a week after they were sent, so look under Team after the upgrade and delete any that you don't know. The alternative is to withdraw every invitation in such a book as it opens, with nobody there to be told.
 
 ## Rules that must always hold
 ### Who may see and do what
 - Nobody sees or changes anything without signing in, and only a sales manager can invite someone.
+- Nobody joins by an invitation from someone who has since been disabled or made a rep.
 - Reps share one book. Each sees every pub, tap, beer, pitch, visit and figure, and can add and edit pubs, add taps and rivals' beers, pitch, and log visits anywhere.
 - The terms offered in a pitch are seen only by the rep who made it and by managers.
 - Only its rep or a manager records a pitch's result. The exception is that anyone's visit wins the pitch if it finds the pitched beer on the tap.
@@ -61,3 +62,6 @@ The brief is silent on these. Each says what the app does until the owner decide
 - A beer that's new to the book can be typed in at the bar, as a rival's, if its brewery is given too. Two breweries' beers can't have the same name.
 - If an older book has two pubs or two beers whose names now count as the same, both stay, and can be edited or renamed. Typing the beer's name gives the older one.
 - Anyone can change their own name, but nobody can take a colleague's or be invited under it. A second manager that the settings add starts as "Sales manager 2".
+- An invitation belongs to whoever sent it last. When a manager is disabled or made a rep, each of theirs that hasn't been accepted is withdrawn, as if it had been deleted. Enabling or promoting them again brings none back, and people who have accepted stay.
+- If an older book doesn't say who sent an invitation, it's withdrawn when any manager is disabled or made a rep. Someone who has only been invited as a manager isn't one yet.
+- Team shows whoever disabled or demoted the manager the name, address and role of each invitation that was withdrawn, until they leave that screen.

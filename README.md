@@ -7,7 +7,7 @@ It's written in Stet, and needs Node 22.15 or later to test or watch.
 
     ADMIN_EMAIL=you@example.com ADMIN_PASSWORD=a-long-password stet run --watch
 
-Open http://127.0.0.1:8081 and sign in with those. You're the sales manager, so list the brewery's beers under Beers, and invite the reps under Team. `stet run` prints each invitation's mail. The server also starts with no settings, but nobody can sign in until there's a manager. Managers can demote or disable each other.
+Open http://127.0.0.1:8081 and sign in with those. You're the sales manager, so list the brewery's beers under Beers, and invite the reps under Team. `stet run` prints each invitation's mail. The server also starts with no settings, but nobody can sign in until there's a manager. Managers can demote or disable each other, which withdraws the invitations that the other has sent.
 
     stet prove            # proves the claims
     stet test --scripts   # runs the tests, and then the built server
@@ -49,12 +49,13 @@ Some of these rest on the rows' agreeing with each other beforehand. It's proved
 ## What's checked or tested
 These are checked on every change, which is refused if it breaks them, and aren't proved:
 - A new sighting's id sorts after the rest of its tap's. The store promises that ids sort by age even if the clock goes back, but not in a form that a proof can use.
+- An invitation that's waiting is from someone who is still a manager, and isn't disabled. That doesn't cover one from an older book, which has no sender.
 - No beer is given another's name, and no person a colleague's.
 - A visit and what it found are taken back together.
 - A tap and its first sighting are added and removed together.
 - A beer is never removed, even if nothing refers to it.
 
-Everything else is only tested, including signing in, invitations, who sees email addresses, and the whole page. Scenes play several people against the real server, with stale screens, reloads, races, lost replies, crashes and a clock that's set back, and read the figures back from the screens. src/routes.tests plays generated weeks of work against the server and a plain model, and compares what's refused and what's shown. test/big_book.py loads 300 pubs and about 22,000 visits. No figure is saved, so the scoreboard reads every tap's history, which takes about a tenth of a second at that size.
+Everything else is only tested, including signing in, that a withdrawn invitation's link fails, who sees email addresses, and the whole page. Scenes play several people against the real server, with stale screens, reloads, races, lost replies, crashes and a clock that's set back, and read the figures back from the screens. src/routes.tests plays generated weeks of work against the server and a plain model, and compares what's refused and what's shown. src/invitations.tests does the same for changes to the team, starting from a book that an older release saved. test/big_book.py loads 300 pubs and about 22,000 visits. No figure is saved, so the scoreboard reads every tap's history, which takes about a tenth of a second at that size.
 
 The book takes a rep's word for what was on a tap, and lets them confirm their own win. Each pub's diary shows who recorded what. It also takes the server's word for the date, so a clock that's days out can shorten a wait. The rules don't stop a later mutation from adding a sighting that has no visit or pitch, or from moving a tap to another pub. None does today.
 

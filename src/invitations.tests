@@ -1,4 +1,6 @@
 // What becomes of a manager's invitations when they're disabled or made a rep.
+import tasks
+import test_tabs { css }
 import server/scenarios {
   TestClient, anonymous, checkpoint, consistently, kill, start, wait, write_file,
 }
@@ -21,7 +23,7 @@ test "disabling a manager withdraws their invitations for good, and nobody else'
     expect joins(send_invitation(mo, "Ed"))
     flo = send_invitation(max, "Flo")
 
-    max.send(Server.people.set_disabled(mo_id, true))
+    expect max.send(Server.people.set_disabled(mo_id, true)).map(it => it.name) == ["Cy", "Di"]
     expect not joins(cy) and not joins(di)
     expect max.send(Server.people.list()).map(it => it.name)
       == ["Sales manager", "Max", "Mo", "Ed", "Flo"]
@@ -37,7 +39,7 @@ test "disabling a manager withdraws their invitations for good, and nobody else'
     _ = mailed_code("Ed", since)
     expect consistently(20s, () => since.outgoing_calls("MAIL").size == 1)
 
-    max.send(Server.people.set_disabled(mo_id, false))
+    expect max.send(Server.people.set_disabled(mo_id, false)).is_empty()
     expect not joins(cy)
     expect joins(send_invitation(max, "Di")) and not joins(di)
   })
@@ -48,10 +50,56 @@ test "making a manager a rep withdraws the invitations that they sent last" {
     ((max, _), (mo, mo_id)) = (invited("Max", :manager), invited("Mo", :manager))
     (cy, _) = (send_invitation(mo, "Cy"), send_invitation(mo, "Di"))
     di = send_invitation(max, "Di")
-    max.send(Server.people.set_role(mo_id, :rep))
+    expect max.send(Server.people.set_role(mo_id, :rep)).map(it => it.name) == ["Cy"]
     expect not joins(cy)
     expect still_invited(max) == ["Di"]
     expect joins(di)
+  })
+}
+
+test "Team says whose invitations were withdrawn, even if the reply is lost" with test_tabs {
+  play(() => {
+    ((max, _), (mo, _)) = (invited("Max", :manager), invited("Mo", :manager))
+    _ = (
+      send_invitation(mo, "Cy", :manager),
+      send_invitation(mo, "Di"),
+      send_invitation(max, "Flo"),
+    )
+    tab = max.open_tab("/people")
+    tab.click("Disable manager@example.com")
+    expect tab.count(css(".alert")) == 0
+
+    tab.set_network(:lost_reply(1))
+    tab.click(each("Disable mo@example.com", "Make mo@example.com a rep"))
+    wait(1m)
+    told: List<Text> = ["Cy (cy@example.com), as a manager", "Di (di@example.com), as a rep"]
+    expect tab.texts(css(".alert li")) == told and tab.is_focused(css(".alert"))
+    expect tab.texts(css(".list small"))
+      == ["manager", "max", "mo", "flo"].map(it => "{it}@example.com")
+
+    tab.type("Their name", "Di")
+    tab.type("Their email", "di@example.com")
+    tab.click("Invite")
+    expect still_invited(max) == ["Flo", "Di"] and tab.texts(css(".alert li")) == told
+  })
+}
+
+test "an invitation that's sent or accepted as its sender leaves is either withdrawn or in" {
+  play(() => {
+    (max, (mo, mo_id)) = (signed_in("manager"), invited("Mo", :manager))
+    cy = send_invitation(mo, "Cy")
+    leaving = each(Server.people.set_disabled(mo_id, true), Server.people.set_role(mo_id, :rep))
+    simulate(only: [], () => {
+      (told, has_joined, sent) = tasks.all(
+        () => max.send(leaving).map(it => Text(it.name)),
+        () => joins(cy),
+        () => mo.post_call(Server.people.invite("Di", "di@example.com", :manager)),
+      )
+
+      expect sent.status() is 200 | 401 | 403
+      expect told.has("Cy") != has_joined and told.has("Di") == (sent.status() == 200)
+      expect still_invited(max).is_empty()
+    })
   })
 }
 
@@ -74,9 +122,9 @@ test "an older book's invitation is withdrawn when any manager is disabled, but 
     open_older_book()
     max = signed_in("Max")
     expect still_invited(max) == ["Cy"]
-    max.send(Server.people.set_disabled(id_of(max, "Bo"), true))
+    expect max.send(Server.people.set_disabled(id_of(max, "Bo"), true)).is_empty()
     expect still_invited(max) == ["Cy"]
-    max.send(Server.people.set_disabled(id_of(max, "Mo"), true))
+    expect max.send(Server.people.set_disabled(id_of(max, "Mo"), true)).map(it => it.name) == ["Cy"]
     expect still_invited(max).is_empty() and not joins(cys_older_code)
   })
 }
@@ -123,11 +171,14 @@ fn Team.manager(self, turn: Turn) -> Who {
 
 fn Team.position(self, who: Who) -> Size? { @people.find_where(it => it.who == who) }
 
-fn Team.step_down(edit self, leaver: Teammate) {
-  if leaver.role is :rep or leaver.invite is not none { return }
-  @people.retain(
-    it => not (it.invite is some(sent) and (sent.sender else leaver.who) == leaver.who)
+// Returns whose invitations go when this person is disabled or given the other role.
+fn Team.step_down(edit self, leaver: Teammate) -> List<Text> {
+  if leaver.role is :rep or leaver.invite is not none { return [] }
+  gone = @people.filter(
+    it => it.invite is some(sent) and (sent.sender is none or sent.sender == leaver.who)
   )
+  @people.retain(it => not gone.has(it))
+  gone.map(it => Text(it.who.name))
 }
 
 fn Team.play(edit self, step: Step) {
@@ -150,19 +201,19 @@ fn Team.play(edit self, step: Step) {
       was = copy @people[at]
       if by == who or role == was.role { return }
       client = signed_in(by.name)
-      client.send(Server.people.set_role(id_of(client, who.name), role))
+      told = client.send(Server.people.set_role(id_of(client, who.name), role))
       @people[at].role = role
-      @step_down(was)
+      expect told.map(it => it.name.lower_ascii()) == @step_down(was)
     }
     :set_disabled(turn, who, is_disabled) => {
       (by, at) = (@manager(turn), @position(who) else return)
       if by == who { return }
       client = signed_in(by.name)
-      client.send(Server.people.set_disabled(id_of(client, who.name), is_disabled))
+      told = client.send(Server.people.set_disabled(id_of(client, who.name), is_disabled))
       @people[at].is_disabled = is_disabled
-      if not is_disabled { return }
-      if edit @people[at].invite is some(sent) { sent.code = none }
-      @step_down(copy @people[at])
+      if is_disabled and edit @people[at].invite is some(sent) { sent.code = none }
+      gone = if is_disabled { @step_down(copy @people[at]) } else { [] }
+      expect told.map(it => it.name.lower_ascii()) == gone
     }
     :delete(turn, who) => {
       at = @position(who) else return

@@ -68,7 +68,7 @@ export mutation invite(_: Staff, name: UserName, email: Text, role: Role) -> Aft
   After(Invitation { name, email, role })
 }
 
-data Invitation { name: UserName, email: Text, role: Role }
+pub data Invitation { name: UserName, email: Text, role: Role }
 
 Invitation is backend.Change {
   fn save(self, staff: Staff, edit db: State, edit tx: Tx) {
@@ -80,28 +80,65 @@ Invitation is backend.Change {
   }
 }
 
-// Removes someone who hasn't accepted, which ends their link and frees their address.
 export mutation withdraw(staff: Staff, edit db: State, edit tx: Tx, id: Text) {
+  remove_invitee(staff, edit db, edit tx, id)
+}
+
+// Removes someone who hasn't accepted, which ends their link and frees their address.
+fn remove_invitee(staff: Staff, edit db: State, edit tx: Tx, id: Str) {
   members.withdraw_invitation(edit tx, id, members.as_staff(staff), database)
   db.names.remove(id)
   db.inviters.remove(id)
 }
 
-export mutation set_role(staff: Staff, edit _db: State, edit tx: Tx, id: Text, role: Role) {
+// Returns the invitations that this withdrew.
+export mutation set_role(
+  staff: Staff,
+  edit db: State,
+  edit tx: Tx,
+  id: Text,
+  role: Role,
+) -> List<Invitation> {
+  withdrawn = if role is :rep { withdraw_sent_by(staff, edit db, edit tx, id) } else { [] }
   members.set_role(edit tx, id, role.rank(), members.as_staff(staff), database)
+  withdrawn
 }
 
-// For someone who has left. They're signed out and can't sign in, and their rows stay.
+// For someone who has left. They're signed out and can't sign in, and their rows stay. Returns the
+// invitations that this withdrew.
 export mutation set_disabled(
   staff: Staff,
-  edit _db: State,
+  edit db: State,
   edit tx: Tx,
   id: Text,
   is_disabled: Bool,
-) {
-  if is_disabled {
-    members.disable(edit tx, id, members.as_staff(staff), database)
-  } else {
+) -> List<Invitation> {
+  if not is_disabled {
     members.enable(edit tx, id, members.as_staff(staff), database)
+    return []
   }
+
+  members.disable(edit tx, id, members.as_staff(staff), database)
+  withdraw_sent_by(staff, edit db, edit tx, id)
+}
+
+// An older book's invitations may be from any manager, so they go too. A rep has sent none, and nor
+// has someone who is only invited.
+fn withdraw_sent_by(staff: Staff, edit db: State, edit tx: Tx, id: Text) -> List<Invitation> {
+  leaver = tx.members.get(id) else return []
+  if roles.with_rank(leaver.role) is :rep or leaver.invited { return [] }
+
+  var withdrawn = List<Invitation>()
+  for member in tx.members.list().items {
+    if not member.invited or (db.inviters.get(member.id) else id) != id { continue }
+    withdrawn.push(Invitation {
+      name: account.name_of(db, member.id),
+      email: member.name,
+      role: roles.with_rank(member.role),
+    })
+
+    remove_invitee(staff, edit db, edit tx, member.id)
+  }
+
+  withdrawn
 }
