@@ -1,6 +1,6 @@
 import test_tabs { css }
 import server/scenarios { TestClient, anonymous, kill, start }
-import ./helpers { busy_spring }
+import ./helpers { brewery, busy_spring }
 import ./main { play }
 import ./people { rep }
 import ./pitches { pitch }
@@ -9,6 +9,13 @@ with scenarios
 
 pub fn add_pub(client: TestClient, name: Name, town: Name = "Otley") -> Text {
   client.send(Server.pubs.add(PubDetails { name, town }))
+}
+
+pub fn edit_pub(client: TestClient, id: Str, make_edit: fn(edit PubDetails)) {
+  was = client.send(Server.pubs.details(id))
+  var typed = copy was
+  make_edit(edit typed)
+  _ = client.send(Server.pubs.update(id, Edit.of(was, typed)))
 }
 
 test "a rep adds a pub and corrects it, and another finds it in the list" with test_tabs {
@@ -103,5 +110,34 @@ test "a phone's curly quotes don't make a second copy of a pub" {
     _ = add_pub(ann, "Hop 'n' Grape")
     expect add_pub(bo, "Hop ‘n’ Grape") fails e
       and e.message == "Hop 'n' Grape in Otley is already in the book."
+  })
+}
+
+test "a rep renames a pub only while no colleague is pitching there" with test_tabs {
+  play(() => {
+    b = brewery()
+    tab = b.bo.open_tab("/pubs/{b.fleece}")
+    tab.click("Edit")
+    pitch(b.ann, b.fleece, 1, "Curlew")
+    tab.type("Name", "The Old Fleece")
+    tab.click("Save")
+    expect b.ann.send(Server.pubs.details(b.fleece)).name == "The Fleece"
+    refusal = "pitching here, so you can't change this pub's name or town. Ask a manager."
+    expect tab.is_visible("Ann is {refusal}")
+    expect edit_pub(b.bo, b.fleece, it => it.town = "Ilkley") fails e
+      and e.message == "Ann is {refusal}"
+
+    edit_pub(b.bo, b.fleece, it => it.contact = "Maureen")
+    edit_pub(b.ann, b.fleece, it => it.name = "The Golden Fleece")
+    pitch(b.bo, b.fleece, 3, "Drover")
+    expect edit_pub(b.ann, b.fleece, it => it.name = "The Ram") fails e
+      and e.message == "Bo is {refusal}"
+
+    pitch(b.ann, b.fleece, 4, "Drover")
+    expect edit_pub(rep("Cy"), b.fleece, it => it.name = "The Ram") fails e
+      and e.message == "Ann and Bo are {refusal}"
+    edit_pub(b.manager, b.fleece, it => it.name = "The Tup")
+    expect b.ann.send(Server.pubs.details(b.fleece))
+      == PubDetails { name: "The Tup", town: "Otley", contact: "Maureen" }
   })
 }

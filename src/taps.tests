@@ -6,7 +6,7 @@ import ./beers { add_our_beer }
 import ./helpers { brewery }
 import ./main { play }
 import ./people { rep }
-import ./pitches { pitch }
+import ./pitches { end_pitch, pitch }
 import ./pubs { add_pub }
 import ./visits { visit }
 
@@ -19,6 +19,12 @@ pub fn add_tap(client: TestClient, pub_id: Str, number: TapNumber, beer: ShortTe
 pub fn tap_at(client: TestClient, pub_id: Str, number: Int) -> ShownTap {
   listed = client.send(Server.taps.at_pub(pub_id))
   copy (listed.first_where(tap => tap.number == number) else panic("not listed"))
+}
+
+pub fn relabel_tap(client: TestClient, pub_id: Str, number: Int, label: TapLabel) {
+  tap = tap_at(client, pub_id, number)
+  change = Edit.of(TapLabel { number: tap.number, place: tap.place }, label)
+  _ = client.send(Server.taps.relabel(tap.id, change))
 }
 
 test "a rep works along the bar, adding our beer, a new rival's and an empty tap" with test_tabs {
@@ -108,5 +114,32 @@ test "a tap can't be given another's number" {
     change = Edit.of(TapLabel { number: 1 }, TapLabel { number: 2 })
     expect b.ann.send(Server.taps.relabel(tap_at(b.ann, b.fleece, 1).id, change)) fails e
       and e.message == "The Fleece already has a tap 2."
+  })
+}
+
+test "only its rep or a manager renumbers a tap that has an open pitch" with test_tabs {
+  play(() => {
+    b = brewery()
+    pitch(b.ann, b.fleece, 1, "Curlew")
+    tab = b.bo.open_tab("/pubs/{b.fleece}")
+    tab.click("Edit tap 1")
+    tab.type("Number", "9")
+    tab.type("Where it is", "Snug")
+    tab.click("Save")
+    expect b.ann.send(Server.taps.at_pub(b.fleece)).map(tap => "{tap.number}{tap.place}")
+      == ["1", "2", "3", "4"]
+    expect tab.is_visible(
+      "Ann is pitching for this tap, so only they or a manager can renumber it."
+    )
+
+    tab.type("Number", "1")
+    tab.click("Save")
+    expect tap_at(b.ann, b.fleece, 1).place == "Snug"
+    relabel_tap(b.bo, b.fleece, 2, TapLabel { number: 6 })
+    relabel_tap(b.ann, b.fleece, 1, TapLabel { number: 5 })
+    relabel_tap(b.manager, b.fleece, 5, TapLabel { number: 1 })
+    end_pitch(b.ann, b.fleece, 1, :withdrawn)
+    relabel_tap(b.bo, b.fleece, 1, TapLabel { number: 9 })
+    expect b.ann.send(Server.taps.at_pub(b.fleece)).map(tap => tap.number) == [3, 4, 6, 9]
   })
 }
