@@ -11,9 +11,10 @@ import ./main { play }
 import ./pipeline { Upshot }
 import ./pitches { end_pitch, pitch }
 import ./policy { set_wait }
+import ./pubs { edit_pub }
 import ./scoreboard { Tally }
 import ./rows { ShortText }
-import ./taps
+import ./taps { TapLabel, relabel_tap }
 import ./visits { Finding }
 
 type Who = ann | bo | manager
@@ -24,6 +25,8 @@ type Number = Int where 1 <= it <= 2
 type Few = Int where 1 <= it <= 3
 type Answer = same | unchecked | found(OnTap)
 
+type Detail = number(Number) | place(Number) | name | town | contact
+
 type Action =
   | pitch(Who, Number, OnTap)
   | decide(Who, Number, is_won: Bool)
@@ -31,6 +34,7 @@ type Action =
   | visit(Who, Answer, Answer, is_for_yesterday: Bool)
   | check_later(Who, Few)
   | take_back(Who, nth_newest: Few)
+  | change(Who, Detail)
   | pass_days(Few)
   | set_clock_back
   | set_wait(Few)
@@ -172,6 +176,16 @@ fn Model.take_back(edit self, who: Who, record: Size) -> Bool {
   true
 }
 
+// No detail affects the score, so the model doesn't keep them.
+fn Model.may_change(self, who: Who, detail: Detail) -> Bool {
+  colleagues = @pitches.filter(it => it.ended_by is none and it.rep != who)
+  who == :manager or match detail {
+    :number(number) => colleagues.all(it => it.tap != number)
+    :name | :town => colleagues.is_empty()
+    :place(_) | :contact => true
+  }
+}
+
 fn Model.see(edit self, number: Number, beer: OnTap, day: Int, won: Size?, is_visit: Bool) {
   before = @tap(number)
   var tap = TapCopy { ..before, record: @records.size, day, beer }
@@ -261,6 +275,9 @@ fn Game.play(edit self, action: Action) {
       expected = @model.take_back(who, record)
       expect is_accepted(() => take_back(@client(who), @entries[record])) == expected
     }
+    :change(who, detail) => {
+      expect is_accepted(() => @change(who, detail)) == @model.may_change(who, detail)
+    }
     :pass_days(days) => @move_date(days)
     :set_clock_back => @move_date(-1)
     :set_wait(days) => {
@@ -270,6 +287,21 @@ fn Game.play(edit self, action: Action) {
   }
 
   if @entries.size < @model.records.size { @entries.push(newest_entry(@b.ann, @b.fleece)) }
+}
+
+// The manager puts a number back, since the other actions go by it.
+fn Game.change(self, who: Who, detail: Detail) {
+  (client, fleece) = (@client(who), @b.fleece)
+  match detail {
+    :number(number) => {
+      relabel_tap(client, fleece, number, TapLabel { number: 9 })
+      relabel_tap(@b.manager, fleece, 9, TapLabel { number })
+    }
+    :place(number) => relabel_tap(client, fleece, number, TapLabel { number, place: "Snug" })
+    :name => edit_pub(client, fleece, it => it.name = if it.name == "Ram" { "RAM" } else { "Ram" })
+    :town => edit_pub(client, fleece, it => it.town = if it.town == "Ely" { "Rye" } else { "Ely" })
+    :contact => edit_pub(client, fleece, it => it.contact = "Maureen")
+  }
 }
 
 fn Game.move_date(edit self, days: Int) {
@@ -387,4 +419,14 @@ test "and after the date has gone back past two open pitches" (actions: Actions)
     :visit(:bo, :found(:curlew), :unchecked, each(false, true)),
   ]
   play_all(opening + actions)
+}
+
+type FewActions = List<Action> where it.size <= 6
+
+test "and about who may change each detail, as pitches open and close" (actions: FewActions)
+    with scenarios {
+  set_time_limit(5m)
+  opening: List<Action> = [:pitch(:ann, 1, :curlew)]
+  details: List<Detail> = [:number(1), :number(2), :place(1), :name, :town, :contact]
+  play_all(opening + actions + Who.all.flat_map(who => details.map(it => Action.change(who, it))))
 }

@@ -55,6 +55,28 @@ pub fn visits_are_own(before: State, after: State, user_id: Str, is_manager: Boo
   })
 }
 
+// A rep finds their tap by its number, and by its pub's name and town. If someone else changed one,
+// a copy could take its place and be pitched for.
+pub fn keeps_colleagues_labels(before: State, after: State, user_id: Str) -> Bool {
+  numbers_stay = after.taps.all_changes(before.taps, (id, old_tap, new_tap) => {
+    was = old_tap else return true
+    now = new_tap else return true
+    now.number == was.number or has_no_colleagues_pitch(before, id, user_id)
+  })
+
+  numbers_stay and after.pubs.all_changes(before.pubs, (id, old_pub, new_pub) => {
+    was = old_pub else return true
+    now = new_pub else return true
+    if now.name == was.name and now.town == was.town { return true }
+    tap_ids = before.taps.all_with_key(it => it.venue, id).keys()
+    tap_ids.all(tap_id => has_no_colleagues_pitch(before, tap_id, user_id))
+  })
+}
+
+fn has_no_colleagues_pitch(book: State, tap_id: Str, user_id: Str) -> Bool {
+  book.pitches.all_with_key(it => it.open, tap_id).values().all(pitch => pitch.rep_id == user_id)
+}
+
 // ## Invitations
 
 // `team` is as the change leaves it. Nothing says which of its rows changed, so this looks at every

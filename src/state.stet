@@ -76,7 +76,7 @@ pub State is saved_state.Stored {
   // This runs after every change, whichever mutation made it. If a rule is broken, nothing is
   // saved. Those that say `keeps_rule` are also proved: no mutation can even try to break them.
   fn rules(before: State, after: State, edit tx: saved_state.Tx) {
-    // A new table won't compile until it's listed here. Any rep may change a pub or a tap.
+    // A new table won't compile until it's listed here.
     State {
       settings,
       names: _,
@@ -134,6 +134,12 @@ pub State is saved_state.Stored {
       safeguards.pitches_are_own(before, after, user_id),
     )
     proved require pitches_kept
+
+    labels_kept = tx.keeps_rule(
+      "only a manager changes the tap number, pub name or town of a colleague's open pitch",
+      safeguards.keeps_colleagues_labels(before, after, user_id) or is_manager,
+    )
+    proved require labels_kept
 
     endings_hold = safeguards.only_endings_change(before, after, user_id, is_manager)
     tx.guard_rule(

@@ -371,3 +371,22 @@ test "an invitation lasts only while its sender is a manager" {
   saved_state.run_rules(before, after, edit tx)
   expect (tx.broken_rule is none) == (role == manager and not is_disabled and not is_forgotten)
 }
+
+test "only a manager changes the tap number, pub name or town of a colleague's open pitch" {
+  (user_id, role) = each(("ann", 0), ("bo", 0), ("max", manager))
+  (is_open, field) = (each(true, false), each("number", "name", "town", "place", "contact"))
+  var book = sample_book()
+  if not is_open { book.pitches.put("anns", declined(pitch_by("ann"))) }
+  broken = broken_rule(book, user_id, role, after => {
+    _ = match field {
+      "number" => after.taps.update("tap", tap => { tap.number = 9 })
+      "place" => after.taps.update("tap", tap => { tap.place = "Snug" })
+      "name" => after.pubs.update("fleece", venue => { venue.name = "THE FLEECE" })
+      "town" => after.pubs.update("fleece", venue => { venue.town = "Ilkley" })
+      else => after.pubs.update("fleece", venue => { venue.contact = "Maureen" })
+    }
+  })
+
+  expect (broken is not none)
+    == (user_id == "bo" and is_open and field is "number" | "name" | "town")
+}
