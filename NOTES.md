@@ -3,7 +3,6 @@
 ## Open questions
 Each says what the app does until the owner decides otherwise.
 
-- **Who may renumber a tap or rename a pub?** Any rep, and the diary doesn't show it. So a rep can renumber a tap that a colleague is pitching for, add it again and pitch for the copy. The alternative is to leave that to managers once a tap has a history.
 - **What if a manager left before the book recorded who sends invitations?** Opening that book withdraws nothing, since it doesn't say which invitations were theirs, or that a rep was once a manager. Their links work until they run out, a week after they were sent, so look under Team after the upgrade and delete any that you don't know. The alternative is to withdraw every invitation in such a book as it opens, with nobody there to be told.
 
 ## Rules that must always hold
@@ -11,6 +10,7 @@ Each says what the app does until the owner decides otherwise.
 - Nobody sees or changes anything without signing in, and only a sales manager can invite someone.
 - Nobody joins by an invitation from someone who has since been disabled or made a rep.
 - Reps share one book. Each sees every pub, tap, beer, pitch, visit and figure, and can add and edit pubs, add taps and rivals' beers, pitch, and log visits anywhere.
+- No rep can change the tap number, pub name or town that a colleague's open pitch goes by.
 - The terms offered in a pitch are seen only by the rep who made it and by managers.
 - Only its rep or a manager records a pitch's result. The exception is that anyone's visit wins the pitch if it finds the pitched beer on the tap.
 - Only whoever logged a visit or recorded a result, or a manager, can take it back.
@@ -51,6 +51,8 @@ Each says what the app does until the owner decides otherwise.
 - An empty tap belongs to whoever held it last. Filling one is a win only if that was a rival. A win that never counted didn't take the tap, so filling it after one starts a new wait.
 - A pitch is judged against what's on the tap when it's won, and not when it was opened.
 - A beer can't be pitched for a tap that already pours it.
+- While a tap has an open pitch, only that pitch's rep or a manager may change its number. A rep may change a pub's name or town, even its capitals, only while no colleague has an open pitch there. A manager's pitch counts as a colleague's.
+- Those two go by the pitches that are open when the change is saved. A refusal names who is pitching, and saves nothing. Anyone may change where a tap is, and a pub's contact and notes.
 - A visit that's backdated to before a pitch was opened doesn't win it. That, or taking back a visit, can leave a pitch open for the beer that's on its tap. Its rep or a manager then withdraws it.
 - A visit can be dated earlier than today, but not before the newest record of a tap that it checked.
 - A visit that's taken back stays in the pub's diary, struck out. Taking back a result, or the visit that won a pitch, reopens that pitch, so it's refused if the tap now has another. A refusal or a withdrawal can't be taken back once the tap has been checked or won since.

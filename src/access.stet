@@ -3,6 +3,7 @@
 import calls
 import server/backend { User }
 import server/private_rows { Private }
+import ./account
 import ./roles { Role }
 import ./rows { Beer, Brewer, Pitch, Pub, Tap, Terms, Visit }
 import ./state { State }
@@ -27,6 +28,34 @@ pub fn check_may_add_beer(user: User, brewer: Brewer) {
 
 pub fn tap(db: State, _user: User, id: Str) -> Tap {
   db.taps.get(id) else fail calls.not_found("That tap has been removed.")
+}
+
+// A pitch goes by its tap's number, and by its pub's name and town. Changing one would make room
+// for a copy of the tap, which a second rep could pitch for.
+pub fn check_may_renumber(db: State, user: User, tap_id: Str) {
+  if is_manager(user) { return }
+  name = colleague_pitching(db, user, tap_id) else return
+  fail calls.forbidden(
+    "{name} is pitching for this tap, so only they or a manager can renumber it."
+  )
+}
+
+pub fn check_may_rename(db: State, user: User, pub_id: Str) {
+  if is_manager(user) { return }
+  tap_ids = db.taps.all_with_key(it => it.venue, pub_id).keys()
+  if tap_ids.all(id => colleague_pitching(db, user, id) is none) { return }
+
+  names = Set.of(tap_ids.filter_map(id => colleague_pitching(db, user, id))).into_list()
+  verb = if names.size == 1 { "is" } else { "are" }
+  fail calls.forbidden(
+    "{names.join(" and ")} {verb} pitching here, so you can't change this pub's name or town. Ask a manager."
+  )
+}
+
+// If someone else has an open pitch for this tap, returns their name.
+fn colleague_pitching(db: State, user: User, tap_id: Str) -> Text? {
+  open = db.pitches.all_with_key(it => it.open, tap_id).values()
+  Text(account.name_of(db, (try open.first_where(it => it.rep_id != user.id)).rep_id))
 }
 
 pub fn pitch(db: State, _user: User, id: Str) -> Pitch {

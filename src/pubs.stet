@@ -72,6 +72,7 @@ export mutation update(
 ) -> PubDetails {
   saved = access.venue(db, user, id)
   venue = change.over(PubDetails.of_row(saved)).to_row()
+  if venue.name != saved.name or venue.town != saved.town { access.check_may_rename(db, user, id) }
   if venue.identity() != saved.identity() { check_not_listed(db, venue) }
   db.pubs.put(id, venue)
   PubDetails.of_row(venue)

@@ -83,7 +83,9 @@ fn has_no_colleagues_pitch(book: State, tap_id: Str, user_id: Str) -> Bool {
 // invitation that's waiting.
 pub fn inviters_are_managers(before: State, after: State, team: Members) -> Bool {
   are_managers = after.inviters.all().values().all(id => {
-    team.get(id) is some(sender) and roles.with_rank(sender.role) is :manager and not sender.disabled
+    team.get(id) is some(sender)
+      and roles.with_rank(sender.role) is :manager
+      and not sender.disabled
   })
 
   // Forgetting who sent one doesn't end it.

@@ -122,7 +122,11 @@ fn check_number_is_free(db: State, user: User, pub_id: Str, number: Int) {
 export mutation relabel(user: User, edit db: State, id: Text, change: Edit<TapLabel>) -> TapLabel {
   tap = access.tap(db, user, id)
   label = change.over(TapLabel { number: tap.number, place: tap.place })
-  if label.number != tap.number { check_number_is_free(db, user, tap.pub_id, label.number) }
+  if label.number != tap.number {
+    access.check_may_renumber(db, user, id)
+    check_number_is_free(db, user, tap.pub_id, label.number)
+  }
+
   db.taps.put(id, Tap { ..tap, number: label.number, place: label.place })
   label
 }

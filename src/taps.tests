@@ -1,4 +1,5 @@
 import calls { Seen }
+import tasks
 import test_tabs { css, role }
 import server/scenarios { TestClient }
 import ./account { signed_in }
@@ -6,7 +7,7 @@ import ./beers { add_our_beer }
 import ./helpers { brewery }
 import ./main { play }
 import ./people { rep }
-import ./pitches { end_pitch, pitch }
+import ./pitches { end_pitch, pitch, pitching }
 import ./pubs { add_pub }
 import ./visits { visit }
 
@@ -142,4 +143,29 @@ test "only its rep or a manager renumbers a tap that has an open pitch" with tes
     relabel_tap(b.bo, b.fleece, 1, TapLabel { number: 9 })
     expect b.ann.send(Server.taps.at_pub(b.fleece)).map(tap => tap.number) == [3, 4, 6, 9]
   })
+}
+
+test "a renumbering that races a pitch is either saved before it or refused" {
+  play(() => {
+    b = brewery()
+    (id, opening) = (tap_at(b.bo, b.fleece, 1).id, pitching(b.ann, b.fleece, 1, "Curlew"))
+    renumbering = Server.taps.relabel(id, Edit.of(TapLabel { number: 1 }, TapLabel { number: 9 }))
+    simulate(only: [], () => {
+      (reply, once_pitched) = tasks.all(
+        () => b.bo.post_call(renumbering),
+        () => {
+          _ = b.ann.send(opening)
+          pitched_number(b.ann, b.fleece)
+        },
+      )
+
+      expect (reply.status(), once_pitched) is (200, 9) | (403, 1)
+      expect pitched_number(b.bo, b.fleece) == once_pitched
+    })
+  })
+}
+
+fn pitched_number(client: TestClient, pub_id: Str) -> Int {
+  listed = client.send(Server.taps.at_pub(pub_id))
+  listed.first_where(tap => tap.pitch is not none)?.number else panic("there's no open pitch")
 }

@@ -11,10 +11,14 @@ view PeopleScreen() at "/people" in Shell {
 
   <title>"Team"</title>
   <h1>"Team"</h1>
-  if not @withdrawn.is_empty() { <WithdrawnNotice key={@withdrawn.size} listed={@withdrawn}/> }
+  if not @withdrawn.is_empty() {
+    <WithdrawnNotice key={@withdrawn.size} listed={@withdrawn}/>
+  }
   <div class="columns top">
     <ul class="list wide">
-      for person in @everyone { <PersonRow person={person} on.withdraw={@withdrawn += value}/> }
+      for person in @everyone {
+        <PersonRow person={person} on.withdraw={@withdrawn += value}/>
+      }
     </ul>
     <InvitationForm/>
   </div>
@@ -66,7 +70,9 @@ view PersonRow(person: Person, on.withdraw: List<Invitation>) {
     if person.role is :manager { <span class="badge primary">"Manager"</span> }
     if person.is_invited { <span class="badge">"Invited"</span> }
     if person.is_disabled { <span class="badge danger">"Disabled"</span> }
-    if person.may_change { <PersonButtons person={person} on.withdraw={on.withdraw(value)}/> }
+    if person.may_change {
+      <PersonButtons person={person} on.withdraw={on.withdraw(value)}/>
+    }
   </li>
 }
 
@@ -86,7 +92,9 @@ view PersonButtons(person: Person, on.withdraw: List<Invitation>) {
   <button
     class="small ghost"
     aria-label="{verb} {person.email}"
-    on.click={await on.withdraw(await Server.people.set_disabled(person.id, not person.is_disabled))}
+    on.click={
+      await on.withdraw(await Server.people.set_disabled(person.id, not person.is_disabled))
+    }
   >
     {verb}
   </button>
