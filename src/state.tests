@@ -390,3 +390,33 @@ test "only a manager changes the tap number, pub name or town of a colleague's o
   expect (broken is not none)
     == (user_id == "bo" and is_open and field is "number" | "name" | "town")
 }
+
+test "a tap's later records come from a visit to its pub or from a won pitch" {
+  rule = "a tap's later records come from a visit to its pub or from a won pitch"
+  var book = sample_book()
+  book.pubs.put("bull", Pub { name: "Black Bull", town: "Ilkley" })
+  emptied = Sighting { ..sighting("bo", "crown"), beer_id: none }
+  expect broken_rule(
+    book,
+    "bo",
+    each(0, manager),
+    after => after.sightings.put(("tap", "2"), emptied),
+  ) == rule
+
+  // It isn't enough that a visit has the same id, if that's at another pub or was logged earlier.
+  expect broken_rule(book, "bo", after => {
+    log_visit(edit after, "bo", "curlew")
+    _ = after.visits.update("2", visit => { visit.pub_id = "bull" })
+  }) == rule
+
+  book.visits.put("2", Visit { pub_id: "fleece", rep_id: "bo", day: today })
+  expect broken_rule(book, "bo", after => after.sightings.put(("tap", "2"), emptied)) == rule
+}
+
+test "a tap stays at its pub" {
+  var book = sample_book()
+  book.pubs.put("bull", Pub { name: "Black Bull", town: "Ilkley" })
+  moved = Tap { pub_id: "bull", number: 1 }
+  expect broken_rule(book, "ann", each(0, manager), after => after.taps.put("tap", moved))
+    == "a tap stays at its pub"
+}

@@ -4,11 +4,13 @@ import test_tabs { css, role }
 import server/scenarios { TestClient }
 import ./account { signed_in }
 import ./beers { add_our_beer }
-import ./helpers { brewery }
+import ./diary
+import ./helpers { brewery, march }
 import ./main { play }
 import ./people { rep }
-import ./pitches { end_pitch, pitch, pitching }
+import ./pitches { end_pitch, pitch, pitching, win }
 import ./pubs { add_pub }
+import ./scoreboard
 import ./visits { visit }
 
 with scenarios
@@ -168,4 +170,23 @@ test "a renumbering that races a pitch is either saved before it or refused" {
 fn pitched_number(client: TestClient, pub_id: Str) -> Int {
   listed = client.send(Server.taps.at_pub(pub_id))
   listed.first_where(tap => tap.pitch is not none)?.number else panic("there's no open pitch")
+}
+
+test "saying where a tap is leaves its history and its waiting win alone" {
+  play(() => {
+    var b = brewery()
+    win(b.ann, b.fleece, 1, "Curlew")
+    b.pass_days(4)
+    reading = Server.diary.at_pub(b.fleece, 50)
+    entries = b.ann.send(reading)
+    relabel_tap(b.bo, b.fleece, 1, TapLabel { number: 1, place: "Back bar" })
+    tap = tap_at(b.ann, b.fleece, 1)
+    expect tap.place == "Back bar" and tap.beer?.name == "Curlew"
+    expect tap.progress == :waiting(march(29)) and b.ann.send(reading) == entries
+
+    b.pass_days(24)
+    expect visit(b.bo, b.fleece) == (1, 0)
+    by_rep = b.bo.send(Server.scoreboard.figures(:all_time)).by_rep
+    expect by_rep.map(line => "{line.name} {line.net}") == ["Ann 1"]
+  })
 }
