@@ -29,6 +29,8 @@ Each says what the app does until the owner decides otherwise.
 - Only our own beers are pitched.
 - A won pitch has the record that put its beer on its tap. The two are saved together, and taken back together.
 - A pub is listed once in its town, and a beer is listed once, whatever the capitals, spaces, apostrophes, full stops, dashes or invisible characters.
+- Every record of a tap, after its first, belongs to a visit to its pub or to a won pitch, so the diary explains every figure.
+- A tap never moves to another pub.
 - A tap's history is in order: each new record comes after the last, and isn't dated before it.
 - What was seen on a tap is never edited. Only the newest record of a tap can be taken back.
 

@@ -34,6 +34,7 @@ Which beer's or rival's line gets a point is only tested. So are the other colum
 - A tap never has two open pitches, and only our own beers are pitched.
 - No rep changes the number of a tap, or the name or town of a pub, while a colleague has an open pitch there.
 - A sighting is stamped with who recorded it and the day that they did, and is never edited. Only a visit's can be dated earlier than that, and none is dated before its tap's last.
+- Each sighting that's added after a tap's first comes from a new visit to that tap's pub, or from a won pitch. No tap or visit moves to another pub, and no visit is removed. That a struck-out visit's sightings go with it is only checked.
 - No visit is dated in the future. Only a new visit saves a sighting that can confirm a win, with its own date and the period that's in force. If a manager corrects whose a beer is, older visits can confirm a win that this uncovers.
 - Only a tap's newest sighting is taken back, by its recorder or a manager. No result is taken back once its tap has been seen again.
 - A won pitch has the sighting that won it, which shows its beer and changed what was on the tap. Neither is taken back without the other.
@@ -58,7 +59,7 @@ These are checked on every change, which is refused if it breaks them, and aren'
 
 Everything else is only tested, including signing in, that a withdrawn invitation's link fails, who sees email addresses, and the whole page. Scenes play several people against the real server, with stale screens, reloads, races, lost replies, crashes and a clock that's set back, and read the figures back from the screens. src/routes.tests plays generated weeks of work against the server and a plain model, and compares what's refused and what's shown. src/invitations.tests does the same for changes to the team, starting from a book that an older release saved. test/big_book.py loads 300 pubs and about 22,000 visits. No figure is saved, so the scoreboard reads every tap's history, which takes about a tenth of a second at that size.
 
-The book takes a rep's word for what was on a tap, and lets them confirm their own win. Each pub's diary shows who recorded what. It also takes the server's word for the date, so a clock that's days out can shorten a wait. It can't know that two differently numbered taps are really one, or two differently named pubs. If someone adds a tap again under another number, two reps can each have an open pitch for it. The rules don't stop a later mutation from adding a sighting that has no visit or pitch, or from moving a tap to another pub. None does today.
+The book takes a rep's word for what was on a tap, and lets them confirm their own win. Each pub's diary shows who recorded what. It also takes the server's word for the date, so a clock that's days out can shorten a wait. It can't know that two differently numbered taps are really one, or two differently named pubs. If someone adds a tap again under another number, two reps can each have an open pitch for it.
 
 ## Finding your way
 - src/rows.stet and src/state.stet are what's saved, src/safeguards.stet has its rules, and src/access.stet says who may do what.

@@ -222,6 +222,26 @@ pub fn taps_keep_their_start(before: State, after: State) -> Bool {
     })
 }
 
+// So the diary explains every figure. That a sighting's pitch was won by it is `wins_are_seen`.
+pub fn records_have_a_source(before: State, after: State) -> Bool {
+  after.sightings.all_changes(before.sightings, ((tap_id, id), _, new_sighting) => {
+    added = new_sighting else return true
+    if added.waiting_days is none {
+      return added.pitch_id is not none or (id == tap_id and not before.taps.has(tap_id))
+    }
+
+    visit = after.visits.get(id) else return false
+    visit.taken_back_by is none and after.taps.get(tap_id)?.pub_id == visit.pub_id
+  })
+}
+
+// Its history would go with it, to a diary that has none of its visits.
+pub fn taps_stay_put(before: State, after: State) -> Bool {
+  after.taps.all_changes(before.taps, (_, old_tap, new_tap) => {
+    old_tap is none or new_tap is none or new_tap?.pub_id == old_tap?.pub_id
+  })
+}
+
 // ## How rows agree
 
 pub fn one_open_pitch_a_tap(before: State, after: State) -> Bool {

@@ -210,6 +210,15 @@ pub State is saved_state.Stored {
       safeguards.taps_keep_their_start(before, after),
     )
 
+    sources_kept = tx.keeps_rule(
+      "a tap's later records come from a visit to its pub or from a won pitch",
+      safeguards.records_have_a_source(before, after),
+    )
+    proved require sources_kept
+
+    taps_kept = tx.keeps_rule("a tap stays at its pub", safeguards.taps_stay_put(before, after))
+    proved require taps_kept
+
     // These are proved too, for a book whose rows agree. No mutation can make them disagree.
     if not tx.skips_proof {
       proved require if safeguards.is_valid(before) { endings_hold }

@@ -102,13 +102,14 @@ test "only a manager changes the settings" {
 }
 
 test "a sighting says who recorded it and when, and is never edited" {
-  anns = sighting("ann", "curlew")
-  expect is_allowed("ann", book => book.sightings.put(("tap", "2"), anns))
-  expect not is_allowed("bo", book => book.sightings.put(("tap", "2"), anns))
-  expect not is_allowed("ann", manager, book => book.sightings.put(("tap", "1"), anns))
+  rule = "a sighting says who recorded it and when, and is never edited"
+  (anns, book) = (sighting("ann", "curlew"), sample_book())
+  expect is_allowed("ann", after => log_visit(edit after, "ann", "curlew"))
+  expect broken_rule(book, "bo", after => after.sightings.put(("tap", "2"), anns)) == rule
+  expect broken_rule(book, "ann", manager, after => after.sightings.put(("tap", "1"), anns)) == rule
 
   backdated = Sighting { ..anns, day: last_year, recorded_on: last_year }
-  expect not is_allowed("ann", book => book.sightings.put(("tap", "2"), backdated))
+  expect broken_rule(book, "ann", after => after.sightings.put(("tap", "2"), backdated)) == rule
 }
 
 test "only a visit's sighting is backdated, and only to the visit's day" {
@@ -166,7 +167,7 @@ test "no row refers to a pub, a tap or a beer that isn't in the book" {
   })
 
   expect not is_allowed("max", manager, book => book.beers.remove("crown"))
-  expect not is_allowed("ann", book => book.sightings.put(("tap", "2"), sighting("ann", "mild")))
+  expect not is_allowed("ann", book => log_visit(edit book, "ann", "mild"))
 }
 
 test "a tap never has two open pitches" {
@@ -203,11 +204,11 @@ test "a won pitch and the sighting that won it name each other" {
   expect broken_rule(book, "ann", after => after.pitches.put("anns", pitch)) == rule
   expect broken_rule(book, "ann", after => {
     after.pitches.put("anns", pitch)
-    after.sightings.put(("tap", "2"), each(seen, Sighting {
-      ..seen,
-      beer_id: none,
-      pitch_id: "anns",
-    }))
+    if each(true, false) {
+      log_visit(edit after, "ann", "curlew")
+    } else {
+      after.sightings.put(("tap", "2"), Sighting { ..seen, beer_id: none, pitch_id: "anns" })
+    }
   }) == rule
 
   expect broken_rule(book, "ann", after => {
@@ -261,7 +262,8 @@ test "only a new visit can confirm a win, and by the period that's in force" {
   expect is_allowed("bo", book => log_visit(edit book, "bo", "curlew"))
   expect not is_allowed("bo", book => log_visit(edit book, "bo", "curlew", waiting_days: 1))
   with_no_visit = Sighting { ..sighting("bo", "curlew"), waiting_days: 28 }
-  expect not is_allowed("bo", book => book.sightings.put(("tap", "2"), with_no_visit))
+  expect broken_rule(sample_book(), "bo", book => book.sightings.put(("tap", "2"), with_no_visit))
+    == "only a new visit can confirm a win, and by the period that's in force"
 }
 
 test "only a tap's newest sighting is taken back, by its recorder or a manager" {
@@ -270,7 +272,7 @@ test "only a tap's newest sighting is taken back, by its recorder or a manager" 
   expect not is_allowed("bo", book => book.sightings.remove(("tap", "1")))
   expect not is_allowed("ann", book => {
     book.sightings.remove(("tap", "1"))
-    book.sightings.put(("tap", "2"), sighting("ann", "crown"))
+    log_visit(edit book, "ann", "crown")
   })
 }
 
@@ -411,6 +413,9 @@ test "a tap's later records come from a visit to its pub or from a won pitch" {
 
   book.visits.put("2", Visit { pub_id: "fleece", rep_id: "bo", day: today })
   expect broken_rule(book, "bo", after => after.sightings.put(("tap", "2"), emptied)) == rule
+
+  // Nor is the id of a first record, on a tap that's in the book already.
+  expect broken_rule(book, "bo", after => after.sightings.put(("tap", "tap"), emptied)) == rule
 }
 
 test "a tap stays at its pub" {

@@ -41,6 +41,8 @@ pub fn whereabouts(db: State, id: Str) -> Whereabouts {
 
 // The ids of a pub's taps, in the order of their numbers.
 pub fn ids_at(db: State, pub_id: Str) -> List<Text> {
+  claim every id in result { db.taps.row(id)?.pub_id == pub_id }
+
   db.taps.all_by(it => it.number).under(pub_id).keys()
 }
 

@@ -91,13 +91,13 @@ fn record_all(
   findings: [Finding],
 ) {
   claim if succeeds { beers.only_adds_rivals(old db, db) }
-  claim if succeeds { only_adds_sightings(old db, db, visit_id, blank) }
+  claim if succeeds { only_adds_sightings(old db, db, visit_id, blank, tap_ids) }
   claim if succeeds { only_wins_pitches(old db, db, visit_id, blank) }
   claim if succeeds and safeguards.is_valid(old db) { safeguards.is_valid(db) }
 
   for finding in findings {
     invariant beers.only_adds_rivals(old db, db)
-    invariant only_adds_sightings(old db, db, visit_id, blank)
+    invariant only_adds_sightings(old db, db, visit_id, blank, tap_ids)
     invariant only_wins_pitches(old db, db, visit_id, blank)
     invariant if safeguards.is_valid(old db) { safeguards.is_valid(db) }
 
@@ -164,10 +164,17 @@ fn pitch_won(db: State, tap_id: Str, beer_id: Text?, blank: Sighting) -> Text? {
 
 // ## What the claims mean
 
-spec fn only_adds_sightings(before: State, after: State, visit_id: Text, blank: Sighting) -> Bool {
+spec fn only_adds_sightings(
+  before: State,
+  after: State,
+  visit_id: Text,
+  blank: Sighting,
+  tap_ids: [Text],
+) -> Bool {
   every key: (Text, Text) {
     identical(after.sightings.row(key), before.sightings.row(key))
       or (key.1 == visit_id
+        and tap_ids.has(key.0)
         and before.sightings.row(key) is none
         and after.sightings.row(key) is some(added)
         and added == Sighting { ..blank, beer_id: added.beer_id, pitch_id: added.pitch_id }
