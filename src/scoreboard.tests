@@ -149,3 +149,30 @@ test "an empty book says how to begin" with test_tabs {
     expect tab.address() == "/pubs"
   })
 }
+
+// The cells that can be read without scrolling sideways. Each line's name comes first.
+fn cells_in_view(tab: BrowserTab, width: Int) -> List<Text> {
+  (texts, boxes) = (tab.texts(css("tbody td")), tab.bounding_boxes(css("tbody td")))
+  var seen = List<Text>()
+  for at, box in boxes {
+    if box.x >= 0.0 and box.x + box.width <= F64(width) { seen.push(texts[at]) }
+  }
+
+  seen
+}
+
+test "a phone shows each rep's and each beer's swaps without scrolling sideways" with test_tabs {
+  play(() => {
+    var b = brewery()
+    win(b.ann, b.fleece, 1, "Curlew")
+    b.pass_days(28)
+    visit(b.bo, b.fleece)
+    win(b.ann, b.fleece, 1, "Drover")
+
+    tab = b.ann.open_tab("/")
+    tab.resize(390, 800)
+    expect cells_in_view(tab, 390).join(" ") == "Ann +1 1 0 0 1 2"
+    tab.click("By beer")
+    expect cells_in_view(tab, 390).join(" ") == "Curlew +1 1 0 0 0 1 Drover 0 0 0 0 1 0"
+  })
+}
