@@ -1,5 +1,7 @@
+import calls { Edit }
 import test_tabs { BrowserTab, css }
 import server/scenarios
+import ./beers { add_our_beer }
 import ./helpers { brewery, busy_spring, march }
 import ./main { play }
 import ./people { rep }
@@ -174,5 +176,25 @@ test "a phone shows each rep's and each beer's swaps without scrolling sideways"
     expect cells_in_view(tab, 390).join(" ") == "Ann +1 1 0 0 1 2"
     tab.click("By beer")
     expect cells_in_view(tab, 390).join(" ") == "Curlew +1 1 0 0 0 1 Drover 0 0 0 0 1 0"
+  })
+}
+
+test "no figure in the standings is out of sight, whatever the screen or the names" with test_tabs {
+  set_time_limit(2m)
+  play(() => {
+    b = brewery()
+    name = each("Drover's Best Bitter", "W".repeat(80))
+    _ = b.ann.send(Server.account.rename(Edit.of("Ann", name)))
+    _ = add_our_beer(b.manager, name)
+    for number in 1..=2 { win(b.ann, b.fleece, number, name) }
+
+    tab = b.ann.open_tab("/")
+    for grouping in ["By rep", "By beer", "By rival"] {
+      tab.click(grouping)
+      for width in [320, 390, 600, 700, 800, 1024, 1280] {
+        tab.resize(width, 800)
+        expect cells_in_view(tab, width) == tab.texts(css("tbody td"))
+      }
+    }
   })
 }
