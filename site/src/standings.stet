@@ -42,8 +42,7 @@ view TallyTable(lines: List<Tally>, grouping: Grouping) {
   <data_table.Table
     table={@table}
     label="By {grouping.name}"
-    cards={false}
-    class="pin-first"
+    class="standings in-pane"
     empty="Nothing has changed hands in this period."
   >
     view cell(line, field) {
@@ -56,7 +55,6 @@ view TallyTable(lines: List<Tally>, grouping: Grouping) {
   if @table.page_count > 1 { <data_table.Footer table={@table}/> }
 }
 
-// The net figure comes first, so that it's in view on a phone.
 fn columns_for(grouping: Grouping) -> List<Column> {
   title = match grouping {
     :rep => "Rep"
