@@ -198,3 +198,24 @@ test "no figure in the standings is out of sight, whatever the screen or the nam
     }
   })
 }
+
+test "the pitch chart says why it can differ from the headline, even when it's empty"
+    with test_tabs {
+  play(() => {
+    var b = brewery()
+    win(b.ann, b.fleece, 1, "Curlew")
+    b.pass_days(30)
+    visit(b.bo, b.fleece)
+
+    tab = b.ann.open_tab("/")
+    (period, title) =
+      each(("All time", "1 pitch won, 1 really won"), ("30 days", "No pitches won yet"))
+    tab.click(period)
+    expect headline(tab)[1] == "1" and tab.is_visible(title)
+    expect tab.texts(css("#upshots .aside")) == [
+      "This chart covers only the pitches won in this period, as they stand today, so it can differ "
+        + "from “Wins counted”, which has every win confirmed in the period, even one that was won "
+        + "earlier, had no pitch or has since been lost.",
+    ]
+  })
+}

@@ -43,6 +43,11 @@ pub view UpshotBar(shares: List<Share>) {
       }
     </ul>
   }
+  <small class="aside">
+    "This chart covers only the pitches won in this period, as they stand today, so it can differ "
+    "from “Wins counted”, which has every win confirmed in the period, even one that was won "
+    "earlier, had no pitch or has since been lost."
+  </small>
 }
 
 // Gains go up from the line, and losses go down, on one scale.
