@@ -4,6 +4,7 @@
 Each says what the app does until the owner decides otherwise.
 
 - **What if a manager left before the book recorded who sends invitations?** Opening that book withdraws nothing, since it doesn't say which invitations were theirs, or that a rep was once a manager. Their links work until they run out, a week after they were sent, so look under Team after the upgrade and delete any that you don't know. The alternative is to withdraw every invitation in such a book as it opens, with nobody there to be told.
+- **Should a pitch reopen if its tap has been renumbered, or its pub renamed, since it closed?** It does, under the new number or name, since a change goes by the pitches that are open when it's saved. So a rep can log a false visit that wins a colleague's pitch, renumber the tap and take the visit back. The diary shows the struck-out visit, but not the renumbering. The alternative is to leave such a take-back to the pitch's rep or a manager.
 
 ## Rules that must always hold
 ### Who may see and do what

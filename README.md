@@ -51,7 +51,7 @@ Some of these rest on the rows' agreeing with each other beforehand. It's proved
 ## What's checked or tested
 These are checked on every change, which is refused if it breaks them, and aren't proved:
 - A new sighting's id sorts after the rest of its tap's. The store promises that ids sort by age even if the clock goes back, but not in a form that a proof can use.
-- An invitation that's waiting is from someone who is still a manager, and isn't disabled. That doesn't cover one from an older book, which has no sender.
+- An invitation that's waiting is from someone who is still a manager, and isn't disabled. That its sender is recorded is only tested, and so is withdrawing one from an older book, which has none.
 - No beer is given another's name, and no person a colleague's.
 - A visit and what it found are taken back together.
 - A tap and its first sighting are added and removed together.
@@ -67,7 +67,7 @@ The book takes a rep's word for what was on a tap, and lets them confirm their o
 - The other files in src/ export what the screens in site/src/ call. Each .tests file tests its neighbor.
 - proofs/ is written by `stet prove`, so that a new checkout finds the slow proofs sooner.
 
-The page uses Stet's look, data tables, dialogs, toasts, tabs, menus, drafts, combobox and icons. The two charts are drawn by hand, since there's no part for charts. Taps go by the numbers that the pub gives them, so extra/sortable isn't used. The time zone is a plain select, since combobox's `SelectField` is for a value that may be blank. Dates are whole days, so widgets/relative_time, which takes a moment, isn't used.
+The page uses Stet's look, data tables, dialogs, toasts, tabs, menus, drafts, combobox and icons. The two charts are drawn by hand, since there's no part for charts. Withdrawn invitations are listed on the Team screen and not in a toast, since the manager works from that list to invite people again. Taps go by the numbers that the pub gives them, so extra/sortable isn't used. The time zone is a plain select, since combobox's `SelectField` is for a value that may be blank. Dates are whole days, so widgets/relative_time, which takes a moment, isn't used.
 
 ## Putting it online
 Stet's pages are experimental.

@@ -91,7 +91,7 @@ fn remove_invitee(staff: Staff, edit db: State, edit tx: Tx, id: Str) {
   db.inviters.remove(id)
 }
 
-// Returns the invitations that this withdrew.
+// Returns the invitations that this withdrew. They go first, while their sender is still a manager.
 export mutation set_role(
   staff: Staff,
   edit db: State,
