@@ -3,8 +3,7 @@
 ## Open questions
 Each says what the app does until the owner decides otherwise.
 
-- **What if a manager left before the book recorded who sends invitations?** Opening that book withdraws nothing, since it doesn't say which invitations were theirs, or that a rep was once a manager. Their links work until they run out, a week after they were sent, so look under Team after the upgrade and delete any that you don't know. The alternative is to withdraw every invitation in such a book as it opens, with nobody there to be told.
-- **Should a pitch reopen if its tap has been renumbered, or its pub renamed, since it closed?** It does, under the new number or name, since a change goes by the pitches that are open when it's saved. So a rep can log a false visit that wins a colleague's pitch, renumber the tap and take the visit back. The diary shows the struck-out visit, but not the renumbering. The alternative is to leave such a take-back to the pitch's rep or a manager.
+- **Should a win turn out to be a move if the tap that it would cost us is still waiting?** It doesn't, since the ticket speaks of a tap that's lost, and a waiting win can only not last. Say that Ann's Curlew is waiting on tap 1, Bo records a win of Curlew over Crown on tap 2, and a visit then finds Crown, Curlew. Ann's win didn't last, and Bo's goes on waiting, though it would have stayed Ann's had he recorded nothing. The brewery gains one tap either way. The alternative is to treat a win that comes off like a tap that's lost.
 
 ## Rules that must always hold
 ### Who may see and do what
@@ -19,11 +18,17 @@ Each says what the app does until the owner decides otherwise.
 - Nobody pitches or logs a visit in someone else's name.
 
 ### What counts
+Each of these follows the beers as they move along the bar.
+
 - Replacing one of our own beers gains nothing.
 - A win counts only after a visit finds our beer still on the tap, once the waiting period has passed. Time alone never counts it.
 - A win counts once, and however often a tap changes hands, it adds at most one to the net figure.
 - A tap that a rival has taken back adds nothing to the net figure.
 - Nobody can shorten the wait by choosing a date. It runs from the day that the win went into the book, and no visit is dated in the future.
+- No move shortens a wait, or makes a win count twice.
+- A visit that finds the same beers on different taps gives every rep, beer and rival the same net, counted, lost, waiting and swaps as if it had found them where they were.
+- The book never shows more taps gained at a pub, over all time, than we hold there. That includes an empty tap that's ours.
+- Renumbering a tap changes no figure, and taking back a visit undoes all that it caused.
 
 ### The book
 - A tap never has two open pitches.
@@ -36,6 +41,19 @@ Each says what the app does until the owner decides otherwise.
 - What was seen on a tap is never edited. Only the newest record of a tap can be taken back.
 
 ## Other rules that a user would notice
+### Beers that move
+- Among the taps that one visit checked, a beer has moved if it has left one and is newly on another, whoever brews it. Older visits are judged in the same way.
+- A beer takes its standing with it: its win, rep, wait and return check, and who bears its loss. The visit that finds the move can confirm the win.
+- Any other change is judged against what finally came off, at the end of the chain of moves. A chain can start or end at an empty tap, whose standing passes along it too.
+- If one beer leaves or reaches several taps, they're paired in the order in which the taps were added. Among those that it reaches, any whose pitch the visit wins come last.
+- An open pitch stays with its tap, and is won there. If its beer merely moved there, its upshot is "Moved", which is a pitch won and adds to no other figure.
+- A closed pitch is listed under the tap that it was for. If it was won, it's shown against what finally came off, or if it's "Moved", against what was on its own tap.
+- A win turns out to be a swap if, once moves have been followed, a visit would show a tap lost to the very beer that it replaced. It has to have been waiting already, and the visit has to find one of ours on its tap. A win on an empty tap replaced the rival's beer that was there last.
+- Then there's no loss, and the win never counts. It's judged as if the beer that it was won with had replaced what we had just before that visit on the tap that we'd have lost: a swap, an empty tap, or "Moved". It keeps its date, and its tap takes over that tap's standing.
+- If several wins fit, it's the newest, which is the last to have gone into the book, even if it was backdated. Other ties go to the tap that was added first, going by where the visit found each beer.
+- The visit form says which beers have moved, and from where, as it's filled in. The diary shows each move, what finally came off, and why a win became a swap.
+
+### The rest
 - The net figure is the wins that have counted, less the taps of ours that rivals have taken.
 - A loss is borne by the rep whose counted win it undoes. Any other loss is the brewery's.
 - If a landlord puts our beer on without a pitch, it counts after the same wait and the same check, but for the brewery and not for a rep.
@@ -56,6 +74,7 @@ Each says what the app does until the owner decides otherwise.
 - A beer can't be pitched for a tap that already pours it.
 - While a tap has an open pitch, only that pitch's rep or a manager may change its number. A rep may change a pub's name or town, even its capitals, only while no colleague has an open pitch there. A manager's pitch counts as a colleague's.
 - Those two go by the pitches that are open when the change is saved. A refusal names who is pitching, and saves nothing. Anyone may change where a tap is, and a pub's contact and notes.
+- A pitch that's reopened goes by its tap's number and its pub's name as they are now, even if they've changed since it closed.
 - A visit that's backdated to before a pitch was opened doesn't win it. That, or taking back a visit, can leave a pitch open for the beer that's on its tap. Its rep or a manager then withdraws it.
 - A visit can be dated earlier than today, but not before the newest record of a tap that it checked.
 - A visit that's taken back stays in the pub's diary, struck out. Taking back a result, or the visit that won a pitch, reopens that pitch, so it's refused if the tap now has another. A refusal or a withdrawal can't be taken back once the tap has been checked or won since.
@@ -69,4 +88,5 @@ Each says what the app does until the owner decides otherwise.
 - Anyone can change their own name, but nobody can take a colleague's or be invited under it. A second manager that the settings add starts as "Sales manager 2".
 - An invitation belongs to whoever sent it last. When a manager is disabled or made a rep, each of theirs that hasn't been accepted is withdrawn, as if it had been deleted. Enabling or promoting them again brings none back, and people who have accepted stay.
 - If an older book doesn't say who sent an invitation, it's withdrawn when any manager is disabled or made a rep. Someone who has only been invited as a manager isn't one yet.
+- Opening such a book withdraws nothing. If a manager left before then, their links work until they run out, a week after they were sent, or are deleted under Team.
 - Team shows whoever disabled or demoted the manager the name, address and role of each invitation that was withdrawn, until they leave that screen.
