@@ -1,0 +1,38 @@
+// A letter is a beer, a dot is an empty tap, and a capital in `after` wins its tap's pitch.
+fn moves(before: Str, after: Str) -> List<Size?> {
+  taps = List.filled_by(before.size, at => Checked {
+    before: beer(before[at]),
+    after: beer(after.lower_ascii()[at]),
+    wins_pitch: after[at] is 'A'..='Z',
+  })
+
+  destinations(taps)
+}
+
+fn beer(letter: u8) -> Text? {
+  if letter == '.' { none } else { "{Char(letter)}" }
+}
+
+expect moves("", "").is_empty()
+
+test "a beer has moved if it has left one tap and is newly on another" {
+  expect moves("ab", "ba") == [some(1), some(0)]
+  expect moves("abc", "dab") == [some(1), some(2), none]
+  expect moves("a.", ".a") == [some(1), none]
+}
+
+test "a beer hasn't moved if it's still where it was, or was already on the other tap" {
+  expect moves("ab", "aa") == [none, none]
+  expect moves("aa", "ba") == [none, none]
+}
+
+test "several taps are paired in order" {
+  expect moves("aabb", "bbaa") == [some(2), some(3), some(0), some(1)]
+  expect moves("aab", "cca") == [some(2), none, none]
+  expect moves("abb", "caa") == [some(1), none, none]
+}
+
+test "a tap whose pitch is won is paired last" {
+  expect moves("abb", "cAa") == [some(2), none, none]
+  expect moves("aabbb", "ccAAa") == [some(4), some(2), none, none, none]
+}
