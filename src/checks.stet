@@ -21,34 +21,41 @@ pub data Check {
   days_left: Int,  // This is 0 on the day that it's due, and negative after that.
 }
 
-fn waiting_wins(db: State) -> List<Move> {
-  db.taps.all()
-    .keys()
-    .filter_map(id => story.standing(story.moves_of(db, id)))
-    .filter(move => move.kind is :won)
+// Each comes with the id of the tap that its beer is on now.
+fn waiting_wins(db: State) -> List<(Text, Move)> {
+  var wins = List<(Text, Move)>()
+  for pub_id in db.pubs.all().keys() {
+    for track in story.tracks_at(db, pub_id) {
+      if story.standing(story.moves_of(track)) is some(move) and move.kind is :won {
+        wins.push((track.tap_id(), move))
+      }
+    }
+  }
+
+  wins
 }
 
 // The one that has been due longest comes first.
 export query list(user: User, db: State, now: Now) -> List<Check> {
   today = db.settings.today(now)
   waiting_wins(db)
-    .map(win => shown(db, user, win, today))
+    .map(((tap_id, win)) => shown(db, user, tap_id, win, today))
     .sorted_by(check => (check.days_left, check.at.name[..], check.at.tap))
 }
 
 export query due_count(_user: User, db: State, now: Now) -> Int {
   today = db.settings.today(now)
-  waiting_wins(db).count(win => story.due_date(db, win) <= today)
+  waiting_wins(db).count(((_, win)) => story.due_date(db, win) <= today)
 }
 
-fn shown(db: State, user: User, win: Move, today: Date) -> Check {
+fn shown(db: State, user: User, tap_id: Str, win: Move, today: Date) -> Check {
   (rep_id, due) = (story.rep_id(db, win), story.due_date(db, win))
 
   // Another of our beers may have gone on since the win, and that's the one to look for.
-  pouring_id = taps.state_of(db, win.tap_id).beer_id else panic("an empty tap's win has lapsed")
+  pouring_id = taps.state_of(db, tap_id).beer_id else panic("an empty tap's win has lapsed")
   Check {
-    tap_id: win.tap_id,
-    at: taps.whereabouts(db, win.tap_id),
+    tap_id,
+    at: taps.whereabouts(db, tap_id),
     beer: beers.shown(db, pouring_id).name,
     replaced: beers.shown(db, win.other_beer_id else panic("a win replaces a rival's beer")).name,
     rep: rep_id.map(id => Text(account.name_of(db, id))),

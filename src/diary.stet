@@ -7,7 +7,7 @@ import ./beers
 import ./corrections
 import ./rows { Outcome, Pitch, Sighting, Visit }
 import ./state { State }
-import ./story { MoveKind }
+import ./story { Move, MoveKind }
 import ./taps
 
 pub type Happening =
@@ -34,6 +34,11 @@ pub data Diary { entries: List<Entry>, has_more: Bool }
 export query at_pub(user: User, db: State, pub_id: Text, limit: Size) -> Diary {
   _ = access.venue(db, user, pub_id)
   var entries = List<Entry>(), news = Map<Text, List<TapNews>>()
+  var moves = Map<(Text, Text), List<MoveKind>>()
+  for move in story.moves_at_pub(db, pub_id) {
+    moves.get_or_insert((move.tap_id, move.record_id), []).push(move.kind)
+  }
+
   for tap_id in taps.ids_at(db, pub_id) {
     number = access.tap(db, user, tap_id).number
     entries.push(tap_entry(db, tap_id, number))
@@ -41,7 +46,7 @@ export query at_pub(user: User, db: State, pub_id: Text, limit: Size) -> Diary {
       entries.append(pitch_entries(db, user, id, pitch, number))
     }
 
-    add_news(db, tap_id, number, edit news)
+    add_news(db, tap_id, number, moves, edit news)
   }
 
   for (id, visit) in db.visits.all_with_key(it => it.venue, pub_id).to_list() {
@@ -62,11 +67,17 @@ fn beer_name(db: State, sighting: Sighting) -> Text? {
 }
 
 // Lists a tap under each record that changed its beer or settled its win.
-fn add_news(db: State, tap_id: Str, number: Int, edit news: Map<Text, List<TapNews>>) {
-  (history, all_moves) = (db.sightings.all().under(tap_id).to_list(), story.moves_of(db, tap_id))
+fn add_news(
+  db: State,
+  tap_id: Str,
+  number: Int,
+  all_moves: Map<(Text, Text), List<MoveKind>>,
+  edit news: Map<Text, List<TapNews>>,
+) {
+  history = db.sightings.all().under(tap_id).to_list()
   for at in 1..history.size {
-    (((_, id), after), (_, before)) = (history[at], history[at - 1])
-    moves = all_moves.filter(move => move.record_id == id).map(move => move.kind)
+    ((key, after), (_, before)) = (history[at], history[at - 1])
+    moves = all_moves.get(key) else []
     if moves.is_empty() and after.beer_id == before.beer_id { continue }
     item = TapNews {
       tap: number,
@@ -75,7 +86,7 @@ fn add_news(db: State, tap_id: Str, number: Int, edit news: Map<Text, List<TapNe
       moves,
     }
 
-    news.get_or_insert(id, []).push(item)
+    news.get_or_insert(key.1, []).push(item)
   }
 }
 

@@ -1,5 +1,6 @@
 import test_tabs { css }
 import server/scenarios
+import ./beers { add_our_beer, add_rival_beer }
 import ./helpers { brewery }
 import ./main { play }
 import ./pitches { end_pitch, pitch, win }
@@ -12,7 +13,8 @@ test "the diary tells what happened on each tap, newest first" with scenarios, t
     pitch(b.bo, b.fleece, 3, "Drover")
     end_pitch(b.bo, b.fleece, 3, :declined)
     b.pass_days(28)
-    visit(b.bo, b.fleece, [(1, "Drover"), (2, "Crown"), (3, ""), (4, "Curlew")])
+    _ = (add_our_beer(b.manager, "Merlin"), add_rival_beer(b.bo, "Zenith", "Summit"))
+    visit(b.bo, b.fleece, [(1, "Merlin"), (2, "Zenith"), (3, ""), (4, "Merlin")])
     visit(b.ann, b.fleece)
 
     tab = b.ann.open_tab("/pubs/{b.fleece}")
@@ -27,10 +29,10 @@ test "the diary tells what happened on each tap, newest first" with scenarios, t
     ]
     expect tab.texts(css(".diary time"))[1..3] == ["Mar 29", "Mar 1"]
     expect tab.texts(css(".diary .news")) == [
-      "Tap 1: Curlew → Drover Counted +1 Swap",
-      "Tap 2: Drover → Crown Lost −1",
+      "Tap 1: Curlew → Merlin Counted +1 Swap",
+      "Tap 2: Drover → Zenith Lost −1",
       "Tap 3: Acorn → empty",
-      "Tap 4: empty → Curlew Empty tap",
+      "Tap 4: empty → Merlin Empty tap",
       "Tap 1: Crown → Curlew Won from a rival",
     ]
   })

@@ -6,6 +6,7 @@ import ./beers { add_our_beer, add_rival_beer }
 import ./people { rep }
 import ./pitches { end_pitch, pitch, win }
 import ./pubs { add_pub }
+import ./rows { ShortText }
 import ./taps { add_tap }
 import ./visits { visit }
 
@@ -13,12 +14,14 @@ pub data Brewery { manager: TestClient, ann: TestClient, bo: TestClient, fleece:
 
 // We brew Curlew and Drover. Northgate brews Crown, and Oak brews Acorn. The Fleece's four taps
 // have Crown, Drover, Acorn and nothing.
-pub fn brewery() -> Brewery {
+pub fn brewery() -> Brewery { brewery_with(["Crown", "Drover", "Acorn", ""]) }
+
+pub fn brewery_with(bar: [ShortText]) -> Brewery {
   (manager, ann, bo) = (signed_in("manager"), rep("Ann"), rep("Bo"))
   _ = (add_our_beer(manager, "Curlew"), add_our_beer(manager, "Drover"))
   _ = (add_rival_beer(ann, "Crown", "Northgate"), add_rival_beer(ann, "Acorn", "Oak"))
   fleece = add_pub(ann, "The Fleece")
-  for i, beer in ["Crown", "Drover", "Acorn", ""] { _ = add_tap(ann, fleece, i + 1, beer) }
+  for i, beer in bar { _ = add_tap(ann, fleece, i + 1, beer) }
   Brewery { manager, ann, bo, fleece }
 }
 
@@ -51,9 +54,11 @@ pub fn busy_spring() -> Brewery {
   win(b.bo, bull, 3, "Curlew")       // from Acorn
 
   // On March 31st, four wins count, Bo's third hasn't lasted, and the landlord has put on a Curlew.
+  // One visit that found both of those would show that the Curlew had moved.
   b.pass_days(30)
   visit(b.bo, b.fleece)
-  visit(b.ann, bull, [(3, "Acorn"), (5, "Curlew")])
+  visit(b.ann, bull, [(3, "Acorn")])
+  visit(b.ann, bull, [(5, "Curlew")])
 
   // On May 10th that counts too, but Oak has taken Bo's second win, and a tap that we'd always had.
   b.pass_days(40)

@@ -24,20 +24,33 @@ pub data OpenPitch {
 // The oldest comes first, since it has kept its tap from the other reps for longest.
 export query open(user: User, db: State, now: Now) -> List<OpenPitch> {
   today = db.settings.today(now)
-  db.pitches
-    .all_by(it => it.open)
-    .to_list()
-    .sorted_by(((id, _)) => id[..])
-    .map(((id, pitch)) => OpenPitch {
+  found = db.pitches.all_by(it => it.open).to_list()
+  pub_ids = Set.of(found.map(((_, pitch)) => taps.whereabouts(db, pitch.tap_id).pub_id))
+  stakes = story.stakes_at(db, pub_ids)
+  found.sorted_by(((id, _)) => id[..]).map(((id, pitch)) => OpenPitch {
+    id,
+    pitch: pitches.shown(
+      db,
+      user,
       id,
-      pitch: pitches.shown(db, user, id),
-      at: taps.whereabouts(db, pitch.tap_id),
-      is_mine: pitch.rep_id == user.id,
-      days_open: max(0, counting.days_between(pitch.opened, today)),  // The date can go back.
-    })
+      stakes.get(pitch.tap_id) else panic("its pub has been read"),
+    ),
+    at: taps.whereabouts(db, pitch.tap_id),
+    is_mine: pitch.rep_id == user.id,
+    days_open: max(0, counting.days_between(pitch.opened, today)),  // The date can go back.
+  })
 }
 
-pub type Upshot = counted | waiting | swapped | filled | lapsed | lost | declined | withdrawn
+pub type Upshot =
+  | counted
+  | waiting
+  | swapped
+  | filled
+  | moved
+  | lapsed
+  | lost
+  | declined
+  | withdrawn
 
 pub data ClosedPitch {
   key id: Text,
@@ -128,4 +141,5 @@ pub table upshot_of_win(fate: MoveKind) -> Upshot {
   :lost    => :lost
   :swapped => :swapped
   :filled  => :filled
+  :moved   => :moved
 }

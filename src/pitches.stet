@@ -43,14 +43,15 @@ fn state_of(db: State, id: Str, pitch: Pitch) -> PitchState {
   PitchState { id, ending_id: none, against_id: taps.state_of(db, pitch.tap_id).beer_id }
 }
 
-pub fn shown(db: State, user: User, id: Str) -> ShownPitch {
+// The caller works out `stakes`, since that takes reading the whole pub.
+pub fn shown(db: State, user: User, id: Str, stakes: Stakes) -> ShownPitch {
   pitch = access.pitch(db, user, id)
   state = state_of(db, id, pitch)
   ShownPitch {
     id,
     beer: beers.shown(db, pitch.beer_id).name,
     against: state.against_id.map(beer_id => beers.shown(db, beer_id)),
-    stakes: story.stakes(db, pitch.tap_id),
+    stakes,
     rep: account.name_of(db, pitch.rep_id),
     opened: pitch.opened,
     terms: terms_of(db, user, id),

@@ -7,11 +7,12 @@ import ./pitches { ShownPitch }
 import ./roles { Role }
 import ./rows { Terms }
 import ./state { State }
+import ./story { Stakes }
 
 type Outcome = replied(ShownPitch) | refused(CallError)
 
-fn outcome_of(db: State, user: User, id: Text) -> Outcome {
-  :replied(pitches.shown(db, user, id) catch refusal { return :refused(refusal) })
+fn outcome_of(db: State, user: User, id: Text, stakes: Stakes) -> Outcome {
+  :replied(pitches.shown(db, user, id, stakes) catch refusal { return :refused(refusal) })
 }
 
 // `asked_id` is the pitch that the user asks about, and `id` is the one whose terms are changed.
@@ -21,6 +22,8 @@ pub fn hidden_terms_change_nothing(
   asked_id: Text,
   id: Text,
   other: Terms,
+  pub_ids: Set<Text>,
+  stakes: Stakes,
 ) -> ProofOnly<Bool> fails nothing {
   claim result
 
@@ -28,8 +31,16 @@ pub fn hidden_terms_change_nothing(
   owner = db.terms.get(id)?.owner else return proof_only(true)
   if owner == user.id or user.role >= Role.manager.rank() { return proof_only(true) }
 
-  before = (pitches.terms_of(db, user, asked_id), outcome_of(db, user, asked_id))
+  before = (
+    pitches.terms_of(db, user, asked_id),
+    outcome_of(db, user, asked_id, stakes),
+    story.stakes_at(db, pub_ids),
+  )
   db.terms.put(id, Private(owner, other))
-  after = (pitches.terms_of(db, user, asked_id), outcome_of(db, user, asked_id))
+  after = (
+    pitches.terms_of(db, user, asked_id),
+    outcome_of(db, user, asked_id, stakes),
+    story.stakes_at(db, pub_ids),
+  )
   proof_only(identical(before, after))
 }

@@ -1,7 +1,8 @@
 // Plays generated days of work against the real server, and against a plain model of NOTES.md.
-// The server judges each tap's whole history afresh. The model keeps a running score instead, and
+// The server judges each pub's whole history afresh. The model keeps a running score instead, and
 // takes a record back by going back to the copy that it had before.
 import calls { Seen }
+import time { Date }
 import extra/data_table { Query }
 import server/scenarios { TestClient, move_clock }
 import ./corrections { newest_entry, take_back }
@@ -13,15 +14,17 @@ import ./pitches { end_pitch, pitch }
 import ./policy { set_wait }
 import ./pubs { edit_pub }
 import ./scoreboard { Tally }
-import ./rows { ShortText }
+import ./rows { Beer, ShortText, Sighting, Tap }
+import ./state { State }
+import ./story
 import ./taps { TapLabel, relabel_tap }
 import ./visits { Finding }
 
 type Who = ann | bo | manager
 type OnTap = curlew | drover | crown | acorn | empty
 
-// The Fleece's first tap starts as Crown, and its second as Drover.
-type Number = Int where 1 <= it <= 2
+// The Fleece's taps start as Crown, Drover, Acorn and nothing.
+type Number = Int where 1 <= it <= 4
 type Few = Int where 1 <= it <= 3
 type Answer = same | unchecked | found(OnTap)
 
@@ -32,6 +35,7 @@ type Action =
   | decide(Who, Number, is_won: Bool)
   | win(Who, Number, OnTap)
   | visit(Who, Answer, Answer, is_for_yesterday: Bool)
+  | visit_all(Who, [Answer; 4])
   | check_later(Who, Few)
   | take_back(Who, nth_newest: Few)
   | change(Who, Detail)
@@ -61,10 +65,14 @@ fn OnTap.is_ours(self) -> Bool { self is :curlew | :drover }
 
 // `pitch` is a position in the model's list of them.
 data Win { pitch: Size?, beer: OnTap, from: OnTap, recorded_on: Int }
-type Holder = rival(OnTap) | waiting(Win) | us(pitch: Size?)
+type Holder = nobody | rival(OnTap) | waiting(Win) | us(pitch: Size?)
 data Point { worth: Int, pitch: Size?, ours: OnTap, theirs: OnTap }
+data Swap { pitch: Size?, ours: OnTap, pushed_out: OnTap, day: Int }
 
-// A tap as it was after one of its records.
+// What a record found on one tap, and the pitch that this won.
+data Sight { number: Number, beer: OnTap, won: Size? }
+
+// A tap as it was after one of its records. What it has scored goes along the bar with its beer.
 data TapCopy {
   record: Size?,
   day: Int,
@@ -72,6 +80,7 @@ data TapCopy {
   last_of_ours: OnTap,
   holder: Holder,
   points: List<Point> = [],
+  swaps: List<Swap> = [],
   upshots: Map<Size, Upshot> = Map(),
 }
 
@@ -96,7 +105,9 @@ fn Model.new() -> Model {
   }
 
   second = TapCopy { ..first, beer: :drover, last_of_ours: :drover, holder: :us(none) }
-  Model { taps: [[first], [second]] }
+  third = TapCopy { ..first, beer: :acorn, holder: :rival(:acorn) }
+  fourth = TapCopy { ..first, beer: :empty, holder: :nobody }
+  Model { taps: [[first], [second], [third], [fourth]] }
 }
 
 fn Model.tap(self, number: Number) -> TapCopy {
@@ -125,7 +136,10 @@ fn Model.decide(edit self, who: Who, number: Number, is_won: Bool) -> Bool {
   if is_won and (beer == @tap(number).beer or @today < @tap(number).day) { return false }
 
   @pitches[at].ended_by = @records.size
-  if is_won { @see(number, beer, @today, at, is_visit: false) }
+  if is_won {
+    @see(Sight { number, beer, won: at }, @tap(number), @today, is_visit: false)
+  }
+
   @records.push(Record { who, is_visit: false })
   true
 }
@@ -133,6 +147,7 @@ fn Model.decide(edit self, who: Who, number: Number, is_won: Bool) -> Bool {
 fn Model.visit(edit self, who: Who, answers: [(Number, Answer)], day: Int) -> Bool {
   checked = answers.filter(((_, answer)) => answer != :unchecked)
   if checked.any(((number, _)) => day < @tap(number).day) { return false }
+  var sights = List<Sight>()
   for (number, answer) in checked {
     before = @tap(number).beer
     beer = if answer is :found(found) { found } else { before }
@@ -147,11 +162,32 @@ fn Model.visit(edit self, who: Who, answers: [(Number, Answer)], day: Int) -> Bo
       won = at
     }
 
-    @see(number, beer, day, won, is_visit: true)
+    sights.push(Sight { number, beer, won })
   }
 
+  befores = @follow_moves(sights)
+  for at, sight in sights { @see(sight, befores[at], day, is_visit: true) }
   @records.push(Record { who, is_visit: true })
   true
+}
+
+// For each sight, the tap that its beer has moved from, or else the one at the end of its chain.
+fn Model.follow_moves(self, sights: [Sight]) -> List<TapCopy> {
+  var moves = List<(Number, Number)>()
+  for beer in OnTap.all.filter(it => it != :empty) {
+    left = sights.filter(it => @tap(it.number).beer == beer and it.beer != beer)
+    reached = sights
+      .filter(it => @tap(it.number).beer != beer and it.beer == beer)
+      .sorted_by(it => it.won is not none)
+    for at in 0..min(left.size, reached.size) { moves.push((left[at].number, reached[at].number)) }
+  }
+
+  sights.map(sight => {
+    if moves.first_where(move => move.1 == sight.number) is some((from, _)) { return @tap(from) }
+    var end = sight.number
+    while moves.first_where(move => move.0 == end) is some((_, to)) { end = to }
+    @tap(end)
+  })
 }
 
 fn Model.take_back(edit self, who: Who, record: Size) -> Bool {
@@ -186,12 +222,13 @@ fn Model.may_change(self, who: Who, detail: Detail) -> Bool {
   }
 }
 
-fn Model.see(edit self, number: Number, beer: OnTap, day: Int, won: Size?, is_visit: Bool) {
-  before = @tap(number)
+fn Model.see(edit self, sight: Sight, before: TapCopy, day: Int, is_visit: Bool) {
+  Sight { number, beer, won } = sight
   var tap = TapCopy { ..before, record: @records.size, day, beer }
   if beer.is_ours() { tap.last_of_ours = beer }
-  tap.note(won, if before.beer == :empty { :filled } else { :swapped })
+  tap.note_gainless(won, beer, before.beer, day)
   match before.holder {
+    :nobody => if beer.is_ours() { tap.holder = :us(none) }
     :rival(from) => if beer.is_ours() {
       tap.holder = :waiting(Win { pitch: won, beer, from, recorded_on: @today })
       tap.note(won, :waiting)
@@ -214,8 +251,26 @@ fn Model.see(edit self, number: Number, beer: OnTap, day: Int, won: Size?, is_vi
   @taps[number - 1].push(tap)
 }
 
+fn TapCopy.note_gainless(edit self, by: Size?, beer: OnTap, replaced: OnTap, day: Int) {
+  @note(by, if replaced == beer { :moved } else if replaced == :empty { :filled } else { :swapped })
+  if beer.is_ours() and replaced.is_ours() and replaced != beer {
+    @swaps.push(Swap { pitch: by, ours: beer, pushed_out: replaced, day })
+  }
+}
+
 fn TapCopy.note(edit self, by: Size?, upshot: Upshot) {
   if by is some(at) { @upshots[at] = upshot }
+}
+
+fn Model.bar(self) -> List<TapCopy> { [@tap(1), @tap(2), @tap(3), @tap(4)] }
+
+// This is none if the pitch hasn't been won.
+fn Model.upshot_of(self, pitch: Size) -> Upshot? {
+  @bar().filter_map(tap => tap.upshots.get(pitch).map(it => copy it)).first().map(it => copy it)
+}
+
+fn numbered(answers: [Answer; 4]) -> List<(Number, Answer)> {
+  [(1, answers[0]), (2, answers[1]), (3, answers[2]), (4, answers[3])]
 }
 
 fn Model.rep_of(self, by: Size?) -> Text {
@@ -266,9 +321,14 @@ fn Game.play(edit self, action: Action) {
       expected = @model.visit(who, answers, day)
       expect is_accepted(() => @visit(who, answers, day)) == expected
     }
+    :visit_all(who, found) => {
+      (answers, day) = (numbered(found), @model.today)
+      expected = @model.visit(who, answers, day)
+      expect is_accepted(() => @visit(who, answers, day)) == expected
+    }
     :check_later(who, days) => {
       @play(:pass_days(days))
-      @play(:visit(who, :same, :same, false))
+      @play(:visit_all(who, [:same, :same, :same, :same]))
     }
     :take_back(who, nth_newest) => if nth_newest <= @entries.size {
       record = @entries.size - nth_newest
@@ -331,8 +391,8 @@ fn Game.visit(self, who: Who, answers: [(Number, Answer)], day: Int) {
 }
 
 fn Game.compare(self) {
-  taps = [@model.tap(1), @model.tap(2)]
-  shown = @b.bo.send(Server.taps.at_pub(@b.fleece))[..2].map(tap => Text(tap.beer?.name else ""))
+  taps = @model.bar()
+  shown = @b.bo.send(Server.taps.at_pub(@b.fleece)).map(tap => Text(tap.beer?.name else ""))
   expect shown == taps.map(tap => Text(tap.beer.title()))
 
   (board, points) =
@@ -346,23 +406,34 @@ fn Game.compare(self) {
     "Oak"
   })
 
-  due = taps.filter_map(tap => if tap.holder is :waiting(win) {
-    some((march(win.recorded_on + @model.wait), @model.rep_of(win.pitch), Text(win.from.title())))
-  } else {
-    none
-  })
+  swaps = taps.flat_map(tap => copy tap.swaps)
+  expect board.total.swaps == swaps.size
+  for line in board.by_rep {
+    expect line.swaps == swaps.count(it => @model.rep_of(it.pitch) == line.name)
+  }
+
+  for line in board.by_beer {
+    expect line.swaps == swaps.count(it => it.ours.title() == line.name)
+    expect line.pushed_out == swaps.count(it => it.pushed_out.title() == line.name)
+  }
+
+  var due = List<(Int, Date, Text, Text)>()
+  for at, tap in taps {
+    :waiting(win) = tap.holder else continue
+    day = march(win.recorded_on + @model.wait)
+    due.push((at + 1, day, @model.rep_of(win.pitch), win.from.title()))
+  }
 
   listed = @b.bo.send(Server.checks.list())
-    .map(it => (it.due, Text(it.rep else "No pitch"), copy it.replaced))
+    .map(it => (it.at.tap, it.due, Text(it.rep else "No pitch"), copy it.replaced))
+  expect board.total.waiting == due.size
   expect listed.sorted() == due.sorted()
 
   expect @b.bo.send(Server.pipeline.open()).all(it => it.days_open >= 0)
 
   var upshots = List<Upshot>()
   for at, it in @model.pitches {
-    if it.ended_by is not none {
-      upshots.push(@model.tap(it.tap).upshots.get(at) else :declined)
-    }
+    if it.ended_by is not none { upshots.push(@model.upshot_of(at) else :declined) }
   }
 
   closed = @b.bo.send(Server.pipeline.closed(false, Query { page_size: 50 })).rows
@@ -429,4 +500,120 @@ test "and about who may change each detail, as pitches open and close" (actions:
   opening: List<Action> = [:pitch(:ann, 1, :curlew)]
   details: List<Detail> = [:number(1), :number(2), :place(1), :name, :town, :contact]
   play_all(opening + actions + Who.all.flat_map(who => details.map(it => Action.change(who, it))))
+}
+
+// ## Without the server
+
+// A scene is too slow to try many ways of moving beers. So this writes the rows itself.
+type Happening =
+  | pitch(Number, is_curlew: Bool)
+  | win(Number, is_curlew: Bool)
+  | visit([Answer; 4], days_later: Few)
+
+fn Model.play(edit self, happening: Happening) {
+  match happening {
+    :pitch(number, is_curlew) => _ = @pitch(:ann, number, if is_curlew { :curlew } else { :drover })
+    :win(number, is_curlew) => {
+      @play(:pitch(number, is_curlew))
+      _ = @decide(:ann, number, true)
+    }
+    :visit(answers, days_later) => {
+      @today += days_later - 1
+      _ = @visit(:ann, numbered(answers), @today)
+    }
+  }
+}
+
+// The taps are numbered backward, which should make no difference.
+fn Model.as_rows(self) -> State {
+  var db = State {}
+  for beer in OnTap.all.filter(it => it != :empty) {
+    brewer: rows.Brewer = if beer.is_ours() { :us } else { :rival("Oak") }
+    db.beers.insert(beer.name, Beer { name: beer.name, brewer })
+  }
+
+  for at, copies in @taps {
+    db.taps.insert("{at}", Tap { pub_id: "pub", number: 9 - at })
+    for tap in copies {
+      day = march(tap.day)
+      var sighting = Sighting { beer_id: none, day, recorded_on: day, recorded_by: "ann" }
+      if tap.beer != :empty { sighting.beer_id = Text(tap.beer.name) }
+      var id = "{at}"
+      if tap.record is some(record) {
+        id = "r{record.zero_pad(6)}"
+        won = @pitches.find_where(it => it.tap == at + 1 and it.ended_by == record)
+        sighting.pitch_id = pitch_id(won)
+        if @records[record].is_visit { sighting.waiting_days = @wait }
+      }
+
+      db.sightings.insert(("{at}", id), sighting)
+    }
+  }
+
+  db
+}
+
+fn pitch_id(pitch: Size?) -> Text? { pitch.map(at => "{at}") }
+
+fn described(what: Str, pitch: Text?, ours: Str, other: Str) -> Text {
+  "{what} by {pitch else "no pitch"}: {ours}, {other}"
+}
+
+fn Model.figures(self) -> List<Text> {
+  var found = List<Text>()
+  for at, tap in @bar() {
+    for it in tap.points {
+      what = if it.worth == 1 { "counted" } else { "lost" }
+      found.push(described(what, pitch_id(it.pitch), it.ours.name, it.theirs.name))
+    }
+
+    for it in tap.swaps {
+      what = "swapped on {march(it.day)}"
+      found.push(described(what, pitch_id(it.pitch), it.ours.name, it.pushed_out.name))
+    }
+
+    if tap.holder is :waiting(win) {
+      what = "waiting on {at} from {march(win.recorded_on)}"
+      found.push(described(what, pitch_id(win.pitch), win.beer.name, win.from.name))
+    }
+  }
+
+  for at in 0..@pitches.size {
+    if @upshot_of(at) is some(upshot) { found.push("pitch {at} is {upshot.name}") }
+  }
+
+  found.sorted()
+}
+
+fn figures_in(db: State) -> List<Text> {
+  var found = List<Text>()
+  for track in story.tracks_at(db, "pub") {
+    for move in story.moves_of(track) {
+      if move.won_pitch_id() is some(id) {
+        found.push("pitch {id} is {pipeline.upshot_of_win(move.fate).name}")
+      }
+
+      what: Text = match move.kind {
+        :counted | :lost => move.kind.name
+        :swapped => "swapped on {move.day}"
+        :won if move.fate is :won => "waiting on {track.tap_id()} from {move.recorded_on}"
+        else => continue
+      }
+
+      found.push(described(what, move.pitch_id, move.our_beer_id, move.other_beer_id else ""))
+    }
+  }
+
+  found.sorted()
+}
+
+fn model_after(happenings: [Happening]) -> Model {
+  var model = Model()
+  for happening in happenings { model.play(happening) }
+  model
+}
+
+test "the story of a pub agrees with the model" (happenings: List<Happening>) {
+  model = model_after(happenings)
+  expect figures_in(model.as_rows()) == model.figures()
 }

@@ -102,7 +102,7 @@ fn Tally.add(edit self, move: Move) {
     :counted => (@counted, @net) = (@counted + 1, @net + 1)
     :lost => (@lost, @net) = (@lost + 1, @net - 1)
     :swapped => @swaps += 1
-    :won | :lapsed | :filled => {}
+    :won | :lapsed | :filled | :moved => {}
   }
 }
 

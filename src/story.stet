@@ -1,9 +1,10 @@
-// Turns a tap's sightings into the moves that a rep would talk of. No figure is saved. Each is
+// Turns a pub's sightings into the moves that a rep would talk of. No figure is saved. Each is
 // worked out from these, so taking back a visit or correcting a beer can't leave one wrong.
 import time { Date }
 import ./counting { Look, Pouring, Verdict }
 import ./rows { Sighting }
 import ./state { State }
+import ./tracks { Row, Track }
 
 pub type MoveKind =
   | won      // Our beer went on a rival's tap.
@@ -12,12 +13,13 @@ pub type MoveKind =
   | lost     // A rival took a tap of ours.
   | swapped  // One of our beers replaced another.
   | filled   // Our beer went on an empty tap that wasn't a rival's.
+  | moved    // A pitch was won by a beer that had only moved from another tap.
 
 pub data Move {
   kind: MoveKind,
   fate: MoveKind,  // A win has the kind of the last move that settled it. Any other has its own.
   tap_id: Text,
-  record_id: Text,  // the sighting that showed it
+  record_id: Text,  // With `tap_id`, this is the sighting that showed it.
   day: Date,
   recorded_on: Date,
   our_beer_id: Text,
@@ -27,52 +29,71 @@ pub data Move {
 
 // The pitch that was won by this very move, if there was one.
 pub fn Move.won_pitch_id(self) -> Text? {
-  if @kind is :won | :swapped | :filled { @pitch_id } else { none }
+  if @kind is :won | :swapped | :filled | :moved { @pitch_id } else { none }
 }
 
 // What winning a pitch would do.
 pub type Stakes = gain | swap | fill
 
-// One tap's sightings, oldest first, with each one's id and how it looks to `counting.judge`.
-type History { tap_id: Text, ids: List<Text>, sightings: List<Sighting>, looks: List<Look> }
-
-fn History.new(db: State, tap_id: Str) -> History {
-  claim result.tap_id == tap_id and result.is_saved_in(db)
-  claim every id: Text {
-    if db.sightings.row((tap_id, id)) is not none { result.ids.has(id) }
+// One tap's sightings, oldest first, with how each looks to `counting.judge`.
+fn history(db: State, tap: Size, tap_id: Str) -> List<Row> {
+  claim every row in result {
+    row.tap == tap and row.tap_id == tap_id and is_saved_in(db, row)
   }
 
-  claim every at in 1..result.ids.size { result.ids[at - 1] < result.ids[at] }
+  claim every id: Text {
+    if db.sightings.row((tap_id, id)) is not none {
+      any row in result { row.id == id }
+    }
+  }
 
-  var history = History { tap_id, ids: [], sightings: [], looks: [] }
-  for row in db.sightings.all().under(tap_id) {
-    invariant history.tap_id == tap_id and history.is_saved_in(db)
+  claim every at in 1..result.size { result[at - 1].id < result[at].id }
+
+  var rows = List<Row>()
+  for saved in db.sightings.all().under(tap_id) {
+    invariant every row in rows {
+      row.tap == tap and row.tap_id == tap_id and is_saved_in(db, row)
+    }
+
     invariant every id: Text {
       if db.sightings.row((tap_id, id)) is not none {
-        history.ids.has(id) or _rest.rows_left().get((tap_id, id)) is not none
+        _rest.rows_left().get((tap_id, id)) is not none or any row in rows { row.id == id }
       }
     }
 
-    invariant every at in 1..history.ids.size { history.ids[at - 1] < history.ids[at] }
+    invariant every at in 1..rows.size { rows[at - 1].id < rows[at].id }
     invariant every id: Text {
-      if history.ids.last() is some(last) and _rest.rows_left().get((tap_id, id)) is not none {
-        last < id
+      if rows.last() is some(last) and _rest.rows_left().get((tap_id, id)) is not none {
+        last.id < id
       }
     }
 
-    sighting = row.value()
-    history.looks.push(Look {
+    sighting = saved.value()
+    look = Look {
       pouring: pouring(db, sighting.beer_id),
       day: sighting.day,
       recorded_on: sighting.recorded_on,
       waiting_days: sighting.waiting_days.map(days => Int(days)),
-    })
+    }
 
-    history.ids.push(row.key().1)
-    history.sightings.push(sighting)
+    rows.push(Row { tap, tap_id, id: saved.key().1, sighting, look })
   }
 
-  history
+  rows
+}
+
+// The track that each of a pub's taps has now, in the order in which the taps were added.
+pub fn tracks_at(db: State, pub_id: Str) -> List<Track> {
+  tap_ids = db.taps.all_with_key(it => it.venue, pub_id).keys()
+  var by_id = Map<Text, List<Row>>()
+  for tap, tap_id in tap_ids {
+    for row in take history(db, tap, tap_id) { by_id.get_or_insert(row.id, []).push(row) }
+  }
+
+  var records = List<List<Row>>()
+  for _, record in take by_id { records.push(record) }
+  records.sort_by(record => record[0].id[..])
+  tracks.follow(tap_ids.size, records)
 }
 
 pub fn pouring(db: State, beer_id: Text?) -> Pouring {
@@ -81,35 +102,31 @@ pub fn pouring(db: State, beer_id: Text?) -> Pouring {
 }
 
 // Oldest first.
-pub fn moves_of(db: State, tap_id: Str) -> List<Move> {
+pub fn moves_of(track: Track) -> List<Move> {
   // The moves that score are just the verdicts that do, each on its day and to its pitch.
-  claim scores(result) == scores_of(db, tap_id)
-  claim every move in result { names_a_rival(db, move) }
-
-  // So a tap is worth one at most, and nothing unless a rival has had it.
-  claim -1 <= net(result) <= Int(has_poured_rivals(db, tap_id))
-
-  // A sighting that won a pitch makes just one move, which is how its pitch gets an upshot.
-  claim won_pitch_ids(result) == pitches_won_on(History(db, tap_id))
-
-  history = History(db, tap_id)
-  verdicts = counting.judge(history.looks)
-  prove if not has_poured_rivals(db, tap_id) {
-    every at in 0..history.looks.size { history.looks[at].pouring != :rivals }
+  claim scores(result) == scores_of(track)
+  claim every db: State {
+    if track.rows.all(row => is_saved_in(db, row)) { result.all(move => names_a_rival(db, move)) }
   }
 
-  prove counting.net(verdicts) <= Int(has_poured_rivals(db, tap_id))
+  // So a track is worth one at most, and nothing unless a rival has had it.
+  claim -1 <= net(result) <= Int(track.looks.any(look => look.pouring == :rivals))
 
+  // A sighting that won a pitch makes just one move, which is how its pitch gets an upshot.
+  claim won_pitch_ids(result) == pitches_won_on(track)
+
+  verdicts = counting.judge(track.looks)
   var moves = List<Move>()
   for at in 0..verdicts.size {
-    invariant scores(moves)
-      == range_list(0, at).flat_map(done => score_at(history.sightings, verdicts, done))
-    invariant won_pitch_ids(moves)
-      == range_list(0, at).flat_map(done => pitch_won_at(history.sightings, history.looks, done))
-    invariant every move in moves { names_a_rival(db, move) }
+    invariant scores(moves) == range_list(0, at).flat_map(done => score_at(track, verdicts, done))
+    invariant won_pitch_ids(moves) == range_list(0, at).flat_map(done => pitch_won_at(track, done))
+    invariant every db: State {
+      if track.rows.all(row => is_saved_in(db, row)) { moves.all(move => names_a_rival(db, move)) }
+    }
+
     invariant net(moves) == counting.net(verdicts[..at])
 
-    moves.append(history.moves_at(verdicts, at))
+    moves.append(moves_at(track, verdicts, at))
   }
 
   add_fates(edit moves)
@@ -117,26 +134,22 @@ pub fn moves_of(db: State, tap_id: Str) -> List<Move> {
 }
 
 // A visit can confirm a win and find a swap, so one sighting makes up to two moves.
-fn History.moves_at(self, verdicts: [Verdict], at: Size) -> List<Move> {
-  proved require at < verdicts.size
-    and verdicts.size == @looks.size
-    and verdicts.size == @sightings.size
+fn moves_at(track: Track, verdicts: [Verdict], at: Size) -> List<Move> {
+  proved require at < verdicts.size and verdicts.size == track.looks.size
   proved require every each_at in 0..verdicts.size {
-    counting.is_borne_out(@looks, verdicts, each_at)
+    counting.is_borne_out(track.looks, verdicts, each_at)
   }
 
-  claim scores(result) == score_at(@sightings, verdicts, at)
+  claim scores(result) == score_at(track, verdicts, at)
   claim net(result) == verdicts[at].points()
+  claim won_pitch_ids(result) == pitch_won_at(track, at)
   claim every db: State {
-    if @is_saved_in(db) {
-      won_pitch_ids(result) == pitch_won_at(@sightings, @looks, at)
-        and every move in result { names_a_rival(db, move) }
-    }
+    if track.rows.all(row => is_saved_in(db, row)) { result.all(move => names_a_rival(db, move)) }
   }
 
   var moves = List<Move>()
-  if @judged_move(verdicts, at) is some(move) { moves.push(move) }
-  if at > 0 and verdicts[at] is not :won(_) and @gainless_move(at) is some(move) {
+  if judged_move(track, verdicts, at) is some(move) { moves.push(move) }
+  if at > 0 and verdicts[at] is not :won(_) and gainless_move(track, at) is some(move) {
     moves.push(move)
   }
 
@@ -155,62 +168,70 @@ fn add_fates(edit moves: List<Move>) {
     match moves[at].kind {
       :won => last_win = at
       :counted | :lapsed | :lost => if last_win is some(win) { moves[win].fate = moves[at].kind }
-      :swapped | :filled => {}
+      :swapped | :filled | :moved => {}
     }
   }
 
   proof fates_score_nothing(moves, old moves)
 }
 
-fn History.judged_move(self, verdicts: [Verdict], at: Size) -> Move? {
+fn judged_move(track: Track, verdicts: [Verdict], at: Size) -> Move? {
+  rows = track.rows
   match verdicts[at] {
     :no_change => none
-    :won(from) => @move(:won, at, ours: at, other: from, pitched: at)
+    :won(from) => Move(:won, rows[at], rows[at], rows[from], rows[at].sighting.pitch_id)
     :counted(win) => {
       :won(from) = verdicts[win] else panic("only a win is counted")
-      @move(:counted, at, ours: win, other: from, pitched: win)
+      Move(:counted, rows[at], rows[win], rows[from], rows[win].sighting.pitch_id)
     }
-    :lapsed(win) => @move(:lapsed, at, ours: at - 1, other: at, pitched: win)
+    :lapsed(win) => Move(:lapsed, rows[at], rows[at - 1], rows[at], rows[win].sighting.pitch_id)
     :lost(win) => {
       last_ours =
-        @looks[..at].find_last_where(look => look.pouring is :ours) else panic("it was ours")
-      @move(:lost, at, ours: last_ours, other: at, pitched: win)
+        track.looks[..at].find_last_where(look => look.pouring is :ours) else panic("it was ours")
+      pitch_id = if win is some(won_at) { rows[won_at].sighting.pitch_id } else { none }
+      Move(:lost, rows[at], rows[last_ours], rows[at], pitch_id)
     }
   }
 }
 
 // For one of our beers going on a tap that no rival has lost by it.
-fn History.gainless_move(self, at: Size) -> Move? {
-  if @looks[at].pouring is not :ours { return none }
-  if @sightings[at].beer_id == @sightings[at - 1].beer_id { return none }
-  kind: MoveKind = if @looks[at - 1].pouring is :ours { :swapped } else { :filled }
-  @move(kind, at, ours: at, other: at - 1, pitched: at)
+fn gainless_move(track: Track, at: Size) -> Move? {
+  (row, before) = (track.rows[at], track.before(at))
+  if row.look.pouring is not :ours { return none }
+  kind = gainless_kind(row, before)
+  if kind is :moved and row.sighting.pitch_id is none { return none }
+  Move(kind, row, row, before, row.sighting.pitch_id)
 }
 
-// Each number is the position of the sighting that gives that part of the move.
-fn History.move(self, kind: MoveKind, at: Size, ours: Size, other: Size, pitched: Size?) -> Move {
+fn gainless_kind(row: Row, before: Row) -> MoveKind {
+  if row.sighting.beer_id == before.sighting.beer_id { return :moved }
+  if before.look.pouring is :ours { :swapped } else { :filled }
+}
+
+// `shown_by` is the row that showed the move, and the other two have its beers.
+fn Move.new(kind: MoveKind, shown_by: Row, ours: Row, other: Row, pitch_id: Text?) -> Move {
   Move {
     kind,
     fate: kind,
-    tap_id: @tap_id,
-    record_id: @ids[at],
-    day: @sightings[at].day,
-    recorded_on: @sightings[at].recorded_on,
-    our_beer_id: @sightings[ours].beer_id else panic("one of ours was on"),
-    other_beer_id: @sightings[other].beer_id,
-    pitch_id: if pitched is some(position) { @sightings[position].pitch_id } else { none },
+    tap_id: shown_by.tap_id,
+    record_id: shown_by.id,
+    day: shown_by.sighting.day,
+    recorded_on: shown_by.sighting.recorded_on,
+    our_beer_id: ours.sighting.beer_id else panic("one of ours was on"),
+    other_beer_id: other.sighting.beer_id,
+    pitch_id,
   }
 }
 
-// The newest move that bears on whose the tap is. If it's :won, that win is still waiting.
+// The newest move that bears on whose the track is. If it's :won, that win is still waiting.
 pub fn standing(moves: [Move]) -> Move? {
-  moves.last_where(move => move.kind is not (:swapped | :filled)).map(move => copy move)
+  moves.last_where(move => move.kind is not (:swapped | :filled | :moved)).map(move => copy move)
 }
 
 // This asks how a win would be judged, so that the warning on a pitch can't disagree with its
 // result.
-pub fn stakes(db: State, tap_id: Str) -> Stakes {
-  looks = History(db, tap_id).looks
+pub fn stakes(track: Track) -> Stakes {
+  looks = track.looks
   latest = looks.last() else panic("a tap is added with its first sighting")
   if_won =
     counting.judge(looks + [Look { pouring: :ours, day: latest.day, recorded_on: latest.day }])
@@ -223,21 +244,35 @@ pub fn stakes(db: State, tap_id: Str) -> Stakes {
   }
 }
 
+// The stakes for every tap of these pubs, by its id.
+pub fn stakes_at(db: State, pub_ids: Set<Text>) -> Map<Text, Stakes> {
+  var by_tap = Map<Text, Stakes>()
+  for pub_id in pub_ids {
+    for track in tracks_at(db, pub_id) { by_tap[track.tap_id()] = stakes(track) }
+  }
+
+  by_tap
+}
+
 // The first day on which a visit would count this win.
 pub fn due_date(db: State, win: Move) -> Date {
   win.recorded_on.plus_days(db.settings.waiting_days) else panic("that's within a year of today")
 }
 
-// Each tap's moves are together, oldest first.
-pub fn all_moves(db: State) -> List<Move> {
+// Each track's moves are together, oldest first.
+pub fn moves_at_pub(db: State, pub_id: Str) -> List<Move> {
   // This repeats the code, to tie the scoreboard's claims to those on `moves_of`.
-  claim result == db.taps.all().keys().flat_map(id => moves_of(db, id))
+  claim result == tracks_at(db, pub_id).flat_map(track => moves_of(track))
   claim every move in result { names_a_rival(db, move) }
 
-  // The brewery is never shown to have gained more taps than its rivals have had.
-  claim net(result) <= db.taps.all().keys().count(id => has_poured_rivals(db, id))
+  tracks_at(db, pub_id).flat_map(track => moves_of(track))
+}
 
-  db.taps.all().keys().flat_map(id => moves_of(db, id))
+pub fn all_moves(db: State) -> List<Move> {
+  claim result == db.pubs.all().keys().flat_map(id => moves_at_pub(db, id))
+  claim every move in result { names_a_rival(db, move) }
+
+  db.pubs.all().keys().flat_map(id => moves_at_pub(db, id))
 }
 
 // The rep whose pitch a move goes back to, if it does.
@@ -262,24 +297,17 @@ pub spec fn net(moves: [Move]) -> Int {
   moves.sum(move => Int(move.kind is :counted) - Int(move.kind is :lost))
 }
 
-spec fn has_poured_rivals(db: State, tap_id: Text) -> Bool {
-  any id: Text {
-    db.sightings.row((tap_id, id)) is some(seen) and poured(db, seen.beer_id) == :rivals
-  }
+// What the verdicts on a track are worth.
+spec fn scores_of(track: Track) -> [Score] {
+  verdicts = counting.judge(track.looks)
+  range_list(0, verdicts.size).flat_map(at => score_at(track, verdicts, at))
 }
 
-// What the verdicts on a tap's saved sightings are worth.
-spec fn scores_of(db: State, tap_id: Str) -> [Score] {
-  history = History(db, tap_id)
-  verdicts = counting.judge(history.looks)
-  range_list(0, verdicts.size).flat_map(at => score_at(history.sightings, verdicts, at))
-}
-
-spec fn score_at(sightings: [Sighting], verdicts: [Verdict], at: Int) -> [Score] {
-  day = sightings[at].day
+spec fn score_at(track: Track, verdicts: [Verdict], at: Int) -> [Score] {
+  day = track.rows[at].sighting.day
   match verdicts[at] {
-    :counted(win) => [Score { points: 1, day, pitch_id: sightings[win].pitch_id }]
-    :lost(some(win)) => [Score { points: -1, day, pitch_id: sightings[win].pitch_id }]
+    :counted(win) => [Score { points: 1, day, pitch_id: track.rows[win].sighting.pitch_id }]
+    :lost(some(win)) => [Score { points: -1, day, pitch_id: track.rows[win].sighting.pitch_id }]
     :lost(none) => [Score { points: -1, day, pitch_id: none }]
     else => []
   }
@@ -289,17 +317,15 @@ spec fn won_pitch_ids(moves: [Move]) -> [Text] {
   moves.flat_map(move => if move.won_pitch_id() is some(id) { [id] } else { [] })
 }
 
-spec fn pitches_won_on(history: History) -> [Text] {
-  range_list(0, history.looks.size)
-    .flat_map(at => pitch_won_at(history.sightings, history.looks, at))
+spec fn pitches_won_on(track: Track) -> [Text] {
+  range_list(0, track.rows.size).flat_map(at => pitch_won_at(track, at))
 }
 
 // The store's rules say that a sighting only names a pitch if it changes the tap to one of our
 // beers.
-spec fn pitch_won_at(sightings: [Sighting], looks: [Look], at: Int) -> [Text] {
-  is_change =
-    at > 0 and looks[at].pouring == :ours and sightings[at].beer_id != sightings[at - 1].beer_id
-  if is_change and sightings[at].pitch_id is some(id) { [id] } else { [] }
+spec fn pitch_won_at(track: Track, at: Int) -> [Text] {
+  row = track.rows[at]
+  if at > 0 and row.look.pouring == :ours and row.sighting.pitch_id is some(id) { [id] } else { [] }
 }
 
 // A move that scores is between one of our beers and one that isn't.
@@ -309,12 +335,9 @@ pub spec fn names_a_rival(db: State, move: Move) -> Bool {
   }
 }
 
-// Each sighting is a saved row, and its look says the same as it does.
-spec fn History.is_saved_in(self, db: State) -> Bool {
-  @sightings.size == @ids.size and @looks.size == @ids.size and every at in 0..@ids.size {
-    db.sightings.row((@tap_id, @ids[at])) == @sightings[at]
-      and is_look_at(db, @looks[at], @sightings[at])
-  }
+// Its sighting is saved, and its look says the same as that does.
+spec fn is_saved_in(db: State, row: Row) -> Bool {
+  db.sightings.row((row.tap_id, row.id)) == row.sighting and is_look_at(db, row.look, row.sighting)
 }
 
 spec fn is_look_at(db: State, look: Look, sighting: Sighting) -> Bool {

@@ -1,5 +1,5 @@
 // These make a tap's history directly, so that they can try far more of them than a scene could.
-import ./rows { Beer }
+import ./rows { Beer, Tap }
 
 type OnTap = empty | curlew | drover | crown | acorn
 type Gap = Int where 0 <= it <= 30
@@ -14,6 +14,7 @@ fn book_with(steps: [Step]) -> State {
     db.beers.insert(beer.name, Beer { name: beer.name, brewer })
   }
 
+  db.taps.insert("tap", Tap { pub_id: "pub", number: 1 })
   for at, step in steps {
     day = day.plus_days(step.days_later) else panic("it's in range")
     var sighting = Sighting { beer_id: none, day, recorded_on: day, recorded_by: "ann" }
@@ -28,7 +29,7 @@ fn book_with(steps: [Step]) -> State {
 test "each move names the right beers, and each swap is found" (first: Step, rest: List<Step>) {
   steps = [first] + rest
   db = book_with(steps)
-  moves = moves_of(db, "tap")
+  moves = moves_at_pub(db, "pub")
   for move in moves {
     other = pouring(db, move.other_beer_id)
     expect db.is_ours(move.our_beer_id)
@@ -37,6 +38,7 @@ test "each move names the right beers, and each swap is found" (first: Step, res
       :lapsed => other is not :ours
       :swapped => other is :ours and move.other_beer_id != move.our_beer_id
       :filled => other is :nothing
+      :moved => false
     }
   }
 
@@ -53,7 +55,7 @@ test "every win is waiting, counted or lapsed, and just one of those" (
   first: Step,
   rest: List<Step>,
 ) {
-  moves = moves_of(book_with([first] + rest), "tap")
+  moves = moves_at_pub(book_with([first] + rest), "pub")
   wins = moves.filter(move => move.kind is :won)
   expect wins.count(win => win.fate is :counted | :lost)
     == moves.count(move => move.kind is :counted)

@@ -8,6 +8,7 @@ import ./pitches { ShownPitch }
 import ./rows { ShortText, Sighting, Tap, TapNumber }
 import ./state { State }
 import ./story { Stakes }
+import ./tracks { Track }
 
 // What a rep goes by when they pitch or visit. Their screen may be out of date, so the page sends
 // this back, and is refused if the beer has changed since.
@@ -60,8 +61,8 @@ pub fn state_of(db: State, id: Str) -> TapState {
   TapState { id, beer_id: latest(db, id).1.beer_id }
 }
 
-pub fn progress_of(db: State, id: Str) -> WinProgress {
-  move = story.standing(story.moves_of(db, id)) else return :no_win
+fn progress_of(db: State, track: Track) -> WinProgress {
+  move = story.standing(story.moves_of(track)) else return :no_win
   match move.kind {
     :won => :waiting(story.due_date(db, move))
     :counted => :counted(move.day)
@@ -69,7 +70,8 @@ pub fn progress_of(db: State, id: Str) -> WinProgress {
   }
 }
 
-fn shown(db: State, user: User, id: Str) -> ShownTap {
+fn shown(db: State, user: User, track: Track) -> ShownTap {
+  (id, stakes) = (track.tap_id(), story.stakes(track))
   tap = access.tap(db, user, id)
   state = state_of(db, id)
   ShownTap {
@@ -77,9 +79,10 @@ fn shown(db: State, user: User, id: Str) -> ShownTap {
     number: tap.number,
     place: tap.place,
     beer: state.beer_id.map(beer_id => beers.shown(db, beer_id)),
-    progress: progress_of(db, id),
-    stakes: story.stakes(db, id),
-    pitch: pitches.open_for(db, id).map(((pitch_id, _)) => pitches.shown(db, user, pitch_id)),
+    progress: progress_of(db, track),
+    stakes,
+    pitch: pitches.open_for(db, id)
+      .map(((pitch_id, _)) => pitches.shown(db, user, pitch_id, stakes)),
     may_remove: is_untouched(db, id)
       and access.may_take_back(user, first_sighting(db, id).recorded_by),
     state,
@@ -88,7 +91,7 @@ fn shown(db: State, user: User, id: Str) -> ShownTap {
 
 export query at_pub(user: User, db: State, pub_id: Text) -> List<ShownTap> {
   _ = access.venue(db, user, pub_id)
-  ids_at(db, pub_id).map(id => shown(db, user, id))
+  story.tracks_at(db, pub_id).map(track => shown(db, user, track)).sorted_by(tap => tap.number)
 }
 
 export mutation add(

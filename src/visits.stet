@@ -61,7 +61,7 @@ export mutation log(
 
   record_all(edit db, edit tx, visit_id, blank, tap_ids, findings)
 
-  moves = tap_ids.flat_map(id => story.moves_of(db, id)).filter(move => move.record_id == visit_id)
+  moves = story.moves_at_pub(db, pub_id).filter(move => move.record_id == visit_id)
   check_was_asked(moves, findings)
   VisitResult {
     counted: moves.count(it => it.kind is :counted),

@@ -48,6 +48,11 @@ pub fn visit(
   (outcome.counted, outcome.lost)
 }
 
+// A visit that finds these beers, from tap 1 up.
+pub fn find(client: TestClient, pub_id: Str, bar: [ShortText]) -> ignorable (Int, Int) {
+  visit(client, pub_id, List.filled_by(bar.size, at => (Int(at + 1), copy bar[at])))
+}
+
 test "a win counts at the first visit past the wait, by anyone, and a swap never does" {
   play(() => {
     var b = brewery()
@@ -185,7 +190,7 @@ test "a visit is saved once and whole, even if the server crashes or its disk fa
     pitch(b.ann, b.fleece, 1, "Curlew")
     (same_call, call) = (
       b.bo.with_header("idempotency-key", "k1"),
-      visiting(b.bo, b.fleece, [(1, "Curlew"), (2, "Crown")]),
+      visiting(b.bo, b.fleece, [(1, "Curlew"), (2, "Acorn")]),
     )
     _ = simulate(() => same_call.post_call(call))
     expect same_call.send(call) == VisitResult { counted: 0, lost: 1 }

@@ -2,6 +2,7 @@
 [data-upshot="waiting"] { --tone: light-dark(#6c9fd1, #6c9fd1) }
 [data-upshot="swapped"] { --tone: var(--rival) }
 [data-upshot="filled"] { --tone: light-dark(#d8d3cb, #4a4641) }
+[data-upshot="moved"] { --tone: light-dark(#a48fc4, #8f7bb0) }
 [data-upshot="lapsed"] { --tone: var(--brass) }
 [data-upshot="lost"] { --tone: light-dark(#b8452f, #e07a66) }
 

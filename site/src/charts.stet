@@ -9,6 +9,7 @@ table meaning(upshot: Upshot) -> Str {
   :waiting => "not yet confirmed by a visit"
   :swapped => "pushed out one of our own"
   :filled  => "took nothing from a rival"
+  :moved   => "only came from another tap"
   :lapsed  => "came off before it counted"
   :lost    => "a rival took it back"
   else     => ""

@@ -21,6 +21,7 @@ pub view MoveBadge(kind: MoveKind) {
     :lost => <span class="badge danger">"Lost −1"</span>
     :swapped => <span class="badge">"Swap"</span>
     :filled => <span class="badge">"Empty tap"</span>
+    :moved => <span class="badge">"Moved"</span>
   }
 }
 
@@ -29,6 +30,7 @@ pub table upshot_label(upshot: Upshot) -> Str {
   :waiting   => "Waiting"
   :swapped   => "Swap"
   :filled    => "Empty tap"
+  :moved     => "Moved"
   :lapsed    => "Didn't last"
   :lost      => "Counted, then lost"
   :declined  => "They said no"
