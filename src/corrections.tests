@@ -1,6 +1,7 @@
 import tasks
 import test_tabs { css }
 import server/scenarios { TestClient }
+import ./beers { add_rival_beer }
 import ./diary { Entry }
 import ./helpers { brewery, march }
 import ./main { play }
@@ -31,7 +32,8 @@ test "taking back a visit undoes what it counted, lost and won" {
     pitch(b.ann, b.fleece, 3, "Curlew")
     b.pass_days(28)
     before = b.ann.send(Server.taps.at_pub(b.fleece))
-    expect visit(b.bo, b.fleece, [(2, "Crown"), (3, "Curlew")]) == (1, 1)
+    _ = add_rival_beer(b.bo, "Zenith", "Summit")
+    expect visit(b.bo, b.fleece, [(2, "Zenith"), (3, "Curlew")]) == (1, 1)
 
     entry = newest_entry(b.bo, b.fleece)
     take_back(b.bo, entry)

@@ -1,5 +1,6 @@
 // What counts. This reads all that has been seen on one tap, oldest first, and gives a verdict on
-// each look. Every figure in the app is a tally of those verdicts.
+// each look. Every figure in the app is a tally of those verdicts. If beers have moved, the "tap"
+// is one of the tracks that tracks.stet makes.
 import time { Date }
 
 pub type Pouring = nothing | ours | rivals
@@ -23,7 +24,7 @@ pub table Verdict.points(self) -> Int {
 }
 
 // Whose the tap is in the book. An empty tap stays with whoever held it last.
-type Standing =
+pub type Standing =
   | never_poured
   | theirs(seen: Size)
   | waiting(win: Size, from: Size)
@@ -90,7 +91,7 @@ pub fn judge(looks: [Look]) -> List<Verdict> {
   verdicts
 }
 
-fn step(looks: [Look], at: Size, standing: Standing) -> (Verdict, Standing) {
+pub fn step(looks: [Look], at: Size, standing: Standing) -> (Verdict, Standing) {
   match (standing, looks[at].pouring) {
     (:never_poured, :ours) => (:no_change, :ours(none))
     (:never_poured | :theirs(_), :rivals) => (:no_change, :theirs(at))

@@ -64,7 +64,7 @@ fn OnTap.is_ours(self) -> Bool { self is :curlew | :drover }
 // ## The model
 
 // `pitch` is a position in the model's list of them.
-data Win { pitch: Size?, beer: OnTap, from: OnTap, recorded_on: Int }
+data Win { pitch: Size?, beer: OnTap, from: OnTap, record: Size, day: Int, recorded_on: Int }
 type Holder = nobody | rival(OnTap) | waiting(Win) | us(pitch: Size?)
 data Point { worth: Int, pitch: Size?, ours: OnTap, theirs: OnTap }
 data Swap { pitch: Size?, ours: OnTap, pushed_out: OnTap, day: Int }
@@ -165,7 +165,8 @@ fn Model.visit(edit self, who: Who, answers: [(Number, Answer)], day: Int) -> Bo
     sights.push(Sight { number, beer, won })
   }
 
-  befores = @follow_moves(sights)
+  var befores = @follow_moves(sights)
+  spare_losses(sights, edit befores)
   for at, sight in sights { @see(sight, befores[at], day, is_visit: true) }
   @records.push(Record { who, is_visit: true })
   true
@@ -188,6 +189,29 @@ fn Model.follow_moves(self, sights: [Sight]) -> List<TapCopy> {
     while moves.first_where(move => move.0 == end) is some((_, to)) { end = to }
     @tap(end)
   })
+}
+
+// A tap isn't lost to the beer that a waiting win replaced, if one of ours is on that win's tap.
+fn spare_losses(sights: [Sight], edit befores: List<TapCopy>) {
+  for lost, sight in sights {
+    :us(by) = copy befores[lost].holder else continue
+    var best: (Size, Win)? = none
+    for at, before in befores {
+      :waiting(win) = before.holder else continue
+      is_newest = if best is some((_, other)) { win.record > other.record } else { true }
+      if win.from == sight.beer and sights[at].beer.is_ours() and is_newest { best = (at, win) }
+    }
+
+    (at, win) = best else continue
+    replaced = befores[lost].beer
+    befores[at].note_gainless(win.pitch, win.beer, replaced, win.day)
+    (befores[at].holder, befores[lost].holder) = (:us(by), :rival(sight.beer))
+
+    // The pitch's upshot goes with the standing.
+    if by is some(pitch) and befores[lost].upshots.swap_remove(pitch) is some(upshot) {
+      befores[at].upshots[pitch] = upshot
+    }
+  }
 }
 
 fn Model.take_back(edit self, who: Who, record: Size) -> Bool {
@@ -230,7 +254,8 @@ fn Model.see(edit self, sight: Sight, before: TapCopy, day: Int, is_visit: Bool)
   match before.holder {
     :nobody => if beer.is_ours() { tap.holder = :us(none) }
     :rival(from) => if beer.is_ours() {
-      tap.holder = :waiting(Win { pitch: won, beer, from, recorded_on: @today })
+      tap.holder =
+        :waiting(Win { pitch: won, beer, from, record: @records.size, day, recorded_on: @today })
       tap.note(won, :waiting)
     }
     :waiting(win) => if not beer.is_ours() {

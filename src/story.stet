@@ -13,7 +13,7 @@ pub type MoveKind =
   | lost     // A rival took a tap of ours.
   | swapped  // One of our beers replaced another.
   | filled   // Our beer went on an empty tap that wasn't a rival's.
-  | moved    // A pitch was won by a beer that had only moved from another tap.
+  | moved    // What looked like a win was only our beer moving from another tap.
 
 pub data Move {
   kind: MoveKind,
@@ -179,11 +179,16 @@ fn judged_move(track: Track, verdicts: [Verdict], at: Size) -> Move? {
   rows = track.rows
   match verdicts[at] {
     :no_change => none
-    :won(from) => Move(:won, rows[at], rows[at], rows[from], rows[at].sighting.pitch_id)
+    :won(from) => if track.exposed.get(at) is some(shown_at) {
+      gainless(rows[at], track.before(shown_at))
+    } else {
+      Move(:won, rows[at], rows[at], rows[from], rows[at].sighting.pitch_id)
+    }
     :counted(win) => {
       :won(from) = verdicts[win] else panic("only a win is counted")
       Move(:counted, rows[at], rows[win], rows[from], rows[win].sighting.pitch_id)
     }
+    :lapsed(win) if track.exposed.has(win) => none
     :lapsed(win) => Move(:lapsed, rows[at], rows[at - 1], rows[at], rows[win].sighting.pitch_id)
     :lost(win) => {
       last_ours =
@@ -198,14 +203,23 @@ fn judged_move(track: Track, verdicts: [Verdict], at: Size) -> Move? {
 fn gainless_move(track: Track, at: Size) -> Move? {
   (row, before) = (track.rows[at], track.before(at))
   if row.look.pouring is not :ours { return none }
-  kind = gainless_kind(row, before)
-  if kind is :moved and row.sighting.pitch_id is none { return none }
-  Move(kind, row, row, before, row.sighting.pitch_id)
+  if row.sighting.beer_id == before.sighting.beer_id and row.sighting.pitch_id is none {
+    return none
+  }
+
+  gainless(row, before)
 }
 
-fn gainless_kind(row: Row, before: Row) -> MoveKind {
-  if row.sighting.beer_id == before.sighting.beer_id { return :moved }
-  if before.look.pouring is :ours { :swapped } else { :filled }
+fn gainless(row: Row, before: Row) -> Move {
+  kind: MoveKind = if row.sighting.beer_id == before.sighting.beer_id {
+    :moved
+  } else if before.look.pouring is :ours {
+    :swapped
+  } else {
+    :filled
+  }
+
+  Move(kind, row, row, before, row.sighting.pitch_id)
 }
 
 // `shown_by` is the row that showed the move, and the other two have its beers.

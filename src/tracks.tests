@@ -1,12 +1,16 @@
 import calls { Seen }
 import test_tabs { css }
 import extra/data_table { Query }
-import server/scenarios
+import server/scenarios { kill, start, wait, write_file }
+import ./account { signed_in }
+import ./corrections { newest_entry, take_back }
 import ./checks
 import ./helpers { Brewery, brewery_with, march }
 import ./main { play }
 import ./pipeline { Upshot }
 import ./pitches { end_pitch, pitch, win }
+import ./policy
+import ./rows { ShortText }
 import ./scoreboard { Period, Scoreboard, Tally }
 import ./taps { TapLabel, relabel_tap, tap_at }
 import ./visits { Finding, find }
@@ -41,6 +45,19 @@ fn return_checks(b: Brewery) -> List<Text> {
 fn upshots(b: Brewery) -> List<Upshot> {
   closed = b.ann.send(Server.pipeline.closed(false, Query {})).rows
   closed.sorted_by(row => row.id[..]).map(row => row.upshot)
+}
+
+// A visit that finds this beer on one tap, and doesn't check the rest.
+fn check_only(b: Brewery, number: Int, beer: ShortText) {
+  shown = b.bo.send(Server.taps.at_pub(b.fleece))
+  findings = shown.map(tap => Finding {
+    tap_id: tap.id,
+    found: if tap.number == number { :changed } else { :unchecked },
+    beer,
+  })
+
+  (seen, today) = (Seen.of(shown.map(tap => tap.state)), b.bo.send(Server.policy.today()))
+  _ = b.bo.send(Server.visits.log(b.fleece, seen, today, findings))
 }
 
 // It's March 29th afterward.
@@ -98,10 +115,12 @@ test "it's a swap if that was one of ours" {
 }
 
 test "a pitch whose beer only moved there is won, and adds to no other figure" with test_tabs {
+  is_recorded_first = each(false, true)
   play(() => {
     var b = brewery_with(["Crown", "Crown"])
     count_anns_win(edit b, 1)
     pitch(b.bo, b.fleece, 2, "Curlew")
+    if is_recorded_first { end_pitch(b.bo, b.fleece, 2, :won) }
     b.pass_days(7)
     expect find(b.bo, b.fleece, ["Crown", "Curlew"]) == (0, 0)
     expect by_rep(b) == ["Ann: net 1, counted 1, pitches 1", "Bo: pitches 1"]
@@ -165,17 +184,116 @@ test "a move that's split between two visits isn't seen" {
   play(() => {
     var b = brewery_with(["Curlew", "Crown"])
     b.pass_days(9)
-    for (at, beer) in [(0, "Crown"), (1, "Curlew")] {
-      shown = b.bo.send(Server.taps.at_pub(b.fleece))
-      findings = [
-        Finding { tap_id: shown[at].id, found: :changed, beer },
-        Finding { tap_id: shown[1 - at].id, found: :unchecked },
-      ]
-      seen = Seen.of(shown.map(tap => tap.state))
-      _ = b.bo.send(Server.visits.log(b.fleece, seen, march(10), findings))
-    }
-
+    check_only(b, 1, "Crown")
+    check_only(b, 2, "Curlew")
     expect by_rep(b) == ["No pitch: net -1, lost 1, waiting 1"]
     expect return_checks(b) == ["tap 2, Curlew for Crown, No pitch, 2027-04-07"]
+  })
+}
+
+// ## A win that turns out to be a swap
+
+// Ann has won tap 1 from Crown, and on March 29th Crown is found in place of our Drover.
+fn exposed_swap() -> Brewery {
+  var b = brewery_with(["Crown", "Drover"])
+  win(b.ann, b.fleece, 1, "Curlew")
+  b.pass_days(28)
+  expect find(b.bo, b.fleece, ["Curlew", "Crown"]) == (0, 0)
+  b
+}
+
+fn expect_only_anns_swap(b: Brewery) {
+  expect by_rep(b) == ["Ann: swaps 1, pitches 1"] and board(b).by_rival.is_empty()
+  expect lines(board(b).by_beer) == ["Curlew: swaps 1, pitches 1", "Drover: pushed out 1"]
+  expect upshots(b) == [:swapped] and return_checks(b).is_empty()
+}
+
+test "a win is a swap if the beer that it replaced pushes out one of ours, and keeps its date" {
+  play(() => {
+    var b = exposed_swap()
+    expect_only_anns_swap(b)
+    b.pass_days(1)
+    expect board(b, :last_30_days).total.swaps == 1
+    b.pass_days(1)
+    expect board(b, :last_30_days).total.swaps == 0
+  })
+}
+
+// This is data/state.1, as a scene left it before beers were followed. The Black Bull has the
+// history above, which then showed as a win for Ann and a loss for "No pitch".
+const book_before_moves: [u8] = embed "book_before_moves.bin"
+
+test "an older book is judged in the same way" {
+  play(() => {
+    kill()
+    wait(24h * 29)
+    write_file("older/state.1", book_before_moves)
+    start(["DATA=older"])
+    (manager, ann, bo) = (signed_in("manager"), signed_in("Ann"), signed_in("Bo"))
+    expect_only_anns_swap(Brewery { manager, ann, bo, fleece: "" })
+  })
+}
+
+test "taking back that visit leaves the win waiting, and another beer or a later visit is a loss" {
+  play(() => {
+    var b = exposed_swap()
+    take_back(b.bo, newest_entry(b.bo, b.fleece))
+    expect return_checks(b) == ["tap 1, Curlew for Crown, Ann, 2027-03-29"]
+    expect by_rep(b) == ["Ann: waiting 1, pitches 1"]
+
+    if each(true, false) {
+      find(b.bo, b.fleece, ["Curlew", "Acorn"])
+    } else {
+      find(b.bo, b.fleece, ["Curlew", "Drover"])
+      b.pass_days(1)
+      find(b.bo, b.fleece, ["Curlew", "Crown"])
+    }
+
+    expect by_rep(b) == ["Ann: net 1, counted 1, pitches 1", "No pitch: net -1, lost 1"]
+  })
+}
+
+test "if several wins fit, the newest is the swap" {
+  play(() => {
+    var b = brewery_with(["Crown", "Crown", "Drover"])
+    win(b.ann, b.fleece, 1, "Curlew")
+    b.pass_days(1)
+    win(b.bo, b.fleece, 2, "Curlew")
+    b.pass_days(28)
+    expect find(b.bo, b.fleece, ["Curlew", "Curlew", "Crown"]) == (1, 0)
+    expect by_rep(b) == ["Ann: net 1, counted 1, pitches 1", "Bo: swaps 1, pitches 1"]
+    expect lines(board(b).by_beer)[1] == "Drover: pushed out 1"
+  })
+}
+
+test "of two wins that one visit found, or two taps that we'd lose, it's the first tap's" {
+  play(() => {
+    b = brewery_with(["Crown", "Crown", "Drover", "Curlew"])
+    pitch(b.ann, b.fleece, 1, "Curlew")
+    pitch(b.bo, b.fleece, 2, "Curlew")
+    find(b.bo, b.fleece, ["Curlew", "Curlew"])
+    (found, expected) =
+      each(("Curlew", [Upshot.swapped, Upshot.waiting]), ("Crown", [Upshot.swapped, Upshot.moved]))
+    expect find(b.bo, b.fleece, ["Curlew", "Curlew", "Crown", found]) == (0, 0)
+    expect upshots(b) == expected
+  })
+}
+
+test "a win only filled an empty tap, if that's what we'd have lost" {
+  play(() => {
+    b = brewery_with(["Crown", "Drover"])
+    find(b.bo, b.fleece, ["Crown", ""])
+    win(b.ann, b.fleece, 1, "Curlew")
+    expect find(b.bo, b.fleece, ["Curlew", "Crown"]) == (0, 0)
+    expect upshots(b) == [:filled] and by_rep(b) == ["Ann: pitches 1"]
+  })
+}
+
+test "a loss stands if the visit didn't check the win's tap" {
+  play(() => {
+    b = brewery_with(["Crown", "Drover"])
+    win(b.ann, b.fleece, 1, "Curlew")
+    check_only(b, 2, "Crown")
+    expect by_rep(b) == ["Ann: waiting 1, pitches 1", "No pitch: net -1, lost 1"]
   })
 }
