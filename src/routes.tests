@@ -5,6 +5,7 @@ import calls { Seen }
 import time { Date }
 import extra/data_table { Query }
 import server/scenarios { TestClient, move_clock }
+import ./counting
 import ./corrections { newest_entry, take_back }
 import ./diary { Entry }
 import ./helpers { Brewery, brewery, march }
@@ -632,13 +633,84 @@ fn figures_in(db: State) -> List<Text> {
   found.sorted()
 }
 
-fn model_after(happenings: [Happening]) -> Model {
+type Opening = nothing | two_wins_at_once | two_wins_in_turn
+
+// Few generated runs would have several wins waiting, and several taps to lose, by themselves.
+fn model_after(opening: Opening, happenings: [Happening]) -> Model {
+  crowns = Happening.visit([:same, :same, :found(:crown), :found(:drover)], 1)
+  first: List<Happening> = match opening {
+    :nothing => []
+    :two_wins_at_once => [
+      crowns,
+      :pitch(3, true),
+      :visit([:found(:curlew), :same, :found(:curlew), :same], 1),
+    ]
+    :two_wins_in_turn => [crowns, :win(3, true), :win(1, false)]
+  }
+
   var model = Model()
-  for happening in happenings { model.play(happening) }
+  for happening in first + happenings { model.play(happening) }
   model
 }
 
 test "the story of a pub agrees with the model" (happenings: List<Happening>) {
-  model = model_after(happenings)
+  model = model_after(each(Opening.all), happenings)
   expect figures_in(model.as_rows()) == model.figures()
+}
+
+test "it agrees on every visit that could come after two wins" {
+  set_time_limit(2m)
+  answers = [Answer.unchecked] + OnTap.all.map(beer => Answer.found(beer))
+  for opening in [Opening.two_wins_at_once, Opening.two_wins_in_turn] {
+    for n in 0..6 * 6 * 6 * 6 {
+      found = [answers[n % 6], answers[n / 6 % 6], answers[n / 36 % 6], answers[n / 216]]
+      model = model_after(opening, [:visit(found, 3)])
+      expect figures_in(model.as_rows()) == model.figures()
+    }
+  }
+}
+
+// This only uses the model to write the rows.
+test "finding the same beers on other taps changes no figure" (
+  happenings: List<Happening>,
+  exchanges: List<(Number, Number)>,
+  days_later: Few,
+) {
+  before = model_after(each(Opening.all), happenings)
+  var found =
+    numbered([:same, :same, :same, :same]).map(((n, _)) => Answer.found(before.tap(n).beer))
+  for (one, other) in exchanges { found.swap(one - 1, other - 1) }
+
+  var moved = copy before, still = copy before
+  moved.play(:visit([found[0], found[1], found[2], found[3]], days_later))
+  still.play(:visit([:same, :same, :same, :same], days_later))
+  expect tallied_moves(moved) == tallied_moves(still)
+}
+
+// All that the scoreboard goes by, apart from the pitches that are won by a move.
+fn tallied_moves(model: Model) -> List<Text> {
+  story.moves_at_pub(model.as_rows(), "pub")
+    .filter(move => move.kind is not :moved)
+    .map(move => {
+      what = "{move.kind.name}, now {move.fate.name}, on {move.day}"
+      described(what, move.pitch_id, move.our_beer_id, move.other_beer_id else "")
+    })
+    .sorted()
+}
+
+test "no pitch counts twice or early, and we gain no more taps than we hold" (
+  happenings: List<Happening>,
+) {
+  model = model_after(each(Opening.all), happenings)
+  moves = story.moves_at_pub(model.as_rows(), "pub")
+  counted = moves.filter(move => move.kind is :counted)
+  for move in counted.filter(it => it.pitch_id is not none) {
+    won = moves.filter(it => it.won_pitch_id() == move.pitch_id)
+    expect won.size == 1 and counted.count(it => it.pitch_id == move.pitch_id) == 1
+    expect counting.days_between(won[0].day, move.day) >= model.wait
+  }
+
+  held = model.bar().count(tap => tap.holder is :us(_))
+  expect counted.size - moves.count(move => move.kind is :lost) <= held
+  expect held <= model.bar().count(tap => tap.beer.is_ours() or tap.beer == :empty)
 }
