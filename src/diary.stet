@@ -7,8 +7,9 @@ import ./beers
 import ./corrections
 import ./rows { Outcome, Pitch, Sighting, Visit }
 import ./state { State }
-import ./story { Move, MoveKind }
+import ./story { MoveKind }
 import ./taps
+import ./tracks { Row, Track }
 
 pub type Happening =
   | tap_added(tap: Int, beer: Text?)
@@ -17,7 +18,29 @@ pub type Happening =
   | visited(taken_back_by: Text?)
 
 // What a record showed about one tap. A beer is none if the tap was empty.
-pub data TapNews { key tap: Int, before: Text?, after: Text?, moves: List<MoveKind> }
+pub data TapNews {
+  key tap: Int,
+  before: Text?,
+  after: Text?,
+  moves: List<MoveKind>,
+  shift: Shift?,
+  exposure: Exposure?,  // The win has this, and so does the tap that we'd have lost.
+}
+
+// Either its beer came from another tap, or it began a chain of moves that ended at one.
+pub type Shift = moved_from(tap: Int) | ended_at(tap: Int, came_off: Text?)
+
+// Why a win turned out not to be one. `ours` is what we had where the rival's beer was found.
+pub data Exposure {
+  won_beer: Text,
+  won_tap: Int,
+  won_on: Date,
+  rival_beer: Text,
+  found_tap: Int,
+  found_on: Date,
+  ours: Text?,
+  kind: MoveKind,
+}
 
 pub data Entry {
   key id: Text,
@@ -34,20 +57,15 @@ pub data Diary { entries: List<Entry>, has_more: Bool }
 export query at_pub(user: User, db: State, pub_id: Text, limit: Size) -> Diary {
   _ = access.venue(db, user, pub_id)
   var entries = List<Entry>(), news = Map<Text, List<TapNews>>()
-  var moves = Map<(Text, Text), List<MoveKind>>()
-  for move in story.moves_at_pub(db, pub_id) {
-    moves.get_or_insert((move.tap_id, move.record_id), []).push(move.kind)
-  }
-
   for tap_id in taps.ids_at(db, pub_id) {
     number = access.tap(db, user, tap_id).number
     entries.push(tap_entry(db, tap_id, number))
     for (id, pitch) in db.pitches.all_with_key(it => it.tap, tap_id).to_list() {
       entries.append(pitch_entries(db, user, id, pitch, number))
     }
-
-    add_news(db, tap_id, number, moves, edit news)
   }
+
+  for track in story.tracks_at(db, pub_id) { add_news(db, track, edit news) }
 
   for (id, visit) in db.visits.all_with_key(it => it.venue, pub_id).to_list() {
     entries.push(visit_entry(db, user, id, visit))
@@ -58,7 +76,10 @@ export query at_pub(user: User, db: State, pub_id: Text, limit: Size) -> Diary {
   entries.reverse()
   has_more = entries.size > limit
   entries.truncate(min(limit, entries.size))
-  for edit entry in entries { entry.news = news.get(entry.id) else [] }
+  for edit entry in entries {
+    entry.news = (news.get(entry.id) else []).sorted_by(it => it.tap)
+  }
+
   Diary { entries, has_more }
 }
 
@@ -67,26 +88,58 @@ fn beer_name(db: State, sighting: Sighting) -> Text? {
 }
 
 // Lists a tap under each record that changed its beer or settled its win.
-fn add_news(
-  db: State,
-  tap_id: Str,
-  number: Int,
-  all_moves: Map<(Text, Text), List<MoveKind>>,
-  edit news: Map<Text, List<TapNews>>,
-) {
-  history = db.sightings.all().under(tap_id).to_list()
-  for at in 1..history.size {
-    ((key, after), (_, before)) = (history[at], history[at - 1])
-    moves = all_moves.get(key) else []
-    if moves.is_empty() and after.beer_id == before.beer_id { continue }
+fn add_news(db: State, track: Track, edit news: Map<Text, List<TapNews>>) {
+  all_moves = story.moves_of(track)
+  var exposures = Map<Size, Exposure>()
+  for win, shown_at in track.exposed {
+    exposures[win] = exposure(db, track, win, shown_at)
+    exposures[shown_at] = exposure(db, track, win, shown_at)
+  }
+
+  for at in 1..track.rows.size {
+    (row, before) = (track.rows[at], track.before(at))
+    moves = all_moves.filter(move => move.record_id == row.id).map(move => move.kind)
+    if moves.is_empty() and row.tap == before.tap and row.has_beer_of(before) { continue }
     item = TapNews {
-      tap: number,
-      before: beer_name(db, before),
-      after: beer_name(db, after),
+      tap: number_of(db, row),
+      before: beer_name(db, previous_on_tap(db, row)),
+      after: beer_name(db, row.sighting),
       moves,
+      shift: shift(db, row, before),
+      exposure: exposures.get(at),
     }
 
-    news.get_or_insert(key.1, []).push(item)
+    news.get_or_insert(row.id, []).push(item)
+  }
+}
+
+fn number_of(db: State, row: Row) -> Int { taps.whereabouts(db, row.tap_id).tap }
+
+fn previous_on_tap(db: State, row: Row) -> Sighting {
+  earlier = db.sightings.all().under(row.tap_id).before((row.tap_id, row.id))
+  copy earlier.reversed().limit(1).values()[0]
+}
+
+fn shift(db: State, row: Row, before: Row) -> Shift? {
+  if row.tap == before.tap { return none }
+  if row.sighting.beer_id is not none and row.has_beer_of(before) {
+    return :moved_from(number_of(db, before))
+  }
+
+  :ended_at(number_of(db, before), beer_name(db, before.sighting))
+}
+
+fn exposure(db: State, track: Track, win: Size, shown_at: Size) -> Exposure {
+  (won, found, held) = (track.rows[win], track.rows[shown_at], track.before(shown_at))
+  Exposure {
+    won_beer: beer_name(db, won.sighting) else panic("a win puts our beer on"),
+    won_tap: number_of(db, won),
+    won_on: won.sighting.day,
+    rival_beer: beer_name(db, found.sighting) else panic("a rival's beer was found"),
+    found_tap: number_of(db, found),
+    found_on: found.sighting.day,
+    ours: beer_name(db, held.sighting),
+    kind: story.gainless_kind(won, held),
   }
 }
 

@@ -1,10 +1,10 @@
 import test_tabs { css }
 import server/scenarios
 import ./beers { add_our_beer, add_rival_beer }
-import ./helpers { brewery }
+import ./helpers { brewery, brewery_with }
 import ./main { play }
 import ./pitches { end_pitch, pitch, win }
-import ./visits { visit }
+import ./visits { find, visit }
 
 test "the diary tells what happened on each tap, newest first" with scenarios, test_tabs {
   play(() => {
@@ -34,6 +34,73 @@ test "the diary tells what happened on each tap, newest first" with scenarios, t
       "Tap 3: Acorn → empty",
       "Tap 4: empty → Merlin Empty tap",
       "Tap 1: Crown → Curlew Won from a rival",
+    ]
+  })
+}
+
+test "the diary shows each move" with scenarios, test_tabs {
+  play(() => {
+    var b = brewery_with(["Crown", "Acorn"])
+    win(b.ann, b.fleece, 1, "Curlew")
+    b.pass_days(9)
+    find(b.bo, b.fleece, ["Acorn", "Curlew"])
+    expect b.ann.open_tab("/pubs/{b.fleece}").texts(css(".diary li:first-child p")) == [
+      "Bo visited",
+      "Tap 1: Curlew → Acorn",
+      "Acorn moved from tap 2.",
+      "Tap 2: Acorn → Curlew",
+      "Curlew moved from tap 1.",
+    ]
+  })
+}
+
+test "it says what finally came off, even if that's nothing" with scenarios, test_tabs {
+  play(() => {
+    var b = brewery()
+    win(b.ann, b.fleece, 1, "Curlew")
+    b.pass_days(28)
+    find(b.bo, b.fleece, ["Drover", "Crown", "", "Curlew"])
+    find(b.bo, b.fleece, ["Curlew", "Drover", "", "Curlew"])
+    tab = b.ann.open_tab("/pubs/{b.fleece}")
+    expect tab.texts(css(".diary li:nth-child(2) p"))[1..] == [
+      "Tap 1: Curlew → Drover",
+      "Drover moved from tap 2.",
+      "Tap 2: Drover → Crown",
+      "Nothing came off, since tap 4 was empty.",
+      "Tap 3: Acorn → empty",
+      "Tap 4: empty → Curlew Counted +1",
+      "Curlew moved from tap 1.",
+    ]
+    expect tab.texts(css(".diary li:first-child p"))[1..] == [
+      "Tap 1: Drover → Curlew Won from a rival",
+      "What finally came off was Crown, from tap 2.",
+      "Tap 2: Crown → Drover",
+      "Drover moved from tap 1.",
+    ]
+  })
+}
+
+test "both the win and the visit say why it became a swap" with scenarios, test_tabs {
+  (held, badge, upshot) = each(
+    ("Drover", "Swap", "was a swap that pushed out Drover"),
+    ("Curlew", "Moved", "only moved our Curlew"),
+    ("", "Empty tap", "only filled an empty tap"),
+  )
+  play(() => {
+    var b = brewery_with(["Crown", "Drover"])
+    find(b.bo, b.fleece, ["Crown", held])
+    win(b.ann, b.fleece, 1, "Curlew")
+    b.pass_days(28)
+    find(b.bo, b.fleece, ["Curlew", "Crown"])
+    why = "Curlew replaced Crown on tap 1 on Mar 1, but Crown was found on tap 2 on Mar 29. "
+      + "So that win {upshot}, and nothing was lost."
+    expect b.ann.open_tab("/pubs/{b.fleece}").texts(css(".diary p"))[..6] == [
+      "Bo visited",
+      "Tap 2: {if held == "" { "empty" } else { held }} → Crown",
+      why,
+      "Ann got Curlew on tap 1",
+      "Tap 1: Crown → Curlew {badge}",
+      why,
     ]
   })
 }

@@ -203,23 +203,17 @@ fn judged_move(track: Track, verdicts: [Verdict], at: Size) -> Move? {
 fn gainless_move(track: Track, at: Size) -> Move? {
   (row, before) = (track.rows[at], track.before(at))
   if row.look.pouring is not :ours { return none }
-  if row.sighting.beer_id == before.sighting.beer_id and row.sighting.pitch_id is none {
-    return none
-  }
-
+  if row.has_beer_of(before) and row.sighting.pitch_id is none { return none }
   gainless(row, before)
 }
 
 fn gainless(row: Row, before: Row) -> Move {
-  kind: MoveKind = if row.sighting.beer_id == before.sighting.beer_id {
-    :moved
-  } else if before.look.pouring is :ours {
-    :swapped
-  } else {
-    :filled
-  }
+  Move(gainless_kind(row, before), row, row, before, row.sighting.pitch_id)
+}
 
-  Move(kind, row, row, before, row.sighting.pitch_id)
+pub fn gainless_kind(row: Row, before: Row) -> MoveKind {
+  if row.has_beer_of(before) { return :moved }
+  if before.look.pouring is :ours { :swapped } else { :filled }
 }
 
 // `shown_by` is the row that showed the move, and the other two have its beers.

@@ -7,6 +7,8 @@ import ./rows { Sighting }
 // A saved sighting. `tap` is its tap's position among the pub's, in the order they were added.
 pub data Row { tap: Size, tap_id: Text, id: Text, sighting: Sighting, look: Look }
 
+pub fn Row.has_beer_of(self, other: Row) -> Bool { @sighting.beer_id == other.sighting.beer_id }
+
 pub type Track {
   pub readonly rows: List<Row> = [],  // oldest first
   pub readonly looks: List<Look> = [],

@@ -7,6 +7,7 @@
 .diary p { margin: 0 }
 .headline { font-weight: 600 }
 .news { display: flex; flex-wrap: wrap; align-items: center; gap: 0.2rem 0.5rem }
+.why { padding-inline-start: 0.9rem; color: var(--muted-foreground); font-size: 0.85rem }
 .struck p { color: var(--muted-foreground); text-decoration: line-through }
 
 @media (width < 40rem) {

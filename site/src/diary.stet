@@ -4,7 +4,7 @@ import icons { Icon }
 import time { Date }
 import widgets/dialog
 import ../../src/corrections
-import ../../src/diary { Entry, Happening, TapNews }
+import ../../src/diary { Entry, Exposure, Happening, Shift, TapNews }
 import ./words { MoveBadge, short_date }
 
 const entries_at_a_time = 15
@@ -36,7 +36,7 @@ view DiaryEntry(entry: Entry, today: Date) {
     <span class="mark"><HappeningIcon what={entry.what}/></span>
     <div>
       <p class="headline">{headline(entry)}</p>
-      for news in entry.news { <NewsLine news={news}/> }
+      for news in entry.news { <NewsLine news={news} today={today}/> }
       if not entry.note.is_blank() { <p class="note muted">{entry.note}</p> }
       if entry.what is :visited(some(name)) { <small class="muted">"Taken back by {name}"</small> }
     </div>
@@ -94,7 +94,7 @@ view HappeningIcon(what: Happening) {
   }
 }
 
-view NewsLine(news: TapNews) {
+view NewsLine(news: TapNews, today: Date) {
   (before, after) = (news.before else "empty", news.after else "empty")
 
   <p class="news">
@@ -107,4 +107,26 @@ view NewsLine(news: TapNews) {
     </span>
     for kind in news.moves { <MoveBadge kind={kind}/> }
   </p>
+  if news.shift is some(shift) { <p class="why">{shift_text(shift, after)}</p> }
+  if news.exposure is some(exposure) { <p class="why">{exposure_text(exposure, today)}</p> }
+}
+
+fn shift_text(shift: Shift, beer: Str) -> Text {
+  match shift {
+    :moved_from(tap) => "{beer} moved from tap {tap}."
+    :ended_at(tap, some(came_off)) => "What finally came off was {came_off}, from tap {tap}."
+    :ended_at(tap, none) => "Nothing came off, since tap {tap} was empty."
+  }
+}
+
+fn exposure_text(it: Exposure, today: Date) -> Text {
+  upshot: Text = match (it.kind, it.ours) {
+    (:moved, _) => "only moved our {it.won_beer}"
+    (_, some(ours)) => "was a swap that pushed out {ours}"
+    (_, none) => "only filled an empty tap"
+  }
+
+  "{it.won_beer} replaced {it.rival_beer} on tap {it.won_tap} on {short_date(it.won_on, today)}, but "
+    + "{it.rival_beer} was found on tap {it.found_tap} on {short_date(it.found_on, today)}. "
+    + "So that win {upshot}, and nothing was lost."
 }
