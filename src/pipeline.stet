@@ -10,7 +10,7 @@ import ./counting
 import ./pitches { ShownPitch }
 import ./rows { Ending, Pitch }
 import ./state { State }
-import ./story { MoveKind }
+import ./story { Move, MoveKind }
 import ./taps { Whereabouts }
 
 pub data OpenPitch {
@@ -67,17 +67,16 @@ pub data ClosedPitch {
 pub ClosedPitch is fields.Fields
 
 export query closed(user: User, db: State, mine: Bool, query: Query) -> ServerPage<ClosedPitch> {
-  (fates, words, upshots) =
-    (fates_by_pitch(db), query.search_words(), query.filter_values("upshot"))
+  (wins, words, upshots) = (moves_by_pitch(db), query.search_words(), query.filter_values("upshot"))
   var found = List<ClosedPitch>()
   for (id, pitch) in db.pitches.all().to_list() {
     ending = pitch.ending else continue
-    upshot = upshot_of(ending, fates.get(id))
+    upshot = upshot_of(ending, wins.get(id)?.fate)
     if (mine and pitch.rep_id != user.id) or not (upshots.is_empty() or upshots.has(upshot.name)) {
       continue
     }
 
-    row = listed(db, user, id, pitch, ending, upshot)
+    row = listed(db, user, id, pitch, ending, upshot, against_id(ending, wins.get(id)))
     if words.all(word => text_search.contains(row.searched_text(), word)) { found.push(row) }
   }
 
@@ -103,12 +102,13 @@ fn listed(
   pitch: Pitch,
   ending: Ending,
   upshot: Upshot,
+  against: Text?,
 ) -> ClosedPitch {
   ClosedPitch {
     id,
     at: taps.whereabouts(db, pitch.tap_id),
     beer: beers.shown(db, pitch.beer_id).name,
-    against: ending.against_id.map(beer_id => beers.shown(db, beer_id).name) else "Empty",
+    against: against.map(beer_id => beers.shown(db, beer_id).name) else "Empty",
     rep: account.name_of(db, pitch.rep_id),
     day: ending.day,
     upshot,
@@ -117,13 +117,25 @@ fn listed(
   }
 }
 
-fn fates_by_pitch(db: State) -> Map<Text, MoveKind> {
-  var fates = Map<Text, MoveKind>()
-  for move in story.all_moves(db) {
-    if move.won_pitch_id() is some(id) { fates[id] = move.fate }
+fn moves_by_pitch(db: State) -> Map<Text, Move> {
+  var moves = Map<Text, Move>()
+  for move in take story.all_moves(db) {
+    if move.won_pitch_id() is some(id) { moves[id] = move }
   }
 
-  fates
+  moves
+}
+
+// What finally came off for a won pitch. One that changed nothing has what was on its own tap.
+fn against_id(ending: Ending, won_by: Move?) -> Text? {
+  move = won_by else return ending.against_id
+  if move.kind is :moved {
+    ending.against_id
+  } else if move.had_gap {
+    none
+  } else {
+    move.other_beer_id
+  }
 }
 
 fn upshot_of(ending: Ending, fate: MoveKind?) -> Upshot {

@@ -1,8 +1,9 @@
 import test_tabs { css }
 import server/scenarios
-import ./helpers { brewery, busy_spring }
+import ./helpers { brewery, brewery_with, busy_spring }
 import ./main { play }
-import ./pitches { pitch }
+import ./pitches { pitch, win }
+import ./visits { find }
 
 with scenarios
 
@@ -48,5 +49,25 @@ test "each closed pitch says what came of it, and they can be narrowed down" wit
 
     tab.visit("/pitches?filter=upshot:counted&search=fleece&sort=beer")
     expect tab.texts(css("tbody td:nth-child(2)")) == ["Curlew v. Crown", "Drover v. Acorn"]
+  })
+}
+
+test "a won pitch is shown against what finally came off" with test_tabs {
+  play(() => {
+    b = brewery_with(["Crown", "Drover", "Acorn", "Crown"])
+    pitch(b.ann, b.fleece, 1, "Curlew")
+    find(b.bo, b.fleece, ["Curlew", "Crown", "Drover"])
+    win(b.ann, b.fleece, 4, "Curlew")
+    find(b.bo, b.fleece, ["Curlew", "Crown", "Crown", "Curlew"])
+    pitch(b.ann, b.fleece, 2, "Curlew")
+    find(b.bo, b.fleece, ["Crown", "Curlew", ""])
+    win(b.ann, b.fleece, 3, "Drover")
+
+    expect b.ann.open_tab("/pitches").texts(css("tbody tr")) == [
+      "The Fleece tap 3 Drover v. Empty Ann Mar 1 Waiting",
+      "The Fleece tap 2 Curlew v. Crown Ann Mar 1 Moved",
+      "The Fleece tap 4 Curlew v. Drover Ann Mar 1 Swap",
+      "The Fleece tap 1 Curlew v. Acorn Ann Mar 1 Waiting",
+    ]
   })
 }

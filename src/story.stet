@@ -25,6 +25,7 @@ pub data Move {
   our_beer_id: Text,
   other_beer_id: Text?,  // what ours replaced, or what has replaced it
   pitch_id: Text?,       // the pitch that made it, or that made the win that it settles
+  had_gap: Bool = false,  // Nothing came off for this win, whose rival's beer had already gone.
 }
 
 // The pitch that was won by this very move, if there was one.
@@ -182,7 +183,8 @@ fn judged_move(track: Track, verdicts: [Verdict], at: Size) -> Move? {
     :won(from) => if track.exposed.get(at) is some(shown_at) {
       gainless(rows[at], track.before(shown_at))
     } else {
-      Move(:won, rows[at], rows[at], rows[from], rows[at].sighting.pitch_id)
+      win = Move(:won, rows[at], rows[at], rows[from], rows[at].sighting.pitch_id)
+      Move { ..win, had_gap: from < at - 1 }
     }
     :counted(win) => {
       :won(from) = verdicts[win] else panic("only a win is counted")
