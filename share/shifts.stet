@@ -1,4 +1,5 @@
 // Which beers a visit has found on other taps. The visit form and the server have to agree on this.
+import time { Date }
 
 // A tap that a visit checked. Each beer is an id, or none if the tap is empty.
 pub data Checked { before: Text?, after: Text?, wins_pitch: Bool = false }
@@ -28,3 +29,7 @@ pub fn destinations(taps: [Checked]) -> List<Size?> {
 
   found
 }
+
+// A visit doesn't win a pitch if it came before that was opened. One that's dated today didn't, even
+// if the date has gone back since.
+pub fn came_first(visit: Date, opened: Date, today: Date) -> Bool { visit < opened and visit < today }

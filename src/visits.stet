@@ -3,6 +3,7 @@
 import calls { Seen }
 import time { Date }
 import server/backend { Tx, User }
+import ../share/shifts
 import ./access
 import ./beers { TypedBeer }
 import ./pitches
@@ -155,10 +156,9 @@ fn beer_found(edit db: State, edit tx: Tx, finding: Finding, before: Text?) -> T
 }
 
 // Finding the pitched beer on the tap wins the pitch, whoever finds it, unless the beer came first.
-// A visit that's dated today didn't, even if the date has gone back since the pitch was opened.
 fn pitch_won(db: State, tap_id: Str, beer_id: Text?, blank: Sighting) -> Text? {
   (id, pitch) = try pitches.open_for(db, tap_id)
-  came_first = blank.day < pitch.opened and blank.day < blank.recorded_on
+  came_first = shifts.came_first(blank.day, pitch.opened, blank.recorded_on)
   if beer_id == pitch.beer_id and not came_first { id } else { none }
 }
 

@@ -1,15 +1,15 @@
 import calls { ExportCall }
 import tasks
-import test_tabs { css }
+import test_tabs { BrowserTab, css }
 import server/scenarios { TestClient, becomes_true, kill, move_clock, start }
 import ./beers { beer_id, set_brewer }
 import ./corrections { newest_entry, take_back }
-import ./helpers { Brewery, brewery, march }
+import ./helpers { Brewery, brewery, brewery_with, march }
 import ./main { play }
 import ./pitches { end_pitch, pitch, win }
 import ./policy { set_wait }
 import ./pubs { add_pub }
-import ./taps { add_tap, tap_at }
+import ./taps { TapLabel, add_tap, relabel_tap, tap_at }
 import ./diary
 import ./scoreboard
 
@@ -521,5 +521,79 @@ test "a visit isn't offered again if its reply is lost and the page is reloaded"
     scenarios.wait(10s)
     expect newest_entry(b.bo, b.fleece).note == "Busy tonight"
     expect tab.value("Notes for the team") == ""
+  })
+}
+
+// ## The moves that the form shows
+
+fn answer(tab: BrowserTab, number: Int, beer: Str) {
+  tab.click("Tap {number}: New beer")
+  tab.type("What's on tap {number} now?", beer)
+  tab.press("escape")
+}
+
+fn moves_shown(tab: BrowserTab) -> List<Text> { tab.texts(css(".moves li")) }
+
+test "the form says which beers have moved as it's filled in, even with no signal" with test_tabs {
+  play(() => {
+    b = brewery_with(["Crown", "Drover", "Acorn"])
+    pitch(b.ann, b.fleece, 1, "Curlew")
+    tab = b.bo.open_tab("/pubs/{b.fleece}/visit")
+    tab.set_network(:offline)
+    answer(tab, 2, "crown")
+    expect moves_shown(tab).is_empty()
+    answer(tab, 1, "Curlew")
+    answer(tab, 3, "Drover")
+    expect moves_shown(tab)
+      == ["Crown has moved from tap 1 to tap 2.", "Drover has moved from tap 2 to tap 3."]
+
+    tab.click("Tap 1: Not checked")
+    expect moves_shown(tab) == ["Drover has moved from tap 2 to tap 3."]
+    tab.click("Tap 1: Empty")
+    expect moves_shown(tab).size == 2
+
+    answer(tab, 1, "Curlew")
+    tab.set_network(:ok)
+    tab.click("Save visit")
+    expect becomes_true(
+      1m,
+      () => tab.texts(css(".why")) == [
+        "What finally came off was Acorn, from tap 3.",
+        "Crown moved from tap 1.",
+        "Drover moved from tap 2.",
+      ],
+    )
+  })
+}
+
+test "it pairs taps as the book will, by when they were added and whose pitch is won"
+    with test_tabs {
+  (day, to) = each(("2027-03-02", 3), ("2027-03-01", 9))
+  play(() => {
+    var b = brewery_with(["Curlew", "Crown", "Acorn"])
+    relabel_tap(b.ann, b.fleece, 2, TapLabel { number: 9 })
+    b.pass_days(1)
+    pitch(b.ann, b.fleece, 9, "Curlew")
+    tab = b.bo.open_tab("/pubs/{b.fleece}/visit")
+    tab.click("Tap 1: Empty")
+    for number in [3, 9] { answer(tab, number, "Curlew") }
+    tab.type("Date of the visit", day)
+    expect moves_shown(tab) == ["Curlew has moved from tap 1 to tap {to}."]
+
+    tab.click("Save visit")
+    news = newest_entry(b.bo, b.fleece).news
+    expect news.filter(it => it.shift == :moved_from(1)).map(it => it.tap) == [to]
+  })
+}
+
+test "an answer that has to be given again shows no move" with test_tabs {
+  play(() => {
+    b = brewery()
+    tab = b.bo.open_tab("/pubs/{b.fleece}/visit")
+    tab.click("Tap 1: Empty")
+    answer(tab, 2, "Crown")
+    expect moves_shown(tab).size == 1
+    win(b.ann, b.fleece, 2, "Curlew")
+    expect becomes_true(15s, () => moves_shown(tab).is_empty())
   })
 }

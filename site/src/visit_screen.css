@@ -16,6 +16,8 @@
 .asked strong { font: 600 1.15rem / 1.3 var(--font-heading) }
 .asked small { flex-basis: 100%; color: var(--muted-foreground) }
 .new-beer { grid-column: 2 / -1; display: grid; grid-template-columns: repeat(auto-fit, minmax(14rem, 1fr)); gap: 0.75rem }
+.moves { display: grid; gap: 0.2rem; margin: 1.25rem 0 0; list-style: none; overflow-wrap: anywhere }
+.moves li { margin: 0 }
 
 /* The radio buttons are drawn as a row of buttons, which are easier to hit with one thumb. */
 .answers { display: flex; flex-flow: row wrap; justify-content: end; gap: 0.3rem; width: 25rem; margin: 0 }

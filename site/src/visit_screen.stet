@@ -7,7 +7,9 @@ import router
 import time { Date }
 import widgets/dialog
 import widgets/toasts
-import ../../src/beers { TypedBeer }
+import ../../share/names { name_key }
+import ../../share/shifts { Checked }
+import ../../src/beers { ShownBeer, TypedBeer }
 import ../../src/policy
 import ../../src/pubs
 import ../../src/rows { Note }
@@ -62,6 +64,7 @@ view VisitScreen(id: Text) at "/pubs/{id}/visit" in Shell {
     for tap in @at_pub {
       <TapQuestion tap={tap} today={@today} answers={edit @draft.taps}/>
     }
+    <MovesNotice at_pub={@at_pub} answers={@draft.taps} day={@draft.day.value() else @today} today={@today}/>
     <div class="visit-notes">
       <Field label="Date of the visit" type="date" value={edit @draft.day} required/>
       <label>"Notes for the team" <textarea value={edit @draft.note}></textarea></label>
@@ -168,6 +171,67 @@ view TapQuestion(tap: ShownTap, today: Date, edit answers: Draft<List<Answer>>) 
       </div>
     }
   </div>
+}
+
+// The page works this out itself, so that it still does with no signal.
+view MovesNotice(at_pub: List<ShownTap>, answers: Draft<List<Answer>>, day: Date, today: Date) {
+  live known = Server.beers.list()
+  live by_name = beers_by_name(@known else [])
+  live moves = moves_found(at_pub, answers, @by_name, day, today)
+
+  <div role="status">
+    if not @moves.is_empty() {
+      <ul class="alert moves">
+        for move in @moves { <li>{move}</li> }
+      </ul>
+    }
+  </div>
+}
+
+// By `name_key`. If an older book has two of one name, typing it gives the first.
+fn beers_by_name(known: [ShownBeer]) -> Map<Text, ShownBeer> {
+  var found = Map<Text, ShownBeer>()
+  for beer in reverse known { found[name_key(beer.name)] = beer }
+  found
+}
+
+fn moves_found(
+  at_pub: [ShownTap],
+  answers: Draft<List<Answer>>,
+  beers: Map<Text, ShownBeer>,
+  day: Date,
+  today: Date,
+) -> List<Text> {
+  // Ids sort by when the taps were added.
+  taps = at_pub.sorted_by(tap => tap.id[..])
+  destinations = shifts.destinations(taps.map(tap => {
+    beer = beer_answered(tap, answers, beers)
+    wins_pitch = tap.pitch is some(pitch)
+      and beer?.name == pitch.beer
+      and not shifts.came_first(day, pitch.opened, today)
+    Checked { before: tap.state.beer_id, after: beer?.id, wins_pitch }
+  }))
+
+  var moves = List<(Int, Text)>()
+  for at, tap in taps {
+    if destinations[at] is some(to) and tap.beer is some(beer) {
+      moves.push((tap.number, "{beer.name} has moved from tap {tap.number} to tap {taps[to].number}."))
+    }
+  }
+
+  moves.sorted().map(move => copy move.1)
+}
+
+// A beer that's new to the book can't have moved, so it's none, like an empty tap.
+fn beer_answered(tap: ShownTap, answers: Draft<List<Answer>>, beers: Map<Text, ShownBeer>) -> ShownBeer? {
+  at = answers.find_where(it => it.tap_id.text() == tap.id) else return tap.beer
+  if answers[at].beer_id.text() != (tap.state.beer_id else "") { return tap.beer }
+  name = answers[at].typed.beer.text()
+  match answers[at].found.value() {
+    some(:empty) => none
+    some(:changed) if not name.is_blank() => beers.get(name_key(name))
+    else => tap.beer
+  }
 }
 
 table answer(found: Found) -> Str {
