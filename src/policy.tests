@@ -1,4 +1,4 @@
-import test_tabs
+import test_tabs { css }
 import server/scenarios { TestClient, kill, move_clock, start, wait }
 import ./account { signed_in }
 import ./corrections { newest_entry }
@@ -114,5 +114,16 @@ test "a visit that finds the pitched beer today wins the pitch, though the clock
     expect b.ann.send(Server.pipeline.open()).map(it => it.days_open) == [0]
     visit(b.bo, b.fleece, [(1, "Curlew")])
     expect b.ann.send(Server.checks.list()).map(check => check.rep else "No pitch") == ["Ann"]
+  })
+}
+
+test "What counts explains how beers are followed" with test_tabs {
+  play(() => {
+    tab = brewery().ann.open_tab("/rules")
+    expect tab.texts(css(".rules strong"))[4..] == [
+      "The book follows beers that move.",
+      "What matters is what finally came off.",
+      "A win can turn out to be a swap.",
+    ]
   })
 }

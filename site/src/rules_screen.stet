@@ -30,6 +30,28 @@ view RulesScreen() at "/rules" in Shell {
         <strong>"Losses come off the total."</strong>
         "A tap of ours that goes to a rival is one less. A win that never counted costs nothing."
       </li>
+      <li>
+        <strong>"The book follows beers that move."</strong>
+        <span>
+          "If one visit finds that a beer has left one tap and is newly on another, it has moved, "
+          "and its win, its wait and its return check go with it. A pitch for the tap that it "
+          "moved to is “Moved”, which is a pitch won and nothing more."
+        </span>
+      </li>
+      <li>
+        <strong>"What matters is what finally came off."</strong>
+        <span>
+          "If our beer pushes a rival's along, and that pushes out one of ours, it's a swap. So "
+          "check every tap on the same visit, since a move that's split between two isn't seen."
+        </span>
+      </li>
+      <li>
+        <strong>"A win can turn out to be a swap."</strong>
+        <span>
+          "If the beer that it replaced is found on a tap of ours while the win is still on and "
+          "waiting, nothing is lost and the win never counts. It's judged as if it had gone on that tap."
+        </span>
+      </li>
     </ol>
     if @me.is_manager { <PolicyForm current={@current}/> }
   </div>
