@@ -10,6 +10,7 @@ from concurrent.futures import ThreadPoolExecutor
 
 PUBS = 300
 TAPS = 8
+MOST_TAPS = 999
 VISITS = 75  # to each pub, which is about three years of them
 PORT = int(os.environ["PORT"])
 LOGIN = {"email": "manager@example.com", "password": "a-long-password"}
@@ -35,7 +36,7 @@ class Client:
 
 
 def fill_pub(cookie, number, our_beer, today):
-    """Tap 1 is won from a rival, tap 2 is lost to one, and the rest stay a rival's."""
+    """Tap 1 is won from a rival, tap 2 is lost to one, and every third visit finds them all moved."""
     rep = Client(cookie)
     pub = rep.call("pubs/add", typed={"name": f"Pub {number}", "town": f"Town {number % 20}"})
     for tap in range(1, TAPS + 1):
@@ -52,10 +53,42 @@ def fill_pub(cookie, number, our_beer, today):
     rep.call("pitches/open", tap=taps()[0]["state"], beer_id=our_beer)
     rep.call("pitches/decide", seen=taps()[0]["pitch"]["state"], outcome="won")
     shown = taps()
-    for _ in range(VISITS):
-        visit(shown, [{"tap_id": tap["id"], "found": "same"} for tap in shown])
     visit(shown, [{"tap_id": shown[1]["id"], "found": "changed", "beer": "Crown", "brewery": "Oak"}])
+    shown = taps()
+    for count in range(VISITS):
+        if count % 3 == 0:
+            visit(shown, moved_along(shown))
+            shown = taps()
+        else:
+            visit(shown, [{"tap_id": tap["id"], "found": "same"} for tap in shown])
+    rep.call("pitches/open", tap=shown[0]["state"], beer_id=our_beer)
     return pub
+
+
+def moved_along(shown):
+    return [
+        {"tap_id": tap["id"], "found": "changed", "beer": shown[at - 1]["beer"]["name"]}
+        for at, tap in enumerate(shown)
+    ]
+
+
+def check_longest_bar(rep, our_beer):
+    """A pub has as many taps as it can, each with an open pitch, and all of its beers move."""
+    pub = rep.call("pubs/add", typed={"name": "The Long Bar", "town": "Otley"})
+    for tap in range(1, MOST_TAPS + 1):
+        rep.call("taps/add", pub_id=pub, number=tap, pouring={"beer": f"Beer {tap}", "brewery": "Oak"})
+    for tap in rep.call("taps/at_pub", pub_id=pub):
+        rep.call("pitches/open", tap=tap["state"], beer_id=our_beer)
+
+    shown = timed(rep, "taps/at_pub", pub_id=pub)
+    findings = moved_along(shown)
+    findings[0]["beer"] = "Curlew"
+    seen = [tap["state"] for tap in shown]
+    timed(rep, "visits/log", pub_id=pub, seen=seen, day=rep.call("policy/today"), findings=findings)
+    assert len(timed(rep, "diary/at_pub", pub_id=pub, limit=15)["entries"][0]["news"]) == MOST_TAPS
+    assert len(timed(rep, "pipeline/open")) == PUBS + MOST_TAPS - 1
+    won = [check for check in rep.call("checks/list") if check["at"]["pub_id"] == pub]
+    assert [check["replaced"] for check in won] == [f"Beer {MOST_TAPS}"], won
 
 
 def timed(client, export, **arguments):
@@ -79,11 +112,14 @@ def check_big_book():
     manager = Client(manager.cookie)
     total = timed(manager, "scoreboard/figures", period="all_time")["total"]
     assert (total["net"], total["counted"], total["waiting"]) == (-PUBS, 0, PUBS), total
-    assert len(timed(manager, "checks/list")) == PUBS
+    assert [check["at"]["tap"] for check in timed(manager, "checks/list")] == [2] * PUBS
     assert timed(manager, "checks/due_count") == 0
     assert len(timed(manager, "pubs/list")) == PUBS
     assert timed(manager, "pipeline/closed", mine=False, query={})["total"] == PUBS
     assert len(timed(manager, "diary/at_pub", pub_id=pubs[0], limit=15)["entries"]) == 15
+    assert len(timed(manager, "pipeline/open")) == PUBS
+    assert len(timed(manager, "taps/at_pub", pub_id=pubs[0])) == TAPS
+    check_longest_bar(manager, our_beer)
 
 
 settings = {"ADMIN_EMAIL": LOGIN["email"], "ADMIN_PASSWORD": LOGIN["password"], "DATA": "data"}
