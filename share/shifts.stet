@@ -30,6 +30,8 @@ pub fn destinations(taps: [Checked]) -> List<Size?> {
   found
 }
 
-// A visit doesn't win a pitch if it came before that was opened. One that's dated today didn't, even
-// if the date has gone back since.
-pub fn came_first(visit: Date, opened: Date, today: Date) -> Bool { visit < opened and visit < today }
+// A visit doesn't win a pitch if it came before that was opened. One that's dated today didn't,
+// even if the date has gone back since.
+pub fn came_first(visit: Date, opened: Date, today: Date) -> Bool {
+  visit < opened and visit < today
+}

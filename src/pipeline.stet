@@ -25,16 +25,10 @@ pub data OpenPitch {
 export query open(user: User, db: State, now: Now) -> List<OpenPitch> {
   today = db.settings.today(now)
   found = db.pitches.all_by(it => it.open).to_list()
-  pub_ids = Set.of(found.map(((_, pitch)) => taps.whereabouts(db, pitch.tap_id).pub_id))
-  stakes = story.stakes_at(db, pub_ids)
+  stakes = story.stakes_for(db, found.map(((_, pitch)) => copy pitch.tap_id))
   found.sorted_by(((id, _)) => id[..]).map(((id, pitch)) => OpenPitch {
     id,
-    pitch: pitches.shown(
-      db,
-      user,
-      id,
-      stakes.get(pitch.tap_id) else panic("its pub has been read"),
-    ),
+    pitch: pitches.shown(db, user, id, stakes.get(pitch.tap_id) else panic("it was asked for")),
     at: taps.whereabouts(db, pitch.tap_id),
     is_mine: pitch.rep_id == user.id,
     days_open: max(0, counting.days_between(pitch.opened, today)),  // The date can go back.

@@ -22,7 +22,7 @@ pub fn hidden_terms_change_nothing(
   asked_id: Text,
   id: Text,
   other: Terms,
-  pub_ids: Set<Text>,
+  tap_ids: [Text],
   stakes: Stakes,
 ) -> ProofOnly<Bool> fails nothing {
   claim result
@@ -34,13 +34,13 @@ pub fn hidden_terms_change_nothing(
   before = (
     pitches.terms_of(db, user, asked_id),
     outcome_of(db, user, asked_id, stakes),
-    story.stakes_at(db, pub_ids),
+    story.stakes_for(db, tap_ids),
   )
   db.terms.put(id, Private(owner, other))
   after = (
     pitches.terms_of(db, user, asked_id),
     outcome_of(db, user, asked_id, stakes),
-    story.stakes_at(db, pub_ids),
+    story.stakes_for(db, tap_ids),
   )
   proof_only(identical(before, after))
 }

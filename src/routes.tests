@@ -455,7 +455,12 @@ fn Game.compare(self) {
   expect board.total.waiting == due.size
   expect listed.sorted() == due.sorted()
 
-  expect @b.bo.send(Server.pipeline.open()).all(it => it.days_open >= 0)
+  for it in @b.bo.send(Server.pipeline.open()) {
+    tap = taps[it.at.tap - 1]
+    expect it.days_open >= 0
+    expect it.pitch.stakes
+      == if tap.holder is :rival(_) { :gain } else if tap.beer == :empty { :fill } else { :swap }
+  }
 
   var upshots = List<Upshot>()
   for at, it in @model.pitches {

@@ -4,6 +4,7 @@ import time { Date }
 import ./counting { Look, Pouring, Verdict }
 import ./rows { Sighting }
 import ./state { State }
+import ./taps
 import ./tracks { Row, Track }
 
 pub type MoveKind =
@@ -23,8 +24,8 @@ pub data Move {
   day: Date,
   recorded_on: Date,
   our_beer_id: Text,
-  other_beer_id: Text?,  // what ours replaced, or what has replaced it
-  pitch_id: Text?,       // the pitch that made it, or that made the win that it settles
+  other_beer_id: Text?,   // what ours replaced, or what has replaced it
+  pitch_id: Text?,        // the pitch that made it, or that made the win that it settles
   had_gap: Bool = false,  // Nothing came off for this win, whose rival's beer had already gone.
 }
 
@@ -70,17 +71,28 @@ fn history(db: State, tap: Size, tap_id: Str) -> List<Row> {
     }
 
     sighting = saved.value()
-    look = Look {
-      pouring: pouring(db, sighting.beer_id),
-      day: sighting.day,
-      recorded_on: sighting.recorded_on,
-      waiting_days: sighting.waiting_days.map(days => Int(days)),
+
+    // Most sightings show the same beer as the last, which saves looking it up.
+    poured_now = if rows.last() is some(last) and last.sighting.beer_id == sighting.beer_id {
+      last.look.pouring
+    } else {
+      pouring(db, sighting.beer_id)
     }
 
+    look = look_at(sighting, poured_now)
     rows.push(Row { tap, tap_id, id: saved.key().1, sighting, look })
   }
 
   rows
+}
+
+fn look_at(sighting: Sighting, poured_now: Pouring) -> Look {
+  Look {
+    pouring: poured_now,
+    day: sighting.day,
+    recorded_on: sighting.recorded_on,
+    waiting_days: sighting.waiting_days.map(days => Int(days)),
+  }
 }
 
 // The track that each of a pub's taps has now, in the order in which the taps were added.
@@ -240,8 +252,7 @@ pub fn standing(moves: [Move]) -> Move? {
 
 // This asks how a win would be judged, so that the warning on a pitch can't disagree with its
 // result.
-pub fn stakes(track: Track) -> Stakes {
-  looks = track.looks
+pub fn stakes(looks: [Look]) -> Stakes {
   latest = looks.last() else panic("a tap is added with its first sighting")
   if_won =
     counting.judge(looks + [Look { pouring: :ours, day: latest.day, recorded_on: latest.day }])
@@ -254,11 +265,18 @@ pub fn stakes(track: Track) -> Stakes {
   }
 }
 
-// The stakes for every tap of these pubs, by its id.
-pub fn stakes_at(db: State, pub_ids: Set<Text>) -> Map<Text, Stakes> {
+// By tap id. Only an empty tap's stakes depend on its past, so only then is its whole pub read.
+pub fn stakes_for(db: State, tap_ids: [Text]) -> Map<Text, Stakes> {
   var by_tap = Map<Text, Stakes>()
-  for pub_id in pub_ids {
-    for track in tracks_at(db, pub_id) { by_tap[track.tap_id()] = stakes(track) }
+  for tap_id in tap_ids {
+    (_, latest) = taps.latest(db, tap_id)
+    if latest.beer_id is not none {
+      by_tap[tap_id] = stakes([look_at(latest, pouring(db, latest.beer_id))])
+    } else if not by_tap.has(tap_id) {
+      for track in tracks_at(db, taps.whereabouts(db, tap_id).pub_id) {
+        by_tap[track.tap_id()] = stakes(track.looks)
+      }
+    }
   }
 
   by_tap

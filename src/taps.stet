@@ -71,7 +71,7 @@ fn progress_of(db: State, track: Track) -> WinProgress {
 }
 
 fn shown(db: State, user: User, track: Track) -> ShownTap {
-  (id, stakes) = (track.tap_id(), story.stakes(track))
+  (id, stakes) = (track.tap_id(), story.stakes(track.looks))
   tap = access.tap(db, user, id)
   state = state_of(db, id)
   ShownTap {

@@ -64,7 +64,12 @@ view VisitScreen(id: Text) at "/pubs/{id}/visit" in Shell {
     for tap in @at_pub {
       <TapQuestion tap={tap} today={@today} answers={edit @draft.taps}/>
     }
-    <MovesNotice at_pub={@at_pub} answers={@draft.taps} day={@draft.day.value() else @today} today={@today}/>
+    <MovesNotice
+      at_pub={@at_pub}
+      answers={@draft.taps}
+      day={@draft.day.value() else @today}
+      today={@today}
+    />
     <div class="visit-notes">
       <Field label="Date of the visit" type="date" value={edit @draft.day} required/>
       <label>"Notes for the team" <textarea value={edit @draft.note}></textarea></label>
@@ -215,7 +220,9 @@ fn moves_found(
   var moves = List<(Int, Text)>()
   for at, tap in taps {
     if destinations[at] is some(to) and tap.beer is some(beer) {
-      moves.push((tap.number, "{beer.name} has moved from tap {tap.number} to tap {taps[to].number}."))
+      moves.push(
+        (tap.number, "{beer.name} has moved from tap {tap.number} to tap {taps[to].number}.")
+      )
     }
   }
 
@@ -223,7 +230,11 @@ fn moves_found(
 }
 
 // A beer that's new to the book can't have moved, so it's none, like an empty tap.
-fn beer_answered(tap: ShownTap, answers: Draft<List<Answer>>, beers: Map<Text, ShownBeer>) -> ShownBeer? {
+fn beer_answered(
+  tap: ShownTap,
+  answers: Draft<List<Answer>>,
+  beers: Map<Text, ShownBeer>,
+) -> ShownBeer? {
   at = answers.find_where(it => it.tap_id.text() == tap.id) else return tap.beer
   if answers[at].beer_id.text() != (tap.state.beer_id else "") { return tap.beer }
   name = answers[at].typed.beer.text()
