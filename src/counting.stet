@@ -63,6 +63,9 @@ pub fn judge(looks: [Look]) -> List<Verdict> {
     net(result) == if first_beer(looks) == :ours { -1 } else { 0 }
   }
 
+  // It's only a gain while we hold it.
+  claim if last_beer(looks) != :ours { net(result) <= 0 }
+
   var verdicts = List<Verdict>(), standing = Standing.never_poured
   for at in 0..looks.size {
     invariant verdicts.size == at and fits(standing, looks, verdicts)
@@ -222,7 +225,7 @@ spec fn first_beer(looks: [Look]) -> Pouring {
   if earlier == :nothing { looks[looks.size - 1].pouring } else { earlier }
 }
 
-spec fn last_beer(looks: [Look]) -> Pouring {
+pub spec fn last_beer(looks: [Look]) -> Pouring {
   last = looks.last() else return :nothing
   if last.pouring == :nothing { last_beer(looks[..looks.size - 1]) } else { last.pouring }
 }

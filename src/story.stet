@@ -43,13 +43,12 @@ fn history(db: State, tap: Size, tap_id: Str) -> List<Row> {
     row.tap == tap and row.tap_id == tap_id and is_saved_in(db, row)
   }
 
-  claim every id: Text {
-    if db.sightings.row((tap_id, id)) is not none {
-      any row in result { row.id == id }
-    }
+  claim every key: (Text, Text) {
+    if db.sightings.row(key) is not none { times_in(result, key) == Int(key.0 == tap_id) }
   }
 
-  claim every at in 1..result.size { result[at - 1].id < result[at].id }
+  claim ends_with_newest(db, result, tap_id)
+  claim tracks.is_in_order(result)
 
   var rows = List<Row>()
   for saved in db.sightings.all().under(tap_id) {
@@ -63,7 +62,7 @@ fn history(db: State, tap: Size, tap_id: Str) -> List<Row> {
       }
     }
 
-    invariant every at in 1..rows.size { rows[at - 1].id < rows[at].id }
+    invariant tracks.is_in_order(rows)
     invariant every id: Text {
       if rows.last() is some(last) and _rest.rows_left().get((tap_id, id)) is not none {
         last.id < id
@@ -95,18 +94,62 @@ fn look_at(sighting: Sighting, poured_now: Pouring) -> Look {
   }
 }
 
-// The track that each of a pub's taps has now, in the order in which the taps were added.
-pub fn tracks_at(db: State, pub_id: Str) -> List<Track> {
-  tap_ids = db.taps.all_with_key(it => it.venue, pub_id).keys()
-  var by_id = Map<Text, List<Row>>()
-  for tap, tap_id in tap_ids {
-    for row in take history(db, tap, tap_id) { by_id.get_or_insert(row.id, []).push(row) }
+// In the order in which they were added.
+fn tap_ids_at(db: State, pub_id: Str) -> List<Text> {
+  db.taps.all_with_key(it => it.venue, pub_id).keys()
+}
+
+fn histories_at(db: State, pub_id: Str) -> List<List<Row>> {
+  claim tracks.are_histories(result) and result.size == tap_ids_at(db, pub_id).size
+  claim every rows in result { rows.all(row => is_saved_at(db, pub_id, row)) }
+  claim every key: (Text, Text) {
+    if is_key_at(db, pub_id, key) { result.sum(rows => times_in(rows, key)) == 1 }
   }
 
-  var records = List<List<Row>>()
-  for _, record in take by_id { records.push(record) }
-  records.sort_by(record => record[0].id[..])
-  tracks.follow(tap_ids.size, records)
+  claim every tap, tap_id in tap_ids_at(db, pub_id) { ends_with_newest(db, result[tap], tap_id) }
+
+  var histories = List<List<Row>>()
+  tap_ids = tap_ids_at(db, pub_id)
+  for tap, tap_id in tap_ids {
+    invariant histories.size == tap and tracks.are_histories(histories)
+    invariant every rows in histories { rows.all(row => is_saved_at(db, pub_id, row)) }
+    invariant every done in 0..tap { ends_with_newest(db, histories[done], tap_ids[done]) }
+    invariant every key: (Text, Text) {
+      if db.sightings.row(key) is not none {
+        histories.sum(rows => times_in(rows, key)) == tap_ids[..tap].count_of(key.0)
+      }
+    }
+
+    histories.push(history(db, tap, tap_id))
+  }
+
+  histories
+}
+
+// The track that each of a pub's taps has now.
+pub fn tracks_at(db: State, pub_id: Str) -> List<Track> {
+  // Between them they have each sighting that's saved for the pub, once, and nothing else.
+  claim every track in result { track.rows.all(row => is_saved_at(db, pub_id, row)) }
+  claim every key: (Text, Text) {
+    if is_key_at(db, pub_id, key) { result.sum(track => times_in(track.rows, key)) == 1 }
+  }
+
+  // There's one for each tap, which ends with what's on it now.
+  claim result.size == tap_ids_at(db, pub_id).size
+  claim every tap, tap_id in tap_ids_at(db, pub_id) {
+    ends_with_newest(db, result[tap].rows, tap_id)
+  }
+
+  histories = histories_at(db, pub_id)
+  spec read_in = histories
+  followed = tracks.follow(histories)
+  prove every key: (Text, Text) {
+    followed.sum(track => times_in(track.rows, key)) == read_in.sum(rows => times_in(rows, key))
+  } by {
+    same_rows_same_keys(followed, read_in, key)
+  }
+
+  followed
 }
 
 pub fn pouring(db: State, beer_id: Text?) -> Pouring {
@@ -124,6 +167,7 @@ pub fn moves_of(track: Track) -> List<Move> {
 
   // So a track is worth one at most, and nothing unless a rival has had it.
   claim -1 <= net(result) <= Int(track.looks.any(look => look.pouring == :rivals))
+  claim net(result) <= Int(is_held(track))
 
   // A sighting that won a pitch makes just one move, which is how its pitch gets an upshot.
   claim won_pitch_ids(result) == pitches_won_on(track)
@@ -293,6 +337,9 @@ pub fn moves_at_pub(db: State, pub_id: Str) -> List<Move> {
   claim result == tracks_at(db, pub_id).flat_map(track => moves_of(track))
   claim every move in result { names_a_rival(db, move) }
 
+  // The book never shows more taps gained at a pub than we hold there.
+  claim net(result) <= tracks_at(db, pub_id).count(track => is_held(track))
+
   tracks_at(db, pub_id).flat_map(track => moves_of(track))
 }
 
@@ -324,6 +371,9 @@ spec fn score(move: Move) -> [Score] {
 pub spec fn net(moves: [Move]) -> Int {
   moves.sum(move => Int(move.kind is :counted) - Int(move.kind is :lost))
 }
+
+// It's pouring our beer, or is empty and had ours last.
+spec fn is_held(track: Track) -> Bool { counting.last_beer(track.looks) == :ours }
 
 // What the verdicts on a track are worth.
 spec fn scores_of(track: Track) -> [Score] {
@@ -368,6 +418,24 @@ spec fn is_saved_in(db: State, row: Row) -> Bool {
   db.sightings.row((row.tap_id, row.id)) == row.sighting and is_look_at(db, row.look, row.sighting)
 }
 
+spec fn is_saved_at(db: State, pub_id: Text, row: Row) -> Bool {
+  is_saved_in(db, row) and db.taps.row(row.tap_id)?.pub_id == pub_id
+}
+
+spec fn is_key_at(db: State, pub_id: Text, key: (Text, Text)) -> Bool {
+  db.sightings.row(key) is not none and db.taps.row(key.0)?.pub_id == pub_id
+}
+
+spec fn times_in(rows: [Row], key: (Text, Text)) -> Int {
+  rows.count(row => row.tap_id == key.0 and row.id == key.1)
+}
+
+spec fn ends_with_newest(db: State, rows: [Row], tap_id: Text) -> Bool {
+  if rows.last() is some(last) {
+    last.tap_id == tap_id and state.is_newest(db.sightings, tap_id, last.id)
+  }
+}
+
 spec fn is_look_at(db: State, look: Look, sighting: Sighting) -> Bool {
   look.pouring == poured(db, sighting.beer_id)
     and look.day == sighting.day
@@ -393,4 +461,34 @@ proof fn fates_score_nothing(these: [Move], those: [Move]) {
   if these.size > 0 {
     fates_score_nothing(these[..these.size - 1], those[..those.size - 1])
   }
+}
+
+proof fn same_rows_same_keys(followed: [Track], histories: [List<Row>], key: (Text, Text)) {
+  require every row: Row {
+    tracks.copies(followed, row) == histories.sum(rows => rows.count_of(row))
+  }
+
+  claim followed.sum(track => times_in(track.rows, key))
+    == histories.sum(rows => times_in(rows, key))
+
+  lists = followed.map(track => track.rows)
+  (these, those) = (lists.flat_map(rows => rows), histories.flat_map(rows => rows))
+  counts_join(lists, key)
+  counts_join(histories, key)
+  prove every row: Row {
+    lists.sum(rows => rows.count_of(row)) == tracks.copies(followed, row)
+  }
+
+  prove is_permutation(these, those)
+  prove times_in(these, key) == times_in(those, key)
+}
+
+proof fn counts_join(lists: [List<Row>], key: (Text, Text)) {
+  claim every row: Row {
+    lists.flat_map(rows => rows).count_of(row) == lists.sum(rows => rows.count_of(row))
+  }
+
+  claim times_in(lists.flat_map(rows => rows), key) == lists.sum(rows => times_in(rows, key))
+
+  if lists.size > 0 { counts_join(lists[..lists.size - 1], key) }
 }
