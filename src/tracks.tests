@@ -1,4 +1,5 @@
 import calls { Seen }
+import tasks
 import test_tabs { css }
 import extra/data_table { Query }
 import server/scenarios { kill, start, wait, write_file }
@@ -13,7 +14,7 @@ import ./policy
 import ./rows { ShortText }
 import ./scoreboard { Period, Scoreboard, Tally }
 import ./taps { TapLabel, relabel_tap, tap_at }
-import ./visits { Finding, find }
+import ./visits { Finding, find, visiting }
 
 with scenarios
 
@@ -188,6 +189,23 @@ test "a move that's split between two visits isn't seen" {
     check_only(b, 2, "Curlew")
     expect by_rep(b) == ["No pitch: net -1, lost 1, waiting 1"]
     expect return_checks(b) == ["tap 2, Curlew for Crown, No pitch, 2027-04-07"]
+  })
+}
+
+test "two reps who find the same move at once record it once, and count its win once" {
+  play(() => {
+    var b = brewery_with(["Crown", "Acorn"])
+    win(b.ann, b.fleece, 1, "Curlew")
+    b.pass_days(28)
+    reps = [copy b.ann, copy b.bo]
+    call = visiting(b.ann, b.fleece, [(1, "Acorn"), (2, "Curlew")])
+    simulate(only: [], () => {
+      statuses = tasks.map_index(2, i => reps[i].post_call(call).status())
+      expect statuses.count(status => status == 200) == 1
+    })
+
+    expect by_rep(b) == ["Ann: net 1, counted 1, pitches 1"]
+    expect tap_at(b.bo, b.fleece, 2).progress == :counted(march(29))
   })
 }
 
