@@ -2,6 +2,10 @@
 
 A brewery's pub book. Field reps list the beer on each pub's taps, pitch for a tap, and log what they find on later visits. The scoreboard shows the net taps gained from rivals, apart from the swaps that only push out one of the brewery's own beers, and lists the wins that are due for a return check. The sales manager sets how long a win must last. NOTES.md has the rules, and the questions that the brief leaves open.
 
+The book follows beers that a landlord moves along the bar, with nothing more for a rep to enter. That has two limits:
+- **It can't see a move that's split between two visits.** Both taps have to be checked on the same one. Otherwise our beer's move shows as a loss and a new win.
+- **It can't tell a move from two changes that look like one.** If Crown comes off one tap and, quite separately, goes on another before the next visit, the book says that it moved.
+
 ## Starting it
 It's written in Stet, and needs Node 22.15 or later to test or watch.
 
@@ -16,19 +20,26 @@ Open http://127.0.0.1:8081 and sign in with those. You're the sales manager, so 
 ## What's proved
 The proofs cover calls that return, and take the store's word for what its tables do.
 
-**For any history of one tap** (src/counting.stet):
+**Following the beers** (share/shifts.stet, src/tracks.stet, src/story.stet). What's judged is a *track*, which starts as one tap's history and goes with its beer when that moves:
+- A pub's tracks have each of its saved sightings exactly once, in the order of their ids, and nothing else. Each tap has one track, which ends with its newest sighting. So the rules below hold across moves, and no move shortens a wait or makes a win count twice.
+- Two taps are only paired if a beer has left one and is newly on the other. What the form and the diary say about that is only tested.
+- If a visit finds the same beers on different taps, each track sees the beer that it saw last. That the figures are then the same as if nothing had moved is only tested.
+- Over all time, a pub's net figure is never more than the number of its taps that pour our beer, or are empty on a track that had ours last.
+
+Which track any other change goes on is only tested. That covers the end of a chain, the order in which taps are paired, and a win that turns out to be a swap.
+
+**For any track,** which is the "tap" in these (src/counting.stet):
 - Putting our beer where a rival's was last is a win, even if the tap has stood empty. Putting one of our beers straight in place of another never is, and a tap that began as ours never shows a gain.
-- A win counts only if our beer has stayed on until a visit that's past the waiting period, and then it does count, once. If the beer comes off first, the win is reported as not having lasted.
+- A win counts only if our beer has stayed on until a visit that's past the waiting period, and then it does count, once. If the beer comes off first, the win is judged not to have lasted.
 - When a rival takes a tap of ours, that's a loss. It undoes the counted win that held the tap, or no win if the tap was ours from the start.
 - A tap moves the net figure by one at most. If a rival had it last it's no gain, and if it also began as ours it's a loss.
 
 **From the saved rows to the scoreboard that the server sends** (src/story.stet, src/scoreboard.stet):
-- The history that's judged is all of the tap's saved sightings, in the order of their ids.
-- The net, counted and lost figures are those verdicts, for every tap, on the days in the period.
+- The net, counted and lost figures are those verdicts, for every track of every pub, on the days in the period.
 - The lines by rep, by beer and by rival each add up to those three figures.
 - Each rep's net figure is the wins from their own pitches, less the losses that undid those wins.
 
-Which beer's or rival's line gets a point is only tested. So are the other columns, the charts, the return checks, each closed pitch's upshot, and working out today's date.
+Which beer's or rival's line gets a point is only tested. So are the other columns, the charts, the return checks, each closed pitch's upshot, showing a win as the swap that it turned out to be, and working out today's date.
 
 **For every mutation** (src/state.stet):
 - A tap never has two open pitches, and only our own beers are pitched.
@@ -57,13 +68,14 @@ These are checked on every change, which is refused if it breaks them, and aren'
 - A tap and its first sighting are added and removed together.
 - A beer is never removed, even if nothing refers to it.
 
-Everything else is only tested, including signing in, that a withdrawn invitation's link fails, who sees email addresses, and the whole page. Scenes play several people against the real server, with stale screens, reloads, races, lost replies, crashes and a clock that's set back, and read the figures back from the screens. src/routes.tests plays generated weeks of work against the server and a plain model, and compares what's refused and what's shown. src/invitations.tests does the same for changes to the team, starting from a book that an older release saved. test/big_book.py loads 300 pubs and about 22,000 visits. No figure is saved, so the scoreboard reads every tap's history, which takes about a tenth of a second at that size.
+Everything else is only tested, including signing in, that a withdrawn invitation's link fails, who sees email addresses, and the whole page. Scenes play several people against the real server, with stale screens, reloads, races, lost replies, crashes and a clock that's set back, and read the figures back from the screens. src/routes.tests plays generated weeks of work against the server and a plain model, and compares what's refused and what's shown. It also tries far more ways of moving beers against that model without the server. src/tracks.tests opens a book that was saved before beers were followed. src/invitations.tests does the same for changes to the team, starting from a book that an older release saved. test/big_book.py loads 300 pubs and about 22,000 visits, a third of which move every beer, and then a pub with 999 taps. No figure is saved, so the scoreboard reads every tap's history, which takes under a tenth of a second at that size.
 
 The book takes a rep's word for what was on a tap, and lets them confirm their own win. Each pub's diary shows who recorded what. It also takes the server's word for the date, so a clock that's days out can shorten a wait. It can't know that two differently numbered taps are really one, or two differently named pubs. If someone adds a tap again under another number, two reps can each have an open pitch for it.
 
 ## Finding your way
 - src/rows.stet and src/state.stet are what's saved, src/safeguards.stet has its rules, and src/access.stet says who may do what.
-- src/counting.stet decides what counts, and src/story.stet turns that into the moves that the screens tally.
+- share/shifts.stet says which beers a visit has found on other taps, for both the form and the server, and src/tracks.stet follows them.
+- src/counting.stet decides what counts, and src/story.stet turns that into what the screens tally. A `Move` there is any such event, like a win or a loss, so the code calls a beer's move a shift.
 - The other files in src/ export what the screens in site/src/ call. Each .tests file tests its neighbor.
 - proofs/ is written by `stet prove`, so that a new checkout finds the slow proofs sooner.
 
