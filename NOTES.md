@@ -3,7 +3,7 @@
 ## Open questions
 Each says what the app does until the owner decides otherwise.
 
-- **Should a win turn out to be a move if the tap that it would cost us is still waiting?** It doesn't, since the ticket speaks of a tap that's lost, and a waiting win can only not last. Say that Ann's Curlew is waiting on tap 1, Bo records a win of Curlew over Crown on tap 2, and a visit then finds Crown, Curlew. Ann's win didn't last, and Bo's goes on waiting, though it would have stayed Ann's had he recorded nothing. The brewery gains one tap either way. The alternative is to treat a win that comes off like a tap that's lost.
+- **Should a colleague who is handed a pitch see its terms?** They don't, since only the rep who made a pitch and the managers may, and the ticket doesn't change that rule. So if Ann's pitch is handed to Bo, Ann still sees what she offered, and Bo has to ask her or a manager. The form says so to the manager who hands it over. The alternative is to show the terms to whoever has the pitch as well.
 
 ## Rules that must always hold
 ### Who may see and do what
@@ -11,7 +11,9 @@ Each says what the app does until the owner decides otherwise.
 - Nobody joins by an invitation from someone who has since been disabled or made a rep.
 - Reps share one book. Each sees every pub, tap, beer, pitch, visit and figure, and can add and edit pubs, add taps and rivals' beers, pitch, and log visits anywhere.
 - No rep can change the tap number, pub name or town that a colleague's open pitch goes by.
-- The terms offered in a pitch are seen only by the rep who made it and by managers.
+- The terms offered in a pitch are seen only by the rep who made it and by managers, even after it has been handed over.
+- A pitch's rep is whoever has it now: the one who made it, or else the last that it was handed to.
+- Only a sales manager hands a pitch over, and only while it's open. It goes to someone else on the team who has joined and isn't disabled.
 - Only its rep or a manager records a pitch's result. The exception is that anyone's visit wins the pitch if it finds the pitched beer on the tap.
 - Only whoever logged a visit or recorded a result, or a manager, can take it back.
 - Only a manager sets the waiting period, says which beers are ours, edits a beer, or sees people's email addresses.
@@ -29,10 +31,12 @@ Each of these follows the beers as they move along the bar.
 - A visit that finds the same beers on different taps gives every rep, beer and rival the same net, counted, lost, waiting and swaps as if it had found them where they were.
 - The book never shows more taps gained at a pub, over all time, than we hold there. That includes an empty tap that's ours.
 - Renumbering a tap changes no figure, and taking back a visit undoes all that it caused.
+- A handover changes no figure on the scoreboard.
 
 ### The book
 - A tap never has two open pitches.
 - Only our own beers are pitched.
+- A pitch keeps its tap, its beer and the day that it was opened. It changes hands only with a record of who handed it over, when, from whom and to whom, which is never edited or removed.
 - A won pitch has the record that put its beer on its tap. The two are saved together, and taken back together.
 - A pub is listed once in its town, and a beer is listed once, whatever the capitals, spaces, apostrophes, full stops, dashes or invisible characters.
 - Every record of a tap, after its first, belongs to a visit to its pub or to a won pitch, so the diary explains every figure.
@@ -51,7 +55,16 @@ Each of these follows the beers as they move along the bar.
 - A win turns out to be a swap if, once moves have been followed, a visit would show a tap lost to the very beer that it replaced. It has to have been waiting already, and the visit has to find one of ours on its tap. A win on an empty tap replaced the rival's beer that was there last.
 - Then there's no loss, and the win never counts. It's judged as if the beer that it was won with had replaced what we had just before that visit on the tap that we'd have lost: a swap, an empty tap, or "Moved". It keeps its date, and its tap takes over that tap's standing.
 - If several wins fit, it's the newest, which is the last to have gone into the book, even if it was backdated. Other ties go to the tap that was added first, going by where the visit found each beer.
+- A win that's still waiting isn't a tap that we can lose, so its coming off never makes another win a swap or a move. Say that Ann's Curlew is waiting on tap 1, Bo records a win of Curlew over Crown on tap 2, and a visit then finds Crown, Curlew. Ann's win didn't last, and Bo's goes on waiting, since the book can't tell that move from a win that came off.
 - The visit form says which beers have moved, and from where, as it's filled in. The diary shows each move, what finally came off, and why a win became a swap.
+
+### Handing a pitch over
+- A manager does it from the tap or from the list of open pitches. A manager can be given a pitch, and a disabled rep's can be handed over. It can be handed on again, or back.
+- The pitch is then listed under the colleague's name and their "Mine", and holds the tap for them. Whatever comes of it goes on their line, a later loss included, even if the visit that wins it is backdated to before the handover.
+- A pitch that's reopened stays with whoever had it last, even if they've been disabled since.
+- The diary shows each handover on the day that it was saved, and goes on saying who made the pitch. A handover isn't taken back, and doesn't stop anything else from being taken back.
+- It's refused, with the reason, if the pitch has a result, or has changed hands since the manager opened the form, even if it has come back to the same rep. A change of beer on the tap doesn't stop it.
+- A rep who is filling in a result when their pitch is handed over is told who has it when they save. A manager's result is accepted, and is the new rep's.
 
 ### The rest
 - The net figure is the wins that have counted, less the taps of ours that rivals have taken.
