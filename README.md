@@ -2,9 +2,10 @@
 
 A brewery's pub book. Field reps list the beer on each pub's taps, pitch for a tap, and log what they find on later visits. The scoreboard shows the net taps gained from rivals, apart from the swaps that only push out one of the brewery's own beers, and lists the wins that are due for a return check. The sales manager sets how long a win must last. NOTES.md has the rules, and the questions that the brief leaves open.
 
-The book follows beers that a landlord moves along the bar, with nothing more for a rep to enter. That has two limits:
+The book follows beers that a landlord moves along the bar, with nothing more for a rep to enter. That has three limits:
 - **It can't see a move that's split between two visits.** Both taps have to be checked on the same one. Otherwise our beer's move shows as a loss and a new win.
 - **It can't tell a move from two changes that look like one.** If Crown comes off one tap and, quite separately, goes on another before the next visit, the book says that it moved.
+- **It can't tell a waiting win's move from its coming off, if a rep has already recorded a win of that beer on its new tap.** Say that Ann's Curlew is waiting on tap 1, and Bo records a win of Curlew over Crown on tap 2. If a visit then finds Crown, Curlew, Ann's win didn't last and Bo's goes on waiting. The brewery gains one tap either way.
 
 ## Starting it
 It's written in Stet, and needs Node 22.15 or later to test or watch.

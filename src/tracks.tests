@@ -192,6 +192,17 @@ test "a move that's split between two visits isn't seen" {
   })
 }
 
+test "a waiting win didn't last if it moves to a tap where its beer was recorded as won" {
+  play(() => {
+    b = brewery_with(["Crown", "Crown"])
+    win(b.ann, b.fleece, 1, "Curlew")
+    win(b.bo, b.fleece, 2, "Curlew")
+    expect find(b.bo, b.fleece, ["Crown", "Curlew"]) == (0, 0)
+    expect upshots(b) == [:lapsed, :waiting]
+    expect return_checks(b) == ["tap 2, Curlew for Crown, Bo, 2027-03-29"]
+  })
+}
+
 test "two reps who find the same move at once record it once, and count its win once" {
   play(() => {
     var b = brewery_with(["Crown", "Acorn"])
