@@ -64,7 +64,7 @@ Each of these follows the beers as they move along the bar.
 - A pitch that's reopened stays with whoever had it last, even if they've been disabled since.
 - The diary shows each handover on the day that it was saved, and goes on saying who made the pitch. A handover isn't taken back, and doesn't stop anything else from being taken back.
 - It's refused, with the reason, if the pitch has a result, or has changed hands since the manager opened the form, even if it has come back to the same rep. A change of beer on the tap doesn't stop it.
-- A rep who is filling in a result when their pitch is handed over is told who has it when they save. A manager's result is accepted, and is the new rep's.
+- A rep who is filling in a result when their pitch is handed over is refused when they save, with the reason. A manager's result is accepted, and is the new rep's.
 
 ### The rest
 - The net figure is the wins that have counted, less the taps of ours that rivals have taken.

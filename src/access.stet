@@ -1,7 +1,7 @@
 // Who may see and do what. Reps share one book, so most rows are open to anyone who is signed in.
 // Queries and mutations get their rows from these functions, and don't test the user themselves.
 import calls
-import server/backend { User }
+import server/backend { Staff, User }
 import server/private_rows { Private }
 import ./account
 import ./roles { Role }
@@ -68,10 +68,18 @@ pub fn may_decide(user: User, saved: Pitch) -> Bool { saved.rep_id == user.id or
 pub fn pitch_to_decide(db: State, user: User, id: Str) -> Pitch {
   saved = pitch(db, user, id)
   if not may_decide(user, saved) {
-    fail calls.forbidden("Only the rep who made this pitch, or a manager, can change its result.")
+    fail calls.forbidden(
+      "Only the rep who has this pitch now, or a manager, can change its result."
+    )
   }
 
   saved
+}
+
+pub fn may_hand_over(user: User) -> Bool { is_manager(user) }
+
+pub fn pitch_to_hand_over(db: State, _staff: Staff, id: Str) -> Pitch {
+  db.pitches.get(id) else fail calls.not_found("That pitch isn't in the book.")
 }
 
 pub fn may_take_back(user: User, recorded_by: Str) -> Bool {
@@ -96,7 +104,7 @@ pub fn visit_to_take_back(db: State, user: User, id: Str) -> Visit {
   saved
 }
 
-// Returns none if the terms are another rep's.
+// Returns none if the terms are another rep's, even if their pitch has been handed to this user.
 pub fn terms(user: User, stored: Private<Terms>) -> read Terms? {
   from stored
 

@@ -6,6 +6,7 @@ import server/two_worlds
 import ./account { signed_in }
 import ./beers { add_our_beer, set_brewer }
 import ./corrections { newest_entry, take_back }
+import ./handovers { handing }
 import ./helpers { brewery }
 import ./main { play }
 import ./people { invited, rep }
@@ -49,19 +50,20 @@ test "only a manager can tell what a rep's email address is" with scenarios {
       () => manager.post_call(Server.people.invite("Ann", "amy@example.com", :rep)),
     )
 
-    // The test can't make up this call, whose two ids have to agree.
+    // The test can't make up these calls, whose ids have to agree.
     (venue, _) = (add_pub(bo, "The Fleece"), add_our_beer(manager, "Curlew"))
     _ = add_tap(bo, venue, 1, "")
     win(bo, venue, 1, "Curlew")
     take_back(bo, newest_entry(bo, venue))
+    _ = bo.post_call(handing(manager, venue, 1, "manager"))
   })
 }
 
 // A closed pitch is in another list, which can be searched and sorted.
-test "another rep can't tell what terms a pitch offers, while it's open or afterward"
+test "another rep can't tell a pitch's terms, while it's open or afterward, even if it's theirs now"
     with scenarios {
   set_time_limit(5m)
-  outcome = each(none, some(Outcome.won))
+  (outcome, is_handed_over) = (each(none, some(Outcome.won)), each(false, true))
   two_worlds.run(play, worlds => {
     b = brewery()
     _ = worlds.secretly_either(
@@ -72,9 +74,13 @@ test "another rep can't tell what terms a pitch offers, while it's open or after
     )
 
     id = tap_at(b.bo, b.fleece, 1).pitch?.id else panic("Ann has pitched")
-    if outcome is some(ending) { end_pitch(b.ann, b.fleece, 1, ending) }
+    (to_bo, its_rep) =
+      (handing(b.manager, b.fleece, 1, "Bo"), if is_handed_over { b.bo } else { b.ann })
+    if is_handed_over { b.manager.send(to_bo) }
+    if outcome is some(ending) { end_pitch(its_rep, b.fleece, 1, ending) }
     record_id = newest_entry(b.ann, b.fleece).id
     for outsider in [copy b.bo, anonymous()] {
+      _ = outsider.post_call(to_bo)
       _ = outsider.post_call(Server.corrections.take_back_result(id, record_id))
       _ = outsider.post_call(Server.pipeline.closed(false, Query { search: "eighty" }))
     }
@@ -93,7 +99,7 @@ fn set_up_users(name: Str) -> Customer {
     staff: [copy manager],  // They may see every user's data.
     staff_only: [
       "/_calls/people/*", "/_calls/beers/update", "/_calls/policy/update",
-      "/_calls/policy/time_zones",
+      "/_calls/policy/time_zones", "/_calls/handovers/*",
     ],
     refused: [
       (

@@ -6,6 +6,7 @@ import server/private_rows { Private }
 import ./access
 import ./account
 import ./beers { ShownBeer }
+import ./handovers { Holding }
 import ./rows { Ending, Note, Outcome, Pitch, ShortText, Sighting, Terms }
 import ./state { State }
 import ./story { Stakes }
@@ -17,6 +18,7 @@ pub data PitchState { key id: Text, ending_id: Text?, against_id: Text? }
 pub data ShownPitch {
   key id: Text,
   state: PitchState,
+  holding: Holding,
   beer: Text,
   against: ShownBeer?,
   stakes: Stakes,
@@ -24,6 +26,7 @@ pub data ShownPitch {
   opened: Date,
   terms: Text?,  // This is none if the user may not see them.
   may_decide: Bool,
+  may_hand_over: Bool,
 }
 
 // A tap's open pitch, and its id.
@@ -49,6 +52,7 @@ pub fn shown(db: State, user: User, id: Str, stakes: Stakes) -> ShownPitch {
   state = state_of(db, id, pitch)
   ShownPitch {
     id,
+    holding: handovers.holding(db, id, pitch),
     beer: beers.shown(db, pitch.beer_id).name,
     against: state.against_id.map(beer_id => beers.shown(db, beer_id)),
     stakes,
@@ -56,6 +60,7 @@ pub fn shown(db: State, user: User, id: Str, stakes: Stakes) -> ShownPitch {
     opened: pitch.opened,
     terms: terms_of(db, user, id),
     may_decide: access.may_decide(user, pitch),
+    may_hand_over: access.may_hand_over(user),
     state,
   }
 }

@@ -24,7 +24,7 @@ pub fn pitch(client: TestClient, pub_id: Str, number: Int, beer: Str, terms: Not
   _ = client.send(pitching(client, pub_id, number, beer, terms))
 }
 
-fn deciding(client: TestClient, pub_id: Str, number: Int, outcome: Outcome) -> ExportCall<()> {
+pub fn deciding(client: TestClient, pub_id: Str, number: Int, outcome: Outcome) -> ExportCall<()> {
   open_pitch = tap_at(client, pub_id, number).pitch else panic("there's no open pitch")
   Server.pitches.decide(Seen.of(open_pitch.state), outcome)
 }

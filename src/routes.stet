@@ -7,6 +7,7 @@ import ./beers
 import ./checks
 import ./corrections
 import ./diary
+import ./handovers
 import ./people
 import ./pipeline
 import ./pitches
@@ -32,6 +33,7 @@ pub fn add(edit router: backend.Router) {
   checks.add_routes(edit router)
   corrections.add_routes(edit router)
   diary.add_routes(edit router)
+  handovers.add_routes(edit router)
   people.add_routes(edit router)
   pipeline.add_routes(edit router)
   pitches.add_routes(edit router)

@@ -85,7 +85,7 @@ pub data Ending {
   remark: ShortText = "",
 }
 
-// A pitch is open until it has an ending.
+// A pitch is open until it has an ending. `rep_id` is whoever has it now, or had it when it ended.
 pub data Pitch { tap_id: Text, beer_id: Text, rep_id: Text, opened: Date, ending: Ending? = none }
 
 // The first two are by a tap's id.
@@ -101,6 +101,9 @@ pub PitchIndexes is store.Indexes<Text, Pitch> {
 
 // The price or the deal that a pitch offers.
 pub data Terms { text: Note }
+
+// A manager gave an open pitch to someone else. A pitch's first handover is from whoever made it.
+pub data Handover { from_id: Text, to_id: Text, day: Date, recorded_by: Text }
 
 // ## Visits
 

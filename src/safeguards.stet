@@ -19,14 +19,21 @@ pub fn only_adds_rivals_beers(before: State, after: State) -> Bool {
 }
 
 pub fn pitches_are_own(before: State, after: State, user_id: Str) -> Bool {
-  after.pitches.all_new_values(before.pitches, pitch => pitch.rep_id, id => id == user_id)
+  after.pitches.all_changes(before.pitches, (_, old_pitch, new_pitch) => {
+    old_pitch is not none or new_pitch?.rep_id == user_id
+  })
 }
 
-pub fn only_endings_change(before: State, after: State, user_id: Str, is_manager: Bool) -> Bool {
+pub fn only_reps_and_endings_change(
+  before: State,
+  after: State,
+  user_id: Str,
+  is_manager: Bool,
+) -> Bool {
   after.pitches.all_changes(before.pitches, (_, old_pitch, new_pitch) => {
     was = old_pitch else return true
     now = new_pitch else return false
-    now == Pitch { ..was, ending: now.ending }
+    now == Pitch { ..was, rep_id: now.rep_id, ending: now.ending }
       and (is_manager or may_change_ending(after, was, now, user_id))
   })
 }
@@ -75,6 +82,44 @@ pub fn keeps_colleagues_labels(before: State, after: State, user_id: Str) -> Boo
 
 fn has_no_colleagues_pitch(book: State, tap_id: Str, user_id: Str) -> Bool {
   book.pitches.all_with_key(it => it.open, tap_id).values().all(pitch => pitch.rep_id == user_id)
+}
+
+// ## Handovers
+
+pub fn only_open_pitches_change_hands(before: State, after: State, is_manager: Bool) -> Bool {
+  after.pitches.all_changes(before.pitches, (_, old_pitch, new_pitch) => {
+    was = old_pitch else return true
+    now = new_pitch else return true
+    now.rep_id == was.rep_id or (is_manager and was.ending is none and now.ending is none)
+  })
+}
+
+// The diary goes by these records, even for who made a pitch.
+pub fn handovers_are_honest(before: State, after: State, user_id: Str, now: Moment) -> Bool {
+  are_recorded = after.pitches.all_changes(before.pitches, (id, old_pitch, new_pitch) => {
+    was = old_pitch else return true
+    new_pitch is none
+      or new_pitch?.rep_id == was.rep_id
+      or after.handovers.count_under(id) == before.handovers.count_under(id) + 1
+  })
+
+  are_recorded and after.handovers.all_changes(before.handovers, ((id, _), old_row, new_row) => {
+    added = new_row else return false
+    old_row is none
+      and added.recorded_by == user_id
+      and added.day == before.settings.today(now)
+      and before.pitches.get(id)?.rep_id == added.from_id
+      and after.pitches.get(id)?.rep_id == added.to_id
+      and added.from_id != added.to_id
+  })
+}
+
+pub fn handovers_go_to_the_team(before: State, after: State, team: Members) -> Bool {
+  after.handovers.all_new_values(
+    before.handovers,
+    handover => handover.to_id,
+    id => team.get(id) is some(member) and not member.invited and not member.disabled,
+  )
 }
 
 // ## Invitations

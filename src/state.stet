@@ -6,8 +6,8 @@ import server/saved_state
 import server/store
 import ./roles { Role }
 import ./rows {
-  Beer, BeerIndexes, Pitch, PitchIndexes, Pub, PubIndexes, Settings, Sighting, Tap, TapIndexes,
-  Terms, UserName, Visit, VisitIndexes,
+  Beer, BeerIndexes, Handover, Pitch, PitchIndexes, Pub, PubIndexes, Settings, Sighting, Tap,
+  TapIndexes, Terms, UserName, Visit, VisitIndexes,
 }
 import ./safeguards
 
@@ -33,6 +33,9 @@ pub type State {
   pub pitches: PitchTable = store.Table(),
   pub terms: store.Table<Text, Private<Terms>> = store.Table(),  // by the pitch's id
   pub visits: store.Table<Text, Visit, store.InMemory, VisitIndexes> = store.Table(),
+
+  // By a pitch's id and then an id that sorts by age.
+  pub handovers: store.Table<(Text, Text), Handover> = store.Table(),
 }
 
 pub State is store.Tables
@@ -88,6 +91,7 @@ pub State is saved_state.Stored {
       pitches: _,
       terms: _,
       visits: _,
+      handovers: _,
     } = after
 
     (user_id, is_manager) = (copy tx.user_id, tx.role >= Role.manager.rank())
@@ -135,15 +139,32 @@ pub State is saved_state.Stored {
     )
     proved require pitches_kept
 
+    handing_kept = tx.keeps_rule(
+      "only a manager hands a pitch over, and only while it's open",
+      safeguards.only_open_pitches_change_hands(before, after, is_manager),
+    )
+    proved require handing_kept
+
+    handovers_kept = tx.keeps_rule(
+      "a pitch changes hands with a true record of that, which is never edited",
+      safeguards.handovers_are_honest(before, after, user_id, tx.now),
+    )
+    proved require handovers_kept
+
+    tx.guard_rule(
+      "a pitch is only handed to someone who has joined and isn't disabled",
+      safeguards.handovers_go_to_the_team(before, after, tx.members),
+    )
+
     labels_kept = tx.keeps_rule(
       "only a manager changes the tap number, pub name or town of a colleague's open pitch",
       safeguards.keeps_colleagues_labels(before, after, user_id) or is_manager,
     )
     proved require labels_kept
 
-    endings_hold = safeguards.only_endings_change(before, after, user_id, is_manager)
+    endings_hold = safeguards.only_reps_and_endings_change(before, after, user_id, is_manager)
     tx.guard_rule(
-      "only a pitch's result changes, and only by its rep, a manager or a visit",
+      "only a pitch's rep and result change, and its result only by its rep, a manager or a visit",
       endings_hold,
     )
 

@@ -18,7 +18,7 @@ import ./visits { Finding, find, visiting }
 
 with scenarios
 
-fn board(b: Brewery, period: Period = :all_time) -> Scoreboard {
+pub fn board(b: Brewery, period: Period = :all_time) -> Scoreboard {
   b.ann.send(Server.scoreboard.figures(period))
 }
 
@@ -34,9 +34,9 @@ fn lines(table: [Tally]) -> List<Text> {
   })
 }
 
-fn by_rep(b: Brewery) -> List<Text> { lines(board(b).by_rep) }
+pub fn by_rep(b: Brewery) -> List<Text> { lines(board(b).by_rep) }
 
-fn return_checks(b: Brewery) -> List<Text> {
+pub fn return_checks(b: Brewery) -> List<Text> {
   b.ann.send(Server.checks.list()).map(it => {
     "tap {it.at.tap}, {it.beer} for {it.replaced}, {it.rep else "No pitch"}, {it.due}"
   })

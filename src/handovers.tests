@@ -1,0 +1,170 @@
+import calls { ExportCall }
+import tasks
+import extra/data_table { Query }
+import server/scenarios { TestClient }
+import ./corrections { newest_entry, take_back }
+import ./helpers { Brewery, brewery_with, march }
+import ./main { play }
+import ./people { id_of, invited, send_invitation }
+import ./pipeline
+import ./pitches { deciding, end_pitch, pitch }
+import ./pubs { edit_pub }
+import ./taps { TapLabel, relabel_tap, tap_at }
+import ./tracks { by_rep, return_checks }
+import ./visits { visit }
+
+with scenarios
+
+pub fn handing(manager: TestClient, pub_id: Str, number: Int, name: Str) -> ExportCall<()> {
+  open_pitch = tap_at(manager, pub_id, number).pitch else panic("there's no open pitch")
+  Server.handovers.hand_over(Seen.of(open_pitch.holding), id_of(manager, name))
+}
+
+// The manager hands over the pitch for tap 1.
+fn hand_to(b: Brewery, name: Str) { b.manager.send(handing(b.manager, b.fleece, 1, name)) }
+
+// Ann pitches on March 1st, and it's March 5th afterward.
+fn anns_pitch() -> Brewery {
+  var b = brewery_with(["Crown", "Acorn"])
+  pitch(b.ann, b.fleece, 1, "Curlew", "£80 a cask")
+  b.pass_days(4)
+  b
+}
+
+fn holder(b: Brewery) -> Text? { tap_at(b.manager, b.fleece, 1).pitch?.rep }
+
+fn open_count(client: TestClient) -> Int {
+  client.send(Server.pipeline.open()).count(it => it.is_mine)
+}
+
+// The rep on each closed pitch that's under this person's "Mine".
+fn closed_reps(client: TestClient) -> List<Text> {
+  client.send(Server.pipeline.closed(true, Query {})).rows.map(row => copy row.rep)
+}
+
+test "a pitch that's handed over keeps its tap, beer and day, and holds the tap for its new rep" {
+  play(() => {
+    b = anns_pitch()
+    hand_to(b, "Bo")
+    expect b.bo.send(Server.pipeline.open())
+        .map(it => "{it.pitch.rep}, {it.pitch.beer}, tap {it.at.tap}, {it.days_open} days")
+      == ["Bo, Curlew, tap 1, 4 days"]
+    expect (open_count(b.ann), open_count(b.bo)) == (0, 1)
+
+    expect end_pitch(b.ann, b.fleece, 1, :won) fails e
+      and e.message == "Only the rep who has this pitch now, or a manager, can change its result."
+    expect pitch(b.ann, b.fleece, 1, "Drover") fails e
+      and e.message == "Bo already has an open pitch for this tap."
+    expect edit_pub(b.ann, b.fleece, it => it.town = "Ely") fails e and e.kind is :forbidden
+    expect relabel_tap(b.ann, b.fleece, 1, TapLabel { number: 9 }) fails e and e.kind is :forbidden
+    relabel_tap(b.bo, b.fleece, 1, TapLabel { number: 9 })
+  })
+}
+
+test "whatever comes of it goes on the new rep's line, a later loss included" {
+  play(() => {
+    var b = anns_pitch()
+    hand_to(b, "Bo")
+    end_pitch(if each(true, false) { b.bo } else { b.manager }, b.fleece, 1, :won)
+    expect closed_reps(b.bo) == ["Bo"] and closed_reps(b.ann).is_empty()
+    expect return_checks(b) == ["tap 1, Curlew for Crown, Bo, 2027-04-02"]
+
+    b.pass_days(28)
+    expect visit(b.ann, b.fleece) == (1, 0)
+    expect by_rep(b) == ["Bo: net 1, counted 1, pitches 1"]
+    b.pass_days(7)
+    expect visit(b.ann, b.fleece, [(1, "Crown")]) == (0, 1)
+    expect by_rep(b) == ["Bo: counted 1, lost 1, pitches 1"]
+  })
+}
+
+test "a pitch that's reopened stays with whoever had it last, and can be handed back" {
+  play(() => {
+    var b = anns_pitch()
+    hand_to(b, "Bo")
+    b.pass_days(1)
+    visit(b.ann, b.fleece, [(1, "Curlew")], on: march(each(6, 2)))
+    expect by_rep(b) == ["Bo: waiting 1, pitches 1"]
+    take_back(b.ann, newest_entry(b.ann, b.fleece))
+    expect holder(b) == "Bo" and by_rep(b).is_empty()
+
+    hand_to(b, "Ann")
+    end_pitch(b.ann, b.fleece, 1, :won)
+    expect return_checks(b) == ["tap 1, Curlew for Crown, Ann, 2027-04-03"]
+  })
+}
+
+test "only a manager hands it over, to someone else who has joined and isn't disabled" {
+  play(() => {
+    b = anns_pitch()
+    to_bo = handing(b.manager, b.fleece, 1, "Bo")
+    for rep in [copy b.ann, copy b.bo] { expect rep.send(to_bo) fails e and e.kind is :forbidden }
+
+    _ = b.manager.send(Server.people.set_disabled(id_of(b.manager, "Ann"), true))
+    _ = send_invitation(b.manager, "Cy")
+    b.manager.send(to_bo)
+    expect hand_to(b, "Ann") fails e and e.message == "Ann has been disabled."
+    expect hand_to(b, "Cy") fails e and e.message == "Cy hasn't joined yet."
+    expect hand_to(b, "Bo") fails e and e.message == "Bo already has this pitch."
+    seen = Seen.of(tap_at(b.bo, b.fleece, 1).pitch?.holding else panic("it's open"))
+    expect b.manager.send(Server.handovers.hand_over(seen, "nobody")) fails e
+      and e.message == "Choose someone on the team."
+    expect holder(b) == "Bo"
+
+    hand_to(b, "manager")
+    expect (open_count(b.bo), open_count(b.manager)) == (0, 1)
+  })
+}
+
+test "a late handover is refused if the pitch has changed hands, even if it has come back" {
+  play(() => {
+    b = anns_pitch()
+    late = handing(b.manager, b.fleece, 1, "manager")
+    hand_to(b, "Bo")
+    hand_to(b, "Ann")
+    expect b.manager.send(late) fails e
+      and e.message == "This pitch has just changed hands, and Ann has it now. Look again."
+    expect holder(b) == "Ann"
+  })
+}
+
+test "a change of beer doesn't stop a handover, and a handover doesn't stop a manager's result" {
+  play(() => {
+    b = anns_pitch()
+    to_bo = handing(b.manager, b.fleece, 1, "Bo")
+    visit(b.ann, b.fleece, [(1, "Acorn")])
+    declining = deciding(b.manager, b.fleece, 1, :declined)
+    b.manager.send(to_bo)
+    b.manager.send(declining)
+    expect closed_reps(b.bo) == ["Bo"]
+  })
+}
+
+test "of two handovers and a result that are saved at once, exactly one goes in" {
+  play(() => {
+    (b, (max, _)) = (anns_pitch(), invited("Max", :manager))
+    people = [copy b.manager, copy max, copy b.ann]
+    presses = [
+      handing(b.manager, b.fleece, 1, "Bo"),
+      handing(max, b.fleece, 1, "Max"),
+      deciding(b.ann, b.fleece, 1, :declined),
+    ]
+    simulate(only: [], () => {
+      statuses = tasks.map_index(3, i => people[i].post_call(presses[i]).status())
+      expect statuses.count(status => status == 200) == 1 and statuses.all(status => status < 500)
+      expect [open_count(b.bo), open_count(max), closed_reps(b.ann).size]
+        == statuses.map(status => Int(status == 200))
+    })
+  })
+}
+
+test "the terms stay with the rep who offered them, and the managers" {
+  play(() => {
+    b = anns_pitch()
+    hand_to(b, "Bo")
+    terms = [copy b.ann, copy b.manager, copy b.bo].map(
+      it => tap_at(it, b.fleece, 1).pitch?.terms else "hidden"
+    )
+    expect terms == ["£80 a cask", "£80 a cask", "hidden"]
+  })
+}
