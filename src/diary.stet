@@ -5,6 +5,7 @@ import ./access
 import ./account
 import ./beers
 import ./corrections
+import ./handovers
 import ./rows { Outcome, Pitch, Sighting, Visit }
 import ./state { State }
 import ./story { MoveKind }
@@ -14,6 +15,7 @@ import ./tracks { Row, Track }
 pub type Happening =
   | tap_added(tap: Int, beer: Text?)
   | pitched(tap: Int, beer: Text)
+  | handed_over(tap: Int, beer: Text, from: Text, to: Text)
   | decided(tap: Int, beer: Text, outcome: Outcome, pitch_id: Text)
   | visited(taken_back_by: Text?)
 
@@ -62,6 +64,7 @@ export query at_pub(user: User, db: State, pub_id: Text, limit: Size) -> Diary {
     entries.push(tap_entry(db, tap_id, number))
     for (id, pitch) in db.pitches.all_with_key(it => it.tap, tap_id).to_list() {
       entries.append(pitch_entries(db, user, id, pitch, number))
+      entries.append(handover_entries(db, id, pitch, number))
     }
   }
 
@@ -158,7 +161,7 @@ fn pitch_entries(db: State, user: User, id: Str, pitch: Pitch, number: Int) -> L
   opening = Entry {
     id,
     day: pitch.opened,
-    who: account.name_of(db, pitch.rep_id),
+    who: account.name_of(db, handovers.maker_id(db, id, pitch)),
     what: :pitched(number, beer),
   }
 
@@ -178,6 +181,20 @@ fn pitch_entries(db: State, user: User, id: Str, pitch: Pitch, number: Int) -> L
   }
 
   [opening, closing]
+}
+
+fn handover_entries(db: State, pitch_id: Str, pitch: Pitch, number: Int) -> List<Entry> {
+  db.handovers.all().under(pitch_id).to_list().map((((_, id), handover)) => Entry {
+    id,
+    day: handover.day,
+    who: account.name_of(db, handover.recorded_by),
+    what: :handed_over(
+      number,
+      beers.shown(db, pitch.beer_id).name,
+      account.name_of(db, handover.from_id),
+      account.name_of(db, handover.to_id),
+    ),
+  })
 }
 
 fn visit_entry(db: State, user: User, id: Str, visit: Visit) -> Entry {

@@ -14,6 +14,11 @@ pub fn holding(db: State, id: Str, pitch: Pitch) -> Holding {
   Holding { id, rep_id: pitch.rep_id, times_handed: db.handovers.count_under(id) }
 }
 
+// The id of the rep who made a pitch, whoever has it now.
+pub fn maker_id(db: State, id: Str, pitch: Pitch) -> Text {
+  db.handovers.all().under(id).limit(1).values().first()?.from_id else pitch.rep_id
+}
+
 export mutation hand_over(
   staff: Staff,
   edit db: State,

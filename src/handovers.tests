@@ -1,7 +1,9 @@
 import calls { ExportCall }
 import tasks
+import test_tabs { css }
 import extra/data_table { Query }
-import server/scenarios { TestClient }
+import server/scenarios { TestClient, kill, start, wait, write_file }
+import ./account { signed_in }
 import ./corrections { newest_entry, take_back }
 import ./helpers { Brewery, brewery_with, march }
 import ./main { play }
@@ -9,8 +11,9 @@ import ./people { id_of, invited, send_invitation }
 import ./pipeline
 import ./pitches { deciding, end_pitch, pitch }
 import ./pubs { edit_pub }
+import ./scoreboard { Period }
 import ./taps { TapLabel, relabel_tap, tap_at }
-import ./tracks { by_rep, return_checks }
+import ./tracks { board, by_rep, return_checks }
 import ./visits { visit }
 
 with scenarios
@@ -166,5 +169,67 @@ test "the terms stay with the rep who offered them, and the managers" {
       it => tap_at(it, b.fleece, 1).pitch?.terms else "hidden"
     )
     expect terms == ["£80 a cask", "£80 a cask", "hidden"]
+  })
+}
+
+// This is data/state.1, as a scene left it before pitches could be handed over. On March 1st Ann
+// pitched Curlew for tap 1 and won tap 2 with Drover, and a visit on March 29th counted that.
+const book_before_handovers: [u8] = embed "book_before_handovers.bin"
+
+test "an older book's pitch can be handed over, and every figure is as it was" {
+  play(() => {
+    kill()
+    wait(24h * 29)
+    write_file("older/state.1", book_before_handovers)
+    start(["DATA=older"])
+    (manager, ann, bo) = (signed_in("manager"), signed_in("Ann"), signed_in("Bo"))
+    b = Brewery { manager, ann, bo, fleece: ann.send(Server.pubs.list())[0].id }
+    before = Period.all.map(period => board(b, period))
+    hand_to(b, "Bo")
+    expect holder(b) == "Bo" and Period.all.map(period => board(b, period)) == before
+    expect by_rep(b) == ["Ann: net 1, counted 1, pitches 1"]
+  })
+}
+
+// ## Through the page
+
+// Newest first, without the taps that were added.
+fn diary_of(b: Brewery) -> List<Text> {
+  b.manager.open_tab("/pubs/{b.fleece}")
+    .texts(css(".diary li"))
+    .filter(entry => not entry.contains("added tap"))
+}
+
+test "the diary shows each handover on its day, and still says who pitched" with test_tabs {
+  play(() => {
+    var b = anns_pitch()
+    hand_to(b, "Bo")
+    first: List<Text> = [
+      "Mar 5 Sales manager handed the pitch of Curlew for tap 1 from Ann to Bo",
+      "Mar 1 Ann pitched Curlew for tap 1",
+    ]
+    expect diary_of(b) == first
+
+    b.pass_days(1)
+    visit(b.ann, b.fleece, [(1, "Curlew")])
+    take_back(b.ann, newest_entry(b.ann, b.fleece))
+    hand_to(b, "Ann")
+    end_pitch(b.ann, b.fleece, 1, :won)
+    expect diary_of(b)[..3] == [
+      "Mar 6 Ann got Curlew on tap 1 Tap 1: Crown → Curlew Won from a rival Take back",
+      "Mar 6 Sales manager handed the pitch of Curlew for tap 1 from Bo to Ann",
+      "Mar 6 Ann visited Taken back by Ann",
+    ]
+    expect diary_of(b)[3..] == first
+  })
+}
+
+test "the result form says who made a pitch, however far it has been handed on" with test_tabs {
+  play(() => {
+    b = anns_pitch()
+    for name in ["manager", "Bo"] { hand_to(b, name) }
+    tab = b.bo.open_tab("/pubs/{b.fleece}")
+    tab.click("Record result for tap 1")
+    expect tab.is_visible("Ann pitched Curlew on Mar 1, 2027. Bo has it now.")
   })
 }

@@ -23,6 +23,7 @@ pub data ShownPitch {
   against: ShownBeer?,
   stakes: Stakes,
   rep: Text,
+  made_by: Text,
   opened: Date,
   terms: Text?,  // This is none if the user may not see them.
   may_decide: Bool,
@@ -57,6 +58,7 @@ pub fn shown(db: State, user: User, id: Str, stakes: Stakes) -> ShownPitch {
     against: state.against_id.map(beer_id => beers.shown(db, beer_id)),
     stakes,
     rep: account.name_of(db, pitch.rep_id),
+    made_by: account.name_of(db, handovers.maker_id(db, id, pitch)),
     opened: pitch.opened,
     terms: terms_of(db, user, id),
     may_decide: access.may_decide(user, pitch),

@@ -76,6 +76,7 @@ fn headline(entry: Entry) -> Text {
   match entry.what {
     :tap_added(tap, beer) => "{who} added tap {tap}, with {beer else "nothing on it"}"
     :pitched(tap, beer) => "{who} pitched {beer} for tap {tap}"
+    :handed_over(tap, beer, from, to) => "{who} handed the pitch of {beer} for tap {tap} from {from} to {to}"
     :decided(tap, beer, :won, _) => "{who} got {beer} on tap {tap}"
     :decided(tap, beer, :declined, _) => "{who} got a no to {beer} for tap {tap}"
     :decided(tap, beer, :withdrawn, _) => "{who} withdrew {beer} for tap {tap}"
@@ -88,6 +89,7 @@ view HappeningIcon(what: Happening) {
   match what {
     :tap_added(_, _) => <Icon name={icons.plus}/>
     :pitched(_, _) => <Icon name={icons.megaphone}/>
+    :handed_over(_, _, _, _) => <Icon name={icons.arrow_right_left}/>
     :decided(_, _, :won, _) => <Icon name={icons.handshake}/>
     :decided(_, _, _, _) => <Icon name={icons.x}/>
     :visited(_) => <Icon name={icons.clipboard_check}/>

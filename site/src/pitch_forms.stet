@@ -76,7 +76,7 @@ pub view ResultButton(pitch: ShownPitch, label: Str) {
 }
 
 view ResultFields(pitch: ShownPitch) {
-  <p class="muted">"{pitch.rep} pitched {pitch.beer} on {locale.date(pitch.opened)}."</p>
+  <PitchSummary pitch={pitch}/>
   <StakesNotice stakes={pitch.stakes} against={pitch.against}/>
   if pitch.terms is some(terms) and not terms.is_blank() {
     <p class="note muted">"Terms: {terms}"</p>
@@ -89,6 +89,13 @@ view ResultFields(pitch: ShownPitch) {
     <label><input type="radio" name="outcome" value="withdrawn"/>"Withdrawn"</label>
   </fieldset>
   <Field label="A word for the next rep" name="remark"/>
+}
+
+view PitchSummary(pitch: ShownPitch) {
+  <p class="muted">
+    "{pitch.made_by} pitched {pitch.beer} on {locale.date(pitch.opened)}."
+    if pitch.rep != pitch.made_by { " {pitch.rep} has it now." }
+  </p>
 }
 
 view StakesNotice(stakes: Stakes, against: ShownBeer?) {
