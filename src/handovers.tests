@@ -1,6 +1,6 @@
 import calls { ExportCall }
 import tasks
-import test_tabs { css }
+import test_tabs { BrowserTab, css }
 import extra/data_table { Query }
 import server/scenarios { TestClient, kill, start, wait, write_file }
 import ./account { signed_in }
@@ -231,5 +231,109 @@ test "the result form says who made a pitch, however far it has been handed on" 
     tab = b.bo.open_tab("/pubs/{b.fleece}")
     tab.click("Record result for tap 1")
     expect tab.is_visible("Ann pitched Curlew on Mar 1, 2027. Bo has it now.")
+  })
+}
+
+type Place = tap | list
+
+fn Place.open(self, client: TestClient, b: Brewery) -> BrowserTab {
+  client.open_tab(if self is :tap { "/pubs/{b.fleece}" } else { "/pitches" })
+}
+
+// How that screen's buttons end their labels.
+table Place.label(self) -> Str {
+  :tap  => "tap 1"
+  :list => "The Fleece, tap 1"
+}
+
+// Leaves the form filled in, and not saved.
+fn Place.choose(self, manager: TestClient, b: Brewery, name: Str) -> BrowserTab {
+  tab = @open(manager, b)
+  tab.click("Hand over the pitch for {@label()}")
+  tab.type("Hand it to", name)
+  tab
+}
+
+fn listed_as_mine(client: TestClient) -> List<Text> {
+  client.open_tab("/pitches?mine=true").texts(css("#open li small:not(.note)"))
+}
+
+test "a manager hands a pitch over from its tap or from the list" with test_tabs {
+  play(() => {
+    b = anns_pitch()
+    tab = each(Place.all).choose(b.manager, b, "Bo")
+    expect tab.is_visible("Only Ann and the managers see its terms, whoever has it.")
+    tab.click("Hand it over")
+    expect tab.is_visible("The pitch has been handed over.") and tab.count(css("dialog")) == 0
+
+    tab.visit("/pubs/{b.fleece}")
+    expect tab.is_visible("Bo is pitching Curlew")
+    expect listed_as_mine(b.bo) == ["Curlew in place of Crown · Bo, open for 4 days"]
+    expect listed_as_mine(b.ann).is_empty()
+  })
+}
+
+test "only a manager is offered it, and only the names that may have the pitch" with test_tabs {
+  play(() => {
+    (b, place) = (anns_pitch(), each(Place.all))
+    for rep in [copy b.ann, copy b.bo] {
+      screen = place.open(rep, b).screen()
+      expect screen.contains("Curlew") and not screen.contains("Hand over")
+    }
+
+    _ = b.manager.send(Server.people.set_disabled(id_of(b.manager, "Ann"), true))
+    _ = send_invitation(b.manager, "Cy")
+    tab = place.choose(b.manager, b, "Bo")
+    expect tab.texts(css("dialog option")) == ["Choose…", "Bo", "Sales manager"]
+    tab.click("Hand it over")
+    tab.click("Hand over the pitch for {place.label()}")
+    expect tab.texts(css("dialog option")) == ["Choose…", "Sales manager"]
+    tab.type("Hand it to", "Sales manager")
+    tab.click("Hand it over")
+    expect listed_as_mine(b.manager)
+      == ["Curlew in place of Crown · Sales manager, open for 4 days"]
+
+    _ = b.manager.send(Server.people.set_disabled(id_of(b.manager, "Bo"), true))
+    tab.click("Hand over the pitch for {place.label()}")
+    expect tab.is_visible("There's nobody to hand it to. Invite someone under Team.")
+  })
+}
+
+// In the next two, the screen behind the form may or may not have caught up before it's saved.
+
+test "a manager is told if the pitch has had a result since they chose a name" with test_tabs {
+  play(() => {
+    b = anns_pitch()
+    tab = each(Place.all).choose(b.manager, b, "Bo")
+    end_pitch(b.ann, b.fleece, 1, :declined)
+    wait(each(0s, 10s))
+    tab.click("Hand it over")
+    expect tab.is_visible("This pitch already has a result.")
+    expect closed_reps(b.ann) == ["Ann"]
+    expect diary_of(b).count(entry => entry.contains("handed")) == 0
+  })
+}
+
+test "or if another manager has handed it over" with test_tabs {
+  play(() => {
+    (b, (max, _)) = (anns_pitch(), invited("Max", :manager))
+    tab = each(Place.all).choose(max, b, "Max")
+    hand_to(b, "Bo")
+    wait(each(0s, 10s))
+    tab.click("Hand it over")
+    expect tab.is_visible("This pitch has just changed hands, and Bo has it now. Look again.")
+    expect holder(b) == "Bo" and diary_of(b).count(entry => entry.contains("handed")) == 1
+  })
+}
+
+test "a pitch is handed over once, whatever the network does" with test_tabs {
+  play(() => {
+    b = anns_pitch()
+    tab = Place.tap.choose(b.manager, b, "Bo")
+    tab.set_network(each(:lost_request(1), :lost_reply(1), :repeat(5s)))
+    tab.click("Hand it over")
+    wait(45s)
+    expect tab.is_visible("Bo is pitching Curlew") and tab.count(css("dialog")) == 0
+    expect diary_of(b).count(entry => entry.contains("handed")) == 1
   })
 }

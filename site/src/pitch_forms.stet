@@ -1,9 +1,12 @@
-// The dialogs that open a pitch and record its result.
+// The dialogs that open a pitch, hand it over and record its result.
 import calls
 import locale
+import text_search
 import widgets/dialog
 import widgets/toasts
 import ../../src/beers { ShownBeer }
+import ../../src/handovers
+import ../../src/people
 import ../../src/pitches { ShownPitch }
 import ../../src/story { Stakes }
 import ../../src/taps { ShownTap }
@@ -44,6 +47,47 @@ pub view PitchDialog(tap: ShownTap, on.close) {
       <footer>
         <button type="button" on.click={on.close()}>"Cancel"</button>
         <button class="primary">"Open pitch"</button>
+      </footer>
+    </form>
+  </dialog.Dialog>
+}
+
+// `pitch` is a copy from when this was opened. So if it's closed or changes hands meanwhile, the
+// dialog stays, and the server says why it refuses.
+pub view HandOverDialog(pitch: ShownPitch, on.close) {
+  live team = Server.people.list()
+  live offered = (@team else [])
+    .filter(it => not it.is_invited and not it.is_disabled and it.id != pitch.holding.rep_id)
+    .sorted_by(it => text_search.fold(it.name))
+
+  <dialog.Dialog aria-label="Hand over this pitch" on.close={on.close()}>
+    <form
+      key={pitch.id}
+      on.submit={
+        await Server.handovers.hand_over(calls.Seen.of(pitch.holding), form)
+        form.reset()
+        toasts.show("The pitch has been handed over.", kind: :success)
+        on.close()
+      }
+    >
+      <h2>"Hand over this pitch"</h2>
+      <PitchSummary pitch={pitch}/>
+      <label>
+        "Hand it to"
+        <select name="to_id" required>
+          <option value="">"Choose…"</option>
+          for person in @offered { <option value={person.id}>{person.name}</option> }
+        </select>
+      </label>
+      if @team is not none and @offered.is_empty() {
+        <p class="muted">"There's nobody to hand it to. Invite someone under Team."</p>
+      }
+      if pitch.terms is some(terms) and not terms.is_blank() {
+        <p class="muted">"Only {pitch.made_by} and the managers see its terms, whoever has it."</p>
+      }
+      <footer>
+        <button type="button" on.click={on.close()}>"Cancel"</button>
+        <button class="primary">"Hand it over"</button>
       </footer>
     </form>
   </dialog.Dialog>

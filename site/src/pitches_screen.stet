@@ -2,9 +2,10 @@
 import time { Date }
 import extra/data_table { FilterOption, Query }
 import ../../src/pipeline { ClosedPitch, OpenPitch, Upshot }
+import ../../src/pitches { ShownPitch }
 import ../../src/policy
 import ./layout { Shell }
-import ./pitch_forms { ResultButton }
+import ./pitch_forms { HandOverDialog, ResultButton }
 import ./words { MineOrAll, short_date, upshot_label, upshot_tone }
 
 view PitchesScreen(
@@ -68,19 +69,22 @@ view PitchesScreen(
 }
 
 view OpenPitches(listed: List<OpenPitch>) {
+  var handing: ShownPitch? = none
+
   <section id="open">
     <h2>"Open"</h2>
     if listed.is_empty() {
       <p class="empty">"No pitch is open. To make one, choose a tap on a pub's page."</p>
     } else {
       <ul class="list errands">
-        for open in listed { <OpenRow open={open}/> }
+        for open in listed { <OpenRow open={open} on.hand_over={@handing = open.pitch}/> }
       </ul>
     }
+    if @handing is some(pitch) { <HandOverDialog pitch={pitch} on.close={@handing = none}/> }
   </section>
 }
 
-view OpenRow(open: OpenPitch) {
+view OpenRow(open: OpenPitch, on.hand_over) {
   (pitch, at) = (open.pitch, open.at)
   target = if pitch.against is some(beer) { "in place of {beer.name}" } else { "for an empty tap" }
   age = if open.days_open == 0 {
@@ -102,6 +106,11 @@ view OpenRow(open: OpenPitch) {
       :gain => {}
       :swap => <span class="badge warning">"Only a swap"</span>
       :fill => <span class="badge">"Empty tap"</span>
+    }
+    if pitch.may_hand_over {
+      <button class="small ghost" aria-label="Hand over the pitch for {at.name}, tap {at.tap}" on.click={on.hand_over()}>
+        "Hand over"
+      </button>
     }
     if pitch.may_decide {
       <ResultButton pitch={pitch} label="Record result for {at.name}, tap {at.tap}"/>

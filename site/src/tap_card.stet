@@ -1,14 +1,16 @@
 // One tap, drawn as a hand pump with its clip.
 import icons { Icon }
 import time { Date }
+import ../../src/pitches { ShownPitch }
 import ../../src/taps { ShownTap, WinProgress }
-import ./pitch_forms { PitchDialog, ResultButton }
+import ./pitch_forms { HandOverDialog, PitchDialog, ResultButton }
 import ./tap_form { EditTapDialog }
 import ./words { short_date }
 
 pub view TapCard(tap: ShownTap, today: Date) {
   var is_pitching = false
   var is_editing = false
+  var handing: ShownPitch? = none
 
   <li
     class="tap"
@@ -40,6 +42,11 @@ pub view TapCard(tap: ShownTap, today: Date) {
           if pitch.may_decide {
             <ResultButton key={pitch.id} pitch={pitch} label="Record result for tap {tap.number}"/>
           }
+          if pitch.may_hand_over {
+            <button class="small ghost" aria-label="Hand over the pitch for tap {tap.number}" on.click={@handing = pitch}>
+              "Hand over"
+            </button>
+          }
         } else {
           label = if tap.stakes is :swap { "Pitch a swap" } else { "Pitch" }
           <button
@@ -57,6 +64,7 @@ pub view TapCard(tap: ShownTap, today: Date) {
       <EditTapDialog tap={tap} on.close={@is_editing = false}/>
     }
     if @is_pitching { <PitchDialog tap={tap} on.close={@is_pitching = false}/> }
+    if @handing is some(pitch) { <HandOverDialog pitch={pitch} on.close={@handing = none}/> }
   </li>
 }
 
