@@ -60,6 +60,7 @@ footer .start { margin-inline-end: auto }
 .choices label:has(:checked) { border-color: var(--primary); background: var(--selected) }
 
 /* A list of pubs to call at */
+.errands:empty, .errands .row:empty { display: none }
 .errands > li { flex-wrap: wrap; align-items: center }
 .errands > li > div { flex: 1 1 16rem }
 .errands small { white-space: pre-line; overflow-wrap: anywhere }

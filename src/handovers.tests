@@ -230,7 +230,7 @@ test "the result form says who made a pitch, however far it has been handed on" 
     for name in ["manager", "Bo"] { hand_to(b, name) }
     tab = b.bo.open_tab("/pubs/{b.fleece}")
     tab.click("Record result for tap 1")
-    expect tab.is_visible("Ann pitched Curlew on Mar 1, 2027. Bo has it now.")
+    expect tab.is_visible("Ann pitched Curlew on Mar 1, 2027. It was handed to Bo.")
   })
 }
 
@@ -299,7 +299,7 @@ test "only a manager is offered it, and only the names that may have the pitch" 
   })
 }
 
-// In the next two, the screen behind the form may or may not have caught up before it's saved.
+// In the next three, the screen behind the form may or may not have caught up before it's saved.
 
 test "a manager is told if the pitch has had a result since they chose a name" with test_tabs {
   play(() => {
@@ -323,6 +323,33 @@ test "or if another manager has handed it over" with test_tabs {
     tab.click("Hand it over")
     expect tab.is_visible("This pitch has just changed hands, and Bo has it now. Look again.")
     expect holder(b) == "Bo" and diary_of(b).count(entry => entry.contains("handed")) == 1
+  })
+}
+
+test "a rep who is filling in a result is told that the pitch isn't theirs now" with test_tabs {
+  play(() => {
+    (b, (place, is_only_mine)) =
+      (anns_pitch(), each((Place.tap, false), (Place.list, false), (Place.list, true)))
+    tab = place.open(b.ann, b)
+    if is_only_mine { tab.click("Mine") }
+    tab.click("Record result for {place.label()}")
+    tab.click("They said no")
+    hand_to(b, "Bo")
+    if each(false, true) {
+      wait(10s)
+      expect tab.is_visible("Ann pitched Curlew on Mar 1, 2027. It was handed to Bo.")
+    }
+
+    tab.click("Save result")
+    expect tab.is_visible(
+      "Only the rep who has this pitch now, or a manager, can change its result."
+    )
+    expect holder(b) == "Bo"
+
+    tab.click("Cancel")
+    wait(10s)
+    expect not tab.screen().contains("Record result")
+    expect tab.count(css("#open li")) == Int(place is :list and not is_only_mine)
   })
 }
 

@@ -76,7 +76,8 @@ fn headline(entry: Entry) -> Text {
   match entry.what {
     :tap_added(tap, beer) => "{who} added tap {tap}, with {beer else "nothing on it"}"
     :pitched(tap, beer) => "{who} pitched {beer} for tap {tap}"
-    :handed_over(tap, beer, from, to) => "{who} handed the pitch of {beer} for tap {tap} from {from} to {to}"
+    :handed_over(tap, beer, from, to) =>
+      "{who} handed the pitch of {beer} for tap {tap} from {from} to {to}"
     :decided(tap, beer, :won, _) => "{who} got {beer} on tap {tap}"
     :decided(tap, beer, :declined, _) => "{who} got a no to {beer} for tap {tap}"
     :decided(tap, beer, :withdrawn, _) => "{who} withdrew {beer} for tap {tap}"

@@ -55,6 +55,7 @@ pub view PitchDialog(tap: ShownTap, on.close) {
 // `pitch` is a copy from when this was opened. So if it's closed or changes hands meanwhile, the
 // dialog stays, and the server says why it refuses.
 pub view HandOverDialog(pitch: ShownPitch, on.close) {
+  live decision = calls.deciding_on(pitch.holding)
   live team = Server.people.list()
   live offered = (@team else [])
     .filter(it => not it.is_invited and not it.is_disabled and it.id != pitch.holding.rep_id)
@@ -64,7 +65,7 @@ pub view HandOverDialog(pitch: ShownPitch, on.close) {
     <form
       key={pitch.id}
       on.submit={
-        await Server.handovers.hand_over(calls.Seen.of(pitch.holding), form)
+        await Server.handovers.hand_over(@decision.seen, form)
         form.reset()
         toasts.show("The pitch has been handed over.", kind: :success)
         on.close()
@@ -93,14 +94,22 @@ pub view HandOverDialog(pitch: ShownPitch, on.close) {
   </dialog.Dialog>
 }
 
-// The button that records a pitch's result, with its dialog.
-pub view ResultButton(pitch: ShownPitch, label: Str) {
+// The button that records a pitch's result, with its dialog. That stays open if the pitch is handed
+// to someone else meanwhile, so that the rep is told. `on.show` says whether it's open.
+pub view ResultButton(pitch: ShownPitch, label: Str, on.show: Bool) {
   live decision = calls.deciding_on(pitch.state)
   var is_open = false
 
-  <button class="small" aria-label={label} on.click={@is_open = true}>"Record result"</button>
+  fn show(is_shown: Bool) {
+    @is_open = is_shown
+    on.show(is_shown)
+  }
+
+  if pitch.may_decide {
+    <button class="small" aria-label={label} on.click={show(true)}>"Record result"</button>
+  }
   if @is_open {
-    <dialog.Dialog aria-label="How did it go?" on.close={@is_open = false}>
+    <dialog.Dialog aria-label="How did it go?" on.close={show(false)}>
       <form
         key={pitch.id}
         on.submit={
@@ -111,7 +120,7 @@ pub view ResultButton(pitch: ShownPitch, label: Str) {
         <h2>"How did it go?"</h2>
         <ResultFields pitch={pitch}/>
         <footer>
-          <button type="button" on.click={@is_open = false}>"Cancel"</button>
+          <button type="button" on.click={show(false)}>"Cancel"</button>
           <button class="primary">"Save result"</button>
         </footer>
       </form>
@@ -138,7 +147,7 @@ view ResultFields(pitch: ShownPitch) {
 view PitchSummary(pitch: ShownPitch) {
   <p class="muted">
     "{pitch.made_by} pitched {pitch.beer} on {locale.date(pitch.opened)}."
-    if pitch.rep != pitch.made_by { " {pitch.rep} has it now." }
+    if pitch.rep != pitch.made_by { " It was handed to {pitch.rep}." }
   </p>
 }
 

@@ -57,7 +57,7 @@ view PitchesScreen(
 
   <title>"Pitches"</title>
   <header><h1>"Pitches"</h1><MineOrAll mine={edit @mine}/></header>
-  <OpenPitches listed={@open.filter(it => it.is_mine or not @mine)}/>
+  <OpenPitches all={@open} mine={@mine}/>
   <section>
     <h2>"Closed"</h2>
     <data_table.DataTable table={@table} label="Closed pitches" empty="No pitch has a result yet.">
@@ -68,23 +68,35 @@ view PitchesScreen(
   </section>
 }
 
-view OpenPitches(listed: List<OpenPitch>) {
+view OpenPitches(all: List<OpenPitch>, mine: Bool) {
   var handing: ShownPitch? = none
 
   <section id="open">
     <h2>"Open"</h2>
-    if listed.is_empty() {
+    if not all.any(it => it.is_mine or not mine) {
       <p class="empty">"No pitch is open. To make one, choose a tap on a pub's page."</p>
-    } else {
-      <ul class="list errands">
-        for open in listed { <OpenRow open={open} on.hand_over={@handing = open.pitch}/> }
-      </ul>
     }
-    if @handing is some(pitch) { <HandOverDialog pitch={pitch} on.close={@handing = none}/> }
+    <ul class="list errands">
+      for open in all {
+        <OpenRow
+          open={open}
+          is_listed={open.is_mine or not mine}
+          on.hand_over={@handing = open.pitch}
+        />
+      }
+    </ul>
+    if @handing is some(pitch) {
+      <HandOverDialog pitch={pitch} on.close={@handing = none}/>
+    }
   </section>
 }
 
-view OpenRow(open: OpenPitch, on.hand_over) {
+view OpenRow(open: OpenPitch, is_listed: Bool, on.hand_over) {
+  var is_deciding = false
+
+  // A pitch that's handed over doesn't leave "Mine" until its result's dialog has been closed.
+  if not is_listed and not @is_deciding { return }
+
   (pitch, at) = (open.pitch, open.at)
   target = if pitch.against is some(beer) { "in place of {beer.name}" } else { "for an empty tap" }
   age = if open.days_open == 0 {
@@ -107,14 +119,22 @@ view OpenRow(open: OpenPitch, on.hand_over) {
       :swap => <span class="badge warning">"Only a swap"</span>
       :fill => <span class="badge">"Empty tap"</span>
     }
-    if pitch.may_hand_over {
-      <button class="small ghost" aria-label="Hand over the pitch for {at.name}, tap {at.tap}" on.click={on.hand_over()}>
-        "Hand over"
-      </button>
-    }
-    if pitch.may_decide {
-      <ResultButton pitch={pitch} label="Record result for {at.name}, tap {at.tap}"/>
-    }
+    <span class="row">
+      if pitch.may_hand_over {
+        <button
+          class="small ghost"
+          aria-label="Hand over the pitch for {at.name}, tap {at.tap}"
+          on.click={on.hand_over()}
+        >
+          "Hand over"
+        </button>
+      }
+      <ResultButton
+        pitch={pitch}
+        label="Record result for {at.name}, tap {at.tap}"
+        on.show={@is_deciding = value}
+      />
+    </span>
   </li>
 }
 

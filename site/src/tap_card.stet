@@ -39,11 +39,13 @@ pub view TapCard(tap: ShownTap, today: Date) {
       <div class="pitching">
         if tap.pitch is some(pitch) {
           <p class="open-pitch">"{pitch.rep} is pitching " <b>{pitch.beer}</b></p>
-          if pitch.may_decide {
-            <ResultButton key={pitch.id} pitch={pitch} label="Record result for tap {tap.number}"/>
-          }
+          <ResultButton key={pitch.id} pitch={pitch} label="Record result for tap {tap.number}"/>
           if pitch.may_hand_over {
-            <button class="small ghost" aria-label="Hand over the pitch for tap {tap.number}" on.click={@handing = pitch}>
+            <button
+              class="small ghost"
+              aria-label="Hand over the pitch for tap {tap.number}"
+              on.click={@handing = pitch}
+            >
               "Hand over"
             </button>
           }
@@ -64,7 +66,9 @@ pub view TapCard(tap: ShownTap, today: Date) {
       <EditTapDialog tap={tap} on.close={@is_editing = false}/>
     }
     if @is_pitching { <PitchDialog tap={tap} on.close={@is_pitching = false}/> }
-    if @handing is some(pitch) { <HandOverDialog pitch={pitch} on.close={@handing = none}/> }
+    if @handing is some(pitch) {
+      <HandOverDialog pitch={pitch} on.close={@handing = none}/>
+    }
   </li>
 }
 
