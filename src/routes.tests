@@ -8,6 +8,7 @@ import server/scenarios { TestClient, move_clock }
 import ./counting
 import ./corrections { newest_entry, take_back }
 import ./diary { Entry }
+import ./handovers { handing }
 import ./helpers { Brewery, brewery, march }
 import ./main { play }
 import ./pipeline { Upshot }
@@ -35,6 +36,7 @@ type Action =
   | pitch(Who, Number, OnTap)
   | decide(Who, Number, is_won: Bool)
   | win(Who, Number, OnTap)
+  | hand_over(Who, Number, to: Who)
   | visit(Who, Answer, Answer, is_for_yesterday: Bool)
   | visit_all(Who, [Answer; 4])
   | check_later(Who, Few)
@@ -85,7 +87,15 @@ data TapCopy {
   upshots: Map<Size, Upshot> = Map(),
 }
 
-data ModelPitch { tap: Number, beer: OnTap, rep: Who, opened: Int, ended_by: Size? = none }
+data ModelPitch {
+  tap: Number,
+  beer: OnTap,
+  maker: Who,
+  rep: Who,
+  opened: Int,
+  ended_by: Size? = none,
+}
+
 data Record { who: Who, is_visit: Bool, is_taken_back: Bool = false }
 
 data Model {
@@ -94,6 +104,7 @@ data Model {
   taps: List<List<TapCopy>>,
   pitches: List<ModelPitch> = [],
   records: List<Record> = [],
+  told: List<Text> = [],  // what the diary should say of each pitch and handover, oldest first
 }
 
 fn Model.new() -> Model {
@@ -126,7 +137,17 @@ fn Model.pitch(edit self, who: Who, number: Number, beer: OnTap) -> Bool {
     return false
   }
 
-  @pitches.push(ModelPitch { tap: number, beer, rep: who, opened: @today })
+  @pitches.push(ModelPitch { tap: number, beer, maker: who, rep: who, opened: @today })
+  @told.push("{march(@today)} {who.title()} pitched for {number}")
+  true
+}
+
+fn Model.hand_over(edit self, who: Who, number: Number, to: Who) -> Bool {
+  at = @open_pitch(number) else return false
+  from = copy @pitches[at].rep
+  if who != :manager or to == from { return false }
+  @pitches[at].rep = to
+  @told.push("{march(@today)} {who.title()} handed {number} from {from.title()} to {to.title()}")
   true
 }
 
@@ -341,6 +362,13 @@ fn Game.play(edit self, action: Action) {
       @play(:pitch(who, number, beer))
       @play(:decide(who, number, true))
     }
+    :hand_over(who, number, to) => if @model.open_pitch(number) is not none {
+      expected = @model.hand_over(who, number, to)
+      call = handing(@b.manager, @b.fleece, number, to.name)
+      before = @b.bo.send(Server.scoreboard.figures(:all_time))
+      expect is_accepted(() => @client(who).send(call)) == expected
+      expect @b.bo.send(Server.scoreboard.figures(:all_time)) == before
+    }
     :visit(who, first, second, is_for_yesterday) => {
       answers: List<(Number, Answer)> = [(1, first), (2, second)]
       day = @model.today - Int(is_for_yesterday)
@@ -457,6 +485,10 @@ fn Game.compare(self) {
 
   for it in @b.bo.send(Server.pipeline.open()) {
     tap = taps[it.at.tap - 1]
+    modeled = @model.pitches[@model.open_pitch(it.at.tap) else panic("it should be open")]
+    expect (it.pitch.rep, it.pitch.made_by) == (modeled.rep.title(), modeled.maker.title())
+    expect it.pitch.opened == march(modeled.opened) and it.is_mine == (modeled.rep == :bo)
+    expect (it.pitch.terms is none) == (modeled.maker != :bo)
     expect it.days_open >= 0
     expect it.pitch.stakes
       == if tap.holder is :rival(_) { :gain } else if tap.beer == :empty { :fill } else { :swap }
@@ -469,6 +501,19 @@ fn Game.compare(self) {
 
   closed = @b.bo.send(Server.pipeline.closed(false, Query { page_size: 50 })).rows
   expect closed.sorted_by(row => row.id[..]).map(row => row.upshot) == upshots
+  expect closed.sorted_by(row => row.id[..]).map(row => copy row.rep)
+    == @model.pitches.filter(it => it.ended_by is not none).map(it => Text(it.rep.title()))
+
+  entries = @b.bo.send(Server.diary.at_pub(@b.fleece, 999)).entries
+  expect entries.reversed().filter_map(entry => told_by(entry)) == @model.told
+}
+
+fn told_by(entry: Entry) -> Text? {
+  match entry.what {
+    :pitched(tap, _) => "{entry.day} {entry.who} pitched for {tap}"
+    :handed_over(tap, _, from, to) => "{entry.day} {entry.who} handed {tap} from {from} to {to}"
+    else => none
+  }
 }
 
 // Each point is on the line that `name_of` gives, and no line has any other.
@@ -519,6 +564,22 @@ test "and after the date has gone back past two open pitches" (actions: Actions)
     :pitch(:bo, 2, :curlew),
     :set_clock_back,
     :visit(:bo, :found(:curlew), :unchecked, each(false, true)),
+  ]
+  play_all(opening + actions)
+}
+
+test "and after pitches have changed hands" (actions: Actions) with scenarios {
+  set_time_limit(5m)
+  opening: List<Action> = [
+    :pitch(:ann, 1, :curlew),
+    :pitch(:bo, 2, :curlew),
+    :pitch(:manager, 3, :drover),
+    :pitch(:ann, 4, :drover),
+    :hand_over(:manager, 1, :bo),
+    :visit(:ann, :found(:curlew), :same, false),
+    :check_later(:ann, 2),
+    :hand_over(:manager, 2, :ann),
+    :hand_over(:manager, 3, :bo),
   ]
   play_all(opening + actions)
 }
