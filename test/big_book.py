@@ -7,11 +7,14 @@ import subprocess
 import time
 import uuid
 from concurrent.futures import ThreadPoolExecutor
+from contextlib import contextmanager
+from functools import partial
 
 PUBS = 300
 TAPS = 8
 MOST_TAPS = 999
 VISITS = 75  # to each pub, which is about three years of them
+HANDOVERS = 2001  # of one pitch
 PORT = int(os.environ["PORT"])
 LOGIN = {"email": "manager@example.com", "password": "a-long-password"}
 
@@ -72,6 +75,21 @@ def moved_along(shown):
     ]
 
 
+def hand_round(manager, pub):
+    """Every pitch at the pub is handed over, and one then goes to and fro. No figure changes."""
+    team = [person["id"] for person in manager.call("people/list")]
+    board = manager.call("scoreboard/figures", period="all_time")
+    holdings = [tap["pitch"]["holding"] for tap in manager.call("taps/at_pub", pub_id=pub)]
+    for seen in holdings[1:] + holdings[:1] * HANDOVERS:
+        to_id = next(id for id in team if id != seen["rep_id"])
+        call = partial(timed, manager) if seen["times_handed"] == HANDOVERS - 1 else manager.call
+        call("handovers/hand_over", seen=seen, to_id=to_id)
+        seen.update(rep_id=to_id, times_handed=seen["times_handed"] + 1)
+    assert manager.call("scoreboard/figures", period="all_time") == board
+    pitches = [tap["pitch"] for tap in manager.call("taps/at_pub", pub_id=pub)]
+    assert {(it["made_by"], it["rep"]) for it in pitches} == {("Sales manager", "Sales manager 2")}
+
+
 def check_longest_bar(rep, our_beer):
     """A pub has as many taps as it can, each with an open pitch, and all of its beers move."""
     pub = rep.call("pubs/add", typed={"name": "The Long Bar", "town": "Otley"})
@@ -80,6 +98,7 @@ def check_longest_bar(rep, our_beer):
     for tap in rep.call("taps/at_pub", pub_id=pub):
         rep.call("pitches/open", tap=tap["state"], beer_id=our_beer)
 
+    hand_round(rep, pub)
     shown = timed(rep, "taps/at_pub", pub_id=pub)
     findings = moved_along(shown)
     findings[0]["beer"] = "Curlew"
@@ -122,14 +141,23 @@ def check_big_book():
     check_longest_bar(manager, our_beer)
 
 
-settings = {"ADMIN_EMAIL": LOGIN["email"], "ADMIN_PASSWORD": LOGIN["password"], "DATA": "data"}
-with open("server.log", "w") as log:
-    server = subprocess.Popen(
-        os.environ["PROGRAM"], env=os.environ | settings, stdout=subprocess.PIPE, stderr=log
-    )
-    try:
-        assert server.stdout.readline().startswith(b"ready"), "the server didn't start"
-        check_big_book()
-    finally:
-        server.terminate()
-        server.wait()
+@contextmanager
+def serving(email):
+    settings = {"ADMIN_EMAIL": email, "ADMIN_PASSWORD": LOGIN["password"], "DATA": "data"}
+    with open("server.log", "w") as log:
+        server = subprocess.Popen(
+            os.environ["PROGRAM"], env=os.environ | settings, stdout=subprocess.PIPE, stderr=log
+        )
+        try:
+            assert server.stdout.readline().startswith(b"ready"), "the server didn't start"
+            yield
+        finally:
+            server.terminate()
+            server.wait()
+
+
+# There's no mail to invite a colleague by, so a second start adds another manager.
+with serving(LOGIN["email"]):
+    pass
+with serving("second@example.com"):
+    check_big_book()
