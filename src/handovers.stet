@@ -49,6 +49,11 @@ export mutation hand_over(
     fail calls.invalid("{name} hasn't joined yet.", field: "to_id")
   }
 
+  // The proof of this rule starts from any rows at all, even ones that break it.
+  if db.pitches.count_by(it => it.open, pitch.tap_id) > 1 {
+    panic("a tap never has two open pitches")
+  }
+
   db.handovers.insert((id, tx.new_id()), Handover {
     from_id: pitch.rep_id,
     to_id,
