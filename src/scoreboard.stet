@@ -1,12 +1,15 @@
 // The figures: taps gained from rivals and lost to them, in all and by rep, beer, rival and month.
+import calls { Seen }
 import fields
 import time { Date }
-import server/backend { Now, User }
+import server/backend { Now, Staff, Tx, User }
 import ../share/names { name_key }
 import ./account
 import ./beers
 import ./counting
+import ./handovers { Holding }
 import ./pipeline { Upshot }
+import ./safeguards
 import ./state { State }
 import ./story { Move, Score }
 import ./taps
@@ -120,16 +123,37 @@ fn by_rep(db: State, moves: [Move]) -> List<Tally> {
   claim adds_up_to(result, moves)
   claim credits_each_rep(result, db, story.scores(moves))
 
+  rep_lines(moves, moves.map(move => rep_for(db, move)))
+}
+
+// Their id and name.
+fn rep_for(db: State, move: Move) -> (Text, Text) {
+  id = story.rep_id(db, move) else ""
+  name: Text = if id.is_empty() { "No pitch" } else { account.name_of(db, id) }
+  (id, name)
+}
+
+// This isn't given the book, which is how a handover is proved to make no difference to it.
+fn rep_lines(moves: [Move], reps: [(Text, Text)]) -> List<Tally> {
+  proved require reps.size == moves.size
+  claim adds_up_to(result, moves)
+  claim every db: State {
+    if are_reps_of(db, reps, moves) { credits_each_rep(result, db, story.scores(moves)) }
+  }
+
   var lines = Map<Text, Tally>()
   for at, move in moves {
     invariant adds_up_to(lines.values(), moves[..at])
     invariant every id, line in lines { line.id == id }
-    invariant every id: Text {
-      (lines.get(id)?.net else 0) == points_for(db, story.scores(moves[..at]), id)
+    invariant every db: State {
+      if are_reps_of(db, reps, moves) {
+        every id: Text {
+          (lines.get(id)?.net else 0) == points_for(db, story.scores(moves[..at]), id)
+        }
+      }
     }
 
-    id = story.rep_id(db, move) else ""
-    name: Text = if id.is_empty() { "No pitch" } else { account.name_of(db, id) }
+    (id, name) = reps[at]
     lines.get_or_insert(id, Tally { id, name }).add(move)
   }
 
@@ -193,6 +217,36 @@ fn last_twelve_months(moves: [Move], today: Date) -> List<Month> {
   })
 }
 
+// Nothing calls this. It proves that the whole scoreboard is the same after a handover as before.
+pub fn handover_changes_no_figure(
+  staff: Staff,
+  edit db: State,
+  edit tx: Tx,
+  seen: Seen<Holding>,
+  to_id: Text,
+  user: User,
+  now: Now,
+  period: Period,
+) -> ProofOnly<Bool> fails nothing {
+  proved require safeguards.is_valid(db)
+  claim result
+
+  (was, before) = (copy db, figures(user, db, now, period) catch _ { return proof_only(false) })
+  handovers.hand_over(staff, edit db, edit tx, seen, to_id) catch _ { return proof_only(true) }
+  after = figures(user, db, now, period) catch _ { return proof_only(false) }
+
+  // The pitch was open, so no move goes back to it.
+  (today, all_moves) = (db.settings.today(now), story.all_moves(was))
+  prove every move in all_moves { story.rep_id(db, move) == story.rep_id(was, move) }
+  moves = all_moves.filter(move => period.includes(move.day, today))
+  prove every move in moves { rep_for(db, move) == rep_for(was, move) }
+  prove moves.map(move => rep_for(db, move)) == moves.map(move => rep_for(was, move))
+  prove identical(by_rep(db, moves), by_rep(was, moves))
+  prove identical(before.by_rep, by_rep(was, moves))
+  prove identical(after.by_rep, by_rep(db, moves))
+  proof_only(identical(before, after))
+}
+
 // ## What the claims mean
 
 spec fn is_in(period: Period, day: Date, today: Date) -> Bool {
@@ -232,12 +286,16 @@ spec fn credits_each_rep(lines: [Tally], db: State, scores: [Score]) -> Bool {
 
 // `rep_id` is "" for the points that go back to no pitch.
 spec fn points_for(db: State, scores: [Score], rep_id: Text) -> Int {
-  scores.sum(score => if rep_of(db, score) == rep_id { score.points } else { 0 })
+  scores.sum(score => if rep_of(db, score.pitch_id) == rep_id { score.points } else { 0 })
 }
 
-spec fn rep_of(db: State, score: Score) -> Text {
-  pitch_id = score.pitch_id else return ""
-  db.pitches.row(pitch_id)?.rep_id else ""
+spec fn rep_of(db: State, pitch_id: Text?) -> Text {
+  id = pitch_id else return ""
+  db.pitches.row(id)?.rep_id else ""
+}
+
+spec fn are_reps_of(db: State, reps: [(Text, Text)], moves: [Move]) -> Bool {
+  every at, move in moves { reps[at].0 == rep_of(db, move.pitch_id) }
 }
 
 proof fn scores_in_period(moves: [Move], period: Period, today: Date) {

@@ -3,6 +3,7 @@
 import time { Date }
 import ./counting { Look, Pouring, Verdict }
 import ./rows { Sighting }
+import ./safeguards
 import ./state { State }
 import ./taps
 import ./tracks { Row, Track }
@@ -165,6 +166,8 @@ pub fn moves_of(track: Track) -> List<Move> {
     if track.rows.all(row => is_saved_in(db, row)) { result.all(move => names_a_rival(db, move)) }
   }
 
+  claim every move in result { has_pitch_from(track, move) }
+
   // So a track is worth one at most, and nothing unless a rival has had it.
   claim -1 <= net(result) <= Int(track.looks.any(look => look.pouring == :rivals))
   claim net(result) <= Int(is_held(track))
@@ -181,6 +184,7 @@ pub fn moves_of(track: Track) -> List<Move> {
       if track.rows.all(row => is_saved_in(db, row)) { moves.all(move => names_a_rival(db, move)) }
     }
 
+    invariant every move in moves { has_pitch_from(track, move) }
     invariant net(moves) == counting.net(verdicts[..at])
 
     moves.append(moves_at(track, verdicts, at))
@@ -200,6 +204,7 @@ fn moves_at(track: Track, verdicts: [Verdict], at: Size) -> List<Move> {
   claim scores(result) == score_at(track, verdicts, at)
   claim net(result) == verdicts[at].points()
   claim won_pitch_ids(result) == pitch_won_at(track, at)
+  claim every move in result { has_pitch_from(track, move) }
   claim every db: State {
     if track.rows.all(row => is_saved_in(db, row)) { result.all(move => names_a_rival(db, move)) }
   }
@@ -336,6 +341,7 @@ pub fn moves_at_pub(db: State, pub_id: Str) -> List<Move> {
   // This repeats the code, to tie the scoreboard's claims to those on `moves_of`.
   claim result == tracks_at(db, pub_id).flat_map(track => moves_of(track))
   claim every move in result { names_a_rival(db, move) }
+  claim every move in result { has_no_open_pitch(db, move) }
 
   // The book never shows more taps gained at a pub than we hold there.
   claim net(result) <= tracks_at(db, pub_id).count(track => is_held(track))
@@ -346,6 +352,7 @@ pub fn moves_at_pub(db: State, pub_id: Str) -> List<Move> {
 pub fn all_moves(db: State) -> List<Move> {
   claim result == db.pubs.all().keys().flat_map(id => moves_at_pub(db, id))
   claim every move in result { names_a_rival(db, move) }
+  claim every move in result { has_no_open_pitch(db, move) }
 
   db.pubs.all().keys().flat_map(id => moves_at_pub(db, id))
 }
@@ -410,6 +417,17 @@ spec fn pitch_won_at(track: Track, at: Int) -> [Text] {
 pub spec fn names_a_rival(db: State, move: Move) -> Bool {
   if move.kind is :counted | :lost {
     poured(db, move.our_beer_id) == :ours and poured(db, move.other_beer_id) == :rivals
+  }
+}
+
+spec fn has_pitch_from(track: Track, move: Move) -> Bool {
+  move.pitch_id is none or any row in track.rows { row.sighting.pitch_id == move.pitch_id }
+}
+
+// So it makes no difference to a figure who has an open pitch.
+spec fn has_no_open_pitch(db: State, move: Move) -> Bool {
+  if safeguards.all_wins_are_seen(db) and move.pitch_id is some(id) {
+    db.pitches.row(id)?.ending is not none
   }
 }
 
