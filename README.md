@@ -1,6 +1,6 @@
 # Taps Really Won
 
-A brewery's pub book. Field reps list the beer on each pub's taps, pitch for a tap, and log what they find on later visits. The scoreboard shows the net taps gained from rivals, apart from the swaps that only push out one of the brewery's own beers, and lists the wins that are due for a return check. The sales manager sets how long a win must last. NOTES.md has the rules, and the questions that the brief leaves open.
+A brewery's pub book. Field reps list the beer on each pub's taps, pitch for a tap, and log what they find on later visits. The scoreboard shows the net taps gained from rivals, apart from the swaps that only push out one of the brewery's own beers, and lists the wins that are due for a return check. The sales manager sets how long a win must last, and can hand an open pitch to a colleague. NOTES.md has the rules, and the questions that the brief leaves open.
 
 The book follows beers that a landlord moves along the bar, with nothing more for a rep to enter. That has three limits:
 - **It can't see a move that's split between two visits.** Both taps have to be checked on the same one. Otherwise our beer's move shows as a loss and a new win.
@@ -38,7 +38,8 @@ Which track any other change goes on is only tested. That covers the end of a ch
 **From the saved rows to the scoreboard that the server sends** (src/story.stet, src/scoreboard.stet):
 - The net, counted and lost figures are those verdicts, for every track of every pub, on the days in the period.
 - The lines by rep, by beer and by rival each add up to those three figures.
-- Each rep's net figure is the wins from their own pitches, less the losses that undid those wins.
+- Each rep's net figure is the wins from their own pitches, less the losses that undid those wins. A pitch is the rep's who had it last.
+- A handover leaves the whole scoreboard as it was, for every period.
 
 Which beer's or rival's line gets a point is only tested. So are the other columns, the charts, the return checks, each closed pitch's upshot, showing a win as the swap that it turned out to be, and working out today's date.
 
@@ -51,25 +52,27 @@ Which beer's or rival's line gets a point is only tested. So are the other colum
 - Only a tap's newest sighting is taken back, by its recorder or a manager. No result is taken back once its tap has been seen again.
 - A won pitch has the sighting that won it, which shows its beer and changed what was on the tap. Neither is taken back without the other.
 - Nobody pitches or logs a visit in someone else's name, and only its rep or a manager marks a visit as taken back.
-- Only a pitch's result ever changes. Its rep, a manager or a visit that finds the beer records that, and its recorder or a manager takes it back. Its terms never change.
+- Only a pitch's rep and its result ever change. Its rep, a manager or a visit that finds the beer records the result, and its recorder or a manager takes it back. Its terms never change.
+- Only a manager changes a pitch's rep, and only while it's open. That adds a record of who did it, on what day, from whom and to whom, which is never edited or removed. That the diary shows those and names who made the pitch is only tested. So is that the pitch goes to the person who was chosen, and that a stale screen's handover is refused.
 - Only a manager changes the waiting period, the time zone or someone else's name, lists a beer as ours, or edits a beer.
 - No pub is given the name and town of another. Which spellings are the same name is only tested.
 - Each tap's pub is in the book, and so are the tap and the beer that each sighting shows or each pitch is for.
 
 Some of these rest on the rows' agreeing with each other beforehand. It's proved that every mutation leaves them so, and that the server checks it of rows that another release saved. All are also checked on every change. A server that refused everything would keep them too, so that a valid request is accepted is only tested. So is that a visit saves what the rep answered, and leaves an unchecked tap alone.
 
-**The terms of a pitch** (src/privacy.stet): one function reads saved terms, and its answer to any other rep doesn't depend on them. Nor does a pitch as it's shown, or a refusal to show it. That the whole reply to each route is the same whatever the terms is only tested.
+**The terms of a pitch** (src/privacy.stet): one function reads saved terms, and its answer to any rep but the one who offered them doesn't depend on them, even if that rep has been handed the pitch. Nor does a pitch as it's shown, or a refusal to show it. That the whole reply to each route is the same whatever the terms is only tested.
 
 ## What's checked or tested
 These are checked on every change, which is refused if it breaks them, and aren't proved:
 - A new sighting's id sorts after the rest of its tap's. The store promises that ids sort by age even if the clock goes back, but not in a form that a proof can use.
 - An invitation that's waiting is from someone who is still a manager, and isn't disabled. That its sender is recorded is only tested, and so is withdrawing one from an older book, which has none.
+- A pitch is only handed to someone who has joined and isn't disabled.
 - No beer is given another's name, and no person a colleague's.
 - A visit and what it found are taken back together.
 - A tap and its first sighting are added and removed together.
 - A beer is never removed, even if nothing refers to it.
 
-Everything else is only tested, including signing in, that a withdrawn invitation's link fails, who sees email addresses, and the whole page. Scenes play several people against the real server, with stale screens, reloads, races, lost replies, crashes and a clock that's set back, and read the figures back from the screens. src/routes.tests plays generated weeks of work against the server and a plain model, and compares what's refused and what's shown. It also tries far more ways of moving beers against that model without the server. src/tracks.tests opens a book that was saved before beers were followed. src/invitations.tests does the same for changes to the team, starting from a book that an older release saved. test/big_book.py loads 300 pubs and about 22,000 visits, a third of which move every beer, and then a pub with 999 taps. No figure is saved, so the scoreboard reads every tap's history, which takes under a tenth of a second at that size.
+Everything else is only tested, including signing in, that a withdrawn invitation's link fails, who sees email addresses, and the whole page. Scenes play several people against the real server, with stale screens, reloads, races, lost replies, crashes and a clock that's set back, and read the figures back from the screens. src/routes.tests plays generated weeks of work against the server and a plain model, and compares what's refused and what's shown. It also tries far more ways of moving beers against that model without the server. src/invitations.tests does the same for changes to the team, starting from a book that an older release saved. src/tracks.tests opens a book that was saved before beers were followed, and src/handovers.tests one from before pitches could be handed over. test/big_book.py loads 300 pubs and about 22,000 visits, a third of which move every beer, and then a pub with 999 taps, whose pitches are all handed over. No figure is saved, so the scoreboard reads every tap's history, which takes under a tenth of a second at that size.
 
 The book takes a rep's word for what was on a tap, and lets them confirm their own win. Each pub's diary shows who recorded what. It also takes the server's word for the date, so a clock that's days out can shorten a wait. It can't know that two differently numbered taps are really one, or two differently named pubs. If someone adds a tap again under another number, two reps can each have an open pitch for it.
 
@@ -80,7 +83,7 @@ The book takes a rep's word for what was on a tap, and lets them confirm their o
 - The other files in src/ export what the screens in site/src/ call. Each .tests file tests its neighbor.
 - proofs/ is written by `stet prove`, so that a new checkout finds the slow proofs sooner.
 
-The page uses Stet's look, data tables, dialogs, toasts, tabs, menus, drafts, combobox and icons. The two charts are drawn by hand, since there's no part for charts. Withdrawn invitations are listed on the Team screen and not in a toast, since the manager works from that list to invite people again. Taps go by the numbers that the pub gives them, so extra/sortable isn't used. The time zone is a plain select, since combobox's `SelectField` is for a value that may be blank. Dates are whole days, so widgets/relative_time, which takes a moment, isn't used.
+The page uses Stet's look, data tables, dialogs, toasts, tabs, menus, drafts, combobox and icons. The two charts are drawn by hand, since there's no part for charts. Withdrawn invitations are listed on the Team screen and not in a toast, since the manager works from that list to invite people again. Taps go by the numbers that the pub gives them, so extra/sortable isn't used. The time zone is a plain select, since combobox's `SelectField` is for a value that may be blank. So is the name in a handover, since `SearchableSelect` is for more names than a sales team has. Dates are whole days, so widgets/relative_time, which takes a moment, isn't used.
 
 ## Putting it online
 Stet's pages are experimental.
