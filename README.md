@@ -19,57 +19,78 @@ Open http://127.0.0.1:8081 and sign in with those. You're the sales manager, so 
     stet accept           # records the saved types, after they change
 
 ## What's proved
-The proofs cover calls that return, and take the store's word for what its tables do.
+No figure is saved. Each is worked out from the taps' *records*, which say what was on a tap on some day. The code calls them sightings.
 
-**Following the beers** (share/shifts.stet, src/tracks.stet, src/story.stet). What's judged is a *track*, which starts as one tap's history and goes with its beer when that moves:
-- A pub's tracks have each of its saved sightings exactly once, in the order of their ids, and nothing else. Each tap has one track, which ends with its newest sighting. So the rules below hold across moves, and no move shortens a wait or makes a win count twice.
-- Two taps are only paired if a beer has left one and is newly on the other. What the form and the diary say about that is only tested.
-- If a visit finds the same beers on different taps, each track sees the beer that it saw last. That the figures are then the same as if nothing had moved is only tested.
-- Over all time, a pub's net figure is never more than the number of its taps that pour our beer, or are empty on a track that had ours last.
+These limits apply to all of the proofs:
+- They cover the calls that the server finishes. They take the store's word for what its tables do.
+- They rule out bad changes, and a server that refused every change would pass. It's only tested that a valid request is accepted, and that what's saved is what was entered, such as a visit's answers or the colleague chosen for a handover.
+- Working out today's date is only tested, and so is all that the page shows.
 
-Which track any other change goes on is only tested. That covers the end of a chain, the order in which taps are paired, and a win that turns out to be a swap.
+**What counts** (src/counting.stet). If beers have moved, "a tap" here means a track, which is explained next.
+- Putting our beer where a rival's was last is a win, even if the tap has stood empty.
+- Putting one of our beers straight in place of another is never a win, and a tap that began as ours never shows a gain.
+- A win counts once, at the first visit after the waiting period, and only if every record since the win shows one of our beers. If a rival's beer or an empty tap is found first, the win didn't last.
+- When a rival takes a tap of ours, that's a loss. It undoes the win that had counted there, unless the tap was ours from the start.
+- A tap changes the net figure by one at most. If a rival had it last it's no gain, and if it also began as ours it's a loss.
 
-**For any track,** which is the "tap" in these (src/counting.stet):
-- Putting our beer where a rival's was last is a win, even if the tap has stood empty. Putting one of our beers straight in place of another never is, and a tap that began as ours never shows a gain.
-- A win counts only if our beer has stayed on until a visit that's past the waiting period, and then it does count, once. If the beer comes off first, the win is judged not to have lasted.
-- When a rival takes a tap of ours, that's a loss. It undoes the counted win that held the tap, or no win if the tap was ours from the start.
-- A tap moves the net figure by one at most. If a rival had it last it's no gain, and if it also began as ours it's a loss.
+**Beers that move** (share/shifts.stet, src/tracks.stet, src/story.stet). A *track* is a history that starts as one tap's, and goes with its beer along the bar.
+- Each of a pub's records is on exactly one track, in order, and a track has nothing else. So no move shortens a win's wait, or counts that win twice.
+- Each tap has one track, which ends with what's on that tap now.
+- A beer is only said to have moved if it has left one tap and is newly on another.
+- If a visit finds just the same beers, on different taps, every track stays with its beer. That the figures are then as if nothing had moved is only tested.
+- Over all time, a pub's net figure is never more than the taps that we hold there, including empty ones that had our beer last.
 
-**From the saved rows to the scoreboard that the server sends** (src/story.stet, src/scoreboard.stet):
-- The net, counted and lost figures are those verdicts, for every track of every pub, on the days in the period.
+If a visit also finds that a beer has come or gone, following the moves is only tested. That includes a moved beer's keeping its win, what finally came off, and a win that turns out to be a swap. So is which tap a beer came from, if it left several.
+
+**The scoreboard** (src/story.stet, src/scoreboard.stet)
+- A period's net, counted and lost figures have every win that counted in it and every loss, at every pub, and nothing else.
 - The lines by rep, by beer and by rival each add up to those three figures.
-- Each rep's net figure is the wins from their own pitches, less the losses that undid those wins. A pitch is the rep's who had it last.
+- A rep's net figure is the counted wins from their pitches, less the losses that undid those wins. A pitch belongs to whoever had it last.
 - A handover leaves the whole scoreboard as it was, for every period.
 
-Which beer's or rival's line gets a point is only tested. So are the other columns, the charts, the return checks, each closed pitch's upshot, showing a win as the swap that it turned out to be, and working out today's date.
+The rest is only tested: which beer or rival gets a point, the name on each line, the other columns, the charts, the return checks, and what each closed pitch is said to have come to.
 
-**For every mutation** (src/state.stet):
+**Every change to the book** (src/state.stet) keeps the rules below, and is also checked against them before it's saved. Some rest on the book's rows agreeing with each other. It's proved that every change leaves them so, and that the server checks this of a book that another release saved.
+
+Pitches:
 - A tap never has two open pitches, and only our own beers are pitched.
-- No rep changes the number of a tap, or the name or town of a pub, while a colleague has an open pitch there.
-- A sighting is stamped with who recorded it and the day that they did, and is never edited. Only a visit's can be dated earlier than that, and none is dated before its tap's last.
-- Each sighting that's added after a tap's first comes from a new visit to that tap's pub, or from a won pitch. No tap or visit moves to another pub, and no visit is removed. That a struck-out visit's sightings go with it is only checked.
-- No visit is dated in the future. Only a new visit saves a sighting that can confirm a win, with its own date and the period that's in force. If a manager corrects whose a beer is, older visits can confirm a win that this uncovers.
-- Only a tap's newest sighting is taken back, by its recorder or a manager. No result is taken back once its tap has been seen again.
-- A won pitch has the sighting that won it, which shows its beer and changed what was on the tap. Neither is taken back without the other.
-- Nobody pitches or logs a visit in someone else's name, and only its rep or a manager marks a visit as taken back.
-- Only a pitch's rep and its result ever change. Its rep, a manager or a visit that finds the beer records the result, and its recorder or a manager takes it back. Its terms never change.
-- Only a manager changes a pitch's rep, and only while it's open. That adds a record of who did it, on what day, from whom and to whom, which is never edited or removed. That the diary shows those and names who made the pitch is only tested. So is that the pitch goes to the person who was chosen, and that a stale screen's handover is refused.
+- Nobody pitches in someone else's name. A pitch keeps its tap, its beer, its terms and the day that it was opened.
+- No rep changes a tap's number, or a pub's name or town, while a colleague has an open pitch there.
+- Only its rep, a manager or a visit that finds its beer gives a pitch a result. That such a visit does win it, so that the rep gets the credit, is only tested.
+- A won pitch has a record that put its beer on its tap, in place of whatever was there. Neither is taken back without the other.
+- Only a manager hands a pitch over, and only while it's open. The book notes who did it, on what day, from whom and to whom, and that's never edited or removed. Refusing a handover from a screen that's out of date is only tested.
+
+Visits and records:
+- Nobody logs a visit in someone else's name, or dates one in the future.
+- A record says who made it and on what day, and is never edited. Only a visit's can be backdated, and never to before that tap's last record.
+- After a tap's first record, each comes from a new visit to its pub or from a won pitch.
+- Only a visit's record can confirm a win. It has the visit's date, and the waiting period that was in force when it was logged. So if a manager corrects whose a beer is, an old visit can confirm a win that this uncovers.
+
+Taking back:
+- Only whoever made a record, logged a visit or recorded a result, or a manager, takes it back.
+- A record or a result can't be taken back once its tap has a newer record. The server also refuses to overwrite a result, which is proved for reps but not for managers.
+- A visit that's taken back stays in the book, marked as such.
+
+Settings, pubs and beers:
 - Only a manager changes the waiting period, the time zone or someone else's name, lists a beer as ours, or edits a beer.
-- No pub is given the name and town of another. Which spellings are the same name is only tested.
-- Each tap's pub is in the book, and so are the tap and the beer that each sighting shows or each pitch is for.
+- No pub is given another's name and town. Which spellings count as the same is only tested.
+- No tap or visit moves to another pub.
+- Each tap's pub is in the book, and so are the tap and the beer of each record and each pitch.
 
-Some of these rest on the rows' agreeing with each other beforehand. It's proved that every mutation leaves them so, and that the server checks it of rows that another release saved. All are also checked on every change. A server that refused everything would keep them too, so that a valid request is accepted is only tested. So is that a visit saves what the rep answered, and leaves an unchecked tap alone.
+**A pitch's terms** (src/privacy.stet)
+- Just one function reads the saved terms. Only the rep who offered them and the managers learn anything about them from it, even if the pitch has been handed over.
+- Nor does any other rep learn of them from an open pitch as it's sent to the page, or from a refusal to send it.
 
-**The terms of a pitch** (src/privacy.stet): one function reads saved terms, and its answer to any rep but the one who offered them doesn't depend on them, even if that rep has been handed the pitch. Nor does a pitch as it's shown, or a refusal to show it. That the whole reply to each route is the same whatever the terms is only tested.
+That they leak nowhere else, as through the list of closed pitches, is only tested.
 
 ## What's checked or tested
 These are checked on every change, which is refused if it breaks them, and aren't proved:
-- A new sighting's id sorts after the rest of its tap's. The store promises that ids sort by age even if the clock goes back, but not in a form that a proof can use.
+- A tap's new record has an id that sorts after its older ones. The store promises that ids sort by age even if the clock goes back, but not in a form that a proof can use.
 - An invitation that's waiting is from someone who is still a manager, and isn't disabled. That its sender is recorded is only tested, and so is withdrawing one from an older book, which has none.
 - A pitch is only handed to someone who has joined and isn't disabled.
 - No beer is given another's name, and no person a colleague's.
 - A visit and what it found are taken back together.
-- A tap and its first sighting are added and removed together.
+- A tap and its first record are added and removed together.
 - A beer is never removed, even if nothing refers to it.
 
 Everything else is only tested, including signing in, that a withdrawn invitation's link fails, who sees email addresses, and the whole page. Scenes play several people against the real server, with stale screens, reloads, races, lost replies, crashes and a clock that's set back, and read the figures back from the screens. src/routes.tests plays generated weeks of work against the server and a plain model, and compares what's refused and what's shown. It also tries far more ways of moving beers against that model without the server. src/invitations.tests does the same for changes to the team, starting from a book that an older release saved. src/tracks.tests opens a book that was saved before beers were followed, and src/handovers.tests one from before pitches could be handed over. test/big_book.py loads 300 pubs and about 22,000 visits, a third of which move every beer, and then a pub with 999 taps, whose pitches are all handed over. No figure is saved, so the scoreboard reads every tap's history, which takes under a tenth of a second at that size.
