@@ -46,3 +46,46 @@ Each of these follows the rules as they're written, and could still give someone
 14. A colleague who is handed a pitch can't see the terms that they have to honour, and the rep who lost it still can. This is the open question in NOTES.md.
 15. Under "30 days", "Wins still waiting" is 0 for a win that's 30 days old, though that win is listed as due for a check.
 16. If two taps exchange numbers while a rep's visit form has no signal, an answer for one of them can go blank when the signal returns. The form won't save until it's given again.
+
+## 2027-01-09, at a9ae6b4
+A second review, of what the first didn't try. One cosmetic bug was found, and nothing that loses data in use, shows private terms or gives a figure that NOTES.md rules out. The code hasn't changed, so the bug above stands.
+
+### What was tried
+- **Chromium:** half-written visits at two pubs, in two tabs, overnight and before the script had loaded. Also the keyboard, a phone's composed typing, double clicks, searches and filters, long text on a phone, and other time zones and languages. Terms didn't show to a manager who was demoted with the page open, after signing out, or to the next user of a device.
+- **Mail and accounts:** a relay that refuses, hangs or is down through a `kill -9`, odd addresses, an expired or disabled invitation, and ADMIN_EMAIL set to the address of a rep, an invitee or a disabled manager.
+- **Saved data:** a book from the first release (034f92a), and going back to that release. Also two servers on one folder, a folder that's replaced in use, and each file cut short, damaged or missing.
+- **Dates and size:** New Year with the scoreboard open, a leap day, and 2,000 pubs with 24,000 taps and 100,000 visits, where each screen opened within 2 s.
+- **Not tried:** the Dockerfile and out/backup, since this machine lacks the tool that `stet deploy` needs.
+
+### Bug
+**1. Cosmetic: a beer that's named only with dashes or dots makes every blank Beer field say that it's a rival's.**
+- **Input:** Ann can't read a pump clip, so under "Add a tap" she enters the beer as "-" or "...", brewed by Northgate. Bo then opens "Add a tap" at another pub, and leaves Beer blank.
+- **Right answer:** Nothing under the field, as before. It says "Leave blank if it's empty", and an empty tap is nobody's.
+- **What it did:** It said "A rival's, from Northgate." Saving added an empty tap, whose pitch form said that it "wasn't a rival's". The visit form shows the same line as soon as "New beer" is chosen.
+
+### For the owner to decide
+These go on from the list above. Each was run, and breaks no written rule.
+
+**Figures can change with little or nothing in the diary**
+
+17. A manager wins a tap, sets the wait to 1 day, confirms the win the next day and sets the wait back to 28. They keep +1, and no screen shows that the wait was ever changed.
+18. A result that's taken back vanishes, where a visit stays, struck out. A manager took back Ann's 27-day-old win, and the diary then said only that she had pitched.
+19. A rep can take back the visit that showed their own loss, at any age, if its taps have no newer record. Ann did so after 200 days, and went from 0 to +1. The diary says that she took a visit back, but not what it had found.
+
+**Slips that cost a point, or can't be put right**
+
+20. A visit form that was touched once and left open keeps that date, which leads to 11 by accident. Ann touched it on March 1, pitched Curlew on March 3, and on March 5 used it to report Curlew. It saved with no warning, the win went to "No pitch", and her pitch stayed open.
+21. A rival's beer that's listed as ours by mistake stays ours once it has been pitched, even if the pitch is withdrawn. When it later replaced Crown, the brewery got +1.
+22. A misspelt beer can't be removed or merged. "Drovr", entered as a rival's, showed a loss. Taking the visit back undid that, but every rep who types "Drov" is still offered it, and it can't be renamed "Drover".
+23. Filling a tap that was added empty gains nothing, but losing it costs a point. Curlew was on one for a day before Crown, and the brewery ended at −1, where Crown's going straight on costs nothing.
+
+**The team**
+
+24. A manager can promote someone whom another manager invited as a rep. If the one who promoted them is then disabled, the invitation stands, and they join as a manager.
+25. Team says "Their invitation is on its way", and then "Invited", even if the relay refuses the address. Only the server's log says so. An invitation that has expired also still says "Invited".
+26. A rep can take the name "No pitch", and the scoreboard then has two lines of that name.
+
+**Running it**
+
+27. With 2,000 pubs, 100,000 visits, 15 scoreboards open and a save each second, some reads timed out, and pages said that they "couldn't be brought up to date". All had the right figures 8 s after the saves stopped.
+28. If the data file is cut short after a crash, as by a copy that didn't finish, the server may start with only the earlier part. In one run it lost 35 of the last 50 visits, and only its log warned. In another it refused to start.
