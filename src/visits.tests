@@ -10,6 +10,7 @@ import ./pitches { end_pitch, pitch, win }
 import ./policy { set_wait }
 import ./pubs { add_pub }
 import ./taps { TapLabel, add_tap, relabel_tap, tap_at }
+import ./tracks { return_checks }
 import ./diary
 import ./scoreboard
 
@@ -595,5 +596,92 @@ test "an answer that has to be given again shows no move" with test_tabs {
     expect moves_shown(tab).size == 1
     win(b.ann, b.fleece, 2, "Curlew")
     expect becomes_true(15s, () => moves_shown(tab).is_empty())
+  })
+}
+
+// ## A date that would cost a pitch its win
+
+fn date_notice(tab: BrowserTab) -> List<Text> { tab.texts(css(".visit footer .old-date")) }
+
+fn question(tab: BrowserTab) -> Text { tab.texts(css("dialog")).join("") }
+
+fn visits_logged(b: Brewery) -> Int {
+  b.manager.open_tab("/pubs/{b.fleece}").count(css(".headline", showing: "visited"))
+}
+
+test "a form that was left open says its date, and asks before that costs a pitch its win"
+    with test_tabs {
+  play(() => {
+    b = brewery_with(["Crown", "Acorn"])
+    tab = b.ann.open_tab("/pubs/{b.fleece}/visit")
+    tab.click("Tap 2: Not checked")
+    expect date_notice(tab).is_empty()
+    move_clock(48h)
+    pitch(b.ann, b.fleece, 1, "Curlew")
+    move_clock(48h)
+    scenarios.wait(1m)
+    answer(tab, 1, "Curlew")
+    expect date_notice(tab) == ["This visit is dated Mar 1, not today."]
+
+    tab.click("Save visit")
+    expect question(tab)
+      .contains("Ann's pitch of Curlew for tap 1 was opened on Mar 3. This visit is dated Mar 1,")
+    tab.click("Go back")
+    expect visits_logged(b) == 0 and tab.count(css(".form-error")) == 0
+    expect tab.value("What's on tap 1 now?") == "Curlew" and tab.is_checked("Tap 2: Not checked")
+
+    tab.type("Date of the visit", "2027-03-05")
+    expect date_notice(tab).is_empty()
+    tab.click("Save visit")
+    expect tab.is_visible("The visit is in the book.")
+    expect return_checks(b) == ["tap 1, Curlew for Crown, Ann, 2027-04-02"]
+  })
+}
+
+// Bo enters this beer for tap 1 on March 2nd, and has no signal while Ann pitches Curlew for it on
+// the 3rd. It's now the 5th, and his form hasn't heard of that.
+fn form_with_no_signal(b: Brewery, beer: Str) -> BrowserTab {
+  move_clock(24h)
+  tab = b.bo.open_tab("/pubs/{b.fleece}/visit")
+  answer(tab, 1, beer)
+  tab.set_network(:offline)
+  move_clock(24h)
+  pitch(b.ann, b.fleece, 1, "Curlew")
+  move_clock(48h)
+  tab
+}
+
+// The press comes first, so the visit is sent before the form has caught up.
+fn save_as_signal_returns(tab: BrowserTab) {
+  tab.click("Save visit")
+  tab.set_network(:ok)
+  scenarios.wait(15s)
+}
+
+test "a rep is asked about a pitch that was opened while they had no signal, and may save as dated"
+    with test_tabs {
+  play(() => {
+    b = brewery_with(["Crown", "Acorn"])
+    tab = form_with_no_signal(b, "Curlew")
+    save_as_signal_returns(tab)
+    expect question(tab)
+      .contains("Ann's pitch of Curlew for tap 1 was opened on Mar 3. This visit is dated Mar 2,")
+    expect visits_logged(b) == 0
+    tab.click("Save as dated")
+    expect tab.is_visible("The visit is in the book.") and visits_logged(b) == 1
+    expect return_checks(b) == ["tap 1, Curlew for Crown, No pitch, 2027-04-02"]
+    expect tap_at(b.ann, b.fleece, 1).pitch?.rep == "Ann"
+  })
+}
+
+test "they aren't asked if they found another beer, or date it the day of the pitch"
+    with test_tabs {
+  (beer, day, rep) = each(("Drover", "2027-03-02", "No pitch"), ("Curlew", "2027-03-03", "Ann"))
+  play(() => {
+    b = brewery_with(["Crown", "Acorn"])
+    tab = form_with_no_signal(b, beer)
+    tab.type("Date of the visit", day)
+    save_as_signal_returns(tab)
+    expect return_checks(b) == ["tap 1, {beer} for Crown, {rep}, 2027-04-02"]
   })
 }
