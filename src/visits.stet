@@ -29,6 +29,8 @@ pub data VisitResult { counted: Int, lost: Int }
 
 // A rep who says "still the same" means the beer that they were shown, so that has to be current.
 // Otherwise they could report a rival on a tap that a colleague has just won.
+//
+// `given_up` has the ids of the pitches that the user has agreed that this visit won't win.
 export mutation log(
   user: User,
   edit db: State,
@@ -38,7 +40,10 @@ export mutation log(
   day: Date,
   findings: List<Finding>,
   note: Note = "",
+  given_up: List<Text> = [],
 ) -> VisitResult {
+  claim if succeeds { wins_what_it_finds(old db, db, given_up) }
+
   _ = access.venue(db, user, pub_id)
   tap_ids = taps.ids_at(db, pub_id)
   seen.check_unchanged(
@@ -205,5 +210,36 @@ spec fn only_wins_pitches(before: State, after: State, visit_id: Text, blank: Si
         and ending.record_id == visit_id
         and ending.recorded_by == blank.recorded_by
         and after.sightings.row((was.tap_id, visit_id))?.beer_id == was.beer_id)
+  }
+}
+
+// If a pitch's beer is newly on its tap, that record wins the pitch, unless it's in `except`. This
+// says nothing of dates, so it covers any reason for passing a pitch over.
+spec fn wins_what_it_finds(before: State, after: State, except: [Text]) -> Bool {
+  every id: Text, record_id: Text {
+    if before.pitches.row(id) is some(pitch)
+        and is_the_open_one(before, id, pitch)
+        and not is_pouring(before, pitch)
+        and before.sightings.row((pitch.tap_id, record_id)) is none
+        and after.sightings.row((pitch.tap_id, record_id)) is some(added)
+        and added.beer_id == pitch.beer_id {
+      added.pitch_id == id or except.has(id)
+    }
+  }
+}
+
+// A tap never has two, but a proof starts from any rows at all.
+spec fn is_the_open_one(book: State, id: Text, pitch: Pitch) -> Bool {
+  every other_id: Text {
+    if book.pitches.row(other_id) is some(other) and other.tap_id == pitch.tap_id {
+      (other.ending is none) == (other_id == id)
+    }
+  }
+}
+
+spec fn is_pouring(book: State, pitch: Pitch) -> Bool {
+  any id: Text {
+    state.is_newest(book.sightings, pitch.tap_id, id)
+      and book.sightings.row((pitch.tap_id, id))?.beer_id == pitch.beer_id
   }
 }
