@@ -27,6 +27,7 @@ Each of these follows the beers as they move along the bar.
 - A win counts once, and however often a tap changes hands, it adds at most one to the net figure.
 - A tap that a rival has taken back adds nothing to the net figure.
 - Nobody can shorten the wait by choosing a date. It runs from the day that the win went into the book, and no visit is dated in the future.
+- A visit's date never costs a pitch its win unless whoever saves it has been asked.
 - No move shortens a wait, or makes a win count twice.
 - A visit that finds the same beers on different taps gives every rep, beer and rival the same net, counted, lost, waiting and swaps as if it had found them where they were.
 - The book never shows more taps gained at a pub, over all time, than we hold there. That includes an empty tap that's ours.
@@ -89,12 +90,13 @@ Each of these follows the beers as they move along the bar.
 - Those two go by the pitches that are open when the change is saved. A refusal names who is pitching, and saves nothing. Anyone may change where a tap is, and a pub's contact and notes.
 - A pitch that's reopened goes by its tap's number and its pub's name as they are now, even if they've changed since it closed.
 - A visit that's backdated to before a pitch was opened doesn't win it. That, or taking back a visit, can leave a pitch open for the beer that's on its tap. Its rep or a manager then withdraws it.
+- If only its date stops a visit from winning a pitch, nothing is saved until the user has been asked. The question names each such pitch, its rep and both dates, and they go back or save it as dated. It goes by the pitches that are open when they save, so it's asked again if another opens meanwhile.
 - A visit can be dated earlier than today, but not before the newest record of a tap that it checked.
 - A visit that's taken back stays in the pub's diary, struck out. Taking back a result, or the visit that won a pitch, reopens that pitch, so it's refused if the tap now has another. A refusal or a withdrawal can't be taken back once the tap has been checked or won since.
 - If a manager corrects whose a beer is, all the figures are worked out again. A beer that has been pitched stays ours.
 - Whoever added a tap, or a manager, can remove it only while it has no pitches or visits, and anyone can remove a pub only while it has no taps or visits.
 - A visit leaves alone any tap that's marked "Not checked". A tap whose win is waiting has no answer filled in, so it's never confirmed by just saving. If a form was drawn before the win began to wait, and saving it would count the win, it's refused.
-- A visit's form shows today's date until the rep starts to fill it in, and then keeps that date.
+- A visit's form shows today's date until the rep starts to fill it in, and then keeps that date. It says so beside "Save visit" whenever that isn't today. While the device knows that it has no signal, this goes by the device's clock.
 - A half-written visit stays on the rep's device, for their account, until it's saved or discarded. An answer is asked for again if its tap's beer has changed since.
 - A beer that's new to the book can be typed in at the bar, as a rival's, if its brewery is given too. Two breweries' beers can't have the same name.
 - If an older book has two pubs or two beers whose names now count as the same, both stay, and can be edited or renamed. Typing the beer's name gives the older one.

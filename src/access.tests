@@ -1,4 +1,4 @@
-import calls { Seen }
+import calls { ExportCall, Seen }
 import extra/data_table { Query }
 import server/access_test { Customer }
 import server/scenarios { anonymous, TestClient }
@@ -7,7 +7,7 @@ import ./account { signed_in }
 import ./beers { add_our_beer, set_brewer }
 import ./corrections { newest_entry, take_back }
 import ./handovers { handing }
-import ./helpers { brewery }
+import ./helpers { brewery, march }
 import ./main { play }
 import ./people { invited, rep }
 import ./pipeline
@@ -15,7 +15,7 @@ import ./pitches { end_pitch, pitching, win }
 import ./pubs { add_pub }
 import ./rows { Outcome }
 import ./taps { add_tap, tap_at }
-import ./visits { Finding, visit }
+import ./visits { Finding, MissedPitch, visit }
 import ./policy
 
 // This fails if a user can see or change what's another's, or use what's only for managers. It
@@ -33,7 +33,7 @@ test "each route keeps users apart" with scenarios {
     :shared("/_calls/pubs/*"),
     :shared("/_calls/scoreboard/*"),
     :shared("/_calls/taps/*"),
-    :shared("/_calls/visits/log"),
+    :shared("/_calls/visits/*"),
   ])
 }
 
@@ -56,6 +56,7 @@ test "only a manager can tell what a rep's email address is" with scenarios {
     win(bo, venue, 1, "Curlew")
     take_back(bo, newest_entry(bo, venue))
     _ = bo.post_call(handing(manager, venue, 1, "manager"))
+    _ = bo.post_call(finding_too_early(bo, venue))
   })
 }
 
@@ -81,10 +82,17 @@ test "another rep can't tell a pitch's terms, while it's open or afterward, even
     record_id = newest_entry(b.ann, b.fleece).id
     for outsider in [copy b.bo, anonymous()] {
       _ = outsider.post_call(to_bo)
+      _ = outsider.post_call(finding_too_early(b.bo, b.fleece))
       _ = outsider.post_call(Server.corrections.take_back_result(id, record_id))
       _ = outsider.post_call(Server.pipeline.closed(false, Query { search: "eighty" }))
     }
   })
+}
+
+// Asks which pitch a visit would miss, if it found Curlew on tap 1 before the scene began.
+fn finding_too_early(client: TestClient, pub_id: Str) -> ExportCall<List<MissedPitch>> {
+  finding = Finding { tap_id: tap_at(client, pub_id, 1).id, found: :changed, beer: "Curlew" }
+  Server.visits.missed_pitches(march(0), [finding])
 }
 
 // This is called for each of two users, on one server. If the test can't make an export work, it
@@ -121,7 +129,8 @@ fn fill_round(user: TestClient, manager: TestClient, name: Str) {
   visit(user, add_pub(user, "The other {name}"))
   seen = Seen.of(user.send(Server.taps.at_pub(venue)).map(tap => tap.state))
   skipped = Finding { tap_id: tap_at(user, venue, 1).id, found: :unchecked }
-  _ = user.send(Server.visits.log(venue, seen, user.send(Server.policy.today()), [skipped]))
+  today = user.send(Server.policy.today())
+  _ = user.send(Server.visits.log(venue, seen, today, [skipped], "", ["one pitch", "another"]))
   visit(user, venue, [(2, "{name} stout"), (3, "")])
   win(user, venue, 1, "{name} ale")
   pitches.pitch(user, venue, 2, "{name} ale", "terms from {name}")

@@ -104,7 +104,7 @@ pub spec fn only_adds_rivals(before: State, after: State) -> Bool {
 
 // The beer that has this name, and its id. If an old book has two, it's the first that `list`
 // gives.
-fn named(db: State, name: Str) -> (Text, Beer)? {
+pub fn named(db: State, name: Str) -> (Text, Beer)? {
   db.beers.all_with_key(it => it.name, name_key(name)).to_list().first().map(found => copy found)
 }
 

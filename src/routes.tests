@@ -166,6 +166,16 @@ fn Model.decide(edit self, who: Who, number: Number, is_won: Bool) -> Bool {
   true
 }
 
+// The taps whose pitches a visit would win if it were dated today, and doesn't. It has to ask.
+fn Model.passed_over(self, answers: [(Number, Answer)], day: Int) -> List<Int> {
+  var as_dated = copy self, as_today = copy self
+  if not as_dated.visit(:ann, answers, day) { return [] }
+  _ = as_today.visit(:ann, answers, @today)
+  answers
+    .filter(((number, _)) => as_dated.open_pitch(number) != as_today.open_pitch(number))
+    .map(((number, _)) => Int(number))
+}
+
 fn Model.visit(edit self, who: Who, answers: [(Number, Answer)], day: Int) -> Bool {
   checked = answers.filter(((_, answer)) => answer != :unchecked)
   if checked.any(((number, _)) => day < @tap(number).day) { return false }
@@ -372,8 +382,9 @@ fn Game.play(edit self, action: Action) {
     :visit(who, first, second, is_for_yesterday) => {
       answers: List<(Number, Answer)> = [(1, first), (2, second)]
       day = @model.today - Int(is_for_yesterday)
+      passed_over = @model.passed_over(answers, day)
       expected = @model.visit(who, answers, day)
-      expect is_accepted(() => @visit(who, answers, day)) == expected
+      expect is_accepted(() => @visit(who, answers, day, passed_over)) == expected
     }
     :visit_all(who, found) => {
       (answers, day) = (numbered(found), @model.today)
@@ -424,7 +435,8 @@ fn Game.move_date(edit self, days: Int) {
   if days > 0 and @model.today % 20 < days { @b.pass_days(0) }  // A session lasts a month.
 }
 
-fn Game.visit(self, who: Who, answers: [(Number, Answer)], day: Int) {
+// The user expects to be asked about the pitches for the taps in `passed_over`, and agrees.
+fn Game.visit(self, who: Who, answers: [(Number, Answer)], day: Int, passed_over: [Int] = []) {
   shown = @b.ann.send(Server.taps.at_pub(@b.fleece))
   findings = answers.map(((number, answer)) => {
     tap_id = shown[number - 1].id
@@ -441,7 +453,16 @@ fn Game.visit(self, who: Who, answers: [(Number, Answer)], day: Int) {
   })
 
   seen = Seen.of(shown.map(tap => tap.state))
-  _ = @client(who).send(Server.visits.log(@b.fleece, seen, march(day), findings))
+  var given_up = List<Text>()
+  if not passed_over.is_empty() {
+    expect @client(who).send(Server.visits.log(@b.fleece, seen, march(day), findings)) fails e
+      and e.code == "misses-pitch"
+    missed = @client(who).send(Server.visits.missed_pitches(march(day), findings))
+    expect missed.map(it => it.tap) == passed_over
+    given_up = missed.map(it => copy it.id)
+  }
+
+  _ = @client(who).send(Server.visits.log(@b.fleece, seen, march(day), findings, "", given_up))
 }
 
 fn Game.compare(self) {

@@ -2,9 +2,10 @@
 // loss.
 import calls { Seen }
 import time { Date }
-import server/backend { Tx, User }
+import server/backend { Now, Tx, User }
 import ../share/shifts
 import ./access
+import ./account
 import ./beers { TypedBeer }
 import ./pitches
 import ./rows { Ending, Note, Pitch, ShortText, Sighting, Visit }
@@ -26,6 +27,9 @@ pub data Finding {
 
 // What a visit did to the net figure.
 pub data VisitResult { counted: Int, lost: Int }
+
+// An open pitch that a visit would win, but for its date.
+pub data MissedPitch { key id: Text, rep: Text, beer: Text, tap: Int, opened: Date }
 
 // A rep who says "still the same" means the beer that they were shown, so that has to be current.
 // Otherwise they could report a rival on a tap that a colleague has just won.
@@ -65,14 +69,44 @@ export mutation log(
     waiting_days: db.settings.waiting_days,
   }
 
-  record_all(edit db, edit tx, visit_id, blank, tap_ids, findings)
+  missed = record_all(edit db, edit tx, visit_id, blank, tap_ids, findings)
 
   moves = story.moves_at_pub(db, pub_id).filter(move => move.record_id == visit_id)
   check_was_asked(moves, findings)
+
+  // This comes last, so that nobody is asked about a visit that would be refused anyway.
+  if not missed.all(id => given_up.has(id)) {
+    fail calls.invalid("This visit is dated before a pitch that it would win. Check its date.")
+      .with_code("misses-pitch")
+  }
+
   VisitResult {
     counted: moves.count(it => it.kind is :counted),
     lost: moves.count(it => it.kind is :lost),
   }
+}
+
+// What the page asks about, once `log` has refused a visit with the code "misses-pitch".
+export query missed_pitches(
+  _user: User,
+  db: State,
+  now: Now,
+  day: Date,
+  findings: List<Finding>,
+) -> List<MissedPitch> {
+  today = db.settings.today(now)
+  findings.filter(it => it.found is :changed).filter_map(finding => {
+    (beer_id, beer) = try beers.named(db, finding.beer)
+    (id, pitch) = try pitch_found(db, finding.tap_id, beer_id)
+    if not shifts.came_first(day, pitch.opened, today) { return none }
+    MissedPitch {
+      id,
+      rep: account.name_of(db, pitch.rep_id),
+      beer: beer.name,
+      tap: taps.whereabouts(db, pitch.tap_id).tap,
+      opened: pitch.opened,
+    }
+  })
 }
 
 // A win can begin to wait with no change of beer, as when the visit that confirmed it is taken
@@ -88,6 +122,7 @@ fn check_was_asked(moves: [Move], findings: [Finding]) {
 }
 
 // Each of the visit's sightings is `blank` with a beer filled in, and any pitch that it won.
+// Returns the ids of the pitches that it's dated too early to win.
 fn record_all(
   edit db: State,
   edit tx: Tx,
@@ -95,27 +130,41 @@ fn record_all(
   blank: Sighting,
   tap_ids: [Text],
   findings: [Finding],
-) {
+) -> List<Text> {
   claim if succeeds { beers.only_adds_rivals(old db, db) }
   claim if succeeds { only_adds_sightings(old db, db, visit_id, blank, tap_ids) }
   claim if succeeds { only_wins_pitches(old db, db, visit_id, blank) }
   claim if succeeds and safeguards.is_valid(old db) { safeguards.is_valid(db) }
+  claim if succeeds { wins_what_it_finds(old db, db, result) }
 
+  var missed = List<Text>()
   for finding in findings {
     invariant beers.only_adds_rivals(old db, db)
     invariant only_adds_sightings(old db, db, visit_id, blank, tap_ids)
     invariant only_wins_pitches(old db, db, visit_id, blank)
     invariant if safeguards.is_valid(old db) { safeguards.is_valid(db) }
+    invariant wins_what_it_finds(old db, db, missed)
 
     if not tap_ids.has(finding.tap_id) {
       fail calls.invalid("One of those taps isn't in this pub.")
     }
 
-    if finding.found is not :unchecked { record(edit db, edit tx, visit_id, blank, finding) }
+    if finding.found is not :unchecked {
+      record(edit db, edit tx, visit_id, blank, finding, edit missed)
+    }
   }
+
+  missed
 }
 
-fn record(edit db: State, edit tx: Tx, visit_id: Str, blank: Sighting, finding: Finding) {
+fn record(
+  edit db: State,
+  edit tx: Tx,
+  visit_id: Str,
+  blank: Sighting,
+  finding: Finding,
+  edit missed: List<Text>,
+) {
   (tap_id, day) = (finding.tap_id, blank.day)
   (latest_id, latest) = taps.latest(db, tap_id)
   if latest_id == visit_id { fail calls.invalid("A visit lists each tap once.") }
@@ -128,7 +177,15 @@ fn record(edit db: State, edit tx: Tx, visit_id: Str, blank: Sighting, finding: 
   }
 
   beer_id = beer_found(edit db, edit tx, finding, latest.beer_id)
-  pitch_id = if beer_id == latest.beer_id { none } else { pitch_won(db, tap_id, beer_id, blank) }
+  var pitch_id: Text? = none
+  if pitch_found(db, tap_id, beer_id) is some((id, pitch)) {
+    if shifts.came_first(day, pitch.opened, blank.recorded_on) {
+      missed.push(id)
+    } else {
+      pitch_id = id
+    }
+  }
+
   db.sightings.insert((tap_id, visit_id), Sighting { ..blank, beer_id, pitch_id })
 
   id = pitch_id else return
@@ -160,11 +217,11 @@ fn beer_found(edit db: State, edit tx: Tx, finding: Finding, before: Text?) -> T
   }
 }
 
-// Finding the pitched beer on the tap wins the pitch, whoever finds it, unless the beer came first.
-fn pitch_won(db: State, tap_id: Str, beer_id: Text?, blank: Sighting) -> Text? {
+// Finding the pitched beer newly on the tap wins the pitch, whoever finds it, if the date allows.
+fn pitch_found(db: State, tap_id: Str, beer_id: Text?) -> (Text, Pitch)? {
   (id, pitch) = try pitches.open_for(db, tap_id)
-  came_first = shifts.came_first(blank.day, pitch.opened, blank.recorded_on)
-  if beer_id == pitch.beer_id and not came_first { id } else { none }
+  is_found = beer_id == pitch.beer_id and beer_id != taps.state_of(db, tap_id).beer_id
+  if is_found { (id, pitch) } else { none }
 }
 
 // ## What the claims mean

@@ -1,7 +1,8 @@
 import calls { ExportCall }
 import tasks
-import test_tabs { BrowserTab, css }
+import test_tabs { BrowserTab, css, open_blank_tab }
 import server/scenarios { TestClient, becomes_true, kill, move_clock, start }
+import ./account { sign_in_by_form }
 import ./beers { beer_id, set_brewer }
 import ./corrections { newest_entry, take_back }
 import ./helpers { Brewery, brewery, brewery_with, march }
@@ -23,6 +24,7 @@ pub fn visiting(
   pub_id: Str,
   changes: [(Int, ShortText)] = [],
   on: Date? = none,
+  given_up: List<Text> = [],
 ) -> ExportCall<VisitResult> {
   shown = client.send(Server.taps.at_pub(pub_id))
   findings = shown.map(tap => match changes.first_where(change => change.0 == tap.number) {
@@ -35,7 +37,7 @@ pub fn visiting(
   })
 
   day = on else client.send(Server.policy.today())
-  Server.visits.log(pub_id, Seen.of(shown.map(tap => tap.state)), day, findings)
+  Server.visits.log(pub_id, Seen.of(shown.map(tap => tap.state)), day, findings, "", given_up)
 }
 
 // Returns how many wins it counted, and how many losses it found.
@@ -122,12 +124,14 @@ test "finding the pitched beer wins the pitch, and finding another of ours makes
   })
 }
 
-test "a beer that was on before it was pitched doesn't win the pitch" {
+test "a beer that was on before it was pitched doesn't win the pitch, once that's agreed" {
   play(() => {
     var b = brewery()
     b.pass_days(2)
     pitch(b.ann, b.fleece, 1, "Curlew")
-    visit(b.bo, b.fleece, [(1, "Curlew")], on: march(2))
+    id = tap_at(b.bo, b.fleece, 1).pitch?.id else panic("Ann has pitched")
+    expect visit(b.bo, b.fleece, [(1, "Curlew")], on: march(2)) fails e and e.code == "misses-pitch"
+    _ = b.bo.send(visiting(b.bo, b.fleece, [(1, "Curlew")], on: march(2), given_up: [id]))
     expect end_pitch(b.ann, b.fleece, 1, :won) fails e
       and e.message == "Curlew is already on this tap."
   })
@@ -582,6 +586,7 @@ test "it pairs taps as the book will, by when they were added and whose pitch is
     expect moves_shown(tab) == ["Curlew has moved from tap 1 to tap {to}."]
 
     tab.click("Save visit")
+    if day == "2027-03-01" { tab.click("Save as dated") }
     news = newest_entry(b.bo, b.fleece).news
     expect news.filter(it => it.shift == :moved_from(1)).map(it => it.tap) == [to]
   })
@@ -683,5 +688,87 @@ test "they aren't asked if they found another beer, or date it the day of the pi
     tab.type("Date of the visit", day)
     save_as_signal_returns(tab)
     expect return_checks(b) == ["tap 1, {beer} for Crown, {rep}, 2027-04-02"]
+  })
+}
+
+test "the question names every pitch, and is asked again if another opens while it's showing"
+    with test_tabs {
+  play(() => {
+    var b = brewery()
+    b.pass_days(2)
+    pitch(b.ann, b.fleece, 1, "Curlew")
+    pitch(b.bo, b.fleece, 3, "Drover")
+    tab = b.bo.open_tab("/pubs/{b.fleece}/visit")
+    for (number, beer) in [(1, "Curlew"), (3, "Drover"), (4, "Curlew")] {
+      answer(tab, number, beer)
+    }
+
+    tab.type("Date of the visit", "2027-03-02")
+    tab.click("Save visit")
+    expect question(tab).contains(
+      "Ann's pitch of Curlew for tap 1 was opened on Mar 3. "
+        + "Bo's pitch of Drover for tap 3 was opened on Mar 3. This visit is dated Mar 2,"
+    )
+
+    pitch(b.manager, b.fleece, 4, "Curlew")
+    tab.click("Save as dated")
+    expect question(tab).contains("Sales manager's pitch of Curlew for tap 4")
+    expect visits_logged(b) == 0
+    tab.click("Save as dated")
+    expect visits_logged(b) == 1
+  })
+}
+
+test "agreeing doesn't undo a win that was recorded while the question was showing" with test_tabs {
+  play(() => {
+    b = brewery_with(["Crown", "Acorn"])
+    tab = form_with_no_signal(b, "Curlew")
+    save_as_signal_returns(tab)
+    end_pitch(b.ann, b.fleece, 1, :won)
+    tab.click("Save as dated")
+    expect tab.has_text(css(".form-error"), "changed") and visits_logged(b) == 0
+  })
+}
+
+test "a visit that the rep has gone back to outlasts a reload, and they're asked again"
+    with test_tabs {
+  play(() => {
+    b = brewery_with(["Crown", "Acorn"])
+    tab = form_with_no_signal(b, "Curlew")
+    tab.set_allowed(:dialogs, true)
+    save_as_signal_returns(tab)
+    tab.click("Go back")
+    tab.reload()
+    tab.click("Continue here")
+    tab.click("Save visit")
+    expect question(tab).contains("This visit is dated Mar 2,") and visits_logged(b) == 0
+  })
+}
+
+test "a visit that's saved as dated is saved once, whatever the network does" with test_tabs {
+  play(() => {
+    b = brewery_with(["Crown", "Acorn"])
+    tab = form_with_no_signal(b, "Curlew")
+    save_as_signal_returns(tab)
+    tab.set_network(each(:lost_request(1), :lost_reply(1), :repeat(5s)))
+    tab.click("Save as dated")
+    scenarios.wait(45s)
+    expect visits_logged(b) == 1 and tab.address() == "/pubs/{b.fleece}"
+  })
+}
+
+test "the form says that its date has passed, even with no signal" with test_tabs {
+  play(() => {
+    b = brewery()
+    scenarios.wait(14h + 55m)  // It's now five to midnight.
+    tab = open_blank_tab()
+    tab.set_time_zone("Asia/Tokyo")
+    tab.visit("/pubs/{b.fleece}/visit")
+    sign_in_by_form(tab, "bo", "a-password")
+    tab.set_network(:offline)
+    scenarios.wait(1m)
+    expect date_notice(tab).is_empty()
+    scenarios.wait(5m)
+    expect date_notice(tab) == ["This visit is dated Mar 1, not today."]
   })
 }

@@ -18,6 +18,8 @@
 .new-beer { grid-column: 2 / -1; display: grid; grid-template-columns: repeat(auto-fit, minmax(14rem, 1fr)); gap: 0.75rem }
 .moves { display: grid; gap: 0.2rem; margin: 1.25rem 0 0; list-style: none; overflow-wrap: anywhere }
 .moves li { margin: 0 }
+.visit footer { flex-wrap: wrap; align-items: center }
+.visit footer [role=status] { display: contents }
 
 /* The radio buttons are drawn as a row of buttons, which are easier to hit with one thumb. */
 .answers { display: flex; flex-flow: row wrap; justify-content: end; gap: 0.3rem; width: 25rem; margin: 0 }
@@ -31,4 +33,5 @@
   .tap-question { grid-template-columns: 2.25rem 1fr }
   .answers, .new-beer { grid-column: 1 / -1; width: auto }
   .visit-notes { grid-template-columns: 1fr }
+  .old-date { flex-basis: 100%; text-align: end }
 }

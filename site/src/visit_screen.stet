@@ -3,7 +3,9 @@ import calls
 import drafts
 import editing { Draft }
 import form_state
+import locale
 import router
+import tab as browser_tab
 import time { Date }
 import widgets/dialog
 import widgets/toasts
@@ -14,10 +16,11 @@ import ../../src/policy
 import ../../src/pubs
 import ../../src/rows { Note }
 import ../../src/taps { ShownTap }
-import ../../src/visits { Finding, Found, VisitResult }
+import ../../src/visits { Finding, Found, MissedPitch, VisitResult }
 import ./beer_picker { BeerPicker }
 import ./layout { Field, Shell }
 import ./tap_card { Progress }
+import ./words { short_date }
 
 // `taps` has only the ones that the rep has answered for.
 data Answers { day: Date, taps: List<Answer> = [], note: Note = "" }
@@ -34,10 +37,22 @@ view VisitScreen(id: Text) at "/pubs/{id}/visit" in Shell {
   // The date stops following today's at the first answer. A later one could count a win too soon.
   var draft = Draft<Answers>.blank().preset((edit new) => new.day.set(@today))
 
-  // `ticked` is read from the radio buttons, so what's saved is what the rep can see.
-  fn save(answers: Answers, ticked: List<Finding>) -> VisitResult {
+  // `ticked` is read from the radio buttons, so what's saved is what the rep can see. Returns none if
+  // they go back. The server says when to ask, since the form may not have heard of a pitch.
+  fn save(answers: Answers, ticked: List<Finding>) -> VisitResult? {
     findings = ticked.map(finding => with_beer(finding, answers.taps))
-    await Server.visits.log(id, @decision.seen, answers.day, findings, answers.note)
+    (seen, day) = (copy @decision.seen, answers.day)
+    var given_up = List<Text>()
+    loop {
+      return await Server.visits.log(id, seen, day, findings, answers.note, given_up) catch e {
+        if e.code != "misses-pitch" { fail e }
+        missed = await Server.visits.missed_pitches(day, findings)
+        if missed.all(pitch => given_up.has(pitch.id)) { fail e }
+        if not await agrees_to_give_up(missed, day, @today) { return none }
+        given_up = missed.map(pitch => copy pitch.id)
+        continue
+      }
+    }
   }
 
   task keep_answers {
@@ -54,7 +69,7 @@ view VisitScreen(id: Text) at "/pubs/{id}/visit" in Shell {
     edits={edit @draft}
     key={id}
     on.submit={
-      outcome = await save(form)
+      outcome = await save(form) else return
       form.reset()
       toasts.show(summary(outcome), kind: :success)
       router.push("/pubs/{id}")
@@ -75,6 +90,7 @@ view VisitScreen(id: Text) at "/pubs/{id}/visit" in Shell {
       <label>"Notes for the team" <textarea value={edit @draft.note}></textarea></label>
     </div>
     <footer>
+      <DateNotice day={@draft.day.value()} today={@today}/>
       <button
         type="button"
         on.click={
@@ -96,6 +112,45 @@ view VisitScreen(id: Text) at "/pubs/{id}/visit" in Shell {
       <button class="primary">"Save visit"</button>
     </footer>
   </form>
+}
+
+// `today` stands still while there's no signal, so this then goes by the device's clock.
+view DateNotice(day: Date?, today: Date) {
+  live policy = Server.policy.current()
+  var device_today: Date? = none
+
+  task follow_device_clock {
+    run while not browser_tab.online
+
+    loop {
+      @device_today = locale.local_date(Clock.now(), @policy?.time_zone else "")
+      await sleep(10s)
+    }
+  }
+
+  now = if browser_tab.online { today } else { max(today, @device_today else today) }
+
+  <div role="status">
+    if day is some(dated) and dated != now {
+      <strong class="old-date warning">"This visit is dated {short_date(dated, now)}, not today."</strong>
+    }
+  </div>
+}
+
+fn agrees_to_give_up(missed: [MissedPitch], day: Date, today: Date) -> Bool {
+  openings = missed.map(it => {
+    "{it.rep}'s pitch of {it.beer} for tap {it.tap} was opened on {short_date(it.opened, today)}."
+  })
+
+  pitches = if missed.size == 1 { "that pitch" } else { "those pitches" }
+  await dialog.confirm(
+    "Save this visit as dated {short_date(day, today)}?",
+    detail: "{openings.join(" ")} This visit is dated {short_date(day, today)}, "
+      + "so it won't win {pitches}, which will stay open.",
+    accept: "Save as dated",
+    decline: "Go back",
+    is_destructive: true,
+  )
 }
 
 fn summary(outcome: VisitResult) -> Text {
