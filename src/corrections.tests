@@ -1,14 +1,15 @@
 import tasks
 import test_tabs { css }
-import server/scenarios { TestClient }
+import server/scenarios { TestClient, move_clock }
 import ./beers { add_rival_beer }
 import ./diary { Entry }
-import ./helpers { brewery, march }
+import ./helpers { Brewery, brewery, brewery_with, march }
 import ./main { play }
 import ./pitches { end_pitch, pitch, pitching, win }
 import ./rows { Outcome }
 import ./taps { tap_at }
-import ./visits { visit }
+import ./tracks { board }
+import ./visits { calling_in, visit }
 import ./pubs
 
 with scenarios
@@ -155,5 +156,71 @@ test "an old refusal can't be taken back once a colleague has won the tap" {
     take_back(b.bo, newest_entry(b.bo, b.fleece))
     end_pitch(b.bo, b.fleece, 1, :withdrawn)
     take_back(b.ann, refusal)
+  })
+}
+
+// ## A week to take a visit back
+
+const too_late =
+  "That visit went into the book more than 7 days ago, so only a manager can take it back."
+
+// Ann's win has counted. It's April 10th, and her visit of April 5th has just shown that it's lost.
+fn anns_loss() -> Brewery {
+  var b = brewery_with(["Crown", "Acorn"])
+  win(b.ann, b.fleece, 1, "Curlew")
+  b.pass_days(28)
+  visit(b.bo, b.fleece)
+  b.pass_days(12)
+  visit(b.ann, b.fleece, [(1, "Crown")], on: march(31 + 5))
+  expect anns_net(b) == 0
+  b
+}
+
+fn anns_net(b: Brewery) -> Int {
+  board(b).by_rep.filter(it => it.name == "Ann").sum(it => it.net)
+}
+
+test "a rep has until the 7th day after a visit went into the book to take it back" {
+  play(() => {
+    var b = anns_loss()
+    b.pass_days(7)
+    entry = newest_entry(b.ann, b.fleece)
+    expect entry.may_take_back
+    take_back(b.ann, entry)
+    expect anns_net(b) == 1
+  })
+}
+
+test "on the 8th only a manager can, even from a screen that still offers it" with test_tabs {
+  play(() => {
+    var b = anns_loss()
+    b.pass_days(7)
+    tab = b.ann.open_tab("/pubs/{b.fleece}")
+    tab.click("Take back: Ann visited")
+    move_clock(24h)
+    tab.click("Take it back")
+    expect anns_net(b) == 0
+    expect tab.is_visible(too_late) and not tab.is_visible("Take back: Ann visited")
+
+    office = b.manager.open_tab("/pubs/{b.fleece}")
+    office.click("Take back: Ann visited")
+    office.click("Take it back")
+    expect anns_net(b) == 1
+  })
+}
+
+test "a result, or a visit that checked no tap, has no such limit" {
+  play(() => {
+    var b = brewery()
+    if each(true, false) {
+      win(b.ann, b.fleece, 1, "Curlew")
+    } else {
+      _ = b.ann.send(calling_in(b, march(1)))
+    }
+
+    b.pass_days(200)
+    entry = newest_entry(b.ann, b.fleece)
+    expect entry.may_take_back
+    take_back(b.ann, entry)
   })
 }

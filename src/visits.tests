@@ -51,6 +51,13 @@ pub fn visit(
   (outcome.counted, outcome.lost)
 }
 
+// A visit to the Fleece that checks no tap.
+pub fn calling_in(b: Brewery, day: Date) -> ExportCall<VisitResult> {
+  shown = b.ann.send(Server.taps.at_pub(b.fleece))
+  findings = shown.map(tap => Finding { tap_id: tap.id, found: :unchecked })
+  Server.visits.log(b.fleece, Seen.of(shown.map(tap => tap.state)), day, findings)
+}
+
 // A visit that finds these beers, from tap 1 up.
 pub fn find(client: TestClient, pub_id: Str, bar: [ShortText]) -> ignorable (Int, Int) {
   visit(client, pub_id, List.filled_by(bar.size, at => (Int(at + 1), copy bar[at])))
