@@ -3,7 +3,7 @@
 import server/members { Members }
 import ../share/names { name_key }
 import ./roles
-import ./rows { Pitch, Visit }
+import ./rows { Pitch, Sighting, Visit }
 import ./state { State }
 
 // ## Who may change what
@@ -232,6 +232,20 @@ pub fn only_newest_go(before: State, after: State, user_id: Str, is_manager: Boo
 
     is_newest and (old_sighting?.recorded_by == user_id or is_manager)
   })
+}
+
+// What a visit found may be a loss, which a rep could otherwise erase once it had been forgotten.
+pub fn only_recent_findings_go(before: State, after: State, now: Moment) -> Bool {
+  after.sightings.all_changes(before.sightings, ((tap_id, id), old_sighting, _) => {
+    was = old_sighting else return true
+    not is_from_visit(tap_id, id, was)
+      or Int(before.settings.today(now).day_number()) <= Int(was.recorded_on.day_number()) + 7
+  })
+}
+
+// A tap's first record never has a waiting period, but a proof starts from any rows at all.
+fn is_from_visit(tap_id: Str, id: Str, sighting: Sighting) -> Bool {
+  sighting.waiting_days is not none and id != tap_id
 }
 
 pub fn only_newest_results_go(before: State, after: State) -> Bool {

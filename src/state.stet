@@ -219,6 +219,12 @@ pub State is saved_state.Stored {
     )
     proved require history_kept
 
+    findings_kept = tx.keeps_rule(
+      "after the 7th day, only a manager takes back what a visit found",
+      safeguards.only_recent_findings_go(before, after, tx.now) or is_manager,
+    )
+    proved require findings_kept
+
     results_hold = safeguards.only_newest_results_go(before, after)
     tx.guard_rule("a result isn't taken back once its tap has been seen again", results_hold)
 

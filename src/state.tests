@@ -342,6 +342,26 @@ test "a visit and what it found are taken back together" {
   }) is none
 }
 
+test "after the 7th day, only a manager takes back what a visit found" {
+  (age, role) = (each(-1, 0, 7, 8, 200), each(0, manager))
+  var book = sample_book()
+  log_visit(edit book, "bo", "curlew")
+  recorded_on = today.plus_days(-age) else panic("it's in range")
+  book.sightings.put(("tap", "2"), Sighting {
+    ..sighting("bo", "curlew"),
+    day: last_year,
+    recorded_on,
+    waiting_days: 28,
+  })
+
+  broken = broken_rule(book, "bo", role, after => {
+    strike_out(edit after, "2")
+    after.sightings.remove(("tap", "2"))
+  })
+
+  expect (broken is none) == (age <= 7 or role == manager)
+}
+
 test "a tap and its first sighting are added and removed together" {
   rule = "a tap and its first sighting are added and removed together"
   (tap, first) = (Tap { pub_id: "fleece", number: 2 }, sighting("ann", "crown"))
