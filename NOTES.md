@@ -16,6 +16,7 @@ Each says what the app does until the owner decides otherwise.
 - Only a sales manager hands a pitch over, and only while it's open. It goes to someone else on the team who has joined and isn't disabled.
 - Only its rep or a manager records a pitch's result. The exception is that anyone's visit wins the pitch if it finds the pitched beer on the tap.
 - Only whoever logged a visit or recorded a result, or a manager, can take it back.
+- After the 7th day since it went into the book, whatever its date, only a manager takes back a visit that checked a tap.
 - Only a manager sets the waiting period, says which beers are ours, edits a beer, or sees people's email addresses.
 - Nobody pitches or logs a visit in someone else's name.
 
@@ -93,6 +94,7 @@ Each of these follows the beers as they move along the bar.
 - If only its date stops a visit from winning a pitch, nothing is saved until the user has been asked. The question names each such pitch, its rep and both dates, and they go back or save it as dated. It goes by the pitches that are open when they save, so it's asked again if another opens meanwhile.
 - A visit can be dated earlier than today, but not before the newest record of a tap that it checked.
 - A visit that's taken back stays in the pub's diary, struck out. Taking back a result, or the visit that won a pitch, reopens that pitch, so it's refused if the tap now has another. A refusal or a withdrawal can't be taken back once the tap has been checked or won since.
+- A visit that goes into the book on the 10th can be taken back by its rep up to the 17th. A result, or a visit that checked no tap, has no such limit.
 - If a manager corrects whose a beer is, all the figures are worked out again. A beer that has been pitched stays ours.
 - Whoever added a tap, or a manager, can remove it only while it has no pitches or visits, and anyone can remove a pub only while it has no taps or visits.
 - A visit leaves alone any tap that's marked "Not checked". A tap whose win is waiting has no answer filled in, so it's never confirmed by just saving. If a form was drawn before the win began to wait, and saving it would count the win, it's refused.

@@ -1,11 +1,13 @@
 // Who may see and do what. Reps share one book, so most rows are open to anyone who is signed in.
 // Queries and mutations get their rows from these functions, and don't test the user themselves.
 import calls
+import time { Date }
 import server/backend { Staff, User }
 import server/private_rows { Private }
 import ./account
+import ./counting
 import ./roles { Role }
-import ./rows { Beer, Brewer, Pitch, Pub, Tap, Terms, Visit }
+import ./rows { Beer, Brewer, Pitch, Pub, Sighting, Tap, Terms, Visit }
 import ./state { State }
 
 pub fn is_manager(user: User) -> Bool { user.role >= Role.manager.rank() }
@@ -89,6 +91,23 @@ pub fn may_take_back(user: User, recorded_by: Str) -> Bool {
 pub fn check_may_take_back(user: User, recorded_by: Str) {
   if not may_take_back(user, recorded_by) {
     fail calls.forbidden("Only whoever recorded that, or a manager, can take it back.")
+  }
+}
+
+const days_to_take_back = 7
+
+// A rep's time to take back a visit's record runs from the day that it went into the book.
+pub fn is_in_time(user: User, sighting: Sighting, today: Date) -> Bool {
+  is_manager(user)
+    or sighting.waiting_days is none
+    or counting.days_between(sighting.recorded_on, today) <= days_to_take_back
+}
+
+pub fn check_is_in_time(user: User, sighting: Sighting, today: Date) {
+  if not is_in_time(user, sighting, today) {
+    fail calls.forbidden(
+      "That visit went into the book more than {days_to_take_back} days ago, so only a manager can take it back."
+    )
   }
 }
 

@@ -1,6 +1,7 @@
 // Taking back what was recorded by mistake. Only a tap's newest record can go, since each later one
 // was made by someone who was going by it.
 import calls
+import time { Date }
 import server/backend { Tx, User }
 import ./access
 import ./pitches
@@ -22,8 +23,8 @@ fn taps_of(db: State, visit_id: Str, visit: Visit) -> List<Text> {
   taps.ids_at(db, visit.pub_id).filter(tap_id => db.sightings.has((tap_id, visit_id)))
 }
 
-// Returns why the visit can't be taken back, or none if it can. The diary asks this too.
-pub fn visit_obstacle(db: State, id: Str, visit: Visit) -> Obstacle? {
+// Returns why the visit can't be taken back, or none if it can.
+fn visit_obstacle(db: State, id: Str, visit: Visit) -> Obstacle? {
   if visit.taken_back_by is not none { return :already_taken_back }
   for tap_id in taps_of(db, id, visit) {
     if sighting_obstacle(db, tap_id, id) is some(obstacle) { return obstacle }
@@ -32,7 +33,15 @@ pub fn visit_obstacle(db: State, id: Str, visit: Visit) -> Obstacle? {
   none
 }
 
-// The same for a pitch's result.
+// Whether to offer this user the visit to take back.
+pub fn may_take_back_visit(db: State, user: User, id: Str, visit: Visit, today: Date) -> Bool {
+  access.may_take_back(user, visit.rep_id)
+    and visit_obstacle(db, id, visit) is none
+    and taps_of(db, id, visit)
+      .all(tap_id => access.is_in_time(user, taps.latest(db, tap_id).1, today))
+}
+
+// Returns why a pitch's result can't be taken back, or none if it can. The diary asks this too.
 pub fn result_obstacle(db: State, pitch: Pitch, record_id: Str) -> Obstacle? {
   ending = pitch.ending else return :already_taken_back
   if ending.record_id != record_id { return :already_taken_back }
@@ -56,45 +65,52 @@ fn sighting_obstacle(db: State, tap_id: Str, id: Str) -> Obstacle? {
 export mutation take_back_visit(user: User, edit db: State, edit tx: Tx, id: Text) {
   visit = access.visit_to_take_back(db, user, id)
   if visit_obstacle(db, id, visit) is some(obstacle) { fail calls.invalid(obstacle.message) }
-  take_back_sightings(user, edit db, taps_of(db, id, visit), id)
+  take_back_sightings(user, edit db, taps_of(db, id, visit), id, db.settings.today(tx.now))
   db.visits.put(id, Visit { ..visit, taken_back_by: tx.user_id })
 }
 
 // `record_id` names the result, so that a late call can't take back a newer one.
-export mutation take_back_result(user: User, edit db: State, pitch_id: Text, record_id: Text) {
+export mutation take_back_result(
+  user: User,
+  edit db: State,
+  edit tx: Tx,
+  pitch_id: Text,
+  record_id: Text,
+) {
   pitch = access.pitch_to_reopen(db, user, pitch_id)
   if result_obstacle(db, pitch, record_id) is some(obstacle) {
     fail calls.invalid(obstacle.message)
   }
 
   if pitch.ending?.outcome == some(:won) {
-    take_back_sighting(user, edit db, pitch.tap_id, record_id)
+    take_back_sighting(user, edit db, pitch.tap_id, record_id, db.settings.today(tx.now))
   } else {
     reopen(edit db.pitches, pitch_id)
   }
 }
 
-fn take_back_sightings(user: User, edit db: State, tap_ids: [Text], id: Text) {
-  claim if succeeds { only_removes_newest(user, old db, db, id) }
+fn take_back_sightings(user: User, edit db: State, tap_ids: [Text], id: Text, today: Date) {
+  claim if succeeds { only_removes_newest(user, old db, db, id, today) }
   claim if succeeds { only_reopens(user, old db, db) }
   claim if succeeds and safeguards.is_valid(old db) { safeguards.is_valid(db) }
   claim if succeeds { only_fills_free_taps((old db).pitches, db.pitches) }
 
   for tap_id in tap_ids {
-    invariant only_removes_newest(user, old db, db, id)
+    invariant only_removes_newest(user, old db, db, id, today)
     invariant only_reopens(user, old db, db)
     invariant if safeguards.is_valid(old db) { safeguards.is_valid(db) }
     invariant only_fills_free_taps((old db).pitches, db.pitches)
 
-    take_back_sighting(user, edit db, tap_id, id)
+    take_back_sighting(user, edit db, tap_id, id, today)
   }
 }
 
 // Removes a tap's newest sighting, and reopens any pitch that it won.
-fn take_back_sighting(user: User, edit db: State, tap_id: Text, id: Text) {
+fn take_back_sighting(user: User, edit db: State, tap_id: Text, id: Text, today: Date) {
   (latest_id, latest) = taps.latest(db, tap_id)
   if latest_id != id { fail calls.invalid(Obstacle.has_newer_record.message) }
   access.check_may_take_back(user, latest.recorded_by)
+  access.check_is_in_time(user, latest, today)
   db.sightings.remove((tap_id, id))
   if latest.pitch_id is some(pitch_id) { reopen(edit db.pitches, pitch_id) }
 }
@@ -127,14 +143,21 @@ fn reopen(edit all: PitchTable, id: Str) {
 // ## What the claims mean
 
 // Each sighting that has changed was its tap's newest, and the user's to take back.
-spec fn only_removes_newest(user: User, before: State, after: State, id: Text) -> Bool {
+spec fn only_removes_newest(
+  user: User,
+  before: State,
+  after: State,
+  id: Text,
+  today: Date,
+) -> Bool {
   every key: (Text, Text) {
     identical(after.sightings.row(key), before.sightings.row(key))
       or (key.1 == id
         and after.sightings.row(key) is none
         and state.is_newest(before.sightings, key.0, id)
         and before.sightings.row(key) is some(was)
-        and access.may_take_back(user, was.recorded_by))
+        and access.may_take_back(user, was.recorded_by)
+        and access.is_in_time(user, was, today))
   }
 }
 

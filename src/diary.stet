@@ -1,6 +1,6 @@
 // All that has been recorded at one pub, newest first.
 import time { Date }
-import server/backend { User }
+import server/backend { Now, User }
 import ./access
 import ./account
 import ./beers
@@ -56,7 +56,7 @@ pub data Entry {
 
 pub data Diary { entries: List<Entry>, has_more: Bool }
 
-export query at_pub(user: User, db: State, pub_id: Text, limit: Size) -> Diary {
+export query at_pub(user: User, db: State, now: Now, pub_id: Text, limit: Size) -> Diary {
   _ = access.venue(db, user, pub_id)
   var entries = List<Entry>(), news = Map<Text, List<TapNews>>()
   for tap_id in taps.ids_at(db, pub_id) {
@@ -70,8 +70,9 @@ export query at_pub(user: User, db: State, pub_id: Text, limit: Size) -> Diary {
 
   for track in story.tracks_at(db, pub_id) { add_news(db, track, edit news) }
 
+  today = db.settings.today(now)
   for (id, visit) in db.visits.all_with_key(it => it.venue, pub_id).to_list() {
-    entries.push(visit_entry(db, user, id, visit))
+    entries.push(visit_entry(db, user, id, visit, today))
   }
 
   // Ids sort by when they were recorded.
@@ -197,14 +198,13 @@ fn handover_entries(db: State, pitch_id: Str, pitch: Pitch, number: Int) -> List
   })
 }
 
-fn visit_entry(db: State, user: User, id: Str, visit: Visit) -> Entry {
+fn visit_entry(db: State, user: User, id: Str, visit: Visit, today: Date) -> Entry {
   Entry {
     id,
     day: visit.day,
     who: account.name_of(db, visit.rep_id),
     what: :visited(visit.taken_back_by.map(user_id => Text(account.name_of(db, user_id)))),
     note: visit.note,
-    may_take_back: access.may_take_back(user, visit.rep_id)
-      and corrections.visit_obstacle(db, id, visit) is none,
+    may_take_back: corrections.may_take_back_visit(db, user, id, visit, today),
   }
 }

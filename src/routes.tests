@@ -96,7 +96,7 @@ data ModelPitch {
   ended_by: Size? = none,
 }
 
-data Record { who: Who, is_visit: Bool, is_taken_back: Bool = false }
+data Record { who: Who, is_visit: Bool, made_on: Int, is_taken_back: Bool = false }
 
 data Model {
   today: Int = 1,
@@ -162,7 +162,7 @@ fn Model.decide(edit self, who: Who, number: Number, is_won: Bool) -> Bool {
     @see(Sight { number, beer, won: at }, @tap(number), @today, is_visit: false)
   }
 
-  @records.push(Record { who, is_visit: false })
+  @records.push(Record { who, is_visit: false, made_on: @today })
   true
 }
 
@@ -200,7 +200,7 @@ fn Model.visit(edit self, who: Who, answers: [(Number, Answer)], day: Int) -> Bo
   var befores = @follow_moves(sights)
   spare_losses(sights, edit befores)
   for at, sight in sights { @see(sight, befores[at], day, is_visit: true) }
-  @records.push(Record { who, is_visit: true })
+  @records.push(Record { who, is_visit: true, made_on: @today })
   true
 }
 
@@ -250,6 +250,10 @@ fn Model.take_back(edit self, who: Who, record: Size) -> Bool {
   if @records[record].is_taken_back or (who != @records[record].who and who != :manager) {
     return false
   }
+
+  checked_a_tap =
+    @records[record].is_visit and @taps.any(copies => copies.any(it => it.record == record))
+  if checked_a_tap and @today > @records[record].made_on + 7 and who != :manager { return false }
 
   is_buried = @taps.any(copies => copies[..copies.size - 1].any(it => it.record == record))
   is_outdated = @pitches.any(it => {
@@ -398,6 +402,8 @@ fn Game.play(edit self, action: Action) {
     :take_back(who, nth_newest) => if nth_newest <= @entries.size {
       record = @entries.size - nth_newest
       expected = @model.take_back(who, record)
+      entries = @client(who).send(Server.diary.at_pub(@b.fleece, 999)).entries
+      expect entries.any(it => it.id == @entries[record].id and it.may_take_back) == expected
       expect is_accepted(() => take_back(@client(who), @entries[record])) == expected
     }
     :change(who, detail) => {
@@ -606,6 +612,19 @@ test "and after pitches have changed hands" (actions: Actions) with scenarios {
 }
 
 type FewActions = List<Action> where it.size <= 6
+
+test "and as the week for taking a visit back runs out" (actions: FewActions) with scenarios {
+  set_time_limit(5m)
+  opening: List<Action> = [
+    :pass_days(1),
+    :visit(:ann, :same, :found(:acorn), true),
+    :pass_days(3),
+    :pass_days(3),
+    :pass_days(each(1, 2)),
+    :take_back(:ann, 1),
+  ]
+  play_all(opening + actions)
+}
 
 test "and about who may change each detail, as pitches open and close" (actions: FewActions)
     with scenarios {
