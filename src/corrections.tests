@@ -7,7 +7,7 @@ import ./helpers { Brewery, brewery, brewery_with, march }
 import ./main { play }
 import ./pitches { end_pitch, pitch, pitching, win }
 import ./rows { Outcome }
-import ./taps { tap_at }
+import ./taps { TapLabel, relabel_tap, tap_at }
 import ./tracks { board }
 import ./visits { calling_in, visit }
 import ./pubs
@@ -222,5 +222,39 @@ test "a result, or a visit that checked no tap, has no such limit" {
     entry = newest_entry(b.ann, b.fleece)
     expect entry.may_take_back
     take_back(b.ann, entry)
+  })
+}
+
+// ## What stays in the diary
+
+// Newest first.
+pub fn struck_entries(b: Brewery) -> List<Text> {
+  b.bo.open_tab("/pubs/{b.fleece}").texts(css(".diary .struck"))
+}
+
+test "a visit that's taken back still shows what it found, and says who took it back and when"
+    with test_tabs {
+  play(() => {
+    var b = anns_loss()
+    b.pass_days(8)
+    take_back(b.manager, newest_entry(b.ann, b.fleece))
+    expect struck_entries(b)
+      == ["Apr 5 Ann visited Tap 1: Curlew → Crown Taken back by Sales manager on Apr 18"]
+    expect anns_net(b) == 1
+  })
+}
+
+test "it goes on showing that, as its taps are checked, renumbered and removed" with test_tabs {
+  play(() => {
+    b = brewery()
+    visit(b.ann, b.fleece, [(1, "Curlew"), (3, ""), (4, "Acorn")])
+    take_back(b.ann, newest_entry(b.ann, b.fleece))
+    b.ann.send(Server.taps.remove(tap_at(b.ann, b.fleece, 4).id))
+    relabel_tap(b.ann, b.fleece, 1, TapLabel { number: 4 })
+    visit(b.bo, b.fleece, [(3, "Drover")])
+    expect struck_entries(b) == [
+      "Mar 1 Ann visited Tap 3: Acorn → empty Tap 4: Crown → Curlew Tap 4: empty → Acorn "
+        + "Taken back by Ann on Mar 1",
+    ]
   })
 }
