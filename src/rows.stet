@@ -114,7 +114,12 @@ pub data Visit {
   day: Date,
   note: Note = "",
   taken_back_by: Text? = none,
+  taken_back_on: Date? = none,  // An older book doesn't say.
 }
+
+// A change of beer that a visit had found when it was taken back. No figure goes by it. It has the
+// number that its tap had then, since a tap with no other history can be removed.
+pub data StruckChange { number: TapNumber, before_id: Text?, after_id: Text? }
 
 pub data VisitIndexes { venue: store.Index<Text> }
 

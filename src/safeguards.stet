@@ -54,10 +54,12 @@ pub fn only_adds_own_terms(before: State, after: State, user_id: Str) -> Bool {
   })
 }
 
-pub fn visits_are_own(before: State, after: State, user_id: Str, is_manager: Bool) -> Bool {
+pub fn visits_are_own(before: State, after: State, user_id: Str, is_manager: Bool, now: Moment) -> Bool {
   after.visits.all_changes(before.visits, (_, old_visit, new_visit) => {
     was = old_visit else return new_visit?.rep_id == user_id
-    new_visit == Visit { ..was, taken_back_by: Text(user_id) }
+    taken_back_on = before.settings.today(now)
+    was.taken_back_by is none
+      and new_visit == Visit { ..was, taken_back_by: Text(user_id), taken_back_on }
       and (was.rep_id == user_id or is_manager)
   })
 }
@@ -298,6 +300,24 @@ pub fn records_have_a_source(before: State, after: State) -> Bool {
 pub fn taps_stay_put(before: State, after: State) -> Bool {
   after.taps.all_changes(before.taps, (_, old_tap, new_tap) => {
     old_tap is none or new_tap is none or new_tap?.pub_id == old_tap?.pub_id
+  })
+}
+
+// ## What's taken back
+
+pub fn struck_changes_stay(before: State, after: State) -> Bool {
+  are_kept = after.sightings.all_changes(before.sightings, ((tap_id, id), old_sighting, _) => {
+    was = old_sighting else return true
+    if not is_from_visit(tap_id, id, was) { return true }
+    (_, last) = state.newest(after.sightings, tap_id) else return false
+    last.beer_id == was.beer_id
+      or (after.struck_changes.get((id, tap_id)) is some(kept)
+        and kept.before_id == last.beer_id
+        and kept.after_id == was.beer_id)
+  })
+
+  are_kept and after.struck_changes.all_changes(before.struck_changes, ((id, tap_id), old_row, _) => {
+    old_row is none and before.sightings.has((tap_id, id)) and not after.sightings.has((tap_id, id))
   })
 }
 

@@ -6,8 +6,8 @@ import server/saved_state
 import server/store
 import ./roles { Role }
 import ./rows {
-  Beer, BeerIndexes, Handover, Pitch, PitchIndexes, Pub, PubIndexes, Settings, Sighting, Tap,
-  TapIndexes, Terms, UserName, Visit, VisitIndexes,
+  Beer, BeerIndexes, Handover, Pitch, PitchIndexes, Pub, PubIndexes, Settings, Sighting,
+  StruckChange, Tap, TapIndexes, Terms, UserName, Visit, VisitIndexes,
 }
 import ./safeguards
 
@@ -36,6 +36,9 @@ pub type State {
 
   // By a pitch's id and then an id that sorts by age.
   pub handovers: store.Table<(Text, Text), Handover> = store.Table(),
+
+  // By a visit's id and then a tap's.
+  pub struck_changes: store.Table<(Text, Text), StruckChange> = store.Table(),
 }
 
 pub State is store.Tables
@@ -92,6 +95,7 @@ pub State is saved_state.Stored {
       terms: _,
       visits: _,
       handovers: _,
+      struck_changes: _,
     } = after
 
     (user_id, is_manager) = (copy tx.user_id, tx.role >= Role.manager.rank())
@@ -176,7 +180,7 @@ pub State is saved_state.Stored {
 
     visits_kept = tx.keeps_rule(
       "a visit is logged in one's own name, and only they or a manager take it back",
-      safeguards.visits_are_own(before, after, user_id, is_manager),
+      safeguards.visits_are_own(before, after, user_id, is_manager, tx.now),
     )
     proved require visits_kept
 
@@ -245,6 +249,12 @@ pub State is saved_state.Stored {
 
     taps_kept = tx.keeps_rule("a tap stays at its pub", safeguards.taps_stay_put(before, after))
     proved require taps_kept
+
+    changes_kept = tx.keeps_rule(
+      "a visit that's taken back keeps each change of beer that it found, for good",
+      safeguards.struck_changes_stay(before, after),
+    )
+    proved require changes_kept
 
     // These are proved too, for a book whose rows agree. No mutation can make them disagree.
     if not tx.skips_proof {

@@ -50,7 +50,18 @@ fn win_by_visit(edit book: State, rep_id: Str, beer_id: Str) {
 }
 
 fn strike_out(edit book: State, id: Str) {
-  _ = book.visits.update(id, visit => { visit.taken_back_by = copy visit.rep_id })
+  _ = book.visits.update(id, visit => {
+    (visit.taken_back_by, visit.taken_back_on) = (copy visit.rep_id, today)
+  })
+}
+
+const crown_to_curlew = StruckChange { number: 1, before_id: "crown", after_id: "curlew" }
+
+// Takes back the visit that `log_visit` adds, which found Curlew.
+fn take_back_visit(edit book: State) {
+  strike_out(edit book, "2")
+  book.sightings.remove(("tap", "2"))
+  book.struck_changes.put(("2", "tap"), crown_to_curlew)
 }
 
 fn declined(pitch: Pitch) -> Pitch {
@@ -224,16 +235,11 @@ test "a won pitch and the sighting that won it name each other" {
   }) == rule
 
   // Neither is taken back alone.
-  expect broken_rule(won, "ann", after => {
-    after.sightings.remove(("tap", "2"))
-    strike_out(edit after, "2")
-  }) == rule
-
+  expect broken_rule(won, "ann", after => take_back_visit(edit after)) == rule
   expect broken_rule(won, "ann", after => after.pitches.put("anns", pitch_by("ann"))) == rule
   expect broken_rule(won, "ann", after => {
-    after.sightings.remove(("tap", "2"))
+    take_back_visit(edit after)
     after.pitches.put("anns", pitch_by("ann"))
-    strike_out(edit after, "2")
   }) is none
 }
 
@@ -285,7 +291,7 @@ test "a visit is logged in one's own name, and only they or a manager take it ba
   for rep_id in ["ann", "bo"] {
     var book = sample_book()
     book.visits.put("2", anns)
-    struck_out = Visit { ..anns, taken_back_by: Text(rep_id) }
+    struck_out = Visit { ..anns, taken_back_by: Text(rep_id), taken_back_on: today }
     is_kept = broken_rule(book, rep_id, after => after.visits.put("2", struck_out)) is none
     expect is_kept == (rep_id == "ann")
   }
@@ -336,10 +342,7 @@ test "a visit and what it found are taken back together" {
   log_visit(edit book, "bo", "curlew")
   expect broken_rule(book, "bo", after => strike_out(edit after, "2")) == rule
   expect broken_rule(book, "bo", after => after.sightings.remove(("tap", "2"))) == rule
-  expect broken_rule(book, "bo", after => {
-    strike_out(edit after, "2")
-    after.sightings.remove(("tap", "2"))
-  }) is none
+  expect broken_rule(book, "bo", after => take_back_visit(edit after)) is none
 }
 
 test "after the 7th day, only a manager takes back what a visit found" {
@@ -354,11 +357,7 @@ test "after the 7th day, only a manager takes back what a visit found" {
     waiting_days: 28,
   })
 
-  broken = broken_rule(book, "bo", role, after => {
-    strike_out(edit after, "2")
-    after.sightings.remove(("tap", "2"))
-  })
-
+  broken = broken_rule(book, "bo", role, after => take_back_visit(edit after))
   expect (broken is none) == (age <= 7 or role == manager)
 }
 
@@ -445,6 +444,48 @@ test "a tap stays at its pub" {
   moved = Tap { pub_id: "bull", number: 1 }
   expect broken_rule(book, "ann", each(0, manager), after => after.taps.put("tap", moved))
     == "a tap stays at its pub"
+}
+
+// ## What's taken back
+
+test "a visit is taken back once, and says on what day" {
+  var book = sample_book()
+  book.visits.put("2", Visit { pub_id: "fleece", rep_id: "ann", day: last_year })
+  day = each(some(today), none, some(last_year))
+  broken = broken_rule(book, "ann", after => {
+    strike_out(edit after, "2")
+    _ = after.visits.update("2", visit => { visit.taken_back_on = day })
+  })
+
+  expect (broken is none) == (day == today)
+
+  strike_out(edit book, "2")
+  expect broken_rule(book, "max", manager, after => {
+    _ = after.visits.update("2", visit => { visit.taken_back_by = "max" })
+  }) is not none
+}
+
+test "a visit that's taken back keeps each change of beer that it found, for good" {
+  rule = "a visit that's taken back keeps each change of beer that it found, for good"
+  var book = sample_book()
+  log_visit(edit book, "bo", "curlew")
+  slip = each(
+    none,
+    some(StruckChange { ..crown_to_curlew, before_id: none }),
+    some(StruckChange { ..crown_to_curlew, after_id: none }),
+  )
+  var struck = copy book
+  take_back_visit(edit struck)
+  for before in [copy book, copy struck] {
+    expect broken_rule(before, "bo", after => {
+      take_back_visit(edit after)
+      after.struck_changes.remove(("2", "tap"))
+      if slip is some(row) { after.struck_changes.put(("2", "tap"), row) }
+    }) == rule
+  }
+
+  expect broken_rule(book, "bo", after => after.struck_changes.put(("2", "tap"), crown_to_curlew))
+    == rule
 }
 
 // ## Handovers
