@@ -44,6 +44,7 @@ Each of these follows the beers as they move along the bar.
 - Every record of a tap, after its first, belongs to a visit to its pub or to a won pitch, so the diary explains every figure.
 - A tap never moves to another pub.
 - A tap's history is in order: each new record comes after the last, and isn't dated before it.
+- A visit that's taken back stays in the diary, and adds to no figure.
 - What was seen on a tap is never edited. Only the newest record of a tap can be taken back.
 
 ## Other rules that a user would notice
@@ -93,10 +94,11 @@ Each of these follows the beers as they move along the bar.
 - A visit that's backdated to before a pitch was opened doesn't win it. That, or taking back a visit, can leave a pitch open for the beer that's on its tap. Its rep or a manager then withdraws it.
 - If only its date stops a visit from winning a pitch, nothing is saved until the user has been asked. The question names each such pitch, its rep and both dates, and they go back or save it as dated. It goes by the pitches that are open when they save, so it's asked again if another opens meanwhile.
 - A visit can be dated earlier than today, but not before the newest record of a tap that it checked.
-- A visit that's taken back stays in the pub's diary, struck out. Taking back a result, or the visit that won a pitch, reopens that pitch, so it's refused if the tap now has another. A refusal or a withdrawal can't be taken back once the tap has been checked or won since.
+- A visit that's taken back is struck out, with each change of beer that it found, who took it back and on what day. A tap that has since been removed goes by the number that it had on that day. One that an older book took back shows no changes and no day.
+- Taking back a result, or the visit that won a pitch, reopens that pitch, so it's refused if the tap now has another. A refusal or a withdrawal can't be taken back once the tap has been checked or won since.
 - A visit that goes into the book on the 10th can be taken back by its rep up to the 17th. A result, or a visit that checked no tap, has no such limit.
 - If a manager corrects whose a beer is, all the figures are worked out again. A beer that has been pitched stays ours.
-- Whoever added a tap, or a manager, can remove it only while it has no pitches or visits, and anyone can remove a pub only while it has no taps or visits.
+- Whoever added a tap, or a manager, can remove it only while it has no pitches, and no visits but those that were taken back. Anyone can remove a pub only while it has no taps or visits.
 - A visit leaves alone any tap that's marked "Not checked". A tap whose win is waiting has no answer filled in, so it's never confirmed by just saving. If a form was drawn before the win began to wait, and saving it would count the win, it's refused.
 - A visit's form shows today's date until the rep starts to fill it in, and then keeps that date. It says so beside "Save visit" whenever that isn't today. While the device knows that it has no signal, this goes by the device's clock.
 - A half-written visit stays on the rep's device, for their account, until it's saved or discarded. An answer is asked for again if its tap's beer has changed since.

@@ -5,7 +5,7 @@ import time { Date }
 import server/backend { Tx, User }
 import ./access
 import ./pitches
-import ./rows { Pitch, Visit }
+import ./rows { Pitch, Sighting, StruckChange, Visit }
 import ./state { PitchTable, State }
 import ./taps
 import ./safeguards
@@ -65,8 +65,9 @@ fn sighting_obstacle(db: State, tap_id: Str, id: Str) -> Obstacle? {
 export mutation take_back_visit(user: User, edit db: State, edit tx: Tx, id: Text) {
   visit = access.visit_to_take_back(db, user, id)
   if visit_obstacle(db, id, visit) is some(obstacle) { fail calls.invalid(obstacle.message) }
-  take_back_sightings(user, edit db, taps_of(db, id, visit), id, db.settings.today(tx.now))
-  db.visits.put(id, Visit { ..visit, taken_back_by: tx.user_id })
+  today = db.settings.today(tx.now)
+  take_back_sightings(user, edit db, taps_of(db, id, visit), id, today)
+  db.visits.put(id, Visit { ..visit, taken_back_by: tx.user_id, taken_back_on: today })
 }
 
 // `record_id` names the result, so that a late call can't take back a newer one.
@@ -92,12 +93,14 @@ export mutation take_back_result(
 fn take_back_sightings(user: User, edit db: State, tap_ids: [Text], id: Text, today: Date) {
   claim if succeeds { only_removes_newest(user, old db, db, id, today) }
   claim if succeeds { only_reopens(user, old db, db) }
+  claim if succeeds { keeps_changes(old db, db, id) }
   claim if succeeds and safeguards.is_valid(old db) { safeguards.is_valid(db) }
   claim if succeeds { only_fills_free_taps((old db).pitches, db.pitches) }
 
   for tap_id in tap_ids {
     invariant only_removes_newest(user, old db, db, id, today)
     invariant only_reopens(user, old db, db)
+    invariant keeps_changes(old db, db, id)
     invariant if safeguards.is_valid(old db) { safeguards.is_valid(db) }
     invariant only_fills_free_taps((old db).pitches, db.pitches)
 
@@ -113,6 +116,19 @@ fn take_back_sighting(user: User, edit db: State, tap_id: Text, id: Text, today:
   access.check_is_in_time(user, latest, today)
   db.sightings.remove((tap_id, id))
   if latest.pitch_id is some(pitch_id) { reopen(edit db.pitches, pitch_id) }
+  if latest.waiting_days is not none { keep_change(edit db, tap_id, id, latest) }
+}
+
+// Saves any change of beer that a visit's sighting showed, once that has been removed.
+fn keep_change(edit db: State, tap_id: Text, visit_id: Text, removed: Sighting) {
+  before_id = taps.state_of(db, tap_id).beer_id
+  if before_id == removed.beer_id { return }
+  number = taps.whereabouts(db, tap_id).tap
+  db.struck_changes.insert((visit_id, tap_id), StruckChange {
+    number,
+    before_id,
+    after_id: removed.beer_id,
+  })
 }
 
 // The callers have asked for an obstacle already, but testing here is what proves the rule.
@@ -158,6 +174,31 @@ spec fn only_removes_newest(
         and before.sightings.row(key) is some(was)
         and access.may_take_back(user, was.recorded_by)
         and access.is_in_time(user, was, today))
+  }
+}
+
+// Each of the visit's sightings that has gone has left its change of beer, and nothing else has.
+spec fn keeps_changes(before: State, after: State, id: Text) -> Bool {
+  are_kept = every tap_id: Text {
+    if before.sightings.row((tap_id, id)) is some(was)
+        and was.waiting_days is not none
+        and after.sightings.row((tap_id, id)) is none {
+      any last_id: Text {
+        state.is_newest(after.sightings, tap_id, last_id)
+          and after.sightings.row((tap_id, last_id)) is some(last)
+          and (last.beer_id == was.beer_id
+            or (after.struck_changes.row((id, tap_id)) is some(kept)
+              and kept.before_id == last.beer_id
+              and kept.after_id == was.beer_id))
+      }
+    }
+  }
+
+  are_kept and every key: (Text, Text) {
+    identical(after.struck_changes.row(key), before.struck_changes.row(key))
+      or (before.struck_changes.row(key) is none
+        and before.sightings.row((key.1, key.0)) is not none
+        and after.sightings.row((key.1, key.0)) is none)
   }
 }
 

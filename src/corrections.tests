@@ -134,7 +134,8 @@ test "a rep takes back a visit and then a win, from the diary" with test_tabs {
     tab = b.ann.open_tab("/pubs/{b.fleece}")
     tab.click("Take back: Ann visited")
     tab.click("Take it back")
-    expect tab.texts(css(".struck div")) == ["Ann visited Taken back by Ann"]
+    expect tab.texts(css(".struck div"))
+      == ["Ann visited Tap 1: Curlew → Acorn Taken back by Ann on Mar 1"]
     tab.click("Take back: Ann got Curlew on tap 1")
     tab.click("Take it back")
     expect tab.texts(css(".clip strong"))[0] == "Crown" and tab.is_visible("Ann is pitching Curlew")

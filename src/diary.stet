@@ -17,16 +17,16 @@ pub type Happening =
   | pitched(tap: Int, beer: Text)
   | handed_over(tap: Int, beer: Text, from: Text, to: Text)
   | decided(tap: Int, beer: Text, outcome: Outcome, pitch_id: Text)
-  | visited(taken_back_by: Text?)
+  | visited
 
 // What a record showed about one tap. A beer is none if the tap was empty.
 pub data TapNews {
-  key tap: Int,
+  tap: Int,
   before: Text?,
   after: Text?,
-  moves: List<MoveKind>,
-  shift: Shift?,
-  exposure: Exposure?,  // The win has this, and so does the tap that we'd have lost.
+  moves: List<MoveKind> = [],
+  shift: Shift? = none,
+  exposure: Exposure? = none,  // The win has this, and so does the tap that we'd have lost.
 }
 
 // Either its beer came from another tap, or it began a chain of moves that ended at one.
@@ -44,6 +44,9 @@ pub data Exposure {
   kind: MoveKind,
 }
 
+// `day` is none if an older book doesn't say.
+pub data TakenBack { who: Text, day: Date? }
+
 pub data Entry {
   key id: Text,
   day: Date,
@@ -52,6 +55,7 @@ pub data Entry {
   news: List<TapNews> = [],
   note: Text = "",
   may_take_back: Bool = false,
+  taken_back: TakenBack? = none,
 }
 
 pub data Diary { entries: List<Entry>, has_more: Bool }
@@ -81,15 +85,13 @@ export query at_pub(user: User, db: State, now: Now, pub_id: Text, limit: Size) 
   has_more = entries.size > limit
   entries.truncate(min(limit, entries.size))
   for edit entry in entries {
-    entry.news = (news.get(entry.id) else []).sorted_by(it => it.tap)
+    entry.news = (news.get(entry.id) else struck_news(db, entry.id)).sorted_by(it => it.tap)
   }
 
   Diary { entries, has_more }
 }
 
-fn beer_name(db: State, sighting: Sighting) -> Text? {
-  sighting.beer_id.map(id => beers.shown(db, id).name)
-}
+fn beer_name(db: State, beer_id: Text?) -> Text? { beer_id.map(id => beers.shown(db, id).name) }
 
 // Lists a tap under each record that changed its beer or settled its win.
 fn add_news(db: State, track: Track, edit news: Map<Text, List<TapNews>>) {
@@ -106,8 +108,8 @@ fn add_news(db: State, track: Track, edit news: Map<Text, List<TapNews>>) {
     if moves.is_empty() and row.tap == before.tap and row.has_beer_of(before) { continue }
     item = TapNews {
       tap: number_of(db, row),
-      before: beer_name(db, previous_on_tap(db, row)),
-      after: beer_name(db, row.sighting),
+      before: beer_name(db, previous_on_tap(db, row).beer_id),
+      after: beer_name(db, row.sighting.beer_id),
       moves,
       shift: shift(db, row, before),
       exposure: exposures.get(at),
@@ -115,6 +117,15 @@ fn add_news(db: State, track: Track, edit news: Map<Text, List<TapNews>>) {
 
     news.get_or_insert(row.id, []).push(item)
   }
+}
+
+// What a visit had found, if it has been taken back.
+fn struck_news(db: State, id: Str) -> List<TapNews> {
+  db.struck_changes.all().under(id).to_list().map((((_, tap_id), change)) => TapNews {
+    tap: db.taps.get(tap_id)?.number else change.number,
+    before: beer_name(db, change.before_id),
+    after: beer_name(db, change.after_id),
+  })
 }
 
 fn number_of(db: State, row: Row) -> Int { taps.whereabouts(db, row.tap_id).tap }
@@ -130,19 +141,19 @@ fn shift(db: State, row: Row, before: Row) -> Shift? {
     return :moved_from(number_of(db, before))
   }
 
-  :ended_at(number_of(db, before), beer_name(db, before.sighting))
+  :ended_at(number_of(db, before), beer_name(db, before.sighting.beer_id))
 }
 
 fn exposure(db: State, track: Track, win: Size, shown_at: Size) -> Exposure {
   (won, found, held) = (track.rows[win], track.rows[shown_at], track.before(shown_at))
   Exposure {
-    won_beer: beer_name(db, won.sighting) else panic("a win puts our beer on"),
+    won_beer: beer_name(db, won.sighting.beer_id) else panic("a win puts our beer on"),
     won_tap: number_of(db, won),
     won_on: won.sighting.day,
-    rival_beer: beer_name(db, found.sighting) else panic("a rival's beer was found"),
+    rival_beer: beer_name(db, found.sighting.beer_id) else panic("a rival's beer was found"),
     found_tap: number_of(db, found),
     found_on: found.sighting.day,
-    ours: beer_name(db, held.sighting),
+    ours: beer_name(db, held.sighting.beer_id),
     kind: story.gainless_kind(won, held),
   }
 }
@@ -153,7 +164,7 @@ fn tap_entry(db: State, tap_id: Str, number: Int) -> Entry {
     id: tap_id,
     day: first.day,
     who: account.name_of(db, first.recorded_by),
-    what: :tap_added(number, beer_name(db, first)),
+    what: :tap_added(number, beer_name(db, first.beer_id)),
   }
 }
 
@@ -203,8 +214,12 @@ fn visit_entry(db: State, user: User, id: Str, visit: Visit, today: Date) -> Ent
     id,
     day: visit.day,
     who: account.name_of(db, visit.rep_id),
-    what: :visited(visit.taken_back_by.map(user_id => Text(account.name_of(db, user_id)))),
+    what: :visited,
     note: visit.note,
     may_take_back: corrections.may_take_back_visit(db, user, id, visit, today),
+    taken_back: visit.taken_back_by.map(user_id => TakenBack {
+      who: account.name_of(db, user_id),
+      day: visit.taken_back_on,
+    }),
   }
 }

@@ -218,7 +218,7 @@ test "the diary shows each handover on its day, and still says who pitched" with
     expect diary_of(b)[..3] == [
       "Mar 6 Ann got Curlew on tap 1 Tap 1: Crown → Curlew Won from a rival Take back",
       "Mar 6 Sales manager handed the pitch of Curlew for tap 1 from Bo to Ann",
-      "Mar 6 Ann visited Taken back by Ann",
+      "Mar 6 Ann visited Tap 1: Crown → Curlew Taken back by Ann on Mar 6",
     ]
     expect diary_of(b)[3..] == first
   })

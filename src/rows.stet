@@ -119,7 +119,7 @@ pub data Visit {
 
 // A change of beer that a visit had found when it was taken back. No figure goes by it. It has the
 // number that its tap had then, since a tap with no other history can be removed.
-pub data StruckChange { number: TapNumber, before_id: Text?, after_id: Text? }
+pub data StruckChange { number: Int, before_id: Text?, after_id: Text? }
 
 pub data VisitIndexes { venue: store.Index<Text> }
 

@@ -207,7 +207,7 @@ test "a visit is saved once and whole, even if the server crashes or its disk fa
     _ = simulate(() => same_call.post_call(call))
     expect same_call.send(call) == VisitResult { counted: 0, lost: 1 }
     entries = b.ann.send(Server.diary.at_pub(b.fleece, 20)).entries
-    expect entries.count(entry => entry.what is :visited(_)) == 1
+    expect entries.count(entry => entry.what is :visited) == 1
     expect tap_at(b.ann, b.fleece, 1).pitch is none
   })
 }

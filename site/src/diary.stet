@@ -31,14 +31,19 @@ pub view PubDiary(pub_id: Text, today: Date) {
 }
 
 view DiaryEntry(entry: Entry, today: Date) {
-  <li class.struck={entry.what is :visited(some(_))} tabindex="-1">
+  <li class.struck={entry.taken_back is not none} tabindex="-1">
     <time>{short_date(entry.day, today)}</time>
     <span class="mark"><HappeningIcon what={entry.what}/></span>
     <div>
       <p class="headline">{headline(entry)}</p>
-      for news in entry.news { <NewsLine news={news} today={today}/> }
+      for at, news in entry.news key at { <NewsLine news={news} today={today}/> }
       if not entry.note.is_blank() { <p class="note muted">{entry.note}</p> }
-      if entry.what is :visited(some(name)) { <small class="muted">"Taken back by {name}"</small> }
+      if entry.taken_back is some(it) {
+        <small class="muted">
+          "Taken back by {it.who}"
+          if it.day is some(day) { " on {short_date(day, today)}" }
+        </small>
+      }
     </div>
     if entry.may_take_back {
       <button
@@ -81,8 +86,8 @@ fn headline(entry: Entry) -> Text {
     :decided(tap, beer, :won, _) => "{who} got {beer} on tap {tap}"
     :decided(tap, beer, :declined, _) => "{who} got a no to {beer} for tap {tap}"
     :decided(tap, beer, :withdrawn, _) => "{who} withdrew {beer} for tap {tap}"
-    :visited(none) if entry.news.is_empty() => "{who} visited, and noted no changes"
-    :visited(_) => "{who} visited"
+    :visited if entry.news.is_empty() and entry.taken_back is none => "{who} visited, and noted no changes"
+    :visited => "{who} visited"
   }
 }
 
@@ -93,7 +98,7 @@ view HappeningIcon(what: Happening) {
     :handed_over(_, _, _, _) => <Icon name={icons.arrow_right_left}/>
     :decided(_, _, :won, _) => <Icon name={icons.handshake}/>
     :decided(_, _, _, _) => <Icon name={icons.x}/>
-    :visited(_) => <Icon name={icons.clipboard_check}/>
+    :visited => <Icon name={icons.clipboard_check}/>
   }
 }
 
