@@ -1,3 +1,4 @@
+import calls { Seen }
 import tasks
 import test_tabs { css }
 import server/scenarios { TestClient, move_clock }
@@ -8,7 +9,7 @@ import ./main { play }
 import ./pitches { end_pitch, pitch, pitching, win }
 import ./rows { Outcome }
 import ./taps { TapLabel, relabel_tap, tap_at }
-import ./tracks { board }
+import ./tracks { board, by_rep, return_checks }
 import ./visits { calling_in, visit }
 import ./pubs
 
@@ -257,5 +258,38 @@ test "it goes on showing that, as its taps are checked, renumbered and removed" 
       "Mar 1 Ann visited Tap 3: Acorn → empty Tap 4: Crown → Curlew Tap 4: empty → Acorn "
         + "Taken back by Ann on Mar 1",
     ]
+  })
+}
+
+test "a result that's taken back stays in its place, struck out, and adds to no figure"
+    with test_tabs {
+  play(() => {
+    var b = brewery_with(["Crown", "Acorn"])
+    pitch(b.ann, b.fleece, 1, "Curlew")
+    open = tap_at(b.ann, b.fleece, 1).pitch else panic("Ann has pitched")
+    b.ann.send(Server.pitches.decide(Seen.of(open.state), :won, "Cask on Friday"))
+    won = newest_entry(b.ann, b.fleece)
+    b.pass_days(1)
+    pitch(b.bo, b.fleece, 2, "Drover")
+    b.pass_days(26)
+    take_back(b.manager, won)
+    expect tap_at(b.ann, b.fleece, 1).pitch?.id == open.id
+    expect by_rep(b).is_empty() and return_checks(b).is_empty()
+    first = "Mar 1 Ann got Curlew on tap 1 Cask on Friday Taken back by Sales manager on Mar 28"
+    expect struck_entries(b) == [first]
+
+    end_pitch(b.ann, b.fleece, 1, :declined)
+    take_back(b.ann, newest_entry(b.ann, b.fleece))
+    end_pitch(b.ann, b.fleece, 1, :won)
+    expect b.manager.open_tab("/pubs/{b.fleece}").texts(css(".diary li"))[..5] == [
+      "Mar 28 Ann got Curlew on tap 1 Tap 1: Crown → Curlew Won from a rival Take back",
+      "Mar 28 Ann got a no to Curlew for tap 1 Taken back by Ann on Mar 28",
+      "Mar 2 Bo pitched Drover for tap 2",
+      first,
+      "Mar 1 Ann pitched Curlew for tap 1",
+    ]
+    expect struck_entries(b).size == 2
+    expect by_rep(b) == ["Ann: waiting 1, pitches 1"]
+    expect return_checks(b) == ["tap 1, Curlew for Crown, Ann, 2027-04-25"]
   })
 }
