@@ -85,6 +85,9 @@ pub data Ending {
   remark: ShortText = "",
 }
 
+// A result that has been taken back. No figure goes by it.
+pub data StruckResult { ending: Ending, taken_back_by: Text, taken_back_on: Date }
+
 // A pitch is open until it has an ending. `rep_id` is whoever has it now, or had it when it ended.
 pub data Pitch { tap_id: Text, beer_id: Text, rep_id: Text, opened: Date, ending: Ending? = none }
 

@@ -3,7 +3,7 @@
 import server/members { Members }
 import ../share/names { name_key }
 import ./roles
-import ./rows { Pitch, Sighting, Visit }
+import ./rows { Pitch, Sighting, StruckResult, Visit }
 import ./state { State }
 
 // ## Who may change what
@@ -318,6 +318,23 @@ pub fn struck_changes_stay(before: State, after: State) -> Bool {
 
   are_kept and after.struck_changes.all_changes(before.struck_changes, ((id, tap_id), old_row, _) => {
     old_row is none and before.sightings.has((tap_id, id)) and not after.sightings.has((tap_id, id))
+  })
+}
+
+// If a visit won the pitch, it's the visit that stays.
+pub fn struck_results_stay(before: State, after: State, user_id: Str, now: Moment) -> Bool {
+  are_kept = after.pitches.all_changes(before.pitches, (id, old_pitch, new_pitch) => {
+    ending = old_pitch?.ending else return true
+    new_pitch?.ending == ending
+      or before.visits.has(ending.record_id)
+      or after.struck_results.get((id, ending.record_id))
+        == StruckResult { ending, taken_back_by: user_id, taken_back_on: before.settings.today(now) }
+  })
+
+  are_kept and after.struck_results.all_changes(before.struck_results, ((id, record_id), old_row, _) => {
+    old_row is none
+      and before.pitches.get(id)?.ending?.record_id == record_id
+      and after.pitches.get(id)?.ending is none
   })
 }
 

@@ -7,7 +7,7 @@ import server/store
 import ./roles { Role }
 import ./rows {
   Beer, BeerIndexes, Handover, Pitch, PitchIndexes, Pub, PubIndexes, Settings, Sighting,
-  StruckChange, Tap, TapIndexes, Terms, UserName, Visit, VisitIndexes,
+  StruckChange, StruckResult, Tap, TapIndexes, Terms, UserName, Visit, VisitIndexes,
 }
 import ./safeguards
 
@@ -39,6 +39,9 @@ pub type State {
 
   // By a visit's id and then a tap's.
   pub struck_changes: store.Table<(Text, Text), StruckChange> = store.Table(),
+
+  // By a pitch's id and then the result's `record_id`.
+  pub struck_results: store.Table<(Text, Text), StruckResult> = store.Table(),
 }
 
 pub State is store.Tables
@@ -96,6 +99,7 @@ pub State is saved_state.Stored {
       visits: _,
       handovers: _,
       struck_changes: _,
+      struck_results: _,
     } = after
 
     (user_id, is_manager) = (copy tx.user_id, tx.role >= Role.manager.rank())
@@ -256,11 +260,18 @@ pub State is saved_state.Stored {
     )
     proved require changes_kept
 
+    struck_hold = safeguards.struck_results_stay(before, after, user_id, tx.now)
+    tx.guard_rule(
+      "a result that's taken back is kept for good, with who did that and when",
+      struck_hold,
+    )
+
     // These are proved too, for a book whose rows agree. No mutation can make them disagree.
     if not tx.skips_proof {
       proved require if safeguards.is_valid(before) { endings_hold }
       proved require if safeguards.is_valid(before) { days_hold }
       proved require if safeguards.is_valid(before) { results_hold }
+      proved require if safeguards.is_valid(before) { struck_hold }
       proved require if safeguards.is_valid(before) { safeguards.is_valid(after) }
     }
   }

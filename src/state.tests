@@ -64,6 +64,17 @@ fn take_back_visit(edit book: State) {
   book.struck_changes.put(("2", "tap"), crown_to_curlew)
 }
 
+// Ann takes back the result that `declined` gives her pitch.
+fn take_back_refusal(edit book: State) {
+  ending = declined(pitch_by("ann")).ending else panic("it has one")
+  book.pitches.put("anns", pitch_by("ann"))
+  book.struck_results.put(("anns", "2"), StruckResult {
+    ending,
+    taken_back_by: "ann",
+    taken_back_on: today,
+  })
+}
+
 fn declined(pitch: Pitch) -> Pitch {
   Pitch {
     ..pitch,
@@ -321,9 +332,9 @@ test "a pub or a beer isn't given another's name, though two that share one can 
 test "a result isn't taken back once its tap has been seen again" {
   var book = sample_book()
   book.pitches.put("anns", declined(pitch_by("ann")))
-  expect broken_rule(book, "ann", after => after.pitches.put("anns", pitch_by("ann"))) is none
+  expect broken_rule(book, "ann", after => take_back_refusal(edit after)) is none
   book.sightings.put(("tap", "3"), sighting("bo", "crown"))
-  expect broken_rule(book, "ann", manager, after => after.pitches.put("anns", pitch_by("ann")))
+  expect broken_rule(book, "ann", manager, after => take_back_refusal(edit after))
     == "a result isn't taken back once its tap has been seen again"
 }
 
@@ -486,6 +497,33 @@ test "a visit that's taken back keeps each change of beer that it found, for goo
 
   expect broken_rule(book, "bo", after => after.struck_changes.put(("2", "tap"), crown_to_curlew))
     == rule
+}
+
+test "a result that's taken back is kept for good, with who did that and when" {
+  rule = "a result that's taken back is kept for good, with who did that and when"
+  slip = each("gone", "remark", "who", "day")
+  var closed = sample_book()
+  closed.pitches.put("anns", declined(pitch_by("ann")))
+  var struck = copy closed
+  take_back_refusal(edit struck)
+  for before in [copy closed, copy struck] {
+    expect broken_rule(before, "ann", after => {
+      take_back_refusal(edit after)
+      if slip == "gone" { after.struck_results.remove(("anns", "2")) }
+      _ = after.struck_results.update(("anns", "2"), kept => match slip {
+        "remark" => kept.ending.remark = "Too dear"
+        "who" => kept.taken_back_by = "bo"
+        else => kept.taken_back_on = last_year
+      })
+    }) == rule
+  }
+
+  // Nor can a manager write over a result, or anyone strike out one that was never there.
+  expect broken_rule(closed, "max", manager, after => {
+    after.pitches.put("anns", Pitch { ..declined(pitch_by("max")), rep_id: "ann" })
+  }) == rule
+
+  expect broken_rule(sample_book(), "ann", after => take_back_refusal(edit after)) == rule
 }
 
 // ## Handovers
