@@ -44,7 +44,7 @@ Each of these follows the beers as they move along the bar.
 - Every record of a tap, after its first, belongs to a visit to its pub or to a won pitch, so the diary explains every figure.
 - A tap never moves to another pub.
 - A tap's history is in order: each new record comes after the last, and isn't dated before it.
-- A visit that's taken back stays in the diary, and adds to no figure.
+- A visit or a result that's taken back stays in the diary, and adds to no figure.
 - What was seen on a tap is never edited. Only the newest record of a tap can be taken back.
 
 ## Other rules that a user would notice
@@ -95,6 +95,7 @@ Each of these follows the beers as they move along the bar.
 - If only its date stops a visit from winning a pitch, nothing is saved until the user has been asked. The question names each such pitch, its rep and both dates, and they go back or save it as dated. It goes by the pitches that are open when they save, so it's asked again if another opens meanwhile.
 - A visit can be dated earlier than today, but not before the newest record of a tap that it checked.
 - A visit that's taken back is struck out, with each change of beer that it found, who took it back and on what day. A tap that has since been removed goes by the number that it had on that day. One that an older book took back shows no changes and no day.
+- A result that's taken back is struck out in its place, with its remark, who took it back and on what day. One that an older book took back is gone.
 - Taking back a result, or the visit that won a pitch, reopens that pitch, so it's refused if the tap now has another. A refusal or a withdrawal can't be taken back once the tap has been checked or won since.
 - A visit that goes into the book on the 10th can be taken back by its rep up to the 17th. A result, or a visit that checked no tap, has no such limit.
 - If a manager corrects whose a beer is, all the figures are worked out again. A beer that has been pitched stays ours.

@@ -5,7 +5,7 @@ import time { Date }
 import server/backend { Tx, User }
 import ./access
 import ./pitches
-import ./rows { Pitch, Sighting, StruckChange, Visit }
+import ./rows { Pitch, Sighting, StruckChange, StruckResult, Visit }
 import ./state { PitchTable, State }
 import ./taps
 import ./safeguards
@@ -83,23 +83,28 @@ export mutation take_back_result(
     fail calls.invalid(obstacle.message)
   }
 
-  if pitch.ending?.outcome == some(:won) {
-    take_back_sighting(user, edit db, pitch.tap_id, record_id, db.settings.today(tx.now))
+  (ending, today) =
+    (pitch.ending else panic("that would be an obstacle"), db.settings.today(tx.now))
+  if ending.outcome is :won {
+    take_back_sighting(user, edit db, pitch.tap_id, record_id, today)
   } else {
     reopen(edit db.pitches, pitch_id)
   }
+
+  struck = StruckResult { ending, taken_back_by: tx.user_id, taken_back_on: today }
+  db.struck_results.insert((pitch_id, record_id), struck)
 }
 
 fn take_back_sightings(user: User, edit db: State, tap_ids: [Text], id: Text, today: Date) {
   claim if succeeds { only_removes_newest(user, old db, db, id, today) }
-  claim if succeeds { only_reopens(user, old db, db) }
+  claim if succeeds { only_reopens(user, old db, db, id) }
   claim if succeeds { keeps_changes(old db, db, id) }
   claim if succeeds and safeguards.is_valid(old db) { safeguards.is_valid(db) }
   claim if succeeds { only_fills_free_taps((old db).pitches, db.pitches) }
 
   for tap_id in tap_ids {
     invariant only_removes_newest(user, old db, db, id, today)
-    invariant only_reopens(user, old db, db)
+    invariant only_reopens(user, old db, db, id)
     invariant keeps_changes(old db, db, id)
     invariant if safeguards.is_valid(old db) { safeguards.is_valid(db) }
     invariant only_fills_free_taps((old db).pitches, db.pitches)
@@ -202,15 +207,16 @@ spec fn keeps_changes(before: State, after: State, id: Text) -> Bool {
   }
 }
 
-// Each pitch that has changed has only lost its result, which was its tap's newest record, and the
-// user's to take back.
-spec fn only_reopens(user: User, before: State, after: State) -> Bool {
+// Each pitch that has changed has only lost its result, which was this record, its tap's newest,
+// and the user's to take back.
+spec fn only_reopens(user: User, before: State, after: State, record_id: Text) -> Bool {
   every id: Text {
     identical(after.pitches.row(id), before.pitches.row(id))
       or (before.pitches.row(id) is some(was)
         and after.pitches.row(id) == Pitch { ..was, ending: none }
         and if safeguards.is_valid(before) {
           was.ending is some(ending)
+            and ending.record_id == record_id
             and access.may_take_back(user, ending.recorded_by)
             and state.is_newest(before.sightings, was.tap_id, ending.record_id)
         })

@@ -6,7 +6,7 @@ import ./account
 import ./beers
 import ./corrections
 import ./handovers
-import ./rows { Outcome, Pitch, Sighting, Visit }
+import ./rows { Ending, Outcome, Pitch, Sighting, Visit }
 import ./state { State }
 import ./story { MoveKind }
 import ./taps
@@ -177,22 +177,34 @@ fn pitch_entries(db: State, user: User, id: Str, pitch: Pitch, number: Int) -> L
     what: :pitched(number, beer),
   }
 
-  ending = pitch.ending else return [opening]
+  var entries: List<Entry> = [opening]
+  for struck in db.struck_results.all().under(id).values() {
+    taken_back = TakenBack {
+      who: account.name_of(db, struck.taken_back_by),
+      day: struck.taken_back_on,
+    }
 
-  // The visit's own entry tells of the win.
-  if db.visits.has(ending.record_id) { return [opening] }
+    entries.push(Entry { ..result_entry(db, id, struck.ending, number, beer), taken_back })
+  }
 
-  closing = Entry {
+  // If a visit won the pitch, its own entry tells of that.
+  if pitch.ending is some(ending) and not db.visits.has(ending.record_id) {
+    may_take_back = access.may_take_back(user, ending.recorded_by)
+      and corrections.result_obstacle(db, pitch, ending.record_id) is none
+    entries.push(Entry { ..result_entry(db, id, ending, number, beer), may_take_back })
+  }
+
+  entries
+}
+
+fn result_entry(db: State, pitch_id: Str, ending: Ending, number: Int, beer: Str) -> Entry {
+  Entry {
     id: ending.record_id,
     day: ending.day,
     who: account.name_of(db, ending.recorded_by),
-    what: :decided(number, beer, ending.outcome, id),
+    what: :decided(number, beer, ending.outcome, pitch_id),
     note: ending.remark,
-    may_take_back: access.may_take_back(user, ending.recorded_by)
-      and corrections.result_obstacle(db, pitch, ending.record_id) is none,
   }
-
-  [opening, closing]
 }
 
 fn handover_entries(db: State, pitch_id: Str, pitch: Pitch, number: Int) -> List<Entry> {

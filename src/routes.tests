@@ -7,7 +7,7 @@ import extra/data_table { Query }
 import server/scenarios { TestClient, move_clock }
 import ./counting
 import ./corrections { newest_entry, take_back }
-import ./diary { Entry }
+import ./diary { Entry, TakenBack }
 import ./handovers { handing }
 import ./helpers { Brewery, brewery, march }
 import ./main { play }
@@ -96,7 +96,15 @@ data ModelPitch {
   ended_by: Size? = none,
 }
 
-data Record { who: Who, is_visit: Bool, made_on: Int, is_taken_back: Bool = false }
+// `changes` are the changes of beer that a visit found, and `taken_back` is by whom and on what
+// day.
+data Record {
+  who: Who,
+  is_visit: Bool,
+  made_on: Int,
+  changes: List<Text> = [],
+  taken_back: (Who, Int)? = none,
+}
 
 data Model {
   today: Int = 1,
@@ -197,10 +205,13 @@ fn Model.visit(edit self, who: Who, answers: [(Number, Answer)], day: Int) -> Bo
     sights.push(Sight { number, beer, won })
   }
 
+  changes = sights
+    .filter(it => it.beer != @tap(it.number).beer)
+    .map(it => "{it.number}: {@tap(it.number).beer.title()} to {it.beer.title()}")
   var befores = @follow_moves(sights)
   spare_losses(sights, edit befores)
   for at, sight in sights { @see(sight, befores[at], day, is_visit: true) }
-  @records.push(Record { who, is_visit: true, made_on: @today })
+  @records.push(Record { who, is_visit: true, made_on: @today, changes })
   true
 }
 
@@ -247,7 +258,7 @@ fn spare_losses(sights: [Sight], edit befores: List<TapCopy>) {
 }
 
 fn Model.take_back(edit self, who: Who, record: Size) -> Bool {
-  if @records[record].is_taken_back or (who != @records[record].who and who != :manager) {
+  if @records[record].taken_back is not none or (who != @records[record].who and who != :manager) {
     return false
   }
 
@@ -268,7 +279,7 @@ fn Model.take_back(edit self, who: Who, record: Size) -> Bool {
     if it.ended_by == record { it.ended_by = none }
   }
 
-  @records[record].is_taken_back = true
+  @records[record].taken_back = (who, @today)
   true
 }
 
@@ -533,6 +544,19 @@ fn Game.compare(self) {
 
   entries = @b.bo.send(Server.diary.at_pub(@b.fleece, 999)).entries
   expect entries.reversed().filter_map(entry => told_by(entry)) == @model.told
+  for at, record in @model.records { expect_in_diary(entries, @entries[at], record) }
+}
+
+// A record stays as it was first shown, and says if it has been taken back.
+fn expect_in_diary(entries: [Entry], first: Entry, record: Record) {
+  entry = entries.first_where(it => it.id == first.id) else panic("it has left the diary")
+  expect (entry.day, entry.who, entry.what) == (first.day, first.who, first.what)
+  expect entry.taken_back
+    == record.taken_back.map(((who, day)) => TakenBack { who: who.title(), day: march(day) })
+  if record.taken_back is none { return }
+  expect entry.news.all(it => it.moves.is_empty())
+  expect entry.news.map(it => "{it.tap}: {it.before else ""} to {it.after else ""}")
+    == record.changes
 }
 
 fn told_by(entry: Entry) -> Text? {
