@@ -24,6 +24,21 @@ test "nor does anything that's typed for an apostrophe or for full stops" {
   for c in "'‘’‛ʻʼ`´′＇.…．".chars { expect is_ignored(c) }
 }
 
+// A blank Braille cell and the mark that rich text leaves for a picture are symbols, to Unicode.
+fn unseen_chars() -> List<Char> {
+  ["Cc", "Cf", "Default_Ignorable_Code_Point"].flat_map(property => chars_with(property))
+    + ['\u{2800}', '\u{FFFC}']
+}
+
+test "no control, format or invisible character does, wherever it's put" {
+  // This is also tried between a letter and its accent.
+  letters = each("Hop Inn", "Cafe\u{301}", "\u{1112}\u{1161}").chars.map(c => "{c}")
+  for at in 0..=letters.size {
+    (start, end) = (letters[..at].join(""), letters[at..].join(""))
+    expect unseen_chars().filter(c => name_key("{start}{c}{end}") != name_key(start + end)) == []
+  }
+}
+
 test "a digit or a letter of the alphabet always does" {
   property = each("Nd", "Lu", "Ll")
   expect chars_with(property).filter(c => is_ignored(c)) == []
