@@ -3,6 +3,7 @@
 ## Open questions
 Each says what the app does until the owner decides otherwise.
 
+- **Should an older book keep two scoreboard lines for a rival whose name it has with and without an invisible character?** They become one line, with the sum of both, since such characters are ignored wherever names are compared. That's the one way in which an older book's scoreboard can open differently, and no total, rep's line or beer's line changes.
 - **Should a colleague who is handed a pitch see its terms?** They don't, since only the rep who made a pitch and the managers may, and the ticket doesn't change that rule. So if Ann's pitch is handed to Bo, Ann still sees what she offered, and Bo has to ask her or a manager. The form says so to the manager who hands it over. The alternative is to show the terms to whoever has the pitch as well.
 
 ## Rules that must always hold
@@ -40,7 +41,7 @@ Each of these follows the beers as they move along the bar.
 - Only our own beers are pitched.
 - A pitch keeps its tap, its beer and the day that it was opened. It changes hands only with a record of who handed it over, when, from whom and to whom, which is never edited or removed.
 - A won pitch has the record that put its beer on its tap. The two are saved together, and taken back together.
-- A pub is listed once in its town, and a beer is listed once, whatever the capitals, spaces, apostrophes, full stops, dashes or invisible characters.
+- A pub is listed once in its town, and a beer is listed once, whatever the capitals, spaces, apostrophes, full stops, dashes or invisible characters. Those are every control or format character, U+2800, U+FFFC and whatever else Unicode says to ignore.
 - Every record of a tap, after its first, belongs to a visit to its pub or to a won pitch, so the diary explains every figure.
 - A tap never moves to another pub.
 - A tap's history is in order: each new record comes after the last, and isn't dated before it.

@@ -3,12 +3,26 @@ import unicode
 
 // Two names are the same if their keys are, as "King's Arms" and "kings  arms" are.
 pub fn name_key(name: Str) -> Text {
+  // These go first, or one could keep a letter from being joined to its accent.
+  var visible = ""
+  for c in name.chars {
+    if not is_invisible(c) { visible.push_char(c) }
+  }
+
   var key = ""
-  for c in unicode.name_key(name).chars {
+  for c in unicode.name_key(visible).chars {
     if not is_skipped(c) { key.push_char(c) }
   }
 
   key
+}
+
+// U+2800 is a blank Braille cell, and rich text leaves U+FFFC where a picture was.
+fn is_invisible(c: Char) -> Bool {
+  if c is ' '..='~' { return false }
+  c is '\u{2800}' | '\u{FFFC}'
+    or unicode.category(c) is :control | :format
+    or unicode.is_default_ignorable(c)
 }
 
 // A phone or a pasted name may have any of these in place of the keyboard's ' and full stop.
@@ -20,7 +34,6 @@ const dashes: List<Int> = unicode.property_ranges("Dash") else panic("Unicode ha
 fn is_skipped(c: Char) -> Bool {
   if c is 'a'..='z' { return false }  // The page asks this of every beer at each keystroke.
   c.is_space()
-    or unicode.is_default_ignorable(c)
     or marks.contains("{c}")
     or dashes.chunks(2).any(run => run is [first, last] and first <= Int(c) <= last)
 }

@@ -1,13 +1,17 @@
 // Which names the book takes, for pubs, beers and people alike.
 import calls { Edit }
-import server/scenarios { TestClient }
-import ./account
-import ./beers { TypedBeer, add_rival_beer }
-import ./helpers { brewery }
+import test_tabs { css }
+import server/scenarios { TestClient, kill, start, wait, write_file }
+import ./account { signed_in }
+import ./beers { TypedBeer, add_rival_beer, beer_id, set_brewer }
+import ./corrections { newest_entry, take_back }
+import ./helpers { Brewery, brewery }
 import ./main { play }
-import ./pubs { add_pub }
+import ./pitches { pitch, win }
+import ./pubs { add_pub, edit_pub }
 import ./rows { Name, ShortText, UserName }
 import ./taps { add_tap, tap_at }
+import ./tracks { board, by_rep }
 import ./visits { visit }
 
 with scenarios
@@ -35,5 +39,83 @@ test "an invisible character doesn't make a name new" {
         and it.name == "Curlew"
         and it.rival is none
     }
+  })
+}
+
+test "nor does it give a rival's brewery a second line on the scoreboard" {
+  play(() => {
+    b = brewery()
+    _ = add_rival_beer(b.ann, "Sceptre", "Northgate\u{2800}")
+    _ = add_tap(b.ann, b.fleece, 5, "Sceptre")
+    for number in [1, 5] { win(b.ann, b.fleece, number, "Curlew") }
+    expect board(b).by_rival.map(line => line.waiting) == [2]
+  })
+}
+
+// ## A book that has such names already
+
+// This is data/state.1, as a scene left it on March 29th. It has rivals' beers named "-" and
+// "Curlew" with U+2800 after it, a second Fleece with that too, and a pub named "...". Bo is called
+// "No pitch". He and Ann each have a counted win, and her last visit showed that hers was lost.
+// One visit and one result had been taken back.
+const book_with_odd_names: [u8] = embed "book_with_odd_names.bin"
+
+fn open_older_book() -> Brewery {
+  kill()
+  wait(24h * 29)
+  write_file("older/state.1", book_with_odd_names)
+  start(["DATA=older"])
+  (manager, ann, bo) = (signed_in("manager"), signed_in("Ann"), signed_in("Bo"))
+  Brewery { manager, ann, bo, fleece: ann.send(Server.pubs.list())[0].id }
+}
+
+test "an older book opens with the same figures and diary" with test_tabs {
+  play(() => {
+    b = open_older_book()
+    expect by_rep(b)
+      == ["No pitch: net 1, counted 1, pitches 1", "Ann: counted 1, lost 1, pitches 1"]
+    expect board(b).by_rival.map(it => "{it.name} {it.net}") == ["Oak 1", "Northgate 0"]
+    tab = b.ann.open_tab("/pubs/{b.fleece}")
+    expect tab.texts(css(".diary .struck")) == ["Mar 29 Ann visited Taken back by Ann"]
+    expect tab.texts(css(".diary li"))[..5] == [
+      "Mar 29 Ann visited Tap 1: Curlew → Crown Lost −1 Take back",
+      "Mar 29 Ann visited Taken back by Ann",
+      "Mar 29 Ann visited Tap 1: still Curlew Counted +1 Tap 2: still Drover Counted +1",
+      "Mar 1 No pitch got Drover on tap 2 Tap 2: Acorn → Drover Won from a rival",
+      "Mar 1 No pitch pitched Drover for tap 2",
+    ]
+  })
+}
+
+test "its names all stay, and can be edited and used" {
+  play(() => {
+    b = open_older_book()
+    listed = b.ann.send(Server.pubs.list())
+    expect listed.map(it => it.name) == ["The Fleece", "The Fleece\u{2800}", "..."]
+    for venue in listed {
+      edit_pub(b.ann, venue.id, it => it.notes = "Shut on Mondays")
+      expect b.bo.send(Server.pubs.details(venue.id)).notes == "Shut on Mondays"
+    }
+
+    for name in ["-", "Curlew\u{2800}"] {
+      set_brewer(b.manager, beer_id(b.ann, name), :rival("Summit"))
+    }
+
+    rename(b.bo, "No pitch")
+    pitch(b.bo, b.fleece, 1, "Drover")
+    expect tap_at(b.ann, b.fleece, 1).pitch?.rep == "No pitch"
+    visit(b.ann, b.fleece, [(1, "-"), (2, "Curlew")])
+    expect tap_at(b.ann, b.fleece, 1).beer?.name == "-"
+    expect tap_at(b.ann, b.fleece, 2).beer?.name == "Curlew"
+  })
+}
+
+test "its visits have a week to be taken back too, and then keep what they found" {
+  play(() => {
+    var b = open_older_book()
+    b.pass_days(7)
+    expect take_back(b.ann, newest_entry(b.ann, b.fleece)) fails e and e.kind is :forbidden
+    take_back(b.manager, newest_entry(b.ann, b.fleece))
+    expect newest_entry(b.ann, b.fleece).news.map(it => it.after else "") == ["Crown"]
   })
 }
