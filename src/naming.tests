@@ -52,6 +52,25 @@ test "nor does it give a rival's brewery a second line on the scoreboard" {
   })
 }
 
+const nothing_to_it = "Enter a name with a letter or a number in it."
+
+test "a new name has to have something in it that comparing doesn't ignore" with test_tabs {
+  play(() => {
+    b = brewery()
+    expect add_rival_beer(b.ann, "-", "Northgate") fails e and e.message == nothing_to_it
+    expect add_pub(b.ann, "...") fails e and e.message == nothing_to_it
+    expect rename(b.bo, "\u{2800}") fails e and e.message == nothing_to_it
+    _ = (add_rival_beer(b.ann, "1664", "Oak"), add_rival_beer(b.ann, "A-1", "Oak"))
+
+    tab = b.ann.open_tab("/pubs/{b.fleece}")
+    tab.click("Add a tap")
+    tab.type("Beer", "-")
+    tab.type("New to the book. Which rival brews it?", "Northgate")
+    tab.click("Add tap")
+    expect tab.is_visible(nothing_to_it) and tab.count(css(".tap")) == 4
+  })
+}
+
 // ## A book that has such names already
 
 // This is data/state.1, as a scene left it on March 29th. It has rivals' beers named "-" and
@@ -117,5 +136,27 @@ test "its visits have a week to be taken back too, and then keep what they found
     expect take_back(b.ann, newest_entry(b.ann, b.fleece)) fails e and e.kind is :forbidden
     take_back(b.manager, newest_entry(b.ann, b.fleece))
     expect newest_entry(b.ann, b.fleece).news.map(it => it.after else "") == ["Crown"]
+  })
+}
+
+test "a blank Beer field says nothing, though a beer is named with a dash" with test_tabs {
+  play(() => {
+    b = open_older_book()
+    tab = b.ann.open_tab("/pubs/{b.fleece}")
+    label = each("Beer", "What's on tap 1 now?")
+    if label == "Beer" {
+      tab.click("Add a tap")
+    } else {
+      tab.click("Log a visit")
+      tab.click("Tap 1: New beer")
+    }
+
+    expect tab.texts(css(".whose")) == []
+    tab.type(label, "-")
+    expect tab.texts(css(".whose")) == ["A rival's, from Northgate."]
+    for blank in ["", " ", "\u{2800}"] {
+      tab.type(label, blank)
+      expect tab.texts(css(".whose")) == []
+    }
   })
 }
