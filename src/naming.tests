@@ -1,18 +1,20 @@
 // Which names the book takes, for pubs, beers and people alike.
-import calls { Edit }
+import calls { Edit, Seen }
 import test_tabs { css }
 import server/scenarios { TestClient, kill, start, wait, write_file }
 import ./account { signed_in }
-import ./beers { TypedBeer, add_rival_beer, beer_id, set_brewer }
+import ./beers { BeerDetails, TypedBeer, add_rival_beer, beer_id, set_brewer }
 import ./corrections { newest_entry, take_back }
 import ./helpers { Brewery, brewery }
 import ./main { play }
+import ./people
+import ./policy
 import ./pitches { pitch, win }
 import ./pubs { add_pub, edit_pub }
 import ./rows { Name, ShortText, UserName }
 import ./taps { add_tap, tap_at }
 import ./tracks { board, by_rep }
-import ./visits { visit }
+import ./visits { Finding, visit }
 
 with scenarios
 
@@ -68,6 +70,53 @@ test "a new name has to have something in it that comparing doesn't ignore" with
     tab.type("New to the book. Which rival brews it?", "Northgate")
     tab.click("Add tap")
     expect tab.is_visible(nothing_to_it) and tab.count(css(".tap")) == 4
+  })
+}
+
+// Every way of giving something a name.
+type Naming =
+  | new_pub
+  | renamed_pub
+  | new_beer
+  | renamed_beer
+  | beer_on_new_tap
+  | beer_on_visit
+  | own_name
+  | invitation
+
+fn Naming.give(self, b: Brewery, name: Name) {
+  typed = TypedBeer { beer: ShortText(name), brewery: "Oak" }
+  match self {
+    :new_pub => _ = add_pub(b.ann, name)
+    :renamed_pub => edit_pub(b.ann, b.fleece, it => it.name = name)
+    :new_beer => _ = add_rival_beer(b.ann, name, "Oak")
+    :renamed_beer => {
+      id = beer_id(b.ann, "Crown")
+      was = b.ann.send(Server.beers.details(id))
+      _ = b.manager.send(Server.beers.update(id, Edit.of(was, BeerDetails { ..was, name })))
+    }
+    :beer_on_new_tap => _ = b.ann.send(Server.taps.add(b.fleece, 5, typed))
+    :beer_on_visit => {
+      states = b.ann.send(Server.taps.at_pub(b.fleece)).map(tap => tap.state)
+      finding = Finding { tap_id: states[0].id, found: :changed, beer: typed.beer, brewery: "Oak" }
+      _ = b.ann.send(
+        Server.visits.log(b.fleece, Seen.of(states), b.ann.send(Server.policy.today()), [finding])
+      )
+    }
+    :own_name => rename(b.bo, UserName(name))
+    :invitation => b.manager.send(Server.people.invite(UserName(name), "cy@example.com", :rep))
+  }
+}
+
+test "that goes for each way of giving a name, even in a book that has such a name already" {
+  (naming, is_older) = (each(Naming.all), each(false, true))
+  play(() => {
+    b = if is_older { open_older_book() } else { brewery() }
+    for name in [Name("--"), "…", " ' ", "\u{2800}", "\u{1F}\u{FFFC}", "\u{AD}.–"] {
+      expect naming.give(b, name) fails e and e.kind is :invalid and e.message == nothing_to_it
+    }
+
+    naming.give(b, "-1-")
   })
 }
 

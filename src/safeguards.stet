@@ -151,6 +151,13 @@ pub fn people_are_told_apart(before: State, after: State) -> Bool {
   )
 }
 
+// A name with an empty key would be the same as a blank.
+pub fn new_names_have_keys(before: State, after: State) -> Bool {
+  after.pubs.all_new_values(before.pubs, venue => venue.name, name => name_key(name) != "")
+    and after.beers.all_new_values(before.beers, beer => beer.name, name => name_key(name) != "")
+    and after.names.all_new_values(before.names, name => name, name => name_key(name) != "")
+}
+
 pub fn pubs_are_listed_once(before: State, after: State) -> Bool {
   after.pubs.all_new_values(
     before.pubs,

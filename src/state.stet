@@ -121,6 +121,11 @@ pub State is saved_state.Stored {
       safeguards.people_are_told_apart(before, after),
     )
 
+    tx.guard_rule(
+      "a new name has something that comparing doesn't ignore",
+      safeguards.new_names_have_keys(before, after),
+    )
+
     // This isn't proved, since the accounts are the library's, and aren't part of `before`.
     tx.guard_rule(
       "an invitation lasts only while its sender is a manager",

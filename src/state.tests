@@ -3,7 +3,7 @@
 
 import system
 import time { Date }
-import ./rows { Ending, WaitingDays }
+import ./rows { Ending, Name, WaitingDays }
 
 const manager = Role.manager.rank()
 const today = Date { year: 1970, month: 1, day: 1 }
@@ -345,6 +345,30 @@ test "nobody is given a colleague's name" {
   expect broken_rule(book, "max", manager, after => after.names.put(each("bo", "cy"), "ANN"))
     == "nobody is given a colleague's name"
   expect broken_rule(book, "ann", after => after.names.put("ann", "ANN")) is none
+}
+
+test "a new name has something that comparing doesn't ignore, though an old one can stay" {
+  table_name = each("pubs", "beers", "names")
+  var older = sample_book()
+  give_name(edit older, table_name, "-")
+  rule = "a new name has something that comparing doesn't ignore"
+  for before in [sample_book(), copy older] {
+    expect broken_rule(before, "max", manager, after => give_name(edit after, table_name, "..."))
+      == rule
+  }
+
+  expect broken_rule(older, "max", manager, after => {
+    _ = after.pubs.update("fleece", venue => { venue.contact = "Maureen" })
+    _ = after.beers.update("crown", beer => { beer.brewer = :us })
+  }) is none
+}
+
+fn give_name(edit book: State, table_name: Str, name: Name) {
+  match table_name {
+    "pubs" => _ = book.pubs.update("fleece", venue => { venue.name = name })
+    "beers" => _ = book.beers.update("crown", beer => { beer.name = name })
+    else => book.names.put("ann", UserName(name))
+  }
 }
 
 test "a visit and what it found are taken back together" {
