@@ -42,6 +42,7 @@ Each of these follows the beers as they move along the bar.
 - A pitch keeps its tap, its beer and the day that it was opened. It changes hands only with a record of who handed it over, when, from whom and to whom, which is never edited or removed.
 - A won pitch has the record that put its beer on its tap. The two are saved together, and taken back together.
 - A pub is listed once in its town, and a beer is listed once, whatever the capitals, spaces, apostrophes, full stops, dashes or invisible characters. Those are every control or format character, U+2800, U+FFFC and whatever else Unicode says to ignore.
+- A new name for a pub, a beer or a person has something in it besides those.
 - Every record of a tap, after its first, belongs to a visit to its pub or to a won pitch, so the diary explains every figure.
 - A tap never moves to another pub.
 - A tap's history is in order: each new record comes after the last, and isn't dated before it.
@@ -106,6 +107,7 @@ Each of these follows the beers as they move along the bar.
 - A half-written visit stays on the rep's device, for their account, until it's saved or discarded. An answer is asked for again if its tap's beer has changed since.
 - A beer that's new to the book can be typed in at the bar, as a rival's, if its brewery is given too. Two breweries' beers can't have the same name.
 - If an older book has two pubs or two beers whose names now count as the same, both stay, and can be edited or renamed. Typing the beer's name gives the older one.
+- An older book's name that has only characters that comparing ignores, such as "-", stays until it's changed. Such a beer is only found by typing or picking that very name, and a blank Beer field says nothing.
 - Anyone can change their own name, but nobody can take a colleague's or be invited under it. A second manager that the settings add starts as "Sales manager 2".
 - An invitation belongs to whoever sent it last. When a manager is disabled or made a rep, each of theirs that hasn't been accepted is withdrawn, as if it had been deleted. Enabling or promoting them again brings none back, and people who have accepted stay.
 - If an older book doesn't say who sent an invitation, it's withdrawn when any manager is disabled or made a rep. Someone who has only been invited as a manager isn't one yet.

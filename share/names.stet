@@ -1,4 +1,5 @@
 // Comparing the names that people type. The page and the server have to agree on this.
+import calls
 import unicode
 
 // Two names are the same if their keys are, as "King's Arms" and "kings  arms" are.
@@ -15,6 +16,20 @@ pub fn name_key(name: Str) -> Text {
   }
 
   key
+}
+
+// This isn't a `where` on the name's type, since an older book may have such a name.
+pub fn check_has_key(name: Str, field: Str? = none) {
+  if name_key(name).is_empty() {
+    fail calls.invalid("Enter a name with a letter or a number in it.", field: field)
+  }
+}
+
+// What a typed beer is looked up by. A name with an empty key is only found as it's written, so a
+// blank finds nothing.
+pub fn lookup_key(name: Str) -> Text {
+  key = name_key(name)
+  if key.is_empty() { Text(name.trim()) } else { key }
 }
 
 // U+2800 is a blank Braille cell, and rich text leaves U+FFFC where a picture was.

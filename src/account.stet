@@ -16,7 +16,7 @@ export query me(user: User, db: State) -> Me {
 
 export mutation rename(edit db: State, edit tx: Tx, name: Edit<UserName>) -> UserName {
   typed = name.over(name_of(db, tx.user_id))
-  check_name_is_free(db, tx.user_id, typed)
+  if db.names.get(tx.user_id) != typed { check_may_go_by(db, tx.user_id, typed) }
   db.names.put(tx.user_id, typed)
   typed
 }
@@ -25,7 +25,8 @@ pub fn is_name_free(db: State, user_id: Str, name: Str) -> Bool {
   db.names.all().to_list().all(((id, other)) => id == user_id or name_key(other) != name_key(name))
 }
 
-pub fn check_name_is_free(db: State, user_id: Str, name: Str) {
+pub fn check_may_go_by(db: State, user_id: Str, name: Str) {
+  names.check_has_key(name)
   if not is_name_free(db, user_id, name) {
     fail calls.invalid("Someone else on the team goes by that name.")
   }

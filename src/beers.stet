@@ -3,7 +3,7 @@
 import calls { Edit }
 import fields
 import server/backend { Staff, Tx, User }
-import ../share/names { name_key }
+import ../share/names { lookup_key, name_key }
 import ./access
 import ./rows { Beer, Brewer, Name, ShortText }
 import ./state { State }
@@ -52,6 +52,7 @@ export query details(user: User, db: State, id: Text) -> BeerDetails {
 export mutation add(user: User, edit db: State, edit tx: Tx, typed: BeerDetails) -> Text {
   access.check_may_add_beer(user, typed.brewer)
   (id, beer) = (tx.new_id(), typed.to_row())
+  names.check_has_key(beer.name, field: "name")
   check_not_listed(db, beer.name)
   db.beers.insert(id, beer)
   id
@@ -65,6 +66,7 @@ export mutation update(
 ) -> BeerDetails {
   saved = db.beers.get(id) else fail calls.not_found("That beer isn't in the book.")
   beer = change.over(BeerDetails { name: saved.name, brewer: saved.brewer }).to_row()
+  if beer.name != saved.name { names.check_has_key(beer.name, field: "name") }
   if name_key(beer.name) != name_key(saved.name) { check_not_listed(db, beer.name) }
   if beer.brewer != :us and db.pitches.count_by(it => it.beer, id) > 0 {
     fail calls.invalid("{saved.name} has been pitched, so it has to stay one of ours.")
@@ -86,6 +88,7 @@ pub fn find_or_add(edit db: State, edit tx: Tx, typed: TypedBeer) -> Text? {
   if typed.beer.is_blank() { return none }
   if named(db, typed.beer) is some((id, _)) { return id }
 
+  names.check_has_key(typed.beer)
   name = Name.of(typed.beer) else fail calls.invalid("Keep a beer's name to 80 characters.")
   brewery = Name.of(typed.brewery) else fail calls.invalid(
     "{name} isn't in the book. Pick a beer from the list, or say which rival brews it."
@@ -105,7 +108,11 @@ pub spec fn only_adds_rivals(before: State, after: State) -> Bool {
 // The beer that has this name, and its id. If an old book has two, it's the first that `list`
 // gives.
 pub fn named(db: State, name: Str) -> (Text, Beer)? {
-  db.beers.all_with_key(it => it.name, name_key(name)).to_list().first().map(found => copy found)
+  db.beers
+    .all_with_key(it => it.name, name_key(name))
+    .to_list()
+    .first_where(((_, beer)) => lookup_key(beer.name) == lookup_key(name))
+    .map(found => copy found)
 }
 
 fn check_not_listed(db: State, name: Str) {

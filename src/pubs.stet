@@ -3,6 +3,7 @@ import calls { Edit, Seen }
 import fields
 import time { Date }
 import server/backend { Tx, User }
+import ../share/names
 import ./access
 import ./counting { Pouring }
 import ./rows { Name, Note, Pub, ShortText }
@@ -59,6 +60,7 @@ export query details(user: User, db: State, id: Text) -> PubDetails {
 
 export mutation add(_user: User, edit db: State, edit tx: Tx, typed: PubDetails) -> Text {
   (id, venue) = (tx.new_id(), typed.to_row())
+  names.check_has_key(venue.name, field: "name")
   check_not_listed(db, venue)
   db.pubs.insert(id, venue)
   id
@@ -73,6 +75,7 @@ export mutation update(
   saved = access.venue(db, user, id)
   venue = change.over(PubDetails.of_row(saved)).to_row()
   if venue.name != saved.name or venue.town != saved.town { access.check_may_rename(db, user, id) }
+  if venue.name != saved.name { names.check_has_key(venue.name, field: "name") }
   if venue.identity() != saved.identity() { check_not_listed(db, venue) }
   db.pubs.put(id, venue)
   PubDetails.of_row(venue)

@@ -2,7 +2,7 @@
 import editing { Draft }
 import text_search
 import widgets/combobox { Combobox }
-import ../../share/names { name_key }
+import ../../share/names { lookup_key, name_key }
 import ../../src/beers { ShownBeer, TypedBeer }
 import ./layout { Field }
 
@@ -13,7 +13,7 @@ pub view BeerPicker(label: Str, edit typed: Draft<TypedBeer>, ...Combobox) {
   live name = Text(@typed.beer.text())
   live matches = (@known else []).filter(beer => is_match(beer, @name))
   live named = (@known else [])
-    .first_where(beer => name_key(beer.name) == name_key(@name))
+    .first_where(beer => lookup_key(beer.name) == lookup_key(@name))
     .map(beer => copy beer)
   live is_new = @known is not none and @named is none and not @name.is_blank()
 

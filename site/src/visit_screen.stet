@@ -9,7 +9,7 @@ import tab as browser_tab
 import time { Date }
 import widgets/dialog
 import widgets/toasts
-import ../../share/names { name_key }
+import ../../share/names { lookup_key }
 import ../../share/shifts { Checked }
 import ../../src/beers { ShownBeer, TypedBeer }
 import ../../src/policy
@@ -248,10 +248,10 @@ view MovesNotice(at_pub: List<ShownTap>, answers: Draft<List<Answer>>, day: Date
   </div>
 }
 
-// By `name_key`. If an older book has two of one name, typing it gives the first.
+// By `lookup_key`. If an older book has two of one name, typing it gives the first.
 fn beers_by_name(known: [ShownBeer]) -> Map<Text, ShownBeer> {
   var found = Map<Text, ShownBeer>()
-  for beer in reverse known { found[name_key(beer.name)] = beer }
+  for beer in reverse known { found[lookup_key(beer.name)] = beer }
   found
 }
 
@@ -295,7 +295,7 @@ fn beer_answered(
   name = answers[at].typed.beer.text()
   match answers[at].found.value() {
     some(:empty) => none
-    some(:changed) if not name.is_blank() => beers.get(name_key(name))
+    some(:changed) if not name.is_blank() => beers.get(lookup_key(name))
     else => tap.beer
   }
 }
