@@ -120,6 +120,16 @@ test "that goes for each way of giving a name, even in a book that has such a na
   })
 }
 
+test "nobody can be called “No pitch”, as if a colleague were" {
+  (naming, name) = (each(Naming.own_name, Naming.invitation), each(Name("No pitch"), "no-pitch"))
+  play(() => {
+    b = brewery()
+    expect naming.give(b, name) fails e
+      and e.message == "Someone else on the team goes by that name."
+    naming.give(b, "No pitcher")
+  })
+}
+
 // ## A book that has such names already
 
 // This is data/state.1, as a scene left it on March 29th. It has rivals' beers named "-" and
