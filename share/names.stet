@@ -2,6 +2,9 @@
 import calls
 import unicode
 
+// What stands in for a rep's name, where a win or a loss is the brewery's.
+pub const no_pitch = "No pitch"
+
 // Two names are the same if their keys are, as "King's Arms" and "kings  arms" are.
 pub fn name_key(name: Str) -> Text {
   // These go first, or one could keep a letter from being joined to its accent.

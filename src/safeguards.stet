@@ -1,7 +1,7 @@
 // The tests that `State.rules` and `State.invariants` put each change to, given the State before
 // and after it. They're the last line of defense: a mutation checks first, and says why it refuses.
 import server/members { Members }
-import ../share/names { name_key }
+import ../share/names { name_key, no_pitch }
 import ./roles
 import ./rows { Pitch, Sighting, StruckResult, Visit }
 import ./state { State }
@@ -147,7 +147,7 @@ pub fn people_are_told_apart(before: State, after: State) -> Bool {
   after.names.all_new_values(
     before.names,
     name => name_key(name),
-    key => after.names.all().values().count(name => name_key(name) == key) <= 1,
+    key => key != name_key(no_pitch) and after.names.all().values().count(name => name_key(name) == key) <= 1,
   )
 }
 

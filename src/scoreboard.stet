@@ -3,7 +3,7 @@ import calls { Seen }
 import fields
 import time { Date }
 import server/backend { Now, Staff, Tx, User }
-import ../share/names { name_key }
+import ../share/names { name_key, no_pitch }
 import ./account
 import ./beers
 import ./counting
@@ -129,7 +129,7 @@ fn by_rep(db: State, moves: [Move]) -> List<Tally> {
 // Their id and name.
 fn rep_for(db: State, move: Move) -> (Text, Text) {
   id = story.rep_id(db, move) else ""
-  name: Text = if id.is_empty() { "No pitch" } else { account.name_of(db, id) }
+  name: Text = if id.is_empty() { no_pitch } else { account.name_of(db, id) }
   (id, name)
 }
 

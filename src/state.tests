@@ -344,6 +344,8 @@ test "nobody is given a colleague's name" {
   book.names.put("bo", "Bo")
   expect broken_rule(book, "max", manager, after => after.names.put(each("bo", "cy"), "ANN"))
     == "nobody is given a colleague's name"
+  expect broken_rule(book, "ann", after => after.names.put("ann", "no-pitch"))
+    == "nobody is given a colleague's name"
   expect broken_rule(book, "ann", after => after.names.put("ann", "ANN")) is none
 }
 

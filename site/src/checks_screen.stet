@@ -1,5 +1,6 @@
 // The wins that need a return visit.
 import time { Date }
+import ../../share/names { no_pitch }
 import ../../src/checks { Check }
 import ../../src/policy
 import ./layout { Shell }
@@ -50,7 +51,7 @@ pub view CheckList(listed: List<Check>, today: Date, empty: Str) {
             <a href="/pubs/{check.at.pub_id}">{check.at.name}</a>
             <span class="muted">" {check.at.town}, tap {check.at.tap}"</span>
             <small>
-              "{check.beer} in place of {check.replaced} · {check.rep else "No pitch"}, {short_date(check.won_on, today)}"
+              "{check.beer} in place of {check.replaced} · {check.rep else no_pitch}, {short_date(check.won_on, today)}"
             </small>
           </div>
           <span class="badge" class.warning={check.days_left <= 0}>{when_due(check, today)}</span>
