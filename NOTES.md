@@ -108,7 +108,7 @@ Each of these follows the beers as they move along the bar.
 - A beer that's new to the book can be typed in at the bar, as a rival's, if its brewery is given too. Two breweries' beers can't have the same name.
 - If an older book has two pubs or two beers whose names now count as the same, both stay, and can be edited or renamed. Typing the beer's name gives the older one.
 - An older book's name that has only characters that comparing ignores, such as "-", stays until it's changed. Such a beer is only found by typing or picking that very name, and a blank Beer field says nothing.
-- Anyone can change their own name, but nobody can take a colleague's or be invited under it. A second manager that the settings add starts as "Sales manager 2".
+- Anyone can change their own name, but nobody can take a colleague's or be invited under it. "No pitch" counts as a colleague's, though someone who has it in an older book keeps it. A second manager that the settings add starts as "Sales manager 2".
 - An invitation belongs to whoever sent it last. When a manager is disabled or made a rep, each of theirs that hasn't been accepted is withdrawn, as if it had been deleted. Enabling or promoting them again brings none back, and people who have accepted stay.
 - If an older book doesn't say who sent an invitation, it's withdrawn when any manager is disabled or made a rep. Someone who has only been invited as a manager isn't one yet.
 - Opening such a book withdraws nothing. If a manager left before then, their links work until they run out, a week after they were sent, or are deleted under Team.

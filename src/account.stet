@@ -1,7 +1,7 @@
 // Signing in, and a user's own account. Nobody joins by themselves: a manager invites them.
 import calls { Edit }
 import server/backend { Password, Session, Tx, User }
-import ../share/names { name_key }
+import ../share/names { name_key, no_pitch }
 import ./access
 import ./rows { UserName }
 import ./state { database, State }
@@ -22,7 +22,8 @@ export mutation rename(edit db: State, edit tx: Tx, name: Edit<UserName>) -> Use
 }
 
 pub fn is_name_free(db: State, user_id: Str, name: Str) -> Bool {
-  db.names.all().to_list().all(((id, other)) => id == user_id or name_key(other) != name_key(name))
+  name_key(name) != name_key(no_pitch)
+    and db.names.all().to_list().all(((id, other)) => id == user_id or name_key(other) != name_key(name))
 }
 
 pub fn check_may_go_by(db: State, user_id: Str, name: Str) {
