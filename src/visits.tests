@@ -104,6 +104,23 @@ test "no choice of date shortens the wait" {
   })
 }
 
+test "a visit isn't dated more than 365 days back, whether or not it checked a tap" {
+  play(() => {
+    var b = brewery()
+    too_old = "A visit can't be dated more than 365 days back."
+    for day in [Date { year: 1, month: 1, day: 1 }, Date { year: 2026, month: 2, day: 28 }] {
+      expect b.ann.send(calling_in(b, day)) fails e and e.message == too_old and e.field == "day"
+    }
+
+    _ = b.ann.send(calling_in(b, Date { year: 2026, month: 3, day: 1 }))
+
+    // 2028 has a leap day, so a year is a day too long.
+    b.pass_days(366)
+    expect visit(b.ann, b.fleece, on: march(1)) fails e and e.message == too_old
+    visit(b.ann, b.fleece, on: march(2))
+  })
+}
+
 test "a new waiting period moves the wins that are waiting, and leaves those that have counted" {
   play(() => {
     var b = brewery()
