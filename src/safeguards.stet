@@ -203,11 +203,11 @@ pub fn days_are_in_order(before: State, after: State) -> Bool {
   })
 }
 
-pub fn visits_have_happened(before: State, after: State, now: Moment) -> Bool {
+pub fn visits_are_recent(before: State, after: State, now: Moment) -> Bool {
   after.visits.all_new_values(
     before.visits,
     visit => visit.day,
-    day => day <= before.settings.today(now),
+    day => 0 <= Int(before.settings.today(now).day_number()) - Int(day.day_number()) <= 365,
   )
 }
 

@@ -209,8 +209,8 @@ pub State is saved_state.Stored {
     tx.guard_rule("a new sighting isn't dated before its tap's last", days_hold)
 
     visit_days_kept = tx.keeps_rule(
-      "a visit isn't dated in the future",
-      safeguards.visits_have_happened(before, after, tx.now),
+      "a visit isn't dated in the future, or more than 365 days back",
+      safeguards.visits_are_recent(before, after, tx.now),
     )
     proved require visit_days_kept
 

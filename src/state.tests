@@ -170,9 +170,10 @@ test "a new sighting is its tap's newest, by id and by day" {
     == "a new sighting isn't dated before its tap's last"
 }
 
-test "a visit isn't dated in the future" {
-  anns = Visit { pub_id: "fleece", rep_id: "ann", day: each(last_year, today, tomorrow) }
-  expect is_allowed("ann", book => book.visits.put("2", anns)) == (anns.day != tomorrow)
+test "a visit isn't dated in the future, or more than 365 days back" {
+  too_old = Date { year: 1968, month: 12, day: 31 }
+  anns = Visit { pub_id: "fleece", rep_id: "ann", day: each(too_old, last_year, today, tomorrow) }
+  expect is_allowed("ann", book => book.visits.put("2", anns)) == [last_year, today].has(anns.day)
 }
 
 test "no row refers to a pub, a tap or a beer that isn't in the book" {
