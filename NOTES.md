@@ -95,7 +95,7 @@ Each of these follows the beers as they move along the bar.
 - A pitch that's reopened goes by its tap's number and its pub's name as they are now, even if they've changed since it closed.
 - A visit that's backdated to before a pitch was opened doesn't win it. That, or taking back a visit, can leave a pitch open for the beer that's on its tap. Its rep or a manager then withdraws it.
 - If only its date stops a visit from winning a pitch, nothing is saved until the user has been asked. The question names each such pitch, its rep and both dates, and they go back or save it as dated. It goes by the pitches that are open when they save, so it's asked again if another opens meanwhile.
-- A visit can be dated earlier than today, but not before the newest record of a tap that it checked.
+- A visit can be dated up to 365 days before today, but not before the newest record of a tap that it checked.
 - A visit that's taken back is struck out, with each change of beer that it found, who took it back and on what day. A tap that has since been removed goes by the number that it had on that day. One that an older book took back shows no changes and no day.
 - A result that's taken back is struck out in its place, with its remark, who took it back and on what day. One that an older book took back is gone.
 - Taking back a result, or the visit that won a pitch, reopens that pitch, so it's refused if the tap now has another. A refusal or a withdrawal can't be taken back once the tap has been checked or won since.

@@ -7,12 +7,15 @@ import ../share/shifts
 import ./access
 import ./account
 import ./beers { TypedBeer }
+import ./counting
 import ./pitches
 import ./rows { Ending, Note, Pitch, ShortText, Sighting, Visit }
 import ./state { State }
 import ./story { Move }
 import ./taps { TapState }
 import ./safeguards
+
+const most_days_back = 365
 
 pub type Found = same | changed | empty | unchecked
 
@@ -57,6 +60,10 @@ export mutation log(
   today = db.settings.today(tx.now)
   if day > today {
     fail calls.invalid("A visit can't be dated in the future.", field: "day")
+  }
+
+  if counting.days_between(day, today) > most_days_back {
+    fail calls.invalid("A visit can't be dated more than {most_days_back} days back.", field: "day")
   }
 
   visit_id = tx.new_id()
