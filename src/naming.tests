@@ -1,6 +1,6 @@
 // Which names the book takes, for pubs, beers and people alike.
 import calls { Edit, Seen }
-import test_tabs { css }
+import test_tabs { BrowserTab, css }
 import server/scenarios { TestClient, kill, start, wait, write_file }
 import ./account { signed_in }
 import ./beers { BeerDetails, TypedBeer, add_rival_beer, beer_id, set_brewer }
@@ -127,6 +127,24 @@ test "nobody can be called “No pitch”, as if a colleague were" {
     expect naming.give(b, name) fails e
       and e.message == "Someone else on the team goes by that name."
     naming.give(b, "No pitcher")
+  })
+}
+
+fn is_in_sidebar(tab: BrowserTab, target: Str) -> Bool {
+  (bar, box) = (tab.bounding_box(css(".shell > header")), tab.bounding_box(target))
+  bar.x <= box.x
+    and box.x + box.width <= bar.x + bar.width
+    and bar.y <= box.y
+    and box.y + box.height <= bar.y + bar.height
+}
+
+test "a long name stays inside the sidebar" with test_tabs {
+  play(() => {
+    b = brewery()
+    rename(b.bo, "Bartholomew_Featherstonehaugh_Cholmondeley")
+    tab = b.bo.open_tab("/")
+    expect tab.texts(css(".my-name")) == ["Bartholomew_Featherstonehaugh_Cholmondeley"]
+    expect is_in_sidebar(tab, css(".my-name"))
   })
 }
 
