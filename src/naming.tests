@@ -148,6 +148,40 @@ test "a long name stays inside the sidebar" with test_tabs {
   })
 }
 
+test "so does the longest, at any width, and it makes no screen scroll sideways" with test_tabs {
+  set_time_limit(2m)
+  name = UserName(each("W".repeat(100), "Wm ".repeat(33)))
+  play(() => {
+    b = brewery()
+    rename(b.manager, name)
+    win(b.manager, b.fleece, 1, "Curlew")
+    pitch(b.manager, b.fleece, 3, "Curlew")
+    visit(b.manager, b.fleece)
+    take_back(b.manager, newest_entry(b.ann, b.fleece))
+    tab = b.manager.open_tab("/")
+    var spills = List<Text>()
+    for address in [
+      Text("/"),
+      "/pitches",
+      "/checks",
+      "/people",
+      "/pubs/{b.fleece}",
+      "/pubs/{b.fleece}/visit",
+    ] {
+      tab.visit(address)
+      for width in [1280, 800, 390] {
+        tab.resize(width, 800)
+        is_inside = is_in_sidebar(tab, "Your menu") and not tab.overflows_horizontally("Your menu")
+        if not is_inside or tab.overflows_horizontally(css("html")) {
+          spills.push("{address} at {width}")
+        }
+      }
+    }
+
+    expect spills == []
+  })
+}
+
 // ## A book that has such names already
 
 // This is data/state.1, as a scene left it on March 29th. It has rivals' beers named "-" and
