@@ -17,6 +17,8 @@ h2 { font: 600 1.3rem / 1.25 var(--font-heading) }
 .empty { padding-block: 1.5rem }
 .brand { font-family: var(--font-heading); font-size: 1.1rem }
 .brand svg { background: var(--bottle); color: var(--brass) }
+.shell > header > .row > button { max-width: 100%; height: auto }
+.my-name { min-width: 0; white-space: normal; overflow-wrap: anywhere; text-align: start }
 .columns.top { --gap: 2rem; --column-width: 20rem; align-items: start }
 dialog form > p, form.card > p { margin: 0 }
 [role=tabpanel] > .aside { margin-top: 0.6rem }
