@@ -293,3 +293,26 @@ test "a result that's taken back stays in its place, struck out, and adds to no 
     expect return_checks(b) == ["tap 1, Curlew for Crown, Ann, 2027-04-25"]
   })
 }
+
+test "if a rep and a manager take something back at once, it's struck out once, by whoever was first" {
+  play(() => {
+    b = brewery()
+    if each(true, false) {
+      visit(b.ann, b.fleece, [(1, "Curlew")])
+    } else {
+      win(b.ann, b.fleece, 1, "Curlew")
+    }
+
+    (entry, clients) = (newest_entry(b.ann, b.fleece), [copy b.ann, copy b.manager])
+    refusals = simulate(only: [], () => tasks.map_index(2, i => refusal(clients[i], entry)))
+    expect refusals.sorted() == ["", Obstacle.already_taken_back.message]
+    struck =
+      b.bo.send(Server.diary.at_pub(b.fleece, 9)).entries.filter_map(it => copy it.taken_back)
+    expect struck.map(it => it.who) == [if refusals[0] == "" { "Ann" } else { "Sales manager" }]
+  })
+}
+
+fn refusal(client: TestClient, entry: Entry) -> Text {
+  take_back(client, entry) catch e { return e.message }
+  ""
+}

@@ -7,7 +7,7 @@ import ./beers { beer_id, set_brewer }
 import ./corrections { newest_entry, take_back }
 import ./helpers { Brewery, brewery, brewery_with, march }
 import ./main { play }
-import ./pitches { end_pitch, pitch, win }
+import ./pitches { end_pitch, pitch, pitching, win }
 import ./policy { set_wait }
 import ./pubs { add_pub }
 import ./taps { TapLabel, add_tap, relabel_tap, tap_at }
@@ -794,5 +794,21 @@ test "the form says that its date has passed, even with no signal" with test_tab
     expect date_notice(tab).is_empty()
     scenarios.wait(5m)
     expect date_notice(tab) == ["This visit is dated Mar 1, not today."]
+  })
+}
+
+test "if a pitch is opened just as a backdated visit finds its beer, one of the two is refused" {
+  play(() => {
+    var b = brewery()
+    b.pass_days(1)
+    (opening, finding) = (
+      b.ann.new_call(pitching(b.ann, b.fleece, 1, "Curlew")),
+      b.bo.new_call(visiting(b.bo, b.fleece, [(1, "Curlew")], on: march(1))),
+    )
+    calls = each([copy opening, copy finding], [copy finding, copy opening])
+    replies = simulate(only: [], () => tasks.map_index(2, i => calls[i].send()))
+    expect replies.count(reply => reply.status() == 200) == 1
+    tap = tap_at(b.ann, b.fleece, 1)
+    expect (tap.pitch is none) == (tap.beer?.name == "Curlew")
   })
 }

@@ -24,7 +24,7 @@ class Client:
         self.connection = http.client.HTTPConnection("127.0.0.1", PORT, timeout=60)
         self.cookie = cookie
 
-    def call(self, export, **arguments):
+    def call(self, export, status=200, **arguments):
         headers = {
             "content-type": "application/json",
             "cookie": self.cookie,
@@ -33,7 +33,7 @@ class Client:
         self.connection.request("POST", f"/_calls/{export}", json.dumps(arguments), headers)
         reply = self.connection.getresponse()
         body = reply.read()
-        assert reply.status == 200, (export, reply.status, body)
+        assert reply.status == status, (export, reply.status, body)
         self.cookie = self.cookie or reply.getheader("set-cookie").split(";")[0]
         return json.loads(body)
 
@@ -90,15 +90,42 @@ def hand_round(manager, pub):
     assert {(it["made_by"], it["rep"]) for it in pitches} == {("Sales manager", "Sales manager 2")}
 
 
+def set_zone(manager, zone):
+    was = manager.call("policy/current")
+    manager.call("policy/update", change={"was": was, "now": was | {"time_zone": zone}})
+
+
+def miss_every_pitch(rep, pub, day):
+    """A visit finds each pitched beer too early, is saved as dated, and is then taken back."""
+    shown = rep.call("taps/at_pub", pub_id=pub)
+    findings = [{"tap_id": tap["id"], "found": "changed", "beer": "Curlew"} for tap in shown]
+    visit = {"pub_id": pub, "seen": [tap["state"] for tap in shown], "day": day, "findings": findings}
+    assert timed(rep, "visits/log", status=400, **visit)["code"] == "misses-pitch"
+    missed = timed(rep, "visits/missed_pitches", day=day, findings=findings)
+    assert len(missed) == MOST_TAPS
+    timed(rep, "visits/log", given_up=[pitch["id"] for pitch in missed], **visit)
+
+    entry = timed(rep, "diary/at_pub", pub_id=pub, limit=15)["entries"][0]
+    timed(rep, "corrections/take_back_visit", id=entry["id"])
+    struck = timed(rep, "diary/at_pub", pub_id=pub, limit=15)["entries"][0]
+    assert struck["taken_back"] and len(struck["news"]) == MOST_TAPS
+    assert rep.call("taps/at_pub", pub_id=pub) == shown
+
+
 def check_longest_bar(rep, our_beer):
     """A pub has as many taps as it can, each with an open pitch, and all of its beers move."""
     pub = rep.call("pubs/add", typed={"name": "The Long Bar", "town": "Otley"})
+    # These two zones are 26 hours apart, so the pitches are opened on a later day than the taps.
+    set_zone(rep, "Etc/GMT+12")
     for tap in range(1, MOST_TAPS + 1):
         rep.call("taps/add", pub_id=pub, number=tap, pouring={"beer": f"Beer {tap}", "brewery": "Oak"})
+    added_on = rep.call("policy/today")
+    set_zone(rep, "Etc/GMT-14")
     for tap in rep.call("taps/at_pub", pub_id=pub):
         rep.call("pitches/open", tap=tap["state"], beer_id=our_beer)
 
     hand_round(rep, pub)
+    miss_every_pitch(rep, pub, added_on)
     shown = timed(rep, "taps/at_pub", pub_id=pub)
     findings = moved_along(shown)
     findings[0]["beer"] = "Curlew"
