@@ -4,7 +4,6 @@
 Each says what the app does until the owner decides otherwise.
 
 - **Should an older book keep two scoreboard lines for a rival whose name it has with and without an invisible character?** They become one line, with the sum of both, since such characters are ignored wherever names are compared. That's the one way in which an older book's scoreboard can open differently, and no total, rep's line or beer's line changes.
-- **Should a colleague who is handed a pitch see its terms?** They don't, since only the rep who made a pitch and the managers may, and the ticket doesn't change that rule. So if Ann's pitch is handed to Bo, Ann still sees what she offered, and Bo has to ask her or a manager. The form says so to the manager who hands it over. The alternative is to show the terms to whoever has the pitch as well.
 
 ## Rules that must always hold
 ### Who may see and do what
@@ -66,6 +65,7 @@ Each of these follows the beers as they move along the bar.
 ### Handing a pitch over
 - A manager does it from the tap or from the list of open pitches. A manager can be given a pitch, and a disabled rep's can be handed over. It can be handed on again, or back.
 - The pitch is then listed under the colleague's name and their "Mine", and holds the tap for them. Whatever comes of it goes on their line, a later loss included, even if the visit that wins it is backdated to before the handover.
+- A handover doesn't show the terms to the colleague, and the form tells the manager so.
 - A pitch that's reopened stays with whoever had it last, even if they've been disabled since.
 - The diary shows each handover on the day that it was saved, and goes on saying who made the pitch. A handover isn't taken back, and doesn't stop anything else from being taken back.
 - It's refused, with the reason, if the pitch has a result, or has changed hands since the manager opened the form, even if it has come back to the same rep. A change of beer on the tap doesn't stop it.

@@ -56,26 +56,33 @@ Pitches:
 - A tap never has two open pitches, and only our own beers are pitched.
 - Nobody pitches in someone else's name. A pitch keeps its tap, its beer, its terms and the day that it was opened.
 - No rep changes a tap's number, or a pub's name or town, while a colleague has an open pitch there.
-- Only its rep, a manager or a visit that finds its beer gives a pitch a result. That such a visit does win it, so that the rep gets the credit, is only tested.
+- Only its rep, a manager or a visit that finds its beer gives a pitch a result.
 - A won pitch has a record that put its beer on its tap, in place of whatever was there. Neither is taken back without the other.
 - Only a manager hands a pitch over, and only while it's open. The book notes who did it, on what day, from whom and to whom, and that's never edited or removed. Refusing a handover from a screen that's out of date is only tested.
 
 Visits and records:
-- Nobody logs a visit in someone else's name, or dates one in the future.
+- Nobody logs a visit in someone else's name, or dates one in the future or more than 365 days back.
 - A record says who made it and on what day, and is never edited. Only a visit's can be backdated, and never to before that tap's last record.
 - After a tap's first record, each comes from a new visit to its pub or from a won pitch.
 - Only a visit's record can confirm a win. It has the visit's date, and the waiting period that was in force when it was logged. So if a manager corrects whose a beer is, an old visit can confirm a win that this uncovers.
 
 Taking back:
 - Only whoever made a record, logged a visit or recorded a result, or a manager, takes it back.
-- A record or a result can't be taken back once its tap has a newer record. The server also refuses to overwrite a result, which is proved for reps but not for managers.
-- A visit that's taken back stays in the book, marked as such.
+- A record or a result can't be taken back once its tap has a newer record.
+- After the 7th day since it went into the book, only a manager takes back what a visit found on a tap.
+- A visit that's taken back stays in the book, with who did that, on what day, and each change of beer that it had found.
+- So does a result, with its remark, unless it was a visit that won the pitch. Nothing that's kept in this way is edited or removed. That the diary shows it, and that it adds to no figure, is only tested.
 
 Settings, pubs and beers:
 - Only a manager changes the waiting period, the time zone or someone else's name, lists a beer as ours, or edits a beer.
 - No pub is given another's name and town. Which spellings count as the same is only tested.
 - No tap or visit moves to another pub.
 - Each tap's pub is in the book, and so are the tap and the beer of each record and each pitch.
+
+**A visit and the pitches that it finds** (src/visits.stet)
+- If a visit finds a pitched beer newly on its tap, it wins that pitch, unless the call that saves it names that pitch as given up. So no date costs a pitch its win by itself.
+
+It's only tested that the page gives a pitch up only after asking, and that nobody is asked when the date is fine.
 
 **A pitch's terms** (src/privacy.stet)
 - Just one function reads the saved terms. Only the rep who offered them and the managers learn anything about them from it, even if the pitch has been handed over.
@@ -88,12 +95,13 @@ These are checked on every change, which is refused if it breaks them, and aren'
 - A tap's new record has an id that sorts after its older ones. The store promises that ids sort by age even if the clock goes back, but not in a form that a proof can use.
 - An invitation that's waiting is from someone who is still a manager, and isn't disabled. That its sender is recorded is only tested, and so is withdrawing one from an older book, which has none.
 - A pitch is only handed to someone who has joined and isn't disabled.
-- No beer is given another's name, and no person a colleague's.
+- No beer is given another's name, and no person a colleague's or "No pitch".
+- No pub, beer or person is given a name that has only characters that comparing ignores.
 - A visit and what it found are taken back together.
 - A tap and its first record are added and removed together.
 - A beer is never removed, even if nothing refers to it.
 
-Everything else is only tested, including signing in, that a withdrawn invitation's link fails, who sees email addresses, and the whole page. Scenes play several people against the real server, with stale screens, reloads, races, lost replies, crashes and a clock that's set back, and read the figures back from the screens. src/routes.tests plays generated weeks of work against the server and a plain model, and compares what's refused and what's shown. It also tries far more ways of moving beers against that model without the server. src/invitations.tests does the same for changes to the team, starting from a book that an older release saved. src/tracks.tests opens a book that was saved before beers were followed, and src/handovers.tests one from before pitches could be handed over. test/big_book.py loads 300 pubs and about 22,000 visits, a third of which move every beer, and then a pub with 999 taps, whose pitches are all handed over. No figure is saved, so the scoreboard reads every tap's history, which takes under a tenth of a second at that size.
+Everything else is only tested, including signing in, that a withdrawn invitation's link fails, who sees email addresses, and the whole page. Scenes play several people against the real server, with stale screens, reloads, races, lost replies, crashes and a clock that's set back, and read the figures back from the screens. src/routes.tests plays generated weeks of work against the server and a plain model, and compares what's refused and what's shown. It also tries far more ways of moving beers against that model without the server. src/invitations.tests does the same for changes to the team, starting from a book that an older release saved. src/tracks.tests opens a book that was saved before beers were followed, src/handovers.tests one from before pitches could be handed over, and src/naming.tests one with names that would now be refused. test/big_book.py loads 300 pubs and about 22,000 visits, a third of which move every beer, and then a pub with 999 taps, whose pitches are all handed over, and then all missed by a visit that's taken back. No figure is saved, so the scoreboard reads every tap's history, which takes under a tenth of a second at that size.
 
 The book takes a rep's word for what was on a tap, and lets them confirm their own win. Each pub's diary shows who recorded what. It also takes the server's word for the date, so a clock that's days out can shorten a wait. It can't know that two differently numbered taps are really one, or two differently named pubs. Comparing names ignores capitals, spaces, apostrophes, full stops, dashes and invisible characters, but catches no other look-alikes, so a Cyrillic "е" in place of an "e" makes a new name. If someone adds a tap again under another number, two reps can each have an open pitch for it.
 
@@ -101,7 +109,7 @@ The book takes a rep's word for what was on a tap, and lets them confirm their o
 - src/rows.stet and src/state.stet are what's saved, src/safeguards.stet has its rules, and src/access.stet says who may do what.
 - share/shifts.stet says which beers a visit has found on other taps, for both the form and the server, and src/tracks.stet follows them.
 - src/counting.stet decides what counts, and src/story.stet turns that into what the screens tally. A `Move` there is any such event, like a win or a loss, so the code calls a beer's move a shift.
-- The other files in src/ export what the screens in site/src/ call. Each .tests file tests its neighbor.
+- The other files in src/ export what the screens in site/src/ call. Each .tests file tests its neighbor, apart from those for invitations and naming, which cross several.
 - proofs/ is written by `stet prove`, so that a new checkout finds the slow proofs sooner.
 
 The page uses Stet's look, data tables, dialogs, toasts, tabs, menus, drafts, combobox and icons. The two charts are drawn by hand, since there's no part for charts. Withdrawn invitations are listed on the Team screen and not in a toast, since the manager works from that list to invite people again. Taps go by the numbers that the pub gives them, so extra/sortable isn't used. The time zone is a plain select, since combobox's `SelectField` is for a value that may be blank. So is the name in a handover, since `SearchableSelect` is for more names than a sales team has. Dates are whole days, so widgets/relative_time, which takes a moment, isn't used.
