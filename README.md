@@ -68,7 +68,7 @@ Visits and records:
 
 Taking back:
 - Only whoever made a record, logged a visit or recorded a result, or a manager, takes it back.
-- A record or a result can't be taken back once its tap has a newer record.
+- A record or a result can't be taken back once its tap has a newer record. The server also refuses to overwrite a result, which is proved for reps but not for managers.
 - After the 7th day since it went into the book, only a manager takes back what a visit found on a tap.
 - A visit that's taken back stays in the book, with who did that, on what day, and each change of beer that it had found.
 - So does a result, with its remark, unless it was a visit that won the pitch. Nothing that's kept in this way is edited or removed. That the diary shows it, and that it adds to no figure, is only tested.

@@ -23,7 +23,9 @@ export mutation rename(edit db: State, edit tx: Tx, name: Edit<UserName>) -> Use
 
 pub fn is_name_free(db: State, user_id: Str, name: Str) -> Bool {
   name_key(name) != name_key(no_pitch)
-    and db.names.all().to_list().all(((id, other)) => id == user_id or name_key(other) != name_key(name))
+    and db.names.all()
+      .to_list()
+      .all(((id, other)) => id == user_id or name_key(other) != name_key(name))
 }
 
 pub fn check_may_go_by(db: State, user_id: Str, name: Str) {

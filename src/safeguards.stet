@@ -54,7 +54,13 @@ pub fn only_adds_own_terms(before: State, after: State, user_id: Str) -> Bool {
   })
 }
 
-pub fn visits_are_own(before: State, after: State, user_id: Str, is_manager: Bool, now: Moment) -> Bool {
+pub fn visits_are_own(
+  before: State,
+  after: State,
+  user_id: Str,
+  is_manager: Bool,
+  now: Moment,
+) -> Bool {
   after.visits.all_changes(before.visits, (_, old_visit, new_visit) => {
     was = old_visit else return new_visit?.rep_id == user_id
     taken_back_on = before.settings.today(now)
@@ -147,7 +153,8 @@ pub fn people_are_told_apart(before: State, after: State) -> Bool {
   after.names.all_new_values(
     before.names,
     name => name_key(name),
-    key => key != name_key(no_pitch) and after.names.all().values().count(name => name_key(name) == key) <= 1,
+    key => key != name_key(no_pitch)
+      and after.names.all().values().count(name => name_key(name) == key) <= 1,
   )
 }
 
@@ -323,9 +330,12 @@ pub fn struck_changes_stay(before: State, after: State) -> Bool {
         and kept.after_id == was.beer_id)
   })
 
-  are_kept and after.struck_changes.all_changes(before.struck_changes, ((id, tap_id), old_row, _) => {
-    old_row is none and before.sightings.has((tap_id, id)) and not after.sightings.has((tap_id, id))
-  })
+  are_kept
+    and after.struck_changes.all_changes(before.struck_changes, ((id, tap_id), old_row, _) => {
+      old_row is none
+        and before.sightings.has((tap_id, id))
+        and not after.sightings.has((tap_id, id))
+    })
 }
 
 // If a visit won the pitch, it's the visit that stays.
@@ -334,15 +344,19 @@ pub fn struck_results_stay(before: State, after: State, user_id: Str, now: Momen
     ending = old_pitch?.ending else return true
     new_pitch?.ending == ending
       or before.visits.has(ending.record_id)
-      or after.struck_results.get((id, ending.record_id))
-        == StruckResult { ending, taken_back_by: user_id, taken_back_on: before.settings.today(now) }
+      or after.struck_results.get((id, ending.record_id)) == StruckResult {
+        ending,
+        taken_back_by: user_id,
+        taken_back_on: before.settings.today(now),
+      }
   })
 
-  are_kept and after.struck_results.all_changes(before.struck_results, ((id, record_id), old_row, _) => {
-    old_row is none
-      and before.pitches.get(id)?.ending?.record_id == record_id
-      and after.pitches.get(id)?.ending is none
-  })
+  are_kept
+    and after.struck_results.all_changes(before.struck_results, ((id, record_id), old_row, _) => {
+      old_row is none
+        and before.pitches.get(id)?.ending?.record_id == record_id
+        and after.pitches.get(id)?.ending is none
+    })
 }
 
 // ## How rows agree

@@ -86,7 +86,8 @@ fn headline(entry: Entry) -> Text {
     :decided(tap, beer, :won, _) => "{who} got {beer} on tap {tap}"
     :decided(tap, beer, :declined, _) => "{who} got a no to {beer} for tap {tap}"
     :decided(tap, beer, :withdrawn, _) => "{who} withdrew {beer} for tap {tap}"
-    :visited if entry.news.is_empty() and entry.taken_back is none => "{who} visited, and noted no changes"
+    :visited if entry.news.is_empty() and entry.taken_back is none =>
+      "{who} visited, and noted no changes"
     :visited => "{who} visited"
   }
 }

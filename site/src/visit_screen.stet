@@ -37,8 +37,8 @@ view VisitScreen(id: Text) at "/pubs/{id}/visit" in Shell {
   // The date stops following today's at the first answer. A later one could count a win too soon.
   var draft = Draft<Answers>.blank().preset((edit new) => new.day.set(@today))
 
-  // `ticked` is read from the radio buttons, so what's saved is what the rep can see. Returns none if
-  // they go back. The server says when to ask, since the form may not have heard of a pitch.
+  // `ticked` is read from the radio buttons, so what's saved is what the rep can see. Returns none
+  // if they go back. The server says when to ask, since the form may not have heard of a pitch.
   fn save(answers: Answers, ticked: List<Finding>) -> VisitResult? {
     findings = ticked.map(finding => with_beer(finding, answers.taps))
     (seen, day) = (copy @decision.seen, answers.day)
@@ -132,7 +132,9 @@ view DateNotice(day: Date?, today: Date) {
 
   <div role="status">
     if day is some(dated) and dated != now {
-      <strong class="old-date warning">"This visit is dated {short_date(dated, now)}, not today."</strong>
+      <strong class="old-date warning">
+        "This visit is dated {short_date(dated, now)}, not today."
+      </strong>
     }
   </div>
 }
