@@ -1,6 +1,6 @@
 # Taps Really Won
 
-A brewery's pub book. Field reps list the beer on each pub's taps, pitch for a tap, and log what they find on later visits. The scoreboard shows the net taps gained from rivals, apart from the swaps that only push out one of the brewery's own beers, and lists the wins that are due for a return check. The sales manager sets how long a win must last, and can hand an open pitch to a colleague. NOTES.md has the rules, and the questions that the brief leaves open.
+A brewery's pub book. Field reps list the beer on each pub's taps, pitch for a tap, and log what they find on later visits. The scoreboard shows the net taps gained from rivals, apart from the swaps that only push out one of the brewery's own beers, and lists the wins that are due for a return check. The sales manager sets how long a win must last, and can hand an open pitch to a colleague. NOTES.md has the rules.
 
 The book follows beers that a landlord moves along the bar, with nothing more for a rep to enter. That has three limits:
 - **It can't see a move that's split between two visits.** Both taps have to be checked on the same one. Otherwise our beer's move shows as a loss and a new win.
@@ -19,7 +19,7 @@ Open http://127.0.0.1:8081 and sign in with those. You're the sales manager, so 
     stet accept           # records the saved types, after they change
 
 ## What's proved
-No figure is saved. Each is worked out from the taps' *records*, which say what was on a tap on some day. The code calls them sightings.
+No figure is saved. Each is worked out from the taps' *sightings*, which say what was on a tap on some day. A *record* is what someone enters at one go, such as a visit with all of its sightings. A *move* is a beer's going from one tap to another.
 
 These limits apply to all of the proofs:
 - They cover the calls that the server finishes. They take the store's word for what its tables do.
@@ -103,7 +103,7 @@ These are checked on every change, which is refused if it breaks them, and aren'
 
 Everything else is only tested, including signing in, that a withdrawn invitation's link fails, who sees email addresses, and the whole page. Scenes play several people against the real server, with stale screens, reloads, races, lost replies, crashes and a clock that's set back, and read the figures back from the screens. src/routes.tests plays generated weeks of work against the server and a plain model, and compares what's refused and what's shown. It also tries far more ways of moving beers against that model without the server. src/invitations.tests does the same for changes to the team, starting from a book that an older release saved. src/tracks.tests opens a book that was saved before beers were followed, src/handovers.tests one from before pitches could be handed over, and src/naming.tests one with names that would now be refused. test/big_book.py loads 300 pubs and about 22,000 visits, a third of which move every beer, and then a pub with 999 taps, whose pitches are all handed over, and then all missed by a visit that's taken back. No figure is saved, so the scoreboard reads every tap's history, which takes under a tenth of a second at that size.
 
-The book takes a rep's word for what was on a tap, and lets them confirm their own win. Each pub's diary shows who recorded what. It also takes the server's word for the date, so a clock that's days out can shorten a wait. It can't know that two differently numbered taps are really one, or two differently named pubs. Comparing names ignores capitals, spaces, apostrophes, full stops, dashes and invisible characters, but catches no other look-alikes, so a Cyrillic "е" in place of an "e" makes a new name. If someone adds a tap again under another number, two reps can each have an open pitch for it.
+The book takes a rep's word for what was on a tap, and lets them confirm their own win. So one who reports a rival on a tap of ours, wins it back and confirms that gets +1 for what was really a swap, though the brewery's figure is unchanged. Each pub's diary shows who recorded what. It also takes the server's word for the date, so a win that's recorded while the clock is four weeks slow can count as soon as it's put right. It can't know that two differently numbered taps are really one, or two differently named pubs. Comparing names ignores capitals, spaces, apostrophes, full stops, dashes and invisible characters, but catches no other look-alikes, so a Cyrillic "е" in place of an "e" makes a new name. If someone adds a tap again under another number, two reps can each have an open pitch for it.
 
 ## Finding your way
 - src/rows.stet and src/state.stet are what's saved, src/safeguards.stet has its rules, and src/access.stet says who may do what.
