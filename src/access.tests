@@ -1,4 +1,4 @@
-import calls { ExportCall, Seen }
+import calls { ExportCall }
 import extra/data_table { Query }
 import server/access_test { Customer }
 import server/scenarios { anonymous, TestClient }
@@ -15,8 +15,7 @@ import ./pitches { end_pitch, pitching, win }
 import ./pubs { add_pub }
 import ./rows { Outcome }
 import ./taps { add_tap, tap_at }
-import ./visits { Finding, MissedPitch, visit }
-import ./policy
+import ./visits { Finding, MissedPitch, visit, visiting }
 
 // This fails if a user can see or change what's another's, or use what's only for managers. It
 // finds each export by itself. Reps share one book, so that's what is listed as shared.
@@ -127,10 +126,7 @@ fn fill_round(user: TestClient, manager: TestClient, name: Str) {
   visit(user, venue)
   user.send(Server.corrections.take_back_visit(newest_entry(user, venue).id))
   visit(user, add_pub(user, "The other {name}"))
-  seen = Seen.of(user.send(Server.taps.at_pub(venue)).map(tap => tap.state))
-  skipped = Finding { tap_id: tap_at(user, venue, 1).id, found: :unchecked }
-  today = user.send(Server.policy.today())
-  _ = user.send(Server.visits.log(venue, seen, today, [skipped], "", ["one pitch", "another"]))
+  _ = user.send(visiting(user, venue, others: :unchecked, given_up: ["one pitch", "another"]))
   visit(user, venue, [(2, "{name} stout"), (3, "")])
   win(user, venue, 1, "{name} ale")
   pitches.pitch(user, venue, 2, "{name} ale", "terms from {name}")

@@ -10,7 +10,7 @@ import ./pitches { end_pitch, pitch, pitching, win }
 import ./rows { Outcome }
 import ./taps { TapLabel, relabel_tap, tap_at }
 import ./tracks { board, by_rep, return_checks }
-import ./visits { calling_in, visit }
+import ./visits { visit }
 import ./pubs
 
 with scenarios
@@ -217,7 +217,7 @@ test "a result, or a visit that checked no tap, has no such limit" {
     if each(true, false) {
       win(b.ann, b.fleece, 1, "Curlew")
     } else {
-      _ = b.ann.send(calling_in(b, march(1)))
+      visit(b.ann, b.fleece, others: :unchecked)
     }
 
     b.pass_days(200)

@@ -1,5 +1,5 @@
 // Which names the book takes, for pubs, beers and people alike.
-import calls { Edit, Seen }
+import calls { Edit }
 import test_tabs { BrowserTab, css }
 import server/scenarios { TestClient, kill, start, wait, write_file }
 import ./account { signed_in }
@@ -8,13 +8,12 @@ import ./corrections { newest_entry, take_back }
 import ./helpers { Brewery, brewery }
 import ./main { play }
 import ./people
-import ./policy
 import ./pitches { pitch, win }
 import ./pubs { add_pub, edit_pub }
 import ./rows { Name, ShortText, UserName }
 import ./taps { add_tap, tap_at }
 import ./tracks { board, by_rep }
-import ./visits { Finding, visit }
+import ./visits { visit }
 
 with scenarios
 
@@ -96,13 +95,7 @@ fn Naming.give(self, b: Brewery, name: Name) {
       _ = b.manager.send(Server.beers.update(id, Edit.of(was, BeerDetails { ..was, name })))
     }
     :beer_on_new_tap => _ = b.ann.send(Server.taps.add(b.fleece, 5, typed))
-    :beer_on_visit => {
-      states = b.ann.send(Server.taps.at_pub(b.fleece)).map(tap => tap.state)
-      finding = Finding { tap_id: states[0].id, found: :changed, beer: typed.beer, brewery: "Oak" }
-      _ = b.ann.send(
-        Server.visits.log(b.fleece, Seen.of(states), b.ann.send(Server.policy.today()), [finding])
-      )
-    }
+    :beer_on_visit => visit(b.ann, b.fleece, [(1, typed.beer)], others: :unchecked, brewery: "Oak")
     :own_name => rename(b.bo, UserName(name))
     :invitation => b.manager.send(Server.people.invite(UserName(name), "cy@example.com", :rep))
   }

@@ -1,7 +1,7 @@
 // Plays generated days of work against the real server, and against a plain model of NOTES.md.
 // The server judges each pub's whole history afresh. The model keeps a running score instead, and
 // takes a record back by going back to the copy that it had before.
-import calls { Seen }
+import calls
 import time { Date }
 import extra/data_table { Query }
 import server/scenarios { TestClient, move_clock }
@@ -20,7 +20,7 @@ import ./rows { Beer, ShortText, Sighting, Tap }
 import ./state { State }
 import ./story
 import ./taps { TapLabel, relabel_tap }
-import ./visits { Finding }
+import ./visits { Finding, logging }
 
 type Who = ann | bo | manager
 type OnTap = curlew | drover | crown | acorn | empty
@@ -469,17 +469,16 @@ fn Game.visit(self, who: Who, answers: [(Number, Answer)], day: Int, passed_over
     }
   })
 
-  seen = Seen.of(shown.map(tap => tap.state))
   var given_up = List<Text>()
   if not passed_over.is_empty() {
-    expect @client(who).send(Server.visits.log(@b.fleece, seen, march(day), findings)) fails e
+    expect @client(who).send(logging(@b.fleece, shown, march(day), findings)) fails e
       and e.code == "misses-pitch"
     missed = @client(who).send(Server.visits.missed_pitches(march(day), findings))
     expect missed.map(it => it.tap) == passed_over
     given_up = missed.map(it => copy it.id)
   }
 
-  _ = @client(who).send(Server.visits.log(@b.fleece, seen, march(day), findings, "", given_up))
+  _ = @client(who).send(logging(@b.fleece, shown, march(day), findings, given_up))
 }
 
 fn Game.compare(self) {

@@ -1,4 +1,4 @@
-import calls { Seen }
+import calls
 import tasks
 import test_tabs { css }
 import extra/data_table { Query }
@@ -10,11 +10,9 @@ import ./helpers { Brewery, brewery_with, march }
 import ./main { play }
 import ./pipeline { Upshot }
 import ./pitches { end_pitch, pitch, win }
-import ./policy
-import ./rows { ShortText }
 import ./scoreboard { Period, Scoreboard, Tally }
 import ./taps { TapLabel, relabel_tap, tap_at }
-import ./visits { Finding, find, visiting }
+import ./visits { find, visit, visiting }
 
 with scenarios
 
@@ -46,19 +44,6 @@ pub fn return_checks(b: Brewery) -> List<Text> {
 fn upshots(b: Brewery) -> List<Upshot> {
   closed = b.ann.send(Server.pipeline.closed(false, Query {})).rows
   closed.sorted_by(row => row.id[..]).map(row => row.upshot)
-}
-
-// A visit that finds this beer on one tap, and doesn't check the rest.
-fn check_only(b: Brewery, number: Int, beer: ShortText) {
-  shown = b.bo.send(Server.taps.at_pub(b.fleece))
-  findings = shown.map(tap => Finding {
-    tap_id: tap.id,
-    found: if tap.number == number { :changed } else { :unchecked },
-    beer,
-  })
-
-  (seen, today) = (Seen.of(shown.map(tap => tap.state)), b.bo.send(Server.policy.today()))
-  _ = b.bo.send(Server.visits.log(b.fleece, seen, today, findings))
 }
 
 // It's March 29th afterward.
@@ -185,8 +170,8 @@ test "a move that's split between two visits isn't seen" {
   play(() => {
     var b = brewery_with(["Curlew", "Crown"])
     b.pass_days(9)
-    check_only(b, 1, "Crown")
-    check_only(b, 2, "Curlew")
+    visit(b.bo, b.fleece, [(1, "Crown")], others: :unchecked)
+    visit(b.bo, b.fleece, [(2, "Curlew")], others: :unchecked)
     expect by_rep(b) == ["No pitch: net -1, lost 1, waiting 1"]
     expect return_checks(b) == ["tap 2, Curlew for Crown, No pitch, 2027-04-07"]
   })
@@ -322,7 +307,7 @@ test "a loss stands if the visit didn't check the win's tap" {
   play(() => {
     b = brewery_with(["Crown", "Drover"])
     win(b.ann, b.fleece, 1, "Curlew")
-    check_only(b, 2, "Crown")
+    visit(b.bo, b.fleece, [(2, "Crown")], others: :unchecked)
     expect by_rep(b) == ["Ann: waiting 1, pitches 1", "No pitch: net -1, lost 1"]
   })
 }

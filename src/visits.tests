@@ -10,34 +10,47 @@ import ./main { play }
 import ./pitches { end_pitch, pitch, pitching, win }
 import ./policy { set_wait }
 import ./pubs { add_pub }
-import ./taps { TapLabel, add_tap, relabel_tap, tap_at }
+import ./taps { ShownTap, TapLabel, add_tap, relabel_tap, tap_at }
 import ./tracks { return_checks }
 import ./diary
 import ./scoreboard
 
 with scenarios
 
-// Each change is a tap's number and the beer that's on it, or "" if it's empty. The other taps are
-// as they were.
+// Every scene's call to log a visit is built here. `shown` is the taps as the rep's form has them.
+pub fn logging(
+  pub_id: Str,
+  shown: [ShownTap],
+  day: Date,
+  findings: List<Finding>,
+  given_up: List<Text> = [],
+) -> ExportCall<VisitResult> {
+  Server.visits.log(pub_id, Seen.of(shown.map(tap => tap.state)), day, findings, "", given_up)
+}
+
+// Each change is a tap's number and the beer that's on it, or "" if it's empty. `others` is the
+// answer for the other taps, and `brewery` is for a beer that's new to the book.
 pub fn visiting(
   client: TestClient,
   pub_id: Str,
   changes: [(Int, ShortText)] = [],
   on: Date? = none,
+  others: Found = :same,
+  brewery: ShortText = "",
   given_up: List<Text> = [],
 ) -> ExportCall<VisitResult> {
   shown = client.send(Server.taps.at_pub(pub_id))
   findings = shown.map(tap => match changes.first_where(change => change.0 == tap.number) {
-    none => Finding { tap_id: tap.id, found: :same }
+    none => Finding { tap_id: tap.id, found: others }
     some((_, beer)) => Finding {
       tap_id: tap.id,
       found: if beer == "" { :empty } else { :changed },
       beer,
+      brewery,
     }
   })
 
-  day = on else client.send(Server.policy.today())
-  Server.visits.log(pub_id, Seen.of(shown.map(tap => tap.state)), day, findings, "", given_up)
+  logging(pub_id, shown, on else client.send(Server.policy.today()), findings, given_up)
 }
 
 // Returns how many wins it counted, and how many losses it found.
@@ -46,16 +59,11 @@ pub fn visit(
   pub_id: Str,
   changes: [(Int, ShortText)] = [],
   on: Date? = none,
+  others: Found = :same,
+  brewery: ShortText = "",
 ) -> ignorable (Int, Int) {
-  outcome = client.send(visiting(client, pub_id, changes, on))
+  outcome = client.send(visiting(client, pub_id, changes, on, others, brewery))
   (outcome.counted, outcome.lost)
-}
-
-// A visit to the Fleece that checks no tap.
-pub fn calling_in(b: Brewery, day: Date) -> ExportCall<VisitResult> {
-  shown = b.ann.send(Server.taps.at_pub(b.fleece))
-  findings = shown.map(tap => Finding { tap_id: tap.id, found: :unchecked })
-  Server.visits.log(b.fleece, Seen.of(shown.map(tap => tap.state)), day, findings)
 }
 
 // A visit that finds these beers, from tap 1 up.
@@ -109,10 +117,12 @@ test "a visit isn't dated more than 365 days back, whether or not it checked a t
     var b = brewery()
     too_old = "A visit can't be dated more than 365 days back."
     for day in [Date { year: 1, month: 1, day: 1 }, Date { year: 2026, month: 2, day: 28 }] {
-      expect b.ann.send(calling_in(b, day)) fails e and e.message == too_old and e.field == "day"
+      expect visit(b.ann, b.fleece, on: day, others: :unchecked) fails e
+        and e.message == too_old
+        and e.field == "day"
     }
 
-    _ = b.ann.send(calling_in(b, Date { year: 2026, month: 3, day: 1 }))
+    visit(b.ann, b.fleece, on: Date { year: 2026, month: 3, day: 1 }, others: :unchecked)
 
     // 2028 has a leap day, so a year is a day too long.
     b.pass_days(366)
@@ -183,7 +193,7 @@ test "a visit from a screen that's out of date doesn't undo a colleague's win" {
 test "a visit can't report on another pub's tap, on one tap twice, or on a nameless beer" {
   play(() => {
     b = brewery()
-    seen = Seen.of(b.ann.send(Server.taps.at_pub(b.fleece)).map(tap => tap.state))
+    shown = b.ann.send(Server.taps.at_pub(b.fleece))
     own = Finding { tap_id: tap_at(b.ann, b.fleece, 1).id, found: :same }
     other = Finding { ..own, tap_id: add_tap(b.ann, add_pub(b.ann, "Bull"), 1, "Crown") }
     for second in [
@@ -191,9 +201,19 @@ test "a visit can't report on another pub's tap, on one tap twice, or on a namel
       copy own,
       Finding { tap_id: tap_at(b.ann, b.fleece, 2).id, found: :changed },
     ] {
-      expect b.ann.send(Server.visits.log(b.fleece, seen, march(1), [copy own, second])) fails e
+      expect b.ann.send(logging(b.fleece, shown, march(1), [copy own, second])) fails e
         and e.kind is :invalid
     }
+  })
+}
+
+test "a visit leaves alone a tap that it doesn't list, or didn't check, whatever beer it names" {
+  play(() => {
+    b = brewery()
+    shown = b.ann.send(Server.taps.at_pub(b.fleece))
+    unchecked = Finding { tap_id: shown[1].id, found: :unchecked, beer: "Crown" }
+    _ = b.ann.send(logging(b.fleece, shown, march(1), [unchecked]))
+    expect b.ann.send(Server.taps.at_pub(b.fleece)) == shown
   })
 }
 
@@ -340,10 +360,7 @@ test "a form that's saved untouched counts no win, whatever has happened since i
     win(b.ann, b.fleece, 1, "Curlew")
     win(b.ann, b.fleece, 2, "Curlew")
     b.pass_days(2)
-    shown = b.ann.send(Server.taps.at_pub(b.fleece))
-    only_first = Finding { tap_id: shown[0].id, found: :changed, beer: "Curlew" }
-    seen = Seen.of(shown.map(tap => tap.state))
-    expect b.ann.send(Server.visits.log(b.fleece, seen, march(3), [only_first])).counted == 1
+    expect visit(b.ann, b.fleece, [(1, "Curlew")], others: :unchecked) == (1, 0)
 
     tab = b.bo.open_tab("/pubs/{b.fleece}/visit")
     tab.set_network(:late_request(5s))
