@@ -2,11 +2,11 @@ import calls { ExportCall }
 import tasks
 import test_tabs { BrowserTab, css }
 import extra/data_table { Query }
-import server/scenarios { TestClient, kill, start, wait, write_file }
-import ./account { signed_in }
+import server/scenarios { TestClient, wait }
 import ./corrections { newest_entry, take_back }
 import ./helpers { Brewery, brewery_with, march }
 import ./main { play }
+import ./older_books { older_brewery }
 import ./people { id_of, invited, send_invitation }
 import ./pipeline
 import ./pitches { deciding, end_pitch, pitch }
@@ -172,18 +172,9 @@ test "the terms stay with the rep who offered them, and the managers" {
   })
 }
 
-// This is data/state.1, as a scene left it before pitches could be handed over. On March 1st Ann
-// pitched Curlew for tap 1 and won tap 2 with Drover, and a visit on March 29th counted that.
-const book_before_handovers: [u8] = embed "book_before_handovers.bin"
-
 test "an older book's pitch can be handed over, and every figure is as it was" {
   play(() => {
-    kill()
-    wait(24h * 29)
-    write_file("older/state.1", book_before_handovers)
-    start(["DATA=older"])
-    (manager, ann, bo) = (signed_in("manager"), signed_in("Ann"), signed_in("Bo"))
-    b = Brewery { manager, ann, bo, fleece: ann.send(Server.pubs.list())[0].id }
+    b = older_brewery(:before_handovers)
     before = Period.all.map(period => board(b, period))
     hand_to(b, "Bo")
     expect holder(b) == "Bo" and Period.all.map(period => board(b, period)) == before

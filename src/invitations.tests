@@ -1,11 +1,10 @@
 // What becomes of a manager's invitations when they're disabled or made a rep.
 import tasks
 import test_tabs { css }
-import server/scenarios {
-  TestClient, anonymous, checkpoint, consistently, kill, start, wait, write_file,
-}
+import server/scenarios { TestClient, anonymous, checkpoint, consistently, kill, start, wait }
 import ./account { mailed_code, signed_in }
 import ./main { play }
+import ./older_books { open_older_book }
 import ./people { id_of, invited, joins, send_invitation }
 import ./reset
 import ./roles { Role }
@@ -105,21 +104,11 @@ test "an invitation that's sent or accepted as its sender leaves is either withd
 
 // ## A book that doesn't say who sent an invitation
 
-// This is data/state.0, as a scene left it before senders were saved. Max and Mo are managers, Bo
-// is a rep, and Max has invited Cy as a manager.
-const older_book: [u8] = embed "older_book.bin"
 const cys_older_code = "3b0f47ce896e36da6f8ee06c7465fban"
-
-fn open_older_book() {
-  kill()
-  wait(48h)  // The book is from a scene's first minutes, and its link lasts a week.
-  write_file("older/state.0", older_book)
-  start(["DATA=older"])
-}
 
 test "an older book's invitation is withdrawn when any manager is disabled, but not a rep" {
   play(() => {
-    open_older_book()
+    open_older_book(:before_inviters)
     max = signed_in("Max")
     expect still_invited(max) == ["Cy"]
     expect max.send(Server.people.set_disabled(id_of(max, "Bo"), true)).is_empty()
@@ -239,7 +228,7 @@ test "a link works just while its sender has stayed a manager" (steps: Steps) {
   set_time_limit(5m)
   opening: List<Step> = [:invite(each(0, 1), :di, :manager)]
   play(() => {
-    open_older_book()
+    open_older_book(:before_inviters)
     var team = Team.of_older_book()
     for step in opening + steps {
       team.play(step)

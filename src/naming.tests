@@ -1,12 +1,13 @@
 // Which names the book takes, for pubs, beers and people alike.
 import calls { Edit }
 import test_tabs { BrowserTab, css }
-import server/scenarios { TestClient, kill, start, wait, write_file }
-import ./account { signed_in }
+import server/scenarios { TestClient }
+import ./account
 import ./beers { BeerDetails, TypedBeer, add_rival_beer, beer_id, set_brewer }
 import ./corrections { newest_entry, take_back }
 import ./helpers { Brewery, brewery }
 import ./main { play }
+import ./older_books { older_brewery }
 import ./people
 import ./pitches { pitch, win }
 import ./pubs { add_pub, edit_pub }
@@ -104,7 +105,7 @@ fn Naming.give(self, b: Brewery, name: Name) {
 test "that goes for each way of giving a name, even in a book that has such a name already" {
   (naming, is_older) = (each(Naming.all), each(false, true))
   play(() => {
-    b = if is_older { open_older_book() } else { brewery() }
+    b = if is_older { older_brewery(:with_odd_names) } else { brewery() }
     for name in [Name("--"), "…", " ' ", "\u{2800}", "\u{1F}\u{FFFC}", "\u{AD}.–"] {
       expect naming.give(b, name) fails e and e.kind is :invalid and e.message == nothing_to_it
     }
@@ -177,24 +178,9 @@ test "so does the longest, at any width, and it makes no screen scroll sideways"
 
 // ## A book that has such names already
 
-// This is data/state.1, as a scene left it on March 29th. It has rivals' beers named "-" and
-// "Curlew" with U+2800 after it, a second Fleece with that too, and a pub named "...". Bo is called
-// "No pitch". He and Ann each have a counted win, and her last visit showed that hers was lost.
-// One visit and one result had been taken back.
-const book_with_odd_names: [u8] = embed "book_with_odd_names.bin"
-
-fn open_older_book() -> Brewery {
-  kill()
-  wait(24h * 29)
-  write_file("older/state.1", book_with_odd_names)
-  start(["DATA=older"])
-  (manager, ann, bo) = (signed_in("manager"), signed_in("Ann"), signed_in("Bo"))
-  Brewery { manager, ann, bo, fleece: ann.send(Server.pubs.list())[0].id }
-}
-
 test "an older book opens with the same figures and diary" with test_tabs {
   play(() => {
-    b = open_older_book()
+    b = older_brewery(:with_odd_names)
     expect by_rep(b)
       == ["No pitch: net 1, counted 1, pitches 1", "Ann: counted 1, lost 1, pitches 1"]
     expect board(b).by_rival.map(it => "{it.name} {it.net}") == ["Oak 1", "Northgate 0"]
@@ -212,7 +198,7 @@ test "an older book opens with the same figures and diary" with test_tabs {
 
 test "its names all stay, and can be edited and used" {
   play(() => {
-    b = open_older_book()
+    b = older_brewery(:with_odd_names)
     listed = b.ann.send(Server.pubs.list())
     expect listed.map(it => it.name) == ["The Fleece", "The Fleece\u{2800}", "..."]
     for venue in listed {
@@ -235,7 +221,7 @@ test "its names all stay, and can be edited and used" {
 
 test "its visits have a week to be taken back too, and then keep what they found" {
   play(() => {
-    var b = open_older_book()
+    var b = older_brewery(:with_odd_names)
     b.pass_days(7)
     expect take_back(b.ann, newest_entry(b.ann, b.fleece)) fails e and e.kind is :forbidden
     take_back(b.manager, newest_entry(b.ann, b.fleece))
@@ -245,7 +231,7 @@ test "its visits have a week to be taken back too, and then keep what they found
 
 test "a blank Beer field says nothing, though a beer is named with a dash" with test_tabs {
   play(() => {
-    b = open_older_book()
+    b = older_brewery(:with_odd_names)
     tab = b.ann.open_tab("/pubs/{b.fleece}")
     label = each("Beer", "What's on tap 1 now?")
     if label == "Beer" {

@@ -2,12 +2,12 @@ import calls
 import tasks
 import test_tabs { css }
 import extra/data_table { Query }
-import server/scenarios { kill, start, wait, write_file }
-import ./account { signed_in }
+import server/scenarios
 import ./corrections { newest_entry, take_back }
 import ./checks
 import ./helpers { Brewery, brewery_with, march }
 import ./main { play }
+import ./older_books { older_brewery }
 import ./pipeline { Upshot }
 import ./pitches { end_pitch, pitch, win }
 import ./scoreboard { Period, Scoreboard, Tally }
@@ -233,19 +233,8 @@ test "a win is a swap if the beer that it replaced pushes out one of ours, and k
   })
 }
 
-// This is data/state.1, as a scene left it before beers were followed. The Black Bull has the
-// history above, which then showed as a win for Ann and a loss for "No pitch".
-const book_before_moves: [u8] = embed "book_before_moves.bin"
-
-test "an older book is judged in the same way" {
-  play(() => {
-    kill()
-    wait(24h * 29)
-    write_file("older/state.1", book_before_moves)
-    start(["DATA=older"])
-    (manager, ann, bo) = (signed_in("manager"), signed_in("Ann"), signed_in("Bo"))
-    expect_only_anns_swap(Brewery { manager, ann, bo, fleece: "" })
-  })
+test "a win in an older book becomes a swap in the same way" {
+  play(() => expect_only_anns_swap(older_brewery(:before_moves)))
 }
 
 test "taking back that visit leaves the win waiting, and another beer or a later visit is a loss" {
