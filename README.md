@@ -101,7 +101,7 @@ These are checked on every change, which is refused if it breaks them, and aren'
 - A tap and its first record are added and removed together.
 - A beer is never removed, even if nothing refers to it.
 
-Everything else is only tested, including signing in, that a withdrawn invitation's link fails, who sees email addresses, and the whole page. Scenes play several people against the real server, with stale screens, reloads, races, lost replies, crashes and a clock that's set back, and read the figures back from the screens. src/routes.tests plays generated weeks of work against the server and a plain model, and compares what's refused and what's shown. It also tries far more ways of moving beers against that model without the server. src/invitations.tests does the same for changes to the team, starting from a book that an older release saved. src/tracks.tests opens a book that was saved before beers were followed, src/handovers.tests one from before pitches could be handed over, and src/naming.tests one with names that would now be refused. test/big_book.py loads 300 pubs and about 22,000 visits, a third of which move every beer, and then a pub with 999 taps, whose pitches are all handed over, and then all missed by a visit that's taken back. No figure is saved, so the scoreboard reads every tap's history, which takes under a tenth of a second at that size.
+Everything else is only tested, including signing in, that a withdrawn invitation's link fails, who sees email addresses, and the whole page. Scenes play several people against the real server, with stale screens, reloads, races, lost replies, crashes and a clock that's set back, and read the figures back from the screens. src/model.tests plays generated weeks of work against the server and a plain model, and compares what's refused and what's shown. It also tries far more ways of moving beers against that model without the server. src/invitations.tests does the same for changes to the team, starting from a book that an older release saved. src/tracks.tests opens a book that was saved before beers were followed, src/handovers.tests one from before pitches could be handed over, and src/naming.tests one with names that would now be refused. test/big_book.py loads 300 pubs and about 22,000 visits, a third of which move every beer, and then a pub with 999 taps, whose pitches are all handed over, and then all missed by a visit that's taken back. No figure is saved, so the scoreboard reads every tap's history, which takes under a tenth of a second at that size.
 
 The book takes a rep's word for what was on a tap, and lets them confirm their own win. So one who reports a rival on a tap of ours, wins it back and confirms that gets +1 for what was really a swap, though the brewery's figure is unchanged. Each pub's diary shows who recorded what. It also takes the server's word for the date, so a win that's recorded while the clock is four weeks slow can count as soon as it's put right. It can't know that two differently numbered taps are really one, or two differently named pubs. Comparing names ignores capitals, spaces, apostrophes, full stops, dashes and invisible characters, but catches no other look-alikes, so a Cyrillic "е" in place of an "e" makes a new name. If someone adds a tap again under another number, two reps can each have an open pitch for it.
 

@@ -4,12 +4,11 @@ import test_tabs { css }
 import server/scenarios { TestClient, move_clock }
 import ./beers { add_rival_beer }
 import ./diary { Entry }
-import ./helpers { Brewery, brewery, brewery_with, march }
+import ./helpers { Brewery, board, brewery, brewery_with, by_rep, march, return_checks }
 import ./main { play }
 import ./pitches { end_pitch, pitch, pitching, win }
 import ./rows { Outcome }
 import ./taps { TapLabel, relabel_tap, tap_at }
-import ./tracks { board, by_rep, return_checks }
 import ./visits { visit }
 import ./pubs
 

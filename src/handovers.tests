@@ -4,7 +4,7 @@ import test_tabs { BrowserTab, css }
 import extra/data_table { Query }
 import server/scenarios { TestClient, wait }
 import ./corrections { newest_entry, take_back }
-import ./helpers { Brewery, brewery_with, march }
+import ./helpers { Brewery, board, brewery_with, by_rep, march, return_checks }
 import ./main { play }
 import ./older_books { older_brewery }
 import ./people { id_of, invited, send_invitation }
@@ -13,7 +13,6 @@ import ./pitches { deciding, end_pitch, pitch }
 import ./pubs { edit_pub }
 import ./scoreboard { Period }
 import ./taps { TapLabel, relabel_tap, tap_at }
-import ./tracks { board, by_rep, return_checks }
 import ./visits { visit }
 
 with scenarios

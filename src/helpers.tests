@@ -1,12 +1,14 @@
-// The small brewery that most scenes start from.
+// The small brewery that most scenes start from, and how they read its figures.
 import time { Date }
 import server/scenarios { TestClient, wait }
 import ./account { signed_in }
 import ./beers { add_our_beer, add_rival_beer }
+import ./checks
 import ./people { rep }
 import ./pitches { end_pitch, pitch, win }
 import ./pubs { add_pub }
 import ./rows { ShortText }
+import ./scoreboard { Period, Scoreboard, Tally }
 import ./taps { add_tap }
 import ./visits { visit }
 
@@ -67,4 +69,30 @@ pub fn busy_spring() -> Brewery {
   end_pitch(b.bo, bull, 4, :declined)
   win(b.bo, bull, 6, "Drover")
   b
+}
+
+// ## Reading the figures back
+
+pub fn board(b: Brewery, period: Period = :all_time) -> Scoreboard {
+  b.ann.send(Server.scoreboard.figures(period))
+}
+
+// Each line, with those of its figures that aren't 0.
+pub fn figures_on(table: [Tally]) -> List<Text> {
+  table.map(line => {
+    figures = [
+      ("net", line.net), ("counted", line.counted), ("lost", line.lost), ("waiting", line.waiting),
+      ("swaps", line.swaps), ("pushed out", line.pushed_out), ("pitches", line.pitches_won),
+    ]
+    shown = figures.filter(it => it.1 != 0).map(((name, count)) => "{name} {count}")
+    "{line.name}: {shown.join(", ")}"
+  })
+}
+
+pub fn by_rep(b: Brewery) -> List<Text> { figures_on(board(b).by_rep) }
+
+pub fn return_checks(b: Brewery) -> List<Text> {
+  b.ann.send(Server.checks.list()).map(it => {
+    "tap {it.at.tap}, {it.beer} for {it.replaced}, {it.rep else "No pitch"}, {it.due}"
+  })
 }

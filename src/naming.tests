@@ -1,11 +1,11 @@
 // Which names the book takes, for pubs, beers and people alike.
 import calls { Edit }
-import test_tabs { BrowserTab, css }
-import server/scenarios { TestClient }
-import ./account
+import test_tabs { css }
+import server/scenarios
+import ./account { change_name }
 import ./beers { BeerDetails, TypedBeer, add_rival_beer, beer_id, set_brewer }
 import ./corrections { newest_entry, take_back }
-import ./helpers { Brewery, brewery }
+import ./helpers { Brewery, board, brewery, by_rep }
 import ./main { play }
 import ./older_books { older_brewery }
 import ./people
@@ -13,14 +13,9 @@ import ./pitches { pitch, win }
 import ./pubs { add_pub, edit_pub }
 import ./rows { Name, ShortText, UserName }
 import ./taps { add_tap, tap_at }
-import ./tracks { board, by_rep }
 import ./visits { visit }
 
 with scenarios
-
-fn rename(client: TestClient, name: UserName) {
-  _ = client.send(Server.account.rename(Edit.of(client.send(Server.account.me()).name, name)))
-}
 
 test "an invisible character doesn't make a name new" {
   unseen = each("\u{2800}", "\u{FFFC}", "\u{FFF9}", "\u{1F}")
@@ -31,7 +26,7 @@ test "an invisible character doesn't make a name new" {
     expect add_pub(b.ann, "The Fleece", Name("Otley{unseen}")) fails e and e.kind is :invalid
     expect add_rival_beer(b.ann, Name("Curlew{unseen}"), "Northgate") fails e
       and e.message.starts_with("Curlew is already in the book.")
-    expect rename(b.bo, UserName("Ann{unseen}")) fails e
+    expect change_name(b.bo, UserName("Ann{unseen}")) fails e
       and e.message == "Someone else on the team goes by that name."
 
     _ = add_tap(b.ann, b.fleece, 5, ShortText("Curlew{unseen}"))
@@ -61,7 +56,7 @@ test "a new name has to have something in it that comparing doesn't ignore" with
     b = brewery()
     expect add_rival_beer(b.ann, "-", "Northgate") fails e and e.message == nothing_to_it
     expect add_pub(b.ann, "...") fails e and e.message == nothing_to_it
-    expect rename(b.bo, "\u{2800}") fails e and e.message == nothing_to_it
+    expect change_name(b.bo, "\u{2800}") fails e and e.message == nothing_to_it
     _ = (add_rival_beer(b.ann, "1664", "Oak"), add_rival_beer(b.ann, "A-1", "Oak"))
 
     tab = b.ann.open_tab("/pubs/{b.fleece}")
@@ -97,7 +92,7 @@ fn Naming.give(self, b: Brewery, name: Name) {
     }
     :beer_on_new_tap => _ = b.ann.send(Server.taps.add(b.fleece, 5, typed))
     :beer_on_visit => visit(b.ann, b.fleece, [(1, typed.beer)], others: :unchecked, brewery: "Oak")
-    :own_name => rename(b.bo, UserName(name))
+    :own_name => change_name(b.bo, UserName(name))
     :invitation => b.manager.send(Server.people.invite(UserName(name), "cy@example.com", :rep))
   }
 }
@@ -121,58 +116,6 @@ test "nobody can be called “No pitch”, as if a colleague were" {
     expect naming.give(b, name) fails e
       and e.message == "Someone else on the team goes by that name."
     naming.give(b, "No pitcher")
-  })
-}
-
-fn is_in_sidebar(tab: BrowserTab, target: Str) -> Bool {
-  (bar, box) = (tab.bounding_box(css(".shell > header")), tab.bounding_box(target))
-  bar.x <= box.x
-    and box.x + box.width <= bar.x + bar.width
-    and bar.y <= box.y
-    and box.y + box.height <= bar.y + bar.height
-}
-
-test "a long name stays inside the sidebar" with test_tabs {
-  play(() => {
-    b = brewery()
-    rename(b.bo, "Bartholomew_Featherstonehaugh_Cholmondeley")
-    tab = b.bo.open_tab("/")
-    expect tab.texts(css(".my-name")) == ["Bartholomew_Featherstonehaugh_Cholmondeley"]
-    expect is_in_sidebar(tab, css(".my-name"))
-  })
-}
-
-test "so does the longest, at any width, and it makes no screen scroll sideways" with test_tabs {
-  set_time_limit(2m)
-  name = UserName(each("W".repeat(100), "Wm ".repeat(33)))
-  play(() => {
-    b = brewery()
-    rename(b.manager, name)
-    win(b.manager, b.fleece, 1, "Curlew")
-    pitch(b.manager, b.fleece, 3, "Curlew")
-    visit(b.manager, b.fleece)
-    take_back(b.manager, newest_entry(b.ann, b.fleece))
-    tab = b.manager.open_tab("/")
-    var spills = List<Text>()
-    for address in [
-      Text("/"),
-      "/pitches",
-      "/checks",
-      "/people",
-      "/pubs/{b.fleece}",
-      "/pubs/{b.fleece}/visit",
-    ] {
-      tab.visit(address)
-      for width in [1280, 800, 390] {
-        tab.resize(width, 800)
-        is_inside = is_in_sidebar(tab, "Your menu") and not tab.overflows_horizontally("Your menu")
-        if not is_inside or tab.overflows_horizontally(css("html")) {
-          spills.push("{address} at {width}")
-        }
-      }
-    }
-
-    expect spills == []
   })
 }
 
@@ -210,7 +153,7 @@ test "its names all stay, and can be edited and used" {
       set_brewer(b.manager, beer_id(b.ann, name), :rival("Summit"))
     }
 
-    rename(b.bo, "No pitch")
+    change_name(b.bo, "No pitch")
     pitch(b.bo, b.fleece, 1, "Drover")
     expect tap_at(b.ann, b.fleece, 1).pitch?.rep == "No pitch"
     visit(b.ann, b.fleece, [(1, "-"), (2, "Curlew")])

@@ -4,41 +4,15 @@ import test_tabs { css }
 import extra/data_table { Query }
 import server/scenarios
 import ./corrections { newest_entry, take_back }
-import ./checks
-import ./helpers { Brewery, brewery_with, march }
+import ./helpers { Brewery, board, brewery_with, by_rep, figures_on, march, return_checks }
 import ./main { play }
 import ./older_books { older_brewery }
 import ./pipeline { Upshot }
 import ./pitches { end_pitch, pitch, win }
-import ./scoreboard { Period, Scoreboard, Tally }
 import ./taps { TapLabel, relabel_tap, tap_at }
 import ./visits { find, visit, visiting }
 
 with scenarios
-
-pub fn board(b: Brewery, period: Period = :all_time) -> Scoreboard {
-  b.ann.send(Server.scoreboard.figures(period))
-}
-
-// Each line, with those of its figures that aren't 0.
-fn lines(table: [Tally]) -> List<Text> {
-  table.map(line => {
-    figures = [
-      ("net", line.net), ("counted", line.counted), ("lost", line.lost), ("waiting", line.waiting),
-      ("swaps", line.swaps), ("pushed out", line.pushed_out), ("pitches", line.pitches_won),
-    ]
-    shown = figures.filter(it => it.1 != 0).map(((name, count)) => "{name} {count}")
-    "{line.name}: {shown.join(", ")}"
-  })
-}
-
-pub fn by_rep(b: Brewery) -> List<Text> { lines(board(b).by_rep) }
-
-pub fn return_checks(b: Brewery) -> List<Text> {
-  b.ann.send(Server.checks.list()).map(it => {
-    "tap {it.at.tap}, {it.beer} for {it.replaced}, {it.rep else "No pitch"}, {it.due}"
-  })
-}
 
 // Oldest first.
 fn upshots(b: Brewery) -> List<Upshot> {
@@ -65,7 +39,7 @@ test "a win takes its wait, its point and its loss along the bar" {
     b.pass_days(19)
     expect find(b.bo, b.fleece, ["Acorn", "Curlew"]) == (1, 0)
     expect by_rep(b) == ["Ann: net 1, counted 1, pitches 1"]
-    expect lines(board(b).by_rival) == ["Northgate: net 1, counted 1, pitches 1"]
+    expect figures_on(board(b).by_rival) == ["Northgate: net 1, counted 1, pitches 1"]
 
     b.pass_days(7)
     before = board(b)
@@ -85,7 +59,7 @@ test "a pitch is judged against what finally came off" {
     expect find(b.bo, b.fleece, ["Curlew", "Crown", "Drover"]) == (0, 0)
     expect return_checks(b) == ["tap 1, Curlew for Acorn, Ann, 2027-03-29"]
     expect by_rep(b) == ["Ann: waiting 1, pitches 1"]
-    expect lines(board(b).by_rival) == ["Oak: waiting 1, pitches 1"]
+    expect figures_on(board(b).by_rival) == ["Oak: waiting 1, pitches 1"]
   })
 }
 
@@ -96,7 +70,7 @@ test "it's a swap if that was one of ours" {
     expect find(b.bo, b.fleece, ["Curlew", "Crown", "Acorn"]) == (0, 0)
     expect upshots(b) == [:swapped] and return_checks(b).is_empty()
     expect by_rep(b) == ["Ann: swaps 1, pitches 1"]
-    expect lines(board(b).by_beer) == ["Curlew: swaps 1, pitches 1", "Drover: pushed out 1"]
+    expect figures_on(board(b).by_beer) == ["Curlew: swaps 1, pitches 1", "Drover: pushed out 1"]
   })
 }
 
@@ -218,7 +192,7 @@ fn exposed_swap() -> Brewery {
 
 fn expect_only_anns_swap(b: Brewery) {
   expect by_rep(b) == ["Ann: swaps 1, pitches 1"] and board(b).by_rival.is_empty()
-  expect lines(board(b).by_beer) == ["Curlew: swaps 1, pitches 1", "Drover: pushed out 1"]
+  expect figures_on(board(b).by_beer) == ["Curlew: swaps 1, pitches 1", "Drover: pushed out 1"]
   expect upshots(b) == [:swapped] and return_checks(b).is_empty()
 }
 
@@ -265,7 +239,7 @@ test "if several wins fit, the newest is the swap" {
     b.pass_days(28)
     expect find(b.bo, b.fleece, ["Curlew", "Curlew", "Crown"]) == (1, 0)
     expect by_rep(b) == ["Ann: net 1, counted 1, pitches 1", "Bo: swaps 1, pitches 1"]
-    expect lines(board(b).by_beer)[1] == "Drover: pushed out 1"
+    expect figures_on(board(b).by_beer)[1] == "Drover: pushed out 1"
   })
 }
 

@@ -5,13 +5,12 @@ import server/scenarios { TestClient, becomes_true, kill, move_clock, start }
 import ./account { sign_in_by_form }
 import ./beers { beer_id, set_brewer }
 import ./corrections { newest_entry, take_back }
-import ./helpers { Brewery, brewery, brewery_with, march }
+import ./helpers { Brewery, brewery, brewery_with, march, return_checks }
 import ./main { play }
 import ./pitches { end_pitch, pitch, pitching, win }
 import ./policy { set_wait }
 import ./pubs { add_pub }
 import ./taps { ShownTap, TapLabel, add_tap, relabel_tap, tap_at }
-import ./tracks { return_checks }
 import ./diary
 import ./scoreboard
 

@@ -5,6 +5,7 @@ import calls
 import time { Date }
 import extra/data_table { Query }
 import server/scenarios { TestClient, move_clock }
+import ./checks
 import ./counting
 import ./corrections { newest_entry, take_back }
 import ./diary { Entry, TakenBack }
