@@ -20,7 +20,7 @@ test "no space, dash or invisible character makes a new name" {
   expect chars_with(property).filter(c => not is_ignored(c)) == []
 }
 
-test "nor does anything that's typed for an apostrophe or for full stops" {
+test "nothing that's typed for an apostrophe or for full stops makes a new name" {
   for c in "'‘’‛ʻʼ`´′＇.…．".chars { expect is_ignored(c) }
 }
 
@@ -30,7 +30,7 @@ fn unseen_chars() -> List<Char> {
     + ['\u{2800}', '\u{FFFC}']
 }
 
-test "no control, format or invisible character does, wherever it's put" {
+test "no control, format or invisible character makes a new name, wherever it's put" {
   // This is also tried between a letter and its accent.
   letters = each("Hop Inn", "Cafe\u{301}", "\u{1112}\u{1161}").chars.map(c => "{c}")
   for at in 0..=letters.size {
@@ -39,7 +39,7 @@ test "no control, format or invisible character does, wherever it's put" {
   }
 }
 
-test "a digit or a letter of the alphabet always does" {
+test "a digit or a letter of the alphabet always makes a new name" {
   property = each("Nd", "Lu", "Ll")
   expect chars_with(property).filter(c => is_ignored(c)) == []
 }

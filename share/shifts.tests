@@ -26,7 +26,7 @@ test "a beer hasn't moved if it's still where it was, or was already on the othe
   expect moves("aa", "ba") == [none, none]
 }
 
-test "several taps are paired in order" {
+test "the taps that one beer has left and reached are paired in order" {
   expect moves("aabb", "bbaa") == [some(2), some(3), some(0), some(1)]
   expect moves("aab", "cca") == [some(2), none, none]
   expect moves("abb", "caa") == [some(1), none, none]

@@ -192,7 +192,8 @@ test "a rep has until the 7th day after a visit went into the book to take it ba
   })
 }
 
-test "on the 8th only a manager can, even from a screen that still offers it" with test_tabs {
+test "on the 8th day only a manager takes a visit back, even if a rep's screen offers it"
+    with test_tabs {
   play(() => {
     var b = anns_loss()
     b.pass_days(7)
@@ -210,7 +211,7 @@ test "on the 8th only a manager can, even from a screen that still offers it" wi
   })
 }
 
-test "a result, or a visit that checked no tap, has no such limit" {
+test "a result, or a visit that checked no tap, can be taken back at any age" {
   play(() => {
     var b = brewery()
     if each(true, false) {
@@ -245,7 +246,8 @@ test "a visit that's taken back still shows what it found, and says who took it 
   })
 }
 
-test "it goes on showing that, as its taps are checked, renumbered and removed" with test_tabs {
+test "a struck-out visit keeps its changes as its taps are checked, renumbered and removed"
+    with test_tabs {
   play(() => {
     b = brewery()
     visit(b.ann, b.fleece, [(1, "Curlew"), (3, ""), (4, "Acorn")])

@@ -54,7 +54,7 @@ test "the diary shows each move" with scenarios, test_tabs {
   })
 }
 
-test "it says what finally came off, even if that's nothing" with scenarios, test_tabs {
+test "the diary says what finally came off, even if that's nothing" with scenarios, test_tabs {
   play(() => {
     var b = brewery()
     win(b.ann, b.fleece, 1, "Curlew")
@@ -80,7 +80,8 @@ test "it says what finally came off, even if that's nothing" with scenarios, tes
   })
 }
 
-test "both the win and the visit say why it became a swap" with scenarios, test_tabs {
+test "the diary says why a win became a swap, under both the win and the visit"
+    with scenarios, test_tabs {
   (held, badge, upshot) = each(
     ("Drover", "Swap", "was a swap that pushed out Drover"),
     ("Curlew", "Moved", "only moved our Curlew"),

@@ -63,7 +63,7 @@ test "a pitch that's handed over keeps its tap, beer and day, and holds the tap 
   })
 }
 
-test "whatever comes of it goes on the new rep's line, a later loss included" {
+test "whatever comes of a handed-over pitch goes on the new rep's line, a later loss included" {
   play(() => {
     var b = anns_pitch()
     hand_to(b, "Bo")
@@ -96,7 +96,7 @@ test "a pitch that's reopened stays with whoever had it last, and can be handed 
   })
 }
 
-test "only a manager hands it over, to someone else who has joined and isn't disabled" {
+test "only a manager hands a pitch over, to someone else who has joined and isn't disabled" {
   play(() => {
     b = anns_pitch()
     to_bo = handing(b.manager, b.fleece, 1, "Bo")
@@ -160,7 +160,7 @@ test "of two handovers and a result that are saved at once, exactly one goes in"
   })
 }
 
-test "the terms stay with the rep who offered them, and the managers" {
+test "after a handover, the terms stay with the rep who offered them, and the managers" {
   play(() => {
     b = anns_pitch()
     hand_to(b, "Bo")
@@ -263,7 +263,8 @@ test "a manager hands a pitch over from its tap or from the list" with test_tabs
   })
 }
 
-test "only a manager is offered it, and only the names that may have the pitch" with test_tabs {
+test "only a manager is offered a handover, and only the names that may have the pitch"
+    with test_tabs {
   play(() => {
     (b, place) = (anns_pitch(), each(Place.all))
     for rep in [copy b.ann, copy b.bo] {
@@ -304,7 +305,8 @@ test "a manager is told if the pitch has had a result since they chose a name" w
   })
 }
 
-test "or if another manager has handed it over" with test_tabs {
+test "a manager is told if another has handed the pitch over since they chose a name"
+    with test_tabs {
   play(() => {
     (b, (max, _)) = (anns_pitch(), invited("Max", :manager))
     tab = each(Place.all).choose(max, b, "Max")

@@ -29,7 +29,8 @@ test "a long name stays inside the sidebar" with test_tabs {
   })
 }
 
-test "so does the longest, at any width, and it makes no screen scroll sideways" with test_tabs {
+test "the longest name fits the sidebar at any width, and makes no screen scroll sideways"
+    with test_tabs {
   set_time_limit(2m)
   name = UserName(each("W".repeat(100), "Wm ".repeat(33)))
   play(() => {

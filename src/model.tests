@@ -595,8 +595,9 @@ test "the server agrees with a plain model" (actions: Actions) with scenarios {
 }
 
 // Few generated runs get as far as this by themselves.
-test "it agrees too after a win has counted, and another has begun its wait" (actions: Actions)
-    with scenarios {
+test "the server agrees with the model after one win has counted, and another has begun its wait" (
+  actions: Actions,
+) with scenarios {
   set_time_limit(5m)
   opening: List<Action> = [
     :win(:ann, 1, :curlew),
@@ -607,7 +608,9 @@ test "it agrees too after a win has counted, and another has begun its wait" (ac
   play_all(opening + actions)
 }
 
-test "and after the date has gone back past two open pitches" (actions: Actions) with scenarios {
+test "the server agrees with the model after the date has gone back past two open pitches" (
+  actions: Actions,
+) with scenarios {
   set_time_limit(5m)
   opening: List<Action> = [
     :pass_days(3),
@@ -619,7 +622,8 @@ test "and after the date has gone back past two open pitches" (actions: Actions)
   play_all(opening + actions)
 }
 
-test "and after pitches have changed hands" (actions: Actions) with scenarios {
+test "the server agrees with the model after pitches have changed hands" (actions: Actions)
+    with scenarios {
   set_time_limit(5m)
   opening: List<Action> = [
     :pitch(:ann, 1, :curlew),
@@ -637,7 +641,9 @@ test "and after pitches have changed hands" (actions: Actions) with scenarios {
 
 type FewActions = List<Action> where it.size <= 6
 
-test "and as the week for taking a visit back runs out" (actions: FewActions) with scenarios {
+test "the server agrees with the model as the week for taking a visit back runs out" (
+  actions: FewActions,
+) with scenarios {
   set_time_limit(5m)
   opening: List<Action> = [
     :pass_days(1),
@@ -650,8 +656,9 @@ test "and as the week for taking a visit back runs out" (actions: FewActions) wi
   play_all(opening + actions)
 }
 
-test "and about who may change each detail, as pitches open and close" (actions: FewActions)
-    with scenarios {
+test "the server agrees with the model about who may change each detail of a pub or a tap" (
+  actions: FewActions,
+) with scenarios {
   set_time_limit(5m)
   opening: List<Action> = [:pitch(:ann, 1, :curlew)]
   details: List<Detail> = [:number(1), :number(2), :place(1), :name, :town, :contact]
@@ -788,7 +795,7 @@ test "the story of a pub agrees with the model" (happenings: List<Happening>) {
   expect figures_in(model.as_rows()) == model.figures()
 }
 
-test "it agrees on every visit that could come after two wins" {
+test "the story of a pub agrees with the model on every visit that could come after two wins" {
   set_time_limit(2m)
   answers = [Answer.unchecked] + OnTap.all.map(beer => Answer.found(beer))
   for opening in [Opening.two_wins_at_once, Opening.two_wins_in_turn] {

@@ -39,7 +39,7 @@ test "an invisible character doesn't make a name new" {
   })
 }
 
-test "nor does it give a rival's brewery a second line on the scoreboard" {
+test "an invisible character doesn't give a rival's brewery a second line on the scoreboard" {
   play(() => {
     b = brewery()
     _ = add_rival_beer(b.ann, "Sceptre", "Northgate\u{2800}")
@@ -97,7 +97,7 @@ fn Naming.give(self, b: Brewery, name: Name) {
   }
 }
 
-test "that goes for each way of giving a name, even in a book that has such a name already" {
+test "no way of giving a name takes one that comparing ignores, even in a book that has one" {
   (naming, is_older) = (each(Naming.all), each(false, true))
   play(() => {
     b = if is_older { older_brewery(:with_odd_names) } else { brewery() }
@@ -139,7 +139,7 @@ test "an older book opens with the same figures and diary" with test_tabs {
   })
 }
 
-test "its names all stay, and can be edited and used" {
+test "an older book's names all stay, and can be edited and used" {
   play(() => {
     b = older_brewery(:with_odd_names)
     listed = b.ann.send(Server.pubs.list())
@@ -162,7 +162,7 @@ test "its names all stay, and can be edited and used" {
   })
 }
 
-test "its visits have a week to be taken back too, and then keep what they found" {
+test "an older book's visits have a week to be taken back, and then keep what they found" {
   play(() => {
     var b = older_brewery(:with_odd_names)
     b.pass_days(7)

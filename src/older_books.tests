@@ -8,15 +8,16 @@ pub type OlderBook =
   // Senders of invitations weren't saved. Max and Mo are managers, Bo is a rep, and Max has invited
   // Cy as a manager. It's from a scene's first minutes, and Cy's link lasts a week.
   | before_inviters
-  // Beers weren't followed. At the Black Bull, Ann won tap 1 from Crown, and on March 29th Crown was
-  // found in place of our Drover. That then showed as a win for Ann and a loss for "No pitch".
+  // Beers weren't followed. At the Black Bull, Ann won tap 1 from Crown, and on March 29th Crown
+  // was found in place of our Drover. That then showed as a win for Ann and a loss for "No pitch".
   | before_moves
   // Pitches couldn't be handed over. On March 1st Ann pitched Curlew for tap 1 and won tap 2 with
   // Drover, and a visit on March 29th counted that.
   | before_handovers
-  // It has rivals' beers named "-" and "Curlew" with U+2800 after it, a second Fleece with that too,
-  // and a pub named "...". Bo is called "No pitch". He and Ann each have a counted win, and her last
-  // visit, on March 29th, showed that hers was lost. One visit and one result had been taken back.
+  // It has rivals' beers named "-" and "Curlew" with U+2800 after it, a second Fleece with that
+  // too, and a pub named "...". Bo is called "No pitch". He and Ann each have a counted win, and
+  // her last visit, on March 29th, showed that hers was lost. One visit and one result had been
+  // taken back.
   | with_odd_names
 
 const files = embed "older_books/"

@@ -1,4 +1,3 @@
-import calls
 import tasks
 import test_tabs { css }
 import extra/data_table { Query }
@@ -63,7 +62,7 @@ test "a pitch is judged against what finally came off" {
   })
 }
 
-test "it's a swap if that was one of ours" {
+test "a pitch is a swap if what finally came off was one of ours" {
   play(() => {
     b = brewery_with(["Crown", "Drover", "Acorn"])
     pitch(b.ann, b.fleece, 1, "Curlew")
@@ -207,11 +206,11 @@ test "a win is a swap if the beer that it replaced pushes out one of ours, and k
   })
 }
 
-test "a win in an older book becomes a swap in the same way" {
+test "an older book's win is a swap if the beer that it replaced pushed out one of ours" {
   play(() => expect_only_anns_swap(older_brewery(:before_moves)))
 }
 
-test "taking back that visit leaves the win waiting, and another beer or a later visit is a loss" {
+test "a win waits again if the visit that made it a swap is taken back, and can then count" {
   play(() => {
     var b = exposed_swap()
     take_back(b.bo, newest_entry(b.bo, b.fleece))

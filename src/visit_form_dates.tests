@@ -156,7 +156,7 @@ test "a rep is asked about a pitch that was opened while they had no signal, and
   })
 }
 
-test "they aren't asked if they found another beer, or date it the day of the pitch"
+test "a rep isn't asked about a pitch if they found another beer, or date the visit on its day"
     with test_tabs {
   (beer, day, rep) = each(("Drover", "2027-03-02", "No pitch"), ("Curlew", "2027-03-03", "Ann"))
   play(() => {
@@ -196,7 +196,8 @@ test "the question names every pitch, and is asked again if another opens while 
   })
 }
 
-test "agreeing doesn't undo a win that was recorded while the question was showing" with test_tabs {
+test "saving as dated doesn't undo a win that was recorded while the question was showing"
+    with test_tabs {
   play(() => {
     b = brewery_with(["Crown", "Acorn"])
     tab = form_with_no_signal(b, "Curlew")

@@ -44,7 +44,7 @@ test "the form says which beers have moved as it's filled in, even with no signa
   })
 }
 
-test "it pairs taps as the book will, by when they were added and whose pitch is won"
+test "the form pairs taps as the book will, by when they were added and whose pitch is won"
     with test_tabs {
   (day, to) = each(("2027-03-02", 3), ("2027-03-01", 9))
   play(() => {

@@ -127,7 +127,7 @@ test "a visit isn't dated more than 365 days back, whether or not it checked a t
   })
 }
 
-test "a new waiting period moves the wins that are waiting, and leaves those that have counted" {
+test "a new waiting period reaches the wins that are waiting, and leaves those that have counted" {
   play(() => {
     var b = brewery()
     win(b.ann, b.fleece, 1, "Curlew")
