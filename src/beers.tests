@@ -26,6 +26,12 @@ pub fn set_brewer(client: TestClient, id: Str, brewer: Brewer) {
   _ = client.send(Server.beers.update(id, Edit.of(was, BeerDetails { ..was, brewer })))
 }
 
+pub fn rename_beer(client: TestClient, old_name: Str, name: Name) {
+  id = beer_id(client, old_name)
+  was = client.send(Server.beers.details(id))
+  _ = client.send(Server.beers.update(id, Edit.of(was, BeerDetails { ..was, name })))
+}
+
 test "a rep adds a rival's beer, and a manager corrects whose it is" with test_tabs {
   play(() => {
     tab = rep("Ann").open_tab("/beers")

@@ -2,7 +2,7 @@ import calls { Seen }
 import tasks
 import test_tabs { css }
 import server/scenarios { TestClient, move_clock }
-import ./beers { add_rival_beer }
+import ./beers { add_rival_beer, rename_beer }
 import ./diary { Entry }
 import ./helpers { Brewery, board, brewery, brewery_with, by_rep, march, return_checks }
 import ./main { play }
@@ -160,6 +160,24 @@ test "an old refusal can't be taken back once a colleague has won the tap" {
   })
 }
 
+test "a win that a visit found is taken back with the visit, by whoever logged that"
+    with test_tabs {
+  play(() => {
+    b = brewery_with(["Crown", "Acorn"])
+    pitch(b.ann, b.fleece, 1, "Curlew")
+    pitch_id = tap_at(b.ann, b.fleece, 1).pitch?.id else panic("Ann has pitched")
+    visit(b.bo, b.fleece, [(1, "Curlew")])
+    entry = newest_entry(b.bo, b.fleece)
+    expect b.manager.send(Server.corrections.take_back_result(pitch_id, entry.id)) fails e
+      and e.message == "A visit won this pitch, so take back the visit."
+    expect take_back(b.ann, entry) fails e and e.kind is :forbidden
+
+    take_back(b.bo, entry)
+    expect tap_at(b.ann, b.fleece, 1).pitch?.id == pitch_id
+    expect struck_entries(b) == ["Mar 1 Bo visited Tap 1: Crown → Curlew Taken back by Bo on Mar 1"]
+  })
+}
+
 // ## A week to take a visit back
 
 const too_late =
@@ -211,6 +229,27 @@ test "on the 8th day only a manager takes a visit back, even if a rep's screen o
   })
 }
 
+test "a visit that's late to take back is refused first for whose it is, then for a newer record" {
+  play(() => {
+    var b = brewery_with(["Crown", "Acorn"])
+    visit(b.ann, b.fleece)
+    anns = newest_entry(b.ann, b.fleece)
+    b.pass_days(8)
+    expect take_back(b.ann, anns) fails e and e.kind is :forbidden and e.message == too_late
+
+    visit(b.bo, b.fleece, [(2, "Acorn")], others: :unchecked)
+    for client in [copy b.ann, copy b.manager] {
+      expect take_back(client, anns) fails e
+        and e.kind is :invalid
+        and e.message == "Something newer has been recorded since. Log a visit to put it right."
+    }
+
+    expect take_back(b.bo, anns) fails e
+      and e.kind is :forbidden
+      and e.message == "Only whoever recorded that, or a manager, can take it back."
+  })
+}
+
 test "a result, or a visit that checked no tap, can be taken back at any age" {
   play(() => {
     var b = brewery()
@@ -259,6 +298,26 @@ test "a struck-out visit keeps its changes as its taps are checked, renumbered a
       "Mar 1 Ann visited Tap 3: Acorn → empty Tap 4: Crown → Curlew Tap 4: empty → Acorn "
         + "Taken back by Ann on Mar 1",
     ]
+  })
+}
+
+test "a struck-out visit follows a beer's new name, and keeps its pub in the book" with test_tabs {
+  play(() => {
+    b = brewery_with(["Crown", "Acorn"])
+    visit(b.ann, b.fleece, [(2, "Zenth")], brewery: "Summit")
+    take_back(b.ann, newest_entry(b.ann, b.fleece))
+    rename_beer(b.manager, "Zenth", "Zenith")
+    for number in [1, 2] {
+      b.ann.send(Server.taps.remove(tap_at(b.ann, b.fleece, number).id))
+    }
+
+    expect b.bo.open_tab("/pubs/{b.fleece}").count(css(".diary li")) == 1
+    expect struck_entries(b)
+      == ["Mar 1 Ann visited Tap 2: Acorn → Zenith Taken back by Ann on Mar 1"]
+
+    seen = Seen.of(b.ann.send(Server.pubs.details(b.fleece)))
+    expect b.ann.send(Server.pubs.remove(b.fleece, seen)) fails e
+      and e.message == "This pub has taps or visits, so it stays in the book."
   })
 }
 

@@ -1,9 +1,8 @@
 // Which names the book takes, for pubs, beers and people alike.
-import calls { Edit }
 import test_tabs { css }
 import server/scenarios
 import ./account { change_name }
-import ./beers { BeerDetails, TypedBeer, add_rival_beer, beer_id, set_brewer }
+import ./beers { TypedBeer, add_rival_beer, beer_id, rename_beer, set_brewer }
 import ./corrections { newest_entry, take_back }
 import ./helpers { Brewery, board, brewery, by_rep }
 import ./main { play }
@@ -85,11 +84,7 @@ fn Naming.give(self, b: Brewery, name: Name) {
     :new_pub => _ = add_pub(b.ann, name)
     :renamed_pub => edit_pub(b.ann, b.fleece, it => it.name = name)
     :new_beer => _ = add_rival_beer(b.ann, name, "Oak")
-    :renamed_beer => {
-      id = beer_id(b.ann, "Crown")
-      was = b.ann.send(Server.beers.details(id))
-      _ = b.manager.send(Server.beers.update(id, Edit.of(was, BeerDetails { ..was, name })))
-    }
+    :renamed_beer => rename_beer(b.manager, "Crown", name)
     :beer_on_new_tap => _ = b.ann.send(Server.taps.add(b.fleece, 5, typed))
     :beer_on_visit => visit(b.ann, b.fleece, [(1, typed.beer)], others: :unchecked, brewery: "Oak")
     :own_name => change_name(b.bo, UserName(name))

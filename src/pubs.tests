@@ -1,6 +1,6 @@
 import test_tabs { css }
 import server/scenarios { TestClient, anonymous, kill, start }
-import ./helpers { brewery, busy_spring }
+import ./helpers { brewery, brewery_with, busy_spring }
 import ./main { play }
 import ./people { rep }
 import ./pitches { pitch }
@@ -139,5 +139,18 @@ test "a rep renames a pub only while no colleague is pitching there" with test_t
     edit_pub(b.manager, b.fleece, it => it.name = "The Tup")
     expect b.ann.send(Server.pubs.details(b.fleece))
       == PubDetails { name: "The Tup", town: "Otley", contact: "Maureen" }
+  })
+}
+
+test "a refusal to rename a pub names each colleague who is pitching there" {
+  play(() => {
+    (b, cy) = (brewery_with(["Crown", "Acorn"]), rep("Cy"))
+    pitch(b.ann, b.fleece, 1, "Curlew")
+    pitch(b.bo, b.fleece, 2, "Curlew")
+    why = "pitching here, so you can't change this pub's name or town. Ask a manager."
+    expect edit_pub(cy, b.fleece, it => it.name = "The Ram") fails e
+      and e.message == "Ann and Bo are {why}"
+    expect edit_pub(b.ann, b.fleece, it => it.name = "The Ram") fails e
+      and e.message == "Bo is {why}"
   })
 }

@@ -8,6 +8,8 @@ import ./main { play }
 import ./pitches { end_pitch, pitch, win }
 import ./taps { tap_at }
 import ./visit_form { answer }
+import ./visits { visit }
+import ./beers
 
 with scenarios
 
@@ -232,6 +234,46 @@ test "a visit that's saved as dated is saved once, whatever the network does" wi
     tab.click("Save as dated")
     scenarios.wait(45s)
     expect visits_logged(b) == 1 and tab.address() == "/pubs/{b.fleece}"
+  })
+}
+
+test "a rep isn't asked about a pitch until nothing else stops their visit" with test_tabs {
+  play(() => {
+    var b = brewery_with(["Crown", "Acorn"])
+    b.pass_days(2)
+    visit(b.ann, b.fleece, [(2, "Acorn")], others: :unchecked)
+    pitch(b.ann, b.fleece, 1, "Curlew")
+    tab = b.bo.open_tab("/pubs/{b.fleece}/visit")
+    answer(tab, 1, "Curlew")
+    tab.type("Date of the visit", "2027-03-02")
+    tab.click("Save visit")
+    expect question(tab) == ""
+    expect tab.texts(css(".field-error"))
+      == ["Tap 2 has a later record than that. Change the date, or mark that tap as not checked."]
+
+    tab.click("Tap 2: Not checked")
+    tab.click("Save visit")
+    expect question(tab).contains("Ann's pitch of Curlew for tap 1 was opened on Mar 3.")
+  })
+}
+
+test "going back from the question saves no visit, and no beer that was new to the book"
+    with test_tabs {
+  play(() => {
+    var b = brewery_with(["Crown", "Acorn"])
+    b.pass_days(2)
+    pitch(b.ann, b.fleece, 1, "Curlew")
+    tab = b.bo.open_tab("/pubs/{b.fleece}/visit")
+    answer(tab, 1, "Curlew")
+    tab.click("Tap 2: New beer")
+    tab.type("What's on tap 2 now?", "Zenith")
+    tab.type("New to the book. Which rival brews it?", "Summit")
+    tab.type("Date of the visit", "2027-03-02")
+    tab.click("Save visit")
+    tab.click("Go back")
+    expect visits_logged(b) == 0
+    expect b.bo.send(Server.beers.list()).map(it => it.name)
+      == ["Acorn", "Crown", "Curlew", "Drover"]
   })
 }
 

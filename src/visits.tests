@@ -3,7 +3,7 @@ import calls { ExportCall }
 import tasks
 import server/scenarios { TestClient, kill, start }
 import ./beers { beer_id, set_brewer }
-import ./helpers { brewery, march }
+import ./helpers { brewery, brewery_with, march }
 import ./main { play }
 import ./pitches { end_pitch, pitch, pitching, win }
 import ./policy { set_wait }
@@ -210,6 +210,19 @@ test "a visit leaves alone a tap that it doesn't list, or didn't check, whatever
     unchecked = Finding { tap_id: shown[1].id, found: :unchecked, beer: "Crown" }
     _ = b.ann.send(logging(b.fleece, shown, march(1), [unchecked]))
     expect b.ann.send(Server.taps.at_pub(b.fleece)) == shown
+  })
+}
+
+test "a beer that a visit adds to the book has a name of up to 80 characters" {
+  play(() => {
+    b = brewery_with(["Crown", "Acorn"])
+    (too_long, longest) = (ShortText("z".repeat(81)), ShortText("z".repeat(80)))
+    expect visit(b.ann, b.fleece, [(1, too_long)], brewery: "Summit") fails e
+      and e.message == "Keep a beer's name to 80 characters."
+    visit(b.ann, b.fleece, [(1, longest)], brewery: "Summit")
+    expect tap_at(b.ann, b.fleece, 1).beer is some(it)
+      and it.name == longest
+      and it.rival == "Summit"
   })
 }
 
