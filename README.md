@@ -33,7 +33,7 @@ These limits apply to all of the proofs:
 - When a rival takes a tap of ours, that's a loss. It undoes the win that had counted there, unless the tap was ours from the start.
 - A tap changes the net figure by one at most. If a rival had it last it's no gain, and if it also began as ours it's a loss.
 
-**Beers that move** (share/shifts.stet, src/tracks.stet, src/story.stet). A *track* is a history that starts as one tap's, and goes with its beer along the bar.
+**Beers that move** (share/moves.stet, src/tracks.stet, src/story.stet). A *track* is a history that starts as one tap's, and goes with its beer along the bar.
 - Each of a pub's records is on exactly one track, in order, and a track has nothing else. So no move shortens a win's wait, or counts that win twice.
 - Each tap has one track, which ends with what's on that tap now.
 - A beer is only said to have moved if it has left one tap and is newly on another.
@@ -107,8 +107,8 @@ The book takes a rep's word for what was on a tap, and lets them confirm their o
 
 ## Finding your way
 - src/rows.stet and src/state.stet are what's saved, src/safeguards.stet has its rules, and src/access.stet says who may do what.
-- share/shifts.stet says which beers a visit has found on other taps, for both the form and the server, and src/tracks.stet follows them.
-- src/counting.stet decides what counts, and src/story.stet turns that into what the screens tally. A `Move` there is any such event, like a win or a loss, so the code calls a beer's move a shift.
+- share/moves.stet says which beers a visit has found on other taps, for both the form and the server, and src/tracks.stet follows them.
+- src/counting.stet decides what counts, and src/story.stet turns that into the events that the screens tally.
 - The other files in src/ export what the screens in site/src/ call. Each .tests file tests its neighbor, apart from those for invitations and naming, which cross several.
 - proofs/ is written by `stet prove`, so that a new checkout finds the slow proofs sooner.
 

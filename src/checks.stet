@@ -5,7 +5,7 @@ import ./account
 import ./beers
 import ./counting
 import ./state { State }
-import ./story { Move }
+import ./story { Event }
 import ./taps { Whereabouts }
 
 // `rep` is none if the landlord put the beer on without a pitch.
@@ -22,12 +22,12 @@ pub data Check {
 }
 
 // Each comes with the id of the tap that its beer is on now.
-fn waiting_wins(db: State) -> List<(Text, Move)> {
-  var wins = List<(Text, Move)>()
+fn waiting_wins(db: State) -> List<(Text, Event)> {
+  var wins = List<(Text, Event)>()
   for pub_id in db.pubs.all().keys() {
     for track in story.tracks_at(db, pub_id) {
-      if story.standing(story.moves_of(track)) is some(move) and move.kind is :won {
-        wins.push((track.tap_id(), move))
+      if story.latest_win_or_loss(story.events_of(track)) is some(event) and event.kind is :won {
+        wins.push((track.tap_id(), event))
       }
     }
   }
@@ -48,7 +48,7 @@ export query due_count(_user: User, db: State, now: Now) -> Int {
   waiting_wins(db).count(((_, win)) => story.due_date(db, win) <= today)
 }
 
-fn shown(db: State, user: User, tap_id: Str, win: Move, today: Date) -> Check {
+fn shown(db: State, user: User, tap_id: Str, win: Event, today: Date) -> Check {
   (rep_id, due) = (story.rep_id(db, win), story.due_date(db, win))
 
   // Another of our beers may have gone on since the win, and that's the one to look for.

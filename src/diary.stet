@@ -8,11 +8,11 @@ import ./corrections
 import ./handovers
 import ./rows { Ending, Outcome, Pitch, Sighting, Visit }
 import ./state { State }
-import ./story { MoveKind }
+import ./story { EventKind }
 import ./taps
 import ./tracks { Row, Track }
 
-pub type Happening =
+pub type EntryKind =
   | tap_added(tap: Int, beer: Text?)
   | pitched(tap: Int, beer: Text)
   | handed_over(tap: Int, beer: Text, from: Text, to: Text)
@@ -24,13 +24,13 @@ pub data TapNews {
   tap: Int,
   before: Text?,
   after: Text?,
-  moves: List<MoveKind> = [],
-  shift: Shift? = none,
+  events: List<EventKind> = [],
+  move: Move? = none,
   exposure: Exposure? = none,  // The win has this, and so does the tap that we'd have lost.
 }
 
 // Either its beer came from another tap, or it began a chain of moves that ended at one.
-pub type Shift = moved_from(tap: Int) | ended_at(tap: Int, came_off: Text?)
+pub type Move = moved_from(tap: Int) | ended_at(tap: Int, came_off: Text?)
 
 // Why a win turned out not to be one. `ours` is what we had where the rival's beer was found.
 pub data Exposure {
@@ -41,7 +41,7 @@ pub data Exposure {
   found_tap: Int,
   found_on: Date,
   ours: Text?,
-  kind: MoveKind,
+  kind: EventKind,
 }
 
 // `day` is none if an older book doesn't say.
@@ -51,7 +51,7 @@ pub data Entry {
   key id: Text,
   day: Date,
   who: Text,
-  what: Happening,
+  what: EntryKind,
   news: List<TapNews> = [],
   note: Text = "",
   may_take_back: Bool = false,
@@ -95,7 +95,7 @@ fn beer_name(db: State, beer_id: Text?) -> Text? { beer_id.map(id => beers.shown
 
 // Lists a tap under each record that changed its beer or settled its win.
 fn add_news(db: State, track: Track, edit news: Map<Text, List<TapNews>>) {
-  all_moves = story.moves_of(track)
+  all_events = story.events_of(track)
   var exposures = Map<Size, Exposure>()
   for win, shown_at in track.exposed {
     exposures[win] = exposure(db, track, win, shown_at)
@@ -104,14 +104,14 @@ fn add_news(db: State, track: Track, edit news: Map<Text, List<TapNews>>) {
 
   for at in 1..track.rows.size {
     (row, before) = (track.rows[at], track.before(at))
-    moves = all_moves.filter(move => move.record_id == row.id).map(move => move.kind)
-    if moves.is_empty() and row.tap == before.tap and row.has_beer_of(before) { continue }
+    events = all_events.filter(event => event.record_id == row.id).map(event => event.kind)
+    if events.is_empty() and row.tap == before.tap and row.has_beer_of(before) { continue }
     item = TapNews {
       tap: number_of(db, row),
       before: beer_name(db, previous_on_tap(db, row).beer_id),
       after: beer_name(db, row.sighting.beer_id),
-      moves,
-      shift: shift(db, row, before),
+      events,
+      move: move_between(db, row, before),
       exposure: exposures.get(at),
     }
 
@@ -135,7 +135,7 @@ fn previous_on_tap(db: State, row: Row) -> Sighting {
   copy earlier.reversed().limit(1).values()[0]
 }
 
-fn shift(db: State, row: Row, before: Row) -> Shift? {
+fn move_between(db: State, row: Row, before: Row) -> Move? {
   if row.tap == before.tap { return none }
   if row.sighting.beer_id is not none and row.has_beer_of(before) {
     return :moved_from(number_of(db, before))

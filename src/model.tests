@@ -554,7 +554,7 @@ fn expect_in_diary(entries: [Entry], first: Entry, record: Record) {
   expect entry.taken_back
     == record.taken_back.map(((who, day)) => TakenBack { who: who.title(), day: march(day) })
   if record.taken_back is none { return }
-  expect entry.news.all(it => it.moves.is_empty())
+  expect entry.news.all(it => it.events.is_empty())
   expect entry.news.map(it => "{it.tap}: {it.before else ""} to {it.after else ""}")
     == record.changes
 }
@@ -751,19 +751,19 @@ fn Model.figures(self) -> List<Text> {
 fn figures_in(db: State) -> List<Text> {
   var found = List<Text>()
   for track in story.tracks_at(db, "pub") {
-    for move in story.moves_of(track) {
-      if move.won_pitch_id() is some(id) {
-        found.push("pitch {id} is {pipeline.upshot_of_win(move.fate).name}")
+    for event in story.events_of(track) {
+      if event.won_pitch_id() is some(id) {
+        found.push("pitch {id} is {pipeline.upshot_of_win(event.fate).name}")
       }
 
-      what: Text = match move.kind {
-        :counted | :lost => move.kind.name
-        :swapped => "swapped on {move.day}"
-        :won if move.fate is :won => "waiting on {track.tap_id()} from {move.recorded_on}"
+      what: Text = match event.kind {
+        :counted | :lost => event.kind.name
+        :swapped => "swapped on {event.day}"
+        :won if event.fate is :won => "waiting on {track.tap_id()} from {event.recorded_on}"
         else => continue
       }
 
-      found.push(described(what, move.pitch_id, move.our_beer_id, move.other_beer_id else ""))
+      found.push(described(what, event.pitch_id, event.our_beer_id, event.other_beer_id else ""))
     }
   }
 
@@ -821,16 +821,16 @@ test "finding the same beers on other taps changes no figure" (
   var moved = copy before, still = copy before
   moved.play(:visit([found[0], found[1], found[2], found[3]], days_later))
   still.play(:visit([:same, :same, :same, :same], days_later))
-  expect tallied_moves(moved) == tallied_moves(still)
+  expect tallied_events(moved) == tallied_events(still)
 }
 
 // All that the scoreboard goes by, apart from the pitches that are won by a move.
-fn tallied_moves(model: Model) -> List<Text> {
-  story.moves_at_pub(model.as_rows(), "pub")
-    .filter(move => move.kind is not :moved)
-    .map(move => {
-      what = "{move.kind.name}, now {move.fate.name}, on {move.day}"
-      described(what, move.pitch_id, move.our_beer_id, move.other_beer_id else "")
+fn tallied_events(model: Model) -> List<Text> {
+  story.events_at_pub(model.as_rows(), "pub")
+    .filter(event => event.kind is not :moved)
+    .map(event => {
+      what = "{event.kind.name}, now {event.fate.name}, on {event.day}"
+      described(what, event.pitch_id, event.our_beer_id, event.other_beer_id else "")
     })
     .sorted()
 }
@@ -839,15 +839,15 @@ test "no pitch counts twice or early, and we gain no more taps than we hold" (
   happenings: List<Happening>,
 ) {
   model = model_after(each(Opening.all), happenings)
-  moves = story.moves_at_pub(model.as_rows(), "pub")
-  counted = moves.filter(move => move.kind is :counted)
-  for move in counted.filter(it => it.pitch_id is not none) {
-    won = moves.filter(it => it.won_pitch_id() == move.pitch_id)
-    expect won.size == 1 and counted.count(it => it.pitch_id == move.pitch_id) == 1
-    expect counting.days_between(won[0].day, move.day) >= model.wait
+  events = story.events_at_pub(model.as_rows(), "pub")
+  counted = events.filter(event => event.kind is :counted)
+  for event in counted.filter(it => it.pitch_id is not none) {
+    won = events.filter(it => it.won_pitch_id() == event.pitch_id)
+    expect won.size == 1 and counted.count(it => it.pitch_id == event.pitch_id) == 1
+    expect counting.days_between(won[0].day, event.day) >= model.wait
   }
 
   held = model.bar().count(tap => tap.holder is :us(_))
-  expect counted.size - moves.count(move => move.kind is :lost) <= held
+  expect counted.size - events.count(event => event.kind is :lost) <= held
   expect held <= model.bar().count(tap => tap.beer.is_ours() or tap.beer == :empty)
 }

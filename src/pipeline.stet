@@ -10,7 +10,7 @@ import ./counting
 import ./pitches { ShownPitch }
 import ./rows { Ending, Pitch }
 import ./state { State }
-import ./story { Move, MoveKind }
+import ./story { Event, EventKind }
 import ./taps { Whereabouts }
 
 pub data OpenPitch {
@@ -61,7 +61,8 @@ pub data ClosedPitch {
 pub ClosedPitch is fields.Fields
 
 export query closed(user: User, db: State, mine: Bool, query: Query) -> ServerPage<ClosedPitch> {
-  (wins, words, upshots) = (moves_by_pitch(db), query.search_words(), query.filter_values("upshot"))
+  (wins, words, upshots) =
+    (events_by_pitch(db), query.search_words(), query.filter_values("upshot"))
   var found = List<ClosedPitch>()
   for (id, pitch) in db.pitches.all().to_list() {
     ending = pitch.ending else continue
@@ -111,28 +112,28 @@ fn listed(
   }
 }
 
-fn moves_by_pitch(db: State) -> Map<Text, Move> {
-  var moves = Map<Text, Move>()
-  for move in take story.all_moves(db) {
-    if move.won_pitch_id() is some(id) { moves[id] = move }
+fn events_by_pitch(db: State) -> Map<Text, Event> {
+  var events = Map<Text, Event>()
+  for event in take story.all_events(db) {
+    if event.won_pitch_id() is some(id) { events[id] = event }
   }
 
-  moves
+  events
 }
 
 // What finally came off for a won pitch. One that changed nothing has what was on its own tap.
-fn against_id(ending: Ending, won_by: Move?) -> Text? {
-  move = won_by else return ending.against_id
-  if move.kind is :moved {
+fn against_id(ending: Ending, won_by: Event?) -> Text? {
+  event = won_by else return ending.against_id
+  if event.kind is :moved {
     ending.against_id
-  } else if move.had_gap {
+  } else if event.had_gap {
     none
   } else {
-    move.other_beer_id
+    event.other_beer_id
   }
 }
 
-fn upshot_of(ending: Ending, fate: MoveKind?) -> Upshot {
+fn upshot_of(ending: Ending, fate: EventKind?) -> Upshot {
   match ending.outcome {
     :declined => :declined
     :withdrawn => :withdrawn
@@ -140,7 +141,7 @@ fn upshot_of(ending: Ending, fate: MoveKind?) -> Upshot {
   }
 }
 
-pub table upshot_of_win(fate: MoveKind) -> Upshot {
+pub table upshot_of_win(fate: EventKind) -> Upshot {
   :won     => :waiting
   :counted => :counted
   :lapsed  => :lapsed

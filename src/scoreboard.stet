@@ -11,12 +11,12 @@ import ./handovers { Holding }
 import ./pipeline { Upshot }
 import ./safeguards
 import ./state { State }
-import ./story { Move, Score }
+import ./story { Event, Score }
 import ./taps
 
 pub type Period = last_30_days | last_90_days | this_year | all_time
 
-// One line of a table. Each move is tallied under the day that it was seen, so a win can be in
+// One line of a table. Each event is tallied under the day that it was seen, so a win can be in
 // `pitches_won` for one period, and in `counted` for the next.
 pub data Tally {
   key id: Text,
@@ -49,7 +49,7 @@ pub data Scoreboard {
 export query figures(_user: User, db: State, now: Now, period: Period) -> Scoreboard {
   // The headline is the points that the taps have scored in the period, and a rep's line has those
   // that go back to their pitches.
-  claim if succeeds and story.all_moves(db) returns all and db.settings.today(now) returns day {
+  claim if succeeds and story.all_events(db) returns all and db.settings.today(now) returns day {
     shows(result, db, story.scores(all).filter(score => is_in(period, score.day, day)))
   }
 
@@ -58,17 +58,17 @@ export query figures(_user: User, db: State, now: Now, period: Period) -> Scoreb
   claim succeeds and adds_up(result.by_beer, result.total)
   claim succeeds and adds_up(result.by_rival, result.total)
 
-  (today, all_moves) = (db.settings.today(now), story.all_moves(db))
-  moves = all_moves.filter(move => period.includes(move.day, today))
-  proof scores_in_period(all_moves, period, today)
-  proof scores_add_up(moves)
+  (today, all_events) = (db.settings.today(now), story.all_events(db))
+  events = all_events.filter(event => period.includes(event.day, today))
+  proof scores_in_period(all_events, period, today)
+  proof scores_add_up(events)
   Scoreboard {
-    total: total_of(moves),
-    upshots: upshots(moves),
-    by_rep: by_rep(db, moves),
-    by_beer: by_beer(db, moves),
-    by_rival: by_rival(db, moves),
-    months: last_twelve_months(all_moves, today),
+    total: total_of(events),
+    upshots: upshots(events),
+    by_rep: by_rep(db, events),
+    by_beer: by_beer(db, events),
+    by_rival: by_rival(db, events),
+    months: last_twelve_months(all_events, today),
     our_taps: db.taps.all()
       .keys()
       .count(id => story.pouring(db, taps.state_of(db, id).beer_id) is :ours),
@@ -86,22 +86,22 @@ fn Period.includes(self, day: Date, today: Date) -> Bool {
   }
 }
 
-fn total_of(moves: [Move]) -> Tally {
-  claim adds_up_to([result], moves)
+fn total_of(events: [Event]) -> Tally {
+  claim adds_up_to([result], events)
 
   var total = Tally { id: "", name: "" }
-  for move in moves { total.add(move) }
+  for event in events { total.add(event) }
   total
 }
 
-fn Tally.add(edit self, move: Move) {
+fn Tally.add(edit self, event: Event) {
   // Nothing but a win that a visit has confirmed ever raises a net figure.
   claim @net - old @net
-    == if move.kind is :counted { 1 } else if move.kind is :lost { -1 } else { 0 }
+    == if event.kind is :counted { 1 } else if event.kind is :lost { -1 } else { 0 }
 
-  if move.won_pitch_id() is not none { @pitches_won += 1 }
-  if move.fate is :won { @waiting += 1 }
-  match move.kind {
+  if event.won_pitch_id() is not none { @pitches_won += 1 }
+  if event.fate is :won { @waiting += 1 }
+  match event.kind {
     :counted => (@counted, @net) = (@counted + 1, @net + 1)
     :lost => (@lost, @net) = (@lost + 1, @net - 1)
     :swapped => @swaps += 1
@@ -109,66 +109,66 @@ fn Tally.add(edit self, move: Move) {
   }
 }
 
-fn upshots(moves: [Move]) -> List<Share> {
-  won = moves
-    .filter(move => move.won_pitch_id() is not none)
-    .map(move => pipeline.upshot_of_win(move.fate))
+fn upshots(events: [Event]) -> List<Share> {
+  won = events
+    .filter(event => event.won_pitch_id() is not none)
+    .map(event => pipeline.upshot_of_win(event.fate))
   Upshot.all
     .map(upshot => Share { upshot, pitches: won.count(it => it == upshot) })
     .filter(share => share.pitches > 0)
 }
 
 // What goes back to no pitch has a line of its own, so that the lines add up to the total.
-fn by_rep(db: State, moves: [Move]) -> List<Tally> {
-  claim adds_up_to(result, moves)
-  claim credits_each_rep(result, db, story.scores(moves))
+fn by_rep(db: State, events: [Event]) -> List<Tally> {
+  claim adds_up_to(result, events)
+  claim credits_each_rep(result, db, story.scores(events))
 
-  rep_lines(moves, moves.map(move => rep_for(db, move)))
+  rep_lines(events, events.map(event => rep_for(db, event)))
 }
 
 // Their id and name.
-fn rep_for(db: State, move: Move) -> (Text, Text) {
-  id = story.rep_id(db, move) else ""
+fn rep_for(db: State, event: Event) -> (Text, Text) {
+  id = story.rep_id(db, event) else ""
   name: Text = if id.is_empty() { no_pitch } else { account.name_of(db, id) }
   (id, name)
 }
 
 // This isn't given the book, which is how a handover is proved to make no difference to it.
-fn rep_lines(moves: [Move], reps: [(Text, Text)]) -> List<Tally> {
-  proved require reps.size == moves.size
-  claim adds_up_to(result, moves)
+fn rep_lines(events: [Event], reps: [(Text, Text)]) -> List<Tally> {
+  proved require reps.size == events.size
+  claim adds_up_to(result, events)
   claim every db: State {
-    if are_reps_of(db, reps, moves) { credits_each_rep(result, db, story.scores(moves)) }
+    if are_reps_of(db, reps, events) { credits_each_rep(result, db, story.scores(events)) }
   }
 
   var lines = Map<Text, Tally>()
-  for at, move in moves {
-    invariant adds_up_to(lines.values(), moves[..at])
+  for at, event in events {
+    invariant adds_up_to(lines.values(), events[..at])
     invariant every id, line in lines { line.id == id }
     invariant every db: State {
-      if are_reps_of(db, reps, moves) {
+      if are_reps_of(db, reps, events) {
         every id: Text {
-          (lines.get(id)?.net else 0) == points_for(db, story.scores(moves[..at]), id)
+          (lines.get(id)?.net else 0) == points_for(db, story.scores(events[..at]), id)
         }
       }
     }
 
     (id, name) = reps[at]
-    lines.get_or_insert(id, Tally { id, name }).add(move)
+    lines.get_or_insert(id, Tally { id, name }).add(event)
   }
 
   best_first(lines)
 }
 
-fn by_beer(db: State, moves: [Move]) -> List<Tally> {
-  claim adds_up_to(result, moves)
+fn by_beer(db: State, events: [Event]) -> List<Tally> {
+  claim adds_up_to(result, events)
 
   var lines = Map<Text, Tally>()
-  for at, move in moves {
-    invariant adds_up_to(lines.values(), moves[..at])
+  for at, event in events {
+    invariant adds_up_to(lines.values(), events[..at])
 
-    lines.get_or_insert(move.our_beer_id, beer_line(db, move.our_beer_id)).add(move)
-    if move.kind is :swapped and move.other_beer_id is some(id) {
+    lines.get_or_insert(event.our_beer_id, beer_line(db, event.our_beer_id)).add(event)
+    if event.kind is :swapped and event.other_beer_id is some(id) {
       lines.get_or_insert(id, beer_line(db, id)).pushed_out += 1
     }
   }
@@ -178,17 +178,17 @@ fn by_beer(db: State, moves: [Move]) -> List<Tally> {
 
 fn beer_line(db: State, id: Str) -> Tally { Tally { id, name: beers.shown(db, id).name } }
 
-fn by_rival(db: State, moves: [Move]) -> List<Tally> {
-  proved require every move in moves { story.names_a_rival(db, move) }
-  claim adds_up_to(result, moves)
+fn by_rival(db: State, events: [Event]) -> List<Tally> {
+  proved require every event in events { story.names_a_rival(db, event) }
+  claim adds_up_to(result, events)
 
   var lines = Map<Text, Tally>()
-  for at, move in moves {
-    invariant adds_up_to(lines.values(), moves[..at])
+  for at, event in events {
+    invariant adds_up_to(lines.values(), events[..at])
 
-    beer_id = move.other_beer_id else continue
+    beer_id = event.other_beer_id else continue
     name = beers.shown(db, beer_id).rival else continue
-    lines.get_or_insert(name_key(name), Tally { id: name_key(name), name }).add(move)
+    lines.get_or_insert(name_key(name), Tally { id: name_key(name), name }).add(event)
   }
 
   best_first(lines)
@@ -207,13 +207,13 @@ fn best_first(lines: Map<Text, Tally>) -> List<Tally> {
     .sorted_by(line => (-line.net, -line.counted, line.name[..]))
 }
 
-fn last_twelve_months(moves: [Move], today: Date) -> List<Month> {
+fn last_twelve_months(events: [Event], today: Date) -> List<Month> {
   this_month = today.year_month()
   first = this_month.plus_months(-11) else this_month
   first.through(this_month).map(month => Month {
     first_day: month.first_day(),
-    counted: moves.count(move => move.kind is :counted and move.day.year_month() == month),
-    lost: moves.count(move => move.kind is :lost and move.day.year_month() == month),
+    counted: events.count(event => event.kind is :counted and event.day.year_month() == month),
+    lost: events.count(event => event.kind is :lost and event.day.year_month() == month),
   })
 }
 
@@ -235,15 +235,15 @@ pub fn handover_changes_no_figure(
   handovers.hand_over(staff, edit db, edit tx, seen, to_id) catch _ { return proof_only(true) }
   after = figures(user, db, now, period) catch _ { return proof_only(false) }
 
-  // The pitch was open, so no move goes back to it.
-  (today, all_moves) = (db.settings.today(now), story.all_moves(was))
-  prove every move in all_moves { story.rep_id(db, move) == story.rep_id(was, move) }
-  moves = all_moves.filter(move => period.includes(move.day, today))
-  prove every move in moves { rep_for(db, move) == rep_for(was, move) }
-  prove moves.map(move => rep_for(db, move)) == moves.map(move => rep_for(was, move))
-  prove identical(by_rep(db, moves), by_rep(was, moves))
-  prove identical(before.by_rep, by_rep(was, moves))
-  prove identical(after.by_rep, by_rep(db, moves))
+  // The pitch was open, so no event goes back to it.
+  (today, all_events) = (db.settings.today(now), story.all_events(was))
+  prove every event in all_events { story.rep_id(db, event) == story.rep_id(was, event) }
+  events = all_events.filter(event => period.includes(event.day, today))
+  prove every event in events { rep_for(db, event) == rep_for(was, event) }
+  prove events.map(event => rep_for(db, event)) == events.map(event => rep_for(was, event))
+  prove identical(by_rep(db, events), by_rep(was, events))
+  prove identical(before.by_rep, by_rep(was, events))
+  prove identical(after.by_rep, by_rep(db, events))
   proof_only(identical(before, after))
 }
 
@@ -271,10 +271,10 @@ spec fn adds_up(lines: [Tally], total: Tally) -> Bool {
     and lines.sum(line => line.lost) == total.lost
 }
 
-spec fn adds_up_to(lines: [Tally], moves: [Move]) -> Bool {
-  lines.sum(line => line.net) == story.net(moves)
-    and lines.sum(line => line.counted) == moves.count(move => move.kind is :counted)
-    and lines.sum(line => line.lost) == moves.count(move => move.kind is :lost)
+spec fn adds_up_to(lines: [Tally], events: [Event]) -> Bool {
+  lines.sum(line => line.net) == story.net(events)
+    and lines.sum(line => line.counted) == events.count(event => event.kind is :counted)
+    and lines.sum(line => line.lost) == events.count(event => event.kind is :lost)
 }
 
 spec fn credits_each_rep(lines: [Tally], db: State, scores: [Score]) -> Bool {
@@ -294,19 +294,19 @@ spec fn rep_of(db: State, pitch_id: Text?) -> Text {
   db.pitches.row(id)?.rep_id else ""
 }
 
-spec fn are_reps_of(db: State, reps: [(Text, Text)], moves: [Move]) -> Bool {
-  every at, move in moves { reps[at].0 == rep_of(db, move.pitch_id) }
+spec fn are_reps_of(db: State, reps: [(Text, Text)], events: [Event]) -> Bool {
+  every at, event in events { reps[at].0 == rep_of(db, event.pitch_id) }
 }
 
-proof fn scores_in_period(moves: [Move], period: Period, today: Date) {
-  claim story.scores(moves.filter(move => period.includes(move.day, today)))
-    == story.scores(moves).filter(score => is_in(period, score.day, today))
+proof fn scores_in_period(events: [Event], period: Period, today: Date) {
+  claim story.scores(events.filter(event => period.includes(event.day, today)))
+    == story.scores(events).filter(score => is_in(period, score.day, today))
 }
 
-proof fn scores_add_up(moves: [Move]) {
-  claim story.scores(moves).sum(score => score.points) == story.net(moves)
-  claim story.scores(moves).count(score => score.points == 1)
-    == moves.count(move => move.kind is :counted)
-  claim story.scores(moves).count(score => score.points == -1)
-    == moves.count(move => move.kind is :lost)
+proof fn scores_add_up(events: [Event]) {
+  claim story.scores(events).sum(score => score.points) == story.net(events)
+  claim story.scores(events).count(score => score.points == 1)
+    == events.count(event => event.kind is :counted)
+  claim story.scores(events).count(score => score.points == -1)
+    == events.count(event => event.kind is :lost)
 }

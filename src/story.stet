@@ -1,4 +1,4 @@
-// Turns a pub's sightings into the moves that a rep would talk of. No figure is saved. Each is
+// Turns a pub's sightings into the events that a rep would talk of. No figure is saved. Each is
 // worked out from these, so taking back a visit or correcting a beer can't leave one wrong.
 import time { Date }
 import ./counting { Look, Pouring, Verdict }
@@ -8,18 +8,18 @@ import ./state { State }
 import ./taps
 import ./tracks { Row, Track }
 
-pub type MoveKind =
+pub type EventKind =
   | won      // Our beer went on a rival's tap.
   | counted  // A visit confirmed a win.
   | lapsed   // A win came off before it had counted.
   | lost     // A rival took a tap of ours.
   | swapped  // One of our beers replaced another.
   | filled   // Our beer went on an empty tap that wasn't a rival's.
-  | moved    // What looked like a win was only our beer moving from another tap.
+  | moved    // What looked like a win was only our beer's move from another tap.
 
-pub data Move {
-  kind: MoveKind,
-  fate: MoveKind,  // A win has the kind of the last move that settled it. Any other has its own.
+pub data Event {
+  kind: EventKind,
+  fate: EventKind,  // A win has the kind of the last event that settled it. Any other has its own.
   tap_id: Text,
   record_id: Text,  // With `tap_id`, this is the sighting that showed it.
   day: Date,
@@ -30,8 +30,8 @@ pub data Move {
   had_gap: Bool = false,  // Nothing came off for this win, whose rival's beer had already gone.
 }
 
-// The pitch that was won by this very move, if there was one.
-pub fn Move.won_pitch_id(self) -> Text? {
+// The pitch that was won by this very event, if there was one.
+pub fn Event.won_pitch_id(self) -> Text? {
   if @kind is :won | :swapped | :filled | :moved { @pitch_id } else { none }
 }
 
@@ -159,43 +159,45 @@ pub fn pouring(db: State, beer_id: Text?) -> Pouring {
 }
 
 // Oldest first.
-pub fn moves_of(track: Track) -> List<Move> {
-  // The moves that score are just the verdicts that do, each on its day and to its pitch.
+pub fn events_of(track: Track) -> List<Event> {
+  // The events that score are just the verdicts that do, each on its day and to its pitch.
   claim scores(result) == scores_of(track)
   claim every db: State {
-    if track.rows.all(row => is_saved_in(db, row)) { result.all(move => names_a_rival(db, move)) }
+    if track.rows.all(row => is_saved_in(db, row)) { result.all(event => names_a_rival(db, event)) }
   }
 
-  claim every move in result { has_pitch_from(track, move) }
+  claim every event in result { has_pitch_from(track, event) }
 
   // So a track is worth one at most, and nothing unless a rival has had it.
   claim -1 <= net(result) <= Int(track.looks.any(look => look.pouring == :rivals))
   claim net(result) <= Int(is_held(track))
 
-  // A sighting that won a pitch makes just one move, which is how its pitch gets an upshot.
+  // A sighting that won a pitch makes just one event, which is how its pitch gets an upshot.
   claim won_pitch_ids(result) == pitches_won_on(track)
 
   verdicts = counting.judge(track.looks)
-  var moves = List<Move>()
+  var events = List<Event>()
   for at in 0..verdicts.size {
-    invariant scores(moves) == range_list(0, at).flat_map(done => score_at(track, verdicts, done))
-    invariant won_pitch_ids(moves) == range_list(0, at).flat_map(done => pitch_won_at(track, done))
+    invariant scores(events) == range_list(0, at).flat_map(done => score_at(track, verdicts, done))
+    invariant won_pitch_ids(events) == range_list(0, at).flat_map(done => pitch_won_at(track, done))
     invariant every db: State {
-      if track.rows.all(row => is_saved_in(db, row)) { moves.all(move => names_a_rival(db, move)) }
+      if track.rows.all(row => is_saved_in(db, row)) {
+        events.all(event => names_a_rival(db, event))
+      }
     }
 
-    invariant every move in moves { has_pitch_from(track, move) }
-    invariant net(moves) == counting.net(verdicts[..at])
+    invariant every event in events { has_pitch_from(track, event) }
+    invariant net(events) == counting.net(verdicts[..at])
 
-    moves.append(moves_at(track, verdicts, at))
+    events.append(events_at(track, verdicts, at))
   }
 
-  add_fates(edit moves)
-  moves
+  add_fates(edit events)
+  events
 }
 
-// A visit can confirm a win and find a swap, so one sighting makes up to two moves.
-fn moves_at(track: Track, verdicts: [Verdict], at: Size) -> List<Move> {
+// A visit can confirm a win and find a swap, so one sighting makes up to two events.
+fn events_at(track: Track, verdicts: [Verdict], at: Size) -> List<Event> {
   proved require at < verdicts.size and verdicts.size == track.looks.size
   proved require every each_at in 0..verdicts.size {
     counting.is_borne_out(track.looks, verdicts, each_at)
@@ -204,84 +206,84 @@ fn moves_at(track: Track, verdicts: [Verdict], at: Size) -> List<Move> {
   claim scores(result) == score_at(track, verdicts, at)
   claim net(result) == verdicts[at].points()
   claim won_pitch_ids(result) == pitch_won_at(track, at)
-  claim every move in result { has_pitch_from(track, move) }
+  claim every event in result { has_pitch_from(track, event) }
   claim every db: State {
-    if track.rows.all(row => is_saved_in(db, row)) { result.all(move => names_a_rival(db, move)) }
+    if track.rows.all(row => is_saved_in(db, row)) { result.all(event => names_a_rival(db, event)) }
   }
 
-  var moves = List<Move>()
-  if judged_move(track, verdicts, at) is some(move) { moves.push(move) }
-  if at > 0 and verdicts[at] is not :won(_) and gainless_move(track, at) is some(move) {
-    moves.push(move)
+  var events = List<Event>()
+  if judged_event(track, verdicts, at) is some(event) { events.push(event) }
+  if at > 0 and verdicts[at] is not :won(_) and gainless_event(track, at) is some(event) {
+    events.push(event)
   }
 
-  moves
+  events
 }
 
-fn add_fates(edit moves: List<Move>) {
-  claim scores(moves) == scores(old moves) and net(moves) == net(old moves)
-  claim won_pitch_ids(moves) == won_pitch_ids(old moves)
-  claim differ_only_in_fate(moves, old moves)
+fn add_fates(edit events: List<Event>) {
+  claim scores(events) == scores(old events) and net(events) == net(old events)
+  claim won_pitch_ids(events) == won_pitch_ids(old events)
+  claim differ_only_in_fate(events, old events)
 
   var last_win: Size? = none
-  for at in 0..moves.size {
-    invariant differ_only_in_fate(moves, old moves)
+  for at in 0..events.size {
+    invariant differ_only_in_fate(events, old events)
 
-    match moves[at].kind {
+    match events[at].kind {
       :won => last_win = at
-      :counted | :lapsed | :lost => if last_win is some(win) { moves[win].fate = moves[at].kind }
+      :counted | :lapsed | :lost => if last_win is some(win) { events[win].fate = events[at].kind }
       :swapped | :filled | :moved => {}
     }
   }
 
-  proof fates_score_nothing(moves, old moves)
+  proof fates_score_nothing(events, old events)
 }
 
-fn judged_move(track: Track, verdicts: [Verdict], at: Size) -> Move? {
+fn judged_event(track: Track, verdicts: [Verdict], at: Size) -> Event? {
   rows = track.rows
   match verdicts[at] {
     :no_change => none
     :won(from) => if track.exposed.get(at) is some(shown_at) {
       gainless(rows[at], track.before(shown_at))
     } else {
-      win = Move(:won, rows[at], rows[at], rows[from], rows[at].sighting.pitch_id)
-      Move { ..win, had_gap: from < at - 1 }
+      win = Event(:won, rows[at], rows[at], rows[from], rows[at].sighting.pitch_id)
+      Event { ..win, had_gap: from < at - 1 }
     }
     :counted(win) => {
       :won(from) = verdicts[win] else panic("only a win is counted")
-      Move(:counted, rows[at], rows[win], rows[from], rows[win].sighting.pitch_id)
+      Event(:counted, rows[at], rows[win], rows[from], rows[win].sighting.pitch_id)
     }
     :lapsed(win) if track.exposed.has(win) => none
-    :lapsed(win) => Move(:lapsed, rows[at], rows[at - 1], rows[at], rows[win].sighting.pitch_id)
+    :lapsed(win) => Event(:lapsed, rows[at], rows[at - 1], rows[at], rows[win].sighting.pitch_id)
     :lost(win) => {
       last_ours =
         track.looks[..at].find_last_where(look => look.pouring is :ours) else panic("it was ours")
       pitch_id = if win is some(won_at) { rows[won_at].sighting.pitch_id } else { none }
-      Move(:lost, rows[at], rows[last_ours], rows[at], pitch_id)
+      Event(:lost, rows[at], rows[last_ours], rows[at], pitch_id)
     }
   }
 }
 
 // For one of our beers going on a tap that no rival has lost by it.
-fn gainless_move(track: Track, at: Size) -> Move? {
+fn gainless_event(track: Track, at: Size) -> Event? {
   (row, before) = (track.rows[at], track.before(at))
   if row.look.pouring is not :ours { return none }
   if row.has_beer_of(before) and row.sighting.pitch_id is none { return none }
   gainless(row, before)
 }
 
-fn gainless(row: Row, before: Row) -> Move {
-  Move(gainless_kind(row, before), row, row, before, row.sighting.pitch_id)
+fn gainless(row: Row, before: Row) -> Event {
+  Event(gainless_kind(row, before), row, row, before, row.sighting.pitch_id)
 }
 
-pub fn gainless_kind(row: Row, before: Row) -> MoveKind {
+pub fn gainless_kind(row: Row, before: Row) -> EventKind {
   if row.has_beer_of(before) { return :moved }
   if before.look.pouring is :ours { :swapped } else { :filled }
 }
 
-// `shown_by` is the row that showed the move, and the other two have its beers.
-fn Move.new(kind: MoveKind, shown_by: Row, ours: Row, other: Row, pitch_id: Text?) -> Move {
-  Move {
+// `shown_by` is the row that showed the event, and the other two have its beers.
+fn Event.new(kind: EventKind, shown_by: Row, ours: Row, other: Row, pitch_id: Text?) -> Event {
+  Event {
     kind,
     fate: kind,
     tap_id: shown_by.tap_id,
@@ -294,9 +296,11 @@ fn Move.new(kind: MoveKind, shown_by: Row, ours: Row, other: Row, pitch_id: Text
   }
 }
 
-// The newest move that bears on whose the track is. If it's :won, that win is still waiting.
-pub fn standing(moves: [Move]) -> Move? {
-  moves.last_where(move => move.kind is not (:swapped | :filled | :moved)).map(move => copy move)
+// The newest event that's about a win or a loss. If it's :won, that win is still waiting.
+pub fn latest_win_or_loss(events: [Event]) -> Event? {
+  events
+    .last_where(event => event.kind is not (:swapped | :filled | :moved))
+    .map(event => copy event)
 }
 
 // This asks how a win would be judged, so that the warning on a pitch can't disagree with its
@@ -332,51 +336,51 @@ pub fn stakes_for(db: State, tap_ids: [Text]) -> Map<Text, Stakes> {
 }
 
 // The first day on which a visit would count this win.
-pub fn due_date(db: State, win: Move) -> Date {
+pub fn due_date(db: State, win: Event) -> Date {
   win.recorded_on.plus_days(db.settings.waiting_days) else panic("that's within a year of today")
 }
 
-// Each track's moves are together, oldest first.
-pub fn moves_at_pub(db: State, pub_id: Str) -> List<Move> {
-  // This repeats the code, to tie the scoreboard's claims to those on `moves_of`.
-  claim result == tracks_at(db, pub_id).flat_map(track => moves_of(track))
-  claim every move in result { names_a_rival(db, move) }
-  claim every move in result { has_no_open_pitch(db, move) }
+// Each track's events are together, oldest first.
+pub fn events_at_pub(db: State, pub_id: Str) -> List<Event> {
+  // This repeats the code, to tie the scoreboard's claims to those on `events_of`.
+  claim result == tracks_at(db, pub_id).flat_map(track => events_of(track))
+  claim every event in result { names_a_rival(db, event) }
+  claim every event in result { has_no_open_pitch(db, event) }
 
   // The book never shows more taps gained at a pub than we hold there.
   claim net(result) <= tracks_at(db, pub_id).count(track => is_held(track))
 
-  tracks_at(db, pub_id).flat_map(track => moves_of(track))
+  tracks_at(db, pub_id).flat_map(track => events_of(track))
 }
 
-pub fn all_moves(db: State) -> List<Move> {
-  claim result == db.pubs.all().keys().flat_map(id => moves_at_pub(db, id))
-  claim every move in result { names_a_rival(db, move) }
-  claim every move in result { has_no_open_pitch(db, move) }
+pub fn all_events(db: State) -> List<Event> {
+  claim result == db.pubs.all().keys().flat_map(id => events_at_pub(db, id))
+  claim every event in result { names_a_rival(db, event) }
+  claim every event in result { has_no_open_pitch(db, event) }
 
-  db.pubs.all().keys().flat_map(id => moves_at_pub(db, id))
+  db.pubs.all().keys().flat_map(id => events_at_pub(db, id))
 }
 
-// The rep whose pitch a move goes back to, if it does.
-pub fn rep_id(db: State, move: Move) -> Text? { db.pitches.get(try move.pitch_id)?.rep_id }
+// The rep whose pitch an event goes back to, if it does.
+pub fn rep_id(db: State, event: Event) -> Text? { db.pitches.get(try event.pitch_id)?.rep_id }
 
 // ## What the claims mean
 
 // A point that has been gained or lost, and the pitch that it goes back to.
 pub data Score { points: Int, day: Date, pitch_id: Text? }
 
-pub spec fn scores(moves: [Move]) -> [Score] { moves.flat_map(move => score(move)) }
+pub spec fn scores(events: [Event]) -> [Score] { events.flat_map(event => score(event)) }
 
-spec fn score(move: Move) -> [Score] {
-  match move.kind {
-    :counted => [Score { points: 1, day: move.day, pitch_id: move.pitch_id }]
-    :lost => [Score { points: -1, day: move.day, pitch_id: move.pitch_id }]
+spec fn score(event: Event) -> [Score] {
+  match event.kind {
+    :counted => [Score { points: 1, day: event.day, pitch_id: event.pitch_id }]
+    :lost => [Score { points: -1, day: event.day, pitch_id: event.pitch_id }]
     else => []
   }
 }
 
-pub spec fn net(moves: [Move]) -> Int {
-  moves.sum(move => Int(move.kind is :counted) - Int(move.kind is :lost))
+pub spec fn net(events: [Event]) -> Int {
+  events.sum(event => Int(event.kind is :counted) - Int(event.kind is :lost))
 }
 
 // It's pouring our beer, or is empty and had ours last.
@@ -398,8 +402,8 @@ spec fn score_at(track: Track, verdicts: [Verdict], at: Int) -> [Score] {
   }
 }
 
-spec fn won_pitch_ids(moves: [Move]) -> [Text] {
-  moves.flat_map(move => if move.won_pitch_id() is some(id) { [id] } else { [] })
+spec fn won_pitch_ids(events: [Event]) -> [Text] {
+  events.flat_map(event => if event.won_pitch_id() is some(id) { [id] } else { [] })
 }
 
 spec fn pitches_won_on(track: Track) -> [Text] {
@@ -413,20 +417,20 @@ spec fn pitch_won_at(track: Track, at: Int) -> [Text] {
   if at > 0 and row.look.pouring == :ours and row.sighting.pitch_id is some(id) { [id] } else { [] }
 }
 
-// A move that scores is between one of our beers and one that isn't.
-pub spec fn names_a_rival(db: State, move: Move) -> Bool {
-  if move.kind is :counted | :lost {
-    poured(db, move.our_beer_id) == :ours and poured(db, move.other_beer_id) == :rivals
+// An event that scores is between one of our beers and one that isn't.
+pub spec fn names_a_rival(db: State, event: Event) -> Bool {
+  if event.kind is :counted | :lost {
+    poured(db, event.our_beer_id) == :ours and poured(db, event.other_beer_id) == :rivals
   }
 }
 
-spec fn has_pitch_from(track: Track, move: Move) -> Bool {
-  move.pitch_id is none or any row in track.rows { row.sighting.pitch_id == move.pitch_id }
+spec fn has_pitch_from(track: Track, event: Event) -> Bool {
+  event.pitch_id is none or any row in track.rows { row.sighting.pitch_id == event.pitch_id }
 }
 
 // So it makes no difference to a figure who has an open pitch.
-spec fn has_no_open_pitch(db: State, move: Move) -> Bool {
-  if safeguards.all_wins_are_seen(db) and move.pitch_id is some(id) {
+spec fn has_no_open_pitch(db: State, event: Event) -> Bool {
+  if safeguards.all_wins_are_seen(db) and event.pitch_id is some(id) {
     db.pitches.row(id)?.ending is not none
   }
 }
@@ -466,12 +470,12 @@ spec fn poured(db: State, beer_id: Text?) -> Pouring {
   if db.beers.row(id) is some(beer) and beer.brewer is :us { :ours } else { :rivals }
 }
 
-spec fn differ_only_in_fate(these: [Move], those: [Move]) -> Bool {
+spec fn differ_only_in_fate(these: [Event], those: [Event]) -> Bool {
   these.size == those.size
-    and every at in 0..these.size { these[at] == Move { ..those[at], fate: these[at].fate } }
+    and every at in 0..these.size { these[at] == Event { ..those[at], fate: these[at].fate } }
 }
 
-proof fn fates_score_nothing(these: [Move], those: [Move]) {
+proof fn fates_score_nothing(these: [Event], those: [Event]) {
   require differ_only_in_fate(these, those)
   claim scores(these) == scores(those) and net(these) == net(those)
   claim won_pitch_ids(these) == won_pitch_ids(those)

@@ -26,17 +26,17 @@ fn book_with(steps: [Step]) -> State {
   db
 }
 
-test "each move names the right beers, and each swap is found" (first: Step, rest: List<Step>) {
+test "each event names the right beers, and each swap is found" (first: Step, rest: List<Step>) {
   steps = [first] + rest
   db = book_with(steps)
-  moves = moves_at_pub(db, "pub")
-  for move in moves {
-    other = pouring(db, move.other_beer_id)
-    expect db.is_ours(move.our_beer_id)
-    expect match move.kind {
+  events = events_at_pub(db, "pub")
+  for event in events {
+    other = pouring(db, event.other_beer_id)
+    expect db.is_ours(event.our_beer_id)
+    expect match event.kind {
       :won | :counted | :lost => other is :rivals
       :lapsed => other is not :ours
-      :swapped => other is :ours and move.other_beer_id != move.our_beer_id
+      :swapped => other is :ours and event.other_beer_id != event.our_beer_id
       :filled => other is :nothing
       :moved => false
     }
@@ -48,18 +48,18 @@ test "each move names the right beers, and each swap is found" (first: Step, res
     if is_ours(before) and is_ours(after) and before != after { swaps += 1 }
   }
 
-  expect moves.count(move => move.kind is :swapped) == swaps
+  expect events.count(event => event.kind is :swapped) == swaps
 }
 
 test "every win is waiting, counted or lapsed, and just one of those" (
   first: Step,
   rest: List<Step>,
 ) {
-  moves = moves_at_pub(book_with([first] + rest), "pub")
-  wins = moves.filter(move => move.kind is :won)
+  events = events_at_pub(book_with([first] + rest), "pub")
+  wins = events.filter(event => event.kind is :won)
   expect wins.count(win => win.fate is :counted | :lost)
-    == moves.count(move => move.kind is :counted)
-  expect wins.count(win => win.fate is :lapsed) == moves.count(move => move.kind is :lapsed)
+    == events.count(event => event.kind is :counted)
+  expect wins.count(win => win.fate is :lapsed) == events.count(event => event.kind is :lapsed)
   expect wins.count(win => win.fate is :won)
-    == if standing(moves)?.kind == some(:won) { 1 } else { 0 }
+    == if latest_win_or_loss(events)?.kind == some(:won) { 1 } else { 0 }
 }

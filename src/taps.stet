@@ -62,10 +62,10 @@ pub fn state_of(db: State, id: Str) -> TapState {
 }
 
 fn progress_of(db: State, track: Track) -> WinProgress {
-  move = story.standing(story.moves_of(track)) else return :no_win
-  match move.kind {
-    :won => :waiting(story.due_date(db, move))
-    :counted => :counted(move.day)
+  event = story.latest_win_or_loss(story.events_of(track)) else return :no_win
+  match event.kind {
+    :won => :waiting(story.due_date(db, event))
+    :counted => :counted(event.day)
     else => :no_win
   }
 }

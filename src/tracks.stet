@@ -1,6 +1,6 @@
 // Follows the beers along one pub's bar. A track starts as one tap's history, and goes with its
 // beer whenever that moves. So `counting.judge` can read it as if nothing had.
-import ../share/shifts { Checked }
+import ../share/moves { Checked }
 import ./counting { Look, Standing }
 import ./rows { Sighting }
 
@@ -198,17 +198,17 @@ fn carry(edit tracks: List<Track>, record: [Row]) {
     wins_pitch: row.sighting.pitch_id is not none,
   })
 
-  prove if finds_same_beers(tracks, record) { shifts.are_same_beers(taps) }
-  var bound_for = shifts.destinations(taps)
+  prove if finds_same_beers(tracks, record) { moves.are_same_beers(taps) }
+  var bound_for = moves.destinations(taps)
   for at in 0..record.size {
     invariant is_rearranged(old tracks, tracks, record) and bound_for.size == record.size
     invariant every done in 0..at { bound_for[done] is none }
-    invariant if shifts.are_same_beers(taps) { is_under_way(tracks, record, bound_for) }
+    invariant if moves.are_same_beers(taps) { is_under_way(tracks, record, bound_for) }
 
     while bound_for[at] is some(to) {
       invariant is_rearranged(old tracks, tracks, record) and bound_for.size == record.size
       invariant every done in 0..at { bound_for[done] is none }
-      invariant if shifts.are_same_beers(taps) { is_under_way(tracks, record, bound_for) }
+      invariant if moves.are_same_beers(taps) { is_under_way(tracks, record, bound_for) }
 
       exchange(edit tracks, record[at].tap, record[to].tap)
       bound_for.swap(at, to)

@@ -61,7 +61,7 @@ test "the form pairs taps as the book will, by when they were added and whose pi
     tab.click("Save visit")
     if day == "2027-03-01" { tab.click("Save as dated") }
     news = newest_entry(b.bo, b.fleece).news
-    expect news.filter(it => it.shift == :moved_from(1)).map(it => it.tap) == [to]
+    expect news.filter(it => it.move == :moved_from(1)).map(it => it.tap) == [to]
   })
 }
 

@@ -3,7 +3,7 @@
 import calls { Seen }
 import time { Date }
 import server/backend { Now, Tx, User }
-import ../share/shifts
+import ../share/moves
 import ./access
 import ./account
 import ./beers { TypedBeer }
@@ -11,7 +11,7 @@ import ./counting
 import ./pitches
 import ./rows { Ending, Note, Pitch, ShortText, Sighting, Visit }
 import ./state { State }
-import ./story { Move }
+import ./story { Event }
 import ./taps { TapState }
 import ./safeguards
 
@@ -78,8 +78,8 @@ export mutation log(
 
   missed = record_all(edit db, edit tx, visit_id, blank, tap_ids, findings)
 
-  moves = story.moves_at_pub(db, pub_id).filter(move => move.record_id == visit_id)
-  check_was_asked(moves, findings)
+  events = story.events_at_pub(db, pub_id).filter(event => event.record_id == visit_id)
+  check_was_asked(events, findings)
 
   // This comes last, so that nobody is asked about a visit that would be refused anyway.
   if not missed.all(id => given_up.has(id)) {
@@ -88,8 +88,8 @@ export mutation log(
   }
 
   VisitResult {
-    counted: moves.count(it => it.kind is :counted),
-    lost: moves.count(it => it.kind is :lost),
+    counted: events.count(it => it.kind is :counted),
+    lost: events.count(it => it.kind is :lost),
   }
 }
 
@@ -105,7 +105,7 @@ export query missed_pitches(
   findings.filter(it => it.found is :changed).filter_map(finding => {
     (beer_id, beer) = try beers.named(db, finding.beer)
     (id, pitch) = try pitch_found(db, finding.tap_id, beer_id)
-    if not shifts.came_first(day, pitch.opened, today) { return none }
+    if not moves.came_first(day, pitch.opened, today) { return none }
     MissedPitch {
       id,
       rep: account.name_of(db, pitch.rep_id),
@@ -118,10 +118,10 @@ export query missed_pitches(
 
 // A win can begin to wait with no change of beer, as when the visit that confirmed it is taken
 // back. A form that was drawn before that didn't ask about it.
-fn check_was_asked(moves: [Move], findings: [Finding]) {
+fn check_was_asked(events: [Event], findings: [Finding]) {
   unasked =
     Set.of(findings.filter(it => it.is_prefilled and it.found is :same).map(it => it.tap_id))
-  if moves.any(move => move.kind is :counted and unasked.has(move.tap_id)) {
+  if events.any(event => event.kind is :counted and unasked.has(event.tap_id)) {
     fail calls.invalid(
       "A win here is now waiting for a check. Answer for that tap, and save again."
     )
@@ -186,7 +186,7 @@ fn record(
   beer_id = beer_found(edit db, edit tx, finding, latest.beer_id)
   var pitch_id: Text? = none
   if pitch_found(db, tap_id, beer_id) is some((id, pitch)) {
-    if shifts.came_first(day, pitch.opened, blank.recorded_on) {
+    if moves.came_first(day, pitch.opened, blank.recorded_on) {
       missed.push(id)
     } else {
       pitch_id = id

@@ -4,8 +4,8 @@ import icons { Icon }
 import time { Date }
 import widgets/dialog
 import ../../src/corrections
-import ../../src/diary { Entry, Exposure, Happening, Shift, TapNews }
-import ./words { MoveBadge, short_date }
+import ../../src/diary { Entry, Exposure, EntryKind, Move, TapNews }
+import ./words { EventBadge, short_date }
 
 const entries_at_a_time = 15
 
@@ -33,7 +33,7 @@ pub view PubDiary(pub_id: Text, today: Date) {
 view DiaryEntry(entry: Entry, today: Date) {
   <li class.struck={entry.taken_back is not none} tabindex="-1">
     <time>{short_date(entry.day, today)}</time>
-    <span class="mark"><HappeningIcon what={entry.what}/></span>
+    <span class="mark"><EntryIcon what={entry.what}/></span>
     <div>
       <p class="headline">{headline(entry)}</p>
       for at, news in entry.news key at { <NewsLine news={news} today={today}/> }
@@ -92,7 +92,7 @@ fn headline(entry: Entry) -> Text {
   }
 }
 
-view HappeningIcon(what: Happening) {
+view EntryIcon(what: EntryKind) {
   match what {
     :tap_added(_, _) => <Icon name={icons.plus}/>
     :pitched(_, _) => <Icon name={icons.megaphone}/>
@@ -114,14 +114,14 @@ view NewsLine(news: TapNews, today: Date) {
         "Tap {news.tap}: {before} → {after} "
       }
     </span>
-    for kind in news.moves { <MoveBadge kind={kind}/> }
+    for kind in news.events { <EventBadge kind={kind}/> }
   </p>
-  if news.shift is some(shift) { <p class="why">{shift_text(shift, after)}</p> }
+  if news.move is some(move) { <p class="why">{move_text(move, after)}</p> }
   if news.exposure is some(exposure) { <p class="why">{exposure_text(exposure, today)}</p> }
 }
 
-fn shift_text(shift: Shift, beer: Str) -> Text {
-  match shift {
+fn move_text(move: Move, beer: Str) -> Text {
+  match move {
     :moved_from(tap) => "{beer} moved from tap {tap}."
     :ended_at(tap, some(came_off)) => "What finally came off was {came_off}, from tap {tap}."
     :ended_at(tap, none) => "Nothing came off, since tap {tap} was empty."

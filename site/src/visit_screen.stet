@@ -10,7 +10,7 @@ import time { Date }
 import widgets/dialog
 import widgets/toasts
 import ../../share/names { lookup_key }
-import ../../share/shifts { Checked }
+import ../../share/moves { Checked }
 import ../../src/beers { ShownBeer, TypedBeer }
 import ../../src/policy
 import ../../src/pubs
@@ -266,11 +266,11 @@ fn moves_found(
 ) -> List<Text> {
   // Ids sort by when the taps were added.
   taps = at_pub.sorted_by(tap => tap.id[..])
-  destinations = shifts.destinations(taps.map(tap => {
+  destinations = moves.destinations(taps.map(tap => {
     beer = beer_answered(tap, answers, beers)
     wins_pitch = tap.pitch is some(pitch)
       and beer?.name == pitch.beer
-      and not shifts.came_first(day, pitch.opened, today)
+      and not moves.came_first(day, pitch.opened, today)
     Checked { before: tap.state.beer_id, after: beer?.id, wins_pitch }
   }))
 

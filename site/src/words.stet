@@ -2,7 +2,7 @@
 import locale
 import time { Date }
 import ../../src/pipeline { Upshot }
-import ../../src/story { MoveKind }
+import ../../src/story { EventKind }
 
 // Leaves out the year if it's this one.
 pub fn short_date(day: Date, today: Date) -> Text {
@@ -13,7 +13,7 @@ pub fn signed(number: Int) -> Text {
   if number > 0 { "+{number}" } else if number < 0 { "−{-number}" } else { "0" }
 }
 
-pub view MoveBadge(kind: MoveKind) {
+pub view EventBadge(kind: EventKind) {
   match kind {
     :won => <span class="badge hue-1">"Won from a rival"</span>
     :counted => <span class="badge success">"Counted +1"</span>

@@ -1,5 +1,5 @@
 // A letter is a beer, a dot is an empty tap, and a capital in `after` wins its tap's pitch.
-fn moves(before: Str, after: Str) -> List<Size?> {
+fn moved_to(before: Str, after: Str) -> List<Size?> {
   taps = List.filled_by(before.size, at => Checked {
     before: beer(before[at]),
     after: beer(after.lower_ascii()[at]),
@@ -13,26 +13,26 @@ fn beer(letter: u8) -> Text? {
   if letter == '.' { none } else { "{Char(letter)}" }
 }
 
-expect moves("", "").is_empty()
+expect moved_to("", "").is_empty()
 
 test "a beer has moved if it has left one tap and is newly on another" {
-  expect moves("ab", "ba") == [some(1), some(0)]
-  expect moves("abc", "dab") == [some(1), some(2), none]
-  expect moves("a.", ".a") == [some(1), none]
+  expect moved_to("ab", "ba") == [some(1), some(0)]
+  expect moved_to("abc", "dab") == [some(1), some(2), none]
+  expect moved_to("a.", ".a") == [some(1), none]
 }
 
 test "a beer hasn't moved if it's still where it was, or was already on the other tap" {
-  expect moves("ab", "aa") == [none, none]
-  expect moves("aa", "ba") == [none, none]
+  expect moved_to("ab", "aa") == [none, none]
+  expect moved_to("aa", "ba") == [none, none]
 }
 
 test "the taps that one beer has left and reached are paired in order" {
-  expect moves("aabb", "bbaa") == [some(2), some(3), some(0), some(1)]
-  expect moves("aab", "cca") == [some(2), none, none]
-  expect moves("abb", "caa") == [some(1), none, none]
+  expect moved_to("aabb", "bbaa") == [some(2), some(3), some(0), some(1)]
+  expect moved_to("aab", "cca") == [some(2), none, none]
+  expect moved_to("abb", "caa") == [some(1), none, none]
 }
 
 test "a tap whose pitch is won is paired last" {
-  expect moves("abb", "cAa") == [some(2), none, none]
-  expect moves("aabbb", "ccAAa") == [some(4), some(2), none, none, none]
+  expect moved_to("abb", "cAa") == [some(2), none, none]
+  expect moved_to("aabbb", "ccAAa") == [some(4), some(2), none, none, none]
 }
