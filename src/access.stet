@@ -96,7 +96,7 @@ pub fn check_may_take_back(user: User, recorded_by: Str) {
 
 const days_to_take_back = 7
 
-// A rep's time to take back a visit's record runs from the day that it went into the book.
+// A rep's time to take back a visit's sighting runs from the day that it went into the book.
 pub fn is_in_time(user: User, sighting: Sighting, today: Date) -> Bool {
   is_manager(user)
     or sighting.waiting_days is none

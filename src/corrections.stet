@@ -1,5 +1,5 @@
-// Taking back what was recorded by mistake. Only a tap's newest record can go, since each later one
-// was made by someone who was going by it.
+// Taking back what was recorded by mistake. Only a tap's newest sighting can go, since each later
+// one was made by someone who was going by it.
 import calls
 import time { Date }
 import server/backend { Tx, User }

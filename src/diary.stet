@@ -10,7 +10,7 @@ import ./rows { Ending, Outcome, Pitch, Sighting, Visit }
 import ./state { State }
 import ./story { EventKind }
 import ./taps
-import ./tracks { Row, Track }
+import ./tracks { Stop, Track }
 
 pub type EntryKind =
   | tap_added(tap: Int, beer: Text?)
@@ -102,20 +102,20 @@ fn add_news(db: State, track: Track, edit news: Map<Text, List<TapNews>>) {
     exposures[shown_at] = exposure(db, track, win, shown_at)
   }
 
-  for at in 1..track.rows.size {
-    (row, before) = (track.rows[at], track.before(at))
-    events = all_events.filter(event => event.record_id == row.id).map(event => event.kind)
-    if events.is_empty() and row.tap == before.tap and row.has_beer_of(before) { continue }
+  for at in 1..track.stops.size {
+    (stop, before) = (track.stops[at], track.before(at))
+    events = all_events.filter(event => event.record_id == stop.record_id).map(event => event.kind)
+    if events.is_empty() and stop.tap == before.tap and stop.has_beer_of(before) { continue }
     item = TapNews {
-      tap: number_of(db, row),
-      before: beer_name(db, previous_on_tap(db, row).beer_id),
-      after: beer_name(db, row.sighting.beer_id),
+      tap: number_of(db, stop),
+      before: beer_name(db, previous_on_tap(db, stop).beer_id),
+      after: beer_name(db, stop.sighting.beer_id),
       events,
-      move: move_between(db, row, before),
+      move: move_between(db, stop, before),
       exposure: exposures.get(at),
     }
 
-    news.get_or_insert(row.id, []).push(item)
+    news.get_or_insert(stop.record_id, []).push(item)
   }
 }
 
@@ -128,16 +128,16 @@ fn struck_news(db: State, id: Str) -> List<TapNews> {
   })
 }
 
-fn number_of(db: State, row: Row) -> Int { taps.whereabouts(db, row.tap_id).tap }
+fn number_of(db: State, stop: Stop) -> Int { taps.whereabouts(db, stop.tap_id).tap }
 
-fn previous_on_tap(db: State, row: Row) -> Sighting {
-  earlier = db.sightings.all().under(row.tap_id).before((row.tap_id, row.id))
+fn previous_on_tap(db: State, stop: Stop) -> Sighting {
+  earlier = db.sightings.all().under(stop.tap_id).before((stop.tap_id, stop.record_id))
   copy earlier.reversed().limit(1).values()[0]
 }
 
-fn move_between(db: State, row: Row, before: Row) -> Move? {
-  if row.tap == before.tap { return none }
-  if row.sighting.beer_id is not none and row.has_beer_of(before) {
+fn move_between(db: State, stop: Stop, before: Stop) -> Move? {
+  if stop.tap == before.tap { return none }
+  if stop.sighting.beer_id is not none and stop.has_beer_of(before) {
     return :moved_from(number_of(db, before))
   }
 
@@ -145,7 +145,7 @@ fn move_between(db: State, row: Row, before: Row) -> Move? {
 }
 
 fn exposure(db: State, track: Track, win: Size, shown_at: Size) -> Exposure {
-  (won, found, held) = (track.rows[win], track.rows[shown_at], track.before(shown_at))
+  (won, found, held) = (track.stops[win], track.stops[shown_at], track.before(shown_at))
   Exposure {
     won_beer: beer_name(db, won.sighting.beer_id) else panic("a win puts our beer on"),
     won_tap: number_of(db, won),

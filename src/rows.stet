@@ -60,7 +60,8 @@ pub TapIndexes is store.Indexes<Text, Tap> {
   }
 }
 
-// What was on a tap on some day.
+// What was on a tap on some day. It's saved under the id of its record, which is what someone
+// entered at one go: a visit, a pitch's result, or the tap's being added.
 pub data Sighting {
   beer_id: Text?,  // This is none if the tap was empty.
   day: Date,
@@ -74,8 +75,8 @@ pub data Sighting {
 
 pub type Outcome = won | declined | withdrawn
 
-// `against_id` is the beer that was on the tap just before. A win's sighting is saved under
-// `record_id`.
+// `record_id` is the result's own id, or that of the visit that won the pitch. `against_id` is the
+// beer that was on the tap just before.
 pub data Ending {
   outcome: Outcome,
   record_id: Text,

@@ -259,7 +259,7 @@ pub fn only_recent_findings_go(before: State, after: State, now: Moment) -> Bool
   })
 }
 
-// A tap's first record never has a waiting period, but a proof starts from any rows at all.
+// A tap's first sighting never has a waiting period, but a proof starts from any rows at all.
 fn is_from_visit(tap_id: Str, id: Str, sighting: Sighting) -> Bool {
   sighting.waiting_days is not none and id != tap_id
 }
@@ -298,7 +298,7 @@ pub fn taps_keep_their_start(before: State, after: State) -> Bool {
 }
 
 // So the diary explains every figure. That a sighting's pitch was won by it is `wins_are_seen`.
-pub fn records_have_a_source(before: State, after: State) -> Bool {
+pub fn sightings_have_a_source(before: State, after: State) -> Bool {
   after.sightings.all_changes(before.sightings, ((tap_id, id), _, new_sighting) => {
     added = new_sighting else return true
     if added.waiting_days is none {

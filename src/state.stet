@@ -28,7 +28,8 @@ pub type State {
   pub beers: store.Table<Text, Beer, store.InMemory, BeerIndexes> = store.Table(),
   pub taps: store.Table<Text, Tap, store.InMemory, TapIndexes> = store.Table(),
 
-  // By a tap's id and then an id that sorts by age, so each tap's history is together and in order.
+  // By a tap's id and then a record's, which sorts by age. So each tap's history is together and in
+  // order.
   pub sightings: store.Table<(Text, Text), Sighting> = store.Table(),
   pub pitches: PitchTable = store.Table(),
   pub terms: store.Table<Text, Private<Terms>> = store.Table(),  // by the pitch's id
@@ -251,8 +252,8 @@ pub State is saved_state.Stored {
     )
 
     sources_kept = tx.keeps_rule(
-      "a tap's later records come from a visit to its pub or from a won pitch",
-      safeguards.records_have_a_source(before, after),
+      "a tap's later sightings come from a visit to its pub or from a won pitch",
+      safeguards.sightings_have_a_source(before, after),
     )
     proved require sources_kept
 

@@ -451,8 +451,8 @@ test "only a manager changes the tap number, pub name or town of a colleague's o
     == (user_id == "bo" and is_open and field is "number" | "name" | "town")
 }
 
-test "a tap's later records come from a visit to its pub or from a won pitch" {
-  rule = "a tap's later records come from a visit to its pub or from a won pitch"
+test "a tap's later sightings come from a visit to its pub or from a won pitch" {
+  rule = "a tap's later sightings come from a visit to its pub or from a won pitch"
   var book = sample_book()
   book.pubs.put("bull", Pub { name: "Black Bull", town: "Ilkley" })
   emptied = Sighting { ..sighting("bo", "crown"), beer_id: none }
@@ -472,7 +472,7 @@ test "a tap's later records come from a visit to its pub or from a won pitch" {
   book.visits.put("2", Visit { pub_id: "fleece", rep_id: "bo", day: today })
   expect broken_rule(book, "bo", after => after.sightings.put(("tap", "2"), emptied)) == rule
 
-  // Nor is the id of a first record, on a tap that's in the book already.
+  // Nor is the id of a first sighting, on a tap that's in the book already.
   expect broken_rule(book, "bo", after => after.sightings.put(("tap", "tap"), emptied)) == rule
 }
 

@@ -6,7 +6,7 @@ import ./rows { Sighting }
 import ./safeguards
 import ./state { State }
 import ./taps
-import ./tracks { Row, Track }
+import ./tracks { Stop, Track }
 
 pub type EventKind =
   | won      // Our beer went on a rival's tap.
@@ -39,9 +39,9 @@ pub fn Event.won_pitch_id(self) -> Text? {
 pub type Stakes = gain | swap | fill
 
 // One tap's sightings, oldest first, with how each looks to `counting.judge`.
-fn history(db: State, tap: Size, tap_id: Str) -> List<Row> {
-  claim every row in result {
-    row.tap == tap and row.tap_id == tap_id and is_saved_in(db, row)
+fn history(db: State, tap: Size, tap_id: Str) -> List<Stop> {
+  claim every stop in result {
+    stop.tap == tap and stop.tap_id == tap_id and is_saved_in(db, stop)
   }
 
   claim every key: (Text, Text) {
@@ -51,39 +51,40 @@ fn history(db: State, tap: Size, tap_id: Str) -> List<Row> {
   claim ends_with_newest(db, result, tap_id)
   claim tracks.is_in_order(result)
 
-  var rows = List<Row>()
+  var stops = List<Stop>()
   for saved in db.sightings.all().under(tap_id) {
-    invariant every row in rows {
-      row.tap == tap and row.tap_id == tap_id and is_saved_in(db, row)
+    invariant every stop in stops {
+      stop.tap == tap and stop.tap_id == tap_id and is_saved_in(db, stop)
     }
 
     invariant every id: Text {
       if db.sightings.row((tap_id, id)) is not none {
-        _rest.rows_left().get((tap_id, id)) is not none or any row in rows { row.id == id }
+        _rest.rows_left().get((tap_id, id)) is not none
+          or any stop in stops { stop.record_id == id }
       }
     }
 
-    invariant tracks.is_in_order(rows)
+    invariant tracks.is_in_order(stops)
     invariant every id: Text {
-      if rows.last() is some(last) and _rest.rows_left().get((tap_id, id)) is not none {
-        last.id < id
+      if stops.last() is some(last) and _rest.rows_left().get((tap_id, id)) is not none {
+        last.record_id < id
       }
     }
 
     sighting = saved.value()
 
     // Most sightings show the same beer as the last, which saves looking it up.
-    poured_now = if rows.last() is some(last) and last.sighting.beer_id == sighting.beer_id {
+    poured_now = if stops.last() is some(last) and last.sighting.beer_id == sighting.beer_id {
       last.look.pouring
     } else {
       pouring(db, sighting.beer_id)
     }
 
     look = look_at(sighting, poured_now)
-    rows.push(Row { tap, tap_id, id: saved.key().1, sighting, look })
+    stops.push(Stop { tap, tap_id, record_id: saved.key().1, sighting, look })
   }
 
-  rows
+  stops
 }
 
 fn look_at(sighting: Sighting, poured_now: Pouring) -> Look {
@@ -100,24 +101,24 @@ fn tap_ids_at(db: State, pub_id: Str) -> List<Text> {
   db.taps.all_with_key(it => it.venue, pub_id).keys()
 }
 
-fn histories_at(db: State, pub_id: Str) -> List<List<Row>> {
+fn histories_at(db: State, pub_id: Str) -> List<List<Stop>> {
   claim tracks.are_histories(result) and result.size == tap_ids_at(db, pub_id).size
-  claim every rows in result { rows.all(row => is_saved_at(db, pub_id, row)) }
+  claim every stops in result { stops.all(stop => is_saved_at(db, pub_id, stop)) }
   claim every key: (Text, Text) {
-    if is_key_at(db, pub_id, key) { result.sum(rows => times_in(rows, key)) == 1 }
+    if is_key_at(db, pub_id, key) { result.sum(stops => times_in(stops, key)) == 1 }
   }
 
   claim every tap, tap_id in tap_ids_at(db, pub_id) { ends_with_newest(db, result[tap], tap_id) }
 
-  var histories = List<List<Row>>()
+  var histories = List<List<Stop>>()
   tap_ids = tap_ids_at(db, pub_id)
   for tap, tap_id in tap_ids {
     invariant histories.size == tap and tracks.are_histories(histories)
-    invariant every rows in histories { rows.all(row => is_saved_at(db, pub_id, row)) }
+    invariant every stops in histories { stops.all(stop => is_saved_at(db, pub_id, stop)) }
     invariant every done in 0..tap { ends_with_newest(db, histories[done], tap_ids[done]) }
     invariant every key: (Text, Text) {
       if db.sightings.row(key) is not none {
-        histories.sum(rows => times_in(rows, key)) == tap_ids[..tap].count_of(key.0)
+        histories.sum(stops => times_in(stops, key)) == tap_ids[..tap].count_of(key.0)
       }
     }
 
@@ -130,24 +131,24 @@ fn histories_at(db: State, pub_id: Str) -> List<List<Row>> {
 // The track that each of a pub's taps has now.
 pub fn tracks_at(db: State, pub_id: Str) -> List<Track> {
   // Between them they have each sighting that's saved for the pub, once, and nothing else.
-  claim every track in result { track.rows.all(row => is_saved_at(db, pub_id, row)) }
+  claim every track in result { track.stops.all(stop => is_saved_at(db, pub_id, stop)) }
   claim every key: (Text, Text) {
-    if is_key_at(db, pub_id, key) { result.sum(track => times_in(track.rows, key)) == 1 }
+    if is_key_at(db, pub_id, key) { result.sum(track => times_in(track.stops, key)) == 1 }
   }
 
   // There's one for each tap, which ends with what's on it now.
   claim result.size == tap_ids_at(db, pub_id).size
   claim every tap, tap_id in tap_ids_at(db, pub_id) {
-    ends_with_newest(db, result[tap].rows, tap_id)
+    ends_with_newest(db, result[tap].stops, tap_id)
   }
 
   histories = histories_at(db, pub_id)
   spec read_in = histories
   followed = tracks.follow(histories)
   prove every key: (Text, Text) {
-    followed.sum(track => times_in(track.rows, key)) == read_in.sum(rows => times_in(rows, key))
+    followed.sum(track => times_in(track.stops, key)) == read_in.sum(stops => times_in(stops, key))
   } by {
-    same_rows_same_keys(followed, read_in, key)
+    same_stops_same_keys(followed, read_in, key)
   }
 
   followed
@@ -163,7 +164,9 @@ pub fn events_of(track: Track) -> List<Event> {
   // The events that score are just the verdicts that do, each on its day and to its pitch.
   claim scores(result) == scores_of(track)
   claim every db: State {
-    if track.rows.all(row => is_saved_in(db, row)) { result.all(event => names_a_rival(db, event)) }
+    if track.stops.all(stop => is_saved_in(db, stop)) {
+      result.all(event => names_a_rival(db, event))
+    }
   }
 
   claim every event in result { has_pitch_from(track, event) }
@@ -181,7 +184,7 @@ pub fn events_of(track: Track) -> List<Event> {
     invariant scores(events) == range_list(0, at).flat_map(done => score_at(track, verdicts, done))
     invariant won_pitch_ids(events) == range_list(0, at).flat_map(done => pitch_won_at(track, done))
     invariant every db: State {
-      if track.rows.all(row => is_saved_in(db, row)) {
+      if track.stops.all(stop => is_saved_in(db, stop)) {
         events.all(event => names_a_rival(db, event))
       }
     }
@@ -208,7 +211,9 @@ fn events_at(track: Track, verdicts: [Verdict], at: Size) -> List<Event> {
   claim won_pitch_ids(result) == pitch_won_at(track, at)
   claim every event in result { has_pitch_from(track, event) }
   claim every db: State {
-    if track.rows.all(row => is_saved_in(db, row)) { result.all(event => names_a_rival(db, event)) }
+    if track.stops.all(stop => is_saved_in(db, stop)) {
+      result.all(event => names_a_rival(db, event))
+    }
   }
 
   var events = List<Event>()
@@ -240,54 +245,55 @@ fn add_fates(edit events: List<Event>) {
 }
 
 fn judged_event(track: Track, verdicts: [Verdict], at: Size) -> Event? {
-  rows = track.rows
+  stops = track.stops
   match verdicts[at] {
     :no_change => none
     :won(from) => if track.exposed.get(at) is some(shown_at) {
-      gainless(rows[at], track.before(shown_at))
+      gainless(stops[at], track.before(shown_at))
     } else {
-      win = Event(:won, rows[at], rows[at], rows[from], rows[at].sighting.pitch_id)
+      win = Event(:won, stops[at], stops[at], stops[from], stops[at].sighting.pitch_id)
       Event { ..win, had_gap: from < at - 1 }
     }
     :counted(win) => {
       :won(from) = verdicts[win] else panic("only a win is counted")
-      Event(:counted, rows[at], rows[win], rows[from], rows[win].sighting.pitch_id)
+      Event(:counted, stops[at], stops[win], stops[from], stops[win].sighting.pitch_id)
     }
     :lapsed(win) if track.exposed.has(win) => none
-    :lapsed(win) => Event(:lapsed, rows[at], rows[at - 1], rows[at], rows[win].sighting.pitch_id)
+    :lapsed(win) =>
+      Event(:lapsed, stops[at], stops[at - 1], stops[at], stops[win].sighting.pitch_id)
     :lost(win) => {
       last_ours =
         track.looks[..at].find_last_where(look => look.pouring is :ours) else panic("it was ours")
-      pitch_id = if win is some(won_at) { rows[won_at].sighting.pitch_id } else { none }
-      Event(:lost, rows[at], rows[last_ours], rows[at], pitch_id)
+      pitch_id = if win is some(won_at) { stops[won_at].sighting.pitch_id } else { none }
+      Event(:lost, stops[at], stops[last_ours], stops[at], pitch_id)
     }
   }
 }
 
 // For one of our beers going on a tap that no rival has lost by it.
 fn gainless_event(track: Track, at: Size) -> Event? {
-  (row, before) = (track.rows[at], track.before(at))
-  if row.look.pouring is not :ours { return none }
-  if row.has_beer_of(before) and row.sighting.pitch_id is none { return none }
-  gainless(row, before)
+  (stop, before) = (track.stops[at], track.before(at))
+  if stop.look.pouring is not :ours { return none }
+  if stop.has_beer_of(before) and stop.sighting.pitch_id is none { return none }
+  gainless(stop, before)
 }
 
-fn gainless(row: Row, before: Row) -> Event {
-  Event(gainless_kind(row, before), row, row, before, row.sighting.pitch_id)
+fn gainless(stop: Stop, before: Stop) -> Event {
+  Event(gainless_kind(stop, before), stop, stop, before, stop.sighting.pitch_id)
 }
 
-pub fn gainless_kind(row: Row, before: Row) -> EventKind {
-  if row.has_beer_of(before) { return :moved }
+pub fn gainless_kind(stop: Stop, before: Stop) -> EventKind {
+  if stop.has_beer_of(before) { return :moved }
   if before.look.pouring is :ours { :swapped } else { :filled }
 }
 
-// `shown_by` is the row that showed the event, and the other two have its beers.
-fn Event.new(kind: EventKind, shown_by: Row, ours: Row, other: Row, pitch_id: Text?) -> Event {
+// `shown_by` is the stop that showed the event, and the other two have its beers.
+fn Event.new(kind: EventKind, shown_by: Stop, ours: Stop, other: Stop, pitch_id: Text?) -> Event {
   Event {
     kind,
     fate: kind,
     tap_id: shown_by.tap_id,
-    record_id: shown_by.id,
+    record_id: shown_by.record_id,
     day: shown_by.sighting.day,
     recorded_on: shown_by.sighting.recorded_on,
     our_beer_id: ours.sighting.beer_id else panic("one of ours was on"),
@@ -393,10 +399,10 @@ spec fn scores_of(track: Track) -> [Score] {
 }
 
 spec fn score_at(track: Track, verdicts: [Verdict], at: Int) -> [Score] {
-  day = track.rows[at].sighting.day
+  day = track.stops[at].sighting.day
   match verdicts[at] {
-    :counted(win) => [Score { points: 1, day, pitch_id: track.rows[win].sighting.pitch_id }]
-    :lost(some(win)) => [Score { points: -1, day, pitch_id: track.rows[win].sighting.pitch_id }]
+    :counted(win) => [Score { points: 1, day, pitch_id: track.stops[win].sighting.pitch_id }]
+    :lost(some(win)) => [Score { points: -1, day, pitch_id: track.stops[win].sighting.pitch_id }]
     :lost(none) => [Score { points: -1, day, pitch_id: none }]
     else => []
   }
@@ -407,14 +413,18 @@ spec fn won_pitch_ids(events: [Event]) -> [Text] {
 }
 
 spec fn pitches_won_on(track: Track) -> [Text] {
-  range_list(0, track.rows.size).flat_map(at => pitch_won_at(track, at))
+  range_list(0, track.stops.size).flat_map(at => pitch_won_at(track, at))
 }
 
 // The store's rules say that a sighting only names a pitch if it changes the tap to one of our
 // beers.
 spec fn pitch_won_at(track: Track, at: Int) -> [Text] {
-  row = track.rows[at]
-  if at > 0 and row.look.pouring == :ours and row.sighting.pitch_id is some(id) { [id] } else { [] }
+  stop = track.stops[at]
+  if at > 0 and stop.look.pouring == :ours and stop.sighting.pitch_id is some(id) {
+    [id]
+  } else {
+    []
+  }
 }
 
 // An event that scores is between one of our beers and one that isn't.
@@ -425,7 +435,7 @@ pub spec fn names_a_rival(db: State, event: Event) -> Bool {
 }
 
 spec fn has_pitch_from(track: Track, event: Event) -> Bool {
-  event.pitch_id is none or any row in track.rows { row.sighting.pitch_id == event.pitch_id }
+  event.pitch_id is none or any stop in track.stops { stop.sighting.pitch_id == event.pitch_id }
 }
 
 // So it makes no difference to a figure who has an open pitch.
@@ -436,25 +446,26 @@ spec fn has_no_open_pitch(db: State, event: Event) -> Bool {
 }
 
 // Its sighting is saved, and its look says the same as that does.
-spec fn is_saved_in(db: State, row: Row) -> Bool {
-  db.sightings.row((row.tap_id, row.id)) == row.sighting and is_look_at(db, row.look, row.sighting)
+spec fn is_saved_in(db: State, stop: Stop) -> Bool {
+  db.sightings.row((stop.tap_id, stop.record_id)) == stop.sighting
+    and is_look_at(db, stop.look, stop.sighting)
 }
 
-spec fn is_saved_at(db: State, pub_id: Text, row: Row) -> Bool {
-  is_saved_in(db, row) and db.taps.row(row.tap_id)?.pub_id == pub_id
+spec fn is_saved_at(db: State, pub_id: Text, stop: Stop) -> Bool {
+  is_saved_in(db, stop) and db.taps.row(stop.tap_id)?.pub_id == pub_id
 }
 
 spec fn is_key_at(db: State, pub_id: Text, key: (Text, Text)) -> Bool {
   db.sightings.row(key) is not none and db.taps.row(key.0)?.pub_id == pub_id
 }
 
-spec fn times_in(rows: [Row], key: (Text, Text)) -> Int {
-  rows.count(row => row.tap_id == key.0 and row.id == key.1)
+spec fn times_in(stops: [Stop], key: (Text, Text)) -> Int {
+  stops.count(stop => stop.tap_id == key.0 and stop.record_id == key.1)
 }
 
-spec fn ends_with_newest(db: State, rows: [Row], tap_id: Text) -> Bool {
-  if rows.last() is some(last) {
-    last.tap_id == tap_id and state.is_newest(db.sightings, tap_id, last.id)
+spec fn ends_with_newest(db: State, stops: [Stop], tap_id: Text) -> Bool {
+  if stops.last() is some(last) {
+    last.tap_id == tap_id and state.is_newest(db.sightings, tap_id, last.record_id)
   }
 }
 
@@ -485,32 +496,32 @@ proof fn fates_score_nothing(these: [Event], those: [Event]) {
   }
 }
 
-proof fn same_rows_same_keys(followed: [Track], histories: [List<Row>], key: (Text, Text)) {
-  require every row: Row {
-    tracks.copies(followed, row) == histories.sum(rows => rows.count_of(row))
+proof fn same_stops_same_keys(followed: [Track], histories: [List<Stop>], key: (Text, Text)) {
+  require every stop: Stop {
+    tracks.copies(followed, stop) == histories.sum(stops => stops.count_of(stop))
   }
 
-  claim followed.sum(track => times_in(track.rows, key))
-    == histories.sum(rows => times_in(rows, key))
+  claim followed.sum(track => times_in(track.stops, key))
+    == histories.sum(stops => times_in(stops, key))
 
-  lists = followed.map(track => track.rows)
-  (these, those) = (lists.flat_map(rows => rows), histories.flat_map(rows => rows))
+  lists = followed.map(track => track.stops)
+  (these, those) = (lists.flat_map(stops => stops), histories.flat_map(stops => stops))
   counts_join(lists, key)
   counts_join(histories, key)
-  prove every row: Row {
-    lists.sum(rows => rows.count_of(row)) == tracks.copies(followed, row)
+  prove every stop: Stop {
+    lists.sum(stops => stops.count_of(stop)) == tracks.copies(followed, stop)
   }
 
   prove is_permutation(these, those)
   prove times_in(these, key) == times_in(those, key)
 }
 
-proof fn counts_join(lists: [List<Row>], key: (Text, Text)) {
-  claim every row: Row {
-    lists.flat_map(rows => rows).count_of(row) == lists.sum(rows => rows.count_of(row))
+proof fn counts_join(lists: [List<Stop>], key: (Text, Text)) {
+  claim every stop: Stop {
+    lists.flat_map(stops => stops).count_of(stop) == lists.sum(stops => stops.count_of(stop))
   }
 
-  claim times_in(lists.flat_map(rows => rows), key) == lists.sum(rows => times_in(rows, key))
+  claim times_in(lists.flat_map(stops => stops), key) == lists.sum(stops => times_in(stops, key))
 
   if lists.size > 0 { counts_join(lists[..lists.size - 1], key) }
 }

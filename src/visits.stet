@@ -277,8 +277,8 @@ spec fn only_wins_pitches(before: State, after: State, visit_id: Text, blank: Si
   }
 }
 
-// If a pitch's beer is newly on its tap, that record wins the pitch, unless it's in `except`. This
-// says nothing of dates, so it covers any reason for passing a pitch over.
+// If a pitch's beer is newly on its tap, that sighting wins the pitch, unless it's in `except`.
+// This says nothing of dates, so it covers any reason for passing a pitch over.
 spec fn wins_what_it_finds(before: State, after: State, except: [Text]) -> Bool {
   every id: Text, record_id: Text {
     if before.pitches.row(id) is some(pitch)
