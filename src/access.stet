@@ -94,21 +94,11 @@ pub fn check_may_take_back(user: User, recorded_by: Str) {
   }
 }
 
-const days_to_take_back = 7
+pub const days_to_take_back = 7
 
-// A rep's time to take back a visit's sighting runs from the day that it went into the book.
+// A rep's time to take back what a visit saw runs from the day that it went into the book.
 pub fn is_in_time(user: User, sighting: Sighting, today: Date) -> Bool {
-  is_manager(user)
-    or sighting.waiting_days is none
-    or counting.days_between(sighting.recorded_on, today) <= days_to_take_back
-}
-
-pub fn check_is_in_time(user: User, sighting: Sighting, today: Date) {
-  if not is_in_time(user, sighting, today) {
-    fail calls.forbidden(
-      "That visit went into the book more than {days_to_take_back} days ago, so only a manager can take it back."
-    )
-  }
+  is_manager(user) or counting.days_between(sighting.recorded_on, today) <= days_to_take_back
 }
 
 pub fn pitch_to_reopen(db: State, user: User, id: Str) -> Pitch {

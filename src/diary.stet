@@ -6,6 +6,7 @@ import ./account
 import ./beers
 import ./corrections
 import ./handovers
+import ./pitches
 import ./rows { Ending, Outcome, Pitch, Sighting, Visit }
 import ./state { State }
 import ./story { EventKind }
@@ -188,9 +189,8 @@ fn pitch_entries(db: State, user: User, id: Str, pitch: Pitch, number: Int) -> L
   }
 
   // If a visit won the pitch, its own entry tells of that.
-  if pitch.ending is some(ending) and not db.visits.has(ending.record_id) {
-    may_take_back = access.may_take_back(user, ending.recorded_by)
-      and corrections.result_obstacle(db, pitch, ending.record_id) is none
+  if pitch.ending is some(ending) and not pitches.was_won_by_visit(db, pitch) {
+    may_take_back = corrections.may_take_back_result(db, user, pitch, ending)
     entries.push(Entry { ..result_entry(db, id, ending, number, beer), may_take_back })
   }
 

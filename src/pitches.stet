@@ -39,6 +39,12 @@ pub fn open_for(db: State, tap_id: Str) -> (Text, Pitch)? {
   db.pitches.all_with_key(it => it.open, tap_id).to_list().first().map(found => copy found)
 }
 
+// If so, its result is part of that visit, and isn't a record of its own.
+pub fn was_won_by_visit(db: State, pitch: Pitch) -> Bool {
+  ending = pitch.ending else return false
+  db.sightings.get((pitch.tap_id, ending.record_id)) is some(sighting) and sighting.is_from_visit()
+}
+
 fn state_of(db: State, id: Str, pitch: Pitch) -> PitchState {
   if pitch.ending is some(ending) {
     return PitchState { id, ending_id: ending.record_id, against_id: ending.against_id }

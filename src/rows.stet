@@ -71,6 +71,8 @@ pub data Sighting {
   waiting_days: WaitingDays? = none,  // A visit's has the period that was then in force.
 } where day <= recorded_on
 
+pub fn Sighting.is_from_visit(self) -> Bool { @waiting_days is not none }
+
 // ## Pitches
 
 pub type Outcome = won | declined | withdrawn
