@@ -1,5 +1,4 @@
 // Which beers a visit has found on other taps. The visit form and the server have to agree on this.
-import time { Date }
 
 // A tap that a visit checked. Each beer is an id, or none if the tap is empty.
 pub data Checked { before: Text?, after: Text?, wins_pitch: Bool = false }
@@ -95,12 +94,6 @@ fn add_reached(edit reached: Map<Text, List<Size>>, taps: [Checked], wins_pitch:
       reached.get_or_insert(beer, []).push(at)
     }
   }
-}
-
-// A visit doesn't win a pitch if it came before that was opened. One that's dated today didn't,
-// even if the date has gone back since.
-pub fn came_first(visit: Date, opened: Date, today: Date) -> Bool {
-  visit < opened and visit < today
 }
 
 // ## What the claims mean

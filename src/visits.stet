@@ -3,7 +3,7 @@
 import calls { Seen }
 import time { Date }
 import server/backend { Now, Tx, User }
-import ../share/moves
+import ../share/visit_dates
 import ./access
 import ./account
 import ./beers { TypedBeer }
@@ -58,34 +58,17 @@ export mutation log(
     "Someone has just changed this pub's taps. Check your answers, and save again.",
   )
   today = db.settings.today(tx.now)
-  if day > today {
-    fail calls.invalid("A visit can't be dated in the future.", field: "day")
-  }
-
-  if counting.days_between(day, today) > most_days_back {
-    fail calls.invalid("A visit can't be dated more than {most_days_back} days back.", field: "day")
-  }
+  check_date(day, today)
 
   visit_id = tx.new_id()
   db.visits.insert(visit_id, Visit { pub_id, rep_id: tx.user_id, day, note })
-  blank = Sighting {
-    beer_id: none,
-    day,
-    recorded_on: today,
-    recorded_by: tx.user_id,
-    waiting_days: db.settings.waiting_days,
-  }
+  missed = save_findings(edit db, edit tx, visit_id, day, today, tap_ids, findings)
 
-  missed = record_all(edit db, edit tx, visit_id, blank, tap_ids, findings)
-
+  // These two go by what the visit has done. If either refuses it, none of that is saved. The
+  // question comes last, so that nobody is asked about a visit that would be refused anyway.
   events = story.events_at_pub(db, pub_id).filter(event => event.record_id == visit_id)
-  check_was_asked(events, findings)
-
-  // This comes last, so that nobody is asked about a visit that would be refused anyway.
-  if not missed.all(id => given_up.has(id)) {
-    fail calls.invalid("This visit is dated before a pitch that it would win. Check its date.")
-      .with_code("misses-pitch")
-  }
+  check_no_prefilled_answer_counts(events, findings)
+  ask_about_missed_pitches(missed, given_up)
 
   VisitResult {
     counted: events.count(it => it.kind is :counted),
@@ -93,62 +76,54 @@ export mutation log(
   }
 }
 
-// What the page asks about, once `log` has refused a visit with the code "misses-pitch".
-export query missed_pitches(
-  _user: User,
-  db: State,
-  now: Now,
-  day: Date,
-  findings: List<Finding>,
-) -> List<MissedPitch> {
-  today = db.settings.today(now)
-  findings.filter(it => it.found is :changed).filter_map(finding => {
-    (beer_id, beer) = try beers.named(db, finding.beer)
-    (id, pitch) = try pitch_found(db, finding.tap_id, beer_id)
-    if not moves.came_first(day, pitch.opened, today) { return none }
-    MissedPitch {
-      id,
-      rep: account.name_of(db, pitch.rep_id),
-      beer: beer.name,
-      tap: taps.whereabouts(db, pitch.tap_id).tap,
-      opened: pitch.opened,
-    }
-  })
+fn check_date(day: Date, today: Date) {
+  if day > today {
+    fail calls.invalid("A visit can't be dated in the future.", field: "day")
+  }
+
+  if counting.days_between(day, today) > most_days_back {
+    fail calls.invalid("A visit can't be dated more than {most_days_back} days back.", field: "day")
+  }
 }
 
 // A win can begin to wait with no change of beer, as when the visit that confirmed it is taken
-// back. A form that was drawn before that didn't ask about it.
-fn check_was_asked(events: [Event], findings: [Finding]) {
-  unasked =
+// back. A form that was drawn before that came with the tap's answer filled in.
+fn check_no_prefilled_answer_counts(events: [Event], findings: [Finding]) {
+  prefilled =
     Set.of(findings.filter(it => it.is_prefilled and it.found is :same).map(it => it.tap_id))
-  if events.any(event => event.kind is :counted and unasked.has(event.tap_id)) {
+  if events.any(event => event.kind is :counted and prefilled.has(event.tap_id)) {
     fail calls.invalid(
       "A win here is now waiting for a check. Answer for that tap, and save again."
     )
   }
 }
 
-// Each of the visit's sightings is `blank` with a beer filled in, and any pitch that it won.
-// Returns the ids of the pitches that it's dated too early to win.
-fn record_all(
+// ## Saving what it found
+
+// Returns the ids of the pitches that the visit is dated too early to win.
+fn save_findings(
   edit db: State,
   edit tx: Tx,
   visit_id: Text,
-  blank: Sighting,
+  day: Date,
+  today: Date,
   tap_ids: [Text],
   findings: [Finding],
 ) -> List<Text> {
   claim if succeeds { beers.only_adds_rivals(old db, db) }
-  claim if succeeds { only_adds_sightings(old db, db, visit_id, blank, tap_ids) }
-  claim if succeeds { only_wins_pitches(old db, db, visit_id, blank) }
+  claim if succeeds {
+    only_adds_sightings(old db, db, visit_id, day, today, tx.user_id, tap_ids)
+  }
+
+  claim if succeeds { only_wins_pitches(old db, db, visit_id, tx.user_id) }
   claim if succeeds and safeguards.is_valid(old db) { safeguards.is_valid(db) }
   claim if succeeds { wins_what_it_finds(old db, db, result) }
 
   var missed = List<Text>()
   for finding in findings {
     invariant beers.only_adds_rivals(old db, db)
-    invariant only_adds_sightings(old db, db, visit_id, blank, tap_ids)
-    invariant only_wins_pitches(old db, db, visit_id, blank)
+    invariant only_adds_sightings(old db, db, visit_id, day, today, tx.user_id, tap_ids)
+    invariant only_wins_pitches(old db, db, visit_id, tx.user_id)
     invariant if safeguards.is_valid(old db) { safeguards.is_valid(db) }
     invariant wins_what_it_finds(old db, db, missed)
 
@@ -156,23 +131,25 @@ fn record_all(
       fail calls.invalid("One of those taps isn't in this pub.")
     }
 
-    if finding.found is not :unchecked {
-      record(edit db, edit tx, visit_id, blank, finding, edit missed)
+    if finding.found is :unchecked { continue }
+    if save_sighting(edit db, edit tx, visit_id, day, today, finding) is :missed(id) {
+      missed.push(id)
     }
   }
 
   missed
 }
 
-fn record(
+// Saves what was on one tap, and wins any pitch that this does.
+fn save_sighting(
   edit db: State,
   edit tx: Tx,
   visit_id: Str,
-  blank: Sighting,
+  day: Date,
+  today: Date,
   finding: Finding,
-  edit missed: List<Text>,
-) {
-  (tap_id, day) = (finding.tap_id, blank.day)
+) -> PitchEffect {
+  tap_id = finding.tap_id
   (latest_id, latest) = taps.latest(db, tap_id)
   if latest_id == visit_id { fail calls.invalid("A visit lists each tap once.") }
   if day < latest.day {
@@ -184,27 +161,29 @@ fn record(
   }
 
   beer_id = beer_found(edit db, edit tx, finding, latest.beer_id)
-  var pitch_id: Text? = none
-  if pitch_found(db, tap_id, beer_id) is some((id, pitch)) {
-    if moves.came_first(day, pitch.opened, blank.recorded_on) {
-      missed.push(id)
-    } else {
-      pitch_id = id
-    }
-  }
-
-  db.sightings.insert((tap_id, visit_id), Sighting { ..blank, beer_id, pitch_id })
-
-  id = pitch_id else return
-  ending = Ending {
-    outcome: :won,
-    record_id: visit_id,
-    recorded_by: blank.recorded_by,
+  effect = effect_on_pitch(db, tap_id, beer_id, day, today)
+  db.sightings.insert((tap_id, visit_id), Sighting {
+    beer_id,
     day,
-    against_id: latest.beer_id,
+    recorded_on: today,
+    recorded_by: tx.user_id,
+    pitch_id: if effect is :won(id) { id } else { none },
+    waiting_days: db.settings.waiting_days,
+  })
+
+  if effect is :won(id) {
+    ending = Ending {
+      outcome: :won,
+      record_id: visit_id,
+      recorded_by: tx.user_id,
+      day,
+      against_id: latest.beer_id,
+    }
+
+    _ = db.pitches.update(id, pitch => { pitch.ending = ending })
   }
 
-  _ = db.pitches.update(id, pitch => { pitch.ending = ending })
+  effect
 }
 
 fn beer_found(edit db: State, edit tx: Tx, finding: Finding, before: Text?) -> Text? {
@@ -224,11 +203,47 @@ fn beer_found(edit db: State, edit tx: Tx, finding: Finding, before: Text?) -> T
   }
 }
 
+// ## The pitches that it wins or misses
+
+// What a visit does to a tap's open pitch. A case's value is that pitch's id.
+type PitchEffect = nothing | won(Text) | missed(Text)
+
 // Finding the pitched beer newly on the tap wins the pitch, whoever finds it, if the date allows.
-fn pitch_found(db: State, tap_id: Str, beer_id: Text?) -> (Text, Pitch)? {
-  (id, pitch) = try pitches.open_for(db, tap_id)
-  is_found = beer_id == pitch.beer_id and beer_id != taps.state_of(db, tap_id).beer_id
-  if is_found { (id, pitch) } else { none }
+fn effect_on_pitch(db: State, tap_id: Str, beer_id: Text?, day: Date, today: Date) -> PitchEffect {
+  (id, pitch) = pitches.open_for(db, tap_id) else return :nothing
+  if beer_id != pitch.beer_id or beer_id == taps.state_of(db, tap_id).beer_id { return :nothing }
+  if visit_dates.is_too_early_to_win(day, pitch.opened, today) { :missed(id) } else { :won(id) }
+}
+
+// The page knows this refusal by its code. It gets `missed_pitches`, puts the question to the user,
+// and sends the visit again if they agree.
+fn ask_about_missed_pitches(missed: [Text], given_up: [Text]) {
+  if not missed.all(id => given_up.has(id)) {
+    fail calls.invalid("This visit is dated before a pitch that it would win. Check its date.")
+      .with_code("misses-pitch")
+  }
+}
+
+export query missed_pitches(
+  user: User,
+  db: State,
+  now: Now,
+  day: Date,
+  findings: List<Finding>,
+) -> List<MissedPitch> {
+  today = db.settings.today(now)
+  findings.filter(it => it.found is :changed).filter_map(finding => {
+    (beer_id, beer) = try beers.named(db, finding.beer)
+    :missed(id) = effect_on_pitch(db, finding.tap_id, beer_id, day, today) else return none
+    pitch = access.pitch(db, user, id)
+    MissedPitch {
+      id,
+      rep: account.name_of(db, pitch.rep_id),
+      beer: beer.name,
+      tap: taps.whereabouts(db, pitch.tap_id).tap,
+      opened: pitch.opened,
+    }
+  })
 }
 
 // ## What the claims mean
@@ -237,7 +252,9 @@ spec fn only_adds_sightings(
   before: State,
   after: State,
   visit_id: Text,
-  blank: Sighting,
+  day: Date,
+  today: Date,
+  rep_id: Text,
   tap_ids: [Text],
 ) -> Bool {
   every key: (Text, Text) {
@@ -246,7 +263,8 @@ spec fn only_adds_sightings(
         and tap_ids.has(key.0)
         and before.sightings.row(key) is none
         and after.sightings.row(key) is some(added)
-        and added == Sighting { ..blank, beer_id: added.beer_id, pitch_id: added.pitch_id }
+        and (added.day, added.recorded_on, added.recorded_by) == (day, today, rep_id)
+        and added.waiting_days == before.settings.waiting_days
         and follows_the_newest(before, key.0, added))
   }
 }
@@ -262,7 +280,7 @@ spec fn follows_the_newest(book: State, tap_id: Text, added: Sighting) -> Bool {
 }
 
 // Each pitch that has changed was open, and is won by this visit's finding its beer on its tap.
-spec fn only_wins_pitches(before: State, after: State, visit_id: Text, blank: Sighting) -> Bool {
+spec fn only_wins_pitches(before: State, after: State, visit_id: Text, rep_id: Text) -> Bool {
   every id: Text {
     identical(after.pitches.row(id), before.pitches.row(id))
       or (before.pitches.row(id) is some(was)
@@ -272,7 +290,7 @@ spec fn only_wins_pitches(before: State, after: State, visit_id: Text, blank: Si
         and now.ending is some(ending)
         and ending.outcome is :won
         and ending.record_id == visit_id
-        and ending.recorded_by == blank.recorded_by
+        and ending.recorded_by == rep_id
         and after.sightings.row((was.tap_id, visit_id))?.beer_id == was.beer_id)
   }
 }

@@ -11,6 +11,7 @@ import widgets/dialog
 import widgets/toasts
 import ../../share/names { lookup_key }
 import ../../share/moves { Checked }
+import ../../share/visit_dates
 import ../../src/beers { ShownBeer, TypedBeer }
 import ../../src/policy
 import ../../src/pubs
@@ -270,7 +271,7 @@ fn moves_found(
     beer = beer_answered(tap, answers, beers)
     wins_pitch = tap.pitch is some(pitch)
       and beer?.name == pitch.beer
-      and not moves.came_first(day, pitch.opened, today)
+      and not visit_dates.is_too_early_to_win(day, pitch.opened, today)
     Checked { before: tap.state.beer_id, after: beer?.id, wins_pitch }
   }))
 
