@@ -28,9 +28,20 @@ pub fn check_has_key(name: Str, field: Str? = none) {
   }
 }
 
-// What a typed beer is looked up by. A name with an empty key is only found as it's written, so a
-// blank finds nothing.
-pub fn lookup_key(name: Str) -> Text {
+// Says which of a list of beers' names a typed one means.
+pub type Lookup { positions: Map<Text, Size> }
+
+// If an older book has two of one name, typing it gives the first.
+pub fn Lookup.of(names: [Text]) -> Lookup {
+  var positions = Map<Text, Size>()
+  for at, name in reverse names { positions[lookup_key(name)] = at }
+  Lookup { positions }
+}
+
+pub fn Lookup.position_of(self, typed: Str) -> Size? { @positions.get(lookup_key(typed)) }
+
+// A name with an empty key is only found as it's written, so a blank finds nothing.
+fn lookup_key(name: Str) -> Text {
   key = name_key(name)
   if key.is_empty() { Text(name.trim()) } else { key }
 }

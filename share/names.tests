@@ -43,3 +43,10 @@ test "a digit or a letter of the alphabet always makes a new name" {
   property = each("Nd", "Lu", "Ll")
   expect chars_with(property).filter(c => is_ignored(c)) == []
 }
+
+test "a typed name means the first that compares equal, and one like a dash means only itself" {
+  lookup = Lookup.of(["-", "...", "King's Ale", "Kings Ale"])
+  expect lookup.position_of("kings  ale") == 2 and lookup.position_of("Kings Ale") == 2
+  expect lookup.position_of(" ... ") == 1
+  for unknown in ["King", "--", "", " ", "\u{2800}"] { expect lookup.position_of(unknown) is none }
+}

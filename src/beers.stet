@@ -3,7 +3,7 @@
 import calls { Edit }
 import fields
 import server/backend { Staff, Tx, User }
-import ../share/names { lookup_key, name_key }
+import ../share/names { Lookup, name_key }
 import ./access
 import ./rows { Beer, Brewer, Name, ShortText }
 import ./state { State }
@@ -105,14 +105,11 @@ pub spec fn only_adds_rivals(before: State, after: State) -> Bool {
   }
 }
 
-// The beer that has this name, and its id. If an old book has two, it's the first that `list`
-// gives.
+// The beer that a typed name means, and its id. The index narrows them down in the same order as
+// `list` has, so the page finds the same one.
 pub fn named(db: State, name: Str) -> (Text, Beer)? {
-  db.beers
-    .all_with_key(it => it.name, name_key(name))
-    .to_list()
-    .first_where(((_, beer)) => lookup_key(beer.name) == lookup_key(name))
-    .map(found => copy found)
+  alike = db.beers.all_with_key(it => it.name, name_key(name)).to_list()
+  alike[try Lookup.of(alike.map(((_, beer)) => Text(beer.name))).position_of(name)]
 }
 
 fn check_not_listed(db: State, name: Str) {

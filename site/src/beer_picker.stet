@@ -2,7 +2,7 @@
 import editing { Draft }
 import text_search
 import widgets/combobox { Combobox }
-import ../../share/names { lookup_key, name_key }
+import ../../share/names { Lookup, name_key }
 import ../../src/beers { ShownBeer, TypedBeer }
 import ./layout { Field }
 
@@ -12,9 +12,8 @@ pub view BeerPicker(label: Str, edit typed: Draft<TypedBeer>, ...Combobox) {
   live known = Server.beers.list()
   live name = Text(@typed.beer.text())
   live matches = (@known else []).filter(beer => is_match(beer, @name))
-  live named = (@known else [])
-    .first_where(beer => lookup_key(beer.name) == lookup_key(@name))
-    .map(beer => copy beer)
+  live lookup = Lookup.of((@known else []).map(beer => beer.name))
+  live named = @lookup.position_of(@name).map(at => copy (@known else [])[at])
   live is_new = @known is not none and @named is none and not @name.is_blank()
 
   <div>

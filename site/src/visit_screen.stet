@@ -9,7 +9,7 @@ import tab as browser_tab
 import time { Date }
 import widgets/dialog
 import widgets/toasts
-import ../../share/names { lookup_key }
+import ../../share/names { Lookup }
 import ../../share/moves { Checked }
 import ../../share/visit_dates
 import ../../src/beers { ShownBeer, TypedBeer }
@@ -239,8 +239,8 @@ view TapQuestion(tap: ShownTap, today: Date, edit answers: Draft<List<Answer>>) 
 // The page works this out itself, so that it still does with no signal.
 view MovesNotice(at_pub: List<ShownTap>, answers: Draft<List<Answer>>, day: Date, today: Date) {
   live known = Server.beers.list()
-  live by_name = beers_by_name(@known else [])
-  live moves = moves_found(at_pub, answers, @by_name, day, today)
+  live lookup = Lookup.of((@known else []).map(beer => beer.name))
+  live moves = moves_found(at_pub, answers, @known else [], @lookup, day, today)
 
   <div role="status">
     if not @moves.is_empty() {
@@ -251,24 +251,18 @@ view MovesNotice(at_pub: List<ShownTap>, answers: Draft<List<Answer>>, day: Date
   </div>
 }
 
-// By `lookup_key`. If an older book has two of one name, typing it gives the first.
-fn beers_by_name(known: [ShownBeer]) -> Map<Text, ShownBeer> {
-  var found = Map<Text, ShownBeer>()
-  for beer in reverse known { found[lookup_key(beer.name)] = beer }
-  found
-}
-
 fn moves_found(
   at_pub: [ShownTap],
   answers: Draft<List<Answer>>,
-  beers: Map<Text, ShownBeer>,
+  known: [ShownBeer],
+  lookup: Lookup,
   day: Date,
   today: Date,
 ) -> List<Text> {
   // Ids sort by when the taps were added.
   taps = at_pub.sorted_by(tap => tap.id[..])
   destinations = moves.destinations(taps.map(tap => {
-    beer = beer_answered(tap, answers, beers)
+    beer = beer_answered(tap, answers, known, lookup)
     wins_pitch = tap.pitch is some(pitch)
       and beer?.name == pitch.beer
       and not visit_dates.is_too_early_to_win(day, pitch.opened, today)
@@ -291,14 +285,15 @@ fn moves_found(
 fn beer_answered(
   tap: ShownTap,
   answers: Draft<List<Answer>>,
-  beers: Map<Text, ShownBeer>,
+  known: [ShownBeer],
+  lookup: Lookup,
 ) -> ShownBeer? {
   at = answers.find_where(it => it.tap_id.text() == tap.id) else return tap.beer
   if answers[at].beer_id.text() != (tap.state.beer_id else "") { return tap.beer }
   name = answers[at].typed.beer.text()
   match answers[at].found.value() {
     some(:empty) => none
-    some(:changed) if not name.is_blank() => beers.get(lookup_key(name))
+    some(:changed) if not name.is_blank() => known[try lookup.position_of(name)]
     else => tap.beer
   }
 }
