@@ -205,6 +205,28 @@ test "every answer outlasts each way of losing the page" with test_tabs {
   })
 }
 
+// This is what an earlier release kept on a device, with each id replaced by a name in brackets.
+const half_written_visit: [u8] = embed "half_written_visit.json"
+
+test "a visit that was half written before an upgrade opens, and can be saved" with test_tabs {
+  play(() => {
+    b = brewery()
+    var draft = half_written_visit.utf8_lossy().replace("<pub>", b.fleece)
+    for tap in b.bo.send(Server.taps.at_pub(b.fleece)) {
+      draft = draft
+        .replace("<tap {tap.number}>", tap.id)
+        .replace("<beer {tap.number}>", tap.state.beer_id else "")
+    }
+
+    tab = b.bo.open_tab("/pubs/{b.fleece}")
+    tab.store(:unsent, "stet-draft/7997f239-cef3-433e-b5af-cdf0f2882ee1", draft)
+    tab.visit("/pubs/{b.fleece}/visit")
+    tab.click("Save visit")
+    expect tab.texts(css(".clip strong")) == ["Empty", "Zenith", "Acorn", "Empty"]
+    expect newest_entry(b.bo, b.fleece).note == "Busy tonight"
+  })
+}
+
 test "a visit is saved once, whatever the network does" with test_tabs {
   play(() => {
     b = brewery()

@@ -1,0 +1,70 @@
+// The moves that a visit's answers show, listed as the form is filled in.
+import editing { Draft }
+import time { Date }
+import ../../share/moves { Checked }
+import ../../share/names { Lookup }
+import ../../share/visit_dates
+import ../../src/beers { ShownBeer }
+import ../../src/taps { ShownTap }
+import ./visit_screen { Answer, answer_for }
+
+// The page works this out itself, so that it still does with no signal.
+pub view MovesNotice(at_pub: List<ShownTap>, answers: Draft<List<Answer>>, day: Date, today: Date) {
+  live known = Server.beers.list()
+  live lookup = Lookup.of((@known else []).map(beer => beer.name))
+  live lines = move_lines(at_pub, answers, @known else [], @lookup, day, today)
+
+  <div role="status">
+    if not @lines.is_empty() {
+      <ul class="alert moves">
+        for line in @lines { <li>{line}</li> }
+      </ul>
+    }
+  </div>
+}
+
+fn move_lines(
+  at_pub: [ShownTap],
+  answers: Draft<List<Answer>>,
+  known: [ShownBeer],
+  lookup: Lookup,
+  day: Date,
+  today: Date,
+) -> List<Text> {
+  // Ids sort by when the taps were added.
+  taps = at_pub.sorted_by(tap => tap.id[..])
+  destinations = moves.destinations(taps.map(tap => {
+    beer = beer_answered(tap, answers, known, lookup)
+    wins_pitch = tap.pitch is some(pitch)
+      and beer?.name == pitch.beer
+      and not visit_dates.is_too_early_to_win(day, pitch.opened, today)
+    Checked { before: tap.state.beer_id, after: beer?.id, wins_pitch }
+  }))
+
+  var lines = List<(Int, Text)>()
+  for at, tap in taps {
+    if destinations[at] is some(to) and tap.beer is some(beer) {
+      lines.push(
+        (tap.number, "{beer.name} has moved from tap {tap.number} to tap {taps[to].number}.")
+      )
+    }
+  }
+
+  lines.sorted().map(line => copy line.1)
+}
+
+// A beer that's new to the book can't have moved, so it's none, like an empty tap.
+fn beer_answered(
+  tap: ShownTap,
+  answers: Draft<List<Answer>>,
+  known: [ShownBeer],
+  lookup: Lookup,
+) -> ShownBeer? {
+  :given(at) = answer_for(tap, answers) else return tap.beer
+  name = answers[at].typed.beer.text()
+  match answers[at].found.value() {
+    some(:empty) => none
+    some(:changed) if not name.is_blank() => known[try lookup.position_of(name)]
+    else => tap.beer
+  }
+}
