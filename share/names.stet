@@ -28,17 +28,19 @@ pub fn check_has_key(name: Str, field: Str? = none) {
   }
 }
 
-// Says which of a list of beers' names a typed one means.
-pub type Lookup { positions: Map<Text, Size> }
+// Which beer each typed name means, as a position in `known`. If an older book has two of one name,
+// it's the first. The page asks at each keystroke, so this reads `known` once at most.
+pub fn find_typed(known: [Text], typed: [Text]) -> List<Size?> {
+  keys = typed.map(name => lookup_key(name))
+  var wanted = Set.of(keys), found = Map<Text, Size>()
+  for at, name in known {
+    if wanted.is_empty() { break }
+    key = lookup_key(name)
+    if wanted.swap_remove(key) { found[key] = at }
+  }
 
-// If an older book has two of one name, typing it gives the first.
-pub fn Lookup.of(names: [Text]) -> Lookup {
-  var positions = Map<Text, Size>()
-  for at, name in reverse names { positions[lookup_key(name)] = at }
-  Lookup { positions }
+  keys.map(key => found.get(key).map(at => copy at))
 }
-
-pub fn Lookup.position_of(self, typed: Str) -> Size? { @positions.get(lookup_key(typed)) }
 
 // A name with an empty key is only found as it's written, so a blank finds nothing.
 fn lookup_key(name: Str) -> Text {

@@ -45,8 +45,7 @@ test "a digit or a letter of the alphabet always makes a new name" {
 }
 
 test "a typed name means the first that compares equal, and one like a dash means only itself" {
-  lookup = Lookup.of(["-", "...", "King's Ale", "Kings Ale"])
-  expect lookup.position_of("kings  ale") == 2 and lookup.position_of("Kings Ale") == 2
-  expect lookup.position_of(" ... ") == 1
-  for unknown in ["King", "--", "", " ", "\u{2800}"] { expect lookup.position_of(unknown) is none }
+  known: List<Text> = ["-", "...", "King's Ale", "Kings Ale"]
+  expect find_typed(known, ["kings  ale", " ... ", "Kings Ale"]) == [some(2), some(1), some(2)]
+  expect find_typed(known, ["King", "--", "", " ", "\u{2800}"]).all(at => at is none)
 }

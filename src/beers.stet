@@ -3,7 +3,7 @@
 import calls { Edit }
 import fields
 import server/backend { Staff, Tx, User }
-import ../share/names { Lookup, name_key }
+import ../share/names { find_typed, name_key }
 import ./access
 import ./rows { Beer, Brewer, Name, ShortText }
 import ./state { State }
@@ -109,7 +109,7 @@ pub spec fn only_adds_rivals(before: State, after: State) -> Bool {
 // `list` has, so the page finds the same one.
 pub fn named(db: State, name: Str) -> (Text, Beer)? {
   alike = db.beers.all_with_key(it => it.name, name_key(name)).to_list()
-  alike[try Lookup.of(alike.map(((_, beer)) => Text(beer.name))).position_of(name)]
+  alike[try find_typed(alike.map(((_, beer)) => Text(beer.name)), [name])[0]]
 }
 
 fn check_not_listed(db: State, name: Str) {

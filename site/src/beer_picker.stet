@@ -2,7 +2,7 @@
 import editing { Draft }
 import text_search
 import widgets/combobox { Combobox }
-import ../../share/names { Lookup, name_key }
+import ../../share/names { find_typed, name_key }
 import ../../src/beers { ShownBeer, TypedBeer }
 import ./layout { Field }
 
@@ -12,8 +12,7 @@ pub view BeerPicker(label: Str, edit typed: Draft<TypedBeer>, ...Combobox) {
   live known = Server.beers.list()
   live name = Text(@typed.beer.text())
   live matches = (@known else []).filter(beer => is_match(beer, @name))
-  live lookup = Lookup.of((@known else []).map(beer => beer.name))
-  live named = @lookup.position_of(@name).map(at => copy (@known else [])[at])
+  live named = beer_named(@known else [], @name)
   live is_new = @known is not none and @named is none and not @name.is_blank()
 
   <div>
@@ -48,6 +47,10 @@ pub view BeerPicker(label: Str, edit typed: Draft<TypedBeer>, ...Combobox) {
       required
     />
   }
+}
+
+fn beer_named(known: [ShownBeer], typed: Text) -> ShownBeer? {
+  known[try find_typed(known.map(beer => beer.name), [typed])[0]]
 }
 
 fn is_match(beer: ShownBeer, typed: Str) -> Bool {

@@ -2,7 +2,7 @@
 import editing { Draft }
 import time { Date }
 import ../../share/moves { Checked }
-import ../../share/names { Lookup }
+import ../../share/names { find_typed }
 import ../../share/visit_dates
 import ../../src/beers { ShownBeer }
 import ../../src/taps { ShownTap }
@@ -11,8 +11,7 @@ import ./visit_screen { Answer, answer_for }
 // The page works this out itself, so that it still does with no signal.
 pub view MovesNotice(at_pub: List<ShownTap>, answers: Draft<List<Answer>>, day: Date, today: Date) {
   live known = Server.beers.list()
-  live lookup = Lookup.of((@known else []).map(beer => beer.name))
-  live lines = move_lines(at_pub, answers, @known else [], @lookup, day, today)
+  live lines = move_lines(at_pub, answers, @known else [], day, today)
 
   <div role="status">
     if not @lines.is_empty() {
@@ -27,14 +26,15 @@ fn move_lines(
   at_pub: [ShownTap],
   answers: Draft<List<Answer>>,
   known: [ShownBeer],
-  lookup: Lookup,
   day: Date,
   today: Date,
 ) -> List<Text> {
+  named = find_typed(known.map(beer => beer.name), answers.map(it => Text(it.typed.beer.text())))
+
   // Ids sort by when the taps were added.
   taps = at_pub.sorted_by(tap => tap.id[..])
   destinations = moves.destinations(taps.map(tap => {
-    beer = beer_answered(tap, answers, known, lookup)
+    beer = beer_answered(tap, answers, known, named)
     wins_pitch = tap.pitch is some(pitch)
       and beer?.name == pitch.beer
       and not visit_dates.is_too_early_to_win(day, pitch.opened, today)
@@ -53,18 +53,18 @@ fn move_lines(
   lines.sorted().map(line => copy line.1)
 }
 
-// A beer that's new to the book can't have moved, so it's none, like an empty tap.
+// `named` has the position in `known` of each answer's beer. One that's new to the book can't have
+// moved, so it's none, like an empty tap.
 fn beer_answered(
   tap: ShownTap,
   answers: Draft<List<Answer>>,
   known: [ShownBeer],
-  lookup: Lookup,
+  named: [Size?],
 ) -> ShownBeer? {
   :given(at) = answer_for(tap, answers) else return tap.beer
-  name = answers[at].typed.beer.text()
   match answers[at].found.value() {
     some(:empty) => none
-    some(:changed) if not name.is_blank() => known[try lookup.position_of(name)]
+    some(:changed) if not answers[at].typed.beer.text().is_blank() => known[try named[at]]
     else => tap.beer
   }
 }
