@@ -84,11 +84,11 @@ pub State is saved_state.Stored {
   staff_role = Role.manager.rank()  // The lowest rank for an export that takes `Staff`.
 
   // This runs after every change, whichever mutation made it. If a rule is broken, nothing is
-  // saved. Those that say `keeps_rule` are also proved: no mutation can even try to break them.
+  // saved. Each group of rules is in a file of its own, in src/safeguards/.
   fn rules(before: State, after: State, edit tx: saved_state.Tx) {
     // A new table won't compile until it's listed here.
     State {
-      settings,
+      settings: _,
       names: _,
       inviters: _,
       pubs: _,
@@ -103,225 +103,25 @@ pub State is saved_state.Stored {
       struck_results: _,
     } = after
 
-    (user_id, is_manager) = (copy tx.user_id, tx.role >= Role.manager.rank())
+    safeguards.team_rules(before, after, edit tx)
+    safeguards.naming_rules(before, after, edit tx)
+    safeguards.bar_rules(before, after, edit tx)
+    safeguards.pitch_rules(before, after, edit tx)
+    safeguards.history_rules(before, after, edit tx)
+    safeguards.taking_back_rules(before, after, edit tx)
 
-    settings_kept = tx.keeps_rule(
-      "only a manager changes the settings",
-      settings == before.settings or is_manager,
-    )
-    proved require settings_kept
-
-    names_kept = tx.keeps_rule(
-      "only a manager can set someone else's name",
-      safeguards.only_own_name(before, after, user_id) or is_manager,
-    )
-    proved require names_kept
-
-    tx.guard_rule(
-      "nobody is given a colleague's name",
-      safeguards.people_are_told_apart(before, after),
-    )
-
-    tx.guard_rule(
-      "a new name has something that comparing doesn't ignore",
-      safeguards.new_names_have_keys(before, after),
-    )
-
-    // This isn't proved, since the accounts are the library's, and aren't part of `before`.
-    tx.guard_rule(
-      "an invitation lasts only while its sender is a manager",
-      safeguards.inviters_are_managers(before, after, tx.members),
-    )
-
-    beers_kept = tx.keeps_rule(
-      "only a manager lists a beer as ours, or edits one",
-      safeguards.only_adds_rivals_beers(before, after) or is_manager,
-    )
-    proved require beers_kept
-
-    pub_names_kept =
-      tx.keeps_rule("a pub isn't listed twice", safeguards.pubs_are_listed_once(before, after))
-    proved require pub_names_kept
-
-    // To prove this for a visit that adds several beers, the prover would have to know that the
-    // library's `name_key` always returns.
-    tx.guard_rule("a beer isn't listed twice", safeguards.beers_are_listed_once(before, after))
-
-    pitches_kept = tx.keeps_rule(
-      "nobody pitches in someone else's name",
-      safeguards.pitches_are_own(before, after, user_id),
-    )
-    proved require pitches_kept
-
-    handing_kept = tx.keeps_rule(
-      "only a manager hands a pitch over, and only while it's open",
-      safeguards.only_open_pitches_change_hands(before, after, is_manager),
-    )
-    proved require handing_kept
-
-    handovers_kept = tx.keeps_rule(
-      "a pitch changes hands with a true record of that, which is never edited",
-      safeguards.handovers_are_honest(before, after, user_id, tx.now),
-    )
-    proved require handovers_kept
-
-    tx.guard_rule(
-      "a pitch is only handed to someone who has joined and isn't disabled",
-      safeguards.handovers_go_to_the_team(before, after, tx.members),
-    )
-
-    labels_kept = tx.keeps_rule(
-      "only a manager changes the tap number, pub name or town of a colleague's open pitch",
-      safeguards.keeps_colleagues_labels(before, after, user_id) or is_manager,
-    )
-    proved require labels_kept
-
-    endings_hold = safeguards.only_reps_and_endings_change(before, after, user_id, is_manager)
-    tx.guard_rule(
-      "only a pitch's rep and result change, and its result only by its rep, a manager or a visit",
-      endings_hold,
-    )
-
-    terms_kept = tx.keeps_rule(
-      "terms belong to whoever offered them, and never change",
-      safeguards.only_adds_own_terms(before, after, user_id),
-    )
-    proved require terms_kept
-
-    visits_kept = tx.keeps_rule(
-      "a visit is logged in one's own name, and only they or a manager take it back",
-      safeguards.visits_are_own(before, after, user_id, is_manager, tx.now),
-    )
-    proved require visits_kept
-
-    sightings_kept = tx.keeps_rule(
-      "a sighting says who recorded it and when, and is never edited",
-      safeguards.sightings_are_honest(before, after, user_id, tx.now),
-    )
-    proved require sightings_kept
-
-    // This can't be proved, since the library promises that ids sort by age but doesn't claim it.
-    tx.guard_rule(
-      "a new sighting's id sorts after the rest of its tap's",
-      safeguards.ids_are_in_order(before, after),
-    )
-
-    days_hold = safeguards.days_are_in_order(before, after)
-    tx.guard_rule("a new sighting isn't dated before its tap's last", days_hold)
-
-    visit_days_kept = tx.keeps_rule(
-      "a visit isn't dated in the future, or more than 365 days back",
-      safeguards.visits_are_recent(before, after, tx.now),
-    )
-    proved require visit_days_kept
-
-    wait_kept = tx.keeps_rule(
-      "only a new visit can confirm a win, and by the period that's in force",
-      safeguards.only_visits_confirm(before, after),
-    )
-    proved require wait_kept
-
-    change_kept = tx.keeps_rule(
-      "winning a pitch changes its tap's beer",
-      safeguards.wins_change_the_beer(before, after),
-    )
-    proved require change_kept
-
-    history_kept = tx.keeps_rule(
-      "only a tap's newest sighting is taken back, by its recorder or a manager",
-      safeguards.only_newest_go(before, after, user_id, is_manager),
-    )
-    proved require history_kept
-
-    findings_kept = tx.keeps_rule(
-      "after the 7th day, only a manager takes back what a visit found",
-      safeguards.only_recent_findings_go(before, after, tx.now) or is_manager,
-    )
-    proved require findings_kept
-
-    results_hold = safeguards.only_newest_results_go(before, after)
-    tx.guard_rule("a result isn't taken back once its tap has been seen again", results_hold)
-
-    tx.guard_rule(
-      "a visit and what it found are taken back together",
-      safeguards.visits_go_whole(before, after),
-    )
-    tx.guard_rule(
-      "a tap and its first sighting are added and removed together",
-      safeguards.taps_keep_their_start(before, after),
-    )
-
-    sources_kept = tx.keeps_rule(
-      "a tap's later sightings come from a visit to its pub or from a won pitch",
-      safeguards.sightings_have_a_source(before, after),
-    )
-    proved require sources_kept
-
-    taps_kept = tx.keeps_rule("a tap stays at its pub", safeguards.taps_stay_put(before, after))
-    proved require taps_kept
-
-    changes_kept = tx.keeps_rule(
-      "a visit that's taken back keeps each change of beer that it found, for good",
-      safeguards.struck_changes_stay(before, after),
-    )
-    proved require changes_kept
-
-    struck_hold = safeguards.struck_results_stay(before, after, user_id, tx.now)
-    tx.guard_rule(
-      "a result that's taken back is kept for good, with who did that and when",
-      struck_hold,
-    )
-
-    // These are proved too, for a book whose rows agree. No mutation can make them disagree.
-    if not tx.skips_proof {
-      proved require if safeguards.is_valid(before) { endings_hold }
-      proved require if safeguards.is_valid(before) { days_hold }
-      proved require if safeguards.is_valid(before) { results_hold }
-      proved require if safeguards.is_valid(before) { struck_hold }
-      proved require if safeguards.is_valid(before) { safeguards.is_valid(after) }
-    }
+    // No mutation can make the rows disagree.
+    proved require if safeguards.starts_valid(before, tx) { safeguards.is_valid(after) }
   }
 
-  // A new release also tests these on the rows that it starts with. The four that say `guard_rule`
-  // make up `is_valid`, which `rules` proves that every mutation keeps.
+  // This runs after every change too, and on the rows that a new release starts with.
   fn invariants(before: State, after: State, edit checks: saved_state.Checks) {
-    one_pitch_kept = checks.keeps_rule(
-      "a tap never has two open pitches",
-      safeguards.one_open_pitch_a_tap(before, after),
-    )
-    proved require one_pitch_kept
+    safeguards.agreement_rules(before, after, edit checks)
 
-    checks.guard_rule(
-      "only our own beers are pitched",
-      safeguards.pitched_beers_are_ours(before, after),
-    )
-
-    checks.guard_rule(
-      "a won pitch and the sighting that won it name each other",
-      safeguards.wins_are_seen(before, after),
-    )
-
-    pubs_kept =
-      checks.keeps_rule("a tap's pub is in the book", safeguards.pubs_exist(before, after))
-    proved require pubs_kept
-
-    checks.guard_rule(
-      "a tap that has a history is in the book",
-      safeguards.taps_exist(before, after),
-    )
-    checks.guard_rule(
-      "a beer that has been seen is in the book",
-      safeguards.beers_exist(before, after),
-    )
-
-    // So the server only starts on rows that agree, whichever release saved them.
-    spec is_checked = safeguards.is_valid(before) and checks.have_passed()
-    proved require if is_checked { safeguards.all_pitched_beers_are_ours(after) }
-    proved require if is_checked { safeguards.all_wins_are_seen(after) }
-    proved require if is_checked { safeguards.all_taps_exist(after) }
-    proved require if is_checked { safeguards.all_beers_exist(after) }
-
-    // This follows from the four above, and fails if `is_valid` gains a part that has no guard.
-    proved require if is_checked { safeguards.is_valid(after) }
+    // So the server only starts on rows that agree, whichever release saved them. This fails if
+    // `is_valid` gains a part that has no guard.
+    proved require if safeguards.is_valid(before) and checks.have_passed() {
+      safeguards.is_valid(after)
+    }
   }
 }
