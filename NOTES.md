@@ -1,5 +1,5 @@
 # Notes
-README.md says what a sighting, a record and a move are, and has the book's limits.
+README.md explains the words that are used here, and has the book's limits.
 
 ## Rules that must always hold
 ### Who may see and do what
@@ -17,7 +17,7 @@ README.md says what a sighting, a record and a move are, and has the book's limi
 - Only its rep or a manager records its result. The exception is that anyone's visit wins the pitch if it finds the pitched beer on the tap.
 - A visit's date never costs a pitch its win unless whoever saves it has been asked.
 - A won pitch has the sighting that put its beer on its tap. The two are saved together, and taken back together.
-- No rep can change the tap number, pub name or town that a colleague's open pitch goes by.
+- No rep can change the tap number, pub name or town that a colleague's open pitch goes by, even its capitals. A manager's pitch counts as a colleague's. This goes by the pitches that are open when the change is saved, and the refusal names who is pitching.
 
 ### What counts
 Each of these follows the beers as they move along the bar.
@@ -46,19 +46,18 @@ Each of these follows the beers as they move along the bar.
 
 ## Other rules that a user would notice
 ### The figures
-- The net figure is the wins that have counted, less the taps of ours that rivals have taken.
-- A loss is borne by the rep whose counted win it undoes. Any other loss is the brewery's.
+- A loss that undoes no rep's counted win is the brewery's, and is listed under "No pitch".
 - If a landlord puts our beer on without a pitch, it counts after the same wait and the same check, but for the brewery and not for a rep.
 - For a period's figures, a win is dated by the visit that confirmed it, and a loss by the visit that found it. A swap, or a win that's still waiting, is dated by the day that the beer went on.
 - The first beer on a tap is where it starts, and is neither a gain nor a loss.
-- A win that's replaced by a rival's beer or found empty before it counts "didn't last". It's neither a gain nor a loss.
+- A win that "didn't last" is neither a gain nor a loss.
 - If another of our beers replaces a win that's still waiting, the wait goes on, and the win stays with the first rep.
 - An empty tap belongs to whoever held it last. So a counted win stands until a rival's beer goes on, even if its tap is taken out or its pub shuts.
 - Filling an empty tap is a win only if a rival held it last. A win that never counted didn't take the tap, so filling it after one starts a new wait.
 - If a manager corrects whose a beer is, all the figures are worked out again. A beer that has been pitched stays ours.
 
 ### The wait and the date
-- The waiting period starts at 28 days, and can be 1 to 365. A win made on the 1st, with a wait of 28 days, can be confirmed by a visit on the 29th or later.
+- The waiting period can be 1 to 365 days. A win made on the 1st, with a wait of 28 days, can be confirmed by a visit on the 29th or later.
 - A new waiting period reaches only the wins that are still waiting. One that has counted stays counted, and a shorter period counts nothing until there's a new visit.
 - Days are those of the brewery's time zone, which starts as Europe/London.
 - If the date goes back, because the clock or the time zone is changed, a tap that has a later sighting takes no win or visit until that date comes again, or the sighting is taken back.
@@ -79,7 +78,6 @@ Each of these follows the beers as they move along the bar.
 - A beer can't be pitched for a tap that already pours it. A pitch can still be left open for the beer that's on its tap, by a backdated visit or by taking one back. Its rep or a manager then withdraws it.
 - A pitch is judged against what's on the tap when it's won, and not when it was opened.
 - A closed pitch is listed under the tap that it was for. If it was won, it's shown against what finally came off, or if it's "Moved", against what was on its own tap.
-- While a tap has an open pitch, only that pitch's rep or a manager may change its number. A rep may change a pub's name or town, even its capitals, only while no colleague has an open pitch there, a manager included. Both go by the pitches that are open when the change is saved, and a refusal names who is pitching.
 
 ### Handing a pitch over
 - A manager does it from the tap or from the list of open pitches, and the form says that the colleague won't see the terms. A manager can be given a pitch, and a disabled rep's can be handed over. It can be handed on again, or back.
@@ -89,7 +87,7 @@ Each of these follows the beers as they move along the bar.
 - A rep who is filling in a result when their pitch is handed over is refused when they save, with the reason. A manager's result is accepted, and is the new rep's.
 
 ### Visits
-- A visit can be dated up to 365 days before today, but not before the newest sighting of a tap that it checked. It leaves alone any tap that's marked "Not checked".
+- A visit leaves alone any tap that's marked "Not checked", so it may be dated before that tap's newest sighting.
 - A visit that's backdated to before a pitch was opened doesn't win it, so nothing is saved until the user has been asked. The question names each such pitch, its rep and both dates, and they go back or save it as dated. It comes only if nothing else refuses the visit, and is asked again if another pitch opens meanwhile.
 - A tap whose win is waiting has no answer filled in, so it's never confirmed by just saving. If a form was drawn before the win began to wait, and saving it would count the win, it's refused.
 - The form shows today's date until the rep starts to fill it in, and then keeps that date. It says so beside "Save visit" whenever that isn't today. While the device knows that it has no signal, this goes by the device's clock.
@@ -104,6 +102,7 @@ Each of these follows the beers as they move along the bar.
 - Anyone can remove a pub, but only while it has no taps or visits.
 
 ### The team
+- Managers can demote or disable each other.
 - Anyone can change their own name, but nobody can take a colleague's or be invited under it. "No pitch" counts as a colleague's. A second manager that the settings add starts as "Sales manager 2".
 - An invitation belongs to whoever sent it last. When a manager is disabled or made a rep, each of theirs that hasn't been accepted is withdrawn, as if it had been deleted, and enabling or promoting them again brings none back. Someone who has only been invited as a manager isn't one yet.
 - Team shows whoever disabled or demoted the manager the name, address and role of each invitation that was withdrawn, until they leave that screen.

@@ -8,7 +8,7 @@ import ./main { play }
 import ./older_books { older_brewery }
 import ./pipeline { Upshot }
 import ./pitches { end_pitch, pitch, win }
-import ./taps { TapLabel, relabel_tap, tap_at }
+import ./taps { TapLabel, add_tap, relabel_tap, tap_at }
 import ./visits { find, visit, visiting }
 
 with scenarios
@@ -147,6 +147,29 @@ test "a move that's split between two visits isn't seen" {
     visit(b.bo, b.fleece, [(2, "Curlew")], others: :unchecked)
     expect by_rep(b) == ["No pitch: net -1, lost 1, waiting 1"]
     expect return_checks(b) == ["tap 2, Curlew for Crown, No pitch, 2027-04-07"]
+  })
+}
+
+test "a move to a newly fitted tap is seen only if that tap is added empty first" {
+  is_added_empty = each(true, false)
+  play(() => {
+    var b = brewery_with(["Crown"])
+    count_anns_win(edit b, 1)
+    _ = add_tap(b.bo, b.fleece, 2, if is_added_empty { "" } else { "Curlew" })
+    expect find(b.bo, b.fleece, ["Crown", "Curlew"]) == (0, Int(not is_added_empty))
+  })
+}
+
+test "a win that's recorded before the visit can count, where the visit would have shown a move" {
+  is_recorded_first = each(true, false)
+  play(() => {
+    var b = brewery_with(["Crown", "Acorn"])
+    count_anns_win(edit b, 1)
+    pitch(b.bo, b.fleece, 2, "Curlew")
+    if is_recorded_first { end_pitch(b.bo, b.fleece, 2, :won) }
+    b.pass_days(28)
+    find(b.bo, b.fleece, ["", "Curlew"])
+    expect (board(b).total.net, board(b).our_taps) == (if is_recorded_first { 2 } else { 1 }, 1)
   })
 }
 
