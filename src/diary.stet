@@ -1,4 +1,5 @@
 // All that has been recorded at one pub, newest first.
+import json { Json }
 import time { Date }
 import server/backend { Now, User }
 import ./access
@@ -28,6 +29,12 @@ pub data TapNews {
   events: List<EventKind> = [],
   move: Move? = none,
   exposure: Exposure? = none,  // The win has this, and so does the tap that we'd have lost.
+}
+
+// These are the names that they've always been sent under, which a page that's open still expects.
+pub TapNews is Json {
+  events as "moves"
+  move as "shift"
 }
 
 // Either its beer came from another tap, or it began a chain of moves that ended at one.
